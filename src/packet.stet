@@ -1,0 +1,89 @@
+// The SNTP packet (RFC 4330 and RFC 5905): reading a request, and writing its reply.
+
+pub const size = 48
+
+// NTP counts seconds from 1900, which is this many before 1970.
+pub const seconds_before_1970 = 2_208_988_800
+
+const precision: u8 = 0xed  // -19: the clocks tick in microseconds, which is within 2^-19 s.
+
+type Version = u8 where 1 <= it <= 4
+
+// The modes that get a reply. No reply has one of them, so two servers can't keep each other busy.
+table Mode         | reply_number: u8 {
+  symmetric_active | 2
+  client           | 4
+}
+
+// `transmit` is opaque, since many clients put a random number there and not the time.
+pub type Request { version: Version, mode: Mode, poll: u8, pub readonly transmit: u64 }
+
+// Returns none for a datagram that should be ignored. Extension fields and MACs aren't read.
+pub fn parse_request(datagram: [u8]) -> Request? {
+  claim (result is not none) == is_request(datagram)
+  claim if result is some(request) { datagram.be64(40) == request.transmit }
+
+  if datagram.size < size { return none }
+  mode: Mode = match datagram[0] & 7 {
+    1 => :symmetric_active
+    3 => :client
+    else => return none
+  }
+
+  version = try Version.of((datagram[0] >> 3) & 7)
+  Request { version, mode, poll: datagram[2], transmit: try datagram.be64(40) }
+}
+
+pub spec fn is_request(datagram: [u8]) -> Bool {
+  datagram.size >= 48 and datagram[0] % 8 is 1 | 3 and 1 <= datagram[0] / 8 % 8 <= 4
+}
+
+// Converts microseconds since 1970 to NTP's fixed-point seconds, which start again at 0 in 2036.
+// The fraction is rounded up, so that a client that rounds down gets the same microsecond back.
+pub fn timestamp(micros: Int) -> u64 {
+  seconds = u32.wrap(micros.floor_div(1_000_000) + seconds_before_1970)
+  fraction = (micros.floor_mod(1_000_000) * (1 << 32)).ceil_div(1_000_000)
+  u64(seconds) * (1 << 32) + u64(fraction)
+}
+
+// The fields that differ from one kind of reply to another.
+type Fields {
+  is_synchronized: Bool,
+  stratum: u8,
+  poll: u8,
+  root_dispersion: u32,
+  reference_id: [u8; 4],
+  reference_time: u64,
+  time: u64,
+}
+
+fn Request.reply(self, fields: Fields) -> List<u8> {
+  claim result.size == 48 and result.be64(24) == @transmit
+  claim not is_request(result)
+
+  // A leap is never announced, or clients would apply it on top of the smear.
+  leap_indicator: u8 = if fields.is_synchronized { 0 } else { 3 }
+  first_byte = leap_indicator * 64 + @version * 8 + @mode.reply_number
+  var bytes: List<u8> = [first_byte, fields.stratum, fields.poll, precision]
+  bytes.put_be32(0)  // the root delay, since the reference is on this machine
+  bytes.put_be32(fields.root_dispersion)
+  bytes.extend(fields.reference_id)
+  bytes.put_be64(fields.reference_time)
+  bytes.put_be64(@transmit)
+  bytes.put_be64(fields.time)  // when the request arrived
+  bytes.put_be64(fields.time)  // when the reply left, which is within microseconds of that
+  bytes
+}
+
+// Nothing vouches for the clock yet, so this says that it's unsynchronized.
+pub fn Request.time_reply(self, micros: Int) -> List<u8> {
+  @reply(Fields {
+    is_synchronized: false,
+    stratum: 16,
+    poll: @poll,
+    root_dispersion: u32.max_value(),
+    reference_id: ['L', 'O', 'C', 'L'],
+    reference_time: 0,
+    time: timestamp(micros),
+  })
+}
