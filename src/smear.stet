@@ -1,0 +1,121 @@
+// Spreads leap seconds over their windows. Times here are microseconds since 1970.
+
+const second = 1_000_000
+pub const max_leaps = 1_000_000
+
+// A time on a scale that counts every second, and so never repeats or skips one. It's ahead of UTC
+// by the listed leaps so far.
+pub data AtomicTime { since_1970: Duration }
+
+pub fn AtomicTime.plus(self, elapsed: Duration) -> AtomicTime {
+  AtomicTime { since_1970: @since_1970 + elapsed }
+}
+
+pub type Micros = Int where -(1 << 61) <= it <= 1 << 61
+
+// A window has to be longer than the second that a leap may take out of it.
+pub type WindowSeconds = Int where 2 <= it <= 1 << 40
+
+pub table Kind | seconds: Int {
+  inserted     | 1
+  deleted      | -1
+}
+
+// `midnight` is the end of the day that gains or loses the second.
+pub data Leap { midnight: Moment, kind: Kind }
+
+fn Leap.start(self, window: WindowSeconds) -> Int { @midnight.micros() - window * (second / 2) }
+
+fn Leap.end(self, window: WindowSeconds) -> Int { @midnight.micros() + window * (second / 2) }
+
+// Takes this leap out of a time, a little more with each moment of its window. A window that serves
+// 86,400 seconds around an inserted one really lasts 86,401, and each takes an equal share.
+fn Leap.bend(self, window: WindowSeconds, time: Micros) -> Int {
+  claim time - second <= result <= time + second
+
+  real_seconds = window + @kind.seconds
+  elapsed = (time - @start(window)).clamp(0, real_seconds * second)
+  time - @kind.seconds * (elapsed / real_seconds)
+}
+
+pub type Schedule { pub readonly leaps: List<Leap>, pub readonly window: WindowSeconds }
+  claim @leaps.size <= max_leaps
+  claim are_apart(@leaps, @window)
+
+spec fn are_apart(leaps: [Leap], window: WindowSeconds) -> Bool {
+  every i in 1..leaps.size { leaps[i - 1].end(window) <= leaps[i].start(window) }
+}
+
+pub type BadSchedule = too_many_leaps | overlap(Moment)
+
+BadSchedule is Shown {
+  fn text(self) -> LogLine {
+    match self {
+      :too_many_leaps => "there are more than {max_leaps} leap seconds"
+      :overlap(midnight) => "the window of the leap at {midnight} overlaps the one before it"
+    }
+  }
+}
+
+pub fn Schedule.new(leaps: [Leap], window: WindowSeconds) -> Schedule fails BadSchedule {
+  claim succeeds == (leaps.size <= max_leaps and are_apart(leaps, window))
+  claim if succeeds { result.leaps == leaps and result.window == window }
+
+  if leaps.size > max_leaps { fail :too_many_leaps }
+  for i in 1..leaps.size {
+    if leaps[i - 1].end(window) > leaps[i].start(window) { fail :overlap(leaps[i].midnight) }
+  }
+
+  Schedule { leaps, window }
+}
+
+// The time to serve. No window overlaps another, so at most one leap is partly taken out.
+pub fn Schedule.smeared(self, time: AtomicTime) -> Micros {
+  claim result == bent(@leaps, @window, time.since_1970.micros())
+
+  var served = time.since_1970.micros()
+  for i, leap in @leaps {
+    invariant served == bent(@leaps[..i], @window, time.since_1970.micros())
+    invariant (served - time.since_1970.micros()).abs() <= i * second
+
+    served = leap.bend(@window, served)
+  }
+
+  served
+}
+
+spec fn bent_once(leap: Leap, window: WindowSeconds, time: Int) -> Int {
+  if time <= leap.start(window) { return time }
+  if time - leap.kind.seconds * second >= leap.end(window) {
+    return time - leap.kind.seconds * second
+  }
+
+  time - leap.kind.seconds * ((time - leap.start(window)) / (window + leap.kind.seconds))
+}
+
+spec fn bent(leaps: [Leap], window: WindowSeconds, time: Int) -> Int {
+  last = leaps.last() else return time
+  bent_once(last, window, bent(leaps[..leaps.size - 1], window, time))
+}
+
+// Served time never runs backward, whatever the leaps and the window.
+pub proof fn never_runs_backward(schedule: Schedule, earlier: AtomicTime, later: AtomicTime) {
+  require earlier.since_1970 <= later.since_1970
+  claim schedule.smeared(earlier) <= schedule.smeared(later)
+
+  bending_keeps_order(
+    schedule.leaps,
+    schedule.window,
+    earlier.since_1970.micros(),
+    later.since_1970.micros(),
+  )
+}
+
+proof fn bending_keeps_order(leaps: [Leap], window: WindowSeconds, earlier: Int, later: Int) {
+  require earlier <= later
+  claim bent(leaps, window, earlier) <= bent(leaps, window, later)
+
+  if leaps.size > 0 {
+    bending_keeps_order(leaps[..leaps.size - 1], window, earlier, later)
+  }
+}
