@@ -14,7 +14,7 @@ pub fn AtomicTime.plus(self, elapsed: Duration) -> AtomicTime {
 pub type Micros = Int where -(1 << 61) <= it <= 1 << 61
 
 // A window has to be longer than the second that a leap may take out of it.
-pub type WindowSeconds = Int where 2 <= it <= 1 << 40
+pub type WindowSeconds = Int where 2 <= it <= 365 * 86_400
 
 pub table Kind | seconds: Int {
   inserted     | 1
@@ -84,6 +84,28 @@ pub fn Schedule.smeared(self, time: AtomicTime) -> Micros {
   served
 }
 
+// Converts a reading of a UTC clock. An inserted second reads the same as the one before it, and
+// this takes such a reading for the earlier of the two.
+pub fn Schedule.atomic(self, utc: Moment) -> AtomicTime {
+  claim result.since_1970.micros() == utc.micros() + gained_by(@leaps, utc.micros())
+
+  var micros = utc.micros()
+  for i, leap in @leaps {
+    invariant micros == utc.micros() + gained_by(@leaps[..i], utc.micros())
+    invariant (micros - utc.micros()).abs() <= i * second
+
+    if leap.midnight <= utc { micros += leap.kind.seconds * second }
+  }
+
+  AtomicTime { since_1970: micros * 1us }
+}
+
+spec fn gained_by(leaps: [Leap], utc: Int) -> Int {
+  leaps.sum(leap => if leap.midnight.micros() <= utc { leap.kind.seconds * second } else { 0 })
+}
+
+spec fn gained(leaps: [Leap]) -> Int { leaps.sum(leap => leap.kind.seconds * second) }
+
 spec fn bent_once(leap: Leap, window: WindowSeconds, time: Int) -> Int {
   if time <= leap.start(window) { return time }
   if time - leap.kind.seconds * second >= leap.end(window) {
@@ -117,5 +139,82 @@ proof fn bending_keeps_order(leaps: [Leap], window: WindowSeconds, earlier: Int,
 
   if leaps.size > 0 {
     bending_keeps_order(leaps[..leaps.size - 1], window, earlier, later)
+  }
+}
+
+// Outside every window, served time is exactly UTC.
+pub proof fn is_utc_outside_windows(schedule: Schedule, utc: Moment) {
+  require is_outside(schedule.leaps, schedule.window, utc.micros())
+  claim schedule.smeared(schedule.atomic(utc)) == utc.micros()
+
+  bending_undoes_leaps(schedule.leaps, schedule.window, utc.micros())
+}
+
+spec fn is_outside(leaps: [Leap], window: WindowSeconds, utc: Int) -> Bool {
+  every leap in leaps { utc <= leap.start(window) or leap.end(window) <= utc }
+}
+
+proof fn bending_undoes_leaps(leaps: [Leap], window: WindowSeconds, utc: Int) {
+  require are_apart(leaps, window), is_outside(leaps, window, utc)
+  claim bent(leaps, window, utc + gained_by(leaps, utc)) == utc
+
+  if leaps.last() is some(last) {
+    if utc <= last.start(window) {
+      bending_undoes_leaps(leaps[..leaps.size - 1], window, utc)
+    } else {
+      past_windows_are_whole(leaps, window, utc)
+    }
+  }
+}
+
+proof fn past_windows_are_whole(leaps: [Leap], window: WindowSeconds, utc: Int) {
+  require are_apart(leaps, window)
+  require if leaps.last() is some(last) { last.end(window) <= utc }
+  claim gained_by(leaps, utc) == gained(leaps)
+  claim bent(leaps, window, utc + gained(leaps)) == utc
+
+  if leaps.last() is some(last) {
+    earlier = leaps[..leaps.size - 1]
+    past_windows_are_whole(earlier, window, utc)
+    past_windows_are_whole(earlier, window, utc + last.kind.seconds * second)
+  }
+}
+
+// Inside a window, the part of the second that's been taken out is the part of the window that has
+// really gone by, rounded down to a microsecond.
+pub proof fn is_even_inside_a_window(
+  schedule: Schedule,
+  index: Size,
+  start: Moment,
+  gone: Duration,
+) {
+  require index < schedule.leaps.size
+  require start.micros() == schedule.leaps[index].start(schedule.window)
+  require 0 <= gone.micros() <= (schedule.window + schedule.leaps[index].kind.seconds) * second
+  claim {
+    change = schedule.leaps[index].kind.seconds
+    schedule.smeared(schedule.atomic(start).plus(gone))
+      == start.micros() + gone.micros() - change * (gone.micros() / (schedule.window + change))
+  }
+
+  only_one_leap_bends(schedule.leaps, schedule.window, index, gone.micros())
+}
+
+proof fn only_one_leap_bends(leaps: [Leap], window: WindowSeconds, index: Int, gone: Int) {
+  require are_apart(leaps, window), 0 <= index < leaps.size
+  require 0 <= gone <= (window + leaps[index].kind.seconds) * second
+  claim leaps[index].end(window) <= leaps[leaps.size - 1].end(window)
+  claim {
+    start = leaps[index].start(window)
+    bent(leaps, window, start + gained_by(leaps, start) + gone)
+      == bent_once(leaps[index], window, start + gone)
+  }
+
+  earlier = leaps[..leaps.size - 1]
+  if index < earlier.size {
+    only_one_leap_bends(earlier, window, index, gone)
+  } else {
+    past_windows_are_whole(earlier, window, leaps[index].start(window))
+    past_windows_are_whole(earlier, window, leaps[index].start(window) + gone)
   }
 }

@@ -39,3 +39,19 @@ test "windows may touch, but not overlap or come out of order" {
   expect Schedule(leaps, day + 1) fails :overlap(_)
   expect Schedule(leaps.reversed(), 2) fails :overlap(_)
 }
+
+test "UTC is served between leaps, however many have passed" {
+  schedule = Schedule(
+    [leap("2012-07-01", :inserted), leap("2015-07-01", :inserted), leap("2030-01-01", :deleted)],
+    day,
+  )
+  (text, ahead) = each(
+    ("1999-01-01T00:00:00Z", 0s),
+    ("2015-06-30T12:00:00Z", 1s),
+    ("2015-07-01T12:00:00Z", 2s),
+    ("2031-01-01T00:00:00Z", 1s),
+  )
+  time = schedule.atomic(utc(text))
+  expect Moment.epoch() + time.since_1970 == utc(text) + ahead
+  expect schedule.smeared(time) == utc(text).micros()
+}
