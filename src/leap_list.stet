@@ -1,0 +1,67 @@
+// Reads the IERS's leap-seconds.list, which most systems keep in /usr/share/zoneinfo.
+//
+// Each line has a midnight, as seconds since 1900, and how far TAI is ahead of UTC from then on. So
+// the first line isn't a leap, but only says where the count starts. `#` begins a comment, and the
+// comment that begins with `#@` says when the list expires.
+import ./packet
+import ./smear { Kind, Leap }
+
+pub data LeapList { leaps: List<Leap>, expires: Moment? }
+
+table Problem  | message: Literal {
+  empty        | "the list has no entries"
+  bad_expiry   | "expected the expiry, in seconds since 1900"
+  bad_entry    | "expected seconds since 1900, and then TAI minus UTC"
+  not_midnight | "a leap has to be at midnight UTC"
+  out_of_order | "the times have to increase"
+  bad_step     | "TAI minus UTC has to change by one second"
+}
+
+pub type BadList { line_number: Int, problem: Problem }
+
+BadList is Shown {
+  fn text(self) -> LogLine { "line {@line_number}: {@problem.message}" }
+}
+
+type Entry { midnight: Moment, tai_ahead: i32 }
+
+pub fn parse(text: Str) -> LeapList fails BadList {
+  var leaps = List<Leap>(), expires: Moment? = none, previous: Entry? = none
+  for index, line in text.lines() {
+    {
+      if line.strip_prefix("#@") is some(seconds) {
+        expires = parse_time(seconds.trim()) else fail Problem.bad_expiry
+      } else if parse_entry(line) is some(entry) {
+        if previous is some(before) { leaps.push(leap_between(before, entry)) }
+        previous = entry
+      }
+    } catch problem {
+      fail BadList { line_number: index + 1, problem }
+    }
+  }
+
+  if previous is none { fail BadList { line_number: 1, problem: :empty } }
+  LeapList { leaps, expires }
+}
+
+// Returns none for a line that's blank or only a comment.
+fn parse_entry(line: Str) -> Entry? fails Problem {
+  words = line.cut('#').0.words().list()
+  if words.is_empty() { return none }
+  [time, offset] = words else fail :bad_entry
+  midnight = parse_time(time) else fail :bad_entry
+  if midnight.round_down(24h) != midnight { fail :not_midnight }
+  Entry { midnight, tai_ahead: i32.of(offset.to_int() else fail :bad_entry) else fail :bad_entry }
+}
+
+fn parse_time(text: Str) -> Moment? {
+  since_1900 = try Size.of(try text.to_int())
+  Moment.checked_from_seconds(since_1900 - packet.seconds_before_1970)
+}
+
+fn leap_between(before: Entry, entry: Entry) -> Leap fails Problem {
+  if entry.midnight <= before.midnight { fail :out_of_order }
+  change = Int(entry.tai_ahead) - before.tai_ahead
+  kind = Kind.all.first_where(kind => kind.seconds == change) else fail :bad_step
+  Leap { midnight: entry.midnight, kind }
+}
