@@ -1,11 +1,28 @@
 // These tests run the real main on a simulated network and clock.
-import server/scenarios { checkpoint, send_sigterm, udp_connect_to, write_bytes }
-import ./client { Reply, request }
+import sim
+import server/scenarios {
+  checkpoint, move_clock, run_command, send_sigterm, start, udp_connect_to, wait, write_bytes,
+}
+import ./client { Reply, request, utc }
 
 with scenarios
 
-fn with_server(scenario: fn()) {
-  scenarios.run(main, settings: ["--listen", "127.0.0.1:8090"], scenario)
+const usual_options = "--listen 127.0.0.1:8090 --leaps leaps"
+
+// The real leap of 2016, and a made-up one that takes a second out of 2029.
+const leap_file = "#@ 4133980800\n3644697600 36\n3692217600 37\n4102444800 36\n"
+
+// Starts the server with these extra options, a second before the scenario begins at `date`.
+fn with_server(date: Str = "2020-06-01T00:00:00Z", options: Str = "", scenario: fn()) {
+  sim.set_max_delay(0ms)  // These tests depend on exact times.
+  arguments = "{usual_options} {options}"
+  files: List<(Str, [u8])> = [("leaps", leap_file)]
+  scenarios.run(main, autostart: false, settings: arguments.words().list(), files: files, () => {
+    move_clock(utc(date) - 1s - Clock.now().round_down(1ms))
+    start([])
+    wait(utc(date) - Clock.now().round_down(1ms))
+    scenario()
+  })
 }
 
 // Sends a datagram, and returns the one that comes back, which is empty if none does.
@@ -16,11 +33,17 @@ fn exchange(datagram: [u8], name: Str = "client") -> List<u8> {
 
 fn ask() -> Reply { client.decode(exchange(request())) }
 
+// How far the served time is ahead of the machine's date, in whole milliseconds. A scene's date has
+// a made-up fraction of a millisecond, which its steady clock doesn't follow.
+fn offset() -> Duration {
+  date = Clock.now().round_down(1ms)
+  ask().time().round_down(1ms) - date
+}
+
 test "a client is told the time" {
   with_server(() => {
-    asked_at = Clock.now()
     reply = ask()
-    expect reply.time() == asked_at and reply.receive == reply.transmit
+    expect offset() == 0s and reply.receive == reply.transmit
     expect (reply.version, reply.mode, reply.poll) == (4, 4, 6)
   })
 }
@@ -56,5 +79,67 @@ test "SIGTERM stops the server cleanly" {
     since = checkpoint()
     send_sigterm()
     expect since.exit_codes() == [0]
+  })
+}
+
+test "time bends across a leap, whether the machine's date repeats the second or not" {
+  step = each(-1s, 0s)
+  with_server("2016-12-31T23:59:50Z", "--window 9s", () => {
+    began = Clock.monotonic()
+    var previous = ask().time(), asked_at = began, has_stepped = false
+    while Clock.monotonic() - began < 20s {
+      if not has_stepped and Clock.monotonic() - began >= 10s {
+        move_clock(step)
+        has_stepped = true
+      }
+
+      wait(100ms)
+      now = Clock.monotonic()
+      time = ask().time()
+      expect (now - asked_at) * 9 / 10 <= time - previous <= now - asked_at
+      previous = time
+      asked_at = now
+    }
+
+    expect offset() == -1s - step
+  })
+}
+
+test "a server that starts in a window joins the smear where it is" {
+  (date, expected) = each(
+    ("2016-12-31T18:00:00.25Z", -250ms),
+    ("2017-01-01T05:59:59.75Z", 250ms),
+    ("2029-12-31T17:59:59.75Z", 250ms),
+    ("2030-01-01T06:00:00.25Z", -250ms),
+  )
+  with_server(date, () => { expect offset() == expected })
+}
+
+test "an expired list is logged, and still used" {
+  with_server("2040-01-01T00:00:00Z", () => {
+    expect offset() == 0s
+    send_sigterm()
+    since = checkpoint()
+    start([])
+    expect since.was_logged("the list expired at 2031-01-01")
+  })
+}
+
+test "a bad option or file stops the server from starting" {
+  (options, message) = each(
+    ("--window 1s", "whole seconds"),
+    ("--window 2.5s", "whole seconds"),
+    ("--leaps missing", "no such file"),
+    ("--leaps garbage", "line 1: expected"),
+    ("--leaps close --window 25h", "overlaps"),
+  )
+  files: List<(Str, [u8])> = [
+    ("leaps", leap_file),
+    ("garbage", "what?"),
+    ("close", "0 1\n86400 2\n172800 3\n"),
+  ]
+  scenarios.run(main, autostart: false, files: files, () => {
+    ended = run_command("{usual_options} {options}")
+    expect ended.exit_code == 2 and ended.stderr.contains(message)
   })
 }

@@ -1,0 +1,32 @@
+// Keeps time from this machine's clocks.
+//
+// The date repeats a second at a leap, so it's only read to set an anchor. From there the time is
+// counted on the steady clock, which knows nothing of leaps.
+import ./smear { AtomicTime, Schedule }
+
+// Both of the machine's clocks, read together.
+pub data Sample { date: Moment, steady: MonotonicTime }
+
+pub fn sample() -> Sample { Sample { steady: Clock.monotonic(), date: Clock.now() } }
+
+pub type LocalClock { anchor: Sample }
+
+pub fn LocalClock.new(now: Sample) -> LocalClock { LocalClock { anchor: now } }
+
+pub fn LocalClock.time(self, schedule: Schedule, now: Sample) -> AtomicTime {
+  schedule.atomic(@anchor.date).plus(now.steady - @anchor.steady)
+}
+
+// Served time doesn't run backward between two samples, whatever the date does between them.
+pub proof fn never_runs_backward(
+  clock: LocalClock,
+  schedule: Schedule,
+  first: Sample,
+  next: Sample,
+) {
+  require first.steady <= next.steady
+  claim schedule.smeared(clock.time(schedule, first))
+    <= schedule.smeared(clock.time(schedule, next))
+
+  smear.never_runs_backward(schedule, clock.time(schedule, first), clock.time(schedule, next))
+}

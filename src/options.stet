@@ -1,0 +1,38 @@
+// The command line, and the files that it names.
+import cli
+import io
+import net
+import server/config
+import ./leap_list
+import ./smear { Schedule }
+
+const max_file_size = 16 << 20
+
+type Window = Duration
+  where 2s <= it <= 8760h and it.micros() % 1_000_000 == 0,
+    "has to be whole seconds, from 2s to 365d"
+
+// An SNTP server that spreads each leap second smoothly over hours.
+pub data Options {
+  listen: net.Address,   // the UDP address to answer on
+  leaps: cli.File,       // the leap seconds, in the format of leap-seconds.list
+  window: Window = 24h,  // how long each smear takes, centered on its leap
+}
+
+pub Options is cli.Cli
+
+pub fn load_schedule(file: Path, window: Window) -> Schedule {
+  list = leap_list.parse(read(file)) catch leap_list.BadList(e) {
+    fail config.exit_error(2, "{file}: {e}")
+  }
+
+  if list.expires is some(expiry) and expiry <= Clock.now() {
+    Log.line("{file}: the list expired at {expiry}, so it may lack a leap second")
+  }
+
+  Schedule(list.leaps, window.seconds()) catch e { fail config.exit_error(2, "{file}: {e}") }
+}
+
+fn read(file: Path) -> Text {
+  io.read_text(file, max_file_size) catch e { fail config.exit_error(2, "{e}") }
+}
