@@ -2,6 +2,7 @@
 //
 // The date repeats a second at a leap, so it's only read to set an anchor. From there the time is
 // counted on the steady clock, which knows nothing of leaps.
+import ./accuracy { Reading }
 import ./smear { AtomicTime, Schedule }
 
 // Both of the machine's clocks, read together.
@@ -13,8 +14,12 @@ pub type LocalClock { anchor: Sample }
 
 pub fn LocalClock.new(now: Sample) -> LocalClock { LocalClock { anchor: now } }
 
-pub fn LocalClock.time(self, schedule: Schedule, now: Sample) -> AtomicTime {
+fn LocalClock.time(self, schedule: Schedule, now: Sample) -> AtomicTime {
   schedule.atomic(@anchor.date).plus(now.steady - @anchor.steady)
+}
+
+pub fn LocalClock.read(self, schedule: Schedule, now: Sample) -> Reading {
+  Reading { now: @time(schedule, now), confirmed: none }
 }
 
 // Served time doesn't run backward between two samples, whatever the date does between them.
@@ -25,8 +30,8 @@ pub proof fn never_runs_backward(
   next: Sample,
 ) {
   require first.steady <= next.steady
-  claim schedule.smeared(clock.time(schedule, first))
-    <= schedule.smeared(clock.time(schedule, next))
+  claim schedule.smeared(clock.read(schedule, first).now)
+    <= schedule.smeared(clock.read(schedule, next).now)
 
   smear.never_runs_backward(schedule, clock.time(schedule, first), clock.time(schedule, next))
 }

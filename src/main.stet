@@ -4,6 +4,7 @@ import error
 import net
 import serving
 import tasks
+import ./answer { Service }
 import ./local_clock { LocalClock }
 import ./options as command_line { Options }
 import ./server
@@ -12,6 +13,7 @@ import ./server
 fn main() {
   options = cli.read<Options>("smeard")
   schedule = command_line.load_schedule(options.leaps.path(), options.window)
+  service = Service { schedule, policy: options.policy() }
   clock = LocalClock(local_clock.sample())
   _serving = serving.begin()
   socket = net.listen_udp(options.listen.host, options.listen.port)
@@ -19,7 +21,7 @@ fn main() {
   Console.line("listening on {options.listen.line_with_port(port)}")
   was_told_to_stop = tasks.cancel_when(
     () => {
-      server.serve(socket, schedule, clock)
+      server.serve(socket, service, clock)
       tasks.is_canceled()
     },
     () => { _ = Signal.wait_for_term() },

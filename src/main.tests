@@ -129,6 +129,9 @@ test "a bad option or file stops the server from starting" {
   (options, message) = each(
     ("--window 1s", "whole seconds"),
     ("--window 2.5s", "whole seconds"),
+    ("--drift 0", "--drift"),
+    ("--max-error 19h", "--max-error"),
+    ("--base-error 2s", "--base-error is above --max-error"),
     ("--leaps missing", "no such file"),
     ("--leaps garbage", "line 1: expected"),
     ("--leaps close --window 25h", "overlaps"),

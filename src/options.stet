@@ -3,6 +3,7 @@ import cli
 import io
 import net
 import server/config
+import ./accuracy { PartsPerMillion, Policy, StatedError }
 import ./leap_list
 import ./smear { Schedule }
 
@@ -14,12 +15,19 @@ type Window = Duration
 
 // An SNTP server that spreads each leap second smoothly over hours.
 pub data Options {
-  listen: net.Address,   // the UDP address to answer on
-  leaps: cli.File,       // the leap seconds, in the format of leap-seconds.list
-  window: Window = 24h,  // how long each smear takes, centered on its leap
-}
+  listen: net.Address,             // the UDP address to answer on
+  leaps: cli.File,                 // the leap seconds, in the format of leap-seconds.list
+  window: Window = 24h,            // how long each smear takes, centered on its leap
+  base_error: StatedError = 10ms,  // the error at the moment of a confirmation
+  drift: PartsPerMillion = 15,     // how many microseconds the error grows each second
+  max_error: StatedError = 1s,     // the error above which the server is unsynchronized
+} where base_error <= max_error, "--base-error is above --max-error"
 
 pub Options is cli.Cli
+
+pub fn Options.policy(self) -> Policy {
+  Policy { base_error: @base_error, drift: @drift, max_error: @max_error }
+}
 
 pub fn load_schedule(file: Path, window: Window) -> Schedule {
   list = leap_list.parse(read(file)) catch leap_list.BadList(e) {

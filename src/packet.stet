@@ -41,6 +41,9 @@ pub spec fn is_request(datagram: [u8]) -> Bool {
 // Converts microseconds since 1970 to NTP's fixed-point seconds, which start again at 0 in 2036.
 // The fraction is rounded up, so that a client that rounds down gets the same microsecond back.
 pub fn timestamp(micros: Int) -> u64 {
+  claim result
+    == ((micros + 2_208_988_800_000_000) * (1 << 32)).ceil_div(1_000_000).floor_mod(1 << 64)
+
   seconds = u32.wrap(micros.floor_div(1_000_000) + seconds_before_1970)
   fraction = (micros.floor_mod(1_000_000) * (1 << 32)).ceil_div(1_000_000)
   u64(seconds) * (1 << 32) + u64(fraction)
@@ -58,8 +61,7 @@ type Fields {
 }
 
 fn Request.reply(self, fields: Fields) -> List<u8> {
-  claim result.size == 48 and result.be64(24) == @transmit
-  claim not is_request(result)
+  claim is_reply_to(result, self)
 
   // A leap is never announced, or clients would apply it on top of the smear.
   leap_indicator: u8 = if fields.is_synchronized { 0 } else { 3 }
@@ -75,15 +77,32 @@ fn Request.reply(self, fields: Fields) -> List<u8> {
   bytes
 }
 
-// Nothing vouches for the clock yet, so this says that it's unsynchronized.
-pub fn Request.time_reply(self, micros: Int) -> List<u8> {
+// A reply is no larger than its request, echoes its timestamp, and would get no reply itself.
+pub spec fn is_reply_to(bytes: [u8], request: Request) -> Bool {
+  bytes.size == 48 and bytes.be64(24) == request.transmit and not is_request(bytes)
+}
+
+// Times are in microseconds since 1970, and the error is in microseconds, or none if it's unknown.
+pub data Status { time: Int, confirmed: Int?, error: Int?, is_synchronized: Bool }
+
+pub fn Request.time_reply(self, status: Status) -> List<u8> {
   @reply(Fields {
-    is_synchronized: false,
-    stratum: 16,
+    is_synchronized: status.is_synchronized,
+    // Stratum 0 can also mean unsynchronized, but SNTP clients take it for an order to go away.
+    stratum: if status.is_synchronized { 1 } else { 16 },
     poll: @poll,
-    root_dispersion: u32.max_value(),
+    root_dispersion: dispersion(status.error),
     reference_id: ['L', 'O', 'C', 'L'],
-    reference_time: 0,
-    time: timestamp(micros),
+    reference_time: status.confirmed.map(micros => timestamp(micros)) else 0,
+    time: timestamp(status.time),
   })
+}
+
+// In 65,536ths of a second, rounded up. An error that's unknown or doesn't fit gets the most.
+fn dispersion(error: Int?) -> u32 {
+  if error is some(micros) and 0 <= micros <= 65_535_000_000 {
+    u32((micros * 65_536).ceil_div(1_000_000))
+  } else {
+    u32.max_value()
+  }
 }

@@ -1,13 +1,13 @@
 // Answers each datagram as it arrives.
 import net
+import ./answer { Service }
 import ./local_clock { LocalClock }
 import ./packet
-import ./smear { Schedule }
 
 const max_datagram_size = 65_535
 
 // Returns when it's canceled, or if the socket fails.
-pub fn serve(socket: net.Socket, schedule: Schedule, clock: LocalClock) {
+pub fn serve(socket: net.Socket, service: Service, clock: LocalClock) {
   var datagram = List<u8>()
   datagram.reserve(max_datagram_size + 1)
   loop {
@@ -19,9 +19,9 @@ pub fn serve(socket: net.Socket, schedule: Schedule, clock: LocalClock) {
     }
 
     request = packet.parse_request(datagram) else continue
-    time = schedule.smeared(clock.time(schedule, local_clock.sample()))
+    reading = clock.read(service.schedule, local_clock.sample())
 
     // A reply that can't be sent is like one that was lost: the client asks again.
-    _ = Udp.reply(socket, sender, request.time_reply(time))
+    _ = Udp.reply(socket, sender, service.time_reply(request, reading))
   }
 }
