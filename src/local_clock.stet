@@ -1,16 +1,25 @@
 // Keeps time from this machine's clocks.
 //
-// The date repeats a second at a leap, so it's only read to set an anchor. From there the time is
-// counted on the steady clock, which knows nothing of leaps.
+// The date repeats a second at a leap, so it only sets an anchor, at the start and at each
+// confirmation. From there the time is counted on the steady clock, which knows nothing of leaps.
 import ./accuracy { Reading }
-import ./smear { AtomicTime, Schedule }
+import ./smear { AtomicTime, Leap, Schedule }
+
+// This close to a leap, the date doesn't tell which second it is.
+const leap_margin = 2s
+
+pub shared port Machine = LocalClock { read, confirm }
 
 // Both of the machine's clocks, read together.
 pub data Sample { date: Moment, steady: MonotonicTime }
 
 pub fn sample() -> Sample { Sample { steady: Clock.monotonic(), date: Clock.now() } }
 
-pub type LocalClock { anchor: Sample }
+pub type LocalClock {
+  anchor: Sample,
+  confirmed: Moment? = none,
+  last_seen: Moment? = none,  // the latest confirmation, even if it was ignored
+}
 
 pub fn LocalClock.new(now: Sample) -> LocalClock { LocalClock { anchor: now } }
 
@@ -19,7 +28,43 @@ fn LocalClock.time(self, schedule: Schedule, now: Sample) -> AtomicTime {
 }
 
 pub fn LocalClock.read(self, schedule: Schedule, now: Sample) -> Reading {
-  Reading { now: @time(schedule, now), confirmed: none }
+  Reading { now: @time(schedule, now), confirmed: @confirmed.map(date => schedule.atomic(date)) }
+}
+
+pub type Outcome = accepted | seen_before | in_future | across_leap
+
+// Takes the operator's word that the date was right at `confirmed`, and so is right now.
+pub fn LocalClock.confirm(
+  edit self,
+  schedule: Schedule,
+  confirmed: Moment,
+  now: Sample,
+) -> Outcome {
+  claim if result is :accepted {
+    @anchor == now and @confirmed == confirmed
+  } else {
+    @anchor == old @anchor and @confirmed == old @confirmed
+  }
+
+  // The second that a leap repeats or skips never becomes the anchor.
+  claim if result is :accepted {
+    every leap in schedule.leaps { (now.date - leap.midnight).abs() > 1s }
+  }
+
+  // Reading the file again says nothing new about a date that may have been changed since.
+  if @last_seen == confirmed { return :seen_before }
+  @last_seen = confirmed
+  if confirmed > now.date { return :in_future }
+
+  // A date that was right before a leap is a second off if the machine ignored it.
+  if schedule.leaps.any(leap => is_during(leap, confirmed, now.date)) { return :across_leap }
+  @anchor = now
+  @confirmed = confirmed
+  :accepted
+}
+
+fn is_during(leap: Leap, from: Moment, to: Moment) -> Bool {
+  from - leap.midnight < leap_margin and leap.midnight - to < leap_margin
 }
 
 // Served time doesn't run backward between two samples, whatever the date does between them.

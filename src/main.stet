@@ -4,8 +4,11 @@ import error
 import net
 import serving
 import tasks
+import server/config
+import ./accuracy { Reading }
 import ./answer { Service }
-import ./local_clock { LocalClock }
+import ./confirmation
+import ./local_clock { LocalClock, Machine }
 import ./options as command_line { Options }
 import ./server
 
@@ -14,14 +17,29 @@ fn main() {
   options = cli.read<Options>("smeard")
   schedule = command_line.load_schedule(options.leaps.path(), options.window)
   service = Service { schedule, policy: options.policy() }
-  clock = LocalClock(local_clock.sample())
+  serve_local_clock(options.listen, service, options.confirmed.path())
+}
+
+fn serve_local_clock(address: net.Address, service: Service, file: Path) {
+  confirmed = confirmation.read(file) catch e { fail config.exit_error(2, "{e}") }
+  if confirmed is none { Log.line("unsynchronized until a time is written to {file}") }
+  with Machine = LocalClock(local_clock.sample()) {
+    confirmation.apply(service.schedule, confirmed)
+    tasks.cancel_when(
+      () => serve(address, service, () => Machine.read(service.schedule, local_clock.sample())),
+      () => confirmation.watch(file, service.schedule),
+    )
+  }
+}
+
+fn serve(address: net.Address, service: Service, read_clock: fn() -> Reading) {
   _serving = serving.begin()
-  socket = net.listen_udp(options.listen.host, options.listen.port)
+  socket = net.listen_udp(address.host, address.port)
   port = LocalPort.of_socket(socket) else panic("an open UDP socket has a port")
-  Console.line("listening on {options.listen.line_with_port(port)}")
+  Console.line("listening on {address.line_with_port(port)}")
   was_told_to_stop = tasks.cancel_when(
     () => {
-      server.serve(socket, service, clock)
+      server.answer_requests(socket, service, read_clock)
       tasks.is_canceled()
     },
     () => { _ = Signal.wait_for_term() },

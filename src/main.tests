@@ -2,12 +2,13 @@
 import sim
 import server/scenarios {
   checkpoint, move_clock, run_command, send_sigterm, start, udp_connect_to, wait, write_bytes,
+  write_file, reload_config,
 }
 import ./client { Reply, request, utc }
 
 with scenarios
 
-const usual_options = "--listen 127.0.0.1:8090 --leaps leaps"
+const usual_options = "--listen 127.0.0.1:8090 --leaps leaps --confirmed confirmed"
 
 // The real leap of 2016, and a made-up one that takes a second out of 2029.
 const leap_file = "#@ 4133980800\n3644697600 36\n3692217600 37\n4102444800 36\n"
@@ -132,6 +133,7 @@ test "a bad option or file stops the server from starting" {
     ("--drift 0", "--drift"),
     ("--max-error 19h", "--max-error"),
     ("--base-error 2s", "--base-error is above --max-error"),
+    ("--confirmed garbage", "expected a time"),
     ("--leaps missing", "no such file"),
     ("--leaps garbage", "line 1: expected"),
     ("--leaps close --window 25h", "overlaps"),
@@ -144,5 +146,79 @@ test "a bad option or file stops the server from starting" {
   scenarios.run(main, autostart: false, files: files, () => {
     ended = run_command("{usual_options} {options}")
     expect ended.exit_code == 2 and ended.stderr.contains(message)
+  })
+}
+
+// Writes the machine's date to the file, and gives the server time to notice.
+fn confirm() {
+  write_file("confirmed", "{Clock.now().round_down(1s)}\n")
+  wait(3s)
+}
+
+fn is_synchronized() -> Bool { ask() is Reply { leap_indicator: 0, stratum: 1, .. } }
+
+// In whole tenths of a second.
+fn stated_error() -> Duration { Int(ask().root_dispersion) * 10 / 65_536 * 100ms }
+
+test "the error grows from each confirmation, and past the limit the server is unsynchronized" {
+  with_server(options: "--drift 10000", () => {
+    expect ask() is Reply { leap_indicator: 3, stratum: 16, .. }
+    for _ in 0..2 {
+      confirm()
+      expect is_synchronized() and stated_error() == 0s
+      wait(50s)
+      expect is_synchronized() and stated_error() == 500ms
+      wait(45s)
+      expect is_synchronized() and stated_error() == 900ms
+      wait(2s)
+      expect ask() is Reply { leap_indicator: 3, stratum: 16, .. } and stated_error() == 1s
+    }
+  })
+}
+
+test "neither a restart nor a reload resets the error" {
+  with_server(options: "--drift 10000", () => {
+    confirm()
+    wait(50s)
+    send_sigterm()
+    start([])
+    expect is_synchronized() and stated_error() == 500ms
+    reload_config([])
+    expect is_synchronized() and stated_error() == 500ms
+  })
+}
+
+test "a confirmation that can't be used leaves the last one in force" {
+  with_server(options: "--drift 10000", () => {
+    confirm()
+    write_file("confirmed", each("2020-06-01T00:00:30Z", "yesterday", ""))
+    wait(50s)
+    reload_config([])
+    expect is_synchronized() and stated_error() == 500ms
+  })
+}
+
+test "a date that was set is only served once it's confirmed" {
+  step = each(1h, -1h)
+  with_server(() => {
+    confirm()
+    move_clock(step)
+    reload_config([])
+    expect offset() == -step
+    confirm()
+    expect is_synchronized() and offset() == 0s
+  })
+}
+
+test "a server stays synchronized through a leap, but after a restart it needs confirming" {
+  with_server("2016-12-31T23:59:50Z", () => {
+    confirm()
+    wait(20s)
+    expect is_synchronized()
+    send_sigterm()
+    start([])
+    expect not is_synchronized()
+    confirm()
+    expect is_synchronized()
   })
 }

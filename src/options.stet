@@ -15,12 +15,13 @@ type Window = Duration
 
 // An SNTP server that spreads each leap second smoothly over hours.
 pub data Options {
-  listen: net.Address,             // the UDP address to answer on
-  leaps: cli.File,                 // the leap seconds, in the format of leap-seconds.list
-  window: Window = 24h,            // how long each smear takes, centered on its leap
+  listen: net.Address,  // the UDP address to answer on
+  leaps: cli.File,  // the leap seconds, in the format of leap-seconds.list
+  confirmed: cli.File,  // holds the time at which this machine's clock was last found right
+  window: Window = 24h,  // how long each smear takes, centered on its leap
   base_error: StatedError = 10ms,  // the error at the moment of a confirmation
-  drift: PartsPerMillion = 15,     // how many microseconds the error grows each second
-  max_error: StatedError = 1s,     // the error above which the server is unsynchronized
+  drift: PartsPerMillion = 15,  // how many microseconds the error grows each second
+  max_error: StatedError = 1s,  // the error above which the server is unsynchronized
 } where base_error <= max_error, "--base-error is above --max-error"
 
 pub Options is cli.Cli

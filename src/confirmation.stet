@@ -1,0 +1,30 @@
+// The file in which the operator writes when they last found this machine's clock right.
+import error
+import io
+import settings
+import time
+import ./local_clock { Machine }
+import ./smear { Schedule }
+
+const max_file_size = 1024
+
+// Returns none if there's no such file yet.
+pub fn read(file: Path) -> Moment? fails io.Error | error.Error {
+  text = io.read_text(file, max_file_size) catch io.Error { reason: :missing, .. } { return none }
+  time.parse(text.trim()) else fail error.other("{file}: expected a time like 2027-01-06T09:30:00Z")
+}
+
+pub fn apply(schedule: Schedule, date: Moment?) {
+  confirmed = date else return
+  match Machine.confirm(schedule, confirmed, local_clock.sample()) {
+    :seen_before => {}
+    :accepted => Log.line("the clock was confirmed at {confirmed}")
+    :in_future => Log.line("ignored the confirmation at {confirmed}, which is in the future")
+    :across_leap => Log.line("ignored the confirmation at {confirmed}: confirm after the leap")
+  }
+}
+
+// Applies each change to the file, until it's canceled.
+pub fn watch(file: Path, schedule: Schedule) {
+  settings.on_reload([file], 1s, _ => read(file), date => apply(schedule, date))
+}
