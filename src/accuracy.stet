@@ -1,8 +1,11 @@
 // Estimates how wrong the served time may be.
 import ./smear { AtomicTime }
 
-// What a clock says, and when the operator last found it right.
-pub data Reading { now: AtomicTime, confirmed: AtomicTime? }
+pub data Reading {
+  now: AtomicTime,
+  confirmed: AtomicTime?,  // when the operator last found the clock right
+  jump: Duration = 0s,     // how far the machine's date has jumped since then, either way
+}
 
 // A reply has no room to state a larger error than this.
 pub type StatedError = Duration where 0s <= it <= 65_535s
@@ -25,7 +28,7 @@ pub fn Policy.error(self, reading: Reading) -> Int? {
 
   // The seconds are taken apart from their fraction, so that the product can't overflow.
   drifted = age / 1_000_000 * @drift + (age % 1_000_000 * @drift).ceil_div(1_000_000)
-  @base_error.micros() + drifted
+  @base_error.micros() + reading.jump.micros().abs() + drifted
 }
 
 pub spec fn is_confirmed(reading: Reading) -> Bool {
@@ -36,10 +39,10 @@ pub spec fn is_confirmed(reading: Reading) -> Bool {
 pub spec fn Policy.exact_error(self, reading: Reading) -> Int {
   confirmed = reading.confirmed else reading.now
   age = reading.now.since_1970.micros() - confirmed.since_1970.micros()
-  @base_error.micros() * 1_000_000 + age * @drift
+  (@base_error.micros() + reading.jump.micros().abs()) * 1_000_000 + age * @drift
 }
 
-// Until the next confirmation the error never shrinks, and each second adds to it.
+// Between confirmations and jumps the error never shrinks, and each second adds to it.
 pub proof fn error_grows(policy: Policy, reading: Reading, later: AtomicTime) {
   require is_confirmed(reading), reading.now.since_1970 <= later.since_1970
   claim policy.error(reading) is some(first)

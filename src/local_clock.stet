@@ -28,7 +28,28 @@ fn LocalClock.time(self, schedule: Schedule, now: Sample) -> AtomicTime {
 }
 
 pub fn LocalClock.read(self, schedule: Schedule, now: Sample) -> Reading {
-  Reading { now: @time(schedule, now), confirmed: @confirmed.map(date => schedule.atomic(date)) }
+  Reading {
+    now: @time(schedule, now),
+    confirmed: @confirmed.map(date => schedule.atomic(date)),
+    jump: @jump(schedule, now),
+  }
+}
+
+// The two clocks part when the date is set, or when the machine sleeps and the steady clock stops.
+// Either could be the wrong one, so the gap counts as error. A listed leap excuses up to a second
+// in its own direction, since a machine may step its date for it or ignore it.
+fn LocalClock.jump(self, schedule: Schedule, now: Sample) -> Duration {
+  expected = @anchor.date + (now.steady - @anchor.steady)
+  var earliest = expected, latest = expected
+  for leap in schedule.leaps {
+    if not is_during(leap, @anchor.date, expected) { continue }
+    match leap.kind {
+      :inserted => earliest -= 1s
+      :deleted => latest += 1s
+    }
+  }
+
+  if now.date < earliest { now.date - earliest } else { max(now.date - latest, 0s) }
 }
 
 pub type Outcome = accepted | seen_before | in_future | across_leap

@@ -1,5 +1,5 @@
 import ./client { utc }
-import ./smear { Leap }
+import ./smear { Kind, Leap }
 
 fn leap_of_2016() -> Schedule {
   Schedule([Leap { midnight: utc("2017-01-01T00:00:00Z"), kind: :inserted }], 3600)
@@ -37,4 +37,25 @@ test "confirming through a leap never turns the time back" {
     expect served > previous
     previous = served
   }
+}
+
+test "a leap excuses a step of the date only in its own direction, and once it's due" {
+  (kind, elapsed, step, jump) = each(
+    (Kind.inserted, 30s, -1s, -1s),
+    (Kind.inserted, 60s, -1s, 0s),
+    (Kind.inserted, 90s, 0s, 0s),
+    (Kind.inserted, 90s, -3s, -2s),
+    (Kind.inserted, 90s, 1s, 1s),
+    (Kind.deleted, 59s, 1s, 0s),
+    (Kind.deleted, 90s, -1s, -1s),
+  )
+  schedule = Schedule([Leap { midnight: utc("2017-01-01T00:00:00Z"), kind }], 3600)
+  start = sample_at("2016-12-31T23:59:00Z", 0s)
+  now = Sample { date: start.date + elapsed + step, steady: start.steady + elapsed }
+  expect LocalClock(start).read(schedule, now).jump == jump
+}
+
+test "a leap from before the anchor excuses nothing" {
+  clock = LocalClock(sample_at("2017-01-01T00:01:00Z", 0s))
+  expect clock.read(leap_of_2016(), sample_at("2017-01-01T00:01:09Z", 10s)).jump == -1s
 }

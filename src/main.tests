@@ -204,7 +204,7 @@ test "a date that was set is only served once it's confirmed" {
     confirm()
     move_clock(step)
     reload_config([])
-    expect offset() == -step
+    expect not is_synchronized() and offset() == -step
     confirm()
     expect is_synchronized() and offset() == 0s
   })
@@ -213,12 +213,22 @@ test "a date that was set is only served once it's confirmed" {
 test "a server stays synchronized through a leap, but after a restart it needs confirming" {
   with_server("2016-12-31T23:59:50Z", () => {
     confirm()
-    wait(20s)
-    expect is_synchronized()
+    wait(7s)
+    move_clock(each(-1s, 0s))
+    expect is_synchronized() and stated_error() == 0s
+    wait(10s)
     send_sigterm()
     start([])
     expect not is_synchronized()
     confirm()
     expect is_synchronized()
+  })
+}
+
+test "a small jump of the date is added to the stated error" {
+  with_server(() => {
+    confirm()
+    move_clock(each(500ms, -500ms))
+    expect is_synchronized() and stated_error() == 500ms
   })
 }
