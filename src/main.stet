@@ -17,7 +17,17 @@ fn main() {
   options = cli.read<Options>("smeard")
   schedule = command_line.load_schedule(options.leaps.path(), options.window)
   service = Service { schedule, policy: options.policy() }
-  serve_local_clock(options.listen, service, options.confirmed.path())
+  match (options.confirmed, options.script) {
+    (some(file), none) => serve_local_clock(options.listen, service, file.path())
+    (none, some(file)) => serve_script(options.listen, service, file.path())
+    else => fail cli.invalid("smeard", "give either --confirmed or --script")
+  }
+}
+
+fn serve_script(address: net.Address, service: Service, file: Path) {
+  script = command_line.load_script(file, service.schedule)
+  began = Clock.monotonic()
+  serve(address, service, () => script.read(Clock.monotonic() - began))
 }
 
 fn serve_local_clock(address: net.Address, service: Service, file: Path) {

@@ -134,6 +134,7 @@ test "a bad option or file stops the server from starting" {
     ("--max-error 19h", "--max-error"),
     ("--base-error 2s", "--base-error is above --max-error"),
     ("--confirmed garbage", "expected a time"),
+    ("--script garbage", "either --confirmed or --script"),
     ("--leaps missing", "no such file"),
     ("--leaps garbage", "line 1: expected"),
     ("--leaps close --window 25h", "overlaps"),
@@ -231,4 +232,31 @@ test "a small jump of the date is added to the stated error" {
     move_clock(each(500ms, -500ms))
     expect is_synchronized() and stated_error() == 500ms
   })
+}
+
+test "a scripted clock rehearses a day's smear, and the loss of synchronization, in seconds" {
+  script = """
+    0s set 2016-12-31T12:00:00Z
+    0s speed 0
+    0s confirm
+    10s speed 86401
+    10.5s speed 0
+    20s speed 86401
+    20.5s speed 0
+    30s confirm
+    """
+  scenarios.run(
+    main,
+    settings: ["--listen", "127.0.0.1:8090", "--leaps", "leaps", "--script", "script"],
+    files: [("leaps", leap_file), ("script", script)],
+    () => {
+      expect is_synchronized() and ask().time() == utc("2016-12-31T12:00:00Z")
+      wait(15s)
+      expect is_synchronized() and ask().time() == utc("2017-01-01T00:00:00Z")
+      wait(10s)
+      expect not is_synchronized() and ask().time() == utc("2017-01-01T12:00:00Z")
+      wait(10s)
+      expect is_synchronized()
+    },
+  )
 }

@@ -5,6 +5,7 @@ import net
 import server/config
 import ./accuracy { PartsPerMillion, Policy, StatedError }
 import ./leap_list
+import ./script { Script }
 import ./smear { Schedule }
 
 const max_file_size = 16 << 20
@@ -17,7 +18,8 @@ type Window = Duration
 pub data Options {
   listen: net.Address,  // the UDP address to answer on
   leaps: cli.File,  // the leap seconds, in the format of leap-seconds.list
-  confirmed: cli.File,  // holds the time at which this machine's clock was last found right
+  confirmed: cli.File?,  // holds the time at which this machine's clock was last found right
+  script: cli.File?,  // serve a scripted clock, and not this machine's
   window: Window = 24h,  // how long each smear takes, centered on its leap
   base_error: StatedError = 10ms,  // the error at the moment of a confirmation
   drift: PartsPerMillion = 15,  // how many microseconds the error grows each second
@@ -40,6 +42,12 @@ pub fn load_schedule(file: Path, window: Window) -> Schedule {
   }
 
   Schedule(list.leaps, window.seconds()) catch e { fail config.exit_error(2, "{file}: {e}") }
+}
+
+pub fn load_script(file: Path, schedule: Schedule) -> Script {
+  script.parse(read(file), schedule) catch script.BadScript(e) {
+    fail config.exit_error(2, "{file}: {e}")
+  }
 }
 
 fn read(file: Path) -> Text {

@@ -1,0 +1,41 @@
+import ./client { utc }
+import ./smear { AtomicTime }
+
+fn at(date: Str) -> AtomicTime { AtomicTime { since_1970: utc(date) - Moment.epoch() } }
+
+test "the clock follows each event from its time on" {
+  script = parse(
+    """
+      # A comment.
+      0s set 2020-01-01T00:00:00Z
+      10s speed 60  # a minute each second
+      20s confirm
+      30s speed 0
+
+      1m set 1999-01-01T00:00:00Z
+      1m speed 1
+      """,
+    Schedule([], 2),
+  )
+  confirmed = at("2020-01-01T00:10:10Z")
+  expect script.read(5s) == Reading { now: at("2020-01-01T00:00:05Z"), confirmed: none }
+  expect script.read(11s) == Reading { now: at("2020-01-01T00:01:10Z"), confirmed: none }
+  expect script.read(20s) == Reading { now: confirmed, confirmed }
+  expect script.read(59s) == Reading { now: at("2020-01-01T00:20:10Z"), confirmed }
+  expect script.read(61s) == Reading { now: at("1999-01-01T00:00:01Z"), confirmed: none }
+}
+
+test "a bad line is refused with its number" {
+  (text, problem) = each(
+    ("\n0s confirm", Problem.no_start),
+    ("\n1s set 2020-01-01T00:00:00Z", Problem.no_start),
+    ("\n0s set tomorrow", Problem.bad_event),
+    ("\nsoon confirm", Problem.bad_event),
+    ("\n0s speed -1", Problem.bad_event),
+    ("0s set 2020-01-01T00:00:00Z\n-1s confirm", Problem.out_of_order),
+  )
+  expect parse(text, Schedule([], 2)) fails BadScript { line_number: 2, problem: found }
+    and found == problem
+}
+
+expect parse("", Schedule([], 2)) fails BadScript { problem: :no_start, .. }
