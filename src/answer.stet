@@ -2,8 +2,9 @@
 import ./accuracy { Policy, Reading, is_confirmed }
 import ./packet { Request, Status }
 import ./smear { Schedule }
+import ./throttle { Pace }
 
-pub data Service { schedule: Schedule, policy: Policy }
+pub data Service { schedule: Schedule, policy: Policy, pace: Pace }
 
 pub fn Service.time_reply(self, request: Request, reading: Reading) -> List<u8> {
   claim packet.is_reply_to(result, request)

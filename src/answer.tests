@@ -7,7 +7,8 @@ fn reply_at(age: Duration?) -> Reply {
   now = AtomicTime { since_1970: utc("2020-06-01T00:00:00Z") - Moment.epoch() }
   request = packet.parse_request(client.request()) else panic("that's a request")
   reading = Reading { now, confirmed: age.map(elapsed => now.plus(-elapsed)) }
-  client.decode(Service { schedule: Schedule([], 2), policy }.time_reply(request, reading))
+  service = Service { schedule: Schedule([], 2), policy, pace: Pace { interval: 8s, burst: 8 } }
+  client.decode(service.time_reply(request, reading))
 }
 
 test "the error is stated in 65,536ths of a second, rounded up" {

@@ -16,7 +16,7 @@ import ./server
 fn main() {
   options = cli.read<Options>("smeard")
   schedule = command_line.load_schedule(options.leaps.path(), options.window)
-  service = Service { schedule, policy: options.policy() }
+  service = Service { schedule, policy: options.policy(), pace: options.pace() }
   match (options.confirmed, options.script) {
     (some(file), none) => serve_local_clock(options.listen, service, file.path())
     (none, some(file)) => serve_script(options.listen, service, file.path())

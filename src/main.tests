@@ -1,5 +1,6 @@
 // These tests run the real main on a simulated network and clock.
 import sim
+import tasks
 import server/scenarios {
   checkpoint, move_clock, run_command, send_sigterm, start, udp_connect_to, wait, write_bytes,
   write_file, reload_config,
@@ -85,7 +86,7 @@ test "SIGTERM stops the server cleanly" {
 
 test "time bends across a leap, whether the machine's date repeats the second or not" {
   step = each(-1s, 0s)
-  with_server("2016-12-31T23:59:50Z", "--window 9s", () => {
+  with_server("2016-12-31T23:59:50Z", "--window 9s --min-interval 100ms", () => {
     began = Clock.monotonic()
     var previous = ask().time(), asked_at = began, has_stepped = false
     while Clock.monotonic() - began < 20s {
@@ -135,6 +136,8 @@ test "a bad option or file stops the server from starting" {
     ("--base-error 2s", "--base-error is above --max-error"),
     ("--confirmed garbage", "expected a time"),
     ("--script garbage", "either --confirmed or --script"),
+    ("--burst 0", "--burst"),
+    ("--min-interval 0s", "--min-interval"),
     ("--leaps missing", "no such file"),
     ("--leaps garbage", "line 1: expected"),
     ("--leaps close --window 25h", "overlaps"),
@@ -259,4 +262,44 @@ test "a scripted clock rehearses a day's smear, and the loss of synchronization,
       expect is_synchronized()
     },
   )
+}
+
+fn is_kiss(reply: Reply) -> Bool {
+  reply is Reply { leap_indicator: 3, stratum: 0, .. } and reply.reference_id == "RATE"
+}
+
+test "a client that polls too often is told to back off, and is served again once it does" {
+  with_server(() => {
+    confirm()
+    for _ in 0..8 { expect is_synchronized() }
+    for (asked, told) in [(u8(0), u8(3)), (6, 6), (0xfe, 3)] {
+      kiss = client.decode(exchange(request(0xdead_beef, poll: asked)))
+      expect is_kiss(kiss) and kiss.poll == told
+      expect [kiss.origin, kiss.receive, kiss.transmit] == [0xdead_beef; 3]
+    }
+
+    for _ in 0..20 {
+      wait(8s)
+      expect is_synchronized()
+    }
+  })
+}
+
+test "moving the date earns a client no more requests" {
+  with_server(options: "--burst 1", () => {
+    expect not is_kiss(ask())
+    move_clock(1h)
+    expect is_kiss(ask())
+  })
+}
+
+test "clients at one address share its burst, and each gets its own timestamp back" {
+  with_server(options: "--burst 3", () => {
+    replies = simulate(only: [], () => tasks.map_index(5, i => {
+      client.decode(exchange(request(u64(i)), "client-{i}"))
+    }))
+
+    expect replies.map(reply => reply.origin) == [0, 1, 2, 3, 4]
+    expect replies.count(is_kiss) == 2
+  })
 }

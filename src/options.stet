@@ -7,6 +7,7 @@ import ./accuracy { PartsPerMillion, Policy, StatedError }
 import ./leap_list
 import ./script { Script }
 import ./smear { Schedule }
+import ./throttle { Burst, Pace, PollInterval }
 
 const max_file_size = 16 << 20
 
@@ -24,6 +25,8 @@ pub data Options {
   base_error: StatedError = 10ms,  // the error at the moment of a confirmation
   drift: PartsPerMillion = 15,  // how many microseconds the error grows each second
   max_error: StatedError = 1s,  // the error above which the server is unsynchronized
+  min_interval: PollInterval = 8s,  // how often an address may poll, on average
+  burst: Burst = 8,  // how many requests an address may send at once
 } where base_error <= max_error, "--base-error is above --max-error"
 
 pub Options is cli.Cli
@@ -31,6 +34,8 @@ pub Options is cli.Cli
 pub fn Options.policy(self) -> Policy {
   Policy { base_error: @base_error, drift: @drift, max_error: @max_error }
 }
+
+pub fn Options.pace(self) -> Pace { Pace { interval: @min_interval, burst: @burst } }
 
 pub fn load_schedule(file: Path, window: Window) -> Schedule {
   list = leap_list.parse(read(file)) catch leap_list.BadList(e) {

@@ -98,6 +98,23 @@ pub fn Request.time_reply(self, status: Status) -> List<u8> {
   })
 }
 
+// The "kiss-o'-death" that asks a client to wait at least 2^poll_exponent seconds between requests.
+// Its timestamps are all the client's own, so a client that ignores it learns no time from it.
+pub fn Request.rate_kiss(self, poll_exponent: u8) -> List<u8> {
+  claim result[0] / 64 == 3 and result[1] == 0 and result[12..16] == "RATE".bytes
+
+  @reply(Fields {
+    is_synchronized: false,
+    stratum: 0,
+    // The field is signed, and a client is never asked to poll faster than it meant to.
+    poll: if i8.wrap(@poll) > Int(poll_exponent) { @poll } else { poll_exponent },
+    root_dispersion: u32.max_value(),
+    reference_id: ['R', 'A', 'T', 'E'],
+    reference_time: 0,
+    time: @transmit,
+  })
+}
+
 // In 65,536ths of a second, rounded up. An error that's unknown or doesn't fit gets the most.
 fn dispersion(error: Int?) -> u32 {
   if error is some(micros) and 0 <= micros <= 65_535_000_000 {

@@ -3,11 +3,22 @@ import net
 import ./accuracy { Reading }
 import ./answer { Service }
 import ./packet
+import ./throttle { Throttle }
 
 const max_datagram_size = 65_535
 
 // Returns when it's canceled, or if the socket fails.
 pub fn answer_requests(socket: net.Socket, service: Service, read_clock: fn() -> Reading) {
+  // All that's ever sent is a reply to the request that just came, and it goes to its sender.
+  claim before Udp.reply(_, to, _) {
+    last Udp.receive(_, _, _) returned :ok(_, sender) and to == sender
+  } except [read_clock]
+
+  claim before Udp.reply(_, _, bytes) {
+    last packet.parse_request(_) returned some(request) and packet.is_reply_to(bytes, request)
+  } except [read_clock]
+
+  var throttle = Throttle(service.pace)
   var datagram = List<u8>()
   datagram.reserve(max_datagram_size + 1)
   loop {
@@ -19,8 +30,14 @@ pub fn answer_requests(socket: net.Socket, service: Service, read_clock: fn() ->
     }
 
     request = packet.parse_request(datagram) else continue
+    client = sender.endpoint()?.address else panic("a UDP sender has an address")
+    reply = if throttle.allows(client, Clock.monotonic()) {
+      service.time_reply(request, read_clock())
+    } else {
+      request.rate_kiss(throttle.poll_exponent)
+    }
 
     // A reply that can't be sent is like one that was lost: the client asks again.
-    _ = Udp.reply(socket, sender, service.time_reply(request, read_clock()))
+    _ = Udp.reply(socket, sender, reply)
   }
 }
