@@ -1,4 +1,6 @@
 // Reads the options, and serves until SIGTERM or Ctrl-C.
+must only panic explicitly
+
 import cli
 import error
 import net
