@@ -21,6 +21,7 @@ pub fn apply(schedule: Schedule, date: Moment?) {
     :accepted => Log.line("the clock was confirmed at {confirmed}")
     :in_future => Log.line("ignored the confirmation at {confirmed}, which is in the future")
     :across_leap => Log.line("ignored the confirmation at {confirmed}: confirm after the leap")
+    :missed_leap => Log.line("ignored the confirmation at {confirmed}: the date missed the leap")
   }
 }
 

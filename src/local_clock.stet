@@ -35,11 +35,16 @@ pub fn LocalClock.read(self, schedule: Schedule, now: Sample) -> Reading {
   }
 }
 
+// What the date would be if nothing had stepped it since the anchor.
+fn LocalClock.expected_date(self, now: Sample) -> Moment {
+  @anchor.date + (now.steady - @anchor.steady)
+}
+
 // The two clocks part when the date is set, or when the machine sleeps and the steady clock stops.
 // Either could be the wrong one, so the gap counts as error. A listed leap excuses up to a second
 // in its own direction, since a machine may step its date for it or ignore it.
 fn LocalClock.jump(self, schedule: Schedule, now: Sample) -> Duration {
-  expected = @anchor.date + (now.steady - @anchor.steady)
+  expected = @expected_date(now)
   var earliest = expected, latest = expected
   for leap in schedule.leaps {
     if not is_during(leap, @anchor.date, expected) { continue }
@@ -52,7 +57,7 @@ fn LocalClock.jump(self, schedule: Schedule, now: Sample) -> Duration {
   if now.date < earliest { now.date - earliest } else { max(now.date - latest, 0s) }
 }
 
-pub type Outcome = accepted | seen_before | in_future | across_leap
+pub type Outcome = accepted | seen_before | in_future | across_leap | missed_leap
 
 // Takes the operator's word that the date was right at `confirmed`, and so is right now.
 pub fn LocalClock.confirm(
@@ -79,9 +84,19 @@ pub fn LocalClock.confirm(
 
   // A date that was right before a leap is a second off if the machine ignored it.
   if schedule.leaps.any(leap => is_during(leap, confirmed, now.date)) { return :across_leap }
+  if @has_missed_leap(schedule, now) { return :missed_leap }
   @anchor = now
   @confirmed = confirmed
   :accepted
+}
+
+// Whether a leap has passed since a confirmed anchor, and the date has run straight through it.
+// Taking that date would move served time by a second, and back again once the date is put right.
+fn LocalClock.has_missed_leap(self, schedule: Schedule, now: Sample) -> Bool {
+  leap_step = schedule.atomic(now.date).since_1970 - @time(schedule, now).since_1970
+  @confirmed is not none
+    and (now.date - @expected_date(now)).abs() < 100ms
+    and leap_step.abs() > 500ms
 }
 
 fn is_during(leap: Leap, from: Moment, to: Moment) -> Bool {

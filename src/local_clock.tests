@@ -59,3 +59,26 @@ test "a leap from before the anchor excuses nothing" {
   clock = LocalClock(sample_at("2017-01-01T00:01:00Z", 0s))
   expect clock.read(leap_of_2016(), sample_at("2017-01-01T00:01:09Z", 10s)).jump == -1s
 }
+
+// Here the machine only steps its date some time after the leap, as one that wasn't warned does.
+test "confirming a date that missed the leap never turns the time back" {
+  schedule = leap_of_2016()
+  start = sample_at("2016-12-31T23:59:50Z", 0s)
+  var clock = LocalClock(start)
+  for seconds in 0..60 {
+    elapsed = seconds * 1s
+    date = start.date + elapsed - if elapsed >= 40s { 1s } else { 0s }
+    now = Sample { date, steady: start.steady + elapsed }
+    outcome = clock.confirm(schedule, date, now)
+    expect clock.read(schedule, now).now == schedule.atomic(start.date).plus(elapsed)
+    if elapsed >= 12s { expect (outcome == :accepted) == (elapsed > 40s) }
+  }
+}
+
+test "a server that started in the repeated second can be confirmed, and moves forward" {
+  var clock = LocalClock(sample_at("2016-12-31T23:59:59.5Z", 0s))
+  now = sample_at("2017-01-01T00:00:09.5Z", 10s)
+  unconfirmed = clock.read(leap_of_2016(), now).now
+  expect clock.confirm(leap_of_2016(), now.date, now) == :accepted
+  expect clock.read(leap_of_2016(), now).now == unconfirmed.plus(1s)
+}
