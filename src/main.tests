@@ -138,6 +138,8 @@ test "a bad option or file stops the server from starting" {
     ("--script garbage", "either --confirmed or --script"),
     ("--burst 0", "--burst"),
     ("--min-interval 0s", "--min-interval"),
+    ("--min-interval 1us", "whole milliseconds"),
+    ("--min-interval 1.5ms", "whole milliseconds"),
     ("--leaps missing", "no such file"),
     ("--leaps garbage", "line 1: expected"),
     ("--leaps close --window 25h", "overlaps"),

@@ -7,8 +7,11 @@ import rate_limit { Bucket, BucketLimit }
 // with a whole burst, so a full table never gets anyone refused.
 const max_clients = 250_000
 
-// NTP's longest poll interval is 2^17 seconds.
-pub type PollInterval = Duration where 1us <= it <= 131_072s
+// A bucket counts whole milliseconds, and NTP's longest poll interval is 2^17 seconds.
+pub type PollInterval = Duration
+  where 1ms <= it <= 131_072s and it.micros() % 1000 == 0,
+    "has to be whole milliseconds, from 1ms to 131072s"
+
 pub type Burst = Int where 1 <= it <= 0x7fff_ffff
 
 // A client may send `burst` requests at once, and earns another with each `interval`.
