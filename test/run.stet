@@ -1,0 +1,78 @@
+// Tries the built server on real sockets and clocks, with the largest datagram that UDP allows.
+import exec
+import io
+import net
+import settings
+import tasks
+
+const leaps = "3644697600 36\n3692217600 37\n"
+
+fn main() {
+  port = settings.port("PORT") else panic("PORT isn't set")
+  io.save("leaps", leaps)
+  try_local_clock(port)
+  try_scripted_leap(port)
+}
+
+fn try_local_clock(port: net.Port) {
+  with_server(port, "--confirmed confirmed --burst 3 --min-interval 1h", socket => {
+    if ask(socket, 1)[..2] != [0xe4, 16] { panic("it was synchronized without a confirmation") }
+  })
+
+  io.save("confirmed", "{Clock.now()}")
+  with_server(port, "--confirmed confirmed --burst 3 --min-interval 1h", socket => {
+    before = Clock.now()
+    reply = ask(socket, 2, size: 65_507)
+    if reply[..2] != [0x24, 1] { panic("it wasn't synchronized") }
+
+    // The server reads its two clocks one after the other, and may be paused between them.
+    if not before - 100ms <= served_time(reply) <= Clock.now() + 100ms { panic("the wrong time") }
+    kisses = List.filled_by(1000, n => u64(n)).count(n => ask(socket, n)[12..16] == "RATE".bytes)
+    if kisses != 998 { panic("{kisses} requests were refused") }
+  })
+}
+
+// Polls as fast as it can, from before a two-second window until after it.
+fn try_scripted_leap(port: net.Port) {
+  io.save("script", "0s set 2016-12-31T23:59:58Z\n0s confirm\n0s speed 2\n")
+  with_server(port, "--script script --window 2s --burst 1000000000", socket => {
+    var previous = Moment.epoch(), transmit = u64(0)
+    while previous < Moment.from_seconds(1_483_228_802) {
+      transmit += 1
+      reply = ask(socket, transmit)
+      if reply[..2] != [0x24, 1] { panic("it wasn't synchronized") }
+      time = served_time(reply)
+      if time < previous { panic("time ran backward at {previous}") }
+      previous = time
+    }
+  })
+}
+
+fn with_server(port: net.Port, options: Str, use: fn(net.Socket)) {
+  program = Env.get("PROGRAM") else panic("PROGRAM isn't set")
+  arguments = "--listen 127.0.0.1:{port} --leaps leaps {options}"
+  command = exec.any_program(program, arguments.words().map(word => Text(word)))
+  :started(server) = exec.start(command, exec.Start { output: :pipe, error: :inherit })
+    else panic("the server didn't start")
+  if Exec.stream(server, :output)?.next() is none { panic("the server didn't start") }
+  :ok(socket) = Udp.connect("127.0.0.1", port) else panic("there's no socket")
+  use(socket)
+  if exec.stop(server, :term, 10s) is not :exited(0) { panic("the server didn't stop cleanly") }
+}
+
+fn ask(socket: net.Socket, transmit: u64, size: Int = 48) -> List<u8> {
+  var request = List.filled(40, u8(0)), reply = List<u8>()
+  request[0] = 0x23
+  request.put_be64(transmit)
+  request.grow_to(size, 0)
+  if Udp.write(socket, request) is not :sent { panic("the request wasn't sent") }
+  _ = tasks.limit_waits(10s, () => Udp.receive(socket, edit reply, 1024))
+  if reply.size != 48 or reply.be64(24) != transmit { panic("no reply, or the wrong one") }
+  reply
+}
+
+// For times from 1970 to 2106.
+fn served_time(reply: [u8]) -> Moment {
+  seconds = reply.load_be32(40) -% 2_208_988_800
+  Moment.from_seconds(seconds) + ((Int(reply.load_be32(44)) * 1_000_000) >> 32) * 1us
+}
