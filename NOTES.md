@@ -10,6 +10,11 @@ SPEC.md is a short brief, so these were decided here. The owner may want them ot
   at every leap.
 - **Where does the window lie?** It's centered on the leap, and the smear is linear. The default of
   24 hours, from noon to noon UTC, is what the large public smearing servers use.
+- **May a confirmation turn time back?** Yes, if the machine's date was set back and then confirmed,
+  or the server would keep a time that's known to be wrong. That includes a step for a leap that
+  isn't in the list. A restart also takes the date as it finds it.
+- **What if the leap list has expired?** That's logged at the start, and the server carries on. If the
+  machine then steps for an unlisted leap, the second counts as error.
 
 ## What must always hold
 1. The time that I'm served never runs backward because of a leap second.
@@ -20,3 +25,26 @@ SPEC.md is a short brief, so these were decided here. The owner may want them ot
 6. If I poll too often I'm told to back off, and if I don't, I never am.
 7. Nobody can use the server to flood me: a reply is never larger than its request, and a reply is
    never answered.
+
+## Other rules
+- Clients (mode 3) and active peers (mode 1) of versions 1 to 4 are answered. Anything after the
+  first 48 bytes is ignored, so there's no authentication.
+- A synchronized reply has stratum 1 and the reference id `LOCL`, and never announces a leap. Its
+  reference timestamp is the last confirmation, and its root dispersion is the error.
+- An unsynchronized reply still has the time. With no confirmation, its error is the largest possible.
+- A confirmation is ignored, and logged, if it's in the future, if a leap has come since it was made,
+  if it's made or read within two seconds of a leap, or if the running server saw the date go through
+  a leap without a step. So a server that's restarted after a leap needs confirming again.
+- While the server runs, a confirmation that's ignored, unreadable or removed leaves the last one in
+  force.
+- If the machine's date jumps, served time doesn't follow until the next confirmation, and the gap is
+  added to the error. A listed leap excuses up to a second in its own direction. A jump from before
+  the server started can't be seen.
+- A script begins with `0s set TIME`, at speed 1. Each `set` cancels the confirmation, a speed is a
+  whole number, and 0 stops the clock. `#` begins a comment.
+- Polling is counted by address, whatever the port, and in real time even under a script. A refused
+  request isn't counted. The latest 250,000 addresses are remembered, and any other starts afresh.
+- A kiss has none of the server's time in it, and its poll field is an interval that would be served.
+- A window is whole seconds, from 2 seconds to 365 days, and windows may not overlap. Leaps have to
+  be at midnight UTC, and the list's hash line isn't checked.
+- The exit code is 2 for a bad option or file, 1 for any other failure, and 0 after SIGTERM.

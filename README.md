@@ -1,3 +1,59 @@
 # smeard
 
-An SNTP server that spreads each leap second smoothly over hours. See SPEC.md.
+An SNTP server for programs that can't cope with a repeated second. It spreads each listed leap
+second over a window, states an error that grows until you next confirm its clock, and tells clients
+that poll too often to back off.
+
+## Running it
+    stet build
+    tmp/main --listen 127.0.0.1:12300 --leaps /usr/share/zoneinfo/leap-seconds.list --confirmed confirmed
+
+Clients expect port 123. The server says that it's unsynchronized until you confirm the reference. So
+check this machine's clock against one that you trust, and if it's right, write down when:
+
+    date -u +%FT%TZ > confirmed.new && mv confirmed.new confirmed
+
+The server notices within two seconds. With the defaults, a confirmation lasts about 18 hours.
+
+| Option | Default | Meaning |
+|-|-|-|
+| `--window` | 24h | How long a smear takes, centered on its leap |
+| `--base-error` | 10ms | The error at the moment of a confirmation |
+| `--drift` | 15 | How many microseconds the error grows each second |
+| `--max-error` | 1s | Above this, replies have leap indicator 3 and stratum 16 |
+| `--burst` | 8 | How many requests an address may send at once |
+| `--min-interval` | 8s | How often it earns another. With none left, it gets a `RATE` kiss-o'-death |
+
+The machine's own clock may step for a leap or ignore it, but **mustn't smear or slew it**, or the
+second is taken out twice. Don't let a client mix this server with ones that don't smear. The leap
+list is read at the start, so restart the server when you update it.
+
+## Rehearsing a leap
+With `--script` in place of `--confirmed`, the clock follows a file. Each line has a time since the
+server started, and then `set TIME`, `confirm` or `speed NUMBER`. This plays the leap of 2016 at an
+hour a second:
+
+    printf '0s set 2016-12-31T11:00:00Z\n0s confirm\n0s speed 3600\n12s confirm\n26s speed 1\n' > rehearsal
+    tmp/main --listen 127.0.0.1:12300 --leaps /usr/share/zoneinfo/leap-seconds.list --script rehearsal
+
+## What's proved
+- The smear never runs backward, for any leaps and window. Nor does the local clock's time from one
+  confirmation to the next, whatever the machine's date does.
+- The smear gives exactly UTC outside the windows, and spreads the second evenly inside one.
+- A reply that gives the time has that smeared time in it, in NTP's format.
+- Whatever is sent is 48 bytes, goes to the latest sender, echoes the transmit timestamp of the
+  request that was just parsed, and isn't itself a request. Nothing shorter counts as a request.
+- A reply that gives the time says that it's synchronized exactly when the clock is confirmed and the
+  error is within the limit. It then states that whole error, which is the base error, the drift
+  since the confirmation, and any jump of the date. With no new jump, each second adds to it.
+- No index or sum in this project's code can be out of range. That doesn't cover the libraries.
+
+## What's only tested
+- Who is told to back off, which is compared with a plain model.
+- Which confirmations count, that confirming during a leap doesn't turn time back, and measuring a
+  jump of the date.
+- Reading the options, the leap list, the script and the confirmation, and running a script.
+- That each request is answered, and starting and stopping.
+
+src/main.tests runs the whole server on a simulated network and clock, and test/run.stet runs the
+built one.
