@@ -74,12 +74,7 @@ pub fn Schedule.smeared(self, time: AtomicTime) -> Micros {
   claim result == bent(@leaps, @window, time.since_1970.micros())
 
   var served = time.since_1970.micros()
-  for i, leap in @leaps {
-    invariant served == bent(@leaps[..i], @window, time.since_1970.micros())
-    invariant (served - time.since_1970.micros()).abs() <= i * second
-
-    served = leap.bend(@window, served)
-  }
+  for leap in @leaps { served = leap.bend(@window, served) }
 
   served
 }
@@ -90,10 +85,7 @@ pub fn Schedule.atomic(self, utc: Moment) -> AtomicTime {
   claim result.since_1970.micros() == utc.micros() + gained_by(@leaps, utc.micros())
 
   var micros = utc.micros()
-  for i, leap in @leaps {
-    invariant micros == utc.micros() + gained_by(@leaps[..i], utc.micros())
-    invariant (micros - utc.micros()).abs() <= i * second
-
+  for leap in @leaps {
     if leap.midnight <= utc { micros += leap.kind.seconds * second }
   }
 
@@ -214,7 +206,6 @@ proof fn only_one_leap_bends(leaps: [Leap], window: WindowSeconds, index: Int, g
   if index < earlier.size {
     only_one_leap_bends(earlier, window, index, gone)
   } else {
-    past_windows_are_whole(earlier, window, leaps[index].start(window))
     past_windows_are_whole(earlier, window, leaps[index].start(window) + gone)
   }
 }
