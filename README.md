@@ -49,6 +49,7 @@ hour a second:
 - No index or sum in this project's code can be out of range. That doesn't cover the libraries.
 
 ## What's only tested
+- That a window is centered on its leap.
 - Who is told to back off, which is compared with a plain model.
 - Which confirmations count, that confirming during a leap doesn't turn time back, and measuring a
   jump of the date.
