@@ -155,6 +155,13 @@ test "a bad option or file stops the server from starting" {
   })
 }
 
+test "a bad script stops the server from starting" {
+  scenarios.run(main, autostart: false, files: [("leaps", leap_file), ("script", "0s go")], () => {
+    ended = run_command("--listen 127.0.0.1:8090 --leaps leaps --script script")
+    expect ended.exit_code == 2 and ended.stderr.contains("line 1: expected a duration")
+  })
+}
+
 // Writes the machine's date to the file, and gives the server time to notice.
 fn confirm() {
   write_file("confirmed", "{Clock.now().round_down(1s)}\n")
@@ -180,6 +187,34 @@ test "the error grows from each confirmation, and past the limit the server is u
       expect ask() is Reply { leap_indicator: 3, stratum: 16, .. } and stated_error() == 1s
     }
   })
+}
+
+// The error in 65,536ths of a second, and whether it's synchronized, at this age of a confirmation.
+fn status_at(age: Duration, options: Str) -> (u32, Bool) {
+  script = "0s set 2020-06-01T00:00:00Z\n0s confirm\n0s speed {age.ms()}\n1ms speed 0"
+  arguments = "--listen 127.0.0.1:8090 --leaps leaps --script script {options}"
+  files: List<(Str, [u8])> = [("leaps", leap_file), ("script", script)]
+  var status = (u32(0), false)
+  scenarios.run(main, settings: arguments.words().list(), files: files, () => {
+    wait(1s)
+    status = (ask().root_dispersion, is_synchronized())
+  })
+
+  status
+}
+
+test "the error and its limit follow the options, and their defaults" {
+  (options, age, error, is_within_limit) = each(
+    ("", 0s, u32(656), true),
+    ("", 66_000s, u32(65_536), true),
+    ("", 66_001s, u32(65_537), false),
+    ("--base-error 250ms", 0s, u32(16_384), true),
+    ("--base-error 250ms --drift 1000 --max-error 500ms", 250s, u32(32_768), true),
+    ("--base-error 250ms --drift 1000 --max-error 500ms", 251s, u32(32_834), false),
+    ("--base-error 0s --drift 1000 --max-error 3s", 3000s, u32(196_608), true),
+    ("--base-error 0s --drift 1000 --max-error 3s", 3001s, u32(196_674), false),
+  )
+  expect status_at(age, options) == (error, is_within_limit)
 }
 
 test "neither a restart nor a reload resets the error" {
@@ -284,6 +319,18 @@ test "a client that polls too often is told to back off, and is served again onc
       wait(8s)
       expect is_synchronized()
     }
+  })
+}
+
+test "the burst and the interval follow the options, and their defaults" {
+  (options, burst, interval) = each(("", 8, 8s), ("--burst 2 --min-interval 1m", 2, 1m))
+  with_server(options: options, () => {
+    began = Clock.monotonic()
+    for _ in 0..burst { expect not is_kiss(ask()) }
+    wait(began + interval - 500ms - Clock.monotonic())
+    expect is_kiss(ask())
+    wait(500ms)
+    expect not is_kiss(ask()) and is_kiss(ask())
   })
 }
 
