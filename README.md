@@ -43,6 +43,8 @@ hour a second:
 - A reply that gives the time has that smeared time in it, in NTP's format.
 - Whatever is sent is 48 bytes, goes to the latest sender, echoes the transmit timestamp of the
   request that was just parsed, and isn't itself a request. Nothing shorter counts as a request.
+- Each request that's parsed gets one reply. It's counted against its own sender's address, and gets
+  the time unless the rate limiter refuses it.
 - A reply that gives the time says that it's synchronized exactly when the clock is confirmed and the
   error is within the limit. It then states that whole error, which is the base error, the drift
   since the confirmation, and any jump of the date. With no new jump, each second adds to it.
@@ -54,7 +56,7 @@ hour a second:
 - Which confirmations count, that confirming during a leap doesn't turn time back, and measuring a
   jump of the date.
 - Reading the options, the leap list, the script and the confirmation, and running a script.
-- That each request is answered, and starting and stopping.
+- Starting and stopping.
 
 src/main.tests runs the whole server on a simulated network and clock, and test/run.stet runs the
 built one.

@@ -18,6 +18,28 @@ pub fn answer_requests(socket: net.Socket, service: Service, read_clock: fn() ->
     last packet.parse_request(_) returned some(request) and packet.is_reply_to(bytes, request)
   } except [read_clock]
 
+  // Each request gets one reply before the next is read, and never a second.
+  claim before Udp.receive(_, _, _) {
+    Udp.reply.calls.size == packet.parse_request.calls.count(call => call.result is some(some(_)))
+  } except [read_clock]
+
+  claim before Udp.reply(_, _, _) {
+    Udp.reply.calls.size < packet.parse_request.calls.count(call => call.result is some(some(_)))
+  } except [read_clock]
+
+  // A request counts against its own sender's address, and is only refused if that's over its pace.
+  claim before Throttle.allows(_, client, _) {
+    last Udp.receive(_, _, _) returned :ok(_, sender) and sender.endpoint()?.address == client
+  } except [read_clock]
+
+  claim before Udp.reply(_, _, bytes) {
+    if last Throttle.allows(_, _, _) returned true {
+      last Service.time_reply(_, _, _) returned reply and reply == bytes
+    } else {
+      last packet.Request.rate_kiss(_, _) returned kiss and kiss == bytes
+    }
+  } except [read_clock]
+
   var throttle = Throttle(service.pace)
   var datagram = List<u8>()
   datagram.reserve(max_datagram_size + 1)

@@ -1,0 +1,53 @@
+// Every client of a scene is at one address, so these tests run the loop alone, with several.
+import fake_net
+import tasks
+import ./accuracy { Policy }
+import ./client
+import ./smear { AtomicTime, Schedule }
+import ./throttle { Pace }
+
+with fake_net
+
+fn with_server(burst: throttle.Burst, clients: concurrent fn()) {
+  socket = net.listen_udp("127.0.0.1", 123)
+  service = Service {
+    schedule: Schedule([], 2),
+    policy: Policy { base_error: 10ms, drift: 15, max_error: 1s },
+    pace: Pace { interval: 1h, burst },
+  }
+
+  now = AtomicTime { since_1970: 0s }
+  tasks.cancel_when(
+    () => answer_requests(socket, service, () => Reading { now, confirmed: now }),
+    clients,
+  )
+}
+
+// Sends one request from a new port, and returns whether it got the time and not a kiss.
+fn is_served(address: Str, transmit: u64 = 1) -> Bool {
+  fake_net.at(address)
+  :ok(socket) = Udp.connect("127.0.0.1", 123) else panic("there's no socket")
+  _ = Udp.write(socket, client.request(transmit))
+  var bytes = List<u8>()
+  _ = tasks.limit_waits(10s, () => Udp.receive(socket, edit bytes, 1024))
+  reply = client.decode(bytes)
+  expect reply.origin == transmit
+  reply.reference_id == "LOCL"
+}
+
+test "an eager client gets no other address refused" {
+  with_server(1, () => {
+    expect is_served("192.0.2.1")
+    for other in ["192.0.2.2", "192.0.3.1", "198.51.100.1"] {
+      expect not is_served("192.0.2.1")
+      expect is_served(other)
+    }
+  })
+}
+
+test "addresses that poll at the same time each get their own burst" {
+  simulate(only: [], () => with_server(2, () => {
+    served = tasks.map_index(9, i => is_served("192.0.2.{i / 3 + 1}", u64(i)))
+    for of_one_address in served.chunks(3) { expect of_one_address.count(is_it => is_it) == 2 }
+  }))
+}
