@@ -34,7 +34,8 @@ SPEC.md is a short brief, so these were decided here. The owner may want them ot
 - An unsynchronized reply still has the time. With no confirmation, its error is the largest possible.
 - A confirmation is ignored, and logged, if it's in the future, if a leap has come since it was made,
   if it's made or read within two seconds of a leap, or if the running server saw the date go through
-  a leap without a step. So a server that's restarted after a leap needs confirming again.
+  a leap with less than half a second's step either way. So a server that's restarted after a leap
+  needs confirming again.
 - While the server runs, a confirmation that's ignored, unreadable or removed leaves the last one in
   force.
 - If the machine's date jumps, served time doesn't follow until the next confirmation, and the gap is

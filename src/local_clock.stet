@@ -90,12 +90,12 @@ pub fn LocalClock.confirm(
   :accepted
 }
 
-// Whether a leap has passed since a confirmed anchor, and the date has run straight through it.
-// Taking that date would move served time by a second, and back again once the date is put right.
+// Whether a leap has passed since a confirmed anchor, and the date is nearer to having run straight
+// through it than to having stepped. Taking that date would add the second all at once.
 fn LocalClock.has_missed_leap(self, schedule: Schedule, now: Sample) -> Bool {
   leap_step = schedule.atomic(now.date).since_1970 - @time(schedule, now).since_1970
   @confirmed is not none
-    and (now.date - @expected_date(now)).abs() < 100ms
+    and (now.date - @expected_date(now)).abs() < 500ms
     and leap_step.abs() > 500ms
 }
 

@@ -75,6 +75,25 @@ test "confirming a date that missed the leap never turns the time back" {
   }
 }
 
+test "a date has missed a leap if it's within half a second of having run straight through" {
+  kind = each(Kind.all)
+  (step, outcome) = each(
+    (0s, Outcome.missed_leap),
+    (2us, Outcome.missed_leap),
+    (200ms, Outcome.missed_leap),
+    (500ms - 1us, Outcome.missed_leap),
+    (500ms, Outcome.accepted),
+    (1s, Outcome.accepted),
+    (1h, Outcome.accepted),
+  )
+  schedule = Schedule([Leap { midnight: utc("2017-01-01T00:00:00Z"), kind }], 3600)
+  start = sample_at("2016-12-31T23:00:00Z", 0s)
+  var clock = LocalClock(start)
+  expect clock.confirm(schedule, start.date, start) == :accepted
+  now = Sample { date: start.date + 3h + step * each(1, -1), steady: start.steady + 3h }
+  expect clock.confirm(schedule, now.date, now) == outcome
+}
+
 test "a server that started in the repeated second can be confirmed, and moves forward" {
   var clock = LocalClock(sample_at("2016-12-31T23:59:59.5Z", 0s))
   now = sample_at("2017-01-01T00:00:09.5Z", 10s)

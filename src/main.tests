@@ -266,6 +266,17 @@ test "a server stays synchronized through a leap, but after a restart it needs c
   })
 }
 
+test "a date that missed the leap isn't confirmed, even if it was also set a little" {
+  with_server("2016-12-31T23:59:50Z", "--window 2s", () => {
+    confirm()
+    move_clock(200ms)
+    wait(1m)
+    since = checkpoint()
+    confirm()
+    expect since.was_logged("the date missed the leap") and offset() == -1.2s
+  })
+}
+
 test "a small jump of the date is added to the stated error" {
   with_server(() => {
     confirm()
