@@ -10,9 +10,10 @@ SPEC.md is a short brief, so these were decided here. The owner may want them ot
   at every leap.
 - **Where does the window lie?** It's centered on the leap, and the smear is linear. The default of
   24 hours, from noon to noon UTC, is what the large public smearing servers use.
-- **May a confirmation turn time back?** Yes, if the machine's date was set back and then confirmed,
-  or the server would keep a time that's known to be wrong. That includes a step for a leap that
-  isn't in the list. A restart also takes the date as it finds it.
+- **May a confirmation turn time back?** Only if the confirmed date is more than two seconds behind,
+  which no leap explains. If it's less, time stands still until the date catches up, and what's left
+  of the gap counts as error. For those moments rule 1 comes before rule 2. A restart takes the date
+  as it finds it.
 - **What if the leap list has expired?** That's logged at the start, and the server carries on. If the
   machine then steps for an unlisted leap, the second counts as error.
 

@@ -37,8 +37,9 @@ hour a second:
     tmp/main --listen 127.0.0.1:12300 --leaps /usr/share/zoneinfo/leap-seconds.list --script rehearsal
 
 ## What's proved
-- The smear never runs backward, for any leaps and window. Nor does the local clock's time from one
-  confirmation to the next, whatever the machine's date does.
+- The smear never runs backward, for any leaps and window. Nor does the local clock's time while the
+  server runs, whatever the machine's date does, unless you confirm a date that's more than two
+  seconds behind it.
 - The smear gives exactly UTC outside the windows, and spreads the second evenly inside one.
 - A reply that gives the time has that smeared time in it, in NTP's format.
 - Whatever is sent is 48 bytes, goes to the latest sender, echoes the transmit timestamp of the
@@ -53,8 +54,7 @@ hour a second:
 ## What's only tested
 - That a window is centered on its leap.
 - Who is told to back off, which is compared with a plain model.
-- Which confirmations count, that confirming during a leap doesn't turn time back, and measuring a
-  jump of the date.
+- Which confirmations count, and measuring a jump of the date.
 - Reading the options, the leap list, the script and the confirmation, and running a script.
 - Starting and stopping.
 

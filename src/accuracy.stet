@@ -5,6 +5,7 @@ pub data Reading {
   now: AtomicTime,
   confirmed: AtomicTime?,  // when the operator last found the clock right
   jump: Duration = 0s,     // how far the machine's date has jumped since then, either way
+  doubt: Duration = 0s,    // how far `now` is from the clock that the operator found right
 }
 
 // A reply has no room to state a larger error than this.
@@ -28,7 +29,7 @@ pub fn Policy.error(self, reading: Reading) -> Int? {
 
   // The seconds are taken apart from their fraction, so that the product can't overflow.
   drifted = age / 1_000_000 * @drift + (age % 1_000_000 * @drift).ceil_div(1_000_000)
-  @base_error.micros() + reading.jump.micros().abs() + drifted
+  @base_error.micros() + reading.jump.micros().abs() + reading.doubt.micros().abs() + drifted
 }
 
 pub spec fn is_confirmed(reading: Reading) -> Bool {
@@ -39,7 +40,8 @@ pub spec fn is_confirmed(reading: Reading) -> Bool {
 pub spec fn Policy.exact_error(self, reading: Reading) -> Int {
   confirmed = reading.confirmed else reading.now
   age = reading.now.since_1970.micros() - confirmed.since_1970.micros()
-  (@base_error.micros() + reading.jump.micros().abs()) * 1_000_000 + age * @drift
+  fixed = @base_error.micros() + reading.jump.micros().abs() + reading.doubt.micros().abs()
+  fixed * 1_000_000 + age * @drift
 }
 
 // Between confirmations and jumps the error never shrinks, and each second adds to it.

@@ -8,6 +8,10 @@ import ./smear { AtomicTime, Leap, Schedule }
 // This close to a leap, the date doesn't tell which second it is.
 const leap_margin = 2s
 
+// A confirmation that would turn time back by up to this much makes it stand still instead. That
+// covers a date that's stepped for a leap however late, along with a small correction.
+const max_hold = 2s
+
 pub shared port Machine = LocalClock { read, confirm }
 
 // Both of the machine's clocks, read together.
@@ -18,20 +22,28 @@ pub fn sample() -> Sample { Sample { steady: Clock.monotonic(), date: Clock.now(
 pub type LocalClock {
   anchor: Sample,
   confirmed: Moment? = none,
-  last_seen: Moment? = none,  // the latest confirmation, even if it was ignored
+  last_seen: Moment? = none,    // the latest confirmation, even if it was ignored
+  held_at: AtomicTime? = none,  // time stands still here until the count catches up
 }
 
 pub fn LocalClock.new(now: Sample) -> LocalClock { LocalClock { anchor: now } }
 
-fn LocalClock.time(self, schedule: Schedule, now: Sample) -> AtomicTime {
+fn LocalClock.counted(self, schedule: Schedule, now: Sample) -> AtomicTime {
   schedule.atomic(@anchor.date).plus(now.steady - @anchor.steady)
 }
 
+fn LocalClock.time(self, schedule: Schedule, now: Sample) -> AtomicTime {
+  counted = @counted(schedule, now)
+  if @held_at is some(held) and held.since_1970 > counted.since_1970 { held } else { counted }
+}
+
 pub fn LocalClock.read(self, schedule: Schedule, now: Sample) -> Reading {
+  time = @time(schedule, now)
   Reading {
-    now: @time(schedule, now),
+    now: time,
     confirmed: @confirmed.map(date => schedule.atomic(date)),
     jump: @jump(schedule, now),
+    doubt: time.since_1970 - @counted(schedule, now).since_1970,
   }
 }
 
@@ -69,13 +81,17 @@ pub fn LocalClock.confirm(
   claim if result is :accepted {
     @anchor == now and @confirmed == confirmed
   } else {
-    @anchor == old @anchor and @confirmed == old @confirmed
+    @anchor == old @anchor and @confirmed == old @confirmed and @held_at == old @held_at
   }
 
   // The second that a leap repeats or skips never becomes the anchor.
   claim if result is :accepted {
     every leap in schedule.leaps { (now.date - leap.midnight).abs() > 1s }
   }
+
+  // Time only goes back for a date that's further behind than a leap could have left it.
+  claim (old self).time(schedule, now).since_1970 <= @time(schedule, now).since_1970
+    or is_set_back(old self, schedule, now)
 
   // Reading the file again says nothing new about a date that may have been changed since.
   if @last_seen == confirmed { return :seen_before }
@@ -85,15 +101,23 @@ pub fn LocalClock.confirm(
   // A date that was right before a leap is a second off if the machine ignored it.
   if schedule.leaps.any(leap => is_during(leap, confirmed, now.date)) { return :across_leap }
   if @has_missed_leap(schedule, now) { return :missed_leap }
+  time = @time(schedule, now)
+  behind = time.since_1970 - schedule.atomic(now.date).since_1970
+  @held_at = if behind <= max_hold { time } else { none }
   @anchor = now
   @confirmed = confirmed
   :accepted
 }
 
+spec fn is_set_back(clock: LocalClock, schedule: Schedule, now: Sample) -> Bool {
+  clock.time(schedule, now).since_1970.micros() - schedule.atomic(now.date).since_1970.micros()
+    > 2_000_000
+}
+
 // Whether a leap has passed since a confirmed anchor, and the date is nearer to having run straight
 // through it than to having stepped. Taking that date would add the second all at once.
 fn LocalClock.has_missed_leap(self, schedule: Schedule, now: Sample) -> Bool {
-  leap_step = schedule.atomic(now.date).since_1970 - @time(schedule, now).since_1970
+  leap_step = schedule.atomic(now.date).since_1970 - @counted(schedule, now).since_1970
   @confirmed is not none
     and (now.date - @expected_date(now)).abs() < 500ms
     and leap_step.abs() > 500ms
@@ -115,4 +139,30 @@ pub proof fn never_runs_backward(
     <= schedule.smeared(clock.read(schedule, next).now)
 
   smear.never_runs_backward(schedule, clock.time(schedule, first), clock.time(schedule, next))
+}
+
+// Nor does it run backward across a confirmation, unless that's of a date over two seconds behind.
+pub fn never_runs_backward_when_confirmed(
+  clock: LocalClock,
+  schedule: Schedule,
+  confirmed: Moment,
+  first: Sample,
+  now: Sample,
+  next: Sample,
+) -> ProofOnly<Bool> {
+  claim if first.steady <= now.steady <= next.steady and not is_set_back(clock, schedule, now) {
+    result
+  }
+
+  var after = copy clock
+  _ = after.confirm(schedule, confirmed, now)
+  earlier = clock.read(schedule, first).now
+  later = after.read(schedule, next).now
+  prove if earlier.since_1970 <= later.since_1970 {
+    schedule.smeared(earlier) <= schedule.smeared(later)
+  } by {
+    smear.never_runs_backward(schedule, earlier, later)
+  }
+
+  proof_only(schedule.smeared(earlier) <= schedule.smeared(later))
 }

@@ -94,6 +94,40 @@ test "a date has missed a leap if it's within half a second of having run straig
   expect clock.confirm(schedule, now.date, now) == outcome
 }
 
+// Setting the date hides that it missed the leap, so it's confirmed with the second still in it.
+test "a late step for a leap never turns the time back, even if the date was also set" {
+  schedule = leap_of_2016()
+  start = sample_at("2016-12-31T23:00:00Z", 0s)
+  set_by = each(200ms, -200ms, 700ms, -700ms, 5s, 1h)
+  var clock = LocalClock(start), previous = 0
+  expect clock.confirm(schedule, start.date, start) == :accepted
+  for tenths in 0..200 {
+    elapsed = 2h + tenths * 100ms
+    date = start.date + elapsed + set_by - if tenths >= 100 { 1s } else { 0s }
+    now = Sample { date, steady: start.steady + elapsed }
+    if tenths % 100 == 0 { _ = clock.confirm(schedule, date, now) }
+    served = schedule.smeared(clock.read(schedule, now).now)
+    expect served >= previous
+    if tenths >= 120 { expect served == date.micros() }
+    previous = served
+  }
+}
+
+test "time stands still for a date that's up to two seconds behind, and follows one that's more" {
+  (behind, held_for) = each((1us, 1us), (1s, 1s), (2s, 2s), (2s + 1us, 0s), (-1s, 0s))
+  schedule = leap_of_2016()
+  start = sample_at("2020-06-01T00:00:00Z", 0s)
+  var clock = LocalClock(start)
+  now = Sample { date: start.date + 1m - behind, steady: start.steady + 1m }
+  expect clock.confirm(schedule, now.date, now) == :accepted
+  for elapsed in [0s, 500ms, 2s, 3s] {
+    reading =
+      clock.read(schedule, Sample { date: now.date + elapsed, steady: now.steady + elapsed })
+    expect reading.now == schedule.atomic(now.date).plus(max(elapsed, held_for))
+    expect reading.doubt == max(held_for - elapsed, 0s)
+  }
+}
+
 test "a server that started in the repeated second can be confirmed, and moves forward" {
   var clock = LocalClock(sample_at("2016-12-31T23:59:59.5Z", 0s))
   now = sample_at("2017-01-01T00:00:09.5Z", 10s)

@@ -277,6 +277,26 @@ test "a date that missed the leap isn't confirmed, even if it was also set a lit
   })
 }
 
+test "time stands still when a late step for the leap is confirmed, and the error allows for it" {
+  with_server("2017-01-01T02:00:00Z", "--window 1h --max-error 5s --burst 1000", () => {
+    confirm()
+    move_clock(-1s)
+    wait(1m)
+    var previous = ask().time()
+    write_file("confirmed", "{Clock.now().round_down(1s)}")
+    for _ in 0..40 {
+      wait(100ms)
+      date = Clock.now()
+      reply = ask()
+      expect reply.time() >= previous
+      expect (reply.time() - date).abs() <= Int(reply.root_dispersion) * 1s / 65_536
+      previous = reply.time()
+    }
+
+    expect offset() == 0s and stated_error() == 0s
+  })
+}
+
 test "a small jump of the date is added to the stated error" {
   with_server(() => {
     confirm()
