@@ -12,8 +12,10 @@ SPEC.md is a short brief, so these were decided here. The owner may want them ot
   24 hours, from noon to noon UTC, is what the large public smearing servers use.
 - **May a confirmation turn time back?** Only if the confirmed date is more than two seconds behind,
   which no leap explains. If it's less, time stands still until the date catches up, and what's left
-  of the gap counts as error. For those moments rule 1 comes before rule 2. A restart takes the date
-  as it finds it.
+  of the gap counts as error. For those moments rule 1 comes before rule 2.
+- **May a restart turn time back?** Nothing is saved, so a restart takes the date as it finds it, and
+  rule 1 holds across one only if the date is right. Saving the last time served would close that,
+  but the server would need somewhere to write.
 - **What if the leap list has expired?** That's logged at the start, and the server carries on. If the
   machine then steps for an unlisted leap, the second counts as error.
 
@@ -37,6 +39,7 @@ SPEC.md is a short brief, so these were decided here. The owner may want them ot
   if it's made or read within two seconds of a leap, or if the running server saw the date go through
   a leap with less than half a second's step either way. So a server that's restarted after a leap
   needs confirming again.
+- Within two seconds of a leap, a server on the local clock waits before it starts to listen.
 - While the server runs, a confirmation that's ignored, unreadable or removed leaves the last one in
   force.
 - If the machine's date jumps, served time doesn't follow until the next confirmation, and the gap is

@@ -40,6 +40,10 @@ hour a second:
 - The smear never runs backward, for any leaps and window. Nor does the local clock's time while the
   server runs, whatever the machine's date does, unless you confirm a date that's more than two
   seconds behind it.
+- Time doesn't run backward across a restart, even in the repeated second, if the machine's date is
+  right and steps at the leap. **The rule stops there.** Nothing is saved, so if the date is behind
+  what was being served, as after a late step or a deleted second that it ignored, a restart goes
+  back to it.
 - The smear gives exactly UTC outside the windows, and spreads the second evenly inside one.
 - A reply that gives the time has that smeared time in it, in NTP's format.
 - Whatever is sent is 48 bytes, goes to the latest sender, echoes the transmit timestamp of the

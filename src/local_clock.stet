@@ -2,6 +2,7 @@
 //
 // The date repeats a second at a leap, so it only sets an anchor, at the start and at each
 // confirmation. From there the time is counted on the steady clock, which knows nothing of leaps.
+import tasks
 import ./accuracy { Reading }
 import ./smear { AtomicTime, Leap, Schedule }
 
@@ -26,7 +27,30 @@ pub type LocalClock {
   held_at: AtomicTime? = none,  // time stands still here until the count catches up
 }
 
-pub fn LocalClock.new(now: Sample) -> LocalClock { LocalClock { anchor: now } }
+fn LocalClock.new(now: Sample) -> LocalClock { LocalClock { anchor: now } }
+
+// Returns none near a leap. A clock that began in the repeated second would take it for the one
+// before, and be behind the replies that were sent before a restart.
+fn LocalClock.start_at(schedule: Schedule, now: Sample) -> LocalClock? {
+  claim (result is not none) == every leap in schedule.leaps {
+    (now.date.micros() - leap.midnight.micros()).abs() >= 2_000_000
+  }
+
+  if schedule.leaps.any(leap => is_during(leap, now.date, now.date)) { return none }
+  LocalClock(now)
+}
+
+// Waits until the date tells which second it is. Returns none if it's canceled first.
+pub fn start(schedule: Schedule) -> LocalClock? {
+  claim if result is some(clock) {
+    last LocalClock.start_at(_, _) returned started and started == clock
+  }
+
+  loop {
+    if LocalClock.start_at(schedule, sample()) is some(clock) { return clock }
+    if tasks.sleep(100ms) is not :woke { return none }
+  }
+}
 
 fn LocalClock.counted(self, schedule: Schedule, now: Sample) -> AtomicTime {
   schedule.atomic(@anchor.date).plus(now.steady - @anchor.steady)
@@ -165,4 +189,33 @@ pub fn never_runs_backward_when_confirmed(
   }
 
   proof_only(schedule.smeared(earlier) <= schedule.smeared(later))
+}
+
+// Nor across a restart, if the machine steps its date at each leap and the last reply wasn't ahead
+// of the true time.
+pub proof fn never_runs_backward_when_restarted(
+  schedule: Schedule,
+  last_reply: AtomicTime,
+  true_time: AtomicTime,
+  now: Sample,
+  next: Sample,
+) {
+  require is_date_at(schedule, now.date, true_time)
+  require last_reply.since_1970 <= true_time.since_1970, now.steady <= next.steady
+  claim if LocalClock.start_at(schedule, now) is some(clock) {
+    schedule.smeared(last_reply) <= schedule.smeared(clock.read(schedule, next).now)
+  }
+
+  if LocalClock.start_at(schedule, now) is some(clock) {
+    smear.never_runs_backward(schedule, last_reply, clock.time(schedule, next))
+  }
+}
+
+// A machine shows the last second before an inserted leap twice.
+spec fn is_date_at(schedule: Schedule, date: Moment, time: AtomicTime) -> Bool {
+  is_repeated = any leap in schedule.leaps {
+    leap.kind is :inserted and 0 < leap.midnight.micros() - date.micros() <= 1_000_000
+  }
+
+  time == schedule.atomic(date) or (is_repeated and time == schedule.atomic(date).plus(1s))
 }

@@ -10,7 +10,7 @@ import server/config
 import ./accuracy { Reading }
 import ./answer { Service }
 import ./confirmation
-import ./local_clock { LocalClock, Machine }
+import ./local_clock { Machine }
 import ./options as command_line { Options }
 import ./server
 
@@ -35,7 +35,8 @@ fn serve_script(address: net.Address, service: Service, file: Path) {
 fn serve_local_clock(address: net.Address, service: Service, file: Path) {
   confirmed = confirmation.read(file) catch e { fail config.exit_error(2, "{e}") }
   if confirmed is none { Log.line("unsynchronized until a time is written to {file}") }
-  with Machine = LocalClock(local_clock.sample()) {
+  clock = tasks.cancel_when(() => local_clock.start(service.schedule), wait_for_term) else return
+  with Machine = take clock {
     confirmation.apply(service.schedule, confirmed)
     tasks.cancel_when(
       () => serve(address, service, () => Machine.read(service.schedule, local_clock.sample())),
@@ -49,12 +50,12 @@ fn serve(address: net.Address, service: Service, read_clock: fn() -> Reading) {
   socket = net.listen_udp(address.host, address.port)
   port = LocalPort.of_socket(socket) else panic("an open UDP socket has a port")
   Console.line("listening on {address.line_with_port(port)}")
-  was_told_to_stop = tasks.cancel_when(
-    () => {
-      server.answer_requests(socket, service, read_clock)
-      tasks.is_canceled()
-    },
-    () => { _ = Signal.wait_for_term() },
-  )
+  was_told_to_stop = tasks.cancel_when(() => {
+    server.answer_requests(socket, service, read_clock)
+    tasks.is_canceled()
+  }, wait_for_term)
+
   if not was_told_to_stop { fail error.other("the socket failed") }
 }
+
+fn wait_for_term() { _ = Signal.wait_for_term() }

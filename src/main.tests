@@ -2,8 +2,8 @@
 import sim
 import tasks
 import server/scenarios {
-  checkpoint, move_clock, run_command, send_sigterm, start, udp_connect_to, wait, write_bytes,
-  write_file, reload_config,
+  becomes_true, checkpoint, kill, start_command, move_clock, run_command, send_sigterm, start,
+  udp_connect_to, wait, write_bytes, write_file, reload_config,
 }
 import ./client { Reply, request, utc }
 
@@ -115,6 +115,36 @@ test "a server that starts in a window joins the smear where it is" {
     ("2030-01-01T06:00:00.25Z", -250ms),
   )
   with_server(date, () => { expect offset() == expected })
+}
+
+test "a restart around a leap never turns the time back" {
+  downtime = each(0s, 200ms, 900ms)
+  with_server("2016-12-31T23:59:50Z", "--window 1h", () => {
+    began = Clock.monotonic()
+    wait(9.9s)
+    last = ask().time()
+    wait(began + 10s - Clock.monotonic())
+    move_clock(-1s)
+    kill()
+    wait(downtime)
+    start([])
+    expect becomes_true(4s, () => not exchange(request()).is_empty())
+
+    // It has gone on by as long as it was away, less the smear's share.
+    away = Clock.monotonic() - began - 9.9s
+    expect away - 2ms <= ask().time() - last <= away + 1ms
+  })
+}
+
+test "SIGTERM stops a server that's waiting for a leap to pass" {
+  with_server("2016-12-31T23:59:50Z", () => {
+    send_sigterm()
+    wait(9s)
+    process = start_command(usual_options)
+    wait(1s)
+    process.signal(:term)
+    expect process.wait_for_exit(100ms) == 0 and process.stdout() == ""
+  })
 }
 
 test "an expired list is logged, and still used" {
