@@ -40,6 +40,13 @@ SPEC.md is a short brief, so these were decided here. The owner may want them ot
   a leap with less than half a second's step either way. So a server that's restarted after a leap
   needs confirming again.
 - Within two seconds of a leap, a server on the local clock waits before it starts to listen.
+- A confirmation only covers the jumps of the date that came before its check. If it's within ten
+  seconds of the present date, it's taken to have been made in the last ten, and a jump that may have
+  followed it stays in the error, and is logged. An older one is ignored if the date had got that far
+  before a jump. So after setting the date by a few seconds or less, let it pass its old time by two
+  seconds before you confirm it.
+- For that, the date is compared with the steady clock once a second. A jump that's undone within
+  that second isn't seen, and one of up to a millisecond doesn't stop an older confirmation.
 - While the server runs, a confirmation that's ignored, unreadable or removed leaves the last one in
   force.
 - If the machine's date jumps, served time doesn't follow until the next confirmation, and the gap is

@@ -2,6 +2,7 @@
 import error
 import io
 import settings
+import tasks
 import time
 import ./local_clock { Machine }
 import ./smear { Schedule }
@@ -19,13 +20,22 @@ pub fn apply(schedule: Schedule, date: Moment?) {
   match Machine.confirm(schedule, confirmed, local_clock.sample()) {
     :seen_before => {}
     :accepted => Log.line("the clock was confirmed at {confirmed}")
+    :accepted_near_jump =>
+      Log.line("the clock was confirmed at {confirmed}, but jumped about then: confirm again")
+    :before_jump =>
+      Log.line("ignored the confirmation at {confirmed}: the date may have jumped since")
     :in_future => Log.line("ignored the confirmation at {confirmed}, which is in the future")
     :across_leap => Log.line("ignored the confirmation at {confirmed}: confirm after the leap")
     :missed_leap => Log.line("ignored the confirmation at {confirmed}: the date missed the leap")
   }
 }
 
-// Applies each change to the file, until it's canceled.
+// Applies each change to the file, and watches the date for jumps, until it's canceled.
 pub fn watch(file: Path, schedule: Schedule) {
-  settings.on_reload([file], 1s, _ => read(file), date => apply(schedule, date))
+  tasks.cancel_when(
+    () => settings.on_reload([file], 1s, _ => read(file), date => apply(schedule, date)),
+    () => {
+      while tasks.sleep(1s) is :woke { Machine.observe(local_clock.sample()) }
+    },
+  )
 }

@@ -4,6 +4,7 @@
 // confirmation. From there the time is counted on the steady clock, which knows nothing of leaps.
 import tasks
 import ./accuracy { Reading }
+import ./date_history { DateHistory }
 import ./smear { AtomicTime, Leap, Schedule }
 
 // This close to a leap, the date doesn't tell which second it is.
@@ -13,7 +14,7 @@ const leap_margin = 2s
 // covers a date that's stepped for a leap however late, along with a small correction.
 const max_hold = 2s
 
-pub shared port Machine = LocalClock { read, confirm }
+pub shared port Machine = LocalClock { read, observe, confirm }
 
 // Both of the machine's clocks, read together.
 pub data Sample { date: Moment, steady: MonotonicTime }
@@ -22,12 +23,16 @@ pub fn sample() -> Sample { Sample { steady: Clock.monotonic(), date: Clock.now(
 
 pub type LocalClock {
   anchor: Sample,
+  history: DateHistory,
   confirmed: Moment? = none,
-  last_seen: Moment? = none,    // the latest confirmation, even if it was ignored
-  held_at: AtomicTime? = none,  // time stands still here until the count catches up
+  unchecked_jump: Duration = 0s,  // how far the date may have jumped between that and the anchor
+  last_seen: Moment? = none,      // the latest confirmation, even if it was ignored
+  held_at: AtomicTime? = none,    // time stands still here until the count catches up
 }
 
-fn LocalClock.new(now: Sample) -> LocalClock { LocalClock { anchor: now } }
+fn LocalClock.new(now: Sample) -> LocalClock {
+  LocalClock { anchor: now, history: DateHistory(now) }
+}
 
 // Returns none near a leap. A clock that began in the repeated second would take it for the one
 // before, and be behind the replies that were sent before a restart.
@@ -67,7 +72,7 @@ pub fn LocalClock.read(self, schedule: Schedule, now: Sample) -> Reading {
     now: time,
     confirmed: @confirmed.map(date => schedule.atomic(date)),
     jump: @jump(schedule, now),
-    doubt: time.since_1970 - @counted(schedule, now).since_1970,
+    doubt: time.since_1970 - @counted(schedule, now).since_1970 + @unchecked_jump,
   }
 }
 
@@ -93,23 +98,39 @@ fn LocalClock.jump(self, schedule: Schedule, now: Sample) -> Duration {
   if now.date < earliest { now.date - earliest } else { max(now.date - latest, 0s) }
 }
 
-pub type Outcome = accepted | seen_before | in_future | across_leap | missed_leap
+// Has to be called every second or so, to learn when the date jumps.
+pub fn LocalClock.observe(edit self, now: Sample) {
+  claim identical(self, LocalClock { ..old self, history: @history })
 
-// Takes the operator's word that the date was right at `confirmed`, and so is right now.
+  @history.observe(now)
+}
+
+pub table Outcome    | is_accepted: Bool {
+  accepted           | true
+  accepted_near_jump | true
+  seen_before        | false
+  in_future          | false
+  across_leap        | false
+  missed_leap        | false
+  before_jump        | false
+}
+
+// Takes the operator's word that the date was right at `confirmed`. It's still right now, apart
+// from any jump since.
 pub fn LocalClock.confirm(
   edit self,
   schedule: Schedule,
   confirmed: Moment,
   now: Sample,
 ) -> Outcome {
-  claim if result is :accepted {
+  claim if result.is_accepted {
     @anchor == now and @confirmed == confirmed
   } else {
-    @anchor == old @anchor and @confirmed == old @confirmed and @held_at == old @held_at
+    identical(self, LocalClock { ..old self, history: @history, last_seen: @last_seen })
   }
 
   // The second that a leap repeats or skips never becomes the anchor.
-  claim if result is :accepted {
+  claim if result.is_accepted {
     every leap in schedule.leaps { (now.date - leap.midnight).abs() > 1s }
   }
 
@@ -125,12 +146,14 @@ pub fn LocalClock.confirm(
   // A date that was right before a leap is a second off if the machine ignored it.
   if schedule.leaps.any(leap => is_during(leap, confirmed, now.date)) { return :across_leap }
   if @has_missed_leap(schedule, now) { return :missed_leap }
+  @history.observe(now)
+  @unchecked_jump = @history.jump_since(confirmed) else return :before_jump
   time = @time(schedule, now)
   behind = time.since_1970 - schedule.atomic(now.date).since_1970
   @held_at = if behind <= max_hold { time } else { none }
   @anchor = now
   @confirmed = confirmed
-  :accepted
+  if @unchecked_jump > date_history.resolution { :accepted_near_jump } else { :accepted }
 }
 
 spec fn is_set_back(clock: LocalClock, schedule: Schedule, now: Sample) -> Bool {

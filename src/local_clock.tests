@@ -9,6 +9,10 @@ fn sample_at(date: Str, uptime: Duration) -> Sample {
   Sample { date: utc(date), steady: MonotonicTime.distant_past() + uptime }
 }
 
+fn Sample.plus(self, elapsed: Duration) -> Sample {
+  Sample { date: @date + elapsed, steady: @steady + elapsed }
+}
+
 test "a confirmation counts only if it's past, and no leap has come near it or since" {
   (confirmed, now, outcome) = each(
     ("2016-12-31T23:00:00Z", "2016-12-31T23:00:00Z", Outcome.accepted),
@@ -69,9 +73,13 @@ test "confirming a date that missed the leap never turns the time back" {
     elapsed = seconds * 1s
     date = start.date + elapsed - if elapsed >= 40s { 1s } else { 0s }
     now = Sample { date, steady: start.steady + elapsed }
+    clock.observe(now)
     outcome = clock.confirm(schedule, date, now)
     expect clock.read(schedule, now).now == schedule.atomic(start.date).plus(elapsed)
-    if elapsed >= 12s { expect (outcome == :accepted) == (elapsed > 40s) }
+    if elapsed >= 12s { expect outcome.is_accepted == (elapsed > 40s) }
+
+    // The date that's shown a second after the step is also one that it had reached before it.
+    expect (outcome == :accepted_near_jump) == (elapsed == 41s)
   }
 }
 
@@ -91,6 +99,7 @@ test "a date has missed a leap if it's within half a second of having run straig
   var clock = LocalClock(start)
   expect clock.confirm(schedule, start.date, start) == :accepted
   now = Sample { date: start.date + 3h + step * each(1, -1), steady: start.steady + 3h }
+  clock.observe(now.plus(-1m))
   expect clock.confirm(schedule, now.date, now) == outcome
 }
 
@@ -119,12 +128,27 @@ test "time stands still for a date that's up to two seconds behind, and follows 
   start = sample_at("2020-06-01T00:00:00Z", 0s)
   var clock = LocalClock(start)
   now = Sample { date: start.date + 1m - behind, steady: start.steady + 1m }
+  clock.observe(now.plus(-30s))
   expect clock.confirm(schedule, now.date, now) == :accepted
   for elapsed in [0s, 500ms, 2s, 3s] {
-    reading =
-      clock.read(schedule, Sample { date: now.date + elapsed, steady: now.steady + elapsed })
+    reading = clock.read(schedule, now.plus(elapsed))
     expect reading.now == schedule.atomic(now.date).plus(max(elapsed, held_for))
     expect reading.doubt == max(held_for - elapsed, 0s)
+  }
+}
+
+test "a confirmation from before a jump leaves it unserved, and in the error" {
+  schedule = leap_of_2016()
+  start = sample_at("2020-06-01T00:00:00Z", 0s)
+  var clock = LocalClock(start)
+  expect clock.confirm(schedule, start.date, start) == :accepted
+  now = sample_at("2020-06-01T01:10:00Z", 10m)
+  confirmed = each("2020-05-31T23:59:00Z", "2020-06-01T00:09:00Z")
+  expect clock.confirm(schedule, utc(confirmed), now) == :before_jump
+  expect clock.read(schedule, now) == Reading {
+    now: schedule.atomic(start.date).plus(10m),
+    confirmed: schedule.atomic(start.date),
+    jump: 1h,
   }
 }
 

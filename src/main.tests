@@ -327,6 +327,41 @@ test "time stands still when a late step for the leap is confirmed, and the erro
   })
 }
 
+test "a confirmation that's written late counts only if it was made after the date jumped" {
+  with_server(() => {
+    confirm()
+    wait(1m)
+    before = Clock.now().round_down(1s)
+    wait(1m)
+    step = each(1h, 500ms, -500ms)
+    move_clock(step)
+    wait(3s)
+    after = Clock.now().round_down(1s)
+    wait(1m)
+    since = checkpoint()
+    write_file("confirmed", "{before}")
+    wait(3s)
+    expect since.was_logged("the date may have jumped since")
+    expect offset() == -step and stated_error() == step.abs()
+    write_file("confirmed", "{after}")
+    wait(3s)
+    expect offset() == 0s and stated_error() == 0s
+  })
+}
+
+test "a jump between a check and the reading of its confirmation stays in the error" {
+  with_server(() => {
+    wait(5s)
+    since = checkpoint()
+    write_file("confirmed", "{Clock.now().round_down(1s) - 1s}")
+    move_clock(each(500ms, -500ms))
+    wait(3s)
+    expect since.was_logged("confirm again") and stated_error() == 500ms
+    confirm()
+    expect stated_error() == 0s
+  })
+}
+
 test "a small jump of the date is added to the stated error" {
   with_server(() => {
     confirm()

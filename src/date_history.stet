@@ -1,0 +1,71 @@
+// Remembers how the machine's date has run, to tell whether it has jumped since it was checked.
+//
+// A confirmation only says what the date showed, and a date that's set back shows the same times
+// again. Dates here are microseconds since 1970.
+import ./local_clock { Sample }
+
+// The two clocks are read one after the other, so a smaller change than this may not be a jump.
+pub const resolution = 1ms
+
+// A confirmation that's this close to the present date is taken to have been made within this time.
+const max_delay = 10s
+
+type Date = Int where -(1 << 62) <= it <= 1 << 62
+
+// The time from one sample to the next. The date may have jumped at any point in it.
+type Stretch { began: Sample, ended: MonotonicTime }
+
+// What the date would be at `steady`, if it hadn't jumped since this sample.
+fn date_at(sample: Sample, steady: MonotonicTime) -> Date {
+  sample.date.micros() + (steady - sample.steady).micros()
+}
+
+fn jump_between(earlier: Sample, later: Sample) -> Int {
+  (later.date.micros() - date_at(earlier, later.steady)).abs()
+}
+
+fn Stretch.last_date(self) -> Date { date_at(@began, @ended) }
+
+pub type DateHistory {
+  pub readonly latest: Sample,
+  settled: Sample,  // the first sample since the last jump
+  highest: Date,    // the latest date that may have been shown so far
+  highest_before_jump: Date? = none,
+  recent: List<Stretch> = [],  // those that ended within `max_delay` of the latest sample
+}
+
+pub fn DateHistory.new(now: Sample) -> DateHistory {
+  DateHistory { latest: now, settled: now, highest: now.date.micros() }
+}
+
+pub fn DateHistory.observe(edit self, now: Sample) {
+  if now.steady < @latest.steady { panic("the steady clock never goes back") }
+  stretch = Stretch { began: @latest, ended: now.steady }
+  @latest = now
+  @highest = max(@highest, stretch.last_date())
+  @recent.push(stretch)
+  @recent.retain(kept => now.steady - kept.ended <= max_delay)
+  if jump_between(@settled, now) > resolution.micros() {
+    @settled = now
+    @highest_before_jump = @highest
+  }
+}
+
+// How far the date may have jumped between showing `confirmed` and the latest sample. Returns none
+// if the confirmation is an old one that may be from before a jump, since those aren't kept.
+pub fn DateHistory.jump_since(self, confirmed: Moment) -> Duration? {
+  if @latest.date - confirmed > max_delay {
+    if @highest_before_jump is some(highest) and confirmed.micros() <= highest { return none }
+    return 0s
+  }
+
+  var largest = 0
+  for stretch in @recent {
+    age = date_at(stretch.began, @latest.steady) - confirmed.micros()
+    if confirmed.micros() <= stretch.last_date() and age <= max_delay.micros() {
+      largest = max(largest, jump_between(stretch.began, @latest))
+    }
+  }
+
+  largest * 1us
+}
