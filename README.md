@@ -51,14 +51,20 @@ hour a second:
 - Each request that's parsed gets one reply. It's counted against its own sender's address, and gets
   the time unless the rate limiter refuses it.
 - A reply that gives the time says that it's synchronized exactly when the clock is confirmed and the
-  error is within the limit. It then states that whole error, which is the base error, the drift
-  since the confirmation, and any jump of the date. With no new jump, each second adds to it.
+  error is within the limit. It then states that whole error: the base error, the drift since the
+  confirmation, any jump of the date, and how far the time is being held ahead. While the last two
+  stay the same, each second adds to it.
+- The jump is all that the date has moved against the steady clock since it was confirmed, less up to
+  a second in the direction of each leap.
+- A confirmation takes no jump out of the error that may have come after its check, to within 2 ms.
+  That's for the jumps that the server saw, and it trusts that a time within ten seconds of the
+  present date was checked in the last ten.
 - No index or sum in this project's code can be out of range. That doesn't cover the libraries.
 
 ## What's only tested
 - That a window is centered on its leap.
 - Who is told to back off, which is compared with a plain model.
-- Which confirmations count, and measuring a jump of the date.
+- Which confirmations count, and that the date is sampled each second.
 - Reading the options, the leap list, the script and the confirmation, and running a script.
 - Starting and stopping.
 

@@ -32,17 +32,29 @@ pub type DateHistory {
   highest: Date,    // the latest date that may have been shown so far
   highest_before_jump: Date? = none,
   recent: List<Stretch> = [],  // those that ended within `max_delay` of the latest sample
+  all: ProofOnly<List<Stretch>> = proof_only([]),
 }
+  claim jump_between(@settled, @latest) <= 1000
+  claim every stretch in @recent { stretch.ended <= @latest.steady }
+  claim every stretch in @all { stretch.last_date() <= @highest }
+  claim every stretch in @all { @recent.has(stretch) or @latest.steady - stretch.ended > 10s }
+  claim every stretch in @all {
+    jump_between(@settled, stretch.began) <= 1000
+      or (@highest_before_jump is some(highest) and stretch.last_date() <= highest)
+  }
 
 pub fn DateHistory.new(now: Sample) -> DateHistory {
   DateHistory { latest: now, settled: now, highest: now.date.micros() }
 }
 
 pub fn DateHistory.observe(edit self, now: Sample) {
+  claim @latest == now and @all == old @all + [Stretch { began: old @latest, ended: now.steady }]
+
   if now.steady < @latest.steady { panic("the steady clock never goes back") }
   stretch = Stretch { began: @latest, ended: now.steady }
   @latest = now
   @highest = max(@highest, stretch.last_date())
+  @all = proof_only(@all + [stretch])
   @recent.push(stretch)
   @recent.retain(kept => now.steady - kept.ended <= max_delay)
   if jump_between(@settled, now) > resolution.micros() {
@@ -54,13 +66,20 @@ pub fn DateHistory.observe(edit self, now: Sample) {
 // How far the date may have jumped between showing `confirmed` and the latest sample. Returns none
 // if the confirmation is an old one that may be from before a jump, since those aren't kept.
 pub fn DateHistory.jump_since(self, confirmed: Moment) -> Duration? {
+  require confirmed <= @latest.date
+  claim if result is some(jump) { jump >= 0s and @covers(confirmed, jump) }
+  claim if @latest.date - confirmed <= 10s { result is not none }
+
   if @latest.date - confirmed > max_delay {
     if @highest_before_jump is some(highest) and confirmed.micros() <= highest { return none }
     return 0s
   }
 
   var largest = 0
-  for stretch in @recent {
+  for at, stretch in @recent {
+    invariant 0 <= largest <= 10_000_000
+    invariant every earlier in @recent[..at] { earlier.is_covered(@latest, confirmed, largest) }
+
     age = date_at(stretch.began, @latest.steady) - confirmed.micros()
     if confirmed.micros() <= stretch.last_date() and age <= max_delay.micros() {
       largest = max(largest, jump_between(stretch.began, @latest))
@@ -68,4 +87,22 @@ pub fn DateHistory.jump_since(self, confirmed: Moment) -> Duration? {
   }
 
   largest * 1us
+}
+
+// Whether the latest date is within `jump` of the confirmed one, whenever that was checked. It
+// allows 2 ms for the changes that are too small to tell from reading the clocks.
+pub spec fn DateHistory.covers(self, confirmed: Moment, jump: Duration) -> Bool {
+  every stretch in @all { stretch.is_covered(@latest, confirmed, jump.micros() + 2000) }
+}
+
+// The check may have been made in any stretch by whose end the date had reached `confirmed`, unless
+// the confirmation is prompt and that was over ten seconds ago.
+spec fn Stretch.is_covered(self, now: Sample, confirmed: Moment, jump: Int) -> Bool {
+  date_at_end = @began.date.micros() + (@ended - @began.steady).micros()
+  date_by_now = @began.date.micros() + (now.steady - @began.steady).micros()
+  is_prompt = now.date.micros() - confirmed.micros() <= 10_000_000
+  is_long_ago = date_by_now - confirmed.micros() > 10_000_000
+  if confirmed.micros() <= date_at_end and not (is_prompt and is_long_ago) {
+    (date_by_now - now.date.micros()).abs() <= jump
+  }
 }

@@ -29,6 +29,7 @@ pub type LocalClock {
   last_seen: Moment? = none,      // the latest confirmation, even if it was ignored
   held_at: AtomicTime? = none,    // time stands still here until the count catches up
 }
+  claim @unchecked_jump >= 0s
 
 fn LocalClock.new(now: Sample) -> LocalClock {
   LocalClock { anchor: now, history: DateHistory(now) }
@@ -67,6 +68,24 @@ fn LocalClock.time(self, schedule: Schedule, now: Sample) -> AtomicTime {
 }
 
 pub fn LocalClock.read(self, schedule: Schedule, now: Sample) -> Reading {
+  claim result.confirmed == @confirmed.map(date => schedule.atomic(date))
+
+  // The error has all that parts the time from the confirmed date, counted on by the steady clock.
+  claim if @is_in_range(now) {
+    elapsed = (now.steady - @anchor.steady).micros()
+    held =
+      result.now.since_1970.micros() - schedule.atomic(@anchor.date).since_1970.micros() - elapsed
+    held >= 0 and result.doubt.micros() >= min(held + @unchecked_jump.micros(), 1 << 59)
+  }
+
+  // It also has all that the date has jumped since, but for a second in the direction of each leap.
+  claim if @is_in_range(now) {
+    moved = now.date.micros() - @anchor.date.micros() - (now.steady - @anchor.steady).micros()
+    back = 1_000_000 * leaps_since(schedule.leaps, :inserted, @anchor, now)
+    ahead = 1_000_000 * leaps_since(schedule.leaps, :deleted, @anchor, now)
+    result.jump.micros().abs() == max(max(-back - moved, moved - ahead), 0)
+  }
+
   time = @time(schedule, now)
   Reading {
     now: time,
@@ -74,6 +93,22 @@ pub fn LocalClock.read(self, schedule: Schedule, now: Sample) -> Reading {
     jump: @jump(schedule, now),
     doubt: time.since_1970 - @counted(schedule, now).since_1970 + @unchecked_jump,
   }
+}
+
+// Arithmetic on times is clamped, so the claims above are for dates within 4,000 years of 1970.
+spec fn LocalClock.is_in_range(self, now: Sample) -> Bool {
+  @anchor.date.micros().abs() <= 1 << 57
+    and now.date.micros().abs() <= 1 << 57
+    and 0 <= (now.steady - @anchor.steady).micros() <= 1 << 57
+}
+
+// The leaps that have come by the steady clock, or are less than two seconds away.
+spec fn leaps_since(leaps: [Leap], kind: smear.Kind, anchor: Sample, now: Sample) -> Int {
+  elapsed = (now.steady - anchor.steady).micros()
+  leaps.count(
+    leap => leap.kind == kind
+      and -2_000_000 < leap.midnight.micros() - anchor.date.micros() < elapsed + 2_000_000
+  )
 }
 
 // What the date would be if nothing had stepped it since the anchor.
@@ -87,7 +122,15 @@ fn LocalClock.expected_date(self, now: Sample) -> Moment {
 fn LocalClock.jump(self, schedule: Schedule, now: Sample) -> Duration {
   expected = @expected_date(now)
   var earliest = expected, latest = expected
-  for leap in schedule.leaps {
+  for at, leap in schedule.leaps {
+    invariant if @is_in_range(now) {
+      done = schedule.leaps[..at]
+      earliest.micros()
+          == expected.micros() - 1_000_000 * leaps_since(done, :inserted, @anchor, now)
+        and latest.micros()
+          == expected.micros() + 1_000_000 * leaps_since(done, :deleted, @anchor, now)
+    }
+
     if not is_during(leap, @anchor.date, expected) { continue }
     match leap.kind {
       :inserted => earliest -= 1s
@@ -132,6 +175,11 @@ pub fn LocalClock.confirm(
   // The second that a leap repeats or skips never becomes the anchor.
   claim if result.is_accepted {
     every leap in schedule.leaps { (now.date - leap.midnight).abs() > 1s }
+  }
+
+  // No jump of the date since the operator's check is dropped from the error.
+  claim if result.is_accepted {
+    @history.latest == now and @history.covers(confirmed, @unchecked_jump)
   }
 
   // Time only goes back for a date that's further behind than a leap could have left it.
