@@ -159,3 +159,66 @@ test "a server that started in the repeated second can be confirmed, and moves f
   expect clock.confirm(leap_of_2016(), now.date, now) == :accepted
   expect clock.read(leap_of_2016(), now).now == unconfirmed.plus(1s)
 }
+
+table Mistake | size: Duration {
+  nothing     | 0s
+  slight      | 200ms
+  most        | 700ms
+  second      | 1s
+  seconds     | 3s
+  hour        | 1h
+}
+
+type Step =
+  | pass(Pause)
+  | set_ahead(Mistake)  // the date is set to the right one, and this much more
+  | set_behind(Mistake)
+  | check        // the operator notes the date, if it's right
+  | write(Note)  // the file gets that note, counting back from the newest
+
+type Pause = Int where 1 <= it <= 12
+type Note = Int where 0 <= it <= 2
+
+// This knows the true time, which the clock doesn't. The leap comes 20 seconds in.
+test "whatever is done to the date, the time is within its error of the truth" (
+  first_mistake: Mistake,
+  steps_for_leap: Bool,
+  steps: List<Step>,
+) {
+  schedule = leap_of_2016()
+  start = sample_at("2016-12-31T23:59:40Z", 0s)
+  var now = Sample { ..start, date: start.date - first_mistake.size }
+  var clock = LocalClock(now), notes = List<Sample>()
+  var previous = clock.read(schedule, now).now.since_1970
+  for step in steps {
+    elapsed = now.steady - start.steady
+    right_date = start.date + elapsed - if elapsed >= 20s { 1s } else { 0s }
+    var may_go_back = false
+    match step {
+      :pass(seconds) => for _ in 0..seconds {
+        now = now.plus(1s)
+        if steps_for_leap and now.steady - start.steady == 20s { now.date -= 1s }
+        clock.observe(now)
+      }
+      :set_ahead(mistake) | :set_behind(mistake) => {
+        now.date = right_date + mistake.size * if step is :set_ahead(_) { 1 } else { -1 }
+        clock.observe(now)
+      }
+      :check => if now.date == right_date { notes.push(now) }
+      :write(back) => if notes.get(notes.size - 1 - back) is some(note) {
+        // NOTES.md: a time that's close to the present date is taken to be a recent one.
+        if now.date - note.date <= 10s and now.steady - note.steady > 10s { continue }
+        may_go_back = previous - schedule.atomic(now.date).since_1970 > 2s
+        _ = clock.confirm(schedule, note.date, now)
+      }
+    }
+
+    reading = clock.read(schedule, now)
+    expect reading.now.since_1970 >= previous or may_go_back
+    previous = reading.now.since_1970
+    if reading.confirmed is not none {
+      truth = (start.date - Moment.epoch()) + (now.steady - start.steady)
+      expect (reading.now.since_1970 - truth).abs() <= reading.jump.abs() + reading.doubt
+    }
+  }
+}
