@@ -44,7 +44,8 @@ hour a second:
   right and steps at the leap. **The rule stops there.** Nothing is saved, so if the date is behind
   what was being served, as after a late step or a deleted second that it ignored, a restart goes
   back to it.
-- The smear gives exactly UTC outside the windows, and spreads the second evenly inside one.
+- The smear gives exactly UTC outside the windows, and spreads the second evenly inside one. Each
+  window has the chosen length, and is centered on its leap.
 - A reply that gives the time has that smeared time in it, in NTP's format.
 - Whatever is sent is 48 bytes, goes to the latest sender, echoes the transmit timestamp of the
   request that was just parsed, and isn't itself a request. Nothing shorter counts as a request.
@@ -62,7 +63,6 @@ hour a second:
 - No index or sum in this project's code can be out of range. That doesn't cover the libraries.
 
 ## What's only tested
-- That a window is centered on its leap.
 - Who is told to back off, which is compared with a plain model.
 - Which confirmations count, and that the date is sampled each second.
 - Reading the options, the leap list, the script and the confirmation, and running a script.

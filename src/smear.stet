@@ -28,6 +28,11 @@ fn Leap.start(self, window: WindowSeconds) -> Int { @midnight.micros() - window 
 
 fn Leap.end(self, window: WindowSeconds) -> Int { @midnight.micros() + window * (second / 2) }
 
+pub proof fn window_is_centered(leap: Leap, window: WindowSeconds) {
+  claim leap.end(window) - leap.start(window) == window * 1_000_000
+  claim leap.end(window) - leap.midnight.micros() == leap.midnight.micros() - leap.start(window)
+}
+
 // Takes this leap out of a time, a little more with each moment of its window. A window that serves
 // 86,400 seconds around an inserted one really lasts 86,401, and each takes an equal share.
 fn Leap.bend(self, window: WindowSeconds, time: Micros) -> Int {
