@@ -51,6 +51,8 @@ hour a second:
   request that was just parsed, and isn't itself a request. Nothing shorter counts as a request.
 - Each request that's parsed gets one reply. It's counted against its own sender's address, and gets
   the time unless the rate limiter refuses it.
+- The rate limiter never refuses an address that's new, or that has waited an interval since its last
+  request, whatever other addresses send.
 - A reply that gives the time says that it's synchronized exactly when the clock is confirmed and the
   error is within the limit. It then states that whole error: the base error, the drift since the
   confirmation, any jump of the date, and how far the time is being held ahead. While the last two
@@ -63,7 +65,8 @@ hour a second:
 - No index or sum in this project's code can be out of range. That doesn't cover the libraries.
 
 ## What's only tested
-- Who is told to back off, which is compared with a plain model.
+- That a whole burst is served, and that a client who then polls too often is told to back off. That's
+  compared with a plain model.
 - Which confirmations count, and that the date is sampled each second.
 - Reading the options, the leap list, the script and the confirmation, and running a script.
 - Starting and stopping.

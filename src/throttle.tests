@@ -32,6 +32,7 @@ test "a flood of addresses neither grows the table nor gets a newcomer refused" 
   expect throttle.clients.size() == 10
 }
 
+expect Throttle(Pace { interval: 8s, burst: 1 }).clients.max_entries == 250_000
 expect Throttle(Pace { interval: 1ms, burst: 1 }).poll_exponent == 0
 expect Throttle(Pace { interval: 8s, burst: 1 }).poll_exponent == 3
 expect Throttle(Pace { interval: 8.5s, burst: 1 }).poll_exponent == 4
