@@ -18,6 +18,8 @@ pub data Reply {
   mode: u8,
   stratum: u8,
   poll: u8,
+  precision: i8,
+  root_delay: u32,
   root_dispersion: u32,
   reference_id: Text,
   reference: u64,
@@ -34,6 +36,8 @@ pub fn decode(bytes: [u8]) -> Reply {
     mode: bytes[0] & 7,
     stratum: bytes[1],
     poll: bytes[2],
+    precision: i8.wrap(bytes[3]),
+    root_delay: bytes.load_be32(4),
     root_dispersion: bytes.load_be32(8),
     reference_id: bytes[12..16].utf8_lossy(),
     reference: bytes.load_be64(16),

@@ -32,6 +32,16 @@ test "a change of up to a millisecond isn't a jump" {
   expect jump_since(1001us * sign, 200, 50s) is none
 }
 
+test "small changes that add up are a jump" {
+  start = Sample { date: utc("2020-06-01T00:00:00Z"), steady: MonotonicTime.distant_past() }
+  var creeping = DateHistory(start)
+  for n in 1..=20 {
+    creeping.observe(Sample { date: start.date + n * (1s + 500us), steady: start.steady + n * 1s })
+  }
+
+  expect creeping.jump_since(start.date) is none
+}
+
 test "a date that was set far back can be confirmed within ten seconds" {
   expect jump_since(-1h, 102, -1h + 101s) == 0s
   expect jump_since(-1h, 200, -1h + 190s) == 0s

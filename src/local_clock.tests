@@ -123,10 +123,12 @@ test "a late step for a leap never turns the time back, even if the date was als
 }
 
 test "time stands still for a date that's up to two seconds behind, and follows one that's more" {
-  (behind, held_for) = each((1us, 1us), (1s, 1s), (2s, 2s), (2s + 1us, 0s), (-1s, 0s))
+  (behind, held_for) =
+    each((1us, 1us), (200ms, 200ms), (1s, 1s), (2s, 2s), (2s + 1us, 0s), (-1s, 0s))
   schedule = leap_of_2016()
   start = sample_at("2020-06-01T00:00:00Z", 0s)
   var clock = LocalClock(start)
+  expect clock.confirm(schedule, start.date, start) == :accepted
   now = Sample { date: start.date + 1m - behind, steady: start.steady + 1m }
   clock.observe(now.plus(-30s))
   expect clock.confirm(schedule, now.date, now) == :accepted

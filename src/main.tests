@@ -47,6 +47,7 @@ test "a client is told the time" {
     reply = ask()
     expect offset() == 0s and reply.receive == reply.transmit
     expect (reply.version, reply.mode, reply.poll) == (4, 4, 6)
+    expect (reply.precision, reply.root_delay) == (-19, 0)
   })
 }
 
@@ -362,6 +363,17 @@ test "a jump between a check and the reading of its confirmation stays in the er
   })
 }
 
+test "a check that's made over a second after a jump covers it" {
+  with_server(() => {
+    wait(each(0..8) * 250ms)
+    move_clock(200ms)
+    wait(1s)
+    write_file("confirmed", "{Clock.now()}")
+    wait(3s)
+    expect offset() == 0s and stated_error() == 0s
+  })
+}
+
 test "a small jump of the date is added to the stated error" {
   with_server(() => {
     confirm()
@@ -392,7 +404,7 @@ test "a scripted clock rehearses a day's smear, and the loss of synchronization,
       wait(10s)
       expect not is_synchronized() and ask().time() == utc("2017-01-01T12:00:00Z")
       wait(10s)
-      expect is_synchronized()
+      expect is_synchronized() and client.moment_of(ask().reference) == utc("2017-01-01T12:00:00Z")
     },
   )
 }
@@ -419,7 +431,8 @@ test "a client that polls too often is told to back off, and is served again onc
 }
 
 test "the burst and the interval follow the options, and their defaults" {
-  (options, burst, interval) = each(("", 8, 8s), ("--burst 2 --min-interval 1m", 2, 1m))
+  (options, burst, interval, poll) =
+    each(("", 8, 8s, u8(3)), ("--burst 2 --min-interval 1m", 2, 1m, u8(6)))
   with_server(options: options, () => {
     began = Clock.monotonic()
     for _ in 0..burst { expect not is_kiss(ask()) }
@@ -427,6 +440,7 @@ test "the burst and the interval follow the options, and their defaults" {
     expect is_kiss(ask())
     wait(500ms)
     expect not is_kiss(ask()) and is_kiss(ask())
+    expect client.decode(exchange(request(poll: 0))).poll == poll
   })
 }
 

@@ -1,5 +1,5 @@
 import ./client { utc }
-import ./smear { AtomicTime }
+import ./smear { AtomicTime, Leap }
 
 fn at(date: Str) -> AtomicTime { AtomicTime { since_1970: utc(date) - Moment.epoch() } }
 
@@ -23,6 +23,13 @@ test "the clock follows each event from its time on" {
   expect script.read(20s) == Reading { now: confirmed, confirmed }
   expect script.read(59s) == Reading { now: at("2020-01-01T00:20:10Z"), confirmed }
   expect script.read(61s) == Reading { now: at("1999-01-01T00:00:01Z"), confirmed: none }
+}
+
+test "a time that's set is UTC, whatever leaps came before it" {
+  schedule = Schedule([Leap { midnight: utc("2017-01-01T00:00:00Z"), kind: :inserted }], 2)
+  script = parse("0s set 2020-01-01T00:00:00Z\n1s set 2021-01-01T00:00:00Z", schedule)
+  expect schedule.smeared(script.read(0s).now) == utc("2020-01-01T00:00:00Z").micros()
+  expect schedule.smeared(script.read(1s).now) == utc("2021-01-01T00:00:00Z").micros()
 }
 
 test "a bad line is refused with its number" {

@@ -51,3 +51,11 @@ test "addresses that poll at the same time each get their own burst" {
     for of_one_address in served.chunks(3) { expect of_one_address.count(is_it => is_it) == 2 }
   }))
 }
+
+test "an error left by a client that has gone doesn't stop the server" {
+  Udp.receive.answer_next(:refused)
+  with_server(1, () => {
+    _ = tasks.sleep(1s)
+    expect is_served("192.0.2.1")
+  })
+}
