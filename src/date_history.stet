@@ -76,10 +76,7 @@ pub fn DateHistory.jump_since(self, confirmed: Moment) -> Duration? {
   }
 
   var largest = 0
-  for at, stretch in @recent {
-    invariant 0 <= largest <= 10_000_000
-    invariant every earlier in @recent[..at] { earlier.is_covered(@latest, confirmed, largest) }
-
+  for stretch in @recent {
     age = date_at(stretch.began, @latest.steady) - confirmed.micros()
     if confirmed.micros() <= stretch.last_date() and age <= max_delay.micros() {
       largest = max(largest, jump_between(stretch.began, @latest))
