@@ -4,8 +4,8 @@ import ./smear { AtomicTime }
 pub data Reading {
   now: AtomicTime,
   confirmed: AtomicTime?,  // when the operator last found the clock right
-  jump: Duration = 0s,     // how far the machine's date has jumped since then, either way
-  doubt: Duration = 0s,    // how far `now` is from the clock that the operator found right
+  jump: Duration = 0s,     // how far the machine's date has jumped since that was read
+  doubt: Duration = 0s,    // how far `now` may be from the date that was checked, counted on
 }
 
 // A reply has no room to state a larger error than this.

@@ -48,7 +48,7 @@ pub fn DateHistory.new(now: Sample) -> DateHistory {
 }
 
 pub fn DateHistory.observe(edit self, now: Sample) {
-  claim @latest == now and @all == old @all + [Stretch { began: old @latest, ended: now.steady }]
+  claim @continues(old self, now)
 
   if now.steady < @latest.steady { panic("the steady clock never goes back") }
   stretch = Stretch { began: @latest, ended: now.steady }
@@ -61,6 +61,11 @@ pub fn DateHistory.observe(edit self, now: Sample) {
     @settled = now
     @highest_before_jump = @highest
   }
+}
+
+// Whether this is `before` with one more sample, and nothing forgotten.
+pub spec fn DateHistory.continues(self, before: DateHistory, now: Sample) -> Bool {
+  @latest == now and @all == before.all + [Stretch { began: before.latest, ended: now.steady }]
 }
 
 // How far the date may have jumped between showing `confirmed` and the latest sample. Returns none

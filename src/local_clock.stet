@@ -75,7 +75,8 @@ pub fn LocalClock.read(self, schedule: Schedule, now: Sample) -> Reading {
     elapsed = (now.steady - @anchor.steady).micros()
     held =
       result.now.since_1970.micros() - schedule.atomic(@anchor.date).since_1970.micros() - elapsed
-    held >= 0 and result.doubt.micros() >= min(held + @unchecked_jump.micros(), 1 << 59)
+    doubt = held + @unchecked_jump.micros()
+    held >= 0 and min(result.doubt.micros(), 1 << 59) == min(doubt, 1 << 59)
   }
 
   // It also has all that the date has jumped since, but for a second in the direction of each leap.
@@ -144,6 +145,7 @@ fn LocalClock.jump(self, schedule: Schedule, now: Sample) -> Duration {
 // Has to be called every second or so, to learn when the date jumps.
 pub fn LocalClock.observe(edit self, now: Sample) {
   claim identical(self, LocalClock { ..old self, history: @history })
+  claim @history.continues(old @history, now)
 
   @history.observe(now)
 }
@@ -178,6 +180,7 @@ pub fn LocalClock.confirm(
   }
 
   // No jump of the date since the operator's check is dropped from the error.
+  claim @history.continues(old @history, now) or identical(@history, old @history)
   claim if result.is_accepted {
     @history.latest == now and @history.covers(confirmed, @unchecked_jump)
   }
