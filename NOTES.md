@@ -16,6 +16,10 @@ SPEC.md is a short brief, so these were decided here. The owner may want them ot
 - **May a restart turn time back?** Nothing is saved, so a restart takes the date as it finds it, and
   rule 1 holds across one only if the date is right. Saving the last time served would close that,
   but the server would need somewhere to write.
+- **How much of a jump does a leap excuse?** Up to a second in its own direction, until the next
+  confirmation. So a real jump that small and that way, such as a brief sleep on a machine that has
+  stepped, is missing from the error, despite rule 4. Closing that takes an option that says whether
+  this machine steps.
 - **What if the leap list has expired?** That's logged at the start, and the server carries on. If the
   machine then steps for an unlisted leap, the second counts as error.
 
@@ -43,15 +47,13 @@ SPEC.md is a short brief, so these were decided here. The owner may want them ot
 - A confirmation only covers the jumps of the date that came before its check. If it's within ten
   seconds of the present date, it's taken to have been made in the last ten, and a jump that may have
   followed it stays in the error, and is logged. An older one is ignored if the date had got that far
-  before a jump. So after setting the date by a few seconds or less, let it pass its old time by two
-  seconds before you confirm it.
+  before a jump.
 - For that, the date is compared with the steady clock once a second. A jump that's undone within
   that second isn't seen, and one of up to a millisecond doesn't stop an older confirmation.
 - While the server runs, a confirmation that's ignored, unreadable or removed leaves the last one in
   force.
 - If the machine's date jumps, served time doesn't follow until the next confirmation, and the gap is
-  added to the error. A listed leap excuses up to a second in its own direction. A jump from before
-  the server started can't be seen.
+  added to the error. A jump from before the server started can't be seen, so a restart drops it.
 - A script begins with `0s set TIME`, at speed 1. Each `set` cancels the confirmation, a speed is a
   whole number, and 0 stops the clock. `#` begins a comment.
 - Polling is counted by address, whatever the port, and in real time even under a script. A refused

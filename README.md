@@ -13,7 +13,9 @@ check this machine's clock against one that you trust, and if it's right, write 
 
     date -u +%FT%TZ > confirmed.new && mv confirmed.new confirmed
 
-The server notices within two seconds. With the defaults, a confirmation lasts about 18 hours.
+The server notices within two seconds. With the defaults, a confirmation lasts about 18 hours. If you
+had to set the clock by ten seconds or less, wait that long and two seconds more before you confirm
+it. Otherwise the server can't tell which came first, and keeps the jump in its error.
 
 | Option | Default | Meaning |
 |-|-|-|
@@ -37,39 +39,52 @@ hour a second:
     tmp/main --listen 127.0.0.1:12300 --leaps /usr/share/zoneinfo/leap-seconds.list --script rehearsal
 
 ## What's proved
-- The smear never runs backward, for any leaps and window. Nor does the local clock's time while the
-  server runs, whatever the machine's date does, unless you confirm a date that's more than two
-  seconds behind it.
-- Time doesn't run backward across a restart, even in the repeated second, if the machine's date is
-  right and steps at the leap. **The rule stops there.** Nothing is saved, so if the date is behind
-  what was being served, as after a late step or a deleted second that it ignored, a restart goes
-  back to it.
-- The smear gives exactly UTC outside the windows, and spreads the second evenly inside one. Each
-  window has the chosen length, and is centered on its leap.
-- A reply that gives the time has that smeared time in it, in NTP's format.
-- Whatever is sent is 48 bytes, goes to the latest sender, echoes the transmit timestamp of the
-  request that was just parsed, and isn't itself a request. Nothing shorter counts as a request.
+**The time**
+- The smear never runs backward, for any leaps and window. It gives exactly UTC outside the windows,
+  and spreads the second evenly inside one. Each has the chosen length, and is centered on its leap.
+- While the server runs, the local clock's time never runs backward, whatever the machine's date
+  does, unless you confirm a date that's more than two seconds behind it.
+- Nor does it across a restart, even in the repeated second, if the machine's date is right and steps
+  at the leap, and the last reply wasn't ahead of the true time. **The rule stops there.** Nothing is
+  saved, so a restart goes back to a date that's behind, as after a late step for a leap, or a
+  deleted second that the machine ignored.
+- A reply that gives the time has the clock's smeared time in it, in NTP's format.
+
+**The error**
+- A reply that gives the time says that it's synchronized exactly when the clock is confirmed and the
+  error is within the limit. It then states that whole error: the base error, the drift since the
+  confirmation, any jump of the date, and how far the time is being held ahead of a confirmed date.
+  While the last two stay the same, each second adds to it.
+- The jump is all that the date has moved against the steady clock since the confirmation was read,
+  for dates within 4,000 years of 1970. But up to a second in the direction of each leap since then is
+  left out, whatever caused it.
+- A jump that may have come between your check and the reading of its confirmation is in the error
+  too, to within 2 ms, or else the confirmation is ignored. That's for the jumps that show in the
+  server's samples of the date, and it trusts that a time within ten seconds of the present date was
+  checked in the last ten.
+
+**The replies**
 - Each request that's parsed gets one reply. It's counted against its own sender's address, and gets
   the time unless the rate limiter refuses it.
 - The rate limiter never refuses an address that's new, or that has waited an interval since its last
   request, whatever other addresses send.
-- A reply that gives the time says that it's synchronized exactly when the clock is confirmed and the
-  error is within the limit. It then states that whole error: the base error, the drift since the
-  confirmation, any jump of the date, and how far the time is being held ahead. While the last two
-  stay the same, each second adds to it.
-- The jump is all that the date has moved against the steady clock since it was confirmed, less up to
-  a second in the direction of each leap.
-- A confirmation takes no jump out of the error that may have come after its check, to within 2 ms.
-  That's for the jumps that the server saw, and it trusts that a time within ten seconds of the
-  present date was checked in the last ten.
-- No index or sum in this project's code can be out of range. That doesn't cover the libraries.
+- Whatever is sent is 48 bytes, goes to the latest sender, echoes the transmit timestamp of the
+  request that was just parsed, and isn't itself a request. Nothing shorter counts as a request.
+
+No index or sum in this project's code can be out of range. That doesn't cover the libraries.
 
 ## What's only tested
 - That a whole burst is served, and that a client who then polls too often is told to back off. That's
   compared with a plain model.
-- Which confirmations count, and that the date is sampled each second.
-- Reading the options, the leap list, the script and the confirmation, and running a script.
+- Which confirmations count, and that time which stands still for one moves on within two seconds.
+- That the local clock is within its error of the true time, under generated jumps and confirmations.
+- That the server gives the clock fresh samples, for each request and once a second.
+- That the options reach the rules, reading the leap list, the script and the confirmation, and
+  running a script.
 - Starting and stopping.
 
-src/main.tests runs the whole server on a simulated network and clock, and test/run.stet runs the
-built one.
+That the steady clock never goes back is checked once a second, and the server stops if it does.
+Nothing can check that your confirmation is true, or that the machine drifts no faster than `--drift`.
+
+src/main.tests runs the whole server on a simulated network and clock, src/server.tests runs its loop
+with several addresses, and test/run.stet runs the built one.
