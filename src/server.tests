@@ -1,5 +1,6 @@
 // Every client of a scene is at one address, so these tests run the loop alone, with several.
 import fake_net
+import sockets { Datagrams }
 import tasks
 import ./accuracy { Policy }
 import ./client
@@ -9,7 +10,10 @@ import ./throttle { Pace }
 with fake_net
 
 fn with_server(burst: throttle.Burst, clients: concurrent fn()) {
-  socket = net.listen_udp("127.0.0.1", 123)
+  serve_on(net.listen_udp("127.0.0.1", 123), burst, clients)
+}
+
+fn serve_on(socket: net.Socket, burst: throttle.Burst, clients: concurrent fn()) {
   service = Service {
     schedule: Schedule([], 2),
     policy: Policy { base_error: 10ms, drift: 15, max_error: 1s },
@@ -58,4 +62,19 @@ test "an error left by a client that has gone doesn't stop the server" {
     _ = tasks.sleep(1s)
     expect is_served("192.0.2.1")
   })
+}
+
+// That's how the runtime reports a datagram from [::]:0, which anyone can forge. The simulated
+// network can't forge one, but a Unix socket's senders look just the same.
+test "a request from no address doesn't stop the server" {
+  path = net.socket_at("ntp.sock")
+  :ok(socket) = Datagrams.open(:local) else panic("there's no socket")
+  :ok(stranger) = Datagrams.open(:local) else panic("there's no socket")
+  expect Datagrams.bind(socket, path, 0) is :done
+  serve_on(socket, 1, () => {
+    expect Datagrams.send_path(stranger, path, client.request()) is :sent
+    expect tasks.sleep(1s) is :woke
+  })
+
+  expect Udp.receive.calls.size == 2 and Udp.reply never called
 }
