@@ -9,6 +9,9 @@ const max_datagram_size = 65_535
 
 // Returns when it's canceled, or if the socket fails.
 pub fn answer_requests(socket: net.Socket, service: Service, read_clock: fn() -> Reading) {
+  // Nothing that arrives, from anyone, can crash the server.
+  claim never panics
+
   // All that's ever sent is a reply to the request that just came, and it goes to its sender.
   claim before Udp.reply(_, to, _) {
     last Udp.receive(_, _, _) returned :ok(_, sender) and to == sender
