@@ -35,7 +35,7 @@ SPEC.md is a short brief, so these were decided here. The owner may want them ot
 
 ## Other rules
 - Clients (mode 3) and active peers (mode 1) of versions 1 to 4 are answered. Anything after the
-  first 48 bytes is ignored, so there's no authentication.
+  first 48 bytes is ignored, so there's no authentication. A request from `[::]:0` is ignored.
 - A synchronized reply has stratum 1 and the reference id `LOCL`, and never announces a leap. Its
   reference timestamp is the last confirmation, and its root dispersion is the error.
 - An unsynchronized reply still has the time. With no confirmation, its error is the largest possible.

@@ -54,8 +54,9 @@ pub fn answer_requests(socket: net.Socket, service: Service, read_clock: fn() ->
       :closed | :canceled | :malformed => return
     }
 
+    // A datagram that's forged to come from [::]:0 has no sender to answer.
+    client = sender.endpoint()?.address else continue
     request = packet.parse_request(datagram) else continue
-    client = sender.endpoint()?.address else panic("a UDP sender has an address")
     reply = if throttle.allows(client, Clock.monotonic()) {
       service.time_reply(request, read_clock())
     } else {
