@@ -297,6 +297,25 @@ test "a server stays synchronized through a leap, but after a restart it needs c
   })
 }
 
+// The steady clock stops while the machine sleeps, so to the server a sleep is a jump of the date.
+test "a sleep after a leap is all in the error, whether the date stepped for the leap or not" {
+  (date, step) = each(
+    ("2016-12-31T23:59:50Z", -1s),
+    ("2016-12-31T23:59:50Z", 0s),
+    ("2029-12-31T23:59:50Z", 1s),
+    ("2029-12-31T23:59:50Z", 0s),
+  )
+  slept = each(800ms, 1.9s)
+  with_server(date, () => {
+    confirm()
+    wait(7s)
+    move_clock(step)
+    wait(1m)
+    move_clock(slept)
+    expect stated_error() == slept and is_synchronized() == (slept < 1s)
+  })
+}
+
 test "a date that missed the leap isn't confirmed, even if it was also set a little" {
   with_server("2016-12-31T23:59:50Z", "--window 2s", () => {
     confirm()
