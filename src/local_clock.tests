@@ -224,3 +224,37 @@ test "whatever is done to the date, the time is within its error of the truth" (
     }
   }
 }
+
+// A sleep of about a second is left out, since no server could tell it from a deleted leap's step.
+type Nap = Int where 1 <= it <= 40 and not 9 <= it <= 11
+type Event = pass(Pause) | sleep(tenths: Nap) | step_if_due
+
+// The date is always right, but for the leap, which it steps for at any time or never. So the
+// clock is behind by just what the machine has slept.
+test "each sleep is in the error, and the step for a leap never is" (
+  kind: Kind,
+  events: List<Event>,
+) {
+  leap = Leap { midnight: utc("2017-01-01T00:00:00Z"), kind }
+  schedule = Schedule([leap], 3600)
+  var now = sample_at("2016-12-31T23:59:50Z", 0s)
+  var clock = LocalClock(now), slept = 0s, has_stepped = false
+  expect clock.confirm(schedule, now.date, now) == :accepted
+  for event in events {
+    match event {
+      :pass(seconds) => now = now.plus(seconds * 1s)
+      :sleep(tenths) => {
+        now.date += tenths * 100ms
+        slept += tenths * 100ms
+      }
+      :step_if_due => if not has_stepped and now.date >= leap.midnight - 1s {
+        now.date -= kind.seconds * 1s
+        has_stepped = true
+      }
+    }
+
+    expect clock.read(schedule, now).jump == slept
+    clock.observe(now)
+    expect clock.read(schedule, now).jump == slept
+  }
+}
