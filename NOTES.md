@@ -16,10 +16,10 @@ SPEC.md is a short brief, so these were decided here. The owner may want them ot
 - **May a restart turn time back?** Nothing is saved, so a restart takes the date as it finds it, and
   rule 1 holds across one only if the date is right. Saving the last time served would close that,
   but the server would need somewhere to write.
-- **How much of a jump does a leap excuse?** Up to a second in its own direction, until the next
-  confirmation. So a real jump that small and that way, such as a brief sleep on a machine that has
-  stepped, is missing from the error, despite rule 4. Closing that takes an option that says whether
-  this machine steps.
+- **Which jump is the step for a leap?** The first, once the leap is due, that's within 100 ms of a
+  second in its direction. That second isn't error, and every other jump is. So, despite rule 4, a
+  second can go missing if the machine sleeps within the same second as its step, or ignores a deleted
+  leap and then sleeps for about a second. Closing that takes an option that says whether it steps.
 - **What if the leap list has expired?** That's logged at the start, and the server carries on. If the
   machine then steps for an unlisted leap, the second counts as error.
 

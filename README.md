@@ -56,8 +56,8 @@ hour a second:
   confirmation, any jump of the date, and how far the time is being held ahead of a confirmed date.
   While the last two stay the same, each second adds to it.
 - The jump is all that the date has moved against the steady clock since the confirmation was read,
-  for dates within 4,000 years of 1970. But up to a second in the direction of each leap since then is
-  left out, whatever caused it.
+  for dates within 4,000 years of 1970. But one jump of 0.9 to 1.1 seconds in the direction of each
+  leap since then has that second left out, whatever caused it.
 - A jump that may have come between your check and the reading of its confirmation is in the error
   too, to within 2 ms, or else the confirmation is ignored. That's for the jumps that show in the
   server's samples of the date, and it trusts that a time within ten seconds of the present date was
@@ -77,7 +77,8 @@ No index or sum in this project's code can be out of range. That doesn't cover t
 - That a whole burst is served, and that a client who then polls too often is told to back off. That's
   compared with a plain model.
 - Which confirmations count, and that time which stands still for one moves on within two seconds.
-- That the local clock is within its error of the true time, under generated jumps and confirmations.
+- That the local clock is within its error of the true time, under generated jumps, sleeps and
+  confirmations, and that the step for a leap adds nothing to the error.
 - That the server gives the clock fresh samples, for each request and once a second.
 - That the options reach the rules, reading the leap list, the script and the confirmation, and
   running a script.

@@ -35,7 +35,7 @@ pub fn watch(file: Path, schedule: Schedule) {
   tasks.cancel_when(
     () => settings.on_reload([file], 1s, _ => read(file), date => apply(schedule, date)),
     () => {
-      while tasks.sleep(1s) is :woke { Machine.observe(local_clock.sample()) }
+      while tasks.sleep(1s) is :woke { Machine.observe(schedule, local_clock.sample()) }
     },
   )
 }

@@ -20,9 +20,12 @@ fn date_at(sample: Sample, steady: MonotonicTime) -> Date {
   sample.date.micros() + (steady - sample.steady).micros()
 }
 
-fn jump_between(earlier: Sample, later: Sample) -> Int {
-  (later.date.micros() - date_at(earlier, later.steady)).abs()
+// How far the date has jumped ahead, which is negative if it has jumped back.
+pub fn change(earlier: Sample, later: Sample) -> Int {
+  later.date.micros() - date_at(earlier, later.steady)
 }
+
+fn jump_between(earlier: Sample, later: Sample) -> Int { change(earlier, later).abs() }
 
 fn Stretch.last_date(self) -> Date { date_at(@began, @ended) }
 

@@ -14,6 +14,9 @@ const leap_margin = 2s
 // covers a date that's stepped for a leap however late, along with a small correction.
 const max_hold = 2s
 
+// A jump of the date that's this close to a leap's second is taken to be the step for it.
+const step_tolerance = 100ms
+
 pub shared port Machine = LocalClock { read, observe, confirm }
 
 // Both of the machine's clocks, read together.
@@ -24,6 +27,7 @@ pub fn sample() -> Sample { Sample { steady: Clock.monotonic(), date: Clock.now(
 pub type LocalClock {
   anchor: Sample,
   history: DateHistory,
+  stepped: List<Leap> = [],  // the leaps for which the date has stepped since the anchor
   confirmed: Moment? = none,
   unchecked_jump: Duration = 0s,  // how far the date may have jumped between that and the anchor
   last_seen: Moment? = none,      // the latest confirmation, even if it was ignored
@@ -79,12 +83,13 @@ pub fn LocalClock.read(self, schedule: Schedule, now: Sample) -> Reading {
     held >= 0 and min(result.doubt.micros(), 1 << 59) == min(doubt, 1 << 59)
   }
 
-  // It also has all that the date has jumped since, but for a second in the direction of each leap.
+  // It also has all that the date has jumped since, but for the step for each leap.
   claim if @is_in_range(now) {
-    moved = now.date.micros() - @anchor.date.micros() - (now.steady - @anchor.steady).micros()
-    back = 1_000_000 * leaps_since(schedule.leaps, :inserted, @anchor, now)
-    ahead = 1_000_000 * leaps_since(schedule.leaps, :deleted, @anchor, now)
-    result.jump.micros().abs() == max(max(-back - moved, moved - ahead), 0)
+    steps = 1_000_000 * @stepped.sum(leap => leap.kind.seconds)
+    excused = result.jump.micros() - moved(@anchor, now) - steps
+    excused == 0 or any leap in schedule.leaps {
+      @is_step_for(leap, now) and excused == 1_000_000 * leap.kind.seconds
+    }
   }
 
   time = @time(schedule, now)
@@ -101,15 +106,22 @@ spec fn LocalClock.is_in_range(self, now: Sample) -> Bool {
   @anchor.date.micros().abs() <= 1 << 57
     and now.date.micros().abs() <= 1 << 57
     and 0 <= (now.steady - @anchor.steady).micros() <= 1 << 57
+    and @stepped.size <= smear.max_leaps
 }
 
-// The leaps that have come by the steady clock, or are less than two seconds away.
-spec fn leaps_since(leaps: [Leap], kind: smear.Kind, anchor: Sample, now: Sample) -> Int {
-  elapsed = (now.steady - anchor.steady).micros()
-  leaps.count(
-    leap => leap.kind == kind
-      and -2_000_000 < leap.midnight.micros() - anchor.date.micros() < elapsed + 2_000_000
-  )
+// How far the date has moved against the steady clock, in microseconds.
+spec fn moved(from: Sample, to: Sample) -> Int {
+  to.date.micros() - from.date.micros() - (to.steady - from.steady).micros()
+}
+
+// The leap is due by one of the clocks and has had no step yet, and since the last sample the date
+// has jumped by its second, to within a tenth.
+spec fn LocalClock.is_step_for(self, leap: Leap, now: Sample) -> Bool {
+  until_leap = leap.midnight.micros() - @anchor.date.micros()
+  elapsed = (now.steady - @anchor.steady).micros()
+  -2_000_000 < until_leap < elapsed + max(moved(@anchor, now), 0) + 2_000_000
+    and not @stepped.has(leap)
+    and (moved(@history.latest, now) + 1_000_000 * leap.kind.seconds).abs() <= 100_000
 }
 
 // What the date would be if nothing had stepped it since the anchor.
@@ -118,36 +130,46 @@ fn LocalClock.expected_date(self, now: Sample) -> Moment {
 }
 
 // The two clocks part when the date is set, or when the machine sleeps and the steady clock stops.
-// Either could be the wrong one, so the gap counts as error. A listed leap excuses up to a second
-// in its own direction, since a machine may step its date for it or ignore it.
+// Either could be the wrong one, so the gap counts as error, apart from the step for each leap.
 fn LocalClock.jump(self, schedule: Schedule, now: Sample) -> Duration {
-  expected = @expected_date(now)
-  var earliest = expected, latest = expected
-  for at, leap in schedule.leaps {
-    invariant if @is_in_range(now) {
-      done = schedule.leaps[..at]
-      earliest.micros()
-          == expected.micros() - 1_000_000 * leaps_since(done, :inserted, @anchor, now)
-        and latest.micros()
-          == expected.micros() + 1_000_000 * leaps_since(done, :deleted, @anchor, now)
-    }
+  newest = @new_step(schedule, now)?.kind.seconds else 0
+  now.date - @expected_date(now) + (@stepped.sum(leap => leap.kind.seconds) + newest) * 1s
+}
 
-    if not is_during(leap, @anchor.date, expected) { continue }
-    match leap.kind {
-      :inserted => earliest -= 1s
-      :deleted => latest += 1s
-    }
-  }
-
-  if now.date < earliest { now.date - earliest } else { max(now.date - latest, 0s) }
+// The leap for which the date has stepped since the last sample. A machine may do that on time,
+// late or never, so a step is known by its size.
+fn LocalClock.new_step(self, schedule: Schedule, now: Sample) -> Leap? {
+  change = date_history.change(@history.latest, now)
+  reached = max(now.date, @expected_date(now))
+  schedule.leaps.first_where(
+    leap => (change + leap.kind.seconds * 1_000_000).abs() <= step_tolerance.micros()
+      and is_during(leap, @anchor.date, reached)
+      and not @stepped.has(leap)
+  )
 }
 
 // Has to be called every second or so, to learn when the date jumps.
-pub fn LocalClock.observe(edit self, now: Sample) {
-  claim identical(self, LocalClock { ..old self, history: @history })
+pub fn LocalClock.observe(edit self, schedule: Schedule, now: Sample) {
+  claim identical(self, LocalClock { ..old self, history: @history, stepped: @stepped })
   claim @history.continues(old @history, now)
+  claim @has_only_real_steps(old self, schedule, now)
 
+  if @new_step(schedule, now) is some(leap) { @stepped.push(leap) }
   @history.observe(now)
+}
+
+// Whether this has the steps that `before` had, and at most the one that `now` shows.
+spec fn LocalClock.has_only_real_steps(
+  self,
+  before: LocalClock,
+  schedule: Schedule,
+  now: Sample,
+) -> Bool {
+  if before.is_in_range(now) {
+    @stepped == before.stepped or any leap in schedule.leaps {
+      before.is_step_for(leap, now) and @stepped == before.stepped + [leap]
+    }
+  }
 }
 
 pub table Outcome    | is_accepted: Bool {
@@ -169,9 +191,14 @@ pub fn LocalClock.confirm(
   now: Sample,
 ) -> Outcome {
   claim if result.is_accepted {
-    @anchor == now and @confirmed == confirmed
+    @anchor == now and @confirmed == confirmed and @stepped.is_empty()
   } else {
-    identical(self, LocalClock { ..old self, history: @history, last_seen: @last_seen })
+    identical(self, LocalClock {
+      ..old self,
+      history: @history,
+      stepped: @stepped,
+      last_seen: @last_seen,
+    }) and @has_only_real_steps(old self, schedule, now)
   }
 
   // The second that a leap repeats or skips never becomes the anchor.
@@ -197,12 +224,13 @@ pub fn LocalClock.confirm(
   // A date that was right before a leap is a second off if the machine ignored it.
   if schedule.leaps.any(leap => is_during(leap, confirmed, now.date)) { return :across_leap }
   if @has_missed_leap(schedule, now) { return :missed_leap }
-  @history.observe(now)
+  @observe(schedule, now)
   @unchecked_jump = @history.jump_since(confirmed) else return :before_jump
   time = @time(schedule, now)
   behind = time.since_1970 - schedule.atomic(now.date).since_1970
   @held_at = if behind <= max_hold { time } else { none }
   @anchor = now
+  @stepped.clear()
   @confirmed = confirmed
   if @unchecked_jump > date_history.resolution { :accepted_near_jump } else { :accepted }
 }

@@ -43,12 +43,16 @@ test "confirming through a leap never turns the time back" {
   }
 }
 
-test "a leap excuses a step of the date only in its own direction, and once it's due" {
+test "a leap excuses only a step of about a second in its own direction, and once it's due" {
   (kind, elapsed, step, jump) = each(
     (Kind.inserted, 30s, -1s, -1s),
     (Kind.inserted, 60s, -1s, 0s),
     (Kind.inserted, 90s, 0s, 0s),
-    (Kind.inserted, 90s, -3s, -2s),
+    (Kind.inserted, 90s, -900ms, 100ms),
+    (Kind.inserted, 90s, -899ms, -899ms),
+    (Kind.inserted, 90s, -1100ms, -100ms),
+    (Kind.inserted, 90s, -1101ms, -1101ms),
+    (Kind.inserted, 90s, -3s, -3s),
     (Kind.inserted, 90s, 1s, 1s),
     (Kind.deleted, 59s, 1s, 0s),
     (Kind.deleted, 90s, -1s, -1s),
@@ -57,6 +61,17 @@ test "a leap excuses a step of the date only in its own direction, and once it's
   start = sample_at("2016-12-31T23:59:00Z", 0s)
   now = Sample { date: start.date + elapsed + step, steady: start.steady + elapsed }
   expect LocalClock(start).read(schedule, now).jump == jump
+}
+
+test "a leap excuses one step, and none once the date has been confirmed after it" {
+  schedule = leap_of_2016()
+  var clock = LocalClock(sample_at("2016-12-31T23:59:00Z", 0s))
+  clock.observe(schedule, sample_at("2016-12-31T23:59:59Z", 60s))
+  expect clock.read(schedule, sample_at("2017-01-01T00:00:08Z", 70s)).jump == -1s
+  now = sample_at("2017-01-01T00:00:59Z", 120s)
+  expect clock.confirm(schedule, now.date, now) == :accepted
+  expect clock.read(schedule, now).jump == 0s
+  expect clock.read(schedule, sample_at("2017-01-01T00:01:08Z", 130s)).jump == -1s
 }
 
 test "a leap from before the anchor excuses nothing" {
@@ -73,7 +88,7 @@ test "confirming a date that missed the leap never turns the time back" {
     elapsed = seconds * 1s
     date = start.date + elapsed - if elapsed >= 40s { 1s } else { 0s }
     now = Sample { date, steady: start.steady + elapsed }
-    clock.observe(now)
+    clock.observe(schedule, now)
     outcome = clock.confirm(schedule, date, now)
     expect clock.read(schedule, now).now == schedule.atomic(start.date).plus(elapsed)
     if elapsed >= 12s { expect outcome.is_accepted == (elapsed > 40s) }
@@ -99,7 +114,7 @@ test "a date has missed a leap if it's within half a second of having run straig
   var clock = LocalClock(start)
   expect clock.confirm(schedule, start.date, start) == :accepted
   now = Sample { date: start.date + 3h + step * each(1, -1), steady: start.steady + 3h }
-  clock.observe(now.plus(-1m))
+  clock.observe(schedule, now.plus(-1m))
   expect clock.confirm(schedule, now.date, now) == outcome
 }
 
@@ -130,7 +145,7 @@ test "time stands still for a date that's up to two seconds behind, and follows 
   var clock = LocalClock(start)
   expect clock.confirm(schedule, start.date, start) == :accepted
   now = Sample { date: start.date + 1m - behind, steady: start.steady + 1m }
-  clock.observe(now.plus(-30s))
+  clock.observe(schedule, now.plus(-30s))
   expect clock.confirm(schedule, now.date, now) == :accepted
   for elapsed in [0s, 500ms, 2s, 3s] {
     reading = clock.read(schedule, now.plus(elapsed))
@@ -200,11 +215,11 @@ test "whatever is done to the date, the time is within its error of the truth" (
       :pass(seconds) => for _ in 0..seconds {
         now = now.plus(1s)
         if steps_for_leap and now.steady - start.steady == 20s { now.date -= 1s }
-        clock.observe(now)
+        clock.observe(schedule, now)
       }
       :set_ahead(mistake) | :set_behind(mistake) => {
         now.date = right_date + mistake.size * if step is :set_ahead(_) { 1 } else { -1 }
-        clock.observe(now)
+        clock.observe(schedule, now)
       }
       :check => if now.date == right_date { notes.push(now) }
       :write(back) => if notes.get(notes.size - 1 - back) is some(note) {
@@ -254,7 +269,7 @@ test "each sleep is in the error, and the step for a leap never is" (
     }
 
     expect clock.read(schedule, now).jump == slept
-    clock.observe(now)
+    clock.observe(schedule, now)
     expect clock.read(schedule, now).jump == slept
   }
 }
