@@ -327,6 +327,19 @@ test "a date that missed the leap isn't confirmed, even if it was also set a lit
   })
 }
 
+test "a date that stepped for the leap can be corrected, and then confirmed" {
+  with_server("2016-12-31T23:59:50Z", "--window 2s", () => {
+    confirm()
+    wait(7s)
+    move_clock(-1s)
+    wait(1m)
+    move_clock(650ms)
+    wait(1m)
+    confirm()
+    expect offset() == 0s and stated_error() == 0s
+  })
+}
+
 test "time stands still when a late step for the leap is confirmed, and the error allows for it" {
   with_server("2017-01-01T02:00:00Z", "--window 1h --max-error 5s --burst 1000", () => {
     confirm()
