@@ -118,6 +118,26 @@ test "a date has missed a leap if it's within half a second of having run straig
   expect clock.confirm(schedule, now.date, now) == outcome
 }
 
+type Milliseconds = Int where -1500 <= it <= 1500
+
+test "once the date has stepped for a leap, it can be confirmed however it was corrected" (
+  kind: Kind,
+  before: Milliseconds,
+  after: Milliseconds,
+) {
+  schedule = Schedule([Leap { midnight: utc("2017-01-01T00:00:00Z"), kind }], 3600)
+  var now = sample_at("2016-12-31T23:58:00Z", 0s)
+  var clock = LocalClock(now)
+  expect clock.confirm(schedule, now.date, now) == :accepted
+  for jump in [before * 1ms, -kind.seconds * 1s, after * 1ms, 0s] {
+    now = now.plus(1m)
+    now.date += jump
+    clock.observe(schedule, now)
+  }
+
+  expect clock.confirm(schedule, now.date, now) == :accepted
+}
+
 // Setting the date hides that it missed the leap, so it's confirmed with the second still in it.
 test "a late step for a leap never turns the time back, even if the date was also set" {
   schedule = leap_of_2016()
