@@ -41,8 +41,8 @@ SPEC.md is a short brief, so these were decided here. The owner may want them ot
 - An unsynchronized reply still has the time. With no confirmation, its error is the largest possible.
 - A confirmation is ignored, and logged, if it's in the future, if a leap has come since it was made,
   if it's made or read within two seconds of a leap, or if the running server saw the date go through
-  a leap with less than half a second's step either way. So a server that's restarted after a leap
-  needs confirming again.
+  a leap with no step, and it has been set by less than half a second either way. So a server that's
+  restarted after a leap needs confirming again.
 - Within two seconds of a leap, a server on the local clock waits before it starts to listen.
 - A confirmation only covers the jumps of the date that came before its check. If it's within ten
   seconds of the present date, it's taken to have been made in the last ten, and a jump that may have

@@ -240,13 +240,11 @@ spec fn is_set_back(clock: LocalClock, schedule: Schedule, now: Sample) -> Bool 
     > 2_000_000
 }
 
-// Whether a leap has passed since a confirmed anchor, and the date is nearer to having run straight
-// through it than to having stepped. Taking that date would add the second all at once.
+// Whether a leap has passed since a confirmed anchor with no step, and the date is within half a
+// second of having run straight through it. Taking that date would add the second all at once.
 fn LocalClock.has_missed_leap(self, schedule: Schedule, now: Sample) -> Bool {
   leap_step = schedule.atomic(now.date).since_1970 - @counted(schedule, now).since_1970
-  @confirmed is not none
-    and (now.date - @expected_date(now)).abs() < 500ms
-    and leap_step.abs() > 500ms
+  @confirmed is not none and @jump(schedule, now).abs() < 500ms and leap_step.abs() > 500ms
 }
 
 fn is_during(leap: Leap, from: Moment, to: Moment) -> Bool {
