@@ -137,6 +137,23 @@ test "a restart around a leap never turns the time back" {
   })
 }
 
+test "nor does a restart onto a date that a leap has left a second behind" {
+  (date, step) = each(
+    ("2029-12-31T23:59:50Z", 0s),   // The machine ignores a deleted second.
+    ("2017-01-01T02:00:00Z", -1s),  // It's stepped two hours late for an inserted one.
+  )
+  with_server(date, "--window 2s", () => {
+    wait(1m)
+    last = ask().time()
+    move_clock(step)
+    kill()
+    start([])
+    var reply = List<u8>()
+    while reply.is_empty() { reply = exchange(request()) }
+    expect client.decode(reply).time() >= last
+  })
+}
+
 test "SIGTERM stops a server that's waiting for a leap to pass" {
   with_server("2016-12-31T23:59:50Z", () => {
     send_sigterm()
