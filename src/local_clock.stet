@@ -53,8 +53,10 @@ fn LocalClock.start_at(schedule: Schedule, now: Sample) -> LocalClock? {
 // Waits until the date tells which second it is. Returns none if it's canceled first.
 pub fn start(schedule: Schedule) -> LocalClock? {
   claim if result is some(clock) {
-    last LocalClock.start_at(_, _) returned started and started == clock
+    last LocalClock.start_at(_, _) returned some(started) and clock.anchor == started.anchor
   }
+
+  claim if result is some(clock) { clock.has_waited() }
 
   loop {
     if LocalClock.start_at(schedule, sample()) is some(clock) { return clock }
@@ -291,31 +293,18 @@ pub fn never_runs_backward_when_confirmed(
   proof_only(schedule.smeared(earlier) <= schedule.smeared(later))
 }
 
-// Nor across a restart, if the machine steps its date at each leap and the last reply wasn't ahead
-// of the true time.
+// Nor across a restart, unless the date at the start is over two seconds behind the last reply.
 pub proof fn never_runs_backward_when_restarted(
   schedule: Schedule,
   last_reply: AtomicTime,
-  true_time: AtomicTime,
-  now: Sample,
+  clock: LocalClock,
   next: Sample,
 ) {
-  require is_date_at(schedule, now.date, true_time)
-  require last_reply.since_1970 <= true_time.since_1970, now.steady <= next.steady
-  claim if LocalClock.start_at(schedule, now) is some(clock) {
-    schedule.smeared(last_reply) <= schedule.smeared(clock.read(schedule, next).now)
-  }
+  require clock.has_waited(), clock.history.latest.steady <= next.steady
+  require last_reply.since_1970 <= schedule.atomic(clock.anchor.date).since_1970 + 2s
+  claim schedule.smeared(last_reply) <= schedule.smeared(clock.read(schedule, next).now)
 
-  if LocalClock.start_at(schedule, now) is some(clock) {
-    smear.never_runs_backward(schedule, last_reply, clock.time(schedule, next))
-  }
+  smear.never_runs_backward(schedule, last_reply, clock.time(schedule, next))
 }
 
-// A machine shows the last second before an inserted leap twice.
-spec fn is_date_at(schedule: Schedule, date: Moment, time: AtomicTime) -> Bool {
-  is_repeated = any leap in schedule.leaps {
-    leap.kind is :inserted and 0 < leap.midnight.micros() - date.micros() <= 1_000_000
-  }
-
-  time == schedule.atomic(date) or (is_repeated and time == schedule.atomic(date).plus(1s))
-}
+spec fn LocalClock.has_waited(self) -> Bool { @history.latest.steady - @anchor.steady >= 2s }
