@@ -13,9 +13,8 @@ SPEC.md is a short brief, so these were decided here. The owner may want them ot
 - **May a confirmation turn time back?** Only if the confirmed date is more than two seconds behind,
   which no leap explains. If it's less, time stands still until the date catches up, and what's left
   of the gap counts as error. For those moments rule 1 comes before rule 2.
-- **May a restart turn time back?** Nothing is saved, so a restart takes the date as it finds it, and
-  rule 1 holds across one only if the date is right. Saving the last time served would close that,
-  but the server would need somewhere to write.
+- **May a restart turn time back?** Only if the date is more than two seconds behind, as for a
+  confirmation. Nothing is saved, so the price is that every start on the local clock waits two seconds.
 - **Which jump is the step for a leap?** The first, once the leap is due, that's within 100 ms of a
   second in its direction. That second isn't error, and every other jump is. So, despite rule 4, a
   second can go missing if the machine sleeps within the same second as its step, or ignores a deleted
@@ -43,7 +42,7 @@ SPEC.md is a short brief, so these were decided here. The owner may want them ot
   if it's made or read within two seconds of a leap, or if the running server saw the date go through
   a leap with no step, and it has been set by less than half a second either way. So a server that's
   restarted after a leap needs confirming again.
-- Within two seconds of a leap, a server on the local clock waits before it starts to listen.
+- A server on the local clock starts to listen after two seconds, or up to seven around a leap.
 - A confirmation only covers the jumps of the date that came before its check. If it's within ten
   seconds of the present date, it's taken to have been made in the last ten, and a jump that may have
   followed it stays in the error, and is logged. An older one is ignored if the date had got that far

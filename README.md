@@ -44,10 +44,8 @@ hour a second:
   and spreads the second evenly inside one. Each has the chosen length, and is centered on its leap.
 - While the server runs, the local clock's time never runs backward, whatever the machine's date
   does, unless you confirm a date that's more than two seconds behind it.
-- Nor does it across a restart, even in the repeated second, if the machine's date is right and steps
-  at the leap, and the last reply wasn't ahead of the true time. **The rule stops there.** Nothing is
-  saved, so a restart goes back to a date that's behind, as after a late step for a leap, or a
-  deleted second that the machine ignored.
+- Nor does it across a restart, unless the date is more than two seconds behind the last reply, which
+  a leap can't cause. That's why the server waits two seconds before it listens.
 - A reply that gives the time has the clock's smeared time in it, in NTP's format.
 
 **The error**

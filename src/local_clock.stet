@@ -10,8 +10,8 @@ import ./smear { AtomicTime, Leap, Schedule }
 // This close to a leap, the date doesn't tell which second it is.
 const leap_margin = 2s
 
-// A confirmation that would turn time back by up to this much makes it stand still instead. That
-// covers a date that's stepped for a leap however late, along with a small correction.
+// A confirmation or a restart that would turn time back by up to this much waits for the date
+// instead. That covers a date that's stepped for a leap however late, with a small correction.
 const max_hold = 2s
 
 // A jump of the date that's this close to a leap's second is taken to be the step for it.
@@ -40,7 +40,7 @@ fn LocalClock.new(now: Sample) -> LocalClock {
 }
 
 // Returns none near a leap. A clock that began in the repeated second would take it for the one
-// before, and be behind the replies that were sent before a restart.
+// before, and be a second behind.
 fn LocalClock.start_at(schedule: Schedule, now: Sample) -> LocalClock? {
   claim (result is not none) == every leap in schedule.leaps {
     (now.date.micros() - leap.midnight.micros()).abs() >= 2_000_000
@@ -50,7 +50,8 @@ fn LocalClock.start_at(schedule: Schedule, now: Sample) -> LocalClock? {
   LocalClock(now)
 }
 
-// Waits until the date tells which second it is. Returns none if it's canceled first.
+// Waits until the date tells which second it is, and then until it has passed any time that was
+// served before a restart, since a leap may have left it behind. Returns none if it's canceled.
 pub fn start(schedule: Schedule) -> LocalClock? {
   claim if result is some(clock) {
     last LocalClock.start_at(_, _) returned some(started) and clock.anchor == started.anchor
@@ -58,6 +59,16 @@ pub fn start(schedule: Schedule) -> LocalClock? {
 
   claim if result is some(clock) { clock.has_waited() }
 
+  var clock = try start_clear_of_leaps(schedule)
+  while clock.history.latest.steady - clock.anchor.steady < max_hold {
+    if tasks.sleep(100ms) is not :woke { return none }
+    clock.observe(schedule, sample())
+  }
+
+  clock
+}
+
+fn start_clear_of_leaps(schedule: Schedule) -> LocalClock? {
   loop {
     if LocalClock.start_at(schedule, sample()) is some(clock) { return clock }
     if tasks.sleep(100ms) is not :woke { return none }

@@ -35,6 +35,7 @@ fn serve_script(address: net.Address, service: Service, file: Path) {
 fn serve_local_clock(address: net.Address, service: Service, file: Path) {
   confirmed = confirmation.read(file) catch e { fail config.exit_error(2, "{e}") }
   if confirmed is none { Log.line("unsynchronized until a time is written to {file}") }
+  _ = Reload.wait(-1)  // This returns at once, and from then on a SIGHUP doesn't end the server.
   clock = tasks.cancel_when(() => local_clock.start(service.schedule), wait_for_term) else return
   with Machine = take clock {
     confirmation.apply(service.schedule, confirmed)

@@ -14,17 +14,24 @@ const usual_options = "--listen 127.0.0.1:8090 --leaps leaps --confirmed confirm
 // The real leap of 2016, and a made-up one that takes a second out of 2029.
 const leap_file = "#@ 4133980800\n3644697600 36\n3692217600 37\n4102444800 36\n"
 
-// Starts the server with these extra options, a second before the scenario begins at `date`.
+// Starts the server with these extra options, three seconds before the scenario begins at `date`.
 fn with_server(date: Str = "2020-06-01T00:00:00Z", options: Str = "", scenario: fn()) {
   sim.set_max_delay(0ms)  // These tests depend on exact times.
   arguments = "{usual_options} {options}"
   files: List<(Str, [u8])> = [("leaps", leap_file)]
   scenarios.run(main, autostart: false, settings: arguments.words().list(), files: files, () => {
-    move_clock(utc(date) - 1s - Clock.now().round_down(1ms))
+    move_clock(utc(date) - 3s - Clock.now().round_down(1ms))
     start([])
     wait(utc(date) - Clock.now().round_down(1ms))
     scenario()
   })
+}
+
+// Returns once the server has had its two seconds to start listening.
+fn restart() {
+  send_sigterm()
+  start([])
+  wait(2s)
 }
 
 // Sends a datagram, and returns the one that comes back, which is empty if none does.
@@ -129,7 +136,7 @@ test "a restart around a leap never turns the time back" {
     kill()
     wait(downtime)
     start([])
-    expect becomes_true(4s, () => not exchange(request()).is_empty())
+    expect becomes_true(6s, () => not exchange(request()).is_empty())
 
     // It has gone on by as long as it was away, less the smear's share.
     away = Clock.monotonic() - began - 9.9s
@@ -154,14 +161,25 @@ test "nor does a restart onto a date that a leap has left a second behind" {
   })
 }
 
-test "SIGTERM stops a server that's waiting for a leap to pass" {
-  with_server("2016-12-31T23:59:50Z", () => {
+test "SIGTERM stops a server that's waiting to listen, at a leap or not" {
+  with_server(each("2016-12-31T23:59:50Z", "2020-06-01T00:00:00Z"), () => {
     send_sigterm()
     wait(9s)
     process = start_command(usual_options)
     wait(1s)
     process.signal(:term)
     expect process.wait_for_exit(100ms) == 0 and process.stdout() == ""
+  })
+}
+
+test "SIGHUP doesn't stop a server that's waiting to listen" {
+  with_server(() => {
+    send_sigterm()
+    process = start_command(usual_options)
+    wait(1s)
+    process.signal(:hup)
+    wait(2s)
+    expect offset() == 0s
   })
 }
 
@@ -269,8 +287,7 @@ test "neither a restart nor a reload resets the error" {
   with_server(options: "--drift 10000", () => {
     confirm()
     wait(50s)
-    send_sigterm()
-    start([])
+    restart()
     expect is_synchronized() and stated_error() == 500ms
     reload_config([])
     expect is_synchronized() and stated_error() == 500ms
@@ -306,8 +323,7 @@ test "a server stays synchronized through a leap, but after a restart it needs c
     move_clock(each(-1s, 0s))
     expect is_synchronized() and stated_error() == 0s
     wait(10s)
-    send_sigterm()
-    start([])
+    restart()
     expect not is_synchronized()
     confirm()
     expect is_synchronized()
