@@ -32,6 +32,12 @@ test "a time that's set is UTC, whatever leaps came before it" {
   expect schedule.smeared(script.read(1s).now) == utc("2021-01-01T00:00:00Z").micros()
 }
 
+test "the clock can be set to the leap second itself" {
+  schedule = Schedule([Leap { midnight: utc("2017-01-01T00:00:00Z"), kind: :inserted }], 86_400)
+  script = parse("0s set 2016-12-31T23:59:60.5Z", schedule)
+  expect schedule.smeared(script.read(0s).now) == utc("2017-01-01T00:00:00Z").micros()
+}
+
 test "a bad line is refused with its number" {
   (text, problem) = each(
     ("\n0s confirm", Problem.no_start),
