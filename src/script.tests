@@ -1,5 +1,5 @@
 import ./client { utc }
-import ./smear { AtomicTime, Leap }
+import ./smear { AtomicTime, Kind, Leap }
 
 fn at(date: Str) -> AtomicTime { AtomicTime { since_1970: utc(date) - Moment.epoch() } }
 
@@ -36,6 +36,29 @@ test "the clock can be set to the leap second itself" {
   schedule = Schedule([Leap { midnight: utc("2017-01-01T00:00:00Z"), kind: :inserted }], 86_400)
   script = parse("0s set 2016-12-31T23:59:60.5Z", schedule)
   expect schedule.smeared(script.read(0s).now) == utc("2017-01-01T00:00:00Z").micros()
+}
+
+test "setting the clock to what UTC shows never moves it, all the way through a leap" {
+  (kind, shown) = each(
+    (
+      Kind.inserted,
+      "2016-12-31T23:59:58 2016-12-31T23:59:59 2016-12-31T23:59:60 2017-01-01T00:00:00",
+    ),
+    (
+      Kind.deleted,
+      "2016-12-31T23:59:57 2016-12-31T23:59:58 2017-01-01T00:00:00 2017-01-01T00:00:01",
+    ),
+  )
+  schedule = Schedule([Leap { midnight: utc("2017-01-01T00:00:00Z"), kind }], 2)
+  seconds = shown.words().list()
+  running = parse("0s set {seconds[0]}Z", schedule)
+  (fraction, into_second) = each(("", 0s), (".5", 500ms), (".999999", 999_999us))
+  for n, second in seconds {
+    pacific = second.replace("T23", "T15").replace("2017-01-01T00", "2016-12-31T16")
+    for written in ["{second}{fraction}Z", "{pacific}{fraction}-08:00"] {
+      expect parse("0s set {written}", schedule).read(0s) == running.read(n * 1s + into_second)
+    }
+  }
 }
 
 test "a bad line is refused with its number" {
