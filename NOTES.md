@@ -54,7 +54,8 @@ SPEC.md is a short brief, so these were decided here. The owner may want them ot
 - If the machine's date jumps, served time doesn't follow until the next confirmation, and the gap is
   added to the error. A jump from before the server started can't be seen, so a restart drops it.
 - A script begins with `0s set TIME`, at speed 1. Each `set` cancels the confirmation, a speed is a
-  whole number, and 0 stops the clock. `#` begins a comment.
+  whole number, and 0 stops the clock. `#` begins a comment. `23:59:60` is the leap second, or midnight
+  if the list has none there.
 - Polling is counted by address, whatever the port, and in real time even under a script. A refused
   request isn't counted. The latest 250,000 addresses are remembered, and any other starts afresh.
 - A kiss has none of the server's time in it, and its poll field is an interval that would be served.

@@ -6,12 +6,12 @@
 //     10s speed 3600
 import time
 import ./accuracy { Reading }
-import ./smear { Schedule }
+import ./smear { AtomicTime, Schedule }
 
 // How many seconds pass on the clock in each real one.
 type Speed = Size
 
-type Action = set(Moment) | confirm | speed(Speed)
+type Action = set(AtomicTime) | confirm | speed(Speed)
 type Event { at: Duration, action: Action }
 
 // The clock from one event until the next.
@@ -21,10 +21,10 @@ fn Stage.read(self, uptime: Duration) -> Reading {
   Reading { ..@reading, now: @reading.now.plus((uptime - @begins) * @speed) }
 }
 
-fn Stage.after(self, event: Event, schedule: Schedule) -> Stage {
+fn Stage.after(self, event: Event) -> Stage {
   var next = Stage { begins: event.at, reading: @read(event.at), speed: @speed }
   match event.action {
-    :set(date) => next.reading = Reading { now: schedule.atomic(date), confirmed: none }
+    :set(now) => next.reading = Reading { now, confirmed: none }
     :confirm => next.reading.confirmed = next.reading.now
     :speed(speed) => next.speed = speed
   }
@@ -57,13 +57,12 @@ pub fn parse(text: Str, schedule: Schedule) -> Script fails BadScript {
     line_number = index + 1
     words = line.cut('#').0.words().list()
     if words.is_empty() { continue }
-    event = parse_event(words) else fail BadScript { line_number, problem: :bad_event }
+    event = parse_event(words, schedule) else fail BadScript { line_number, problem: :bad_event }
     if stages.last() is some(stage) {
       if event.at < stage.begins { fail BadScript { line_number, problem: :out_of_order } }
-      stages.push(stage.after(event, schedule))
-    } else if event.at == 0s and event.action is :set(date) {
-      reading = Reading { now: schedule.atomic(date), confirmed: none }
-      stages.push(Stage { begins: 0s, reading, speed: 1 })
+      stages.push(stage.after(event))
+    } else if event.at == 0s and event.action is :set(now) {
+      stages.push(Stage { begins: 0s, reading: Reading { now, confirmed: none }, speed: 1 })
     } else {
       fail BadScript { line_number, problem: :no_start }
     }
@@ -73,13 +72,19 @@ pub fn parse(text: Str, schedule: Schedule) -> Script fails BadScript {
   Script { first, later: stages[1..] }
 }
 
-fn parse_event(words: [Str]) -> Event? {
+fn parse_event(words: [Str], schedule: Schedule) -> Event? {
   action: Action = match words {
-    [_, "set", date] => :set(try time.parse(date))
+    [_, "set", date] => :set(try parse_time(date, schedule))
     [_, "confirm"] => :confirm
     [_, "speed", number] => :speed(try Speed.of(try number.to_int()))
     else => return none
   }
 
   Event { at: try time.parse_duration(words[0]), action }
+}
+
+// `time.parse` takes 23:59:60 for the second after it, so that's counted on from the one before.
+fn parse_time(text: Str, schedule: Schedule) -> AtomicTime? {
+  date = try time.parse(text)
+  if text.contains(":60") { schedule.atomic(date - 1s).plus(1s) } else { schedule.atomic(date) }
 }
