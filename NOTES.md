@@ -5,6 +5,17 @@ SPEC.md is a short brief, so these were decided here. The owner may want them ot
 
 - **How does the operator confirm the reference?** By writing the time of the check to a file. A
   restart therefore doesn't reset the error, and a server that was never confirmed is unsynchronized.
+- **Should a confirmation outlive a restart?** It does, and nothing is saved, so a restart forgets
+  every reason to doubt it. Despite rule 4, a date that jumped an hour is then served as synchronized,
+  and so is one that a reboot left wrong. A confirmation that was ignored for being in the future also
+  counts, once its time has come. The alternatives are a file of saved state, or being unsynchronized
+  after each start until the operator confirms.
+- **Is a time close to the present date a recent check?** It's trusted to be, so that a date that was
+  set far back can be confirmed. If the date is wrongly set back to within ten seconds of an old
+  check, and that's only then written to the file, the wrong date is served with no jump in its error.
+- **What if a machine ignores a leap, but had drifted nearly to the right time?** If it then needs
+  setting by less than half a second, true confirmations are ignored until a restart, since they look
+  like those of a date that nobody corrected. The alternative is to take the operator's word.
 - **Does the smear count as error?** No. The stated error is measured from the smeared time, which is
   itself up to half a second from UTC. Otherwise a tight limit would take the server out of service
   at every leap.
@@ -12,15 +23,20 @@ SPEC.md is a short brief, so these were decided here. The owner may want them ot
   24 hours, from noon to noon UTC, is what the large public smearing servers use.
 - **May a confirmation turn time back?** Only if the confirmed date is more than two seconds behind,
   which no leap explains. If it's less, time stands still until the date catches up, and what's left
-  of the gap counts as error. For those moments rule 1 comes before rule 2.
+  of the gap counts as error. For those moments rule 1 comes before rule 2. A late step for a leap,
+  with over a second's correction on top, does go back. Holding still for any gap would close that,
+  but a date that was an hour ahead would then stop the clock for an hour.
 - **May a restart turn time back?** Only if the date is more than two seconds behind, as for a
   confirmation. Nothing is saved, so the price is that every start on the local clock waits two seconds.
 - **Which jump is the step for a leap?** The first, once the leap is due, that's within 100 ms of a
   second in its direction. That second isn't error, and every other jump is. So, despite rule 4, a
   second can go missing if the machine sleeps within the same second as its step, or ignores a deleted
   leap and then sleeps for about a second. Closing that takes an option that says whether it steps.
-- **What if the leap list has expired?** That's logged at the start, and the server carries on. If the
-  machine then steps for an unlisted leap, the second counts as error.
+- **What if the leap list lacks a leap?** An expired list is logged, but only at the start, and the
+  server carries on. One that's cut off between lines isn't noticed, since the hash isn't checked.
+  If the machine steps for an unlisted leap, the second counts as error. If it doesn't, the server is
+  a second off and says that it's synchronized. The alternative is to be unsynchronized once the list
+  has expired, and to refuse one whose hash is wrong or missing.
 
 ## What must always hold
 1. The time that I'm served never runs backward because of a leap second.
@@ -52,7 +68,7 @@ SPEC.md is a short brief, so these were decided here. The owner may want them ot
 - While the server runs, a confirmation that's ignored, unreadable or removed leaves the last one in
   force.
 - If the machine's date jumps, served time doesn't follow until the next confirmation, and the gap is
-  added to the error. A jump from before the server started can't be seen, so a restart drops it.
+  added to the error. Jumps in opposite directions cancel.
 - A script begins with `0s set TIME`, at speed 1. Each `set` cancels the confirmation, a speed is a
   whole number, and 0 stops the clock. `#` begins a comment. `23:59:60` is the leap second, or midnight
   if the list has none there.
@@ -60,5 +76,5 @@ SPEC.md is a short brief, so these were decided here. The owner may want them ot
   request isn't counted. The latest 250,000 addresses are remembered, and any other starts afresh.
 - A kiss has none of the server's time in it, and its poll field is an interval that would be served.
 - A window is whole seconds, from 2 seconds to 365 days, and windows may not overlap. Leaps have to
-  be at midnight UTC, and the list's hash line isn't checked.
+  be at midnight UTC.
 - The exit code is 2 for a bad option or file, 1 for any other failure, and 0 after SIGTERM.

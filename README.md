@@ -17,6 +17,9 @@ The server notices within two seconds. With the defaults, a confirmation lasts a
 had to set the clock by ten seconds or less, wait that long and two seconds more before you confirm
 it. Otherwise the server can't tell which came first, and keeps the jump in its error.
 
+A server that starts trusts the file, and can't see what happened to the date before. So **remove the
+file before a restart if the date may have jumped**, and keep it where a reboot clears it, as in /run.
+
 | Option | Default | Meaning |
 |-|-|-|
 | `--window` | 24h | How long a smear takes, centered on its leap |
@@ -45,7 +48,7 @@ hour a second:
 - While the server runs, the local clock's time never runs backward, whatever the machine's date
   does, unless you confirm a date that's more than two seconds behind it.
 - Nor does it across a restart, unless the date is more than two seconds behind the last reply, which
-  a leap can't cause. That's why the server waits two seconds before it listens.
+  one leap can't cause. That's why the server waits two seconds before it listens.
 - A reply that gives the time has the clock's smeared time in it, in NTP's format.
 
 **The error**
@@ -62,6 +65,7 @@ hour a second:
   checked in the last ten.
 
 **The replies**
+- No datagram, from any sender, can crash the server.
 - Each request that's parsed gets one reply. It's counted against its own sender's address, and gets
   the time unless the rate limiter refuses it.
 - The rate limiter never refuses an address that's new, or that has waited an interval since its last
@@ -77,6 +81,7 @@ No index or sum in this project's code can be out of range. That doesn't cover t
 - Which confirmations count, and that time which stands still for one moves on within two seconds.
 - That the local clock is within its error of the true time, under generated jumps, sleeps and
   confirmations, and that the step for a leap adds nothing to the error.
+- That each datagram is handed to the parser as it came.
 - That the server gives the clock fresh samples, for each request and once a second.
 - That the options reach the rules, reading the leap list, the script and the confirmation, and
   running a script.
