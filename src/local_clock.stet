@@ -132,7 +132,7 @@ spec fn moved(from: Sample, to: Sample) -> Int {
 spec fn LocalClock.is_step_for(self, leap: Leap, now: Sample) -> Bool {
   until_leap = leap.midnight.micros() - @anchor.date.micros()
   elapsed = (now.steady - @anchor.steady).micros()
-  -2_000_000 < until_leap < elapsed + max(moved(@anchor, now), 0) + 2_000_000
+  -2_000_000 < until_leap < elapsed + max(moved(@anchor, @history.latest), 0) + 2_000_000
     and not @stepped.has(leap)
     and (moved(@history.latest, now) + 1_000_000 * leap.kind.seconds).abs() <= 100_000
 }
@@ -153,7 +153,7 @@ fn LocalClock.jump(self, schedule: Schedule, now: Sample) -> Duration {
 // late or never, so a step is known by its size.
 fn LocalClock.new_step(self, schedule: Schedule, now: Sample) -> Leap? {
   change = date_history.change(@history.latest, now)
-  reached = max(now.date, @expected_date(now))
+  reached = max(now.date - change * 1us, @expected_date(now))
   schedule.leaps.first_where(
     leap => (change + leap.kind.seconds * 1_000_000).abs() <= step_tolerance.micros()
       and is_during(leap, @anchor.date, reached)

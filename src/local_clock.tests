@@ -74,6 +74,13 @@ test "a leap excuses one step, and none once the date has been confirmed after i
   expect clock.read(schedule, sample_at("2017-01-01T00:01:08Z", 130s)).jump == -1s
 }
 
+test "after a sleep, a leap is due by the date that was shown before its step" {
+  schedule = leap_of_2016()
+  var clock = LocalClock(sample_at("2016-12-31T23:59:50Z", 0s))
+  clock.observe(schedule, sample_at("2016-12-31T23:59:59Z", 0s))
+  expect clock.read(schedule, sample_at("2016-12-31T23:59:58Z", 0s)).jump == 9s
+}
+
 test "a leap from before the anchor excuses nothing" {
   clock = LocalClock(sample_at("2017-01-01T00:01:00Z", 0s))
   expect clock.read(leap_of_2016(), sample_at("2017-01-01T00:01:09Z", 10s)).jump == -1s
