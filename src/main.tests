@@ -294,6 +294,63 @@ test "neither a restart nor a reload resets the error" {
   })
 }
 
+fn is_unconfirmed() -> Bool {
+  ask() is Reply { leap_indicator: 3, stratum: 16, root_dispersion: 0xffff_ffff, reference: 0, .. }
+}
+
+fn wait_until(date: Str) { wait(utc(date) - Clock.now().round_down(1ms)) }
+
+test "a date that jumped isn't vouched for after a restart, until it's set right and confirmed" {
+  with_server("2027-01-06T09:00:00Z", () => {
+    confirm()
+    move_clock(1h)
+    since = checkpoint()
+    restart()
+    expect is_unconfirmed() and offset() == 0s
+    expect since.was_logged("a new confirmation is needed")
+    reload_config([])
+    expect is_unconfirmed()
+    move_clock(-1h)
+    wait(15s)
+    write_file("confirmed", "{Clock.now().round_down(1s)}")
+    wait(2s)
+    expect is_synchronized() and offset() == 0s
+  })
+}
+
+test "a future time that the file holds at the start never counts" {
+  with_server("2027-01-06T08:59:00Z", () => {
+    send_sigterm()
+    write_file("confirmed", "2027-01-06T09:00:30Z")
+    wait_until("2027-01-06T09:00:00Z")
+    start([])
+    wait_until("2027-01-06T09:00:35Z")
+    for written in ["2027-01-06T09:00:30Z", "2028-01-01T00:00:00Z", "2027-01-06T10:00:30+01:00"] {
+      write_file("confirmed", written)
+      wait(3s)
+      expect is_unconfirmed()
+    }
+
+    wait_until("2027-01-06T09:01:00Z")
+    restart()
+    wait(3s)
+    expect is_unconfirmed()
+  })
+}
+
+test "a time that's written late counts only if it's from since the start" {
+  with_server("2027-01-06T09:00:03Z", () => {
+    wait_until("2027-01-06T09:10:00Z")
+    since = checkpoint()
+    write_file("confirmed", "2027-01-06T08:59:00Z")
+    wait_until("2027-01-06T09:11:00Z")
+    expect is_unconfirmed() and since.was_logged("ignored the confirmation at 2027-01-06T08:59:00")
+    write_file("confirmed", "2027-01-06T09:05:00Z")
+    wait_until("2027-01-06T09:15:00Z")
+    expect is_synchronized() and Int(ask().root_dispersion) * 1000 / 65_536 == 19
+  })
+}
+
 test "a confirmation that can't be used leaves the last one in force" {
   with_server(options: "--drift 10000", () => {
     confirm()
