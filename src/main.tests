@@ -351,6 +351,55 @@ test "a time that's written late counts only if it's from since the start" {
   })
 }
 
+type Offset = Int where -8 <= it <= 8  // in quarters of a minute
+
+type Act =
+  | jump(Offset)
+  | write(Offset)    // the file gets the present date, and this much more
+  | write_again(u8)  // it gets one of the times that it has had before
+  | hang_up
+  | stop_and_start
+
+type Acts = List<Act> where it.size <= 12
+
+test "whatever the operator does, only a confirmation since the start synchronizes" (acts: Acts) {
+  with_server(options: "--max-error 1h", () => {
+    var started = Clock.monotonic() - 3s, written: List<Moment> = [Clock.now().round_down(1s)]
+    var at_start: Moment? = none, was_confirmed = true
+    confirm()
+    for act in acts {
+      date = Clock.now().round_down(1s)
+      var time: Moment? = none
+      match act {
+        :jump(offset) => move_clock(offset * 15s)
+        :write(offset) => time = date + offset * 15s
+        :write_again(n) => time = written[n % written.size]
+        :hang_up => reload_config([])
+        :stop_and_start => {
+          started = Clock.monotonic()
+          at_start = written.last()
+          was_confirmed = false
+          restart()
+        }
+      }
+
+      is_fresh = time == date and not written.has(date)
+      if time is some(checked) {
+        if checked != at_start and date - checked <= Clock.monotonic() - started {
+          was_confirmed = true
+        }
+
+        write_file("confirmed", "{checked}")
+        written.push(checked)
+      }
+
+      wait(8s)
+      if is_fresh { expect is_synchronized() }
+      if not was_confirmed { expect is_unconfirmed() }
+    }
+  })
+}
+
 test "a confirmation that can't be used leaves the last one in force" {
   with_server(options: "--drift 10000", () => {
     confirm()
