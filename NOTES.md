@@ -3,13 +3,7 @@
 ## Open questions
 SPEC.md is a short brief, so these were decided here. The owner may want them otherwise.
 
-- **How does the operator confirm the reference?** By writing the time of the check to a file. A
-  restart therefore doesn't reset the error, and a server that was never confirmed is unsynchronized.
-- **Should a confirmation outlive a restart?** It does, and nothing is saved, so a restart forgets
-  every reason to doubt it. Despite rule 4, a date that jumped an hour is then served as synchronized,
-  and so is one that a reboot left wrong. A confirmation that was ignored for being in the future also
-  counts, once its time has come. The alternatives are a file of saved state, or being unsynchronized
-  after each start until the operator confirms.
+- **How does the operator confirm the reference?** By writing the time of the check to a file.
 - **Is a time close to the present date a recent check?** It's trusted to be, so that a date that was
   set far back can be confirmed. If the date is wrongly set back to within ten seconds of an old
   check, and that's only then written to the file, the wrong date is served with no jump in its error.
@@ -47,6 +41,8 @@ SPEC.md is a short brief, so these were decided here. The owner may want them ot
 6. If I poll too often I'm told to back off, and if I don't, I never am.
 7. Nobody can use the server to flood me: a reply is never larger than its request, and a reply is
    never answered.
+8. On the local clock, I'm only told that the server is synchronized if it was confirmed since it
+   started.
 
 ## Other rules
 - Clients (mode 3) and active peers (mode 1) of versions 1 to 4 are answered. Anything after the
@@ -56,8 +52,9 @@ SPEC.md is a short brief, so these were decided here. The owner may want them ot
 - An unsynchronized reply still has the time. With no confirmation, its error is the largest possible.
 - A confirmation is ignored, and logged, if it's in the future, if a leap has come since it was made,
   if it's made or read within two seconds of a leap, or if the running server saw the date go through
-  a leap with no step, and it has been set by less than half a second either way. So a server that's
-  restarted after a leap needs confirming again.
+  a leap with no step, and it has been set by less than half a second either way.
+- The time that the file holds at the start never counts in that run, even if it's written again. A
+  malformed file stops the start.
 - A server on the local clock starts to listen after two seconds, or up to seven around a leap.
 - A confirmation only covers the jumps of the date that came before its check. If it's within ten
   seconds of the present date, it's taken to have been made in the last ten, and a jump that may have

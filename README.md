@@ -17,8 +17,9 @@ The server notices within two seconds. With the defaults, a confirmation lasts a
 had to set the clock by ten seconds or less, wait that long and two seconds more before you confirm
 it. Otherwise the server can't tell which came first, and keeps the jump in its error.
 
-A server that starts trusts the file, and can't see what happened to the date before. So **remove the
-file before a restart if the date may have jumped**, and keep it where a reboot clears it, as in /run.
+**Confirm again after every start,** since the server can't see what happened to the date before. The
+time that the file holds at the start doesn't count, and nor does one that's further behind the
+present date than the server has been running. So make your check once the server is listening.
 
 | Option | Default | Meaning |
 |-|-|-|

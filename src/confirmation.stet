@@ -15,7 +15,7 @@ pub fn read(file: Path) -> Moment? fails io.Error | error.Error {
   time.parse(text.trim()) else fail error.other("{file}: expected a time like 2027-01-06T09:30:00Z")
 }
 
-pub fn apply(schedule: Schedule, date: Moment?) {
+fn apply(schedule: Schedule, date: Moment?) {
   confirmed = date else return
   match Machine.confirm(schedule, confirmed, local_clock.sample()) {
     :seen_before => {}
@@ -24,6 +24,8 @@ pub fn apply(schedule: Schedule, date: Moment?) {
       Log.line("the clock was confirmed at {confirmed}, but jumped about then: confirm again")
     :before_jump =>
       Log.line("ignored the confirmation at {confirmed}: the date may have jumped since")
+    :left_over => Log.line("ignored the confirmation at {confirmed}: the file held it at the start")
+    :before_start => Log.line("ignored the confirmation at {confirmed}: it's from before the start")
     :in_future => Log.line("ignored the confirmation at {confirmed}, which is in the future")
     :across_leap => Log.line("ignored the confirmation at {confirmed}: confirm after the leap")
     :missed_leap => Log.line("ignored the confirmation at {confirmed}: the date missed the leap")

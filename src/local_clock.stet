@@ -27,16 +27,22 @@ pub fn sample() -> Sample { Sample { steady: Clock.monotonic(), date: Clock.now(
 pub type LocalClock {
   anchor: Sample,
   history: DateHistory,
-  stepped: List<Leap> = [],  // the leaps for which the date has stepped since the anchor
+  started: MonotonicTime,
+  left_over: Moment? = none,  // what the file held at the start, which never counts
+  stepped: List<Leap> = [],   // the leaps for which the date has stepped since the anchor
   confirmed: Moment? = none,
   unchecked_jump: Duration = 0s,  // how far the date may have jumped between that and the anchor
   last_seen: Moment? = none,      // the latest confirmation, even if it was ignored
   held_at: AtomicTime? = none,    // time stands still here until the count catches up
 }
   claim @unchecked_jump >= 0s
+  // A confirmation that's in force was new since the start, and no older than the server when read.
+  claim if @confirmed is some(date) {
+    date != @left_over and @anchor.date - date <= @anchor.steady - @started
+  }
 
 fn LocalClock.new(now: Sample) -> LocalClock {
-  LocalClock { anchor: now, history: DateHistory(now) }
+  LocalClock { anchor: now, history: DateHistory(now), started: now.steady }
 }
 
 // Returns none near a leap. A clock that began in the repeated second would take it for the one
@@ -52,14 +58,19 @@ fn LocalClock.start_at(schedule: Schedule, now: Sample) -> LocalClock? {
 
 // Waits until the date tells which second it is, and then until it has passed any time that was
 // served before a restart, since a leap may have left it behind. Returns none if it's canceled.
-pub fn start(schedule: Schedule) -> LocalClock? {
+pub fn start(schedule: Schedule, left_over: Moment?) -> LocalClock? {
   claim if result is some(clock) {
     last LocalClock.start_at(_, _) returned some(started) and clock.anchor == started.anchor
   }
 
   claim if result is some(clock) { clock.has_waited() }
+  claim if result is some(clock) { clock.confirmed is none and clock.left_over == left_over }
 
+  began = Clock.monotonic()
   var clock = try start_clear_of_leaps(schedule)
+  clock.started = began
+  clock.left_over = left_over
+  clock.last_seen = left_over
   while clock.history.latest.steady - clock.anchor.steady < max_hold {
     if tasks.sleep(100ms) is not :woke { return none }
     clock.observe(schedule, sample())
@@ -193,6 +204,8 @@ pub table Outcome    | is_accepted: Bool {
   across_leap        | false
   missed_leap        | false
   before_jump        | false
+  left_over          | false
+  before_start       | false
 }
 
 // Takes the operator's word that the date was right at `confirmed`. It's still right now, apart
@@ -214,6 +227,11 @@ pub fn LocalClock.confirm(
     }) and @has_only_real_steps(old self, schedule, now)
   }
 
+  claim @started == old @started and @left_over == old @left_over
+
+  // A time is only too old if it's further behind the date than the server has been running.
+  claim if result == :before_start { now.date - confirmed > now.steady - @started }
+
   // The second that a leap repeats or skips never becomes the anchor.
   claim if result.is_accepted {
     every leap in schedule.leaps { (now.date - leap.midnight).abs() > 1s }
@@ -232,13 +250,19 @@ pub fn LocalClock.confirm(
   // Reading the file again says nothing new about a date that may have been changed since.
   if @last_seen == confirmed { return :seen_before }
   @last_seen = confirmed
+  if @left_over == confirmed { return :left_over }
   if confirmed > now.date { return :in_future }
 
   // A date that was right before a leap is a second off if the machine ignored it.
   if schedule.leaps.any(leap => is_during(leap, confirmed, now.date)) { return :across_leap }
   if @has_missed_leap(schedule, now) { return :missed_leap }
   @observe(schedule, now)
-  @unchecked_jump = @history.jump_since(confirmed) else return :before_jump
+  unchecked_jump = @history.jump_since(confirmed) else return :before_jump
+
+  // Nothing is known of the jumps before the start. The date at the start may have been wrong too,
+  // so this compares ages and not dates.
+  if now.date - confirmed > now.steady - @started { return :before_start }
+  @unchecked_jump = unchecked_jump
   time = @time(schedule, now)
   behind = time.since_1970 - schedule.atomic(now.date).since_1970
   @held_at = if behind <= max_hold { time } else { none }

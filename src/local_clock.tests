@@ -23,8 +23,15 @@ test "a confirmation counts only if it's past, and no leap has come near it or s
     ("2017-01-01T00:00:01Z", "2017-01-01T01:00:00Z", Outcome.across_leap),
     ("2017-01-01T00:00:02Z", "2017-01-01T01:00:00Z", Outcome.accepted),
   )
-  var clock = LocalClock(sample_at(now, 0s))
-  expect clock.confirm(leap_of_2016(), utc(confirmed), sample_at(now, 0s)) == outcome
+  var clock = LocalClock(sample_at(now, 3h).plus(-3h))
+  expect clock.confirm(leap_of_2016(), utc(confirmed), sample_at(now, 3h)) == outcome
+}
+
+test "a confirmation may be as old as the server, and no older" {
+  (age, outcome) = each((10m, Outcome.accepted), (10m + 1us, Outcome.before_start))
+  var clock = LocalClock(sample_at("2020-06-01T00:00:00Z", 0s))
+  now = sample_at("2020-06-01T00:10:00Z", 10m)
+  expect clock.confirm(leap_of_2016(), now.date - age, now) == outcome
 }
 
 // The date steps back at midnight, as a kernel's does, and the operator confirms it all the while.

@@ -33,12 +33,12 @@ fn serve_script(address: net.Address, service: Service, file: Path) {
 }
 
 fn serve_local_clock(address: net.Address, service: Service, file: Path) {
-  confirmed = confirmation.read(file) catch e { fail config.exit_error(2, "{e}") }
-  if confirmed is none { Log.line("unsynchronized until a time is written to {file}") }
+  left_over = confirmation.read(file) catch e { fail config.exit_error(2, "{e}") }
+  Log.line("a new confirmation is needed: unsynchronized until a time is written to {file}")
   _ = Reload.wait(-1)  // This returns at once, and from then on a SIGHUP doesn't end the server.
-  clock = tasks.cancel_when(() => local_clock.start(service.schedule), wait_for_term) else return
+  clock = tasks.cancel_when(() => local_clock.start(service.schedule, left_over), wait_for_term)
+    else return
   with Machine = take clock {
-    confirmation.apply(service.schedule, confirmed)
     tasks.cancel_when(
       () => serve(address, service, () => Machine.read(service.schedule, local_clock.sample())),
       () => confirmation.watch(file, service.schedule),

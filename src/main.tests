@@ -283,14 +283,14 @@ test "the error and its limit follow the options, and their defaults" {
   expect status_at(age, options) == (error, is_within_limit)
 }
 
-test "neither a restart nor a reload resets the error" {
+test "a reload doesn't reset the error, and a restart leaves it unknown" {
   with_server(options: "--drift 10000", () => {
     confirm()
     wait(50s)
-    restart()
-    expect is_synchronized() and stated_error() == 500ms
     reload_config([])
     expect is_synchronized() and stated_error() == 500ms
+    restart()
+    expect is_unconfirmed()
   })
 }
 
@@ -348,6 +348,16 @@ test "a time that's written late counts only if it's from since the start" {
     write_file("confirmed", "2027-01-06T09:05:00Z")
     wait_until("2027-01-06T09:15:00Z")
     expect is_synchronized() and Int(ask().root_dispersion) * 1000 / 65_536 == 19
+  })
+}
+
+test "a check that's made as soon as the server listens counts, though it's cut to whole seconds" {
+  with_server(each("2020-06-01T00:00:00.999Z", "2016-12-31T23:59:58.999Z"), () => {
+    send_sigterm()
+    process = start_command(usual_options)
+    while process.stdout() == "" { wait(10ms) }
+    confirm()
+    expect is_synchronized()
   })
 }
 

@@ -20,7 +20,14 @@ fn try_local_clock(port: net.Port) {
   })
 
   io.save("confirmed", "{Clock.now()}")
-  with_server(port, "--confirmed confirmed --burst 3 --min-interval 1h", socket => {
+  with_server(port, "--confirmed confirmed --burst 4 --min-interval 1h", socket => {
+    _ = tasks.sleep(2s)
+    if ask(socket, 1)[..2] != [0xe4, 16] {
+      panic("it believed a confirmation from before it started")
+    }
+
+    io.save("confirmed", "{Clock.now()}")
+    _ = tasks.sleep(4s)
     before = Clock.now()
     reply = ask(socket, 2, size: 65_507)
     if reply[..2] != [0x24, 1] { panic("it wasn't synchronized") }
@@ -48,7 +55,7 @@ fn try_scripted_leap(port: net.Port) {
   })
 }
 
-fn with_server(port: net.Port, options: Str, use: fn(net.Socket)) {
+fn with_server(port: net.Port, options: Str, use: fn(net.Socket) fails io.Error) {
   program = Env.get("PROGRAM") else panic("PROGRAM isn't set")
   arguments = "--listen 127.0.0.1:{port} --leaps leaps {options}"
   command = exec.any_program(program, arguments.words().map(word => Text(word)))
