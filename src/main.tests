@@ -14,6 +14,15 @@ const usual_options = "--listen 127.0.0.1:8090 --leaps leaps --confirmed confirm
 // The real leap of 2016, and a made-up one that takes a second out of 2029.
 const leap_file = "#@ 4133980800\n3644697600 36\n3692217600 37\n4102444800 36\n"
 
+// A short list in the published form, which expires on 2026-06-28.
+const published_lines: List<Text> = [
+  "#$ 3960835200",
+  "#@ 3991593600",
+  "3644697600 36",
+  "3692217600 37",
+  "#h ae85f6f9 da6aaf74 c8eb0544 5e2ec81d ef95e0a4",
+]
+
 // Starts the server with these extra options, three seconds before the scenario begins at `date`.
 fn with_server(date: Str = "2020-06-01T00:00:00Z", options: Str = "", scenario: fn()) {
   sim.set_max_delay(0ms)  // These tests depend on exact times.
@@ -347,7 +356,7 @@ test "a time that's written late counts only if it's from since the start" {
     expect is_unconfirmed() and since.was_logged("ignored the confirmation at 2027-01-06T08:59:00")
     write_file("confirmed", "2027-01-06T09:05:00Z")
     wait_until("2027-01-06T09:15:00Z")
-    expect is_synchronized() and Int(ask().root_dispersion) * 1000 / 65_536 == 19
+    expect vouched_error(ask()) == 19ms
   })
 }
 
@@ -588,6 +597,53 @@ test "a scripted clock rehearses a day's smear, and the loss of synchronization,
       expect is_synchronized() and client.moment_of(ask().reference) == utc("2017-01-01T12:00:00Z")
     },
   )
+}
+
+// The reply of a scripted clock that's confirmed at `date`, and stops this many seconds later.
+fn reply_after(leap_lines: [Text], date: Str, seconds: Int) -> Reply {
+  script = "0s set {date}\n0s confirm\n0s speed {seconds}\n1s speed 0"
+  arguments = "--listen 127.0.0.1:8090 --leaps leaps --script script"
+  leaps = leap_lines.join("\n")
+  files: List<(Str, [u8])> = [("leaps", leaps), ("script", script)]
+  var reply = List<u8>()
+  scenarios.run(main, settings: arguments.words().list(), files: files, () => {
+    wait(2s)
+    reply = exchange(request())
+  })
+
+  client.decode(reply)
+}
+
+// In whole milliseconds, or none if the reply isn't synchronized.
+fn vouched_error(reply: Reply) -> Duration? {
+  if reply is not Reply { leap_indicator: 0, stratum: 1, .. } { return none }
+  Int(reply.root_dispersion) * 1000 / 65_536 * 1ms
+}
+
+test "a published list that's cut short or changed stops the server from starting" {
+  (leaps, message) = each(
+    (published_lines[..4].join("\n"), "the hash is missing"),
+    (published_lines[..3].join("\n"), "the hash is missing"),
+    (published_lines.join("\n").replace("3692217600", "3692304000"), "the hash is wrong"),
+  )
+  files: List<(Str, [u8])> = [("damaged", leaps), ("script", "0s set 2016-12-31T23:00:00Z")]
+  scenarios.run(main, autostart: false, files: files, () => {
+    process = start_command("--listen 127.0.0.1:8090 --leaps damaged --script script")
+    expect process.wait_for_exit(5s) == 2
+    expect process.stderr().contains("damaged") and process.stderr().contains(message)
+  })
+}
+
+test "a list is used if its hash is right, or if it's handwritten" {
+  middle = copy published_lines[1..4]
+  lines = each(
+    copy published_lines,
+    ["#$ 3961785600"] + middle + ["#h 7357769 5E413598 cb6fa162 9aa3f54a f190f17d"],
+    copy middle,
+    ["#handwritten"] + middle,
+  )
+  reply = reply_after(lines, "2016-12-31T23:00:00Z", 50_400)
+  expect reply.time() == utc("2017-01-01T12:59:59Z") and vouched_error(reply) == 766ms
 }
 
 fn is_kiss(reply: Reply) -> Bool {
