@@ -37,3 +37,39 @@ test "a bad line is refused with its number" {
 
 expect parse("# nothing\n") fails BadList { problem: :empty, .. }
 expect parse("3644697600 36\r\n").leaps.is_empty()
+
+// The IERS's list of July 2025, with its own hash, and with less in its comments.
+fn published_list() -> Text {
+  midnights = [
+    2272060800, 2287785600, 2303683200, 2335219200, 2366755200, 2398291200, 2429913600,
+    2461449600, 2492985600, 2524521600, 2571782400, 2603318400, 2634854400, 2698012800,
+    2776982400, 2840140800, 2871676800, 2918937600, 2950473600, 2982009600, 3029443200,
+    3076704000, 3124137600, 3345062400, 3439756800, 3550089600, 3644697600, 3692217600,
+  ]
+  var text = "# LIST OF LEAP SECONDS\n#\n#$\t3960835200\n#\n#@\t3991593600\n#\n"
+  for n, midnight in midnights { text.add("{midnight}      {10 + n}      # a date\n") }
+  text + "#\n#h\t49db2447 571e5e1b 2f002a53 9c8da8e4 39b8e49e"
+}
+
+test "a published list is refused wherever it's cut" {
+  whole = published_list().replace("\n", each("\n", "\r\n"))
+  expect parse(whole).leaps.size == 27
+  for size in 0..whole.size { expect parse(whole.first_bytes(size)) fails _ }
+}
+
+test "a published list that loses any line, or has any byte changed, is never misread" {
+  whole = published_list()
+  var damaged = List<Text>()
+  for line in whole.lines() { damaged.push(whole.replace("{line}\n", "")) }
+  for at in 0..whole.size {
+    for byte in ["", "0", "7", "#", " ", "\n"] {
+      damaged.push("{whole[..at]}{byte}{whole[at + 1..]}")
+    }
+  }
+
+  right = parse(whole)
+  for text in damaged {
+    list = parse(text) catch _ { continue }
+    expect list == right
+  }
+}
