@@ -27,10 +27,9 @@ SPEC.md is a short brief, so these were decided here. The owner may want them ot
   second can go missing if the machine sleeps within the same second as its step, or ignores a deleted
   leap and then sleeps for about a second. Closing that takes an option that says whether it steps.
 - **What if the leap list lacks a leap?** An expired list is logged, but only at the start, and the
-  server carries on. One that's cut off between lines isn't noticed, since the hash isn't checked.
-  If the machine steps for an unlisted leap, the second counts as error. If it doesn't, the server is
-  a second off and says that it's synchronized. The alternative is to be unsynchronized once the list
-  has expired, and to refuse one whose hash is wrong or missing.
+  server carries on. If the machine steps for an unlisted leap, the second counts as error. If it
+  doesn't, the server is a second off and says that it's synchronized. The alternative is to be
+  unsynchronized once the list has expired.
 
 ## What must always hold
 1. The time that I'm served never runs backward because of a leap second.
@@ -43,6 +42,7 @@ SPEC.md is a short brief, so these were decided here. The owner may want them ot
    never answered.
 8. On the local clock, I'm only told that the server is synchronized if it was confirmed since it
    started.
+9. A published list that's cut anywhere before the end of its hash is never used.
 
 ## Other rules
 - Clients (mode 3) and active peers (mode 1) of versions 1 to 4 are answered. Anything after the
@@ -74,4 +74,7 @@ SPEC.md is a short brief, so these were decided here. The owner may want them ot
 - A kiss has none of the server's time in it, and its poll field is an interval that would be served.
 - A window is whole seconds, from 2 seconds to 365 days, and windows may not overlap. Leaps have to
   be at midnight UTC.
+- `#$` and `#h` lines are known by their first word. Every `#h` line has to be the SHA-1 of the numbers
+  on the `#$` line, the `#@` line and the entries, as written and in the file's order. It's five
+  hexadecimal words, in either case, with or without leading zeros. It's checked before the entries.
 - The exit code is 2 for a bad option or file, 1 for any other failure, and 0 after SIGTERM.

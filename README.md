@@ -34,6 +34,9 @@ The machine's own clock may step for a leap or ignore it, but **mustn't smear or
 second is taken out twice. Don't let a client mix this server with ones that don't smear. The leap
 list is read at the start, so restart the server when you update it.
 
+A published list, which has a `#$` line, has to have its `#h` hash too. If that's missing or wrong, the
+server exits with 2. To write or edit a list by hand, leave out both lines.
+
 ## Rehearsing a leap
 With `--script` in place of `--confirmed`, the clock follows a file. Each line has a time since the
 server started, and then `set TIME`, `confirm` or `speed NUMBER`. This plays the leap of 2016 at an

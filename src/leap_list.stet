@@ -2,7 +2,9 @@
 //
 // Each line has a midnight, as seconds since 1900, and how far TAI is ahead of UTC from then on. So
 // the first line isn't a leap, but only says where the count starts. `#` begins a comment, and the
-// comment that begins with `#@` says when the list expires.
+// comment that begins with `#@` says when the list expires. A published list also has a `#$` line,
+// with when it was updated, and ends with a `#h` line, with a hash of its numbers.
+import hashes
 import ./packet
 import ./smear { Kind, Leap }
 
@@ -15,6 +17,8 @@ table Problem  | message: Literal {
   not_midnight | "a leap has to be at midnight UTC"
   out_of_order | "the times have to increase"
   bad_step     | "TAI minus UTC has to change by one second"
+  missing_hash | "the hash is missing, so the list may have been cut short"
+  wrong_hash   | "the hash is wrong, so the list has been damaged or edited"
 }
 
 pub type BadList { line_number: Int, problem: Problem }
@@ -26,8 +30,11 @@ BadList is Shown {
 type Entry { midnight: Moment, tai_ahead: i32 }
 
 pub fn parse(text: Str) -> LeapList fails BadList {
+  // The hash comes first, since it explains a bad line that's been cut or damaged.
+  lines = text.lines()
+  check_hash(lines)
   var leaps = List<Leap>(), expires: Moment? = none, previous: Entry? = none
-  for index, line in text.lines() {
+  for index, line in lines {
     {
       if line.strip_prefix("#@") is some(seconds) {
         expires = parse_time(seconds.trim()) else fail Problem.bad_expiry
@@ -42,6 +49,36 @@ pub fn parse(text: Str) -> LeapList fails BadList {
 
   if previous is none { fail BadList { line_number: 1, problem: :empty } }
   LeapList { leaps, expires }
+}
+
+fn check_hash(lines: [Str]) fails BadList {
+  if not lines.any(line => line.words().first() == "#h") {
+    if not lines.any(line => line.words().first() == "#$") { return }
+    fail BadList { line_number: lines.size, problem: :missing_hash }
+  }
+
+  var numbers = ""
+  for line in lines {
+    for word in hashed_part(line).words() {
+      if word.to_int() is not none { numbers.add(word) }
+    }
+  }
+
+  // The words are compared as numbers, since their case and their leading zeros vary.
+  digest = hashes.sha1(numbers)
+  right = List.filled_by(5, n => some(Int(digest.load_be32(n * 4))))
+  for index, line in lines {
+    words = line.words().list()
+    if words.first() == "#h" and words[1..].map(word => word.parse_digits(16)) != right {
+      fail BadList { line_number: index + 1, problem: :wrong_hash }
+    }
+  }
+}
+
+// A line without its comment. The hash also covers what follows `#$` and `#@`.
+fn hashed_part(line: Str) -> Str {
+  is_marked = line.words().first() == "#$" or line.starts_with("#@")
+  (if is_marked { line.trim_start()[2..] } else { line }).cut('#').0
 }
 
 // Returns none for a line that's blank or only a comment.

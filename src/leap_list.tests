@@ -9,7 +9,7 @@ test "the published format is read, and its first line isn't a leap" {
 
     3692217600\t37\t# 1 Jan 2017
     4102444800 36
-    #h\t49db2447 571e5e1b 2f002a53 9c8da8e4 39b8e49e
+    #h\t7ac02022 30446e1c 2cb82da6 d678fa4c 64f51757
     """)
   expect list.expires == utc("2026-06-28T00:00:00Z")
   expect list.leaps == [
@@ -73,3 +73,40 @@ test "a published list that loses any line, or has any byte changed, is never mi
     expect list == right
   }
 }
+
+test "a cut anywhere after the `#$` is blamed on the hash, even if it leaves a bad line" {
+  whole = published_list()
+  for size in 0..whole.size {
+    cut = whole.first_bytes(size)
+    if not cut.contains("#$") { continue }
+    expect parse(cut) fails BadList { problem, .. }
+      and problem == if cut.contains("#h") { :wrong_hash } else { :missing_hash }
+  }
+}
+
+test "every `#h` line has to be right, in a handwritten list too" {
+  line = each(
+    "#h",
+    " #h none",
+    "#h 49db2447 571e5e1b 2f002a53 9c8da8e4",
+    "#h 49db2447 571e5e1b 2f002a53 9c8da8e4 39b8e49e 0",
+    "#h 149db2447 571e5e1b 2f002a53 9c8da8e4 39b8e49e",
+    "#h 49db2447571e5e1b2f002a539c8da8e439b8e49e",
+  )
+  rest = each(published_list(), "3644697600 36")
+  expect parse("{line}\n{rest}") fails BadList { line_number: 1, problem: :wrong_hash }
+}
+
+// This hash was worked out with another program.
+test "the hash is of the numbers as they're written, in the file's order" {
+  list = parse("""
+    03644697600 +36 # 1 Jul 2015
+    #@3991593600
+    #h 31a957fd d0cab233 664572ba 21efefbc 5d55deee
+      #$ 3960835200
+    3692217600 37
+    """)
+  expect list.leaps.size == 1
+}
+
+expect parse("#$Id: mine$\n#handwritten\n3644697600 36 #h 0").leaps.is_empty()
