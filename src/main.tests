@@ -303,8 +303,10 @@ test "a reload doesn't reset the error, and a restart leaves it unknown" {
   })
 }
 
-fn is_unconfirmed() -> Bool {
-  ask() is Reply { leap_indicator: 3, stratum: 16, root_dispersion: 0xffff_ffff, reference: 0, .. }
+fn is_unconfirmed() -> Bool { has_no_confirmation(ask()) }
+
+fn has_no_confirmation(reply: Reply) -> Bool {
+  reply is Reply { leap_indicator: 3, stratum: 16, root_dispersion: 0xffff_ffff, reference: 0, .. }
 }
 
 fn wait_until(date: Str) { wait(utc(date) - Clock.now().round_down(1ms)) }
@@ -644,6 +646,65 @@ test "a list is used if its hash is right, or if it's handwritten" {
   )
   reply = reply_after(lines, "2016-12-31T23:00:00Z", 50_400)
   expect reply.time() == utc("2017-01-01T12:59:59Z") and vouched_error(reply) == 766ms
+}
+
+test "a script's confirmation lapses two seconds before a leap that an expired list may lack" {
+  (lines, seconds, time, error) = each<(List<Text>, Int, Str, Duration?)>(
+    (copy published_lines, 3597, "2026-12-31T23:59:57Z", some(63ms)),
+    (copy published_lines, 3598, "2026-12-31T23:59:58Z", none),
+    (copy published_lines, 7200, "2027-01-01T01:00:00Z", none),
+    (copy published_lines[2..4], 7200, "2027-01-01T01:00:00Z", some(118ms)),
+  )
+  reply = reply_after(lines, "2026-12-31T23:00:00Z", seconds)
+  expect reply.time() == utc(time) and vouched_error(reply) == error
+  expect has_no_confirmation(reply) == (error is none)
+}
+
+test "an expired list serves from two seconds after a possible leap, and around other midnights" {
+  (date, error) = each<(Str, Duration?)>(
+    ("2026-07-01T00:00:02Z", some(10ms)),
+    ("2026-07-01T00:00:01Z", none),
+    ("2026-01-01T00:00:01Z", some(10ms)),
+    ("2026-10-01T00:00:01Z", some(10ms)),
+  )
+  reply = reply_after(published_lines, date, 0)
+  expect reply.time() == utc(date) and vouched_error(reply) == error
+  expect has_no_confirmation(reply) == (error is none)
+}
+
+test "the local clock needs confirming after a possible leap, whether its date stepped or not" {
+  step = each(0s, -1s, 1s)
+  with_server("2026-12-31T23:58:00Z", "--burst 1000", () => {
+    write_file("leaps", published_lines.join("\n"))
+    restart()
+    wait_until("2026-12-31T23:59:00Z")
+    confirm()
+    since = checkpoint()
+    wait_until("2026-12-31T23:59:50Z")
+    midnight = Clock.monotonic() + 10s
+    var previous = ask().time()
+    for quarters in -39..120 {
+      past = quarters * 250ms
+      wait(midnight + past - Clock.monotonic())
+      if past == 0s { move_clock(step) }
+      if past == 20s { write_file("confirmed", "{Clock.now().round_down(1s)}") }
+      reply = ask()
+      expect reply.time() >= previous
+      previous = reply.time()
+      if past < -2s or past >= 22s + max(-step, 0s) { expect vouched_error(reply) is not none }
+      if -2s <= past < 20s { expect has_no_confirmation(reply) }
+      if past < -2s or past >= 10s {
+        lapses =
+          since.log_lines().count(line => line.contains("lapsed because the list has expired"))
+        expect lapses == if past < 0s { 0 } else { 1 }
+      }
+    }
+
+    // An older check is ignored, and doesn't take the place of the one that counts.
+    write_file("confirmed", "2026-12-31T23:59:30Z")
+    wait(3s)
+    expect is_synchronized() and since.was_logged("ignored the confirmation at 2026-12-31T23:59:30")
+  })
 }
 
 fn is_kiss(reply: Reply) -> Bool {
