@@ -1,6 +1,7 @@
 // These tests run the real main on a simulated network and clock.
 import sim
 import tasks
+import time { Date }
 import server/scenarios {
   becomes_true, checkpoint, kill, start_command, move_clock, run_command, send_sigterm, start,
   udp_connect_to, wait, write_bytes, write_file, reload_config,
@@ -705,6 +706,47 @@ test "the local clock needs confirming after a possible leap, whether its date s
     wait(3s)
     expect is_synchronized() and since.was_logged("ignored the confirmation at 2026-12-31T23:59:30")
   })
+}
+
+type Year = Int where 1972 <= it <= 9990
+type Quarter = Int where 0 <= it <= 4
+type FewSeconds = Int where -3 <= it <= 3
+
+// A time close to the start of a quarter, counting from the start of some year.
+type Near { quarter: Quarter, seconds: FewSeconds }
+
+fn quarter_start(year: Year, quarter: Quarter) -> Moment {
+  Date { year: year + quarter / 4, month: quarter % 4 * 3 + 1, day: 1 }.start_of_day()
+}
+
+fn Near.time(self, year: Year) -> Moment { quarter_start(year, @quarter) + @seconds * 1s }
+
+fn since_1900(date: Moment) -> Int { (date - utc("1900-01-01T00:00:00Z")).seconds() }
+
+type LeapSeconds = Int where -1 <= it <= 1
+
+test "a confirmation counts for just as long as the list can say which leaps have come since" (
+  year: Year,
+  listed: [LeapSeconds; 5],
+  expiry: Near,
+  one: Near,
+  other: Near,
+) {
+  confirmed = min(one.time(year), other.time(year))
+  now = max(one.time(year), other.time(year))
+  var lines: List<Text> = ["#@ {since_1900(expiry.time(year))}", "0 0"]
+  var elapsed = (now - confirmed).seconds(), is_known = true
+  for quarter, seconds in listed {
+    midnight = quarter_start(year, quarter)
+    if seconds != 0 {
+      lines.push("{since_1900(midnight)} {listed[..quarter + 1].sum()}")
+      if confirmed < midnight <= now { elapsed += seconds }
+    } else if quarter % 2 == 0 and midnight >= expiry.time(year) {
+      if now >= midnight - 2s and confirmed < midnight + 2s { is_known = false }
+    }
+  }
+
+  expect has_no_confirmation(reply_after(lines, "{confirmed}", elapsed)) == not is_known
 }
 
 fn is_kiss(reply: Reply) -> Bool {
