@@ -26,10 +26,6 @@ SPEC.md is a short brief, so these were decided here. The owner may want them ot
   second in its direction. That second isn't error, and every other jump is. So, despite rule 4, a
   second can go missing if the machine sleeps within the same second as its step, or ignores a deleted
   leap and then sleeps for about a second. Closing that takes an option that says whether it steps.
-- **What if the leap list lacks a leap?** An expired list is logged, but only at the start, and the
-  server carries on. If the machine steps for an unlisted leap, the second counts as error. If it
-  doesn't, the server is a second off and says that it's synchronized. The alternative is to be
-  unsynchronized once the list has expired.
 
 ## What must always hold
 1. The time that I'm served never runs backward because of a leap second.
@@ -43,6 +39,7 @@ SPEC.md is a short brief, so these were decided here. The owner may want them ot
 8. On the local clock, I'm only told that the server is synchronized if it was confirmed since it
    started.
 9. A published list that's cut anywhere before the end of its hash is never used.
+10. No confirmation vouches for the time across a possible leap.
 
 ## Other rules
 - Clients (mode 3) and active peers (mode 1) of versions 1 to 4 are answered. Anything after the
@@ -55,6 +52,9 @@ SPEC.md is a short brief, so these were decided here. The owner may want them ot
   a leap with no step, and it has been set by less than half a second either way.
 - The time that the file holds at the start never counts in that run, even if it's written again. A
   malformed file stops the start.
+- A confirmation that would have lapsed as soon as it was read is ignored, and logged. That's judged
+  by the time that it would have the server give, so a clock that ran past a possible leap by mistake
+  can be set back and confirmed. A lapse is logged once for each confirmation, and not for a script.
 - A server on the local clock starts to listen after two seconds, or up to seven around a leap.
 - A confirmation only covers the jumps of the date that came before its check. If it's within ten
   seconds of the present date, it's taken to have been made in the last ten, and a jump that may have

@@ -37,6 +37,11 @@ list is read at the start, so restart the server when you update it.
 A published list, which has a `#$` line, has to have its `#h` hash too. If that's missing or wrong, the
 server exits with 2. To write or edit a list by hand, leave out both lines.
 
+An expired list is logged at the start, and still used. But each midnight UTC that begins 1 January or
+1 July, is at or after the expiry and isn't a listed leap, is a *possible leap*. Nothing is smeared for
+one. From two seconds before it, by the server's own clock, the server is unconfirmed until you give
+it a check that was made at least two seconds after it. That goes for a script too.
+
 ## Rehearsing a leap
 With `--script` in place of `--confirmed`, the clock follows a file. Each line has a time since the
 server started, and then `set TIME`, `confirm` or `speed NUMBER`. This plays the leap of 2016 at an

@@ -28,16 +28,26 @@ fn apply(schedule: Schedule, date: Moment?) {
     :before_start => Log.line("ignored the confirmation at {confirmed}: it's from before the start")
     :in_future => Log.line("ignored the confirmation at {confirmed}, which is in the future")
     :across_leap => Log.line("ignored the confirmation at {confirmed}: confirm after the leap")
+    :across_possible_leap =>
+      Log.line("ignored the confirmation at {confirmed}: confirm after the possible leap")
     :missed_leap => Log.line("ignored the confirmation at {confirmed}: the date missed the leap")
   }
 }
 
-// Applies each change to the file, and watches the date for jumps, until it's canceled.
+// Applies each change to the file, and watches for jumps and lapses, until it's canceled.
 pub fn watch(file: Path, schedule: Schedule) {
   tasks.cancel_when(
     () => settings.on_reload([file], 1s, _ => read(file), date => apply(schedule, date)),
     () => {
-      while tasks.sleep(1s) is :woke { Machine.observe(schedule, local_clock.sample()) }
+      while tasks.sleep(1s) is :woke {
+        now = local_clock.sample()
+        Machine.observe(schedule, now)
+        if Machine.note_lapse(schedule, now) {
+          Log.line(
+            "the confirmation lapsed because the list has expired, and may lack a leap second"
+          )
+        }
+      }
     },
   )
 }

@@ -5,6 +5,7 @@
 import tasks
 import ./accuracy { Reading }
 import ./date_history { DateHistory }
+import ./possible_leap
 import ./smear { AtomicTime, Leap, Schedule }
 
 // This close to a leap, the date doesn't tell which second it is.
@@ -17,7 +18,7 @@ const max_hold = 2s
 // A jump of the date that's this close to a leap's second is taken to be the step for it.
 const step_tolerance = 100ms
 
-pub shared port Machine = LocalClock { read, observe, confirm }
+pub shared port Machine = LocalClock { read, observe, confirm, note_lapse }
 
 // Both of the machine's clocks, read together.
 pub data Sample { date: Moment, steady: MonotonicTime }
@@ -34,6 +35,7 @@ pub type LocalClock {
   unchecked_jump: Duration = 0s,  // how far the date may have jumped between that and the anchor
   last_seen: Moment? = none,      // the latest confirmation, even if it was ignored
   held_at: AtomicTime? = none,    // time stands still here until the count catches up
+  is_lapse_noted: Bool = false,
 }
   claim @unchecked_jump >= 0s
   // A confirmation that's in force was new since the start, and no older than the server when read.
@@ -196,16 +198,17 @@ spec fn LocalClock.has_only_real_steps(
   }
 }
 
-pub table Outcome    | is_accepted: Bool {
-  accepted           | true
-  accepted_near_jump | true
-  seen_before        | false
-  in_future          | false
-  across_leap        | false
-  missed_leap        | false
-  before_jump        | false
-  left_over          | false
-  before_start       | false
+pub table Outcome      | is_accepted: Bool {
+  accepted             | true
+  accepted_near_jump   | true
+  seen_before          | false
+  in_future            | false
+  across_leap          | false
+  across_possible_leap | false
+  missed_leap          | false
+  before_jump          | false
+  left_over            | false
+  before_start         | false
 }
 
 // Takes the operator's word that the date was right at `confirmed`. It's still right now, apart
@@ -231,6 +234,9 @@ pub fn LocalClock.confirm(
 
   // A time is only too old if it's further behind the date than the server has been running.
   claim if result == :before_start { now.date - confirmed > now.steady - @started }
+
+  // One that wouldn't count never takes the place of one that does.
+  claim if result.is_accepted { not @has_lapsed(schedule, now) }
 
   // The second that a leap repeats or skips never becomes the anchor.
   claim if result.is_accepted {
@@ -262,14 +268,33 @@ pub fn LocalClock.confirm(
   // Nothing is known of the jumps before the start. The date at the start may have been wrong too,
   // so this compares ages and not dates.
   if now.date - confirmed > now.steady - @started { return :before_start }
-  @unchecked_jump = unchecked_jump
   time = @time(schedule, now)
   behind = time.since_1970 - schedule.atomic(now.date).since_1970
-  @held_at = if behind <= max_hold { time } else { none }
-  @anchor = now
-  @stepped.clear()
-  @confirmed = confirmed
+  next = LocalClock {
+    ..self,
+    anchor: now,
+    stepped: [],
+    confirmed,
+    unchecked_jump,
+    held_at: if behind <= max_hold { time } else { none },
+    is_lapse_noted: false,
+  }
+
+  // This goes by the time that would be served, since the time so far may be what was wrong.
+  if next.has_lapsed(schedule, now) { return :across_possible_leap }
+  self = next
   if @unchecked_jump > date_history.resolution { :accepted_near_jump } else { :accepted }
+}
+
+fn LocalClock.has_lapsed(self, schedule: Schedule, now: Sample) -> Bool {
+  possible_leap.has_lapsed(schedule, @read(schedule, now))
+}
+
+// Returns true just once for each confirmation that lapses.
+pub fn LocalClock.note_lapse(edit self, schedule: Schedule, now: Sample) -> Bool {
+  if @is_lapse_noted { return false }
+  @is_lapse_noted = @has_lapsed(schedule, now)
+  @is_lapse_noted
 }
 
 spec fn is_set_back(clock: LocalClock, schedule: Schedule, now: Sample) -> Bool {

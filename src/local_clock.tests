@@ -307,3 +307,29 @@ test "each sleep is in the error, and the step for a leap never is" (
     expect clock.read(schedule, now).jump == slept
   }
 }
+
+test "a clock that ran ahead to a possible leap can be set back and confirmed, unless it's held there" {
+  (date, outcome) = each(
+    ("2026-12-31T23:59:55Z", Outcome.accepted),
+    ("2026-12-31T23:59:57Z", Outcome.across_possible_leap),
+  )
+  schedule = Schedule([], 2, utc("2026-06-28T00:00:00Z"))
+  var clock = LocalClock(sample_at("2026-12-31T23:58:58Z", 0s))
+  now = sample_at(date, 1m)
+  clock.observe(schedule, now.plus(-30s))
+  expect clock.confirm(schedule, now.date, now) == outcome
+}
+
+test "each confirmation's lapse is noted once, and an unconfirmed clock has none" {
+  schedule = Schedule([], 2, utc("2026-06-28T00:00:00Z"))
+  var now = sample_at("2026-07-01T00:00:00Z", 0s)
+  var clock = LocalClock(now)
+  for _ in 0..2 {
+    expect not clock.note_lapse(schedule, now)
+    now = now.plus(2s)
+    expect clock.confirm(schedule, now.date, now) == :accepted
+    expect not clock.note_lapse(schedule, now)
+    now = now.plus(24h * 200)
+    expect clock.note_lapse(schedule, now)
+  }
+}

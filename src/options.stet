@@ -46,7 +46,9 @@ pub fn load_schedule(file: Path, window: Window) -> Schedule {
     Log.line("{file}: the list expired at {expiry}, so it may lack a leap second")
   }
 
-  Schedule(list.leaps, window.seconds()) catch e { fail config.exit_error(2, "{file}: {e}") }
+  Schedule(list.leaps, window.seconds(), list.expires) catch e {
+    fail config.exit_error(2, "{file}: {e}")
+  }
 }
 
 pub fn load_script(file: Path, schedule: Schedule) -> Script {

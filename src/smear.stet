@@ -43,7 +43,11 @@ fn Leap.bend(self, window: WindowSeconds, time: Micros) -> Int {
   time - @kind.seconds * (elapsed / real_seconds)
 }
 
-pub type Schedule { pub readonly leaps: List<Leap>, pub readonly window: WindowSeconds }
+pub type Schedule {
+  pub readonly leaps: List<Leap>,
+  pub readonly window: WindowSeconds,
+  pub readonly expires: Moment?,  // from then on, there may be leaps that aren't listed
+}
   claim @leaps.size <= max_leaps
   claim are_apart(@leaps, @window)
 
@@ -62,16 +66,19 @@ BadSchedule is Shown {
   }
 }
 
-pub fn Schedule.new(leaps: [Leap], window: WindowSeconds) -> Schedule fails BadSchedule {
+pub fn Schedule.new(leaps: [Leap], window: WindowSeconds, expires: Moment? = none) -> Schedule
+    fails BadSchedule {
   claim succeeds == (leaps.size <= max_leaps and are_apart(leaps, window))
-  claim if succeeds { result.leaps == leaps and result.window == window }
+  claim if succeeds {
+    result.leaps == leaps and result.window == window and result.expires == expires
+  }
 
   if leaps.size > max_leaps { fail :too_many_leaps }
   for i in 1..leaps.size {
     if leaps[i - 1].end(window) > leaps[i].start(window) { fail :overlap(leaps[i].midnight) }
   }
 
-  Schedule { leaps, window }
+  Schedule { leaps, window, expires }
 }
 
 // The time to serve. No window overlaps another, so at most one leap is partly taken out.
@@ -95,6 +102,16 @@ pub fn Schedule.atomic(self, utc: Moment) -> AtomicTime {
   }
 
   AtomicTime { since_1970: micros * 1us }
+}
+
+// The time with no smear. It's UTC, but for the second on either side of each leap.
+pub fn Schedule.utc(self, time: AtomicTime) -> Micros {
+  claim result == bent(@leaps, 2, time.since_1970.micros())
+
+  var micros = time.since_1970.micros()
+  for leap in @leaps { micros = leap.bend(2, micros) }
+
+  micros
 }
 
 spec fn gained_by(leaps: [Leap], utc: Int) -> Int {
@@ -145,6 +162,13 @@ pub proof fn is_utc_outside_windows(schedule: Schedule, utc: Moment) {
   claim schedule.smeared(schedule.atomic(utc)) == utc.micros()
 
   bending_undoes_leaps(schedule.leaps, schedule.window, utc.micros())
+}
+
+pub proof fn utc_undoes_atomic(schedule: Schedule, utc: Moment) {
+  require is_outside(schedule.leaps, 2, utc.micros())
+  claim schedule.utc(schedule.atomic(utc)) == utc.micros()
+
+  bending_undoes_leaps(schedule.leaps, 2, utc.micros())
 }
 
 spec fn is_outside(leaps: [Leap], window: WindowSeconds, utc: Int) -> Bool {
