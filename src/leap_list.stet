@@ -4,8 +4,8 @@
 // the first line isn't a leap, but only says where the count starts. `#` begins a comment, and the
 // comment that begins with `#@` says when the list expires. A published list also has a `#$` line,
 // with when it was updated, and ends with a `#h` line, with a hash of its numbers.
-import hashes
 import ./packet
+import ./sha1
 import ./smear { Kind, Leap }
 
 pub data LeapList { leaps: List<Leap>, expires: Moment? }
@@ -65,8 +65,7 @@ fn check_hash(lines: [Str]) fails BadList {
   }
 
   // The words are compared as numbers, since their case and their leading zeros vary.
-  digest = hashes.sha1(numbers)
-  right = List.filled_by(5, n => some(Int(digest.load_be32(n * 4))))
+  right = sha1.digest(numbers).map(word => some(Int(word)))
   for index, line in lines {
     words = line.words().list()
     if words.first() == "#h" and words[1..].map(word => word.parse_digits(16)) != right {
