@@ -39,7 +39,11 @@ fn Leap.bend(self, window: WindowSeconds, time: Micros) -> Int {
   claim time - second <= result <= time + second
 
   real_seconds = window + @kind.seconds
-  elapsed = (time - @start(window)).clamp(0, real_seconds * second)
+  elapsed = time - @start(window)
+
+  // Each reply goes through every leap, so only the one that's under way pays for a division.
+  if elapsed <= 0 { return time }
+  if elapsed >= real_seconds * second { return time - @kind.seconds * second }
   time - @kind.seconds * (elapsed / real_seconds)
 }
 
