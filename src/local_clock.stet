@@ -292,6 +292,8 @@ fn LocalClock.has_lapsed(self, schedule: Schedule, now: Sample) -> Bool {
 
 // Returns true just once for each confirmation that lapses.
 pub fn LocalClock.note_lapse(edit self, schedule: Schedule, now: Sample) -> Bool {
+  claim identical(self, LocalClock { ..old self, is_lapse_noted: @is_lapse_noted })
+
   if @is_lapse_noted { return false }
   @is_lapse_noted = @has_lapsed(schedule, now)
   @is_lapse_noted
