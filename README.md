@@ -42,6 +42,32 @@ An expired list is logged at the start, and still used. But each midnight UTC th
 one. From two seconds before it, by the server's own clock, the server is unconfirmed until you give
 it a check that was made at least two seconds after it. That goes for a script too.
 
+## Limits
+- **The smear isn't in the error.** That's measured from the smeared time, which is up to half a
+  second from UTC.
+- **An unlisted leap in another month isn't allowed for,** only one at the end of June or December.
+  Nor is any that's missing from a list with no expiry, or from before the expiry. If the machine steps
+  for such a leap, the second counts as error. If it doesn't, the server is a second off and says that
+  it's synchronized. A handwritten list has no hash, so nothing notices if it has lost its last lines.
+- **Sometimes only a restart gets a confirmation accepted.** If a confirmed server's machine ignores a
+  listed leap, but had drifted so that it needs setting by less than half a second, true confirmations
+  look like those of a date that nobody corrected. They're ignored, with "the date missed the leap".
+  Restart the server, and then confirm.
+- **A time within ten seconds of the present date is trusted to be a recent check.** If the date is
+  wrongly set back to near an old check, and you only then write that to the file, the wrong date is
+  served with no jump in its error. The same goes for a check from before the start, if the date was
+  set back before the start too. So write each check at once.
+- **A confirmation or a restart turns time back if the date is more than two seconds behind.** A late
+  step for a leap, with over a second's correction on top, is enough. For a smaller gap, time stands
+  still after a confirmation, and every start on the local clock waits two seconds before it listens.
+- **A second of sleep can be missing from the error.** The first jump of 0.9 to 1.1 seconds in a listed
+  leap's direction, once it's due, is taken for its step, and every other jump is error. So a sleep can
+  be missed if it shares a second with the step, or if the machine ignores a deleted leap and then
+  sleeps for about a second. A rougher step counts whole, until you confirm.
+- **The server's own clock doesn't follow a sleep or a jump of the date,** so it may reach a possible
+  leap late. The gap is in the error, but with a `--max-error` above two seconds, replies can still be
+  synchronized meanwhile.
+
 ## Rehearsing a leap
 With `--script` in place of `--confirmed`, the clock follows a file. Each line has a time since the
 server started, and then `set TIME`, `confirm` or `speed NUMBER`. This plays the leap of 2016 at an
@@ -61,10 +87,16 @@ hour a second:
 - A reply that gives the time has the clock's smeared time in it, in NTP's format.
 
 **The error**
-- A reply that gives the time says that it's synchronized exactly when the clock is confirmed and the
-  error is within the limit. It then states that whole error: the base error, the drift since the
-  confirmation, any jump of the date, and how far the time is being held ahead of a confirmed date.
-  While the last two stay the same, each second adds to it.
+- A reply that gives the time says that it's synchronized exactly when the clock has a confirmation
+  that hasn't lapsed, and the error is within the limit. It then states that whole error: the base
+  error, the drift since the confirmation, any jump of the date, and how far the time is being held
+  ahead of a confirmed date. While the last two stay the same, each second adds to it.
+- A confirmation has lapsed exactly when the server's clock is two seconds or less from a possible
+  leap, or past one, and it wasn't made at least two seconds after that leap. The reply then has the
+  largest error. Which midnights begin 1 January and 1 July is only tested.
+- The local clock starts unconfirmed. It never takes the time that the file held at the start, or one
+  that's further behind the date than the server has been running. That it's told rightly what the file
+  held, and when the server started, is only tested.
 - The jump is all that the date has moved against the steady clock since the confirmation was read,
   for dates within 4,000 years of 1970. But one jump of 0.9 to 1.1 seconds in the direction of each
   leap since then has that second left out, whatever caused it.
@@ -87,7 +119,10 @@ No index or sum in this project's code can be out of range. That doesn't cover t
 ## What's only tested
 - That a whole burst is served, and that a client who then polls too often is told to back off. That's
   compared with a plain model.
-- Which confirmations count, and that time which stands still for one moves on within two seconds.
+- Which other confirmations count, what's logged, and that time which stands still for a confirmation
+  moves on within two seconds.
+- That a published list is refused wherever it's cut, and isn't misread if a line is lost or a byte is
+  changed. SHA-1 is compared with its published examples.
 - That the local clock is within its error of the true time, under generated jumps, sleeps and
   confirmations, and that the step for a leap adds nothing to the error.
 - That each datagram is handed to the parser as it came.
