@@ -17,7 +17,7 @@ None.
 9. A published list that's cut anywhere before the end of its hash is never used.
 10. No confirmation vouches for the time across a possible leap.
 
-The owner has accepted the exceptions that README.md lists under "Limits".
+README.md gives the exceptions to these, under "Limits".
 
 ## Other rules
 - Clients (mode 3) and active peers (mode 1) of versions 1 to 4 are answered. Anything after the
