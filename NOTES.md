@@ -7,33 +7,44 @@ None.
 1. The time that I'm served never runs backward because of a leap second.
 2. Outside a leap's window I'm served plain UTC, and inside it the second is spread evenly.
 3. Every reply gives me back my transmit timestamp, bit for bit.
-4. The stated error grows with the time since the last confirmation, and is never understated.
+4. The stated error grows with the time since the last confirmation, apart from a gap that's being
+   closed, and is never understated.
 5. Once the error passes the limit, the server tells me that it's unsynchronized.
 6. If I poll too often I'm told to back off, and if I don't, I never am.
 7. Nobody can use the server to flood me: a reply is never larger than its request, and a reply is
    never answered.
-8. On the local clock, I'm only told that the server is synchronized if it was confirmed since it
-   started.
+8. Unless it runs a script, I'm only told that the server is synchronized if it was confirmed since it
+   started. An upstream's good answer is a confirmation.
 9. A published list that's cut anywhere before the end of its hash is never used.
 10. No confirmation vouches for the time across a possible leap.
+11. If the upstream is within its stated error, and my machine within `--drift`, I'm served time within
+    the error that I'm told, also during a slew.
+12. Once an upstream has set the time and it's moving, it never jumps, stops or runs backward, except
+    at a logged step, which a leap alone can't cause.
+13. A datagram that doesn't echo the server's latest request never changes the time, the error or the
+    asking.
 
 README.md gives the exceptions to these, under "Limits".
 
 ## Other rules
 - Clients (mode 3) and active peers (mode 1) of versions 1 to 4 are answered. Anything after the
   first 48 bytes is ignored, so there's no authentication. A request from `[::]:0` is ignored.
-- A synchronized reply has stratum 1 and the reference id `LOCL`, and never announces a leap. Its
-  reference timestamp is the last confirmation, and its root dispersion is the error.
-- An unsynchronized reply still has the time. With no confirmation, its error is the largest possible.
-- A confirmation is ignored, and logged, if it's in the future, if a leap has come since it was made,
-  if it's made or read within two seconds of a leap, or if a server that had been confirmed saw the
-  date go through a leap with no step, and it has been set by less than half a second either way.
+- A synchronized reply never announces a leap, its root delay is 0, and its root dispersion is the
+  error. With no upstream, it has stratum 1 and the reference id `LOCL`, and its reference timestamp is
+  the last confirmation. With one, it has the last good answer's stratum plus one, the upstream's
+  address, and the time that was served just after that answer was taken.
+- An unsynchronized reply still has the time, and its reference id is `LOCL`. With no confirmation, its
+  error is the largest possible.
+- A confirmation in the file is ignored, and logged, if it's in the future, if a leap has come since it
+  was made, if it's made or read within two seconds of a leap, or if a server that had been confirmed
+  saw the date go through a leap with no step, and it has been set by less than half a second either
+  way.
 - The time that the file holds at the start never counts in that run, even if it's written again. A
   malformed file stops the start.
 - A confirmation that would have lapsed as soon as it was read is ignored, and logged. That's judged
   by the time that it would have the server give, so a clock that ran past a possible leap by mistake
   can be set back and confirmed. A lapse is logged once for each confirmation, and not for a script.
-- A server on the local clock starts to listen after two seconds, or up to seven around a leap.
+- Unless it runs a script, a server starts to listen after two seconds, or up to seven around a leap.
 - A confirmation only covers the jumps of the date that came before its check. If it's within ten
   seconds of the present date, it's taken to have been made in the last ten, and a jump that may have
   followed it stays in the error, and is logged. An older one is ignored if the date had got that far
@@ -58,3 +69,39 @@ README.md gives the exceptions to these, under "Limits".
   on the `#$` line, the `#@` line and the entries, as written and in the file's order. It's five
   hexadecimal words, in either case, with or without leading zeros. It's checked before the entries.
 - The exit code is 2 for a bad option or file, 1 for any other failure, and 0 after SIGTERM.
+
+## Rules for an upstream
+These take the place of the rules above about the file's confirmations.
+- Exactly one of `--upstream`, `--confirmed` and `--script` is given. Without the first,
+  `--upstream-interval` is checked and has no effect.
+- The server sends a version 4 client request once it listens, and then an interval after each one.
+  Each is from a new port, and has a random transmit timestamp. Clients never wait for the upstream.
+- The answer is the first datagram from the upstream's address and port, within a second, that has at
+  least 48 bytes, mode 4 and that timestamp echoed. Anything else changes nothing, and nor does a report
+  that the port is closed.
+- An answer of stratum 0 is a kiss. `RATE` doubles the interval for the rest of the run, up to 1024s,
+  and `DENY` or `RSTR` stops the asking. Any other is just an answer that isn't good.
+- An answer is good unless its leap indicator is 3, its stratum isn't 1 to 14, its receive or transmit
+  timestamp is zero, its hold is negative or longer than the round trip, its time is less than two
+  seconds from a listed or possible leap, or its error is above `--max-error`.
+- A good answer replaces the last. It says that midway through the round trip, UTC was midway between
+  its two timestamps, in the NTP era nearest the machine's date. The *gap* is how far the server's own
+  clock is from that time, counted on. The smear comes afterward, and an announced leap is ignored.
+- An answer's error is `--base-error`, its root dispersion, half its root delay, and half of the round
+  trip less the hold. The stated error adds what's left of the gap, and the drift and any jump of the
+  date since the request was sent.
+- A leap's step is excused as on the local clock, so the machine's date says when it's due. A step that
+  comes after a request from past the leap has been answered is error, until the next good answer.
+- An answer lapses from two seconds before a possible leap, by the server's own clock, unless its own
+  time is at least two seconds after it. One that lapses at once still counts toward a slew or a step.
+- Until the first good answer, the server is unconfirmed and counts on from the date at its start. That
+  answer sets the time. If it's up to two seconds behind, time stands still for that long, and an answer
+  that comes meanwhile has its gap measured as if the wait were over.
+- After that, a gap of up to two seconds is closed at 500 microseconds a second, with no overshoot, even
+  if the upstream falls silent. Meanwhile rule 12 comes before rule 2.
+- A larger gap isn't closed, and stops any slew. When the last three good answers each showed one, and
+  those are within a second of each other, the time steps to the third. The next step takes three more.
+- The setting of the time is logged, and so is each step, obeyed kiss and lapse. Of a run of requests
+  with no good answer, the first is logged, and why. A kiss is part of such a run.
+- Each change between synchronized and unsynchronized is logged. The server looks once a second, and
+  just before and after each answer, so it can miss one that's undone in between.
