@@ -1,4 +1,5 @@
-// The SNTP packet (RFC 4330 and RFC 5905): reading a request, and writing its reply.
+// The SNTP packet (RFC 4330 and RFC 5905): reading a request and writing its reply, and the other
+// way around for the upstream.
 
 pub const size = 48
 
@@ -47,6 +48,14 @@ pub fn timestamp(micros: Int) -> u64 {
   seconds = u32.wrap(micros.floor_div(1_000_000) + seconds_before_1970)
   fraction = (micros.floor_mod(1_000_000) * (1 << 32)).ceil_div(1_000_000)
   u64(seconds) * (1 << 32) + u64(fraction)
+}
+
+// Reads a timestamp in the era that's nearest to `date`, rounding down to a microsecond.
+pub fn moment(timestamp: u64, date: Moment) -> Moment {
+  whole = date.micros().floor_div(1_000_000)
+  ahead = i32.wrap(Int(timestamp >> 32) - seconds_before_1970 - whole)
+  fraction = Int(timestamp & 0xffff_ffff) * 1_000_000 / (1 << 32)
+  Moment.epoch() + (whole + ahead) * 1s + fraction * 1us
 }
 
 // The fields that differ from one kind of reply to another.
@@ -121,5 +130,44 @@ fn dispersion(error: Int?) -> u32 {
     u32((micros * 65_536).ceil_div(1_000_000))
   } else {
     u32.max_value()
+  }
+}
+
+// A version 4 client's request, which tells the upstream nothing but `transmit`.
+pub fn client_request(transmit: u64) -> List<u8> {
+  claim result.size == 48 and result[0] == 0x23 and result.be64(40) == transmit
+
+  var bytes = List.filled(40, u8(0))
+  bytes[0] = 4 * 8 + 3
+  bytes.put_be64(transmit)
+  bytes
+}
+
+// What the upstream sent, before it's judged. Its delay and dispersion are in 65,536ths of a
+// second.
+pub data Answer {
+  leap_indicator: u8,
+  stratum: u8,
+  root_delay: u32,
+  root_dispersion: u32,
+  reference_id: [u8; 4],
+  receive: u64,
+  transmit: u64,
+}
+
+// Returns none unless the datagram answers the request whose transmit timestamp was `asked`.
+pub fn parse_answer(datagram: [u8], asked: u64) -> Answer? {
+  claim (result is not none)
+    == (datagram.size >= 48 and datagram[0] % 8 == 4 and datagram.be64(24) == asked)
+
+  if datagram.size < size or datagram[0] & 7 != 4 or datagram.be64(24) != asked { return none }
+  Answer {
+    leap_indicator: datagram[0] >> 6,
+    stratum: datagram[1],
+    root_delay: datagram.load_be32(4),
+    root_dispersion: datagram.load_be32(8),
+    reference_id: datagram.load_be32(12).be_bytes(),
+    receive: datagram.load_be64(32),
+    transmit: datagram.load_be64(40),
   }
 }
