@@ -54,8 +54,14 @@ pub fn timestamp(micros: Int) -> u64 {
 pub fn moment(timestamp: u64, date: Moment) -> Moment {
   whole = date.micros().floor_div(1_000_000)
   ahead = i32.wrap(Int(timestamp >> 32) - seconds_before_1970 - whole)
-  fraction = Int(timestamp & 0xffff_ffff) * 1_000_000 / (1 << 32)
-  Moment.epoch() + (whole + ahead) * 1s + fraction * 1us
+  Moment.epoch() + (whole + ahead) * 1s + duration(timestamp & 0xffff_ffff)
+}
+
+// Converts NTP's fixed-point seconds, rounding down to a microsecond.
+pub fn duration(fixed: u64) -> Duration {
+  claim result.micros() == fixed * 1_000_000 / (1 << 32)
+
+  Int(fixed >> 32) * 1s + Int(fixed & 0xffff_ffff) * 1_000_000 / (1 << 32) * 1us
 }
 
 // The fields that differ from one kind of reply to another.

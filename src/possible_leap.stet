@@ -41,3 +41,19 @@ pub fn has_lapsed(schedule: Schedule, reading: Reading) -> Bool {
 
   first <= schedule.utc(reading.now) + margin
 }
+
+// Whether a UTC time is less than two seconds from a leap, be it listed or possible.
+pub fn is_near_any_leap(schedule: Schedule, time: Moment) -> Bool {
+  claim result
+    == ((any leap in schedule.leaps { (leap.midnight.micros() - time.micros()).abs() < 2_000_000 })
+      or any midnight: Int {
+        is_possible(schedule, midnight) and (midnight - time.micros()).abs() < 2_000_000
+      })
+
+  if schedule.leaps.any(leap => (leap.midnight.micros() - time.micros()).abs() < margin) {
+    return true
+  }
+
+  expiry = schedule.expires else return false
+  half_year.next_start(max(expiry.micros(), time.micros() - margin + 1)) < time.micros() + margin
+}
