@@ -1,12 +1,13 @@
+import ./accuracy { Upstream }
 import ./client { Reply, utc }
 import ./smear { AtomicTime }
 
 const policy = Policy { base_error: 10ms, drift: 15, max_error: 25ms }
 
-fn reply_at(age: Duration?) -> Reply {
+fn reply_at(age: Duration?, upstream: Upstream? = none) -> Reply {
   now = AtomicTime { since_1970: utc("2020-06-01T00:00:00Z") - Moment.epoch() }
   request = packet.parse_request(client.request()) else panic("that's a request")
-  reading = Reading { now, confirmed: age.map(elapsed => now.plus(-elapsed)) }
+  reading = Reading { now, confirmed: age.map(elapsed => now.plus(-elapsed)), upstream }
   service = Service { schedule: Schedule([], 2), policy, pace: Pace { interval: 8s, burst: 8 } }
   client.decode(service.time_reply(request, reading))
 }
@@ -31,4 +32,21 @@ test "the reference timestamp is the time of the confirmation" {
 test "with no confirmation, or one from the future, the error is as large as it can be" {
   reply = reply_at(each(none, some(-1us)))
   expect reply is Reply { leap_indicator: 3, stratum: 16, root_dispersion: 0xffff_ffff, .. }
+}
+
+fn answered(age: Duration) -> Upstream {
+  taken_at = AtomicTime { since_1970: utc("2020-05-31T23:59:00Z") - Moment.epoch() }
+  Upstream { address: 0x41424344, stratum: 14, age, taken_at }
+}
+
+test "a reply names its upstream, and ages by the steady clock, whatever time the upstream gave" {
+  reply = reply_at(each(1h, -1h), answered(1000s))
+  expect reply is Reply { leap_indicator: 0, stratum: 15, root_delay: 0, root_dispersion: 1639, .. }
+  expect reply.reference_id == "ABCD"
+  expect client.moment_of(reply.reference) == utc("2020-05-31T23:59:00Z")
+}
+
+test "an unsynchronized reply doesn't name the upstream" {
+  reply = reply_at(0s, answered(1000s + 1us))
+  expect reply is Reply { leap_indicator: 3, stratum: 16, .. } and reply.reference_id == "LOCL"
 }

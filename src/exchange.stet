@@ -1,5 +1,5 @@
 // Judges the upstream's answer to one request, and works out what it says about the time.
-import ./accuracy { Policy }
+import ./accuracy { Policy, Stratum }
 import ./local_clock { Sample }
 import ./packet { Answer }
 import ./possible_leap
@@ -11,9 +11,6 @@ pub const max_round_trip = 1s
 pub type RoundTrip = Duration where 0s <= it <= max_round_trip
 
 pub data Exchange { sent: Sample, round_trip: RoundTrip, answer: Answer }
-
-// One more than this is still a stratum that clients accept.
-pub type Stratum = u8 where 1 <= it <= 14
 
 // What a good answer says.
 pub data Measurement {

@@ -82,7 +82,7 @@ fn Request.reply(self, fields: Fields) -> List<u8> {
   leap_indicator: u8 = if fields.is_synchronized { 0 } else { 3 }
   first_byte = leap_indicator * 64 + @version * 8 + @mode.reply_number
   var bytes: List<u8> = [first_byte, fields.stratum, fields.poll, precision]
-  bytes.put_be32(0)  // the root delay, since the reference is on this machine
+  bytes.put_be32(0)  // the root delay, since an upstream's is in the error
   bytes.put_be32(fields.root_dispersion)
   bytes.extend(fields.reference_id)
   bytes.put_be64(fields.reference_time)
@@ -98,16 +98,21 @@ pub spec fn is_reply_to(bytes: [u8], request: Request) -> Bool {
 }
 
 // Times are in microseconds since 1970, and the error is in microseconds, or none if it's unknown.
-pub data Status { time: Int, confirmed: Int?, error: Int?, is_synchronized: Bool }
+// The source is none if the server is unsynchronized.
+pub data Status { time: Int, confirmed: Int?, error: Int?, source: Source? }
+
+pub data Source { stratum: u8, reference_id: [u8; 4] }
+
+pub const this_machine = Source { stratum: 1, reference_id: ['L', 'O', 'C', 'L'] }
 
 pub fn Request.time_reply(self, status: Status) -> List<u8> {
   @reply(Fields {
-    is_synchronized: status.is_synchronized,
+    is_synchronized: status.source is not none,
     // Stratum 0 can also mean unsynchronized, but SNTP clients take it for an order to go away.
-    stratum: if status.is_synchronized { 1 } else { 16 },
+    stratum: status.source?.stratum else 16,
     poll: @poll,
     root_dispersion: dispersion(status.error),
-    reference_id: ['L', 'O', 'C', 'L'],
+    reference_id: (status.source else this_machine).reference_id,
     reference_time: status.confirmed.map(micros => timestamp(micros)) else 0,
     time: timestamp(status.time),
   })
