@@ -13,7 +13,7 @@ const leap_margin = 2s
 
 // A confirmation or a restart that would turn time back by up to this much waits for the date
 // instead. That covers a date that's stepped for a leap however late, with a small correction.
-const max_hold = 2s
+pub const max_hold = 2s
 
 // A jump of the date that's this close to a leap's second is taken to be the step for it.
 const step_tolerance = 100ms
@@ -43,7 +43,7 @@ pub type LocalClock {
     date != @left_over and @anchor.date - date <= @anchor.steady - @started
   }
 
-fn LocalClock.new(now: Sample) -> LocalClock {
+pub fn LocalClock.new(now: Sample) -> LocalClock {
   LocalClock { anchor: now, history: DateHistory(now), started: now.steady }
 }
 
@@ -92,7 +92,7 @@ fn LocalClock.counted(self, schedule: Schedule, now: Sample) -> AtomicTime {
   schedule.atomic(@anchor.date).plus(now.steady - @anchor.steady)
 }
 
-fn LocalClock.time(self, schedule: Schedule, now: Sample) -> AtomicTime {
+pub fn LocalClock.time(self, schedule: Schedule, now: Sample) -> AtomicTime {
   counted = @counted(schedule, now)
   if @held_at is some(held) and held.since_1970 > counted.since_1970 { held } else { counted }
 }
@@ -157,7 +157,7 @@ fn LocalClock.expected_date(self, now: Sample) -> Moment {
 
 // The two clocks part when the date is set, or when the machine sleeps and the steady clock stops.
 // Either could be the wrong one, so the gap counts as error, apart from the step for each leap.
-fn LocalClock.jump(self, schedule: Schedule, now: Sample) -> Duration {
+pub fn LocalClock.jump(self, schedule: Schedule, now: Sample) -> Duration {
   newest = @new_step(schedule, now)?.kind.seconds else 0
   now.date - @expected_date(now) + (@stepped.sum(leap => leap.kind.seconds) + newest) * 1s
 }

@@ -1,0 +1,104 @@
+import ./client { utc }
+
+// A machine, its clock, and an upstream that answers at once with no error of its own.
+type Rig { schedule: Schedule, clock: UpstreamClock, now: Sample, true_time: AtomicTime }
+
+fn Rig.new() -> Rig {
+  schedule = Schedule([], 2)
+  now = Sample { date: utc("2020-06-01T00:00:00Z"), steady: MonotonicTime.distant_past() }
+  true_time = schedule.atomic(now.date)
+  Rig { schedule, clock: UpstreamClock(1, LocalClock(now)), now, true_time }
+}
+
+fn Rig.wait(edit self, elapsed: Duration) {
+  @now = Sample { date: @now.date + elapsed, steady: @now.steady + elapsed }
+  @true_time = @true_time.plus(elapsed)
+}
+
+fn Rig.answer(edit self, ahead: Duration) -> Change {
+  time = @true_time.plus(ahead)
+  answer = Measurement { sent: @now, round_trip: 0s, time, error: 0s, stratum: 2 }
+  @clock.follow(@schedule, answer, @now)
+}
+
+fn Rig.read(self) -> Reading { @clock.read(@schedule, @now) }
+
+// How far the clock is ahead of the true time.
+fn Rig.offset(self) -> Duration { @read().now.since_1970 - @true_time.since_1970 }
+
+test "until the first good answer, the clock is unconfirmed and doesn't follow the date" {
+  var rig = Rig()
+  rig.wait(1m)
+  rig.now.date += 1h
+  expect rig.read() == Reading { now: rig.true_time, confirmed: none }
+}
+
+test "the first answer sets the time, which stands still if that's up to two seconds behind" {
+  (ahead, held_for) = each((1h, 0s), (1us, 0s), (-1us, 1us), (-2s, 2s), (-2s - 1us, 0s), (-1h, 0s))
+  elapsed = each(0s, 500ms, 3s)
+  var rig = Rig()
+  expect rig.answer(ahead) == :set(ahead)
+  taken_at = rig.read().now
+  rig.wait(elapsed)
+  left = max(held_for - elapsed, 0s)
+  expect rig.offset() == ahead + left and rig.read().doubt == left
+  expect rig.read().upstream?.taken_at == taken_at
+}
+
+test "an answer that comes while time stands still neither moves it nor makes it wait longer" {
+  var rig = Rig()
+  _ = rig.answer(-2s)
+  held = rig.read().now
+  rig.wait(1s)
+  expect rig.answer(-2.5s) == :kept
+  expect rig.read().now == held and rig.read().doubt == 1.5s
+  rig.wait(2s)
+  expect rig.offset() == -2s - 1ms and rig.read().doubt == 499ms
+}
+
+test "a gap of up to two seconds is closed at 500 microseconds a second, and no further" {
+  sign = each(1, -1)
+  (gap, elapsed, closed) = each(
+    (100ms, 0s, 0s),
+    (100ms, 1s, 500us),
+    (100ms, 200s, 100ms),
+    (100ms, 24h * 365, 100ms),
+    (2s, 4000s, 2s),
+    (2s + 1us, 4000s, 0s),
+  )
+  var rig = Rig()
+  _ = rig.answer(0s)
+  expect rig.answer(gap * sign) == :kept
+  rig.wait(elapsed)
+  expect rig.offset() == closed * sign and rig.read().doubt == gap - closed
+}
+
+test "a later answer turns a slew around, and a large gap stops it" {
+  (ahead, offset) = each((0s, 5ms), (1h, 10ms))
+  var rig = Rig()
+  _ = rig.answer(0s)
+  _ = rig.answer(100ms)
+  rig.wait(20s)
+  _ = rig.answer(ahead)
+  rig.wait(10s)
+  expect rig.offset() == offset
+}
+
+test "a jump of the date counts from when the request was sent, even during the round trip" {
+  var rig = Rig()
+  rig.now.date += 1h
+  answer = Measurement {
+    sent: rig.now,
+    round_trip: 1s,
+    time: rig.true_time,
+    error: 500ms,
+    stratum: 2,
+  }
+
+  rig.wait(1s)
+  rig.now.date += 1m
+  _ = rig.clock.follow(rig.schedule, answer, rig.now)
+  expect rig.read().jump == 1m and rig.read().upstream?.age == 1s
+  _ = rig.answer(0s)
+  expect rig.read().jump == 0s
+}
