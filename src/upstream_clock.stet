@@ -13,6 +13,10 @@ const max_slewed_gap = 2s
 // It takes this many microseconds to close one of the gap, so 500 are closed in a second.
 const slew_ratio = 2000
 
+// The time only steps if this many answers in a row show large gaps, which differ by at most this.
+const answers_to_step = 3
+const max_disagreement = 1s
+
 // How the clock runs from one good answer until the next.
 type Course {
   answer: Measurement,
@@ -43,6 +47,7 @@ pub type UpstreamClock {
   // only measures the jumps of the date, since the request that got the last one.
   machine: LocalClock,
   course: Course? = none,
+  large_gaps: List<Duration> = [],  // those of the latest answers, since a small gap or a step
 }
 
 pub fn UpstreamClock.new(address: u32, take machine: LocalClock) -> UpstreamClock {
@@ -73,7 +78,7 @@ pub fn UpstreamClock.observe(edit self, schedule: Schedule, now: Sample) {
 }
 
 // What an answer did to the time. A duration is how far ahead the upstream was.
-pub type Change = set(Duration) | kept
+pub type Change = set(Duration) | stepped(Duration) | kept
 
 // Takes a good answer in place of the last.
 pub fn UpstreamClock.follow(
@@ -91,6 +96,23 @@ pub fn UpstreamClock.follow(
     return :set(ahead)
   }
 
-  @course = Course { ..level, start: last.counted(now.steady), held_at: last.held_at }
+  kept = Course { ..level, start: last.counted(now.steady), held_at: last.held_at }
+  @large_gaps = if kept.is_slewed() {
+    []
+  } else {
+    @large_gaps.last_items(answers_to_step - 1) + [kept.gap()]
+  }
+
+  if @large_gaps.size == answers_to_step and agree(@large_gaps) {
+    @course = level
+    @large_gaps = []
+    return :stepped(ahead)
+  }
+
+  @course = kept
   :kept
+}
+
+fn agree(gaps: [Duration]) -> Bool {
+  gaps.all(one => gaps.all(other => one - other <= max_disagreement))
 }

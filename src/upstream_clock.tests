@@ -102,3 +102,44 @@ test "a jump of the date counts from when the request was sent, even during the 
   _ = rig.answer(0s)
   expect rig.read().jump == 0s
 }
+
+test "the time steps to the third of three large gaps in a row that are within a second" {
+  (answers, steps) = each<(List<Duration>, List<Int>)>(
+    ([1h, 1h, 1h], [2]),
+    ([-3s, -4s, -3.5s], [2]),
+    ([3s, 4s + 1us, 3.5s], []),
+    ([3s, 3.75s, 4.5s, 4s], [3]),
+    ([1h, -1h, 1h], []),
+    ([1h, 2h, 3h], []),
+    ([2s + 1us, 2s + 1us, 2s + 1us], [2]),
+    ([2.5s, 2.5s, 2s], []),
+    ([1h, 1h, 0s, 1h, 1h], []),
+    ([1h, 1h, 1h, 2h, 2h, 2h], [2, 5]),
+  )
+  var rig = Rig()
+  _ = rig.answer(0s)
+  for index, ahead in answers {
+    rig.wait(64s)
+    before = rig.offset()
+    change = rig.answer(ahead)
+    if steps.has(index) {
+      expect change == :stepped(ahead - before) and rig.offset() == ahead and rig.read().doubt == 0s
+    } else {
+      expect change == :kept and rig.offset() == before
+    }
+  }
+}
+
+test "the answer that set the time isn't one of the three" {
+  var rig = Rig()
+  expect rig.answer(1h) == :set(1h)
+  expect [rig.answer(2h), rig.answer(2h), rig.answer(2h)] == [:kept, :kept, :stepped(1h)]
+}
+
+test "a step back isn't held up by the time at which the clock was first set" {
+  var rig = Rig()
+  _ = rig.answer(-1s)
+  rig.wait(1m)
+  for _ in 0..3 { _ = rig.answer(-1h) }
+  expect rig.offset() == -1h
+}
