@@ -5,24 +5,29 @@ import cli
 import error
 import net
 import serving
+import settings
 import tasks
 import server/config
 import ./accuracy { Reading }
 import ./answer { Service }
 import ./confirmation
-import ./local_clock { Machine }
+import ./local_clock { LocalClock, Machine }
 import ./options as command_line { Options }
 import ./server
+import ./upstream
+import ./upstream_clock { Followed, UpstreamClock }
 
 // The exit code is 2 for a bad option or file, and 1 for any other failure.
 fn main() {
   options = cli.read<Options>("smeard")
   schedule = command_line.load_schedule(options.leaps.path(), options.window)
   service = Service { schedule, policy: options.policy(), pace: options.pace() }
-  match (options.confirmed, options.script) {
-    (some(file), none) => serve_local_clock(options.listen, service, file.path())
-    (none, some(file)) => serve_script(options.listen, service, file.path())
-    else => fail cli.invalid("smeard", "give either --confirmed or --script")
+  match (options.confirmed, options.script, options.upstream) {
+    (some(file), none, none) => serve_local_clock(options.listen, service, file.path())
+    (none, some(file), none) => serve_script(options.listen, service, file.path())
+    (none, none, some(peer)) =>
+      serve_upstream(options.listen, service, peer, options.upstream_interval)
+    else => fail cli.invalid("smeard", "give either --confirmed or --script, or else --upstream")
   }
 }
 
@@ -35,9 +40,7 @@ fn serve_script(address: net.Address, service: Service, file: Path) {
 fn serve_local_clock(address: net.Address, service: Service, file: Path) {
   left_over = confirmation.read(file) catch e { fail config.exit_error(2, "{e}") }
   Log.line("a new confirmation is needed: unsynchronized until a time is written to {file}")
-  _ = Reload.wait(-1)  // This returns at once, and from then on a SIGHUP doesn't end the server.
-  clock = tasks.cancel_when(() => local_clock.start(service.schedule, left_over), wait_for_term)
-    else return
+  clock = start_clock(service, left_over) else return
   with Machine = take clock {
     tasks.cancel_when(
       () => serve(address, service, () => Machine.read(service.schedule, local_clock.sample())),
@@ -46,7 +49,37 @@ fn serve_local_clock(address: net.Address, service: Service, file: Path) {
   }
 }
 
-fn serve(address: net.Address, service: Service, read_clock: fn() -> Reading) {
+fn serve_upstream(
+  address: net.Address,
+  service: Service,
+  peer: settings.Peer,
+  interval: upstream.Interval,
+) {
+  reference_id = command_line.upstream_address(peer)
+  machine = start_clock(service, none) else return
+  with Followed = UpstreamClock(reference_id, machine) {
+    serve(
+      address,
+      service,
+      () => Followed.read(service.schedule, local_clock.sample()),
+      until: () => tasks.cancel_when(() => upstream.follow(peer, interval, service), wait_for_term),
+    )
+  }
+}
+
+// Returns none if the server is told to stop while it waits.
+fn start_clock(service: Service, left_over: Moment?) -> LocalClock? {
+  _ = Reload.wait(-1)  // This returns at once, and from then on a SIGHUP doesn't end the server.
+  tasks.cancel_when(() => local_clock.start(service.schedule, left_over), wait_for_term)
+}
+
+// `until` starts once the server listens, and returns when it's time to stop.
+fn serve(
+  address: net.Address,
+  service: Service,
+  read_clock: fn() -> Reading,
+  until: concurrent fn() = wait_for_term,
+) {
   _serving = serving.begin()
   socket = net.listen_udp(address.host, address.port)
   port = LocalPort.of_socket(socket) else panic("an open UDP socket has a port")
@@ -54,7 +87,7 @@ fn serve(address: net.Address, service: Service, read_clock: fn() -> Reading) {
   was_told_to_stop = tasks.cancel_when(() => {
     server.answer_requests(socket, service, read_clock)
     tasks.is_canceled()
-  }, wait_for_term)
+  }, until)
 
   if not was_told_to_stop { fail error.other("the socket failed") }
 }

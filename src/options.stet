@@ -1,13 +1,16 @@
 // The command line, and the files that it names.
+import addr
 import cli
 import io
 import net
+import settings
 import server/config
 import ./accuracy { PartsPerMillion, Policy, StatedError }
 import ./leap_list
 import ./script { Script }
 import ./smear { Schedule }
 import ./throttle { Burst, Pace, PollInterval }
+import ./upstream { Interval }
 
 const max_file_size = 16 << 20
 
@@ -21,6 +24,8 @@ pub data Options {
   leaps: cli.File,  // the leap seconds, in the format of leap-seconds.list
   confirmed: cli.File?,  // holds the time at which this machine's clock was last found right
   script: cli.File?,  // serve a scripted clock, and not this machine's
+  upstream: settings.Peer?,  // follow the time server at this IPv4 address and port
+  upstream_interval: Interval = 64s,  // how often to ask it
   window: Window = 24h,  // how long each smear takes, centered on its leap
   base_error: StatedError = 10ms,  // the error at the moment of a confirmation
   drift: PartsPerMillion = 15,  // how many microseconds the error grows each second
@@ -36,6 +41,12 @@ pub fn Options.policy(self) -> Policy {
 }
 
 pub fn Options.pace(self) -> Pace { Pace { interval: @min_interval, burst: @burst } }
+
+pub fn upstream_address(peer: settings.Peer) -> u32 {
+  some(:v4(address)) =
+    addr.parse(peer.host) else fail cli.invalid("smeard", "--upstream needs a numeric IPv4 address")
+  address
+}
 
 pub fn load_schedule(file: Path, window: Window) -> Schedule {
   list = leap_list.parse(read(file)) catch leap_list.BadList(e) {

@@ -3,6 +3,9 @@
 
 pub const size = 48
 
+// No datagram is larger than this.
+pub const max_size = 65_535
+
 // NTP counts seconds from 1900, which is this many before 1970.
 pub const seconds_before_1970 = 2_208_988_800
 

@@ -5,8 +5,6 @@ import ./answer { Service }
 import ./packet
 import ./throttle { Throttle }
 
-const max_datagram_size = 65_535
-
 // Returns when it's canceled, or if the socket fails.
 pub fn answer_requests(socket: net.Socket, service: Service, read_clock: fn() -> Reading) {
   // Nothing that arrives, from anyone, can crash the server.
@@ -45,10 +43,10 @@ pub fn answer_requests(socket: net.Socket, service: Service, read_clock: fn() ->
 
   var throttle = Throttle(service.pace)
   var datagram = List<u8>()
-  datagram.reserve(max_datagram_size + 1)
+  datagram.reserve(packet.max_size + 1)
   loop {
     datagram.clear()
-    sender = match Udp.receive(socket, edit datagram, max_datagram_size) {
+    sender = match Udp.receive(socket, edit datagram, packet.max_size) {
       :ok(_, from) => from
       :refused | :timed_out => continue
       :closed | :canceled | :malformed => return

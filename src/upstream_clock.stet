@@ -17,6 +17,8 @@ const slew_ratio = 2000
 const answers_to_step = 3
 const max_disagreement = 1s
 
+pub shared port Followed = UpstreamClock { read, observe, follow }
+
 // How the clock runs from one good answer until the next.
 type Course {
   answer: Measurement,

@@ -1,0 +1,66 @@
+// Asks the upstream for the time, and hands its good answers to the clock.
+import settings
+import tasks
+import ./answer { Service }
+import ./exchange { Exchange, RoundTrip }
+import ./local_clock
+import ./packet
+import ./upstream_clock { Followed }
+
+const max_interval = 1024s
+
+pub type Interval = Duration
+  where 1s <= it <= max_interval and it.micros() % 1_000_000 == 0,
+    "has to be whole seconds, from 1s to 1024s"
+
+// Sends one request, and waits for its answer. Each has a socket of its own, which only hears from
+// the upstream's address and port, and holds nothing that came earlier.
+fn ask(peer: settings.Peer) -> Exchange? {
+  :ok(socket) = Udp.connect(peer.host, peer.port) else return none
+  transmit = Random.bytes(8).load_be64(0)
+  sent = local_clock.sample()
+  if Udp.write(socket, packet.client_request(transmit)) is not :sent { return none }
+  loop {
+    var datagram = List<u8>()
+    left = sent.steady + exchange.max_round_trip - Clock.monotonic()
+    match tasks.limit_waits(left, () => Udp.receive(socket, edit datagram, packet.max_size)) {
+      :ok(_, _) => {}
+      :refused => continue  // Anyone can forge a report that the port is closed.
+      :timed_out | :canceled | :closed | :malformed => return none
+    }
+
+    round_trip = try RoundTrip.of(Clock.monotonic() - sent.steady)
+    if packet.parse_answer(datagram, transmit) is some(answer) {
+      return Exchange { sent, round_trip, answer }
+    }
+  }
+}
+
+type Follower { peer: settings.Peer, service: Service, interval: Interval }
+
+// Returns when it's canceled.
+pub fn follow(peer: settings.Peer, interval: Interval, service: Service) {
+  var follower = Follower { peer, service, interval }, due = Clock.monotonic()
+  while not tasks.is_canceled() {
+    // Neither branch takes more than a second, so the clock is watched at least that often.
+    now = Clock.monotonic()
+    if now >= due {
+      follower.poll()
+      due = now + follower.interval
+    } else {
+      _ = Timer.sleep(min(due - now, 1s))
+    }
+
+    Followed.observe(service.schedule, local_clock.sample())
+  }
+}
+
+fn Follower.poll(edit self) {
+  answered = ask(@peer) else return
+  measurement = answered.measure(@service.schedule, @service.policy) catch _ { return }
+  match Followed.follow(@service.schedule, measurement, local_clock.sample()) {
+    :set(ahead) => Log.line("the upstream set the time, with a correction of {ahead}")
+    :stepped(ahead) => Log.line("stepped the time by {ahead}, as three answers in a row agreed")
+    :kept => {}
+  }
+}

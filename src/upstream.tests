@@ -1,0 +1,259 @@
+// These tests run the real main against a fake upstream, on a simulated network and clock.
+import sim
+import server/scenarios {
+  HostProcess, move_clock, run_command, start_command, udp_connect_to, wait, write_bytes,
+}
+import ./client { Reply, request, utc }
+import ./fake_upstream { Response, World }
+import ./main
+
+with scenarios, World = fake_upstream.new_world()
+
+const usual_options = "--listen 127.0.0.1:8090 --leaps leaps --upstream 127.0.0.1:123"
+const leap_of_2016 = "3644697600 36\n3692217600 37\n"
+
+data Setup {
+  date: Text = "2020-06-01T00:00:00Z",  // true UTC when the server listens
+  date_ahead: Duration = 0s,            // how wrong the machine's date is
+  leaps: Text = leap_of_2016,
+  options: Text = "",
+  responses: List<Response> = [Response {}],
+  upstream_starts: Duration = 0s,  // counted from when the server is started
+}
+
+// The scene begins at 0 s, when the server listens and sends its first request.
+fn with_server(setup: Setup = Setup {}, scene: fn(HostProcess)) {
+  sim.set_max_delay(0ms)  // These tests depend on exact times.
+  files: List<(Str, [u8])> = [("leaps", setup.leaps)]
+  scenarios.run(
+    main.main,
+    autostart: false,
+    files: files,
+    beside: () => fake_upstream.serve(setup.upstream_starts),
+    () => {
+      World.begin(Clock.monotonic() + 2s, utc(setup.date))
+      World.respond_with(setup.responses)
+      move_clock(World.utc_now() + setup.date_ahead - Clock.now().round_down(1ms))
+      server = start_command("{usual_options} --burst 1000000 {setup.options}")
+      wait_until(0s)
+      scene(server)
+    },
+  )
+}
+
+// A longer wait would move the clock in jumps, and skip requests.
+fn wait_until(elapsed: Duration) {
+  while World.elapsed() < elapsed { wait(min(elapsed - World.elapsed(), 10m)) }
+}
+
+// What a client is told, how far that's ahead of true UTC, and the error that's stated.
+data Told { reply: Reply, ahead: Duration, error: Duration }
+
+fn ask_at(elapsed: Duration) -> Told {
+  wait_until(elapsed)
+  udp_connect_to("client", 8090)
+  truth = World.utc_now()
+  reply = client.decode(write_bytes("client", request(), 100ms).bytes())
+  Told { reply, ahead: reply.time() - truth, error: Int(reply.root_dispersion) * 1s / 65_536 }
+}
+
+fn is_about(found: Duration, expected: Duration) -> Bool { (found - expected).abs() < 1ms }
+
+fn Told.has(self, ahead: Duration, error: Duration) -> Bool {
+  is_about(@ahead, ahead) and is_about(@error, error)
+}
+
+fn Told.is_synchronized(self) -> Bool { @reply is Reply { leap_indicator: 0, stratum: 3, .. } }
+
+fn Told.is_unsynchronized(self) -> Bool { @reply is Reply { leap_indicator: 3, stratum: 16, .. } }
+
+fn Told.is_unconfirmed(self) -> Bool {
+  @is_unsynchronized() and @reply.root_dispersion == u32.max_value() and @reply.reference == 0
+}
+
+fn times_logged(server: HostProcess, text: Str) -> Int { server.stderr().count(text) }
+
+test "the first good answer sets the time, and its error grows until it passes the limit" {
+  // The root delay is 20 ms, and the dispersion is 5 ms.
+  slow = Response {
+    way_out: 30ms,
+    hold: 100ms,
+    way_back: 10ms,
+    root_delay: 1311,
+    root_dispersion: 328,
+  }
+
+  with_server(Setup { date_ahead: -1h, responses: [slow] }, server => {
+    waiting = ask_at(50ms)
+    expect waiting.is_unconfirmed() and is_about(waiting.ahead, -1h)
+    told = ask_at(1s)
+    expect told.has(10ms, 45ms) and told.is_synchronized() and told.reply.root_delay == 0
+    expect told.reply.reference_id.bytes == [127, 0, 0, 1]
+    expect client.moment_of(told.reply.reference) == utc("2020-06-01T00:00:00.15Z")
+    World.respond_with([])
+    expect ask_at(1000s).has(10ms, 60ms)
+    wait(63_600s - World.elapsed())
+    expect ask_at(63_600s).is_synchronized()
+    expect ask_at(63_700s).is_unsynchronized()
+  })
+}
+
+test "a small gap is closed gently, even if the upstream falls silent" {
+  sign = each(1, -1)
+  with_server(_ => {
+    wait_until(1s)
+    World.respond_with([Response { ahead: -100ms * sign }])
+    for (since, left, error) in [
+      (1ms, 100ms, 110ms),
+      (100s, 50ms, 61.5ms),
+      (200s, 0s, 13ms),
+      (1000s, 0s, 25ms),
+    ] {
+      told = ask_at(64s + since)
+      World.respond_with([])
+      expect told.has((left - 100ms) * sign, error) and told.is_synchronized()
+      expect told.reply.reference <= told.reply.transmit
+    }
+  })
+}
+
+test "one answer that's an hour out, or three that disagree, only leave the server unsynchronized" {
+  wrong = each<List<Duration>>([1h], [1h, 2h, 3h])
+  with_server(server => {
+    wait_until(1s)
+    for index, ahead in wrong {
+      World.respond_with([Response { ahead }])
+      for since in [1s, 63s] {
+        told = ask_at((index + 1) * 64s + since)
+        expect told.has(0s, ahead + 10.5ms) and told.is_unsynchronized()
+      }
+    }
+
+    World.respond_with([Response {}])
+    told = ask_at((wrong.size + 1) * 64s + 1s)
+    expect told.has(0s, 10ms) and told.is_synchronized() and times_logged(server, "step") == 0
+  })
+}
+
+test "after the machine sleeps, the time steps at the third answer" {
+  with_server(server => {
+    wait_until(10s)
+    World.pass_unseen(1h)
+    move_clock(1h)
+    for at in [10s, 65s, 129s, 191s] {
+      told = ask_at(at)
+      expect told.has(-1h, 1h + 10.5ms) and told.is_unsynchronized()
+    }
+
+    expect times_logged(server, "step") == 0
+    told = ask_at(193s)
+    expect told.has(0s, 10ms) and told.is_synchronized()
+    expect times_logged(server, "stepped the time by 3600s") == 1
+  })
+}
+
+const moved = Response { ahead: 100ms }
+
+test "what isn't a good answer leaves the time and the error on their course" {
+  response = each(
+    Response { ..moved, is_echo_wrong: true },
+    Response { ..moved, size: 47 },
+    Response { ..moved, first_byte: 0x25 },
+    Response { ..moved, is_from_another_port: true },
+    Response { ..moved, way_back: 1.1s },
+    Response { ..moved, first_byte: 0xe4 },
+    Response { ..moved, stratum: 15 },
+    Response { ..moved, is_transmit_zero: true },
+    Response { ..moved, hold: -1ms },
+    Response { ..moved, root_dispersion: 65_536 },
+    Response { ..moved, root_delay: u32.max_value() },
+  )
+  with_server(server => {
+    wait_until(1s)
+    World.respond_with([response])
+    expect ask_at(66s).has(0s, 11ms)
+    told = ask_at(1000s)
+    expect told.has(0s, 25ms) and told.is_synchronized()
+  })
+}
+
+test "the answer is the first datagram that echoes the request, however long it is" {
+  with_server(_ => {
+    wait_until(1s)
+    World.respond_with([
+      Response { ahead: 1h, is_echo_wrong: true },
+      Response { ..moved, size: each(48, 65_507) },
+      Response { ahead: 1h },
+    ])
+    expect ask_at(65s).has(0.5ms, 109.5ms)
+  })
+}
+
+test "a good datagram doesn't count if it follows an answer that isn't" {
+  with_server(Setup { responses: [Response { stratum: 15 }, Response {}] }, _ => {
+    expect ask_at(2s).is_unconfirmed()
+  })
+}
+
+test "an answer may take nearly a second, and clients don't wait for it" {
+  with_server(Setup { responses: [Response { hold: 999ms }] }, _ => {
+    expect ask_at(500ms).is_unconfirmed()
+    expect ask_at(1s).has(0s, 10ms)
+  })
+}
+
+fn request_times() -> List<Duration> { World.requests().map(sent => sent.at) }
+
+test "a request goes out at the start and at each interval, whether it's answered or not" {
+  (options, interval) =
+    each(("", 64s), ("--upstream-interval 1s", 1s), ("--upstream-interval 1024s", 1024s))
+  responses = each<List<Response>>([], [Response { way_back: 300ms }])
+  with_server(Setup { options, responses }, _ => {
+    wait_until(interval * 3 + 500ms)
+    expect request_times() == [0s, interval, interval * 2, interval * 3]
+    sent = World.requests().map(one => client.decode(one.bytes))
+    expect sent.all(one => one is Reply { version: 4, mode: 3, .. })
+    expect Set.of(sent.map(one => one.transmit)).size == 4
+  })
+}
+
+test "with no upstream listening, clients are answered, and the next request after it starts counts" {
+  with_server(Setup { upstream_starts: 100s }, server => {
+    for at in [1ms, 65s, 127s] {
+      told = ask_at(at)
+      expect told.is_unconfirmed() and is_about(told.ahead, 0s)
+    }
+
+    expect ask_at(129s).is_synchronized()
+  })
+}
+
+test "SIGTERM stops the server cleanly, whether it's waiting for an answer or not, and SIGHUP doesn't" {
+  at = each(500ms, 10s)
+  with_server(Setup { upstream_starts: each(0s, 1h), responses: [] }, server => {
+    server.signal(:hup)
+    expect ask_at(at).is_unconfirmed()
+    server.signal(:term)
+    expect server.wait_for_exit(100ms) == 0
+  })
+}
+
+test "a bad upstream or interval stops the server from starting" {
+  (options, message) = each(
+    ("--confirmed confirmed", "or else --upstream"),
+    ("--script script", "or else --upstream"),
+    ("--upstream localhost:123", "numeric IPv4"),
+    ("--upstream [::1]:123", "numeric IPv4"),
+    ("--upstream [::ffff:127.0.0.1]:123", "numeric IPv4"),
+    ("--upstream 127.1:123", "--upstream"),
+    ("--upstream 127.0.0.1", "--upstream"),
+    ("--upstream 127.0.0.1:0", "--upstream"),
+    ("--upstream-interval 0s", "whole seconds"),
+    ("--upstream-interval 1500ms", "whole seconds"),
+    ("--upstream-interval 1025s", "whole seconds"),
+  )
+  scenarios.run(main.main, autostart: false, files: [("leaps", leap_of_2016)], () => {
+    ended = run_command("{usual_options} {options}")
+    expect ended.exit_code == 2 and ended.stderr.contains(message)
+  })
+}
