@@ -21,7 +21,10 @@ pub data Measurement {
   stratum: Stratum,
 }
 
+// Why a request got no good answer.
 pub table Flaw   | message: Literal {
+  not_sent       | "the request couldn't be sent"
+  no_answer      | "none came within a second"
   unsynchronized | "its leap indicator is 3"
   bad_stratum    | "its stratum isn't 1 to 14"
   zero_timestamp | "a timestamp is zero"

@@ -2,7 +2,7 @@
 import settings
 import tasks
 import ./answer { Service }
-import ./exchange { Exchange, RoundTrip }
+import ./exchange { Exchange, Flaw, RoundTrip }
 import ./local_clock
 import ./packet
 import ./upstream_clock { Followed }
@@ -15,28 +15,33 @@ pub type Interval = Duration
 
 // Sends one request, and waits for its answer. Each has a socket of its own, which only hears from
 // the upstream's address and port, and holds nothing that came earlier.
-fn ask(peer: settings.Peer) -> Exchange? {
-  :ok(socket) = Udp.connect(peer.host, peer.port) else return none
+fn ask(peer: settings.Peer) -> Exchange fails Flaw {
+  :ok(socket) = Udp.connect(peer.host, peer.port) else fail :not_sent
   transmit = Random.bytes(8).load_be64(0)
   sent = local_clock.sample()
-  if Udp.write(socket, packet.client_request(transmit)) is not :sent { return none }
+  if Udp.write(socket, packet.client_request(transmit)) is not :sent { fail :not_sent }
   loop {
     var datagram = List<u8>()
     left = sent.steady + exchange.max_round_trip - Clock.monotonic()
     match tasks.limit_waits(left, () => Udp.receive(socket, edit datagram, packet.max_size)) {
       :ok(_, _) => {}
       :refused => continue  // Anyone can forge a report that the port is closed.
-      :timed_out | :canceled | :closed | :malformed => return none
+      :timed_out | :canceled | :closed | :malformed => fail :no_answer
     }
 
-    round_trip = try RoundTrip.of(Clock.monotonic() - sent.steady)
+    round_trip = RoundTrip.of(Clock.monotonic() - sent.steady) else fail :no_answer
     if packet.parse_answer(datagram, transmit) is some(answer) {
       return Exchange { sent, round_trip, answer }
     }
   }
 }
 
-type Follower { peer: settings.Peer, service: Service, interval: Interval }
+type Follower {
+  peer: settings.Peer,
+  service: Service,
+  interval: Interval,
+  is_failing: Bool = false,  // whether the last request got no good answer
+}
 
 // Returns when it's canceled.
 pub fn follow(peer: settings.Peer, interval: Interval, service: Service) {
@@ -56,8 +61,16 @@ pub fn follow(peer: settings.Peer, interval: Interval, service: Service) {
 }
 
 fn Follower.poll(edit self) {
-  answered = ask(@peer) else return
-  measurement = answered.measure(@service.schedule, @service.policy) catch _ { return }
+  measurement = ask(@peer).measure(@service.schedule, @service.policy) catch flaw {
+    if not @is_failing and not tasks.is_canceled() {
+      Log.line("no good answer from the upstream: {flaw.message}")
+    }
+
+    @is_failing = true
+    return
+  }
+
+  @is_failing = false
   match Followed.follow(@service.schedule, measurement, local_clock.sample()) {
     :set(ahead) => Log.line("the upstream set the time, with a correction of {ahead}")
     :stepped(ahead) => Log.line("stepped the time by {ahead}, as three answers in a row agreed")

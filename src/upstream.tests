@@ -95,6 +95,7 @@ test "the first good answer sets the time, and its error grows until it passes t
     wait(63_600s - World.elapsed())
     expect ask_at(63_600s).is_synchronized()
     expect ask_at(63_700s).is_unsynchronized()
+    expect times_logged(server, "no good answer") == 1
   })
 }
 
@@ -155,18 +156,18 @@ test "after the machine sleeps, the time steps at the third answer" {
 const moved = Response { ahead: 100ms }
 
 test "what isn't a good answer leaves the time and the error on their course" {
-  response = each(
-    Response { ..moved, is_echo_wrong: true },
-    Response { ..moved, size: 47 },
-    Response { ..moved, first_byte: 0x25 },
-    Response { ..moved, is_from_another_port: true },
-    Response { ..moved, way_back: 1.1s },
-    Response { ..moved, first_byte: 0xe4 },
-    Response { ..moved, stratum: 15 },
-    Response { ..moved, is_transmit_zero: true },
-    Response { ..moved, hold: -1ms },
-    Response { ..moved, root_dispersion: 65_536 },
-    Response { ..moved, root_delay: u32.max_value() },
+  (response, why) = each(
+    (Response { ..moved, is_echo_wrong: true }, "none came"),
+    (Response { ..moved, size: 47 }, "none came"),
+    (Response { ..moved, first_byte: 0x25 }, "none came"),
+    (Response { ..moved, is_from_another_port: true }, "none came"),
+    (Response { ..moved, way_back: 1.1s }, "none came"),
+    (Response { ..moved, first_byte: 0xe4 }, "leap indicator"),
+    (Response { ..moved, stratum: 15 }, "stratum"),
+    (Response { ..moved, is_transmit_zero: true }, "zero"),
+    (Response { ..moved, hold: -1ms }, "hold"),
+    (Response { ..moved, root_dispersion: 65_536 }, "--max-error"),
+    (Response { ..moved, root_delay: u32.max_value() }, "--max-error"),
   )
   with_server(server => {
     wait_until(1s)
@@ -174,6 +175,7 @@ test "what isn't a good answer leaves the time and the error on their course" {
     expect ask_at(66s).has(0s, 11ms)
     told = ask_at(1000s)
     expect told.has(0s, 25ms) and told.is_synchronized()
+    expect times_logged(server, "no good answer") == 1 and times_logged(server, why) == 1
   })
 }
 
@@ -199,6 +201,17 @@ test "an answer may take nearly a second, and clients don't wait for it" {
   with_server(Setup { responses: [Response { hold: 999ms }] }, _ => {
     expect ask_at(500ms).is_unconfirmed()
     expect ask_at(1s).has(0s, 10ms)
+  })
+}
+
+test "each run of requests with no good answer is logged once, though its reason changes" {
+  with_server(Setup { responses: [] }, server => {
+    for index, (stratum, runs) in [(u8(15), 1), (2, 1), (15, 2), (16, 2)] {
+      wait_until(index * 64s + 2s)
+      World.respond_with([Response { stratum }])
+      wait_until((index + 1) * 64s + 2s)
+      expect times_logged(server, "no good answer") == runs
+    }
   })
 }
 
@@ -235,6 +248,7 @@ test "SIGTERM stops the server cleanly, whether it's waiting for an answer or no
     expect ask_at(at).is_unconfirmed()
     server.signal(:term)
     expect server.wait_for_exit(100ms) == 0
+    expect times_logged(server, "no good answer") == if at < 1s { 0 } else { 1 }
   })
 }
 
