@@ -33,6 +33,18 @@ pub table Flaw   | message: Literal {
   too_uncertain  | "its error is above --max-error"
 }
 
+// The kisses-o'-death that are obeyed.
+pub table Kiss | code: Literal {
+  rate         | "RATE"
+  deny         | "DENY"
+  restricted   | "RSTR"
+}
+
+pub fn Exchange.kiss(self) -> Kiss? {
+  if @answer.stratum != 0 { return none }
+  Kiss.all.first_where(kiss => kiss.code.bytes == @answer.reference_id)
+}
+
 pub fn Exchange.measure(self, schedule: Schedule, policy: Policy) -> Measurement fails Flaw {
   answer = @answer
   stratum = Stratum.of(answer.stratum) else fail :bad_stratum

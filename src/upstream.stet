@@ -2,7 +2,7 @@
 import settings
 import tasks
 import ./answer { Service }
-import ./exchange { Exchange, Flaw, RoundTrip }
+import ./exchange { Exchange, Flaw, Kiss, RoundTrip }
 import ./local_clock
 import ./packet
 import ./upstream_clock { Followed }
@@ -39,41 +39,57 @@ fn ask(peer: settings.Peer) -> Exchange fails Flaw {
 type Follower {
   peer: settings.Peer,
   service: Service,
-  interval: Interval,
+  interval: Interval?,       // none once the upstream has said to stop asking
   is_failing: Bool = false,  // whether the last request got no good answer
 }
 
 // Returns when it's canceled.
 pub fn follow(peer: settings.Peer, interval: Interval, service: Service) {
-  var follower = Follower { peer, service, interval }, due = Clock.monotonic()
+  var follower = Follower { peer, service, interval }
+  var last_asked = Clock.monotonic() - interval
   while not tasks.is_canceled() {
     // Neither branch takes more than a second, so the clock is watched at least that often.
     now = Clock.monotonic()
-    if now >= due {
-      follower.poll()
-      due = now + follower.interval
+    until_due = follower.interval.map(wait => last_asked + wait - now) else 1s
+    if until_due <= 0s {
+      last_asked = now
+      follower.poll() catch flaw { follower.note_failure(flaw) }
     } else {
-      _ = Timer.sleep(min(due - now, 1s))
+      _ = Timer.sleep(min(until_due, 1s))
     }
 
     Followed.observe(service.schedule, local_clock.sample())
   }
 }
 
-fn Follower.poll(edit self) {
-  measurement = ask(@peer).measure(@service.schedule, @service.policy) catch flaw {
-    if not @is_failing and not tasks.is_canceled() {
-      Log.line("no good answer from the upstream: {flaw.message}")
-    }
-
-    @is_failing = true
-    return
-  }
-
+fn Follower.poll(edit self) fails Flaw {
+  answered = ask(@peer)
+  if answered.kiss() is some(kiss) { return @obey(kiss) }
+  measurement = answered.measure(@service.schedule, @service.policy)
   @is_failing = false
   match Followed.follow(@service.schedule, measurement, local_clock.sample()) {
     :set(ahead) => Log.line("the upstream set the time, with a correction of {ahead}")
     :stepped(ahead) => Log.line("stepped the time by {ahead}, as three answers in a row agreed")
     :kept => {}
+  }
+}
+
+fn Follower.note_failure(edit self, flaw: Flaw) {
+  if @is_failing or tasks.is_canceled() { return }
+  @is_failing = true
+  Log.line("no good answer from the upstream: {flaw.message}")
+}
+
+fn Follower.obey(edit self, kiss: Kiss) {
+  @is_failing = true
+  @interval = match kiss {
+    :rate => @interval.map(wait => Interval(min(wait * 2, max_interval)))
+    :deny | :restricted => none
+  }
+
+  if @interval is some(wait) {
+    Log.line("the upstream sent a {kiss.code} kiss, so it's now asked every {wait}")
+  } else {
+    Log.line("the upstream sent a {kiss.code} kiss, so it won't be asked again")
   }
 }

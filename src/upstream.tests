@@ -230,6 +230,61 @@ test "a request goes out at the start and at each interval, whether it's answere
   })
 }
 
+fn kiss(code: Str) -> Response {
+  Response { first_byte: 0xe4, stratum: 0, reference_id: code }
+}
+
+test "each RATE kiss doubles the interval for the rest of the run, up to 1024 s" {
+  with_server(server => {
+    wait_until(1s)
+    World.respond_with([kiss("RATE")])
+    wait_until(65s)
+    World.respond_with([Response {}])
+    wait_until(193s)
+    expect times_logged(server, "RATE") == 1
+    World.respond_with([kiss("RATE")])
+    wait_until(3137s)
+    expect request_times() == [0s, 64s, 192s, 320s, 576s, 1088s, 2112s, 3136s]
+    expect times_logged(server, "RATE") == 6
+  })
+}
+
+test "an interval that isn't a power of two also stops at 1024 s" {
+  with_server(Setup { options: "--upstream-interval 600s", responses: [kiss("RATE")] }, _ => {
+    wait_until(1025s)
+    expect request_times() == [0s, 1024s]
+  })
+}
+
+test "DENY or RSTR stops the asking, and the last answer lasts until its error passes the limit" {
+  code = each("DENY", "RSTR")
+  with_server(server => {
+    wait_until(1s)
+    World.respond_with([Response { ..kiss(code), is_echo_wrong: true }])
+    wait_until(65s)
+    expect times_logged(server, code) == 0
+    World.respond_with([kiss(code)])
+    wait_until(129s)
+    World.respond_with([Response {}])
+    wait(65_990s - World.elapsed())
+    expect ask_at(65_990s).is_synchronized() and ask_at(66_010s).is_unsynchronized()
+    expect request_times() == [0s, 64s, 128s] and times_logged(server, code) == 1
+  })
+}
+
+test "another kiss, a forged one, or a kiss's code at another stratum doesn't change the asking" {
+  (response, is_good) = each(
+    (kiss("INIT"), false),
+    (Response { ..kiss("RATE"), is_echo_wrong: true }, false),
+    (Response { ..kiss("DENY"), stratum: 16 }, false),
+    (Response { reference_id: "DENY" }, true),
+  )
+  with_server(Setup { responses: [response] }, _ => {
+    expect ask_at(129s).is_synchronized() == is_good
+    expect request_times() == [0s, 64s, 128s]
+  })
+}
+
 test "with no upstream listening, clients are answered, and the next request after it starts counts" {
   with_server(Setup { upstream_starts: 100s }, server => {
     for at in [1ms, 65s, 127s] {
