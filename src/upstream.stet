@@ -41,6 +41,7 @@ type Follower {
   service: Service,
   interval: Interval?,       // none once the upstream has said to stop asking
   is_failing: Bool = false,  // whether the last request got no good answer
+  is_synchronized: Bool = false,
 }
 
 // Returns when it's canceled.
@@ -58,7 +59,7 @@ pub fn follow(peer: settings.Peer, interval: Interval, service: Service) {
       _ = Timer.sleep(min(until_due, 1s))
     }
 
-    Followed.observe(service.schedule, local_clock.sample())
+    follower.watch()
   }
 }
 
@@ -67,11 +68,25 @@ fn Follower.poll(edit self) fails Flaw {
   if answered.kiss() is some(kiss) { return @obey(kiss) }
   measurement = answered.measure(@service.schedule, @service.policy)
   @is_failing = false
+
+  // The answer may undo a change that clients have seen, and that hasn't been logged yet.
+  @watch()
   match Followed.follow(@service.schedule, measurement, local_clock.sample()) {
     :set(ahead) => Log.line("the upstream set the time, with a correction of {ahead}")
     :stepped(ahead) => Log.line("stepped the time by {ahead}, as three answers in a row agreed")
     :kept => {}
   }
+}
+
+// Samples the date, and logs any change in what clients are told.
+fn Follower.watch(edit self) {
+  now = local_clock.sample()
+  Followed.observe(@service.schedule, now)
+  reading = Followed.read(@service.schedule, now)
+  is_synchronized = @service.status(reading).source is not none
+  if is_synchronized and not @is_synchronized { Log.line("the server is now synchronized") }
+  if @is_synchronized and not is_synchronized { Log.line("the server is now unsynchronized") }
+  @is_synchronized = is_synchronized
 }
 
 fn Follower.note_failure(edit self, flaw: Flaw) {

@@ -73,6 +73,14 @@ fn Told.is_unconfirmed(self) -> Bool {
 
 fn times_logged(server: HostProcess, text: Str) -> Int { server.stderr().count(text) }
 
+// Whether the server said that it was synchronized, at each change.
+fn changes_logged(server: HostProcess) -> List<Bool> {
+  server.stderr()
+    .lines()
+    .filter(line => line.contains("synchronized"))
+    .map(line => not line.contains("unsynchronized"))
+}
+
 test "the first good answer sets the time, and its error grows until it passes the limit" {
   // The root delay is 20 ms, and the dispersion is 5 ms.
   slow = Response {
@@ -94,7 +102,10 @@ test "the first good answer sets the time, and its error grows until it passes t
     expect ask_at(1000s).has(10ms, 60ms)
     wait(63_600s - World.elapsed())
     expect ask_at(63_600s).is_synchronized()
+    expect changes_logged(server) == [true]
     expect ask_at(63_700s).is_unsynchronized()
+    wait_until(64_000s)
+    expect changes_logged(server) == [true, false]
     expect times_logged(server, "no good answer") == 1
   })
 }
@@ -150,6 +161,31 @@ test "after the machine sleeps, the time steps at the third answer" {
     told = ask_at(193s)
     expect told.has(0s, 10ms) and told.is_synchronized()
     expect times_logged(server, "stepped the time by 3600s") == 1
+    expect changes_logged(server) == [true, false, true]
+  })
+}
+
+test "a change is logged within two seconds, even while an answer is awaited, or after a DENY" {
+  responses = each<List<Response>>([], [kiss("DENY")])
+  at = each(63.1s, 64.1s, 70.5s)
+  with_server(server => {
+    wait_until(1s)
+    World.respond_with(responses)
+    for index, jump in [1h, -1h] {
+      wait_until(at + index * 64s)
+      move_clock(jump)
+      wait(2s)
+      expect changes_logged(server) == [true, false, true][..index + 2]
+    }
+  })
+}
+
+test "a change is logged even if an answer undoes it at once" {
+  with_server(Setup { responses: [Response { hold: 500ms }] }, server => {
+    wait_until(63.9s)
+    move_clock(1h)
+    expect ask_at(64.4s).is_unsynchronized() and ask_at(64.6s).is_synchronized()
+    expect changes_logged(server) == [true, false, true]
   })
 }
 
