@@ -5,6 +5,7 @@ import settings
 import tasks
 import time
 import ./local_clock { Machine }
+import ./possible_leap
 import ./smear { Schedule }
 
 const max_file_size = 1024
@@ -42,11 +43,7 @@ pub fn watch(file: Path, schedule: Schedule) {
       while tasks.sleep(1s) is :woke {
         now = local_clock.sample()
         Machine.observe(schedule, now)
-        if Machine.note_lapse(schedule, now) {
-          Log.line(
-            "the confirmation lapsed because the list has expired, and may lack a leap second"
-          )
-        }
+        if Machine.note_lapse(schedule, now) { Log.line("{possible_leap.lapse_message}") }
       }
     },
   )

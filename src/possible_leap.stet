@@ -6,6 +6,9 @@ import ./smear { Schedule }
 // This close to a leap, in microseconds, the date doesn't tell which second it is.
 const margin = 2_000_000
 
+pub const lapse_message: Literal =
+  "the confirmation lapsed because the list has expired, and may lack a leap second"
+
 spec fn is_possible(schedule: Schedule, midnight: Int) -> Bool {
   half_year.is_start(midnight)
     and schedule.expires is some(expiry)

@@ -5,6 +5,7 @@ import ./answer { Service }
 import ./exchange { Exchange, Flaw, Kiss, RoundTrip }
 import ./local_clock
 import ./packet
+import ./possible_leap
 import ./upstream_clock { Followed }
 
 const max_interval = 1024s
@@ -42,6 +43,7 @@ type Follower {
   interval: Interval?,       // none once the upstream has said to stop asking
   is_failing: Bool = false,  // whether the last request got no good answer
   is_synchronized: Bool = false,
+  is_lapse_logged: Bool = false,  // for the last good answer
 }
 
 // Returns when it's canceled.
@@ -71,6 +73,7 @@ fn Follower.poll(edit self) fails Flaw {
 
   // The answer may undo a change that clients have seen, and that hasn't been logged yet.
   @watch()
+  @is_lapse_logged = false
   match Followed.follow(@service.schedule, measurement, local_clock.sample()) {
     :set(ahead) => Log.line("the upstream set the time, with a correction of {ahead}")
     :stepped(ahead) => Log.line("stepped the time by {ahead}, as three answers in a row agreed")
@@ -83,6 +86,11 @@ fn Follower.watch(edit self) {
   now = local_clock.sample()
   Followed.observe(@service.schedule, now)
   reading = Followed.read(@service.schedule, now)
+  if not @is_lapse_logged and possible_leap.has_lapsed(@service.schedule, reading) {
+    @is_lapse_logged = true
+    Log.line("{possible_leap.lapse_message}")
+  }
+
   is_synchronized = @service.status(reading).source is not none
   if is_synchronized and not @is_synchronized { Log.line("the server is now synchronized") }
   if @is_synchronized and not is_synchronized { Log.line("the server is now unsynchronized") }

@@ -251,6 +251,104 @@ test "each run of requests with no good answer is logged once, though its reason
   })
 }
 
+test "a listed leap is smeared, though the upstream announces it and steps" {
+  step = each(-1s, 0s)
+  setup = Setup { date: "2016-12-31T11:00:00Z", responses: [Response { first_byte: 0x64 }] }
+  with_server(setup, server => {
+    World.insert_leap(utc("2017-01-01T00:00:00Z"))
+    midnight = 13h
+    hours = List.filled_by(26, hour => (hour + 1) * 1h + if hour >= 12 { 1s } else { 0s })
+    near_midnight = List.filled_by(400, quarters => midnight - 20s + quarters * 250ms)
+    var previous = Moment.epoch(), ahead = Map<Duration, Duration>()
+    for at in Set.of(hours + near_midnight).keys().sorted() {
+      wait_until(at)
+      if at == midnight {
+        move_clock(step)
+        World.respond_with([Response {}])
+      }
+
+      told = ask_at(at)
+      expect told.is_synchronized() and told.error <= 12ms and told.reply.time() > previous
+      previous = told.reply.time()
+      ahead[at] = told.ahead
+    }
+
+    for (at, expected) in [(7h, -250ms), (19h + 1s, 250ms), (26h + 1s, 0s)] {
+      expect ahead.get(at) is some(found) and is_about(found, expected)
+    }
+
+    expect changes_logged(server) == [true] and times_logged(server, "step") == 0
+  })
+}
+
+test "a server that's asking every second ignores the answers near a listed leap" {
+  options = "--upstream-interval 1s --window 10s"
+  step = each(-1s, 0s)
+  with_server(Setup { date: "2016-12-31T23:59:50.5Z", options }, server => {
+    World.insert_leap(utc("2017-01-01T00:00:00Z"))
+    for halves in 1..40 {
+      wait_until(halves * 500ms)
+      if halves == 19 { move_clock(step) }
+      expect is_about(ask_at(halves * 500ms).error, 10ms)
+    }
+
+    expect ask_at(20s).has(0s, 10ms) and times_logged(server, "too close to a leap") == 1
+  })
+}
+
+test "an answer lapses at a possible leap, and the second is slewed out afterward" {
+  setup = Setup { date: "2026-12-31T23:00:00Z", leaps: "#@ 3991593600\n{leap_of_2016}" }
+  with_server(setup, server => {
+    World.insert_leap(utc("2027-01-01T00:00:00Z"))
+    answered = 57 * 64s  // the first request after midnight
+    var previous = ask_at(1h - 3s + 1ms)
+    for quarters in 1..400 {
+      at = 1h - 3s + quarters * 250ms
+      told = ask_at(at + 1ms)
+      expect told.is_unconfirmed() == (1h - 2s <= at < answered)
+      expect is_about(told.reply.time() - previous.reply.time(), 250ms)
+      if at == answered { expect told.has(1s, 1010ms) and told.is_unsynchronized() }
+      if at == answered + 30s { expect told.has(985ms, 995.5ms) and told.is_synchronized() }
+      previous = told
+    }
+
+    for since in 1..=21 {
+      expect is_about(ask_at(answered + since * 100s).ahead, max(1s - since * 50ms, 0s))
+    }
+
+    expect changes_logged(server) == [true, false, true] and times_logged(server, "step") == 0
+    expect times_logged(server, "lapsed because the list has expired") == 1
+  })
+}
+
+test "a first answer that ran ahead past a possible leap is put right by three good ones" {
+  setup = Setup {
+    date: "2026-12-31T23:00:00Z",
+    leaps: "#@ 3991593600\n{leap_of_2016}",
+    responses: [Response { ahead: 2h }],
+  }
+
+  with_server(setup, _ => {
+    wait_until(1s)
+    World.respond_with([Response {}])
+    expect ask_at(129s).is_unconfirmed()
+    told = ask_at(193s)
+    expect told.has(0s, 10ms) and told.is_synchronized()
+  })
+}
+
+test "a restart onto a date that a leap has left a second behind doesn't turn the time back" {
+  with_server(Setup { date_ahead: -1s }, server => {
+    last = ask_at(1m).reply.time()
+    server.signal(:kill)
+    World.respond_with([])
+    _ = start_command(usual_options)
+    var reply = List<u8>()
+    while reply.is_empty() { reply = write_bytes("client", request(), 100ms).bytes() }
+    expect client.decode(reply).time() >= last and client.decode(reply).stratum == 16
+  })
+}
+
 fn request_times() -> List<Duration> { World.requests().map(sent => sent.at) }
 
 test "a request goes out at the start and at each interval, whether it's answered or not" {
