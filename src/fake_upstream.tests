@@ -36,6 +36,7 @@ pub shared port World = State {
 pub type State {
   began: MonotonicTime = MonotonicTime.distant_past(),
   utc_then: Moment = Moment.epoch(),
+  drift: Int = 0,
   leap: Moment? = none,  // a second is inserted before this midnight
   responses: List<Response> = [],
   received: List<Request> = [],
@@ -43,8 +44,9 @@ pub type State {
 
 pub fn new_world() -> State { State {} }
 
-fn State.begin(edit self, steady: MonotonicTime, time: Moment) {
+fn State.begin(edit self, steady: MonotonicTime, time: Moment, drift: Int) {
   @began = steady
+  @drift = drift
   @utc_then = time
 }
 
@@ -52,7 +54,7 @@ fn State.begin(edit self, steady: MonotonicTime, time: Moment) {
 fn State.elapsed(self) -> Duration { Clock.monotonic() - @began }
 
 fn State.utc_now(self) -> Moment {
-  counted = @utc_then + @elapsed()
+  counted = @utc_then + @elapsed() + @elapsed() * @drift / 1_000_000
   if @leap is some(midnight) and counted >= midnight { counted - 1s } else { counted }
 }
 

@@ -15,6 +15,7 @@ const leap_of_2016 = "3644697600 36\n3692217600 37\n"
 data Setup {
   date: Text = "2020-06-01T00:00:00Z",  // true UTC when the server listens
   date_ahead: Duration = 0s,            // how wrong the machine's date is
+  drift: Int = 0,                       // how many microseconds its clocks lose each second
   leaps: Text = leap_of_2016,
   options: Text = "",
   responses: List<Response> = [Response {}],
@@ -31,7 +32,7 @@ fn with_server(setup: Setup = Setup {}, scene: fn(HostProcess)) {
     files: files,
     beside: () => fake_upstream.serve(setup.upstream_starts),
     () => {
-      World.begin(Clock.monotonic() + 2s, utc(setup.date))
+      World.begin(Clock.monotonic() + 2s, utc(setup.date), setup.drift)
       World.respond_with(setup.responses)
       move_clock(World.utc_now() + setup.date_ahead - Clock.now().round_down(1ms))
       server = start_command("{usual_options} --burst 1000000 {setup.options}")
@@ -458,5 +459,71 @@ test "a bad upstream or interval stops the server from starting" {
   scenarios.run(main.main, autostart: false, files: [("leaps", leap_of_2016)], () => {
     ended = run_command("{usual_options} {options}")
     expect ended.exit_code == 2 and ended.stderr.contains(message)
+  })
+}
+
+type Sixteenths = Int where -4 <= it <= 4
+type Tenths = Int where 0 <= it <= 4
+type Drift = Int where -999 <= it <= 999
+type Nap = short | long
+
+// What happens in one interval.
+type Turn =
+  | answer(ahead: Sixteenths, way_out: Tenths, hold: Tenths, way_back: Tenths)
+  | forgery  // it doesn't echo the request, and nor does the kiss that follows it
+  | sleep(Nap)
+  | set_date(is_ahead: Bool)
+
+type Turns = List<Turn> where it.size <= 24
+
+// This knows the true time, which the server doesn't. The upstream is always as far out as it says
+// that it may be, and the machine runs fast or slow.
+test "whatever happens, the time is within its error, and only jumps at a logged step" (
+  drift: Drift,
+  turns: Turns,
+) {
+  options = "--upstream-interval 2s --base-error 0s --drift 1000 --max-error 2s"
+  with_server(Setup { options, drift }, server => {
+    var previous = ask_at(1.55s), steps = 0, unseen = 0s
+    for index, turn in turns {
+      match turn {
+        :answer(ahead, way_out, hold, way_back) => World.respond_with([
+          Response {
+            ahead: ahead * 62.5ms,
+            root_dispersion: u32(ahead.abs() * 4096),
+            way_out: way_out * 100ms,
+            hold: hold * 100ms,
+            way_back: way_back * 100ms,
+          },
+        ])
+        :forgery => World.respond_with([
+          Response { ahead: 1s, is_echo_wrong: true },
+          Response { ..kiss("DENY"), is_echo_wrong: true },
+        ])
+        :sleep(nap) => {
+          length = if nap == :short { 700ms } else { 3s }
+          World.pass_unseen(length)
+          move_clock(length)
+
+          // Only the date shows a sleep, and a scene's date has a made-up fraction of a
+          // millisecond.
+          unseen = 1ms
+        }
+        :set_date(is_ahead) => move_clock(if is_ahead { 1h } else { -1h })
+      }
+
+      for quarter in 0..4 {
+        told = ask_at(2s * (index + 1) + quarter * 500ms + 50ms)
+        expect told.ahead.abs() <= told.error + unseen
+        if times_logged(server, "stepped") == steps {
+          expect (told.reply.time() - previous.reply.time() - 500ms).abs() <= 251us
+        }
+
+        steps = times_logged(server, "stepped")
+        previous = told
+      }
+    }
+
+    expect request_times() == List.filled_by(turns.size + 1, index => index * 2s)
   })
 }
