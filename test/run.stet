@@ -12,6 +12,7 @@ fn main() {
   io.save("leaps", leaps)
   try_local_clock(port)
   try_scripted_leap(port)
+  try_upstream(port)
 }
 
 fn try_local_clock(port: net.Port) {
@@ -53,6 +54,52 @@ fn try_scripted_leap(port: net.Port) {
       previous = time
     }
   })
+}
+
+// The upstream is an hour ahead, and only starts once a request has found its port closed.
+fn try_upstream(port: net.Port) {
+  upstream_port = net.Port.of(port.number() + 1) else panic("there's no next port")
+  options = "--upstream 127.0.0.1:{upstream_port} --upstream-interval 1s --burst 1000000000"
+  with_server(port, options, socket => {
+    _ = tasks.sleep(500ms)
+    if ask(socket, 1)[..2] != [0xe4, 16] { panic("it was synchronized without an answer") }
+    :ok(upstream) = Udp.listen("127.0.0.1", upstream_port) else panic("the next port is taken")
+    tasks.cancel_when(
+      () => {
+        deadline = Clock.monotonic() + 20s
+        while ask(socket, 2)[..2] != [0x24, 3] {
+          if Clock.monotonic() > deadline { panic("it didn't follow the upstream") }
+        }
+      },
+      () => answer_an_hour_ahead(upstream),
+    )
+
+    before = Clock.now() + 1h
+    reply = ask(socket, 3)
+    error = Int(reply.load_be32(8)) * 1s / 65_536
+    if reply[12..16] != [127, 0, 0, 1] { panic("the wrong reference id") }
+    if not before - error <= served_time(reply) <= Clock.now() + 1h + error {
+      panic("the time isn't within its error")
+    }
+  })
+}
+
+fn answer_an_hour_ahead(socket: net.Socket) {
+  loop {
+    var request = List<u8>(), answer = List.filled(24, u8(0))
+    :ok(48, sender) = Udp.receive(socket, edit request, 1024) else return
+    micros = (Clock.now() + 1h).micros()
+    answer[0] = 0x24
+    answer[1] = 2
+    answer.extend(request[40..])
+    for _ in 0..2 {
+      answer.put_be32(u32.wrap(micros / 1_000_000 + 2_208_988_800))
+      answer.put_be32(u32(micros % 1_000_000 * (1 << 32) / 1_000_000))
+    }
+
+    answer.grow_to(65_507, 0)
+    _ = Udp.reply(socket, sender, answer)
+  }
 }
 
 fn with_server(port: net.Port, options: Str, use: fn(net.Socket) fails io.Error) {
