@@ -46,6 +46,38 @@ pub fn Exchange.kiss(self) -> Kiss? {
 }
 
 pub fn Exchange.measure(self, schedule: Schedule, policy: Policy) -> Measurement fails Flaw {
+  claim succeeds
+    == (@answer.leap_indicator != 3
+      and 1 <= @answer.stratum <= 14
+      and @answer.receive != 0
+      and @answer.transmit != 0
+      and @hold() <= @round_trip.micros()
+      and not possible_leap.is_near_any_leap(schedule, @midpoint())
+      and policy.base_error.micros() + @error() <= policy.max_error.micros())
+
+  claim if succeeds {
+    result.time == schedule.atomic(@midpoint())
+      and result.error.micros() == @error()
+      and result.stratum == @answer.stratum
+      and result.sent == @sent
+      and result.round_trip == @round_trip
+  }
+
+  // If both timestamps were within the upstream's stated error, the measurement is true, however
+  // the round trip was split. The request left before the first, and the answer arrived after the
+  // second.
+  claim if succeeds and result.time.since_1970.micros().abs() <= 1 << 58 {
+    received = result.time.since_1970.micros() - @hold() / 2
+    every asked: Int {
+      every answered: Int {
+        if asked - received <= @stated_error()
+            and received + @hold() - answered <= @stated_error() {
+          result.is_true_of(asked, answered)
+        }
+      }
+    }
+  }
+
   answer = @answer
   stratum = Stratum.of(answer.stratum) else fail :bad_stratum
   if answer.leap_indicator == 3 { fail :unsynchronized }
@@ -62,6 +94,34 @@ pub fn Exchange.measure(self, schedule: Schedule, policy: Policy) -> Measurement
   error = (stated + (@round_trip - hold).micros() * 65_536).ceil_div(131_072) * 1us
   if policy.base_error + error > policy.max_error { fail :too_uncertain }
   Measurement { sent: @sent, round_trip: @round_trip, time: schedule.atomic(time), error, stratum }
+}
+
+// These are in microseconds. A negative hold wraps, to 68 years or more.
+spec fn Exchange.hold(self) -> Int {
+  (Int(@answer.transmit) - Int(@answer.receive)).floor_mod(1 << 64) * 1_000_000 / (1 << 32)
+}
+
+spec fn Exchange.midpoint(self) -> Moment {
+  packet.moment(@answer.receive, @sent.date) + @hold() / 2 * 1us
+}
+
+spec fn Exchange.stated_error(self) -> Int {
+  (@answer.root_dispersion * 1_000_000 + @answer.root_delay * 500_000) / 65_536
+}
+
+spec fn Exchange.error(self) -> Int {
+  in_flight = @round_trip.micros() - @hold()
+  (
+    @answer.root_dispersion * 1_000_000 + @answer.root_delay * 500_000 + in_flight * 32_768
+  ).ceil_div(65_536)
+}
+
+// Whether this fits the true times at which the request left and the answer arrived. The upstream
+// stamped its answer between the two, so it says how late the first was, and how early the second.
+pub spec fn Measurement.is_true_of(self, asked: Int, answered: Int) -> Bool {
+  time_when_asked = @time.since_1970.micros() - @round_trip.micros() / 2
+  asked <= time_when_asked + @error.micros()
+    and answered >= time_when_asked + @round_trip.micros() - @error.micros()
 }
 
 // The upstream's time, counted on by the steady clock.

@@ -55,6 +55,12 @@ pub fn timestamp(micros: Int) -> u64 {
 
 // Reads a timestamp in the era that's nearest to `date`, rounding down to a microsecond.
 pub fn moment(timestamp: u64, date: Moment) -> Moment {
+  claim if date.micros().abs() <= 1 << 58 {
+    (result.micros() + 2_208_988_800_000_000).floor_mod(1_000_000 << 32)
+        == timestamp * 1_000_000 / (1 << 32)
+      and (result.micros() - date.micros()).abs() <= 1_000_000 * ((1 << 31) + 1)
+  }
+
   whole = date.micros().floor_div(1_000_000)
   ahead = i32.wrap(Int(timestamp >> 32) - seconds_before_1970 - whole)
   Moment.epoch() + (whole + ahead) * 1s + duration(timestamp & 0xffff_ffff)

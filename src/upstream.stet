@@ -17,6 +17,14 @@ pub type Interval = Duration
 // Sends one request, and waits for its answer. Each has a socket of its own, which only hears from
 // the upstream's address and port, and holds nothing that came earlier.
 fn ask(peer: settings.Peer) -> Exchange fails Flaw {
+  claim Udp.write.calls.size <= 1
+  claim if succeeds {
+    last Udp.write(_, request) returned :sent
+      and last packet.parse_answer(_, echoed) returned some(answer)
+      and request.be64(40) == echoed
+      and result.answer == answer
+  }
+
   :ok(socket) = Udp.connect(peer.host, peer.port) else fail :not_sent
   transmit = Random.bytes(8).load_be64(0)
   sent = local_clock.sample()
@@ -48,6 +56,16 @@ type Follower {
 
 // Returns when it's canceled.
 pub fn follow(peer: settings.Peer, interval: Interval, service: Service) {
+  // Only the answer to the latest request reaches the clock, or changes the asking.
+  claim before Followed.follow(_, measurement, _) {
+    last ask(_) returned answered
+      and last Exchange.measure(measured, _, _) returned good
+      and measured == answered
+      and measurement == good
+  }
+
+  claim before Follower.obey(_, kiss) { last ask(_) returned answered and answered.kiss() == kiss }
+
   var follower = Follower { peer, service, interval }
   var last_asked = Clock.monotonic() - interval
   while not tasks.is_canceled() {

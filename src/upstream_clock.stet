@@ -2,7 +2,7 @@
 //
 // The server's own clock is counted on the steady clock, and so is the upstream's time, from its
 // last good answer. The gap between the two is in the error until it has been closed.
-import ./accuracy { Reading, Upstream }
+import ./accuracy { Policy, Reading, Upstream }
 import ./exchange { Measurement }
 import ./local_clock { LocalClock, Sample }
 import ./smear { AtomicTime, Schedule }
@@ -57,6 +57,8 @@ pub fn UpstreamClock.new(address: u32, take machine: LocalClock) -> UpstreamCloc
 }
 
 pub fn UpstreamClock.read(self, schedule: Schedule, now: Sample) -> Reading {
+  claim result.confirmed == @course.map(course => course.answer.time)
+
   course = @course else return Reading { now: @machine.time(schedule, now), confirmed: none }
   time = course.time(now.steady)
   gap = time.since_1970 - course.answer.time_at(now.steady).since_1970
@@ -89,6 +91,35 @@ pub fn UpstreamClock.follow(
   answer: Measurement,
   now: Sample,
 ) -> Change {
+  claim @course is some(course) and course.answer == answer and course.began == now.steady
+  claim (result is :set(_)) == (old @course is none)
+
+  // Once the time is set, an answer only moves it if the caller is told of a step.
+  claim if result is :kept {
+    @read(schedule, now).now == (old self).read(schedule, now).now
+  }
+
+  // The first answer sets the time, but leaves it standing if it's up to two seconds behind.
+  claim if result is :set(_) {
+    served = (old self).read(schedule, now).now
+    behind = served.since_1970 - answer.time_at(now.steady).since_1970
+    @read(schedule, now).now == if 0s < behind <= 2s { served } else { answer.time_at(now.steady) }
+  }
+
+  // A step takes three answers in a row whose gaps are large and agree, and goes to the third.
+  claim if (old @course) is some(last) {
+    gap = last.counted(now.steady).since_1970 - answer.time_at(now.steady).since_1970
+    gaps = (old @large_gaps).last_items(2) + [gap]
+    is_step = gap.abs() > 2s and gaps.size == 3 and every one in gaps {
+      every other in gaps { one - other <= 1s }
+    }
+
+    (result is :stepped(_)) == is_step
+      and @large_gaps == if is_step or gap.abs() <= 2s { [] } else { gaps }
+  }
+
+  claim if result is :stepped(_) { @read(schedule, now).now == answer.time_at(now.steady) }
+
   time = @read(schedule, now).now
   @machine = LocalClock(answer.sent)
   level = Course { answer, began: now.steady, start: answer.time_at(now.steady), held_at: none }
@@ -117,4 +148,94 @@ pub fn UpstreamClock.follow(
 
 fn agree(gaps: [Duration]) -> Bool {
   gaps.all(one => gaps.all(other => one - other <= max_disagreement))
+}
+
+// Arithmetic on times is clamped, so the claims below are for times within 4,000 years of 1970.
+spec fn Course.is_in_range(self, steady: MonotonicTime) -> Bool {
+  @start.since_1970.micros().abs() <= 1 << 57
+    and @answer.time.since_1970.micros().abs() <= 1 << 57
+    and (@held_at else @start).since_1970.micros().abs() <= 1 << 57
+    and @answer.error.micros().abs() <= 1 << 57
+    and @answer.sent.steady <= @began <= steady
+    and (steady - @answer.sent.steady).micros() <= 1 << 57
+}
+
+// Between two answers, served time doesn't run backward, whatever the date does.
+pub proof fn never_runs_backward(
+  clock: UpstreamClock,
+  schedule: Schedule,
+  first: Sample,
+  next: Sample,
+) {
+  require first.steady <= next.steady
+  require if clock.course is some(course) { course.began <= first.steady }
+  claim schedule.smeared(clock.read(schedule, first).now)
+    <= schedule.smeared(clock.read(schedule, next).now)
+
+  smear.never_runs_backward(
+    schedule,
+    clock.read(schedule, first).now,
+    clock.read(schedule, next).now,
+  )
+}
+
+// Once it's moving, it neither jumps nor stops: it keeps within 500 microseconds a second of the
+// steady clock.
+pub proof fn runs_evenly(clock: UpstreamClock, schedule: Schedule, first: Sample, next: Sample) {
+  require clock.course is some(course)
+    and course.is_in_range(next.steady)
+    and course.began <= first.steady <= next.steady
+    and clock.read(schedule, first).now != course.held_at
+  claim {
+    elapsed = (next.steady - first.steady).micros()
+    served = clock.read(schedule, next).now.since_1970 - clock.read(schedule, first).now.since_1970
+    (served.micros() - elapsed).abs() <= (elapsed * 500).ceil_div(1_000_000)
+  }
+}
+
+// A gap of up to two seconds shrinks at just that rate until it's gone, and a larger one stays.
+pub proof fn closes_small_gaps(clock: UpstreamClock, schedule: Schedule, now: Sample) {
+  claim if clock.course is some(course) and course.is_in_range(now.steady) {
+    time = clock.read(schedule, now).now
+    gap = course.gap().micros()
+    left = (time.since_1970 - course.answer.time_at(now.steady).since_1970).micros()
+    closed = if gap.abs() <= 2_000_000 {
+      (now.steady - course.began).micros() * 500 / 1_000_000
+    } else {
+      0
+    }
+
+    time == course.held_at
+      or left == if gap > 0 { max(gap - closed, 0) } else { min(gap + closed, 0) }
+  }
+}
+
+// If the last good answer was true, and the steady clock has kept within the drift since it was
+// asked for, the time is within its error of the truth. `asked`, `answered` and `truth` are the
+// true times at which the request left, at which its answer arrived, and now.
+pub proof fn is_within_its_error(
+  clock: UpstreamClock,
+  schedule: Schedule,
+  policy: Policy,
+  now: Sample,
+  asked: Int,
+  answered: Int,
+  truth: Int,
+) {
+  claim if clock.course is some(course)
+      and course.is_in_range(now.steady)
+      and course.answer.is_true_of(asked, answered) {
+    since_asked = (now.steady - course.answer.sent.steady).micros()
+    since_answered = since_asked - course.answer.round_trip.micros()
+    reading = clock.read(schedule, now)
+    if since_answered >= 0
+        and is_within_drift(policy, since_asked, truth - asked)
+        and is_within_drift(policy, since_answered, truth - answered) {
+      (reading.now.since_1970.micros() - truth).abs() * 1_000_000 <= policy.exact_error(reading)
+    }
+  }
+}
+
+spec fn is_within_drift(policy: Policy, counted: Int, real: Int) -> Bool {
+  (real - counted).abs() * 1_000_000 <= counted * policy.drift
 }
