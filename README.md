@@ -1,8 +1,8 @@
 # smeard
 
 An SNTP server for programs that can't cope with a repeated second. It spreads each listed leap
-second over a window, states an error that grows until you next confirm its clock, and tells clients
-that poll too often to back off.
+second over a window, states an error that grows until you or an upstream server next confirm its
+clock, and tells clients that poll too often to back off.
 
 ## Running it
     stet build
@@ -42,6 +42,26 @@ An expired list is logged at the start, and still used. But each midnight UTC th
 one. From two seconds before it, by the server's own clock, the server is unconfirmed until you give
 it a check that was made at least two seconds after it. That goes for a script too.
 
+## Following an upstream
+With `--upstream` in place of `--confirmed`, the server keeps itself right, and nobody has to confirm
+it. Give a numeric IPv4 address and a port:
+
+    tmp/main --listen 127.0.0.1:12300 --leaps /usr/share/zoneinfo/leap-seconds.list --upstream 192.0.2.1:123
+
+**The upstream isn't authenticated, and mustn't smear. The server can't detect either fault.** Whoever
+can read its requests can forge the answers, and a smeared second would be taken out twice. So don't
+point it at another smeard.
+
+It asks once it listens, and then every `--upstream-interval`, which is whole seconds from 1s to 1024s,
+and 64s by default. A `RATE` kiss doubles that, and `DENY` or `RSTR` stops the asking until a restart.
+
+The server is unsynchronized until the first good answer, which sets the time. After that, a gap of up
+to two seconds is closed at 500 microseconds a second. For a larger one, the time steps once three good
+answers in a row agree to within a second. The stated error has the upstream's own, half the time that
+the request and its answer were in flight, and what's left of the gap. Steps, kisses, the first of a run
+of failed requests, and changes between synchronized and unsynchronized are logged. NOTES.md has the
+exact rules.
+
 ## Limits
 - **The smear isn't in the error.** That's measured from the smeared time, which is up to half a
   second from UTC.
@@ -66,7 +86,13 @@ it a check that was made at least two seconds after it. That goes for a script t
   sleeps for about a second. A rougher step counts whole, until you confirm.
 - **The server's own clock doesn't follow a sleep or a jump of the date,** so it may reach a possible
   leap late. The gap is in the error, but with a `--max-error` above two seconds, replies can still be
-  synchronized meanwhile.
+  synchronized meanwhile. The same goes for a clock that's behind its upstream.
+- **Following an upstream doesn't set the machine's date.** After a restart, unsynchronized replies have
+  that date until the first good answer, so time goes back if it's over two seconds out.
+- **An unlisted leap can help to cause a step,** if the server was already more than a second from its
+  upstream in the same direction.
+- **A late step of the machine's date for a leap can count as error,** if the upstream has answered since
+  the leap. That lasts until its next good answer.
 
 ## Rehearsing a leap
 With `--script` in place of `--confirmed`, the clock follows a file. Each line has a time since the
@@ -90,20 +116,39 @@ hour a second:
 - A reply that gives the time says that it's synchronized exactly when the clock has a confirmation
   that hasn't lapsed, and the error is within the limit. It then states that whole error: the base
   error, the drift since the confirmation, any jump of the date, and how far the time is being held
-  ahead of a confirmed date. While the last two stay the same, each second adds to it.
+  ahead of a confirmed date, or else an upstream's error and the gap. While the rest stays the same,
+  each second of drift adds to it.
 - A confirmation has lapsed exactly when the server's clock is two seconds or less from a possible
   leap, or past one, and it wasn't made at least two seconds after that leap. The reply then has the
   largest error. Which midnights begin 1 January and 1 July is only tested.
 - The local clock starts unconfirmed. It never takes the time that the file held at the start, or one
   that's further behind the date than the server has been running. That it's told rightly what the file
   held, and when the server started, is only tested.
-- The jump is all that the date has moved against the steady clock since the confirmation was read,
+- On the local clock, the jump is all that the date has moved against the steady clock since the confirmation was read,
   for dates within 4,000 years of 1970. But one jump of 0.9 to 1.1 seconds in the direction of each
   leap since then has that second left out, whatever caused it.
 - A jump that may have come between your check and the reading of its confirmation is in the error
   too, to within 2 ms, or else the confirmation is ignored. That's for the jumps that show in the
   server's samples of the date, and it trusts that a time within ten seconds of the present date was
   checked in the last ten.
+
+**Following an upstream,** for times within 4,000 years of 1970
+- An answer is good exactly when it passes the tests in NOTES.md, and its time and error are as given
+  there.
+- If the upstream's timestamps were within its stated error, and the steady clock has kept within
+  `--drift` since the request, the time before the smear is within its error of the truth. That holds
+  however the round trip was split, and during a slew. A sleep breaks the second condition, and that
+  it's then in the error is only tested.
+- The first good answer sets the time, or leaves it standing if it's up to two seconds behind. A later
+  one doesn't move it, unless it's the third in a row with a large gap and the three agree. The time then
+  steps to it. That the step is logged, and that a leap alone causes none, is only tested.
+- Between answers, served time never runs backward. Once it's moving, the time before the smear keeps
+  within 500 microseconds a second of the steady clock. A gap of up to two seconds shrinks at that rate
+  until it's gone, and a larger one stays.
+- Only a datagram of at least 48 bytes and mode 4 that echoes the request just sent is handed to the
+  clock, or obeyed as a kiss.
+- A synchronized reply has the stratum after the one that the clock reports for its upstream, and that
+  one's address. That the clock reports them rightly is only tested.
 
 **The replies**
 - No datagram, from any sender, can crash the server.
@@ -125,6 +170,10 @@ No index or sum in this project's code can be out of range. That doesn't cover t
   changed. SHA-1 is compared with its published examples.
 - That the local clock is within its error of the true time, under generated jumps, sleeps and
   confirmations, and that the step for a leap adds nothing to the error.
+- When the upstream is asked, which kisses are obeyed and how, that only the first answer from its
+  address and port within a second counts, and that the answer's fields and the round trip are read
+  rightly. Served time is also compared with the true time, under generated answers, forgeries, drift
+  and sleeps.
 - That each datagram is handed to the parser as it came.
 - That the server gives the clock fresh samples, for each request and once a second.
 - That the options reach the rules, reading the leap list, the script and the confirmation, and
@@ -134,5 +183,6 @@ No index or sum in this project's code can be out of range. That doesn't cover t
 That the steady clock never goes back is checked once a second, and the server stops if it does.
 Nothing can check that your confirmation is true, or that the machine drifts no faster than `--drift`.
 
-src/main.tests runs the whole server on a simulated network and clock, src/server.tests runs its loop
-with several addresses, and test/run.stet runs the built one.
+src/main.tests runs the whole server on a simulated network and clock, and src/upstream.tests does so
+beside a fake upstream. src/server.tests runs its loop with several addresses, and test/run.stet runs
+the built one.
