@@ -41,11 +41,14 @@ pub table Kiss | code: Literal {
 }
 
 pub fn Exchange.kiss(self) -> Kiss? {
+  claim never panics
+
   if @answer.stratum != 0 { return none }
   Kiss.all.first_where(kiss => kiss.code.bytes == @answer.reference_id)
 }
 
 pub fn Exchange.measure(self, schedule: Schedule, policy: Policy) -> Measurement fails Flaw {
+  claim never panics
   claim succeeds
     == (@answer.leap_indicator != 3
       and 1 <= @answer.stratum <= 14

@@ -17,6 +17,7 @@ pub type Interval = Duration
 // Sends one request, and waits for its answer. Each has a socket of its own, which only hears from
 // the upstream's address and port, and holds nothing that came earlier.
 fn ask(peer: settings.Peer) -> Exchange fails Flaw {
+  claim never panics
   claim Udp.write.calls.size <= 1
   claim if succeeds {
     last Udp.write(_, request) returned :sent

@@ -91,6 +91,7 @@ pub fn UpstreamClock.follow(
   answer: Measurement,
   now: Sample,
 ) -> Change {
+  claim never panics
   claim @course is some(course) and course.answer == answer and course.began == now.steady
   claim (result is :set(_)) == (old @course is none)
 
