@@ -1,7 +1,10 @@
 # Notes
 
 ## Open questions
-None.
+- What should a new list do if it adds or drops a leap whose window has already begun? Taking it at
+  once can turn time back or make it jump, against rules 1, 2 and 12, so there it waits, and a leap that
+  it adds isn't smeared. The server could instead stand still or slew to join the smear, but that needs
+  a new exception to rule 2.
 
 ## What must always hold
 1. The time that I'm served never runs backward because of a leap second.
@@ -23,6 +26,8 @@ None.
     at a logged step, which a leap alone can't cause.
 13. A datagram that doesn't echo the server's latest request never changes the time, the error or the
     asking.
+14. A list that isn't taken never stops the server, or changes the time or the error that I'm told.
+15. A new list is never a confirmation: the error goes on growing from the last real one.
 
 README.md gives the exceptions to these, under "Limits".
 
@@ -43,7 +48,7 @@ README.md gives the exceptions to these, under "Limits".
   malformed file stops the start.
 - A confirmation that would have lapsed as soon as it was read is ignored, and logged. That's judged
   by the time that it would have the server give, so a clock that ran past a possible leap by mistake
-  can be set back and confirmed. A lapse is logged once for each confirmation, and not for a script.
+  can be set back and confirmed. Each lapse is logged once, and not for a script.
 - Unless it runs a script, a server starts to listen after two seconds, or up to seven around a leap.
 - A confirmation only covers the jumps of the date that came before its check. If it's within ten
   seconds of the present date, it's taken to have been made in the last ten, and a jump that may have
@@ -68,7 +73,22 @@ README.md gives the exceptions to these, under "Limits".
 - `#$` and `#h` lines are known by their first word. Every `#h` line has to be the SHA-1 of the numbers
   on the `#$` line, the `#@` line and the entries, as written and in the file's order. It's five
   hexadecimal words, in either case, with or without leading zeros. It's checked before the entries.
-- The exit code is 2 for a bad option or file, 1 for any other failure, and 0 after SIGTERM.
+- The exit code is 2 for a bad option or file at the start, 1 for any other failure, and 0 after SIGTERM.
+
+## Rules for a new leap list
+- Unless it runs a script, the server reads the list again within five seconds of a change or a SIGHUP,
+  or of listening if that's later. It's checked as at the start. It's new if its leaps or its expiry
+  differ from those of the list in force, and then replaces both.
+- The confirmation, any slew, the asking of the upstream and the count of each client's polling go on.
+- Possible leaps are those of the list in force. So a new list can make a confirmation lapse, or count
+  again with the error that it would have had. One that was ignored stays ignored.
+- A new list *waits* for as long as taking it would move the served time. But unless an upstream has set
+  the time, it may move it forward to plain UTC, as when an inserted second is withdrawn.
+- A list that waits is logged once, and tried each second. The next usable file takes its place, even
+  one with the list in force. A file that's missing or can't be used is logged, and changes nothing.
+- A step of the date counts as error if a new list drops its leap, or if it came before that was listed.
+- Each list that's taken is logged once, with its number of leaps and any expiry, and so is its having
+  expired.
 
 ## Rules for an upstream
 These take the place of the rules above about the file's confirmations.
