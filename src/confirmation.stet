@@ -4,9 +4,9 @@ import io
 import settings
 import tasks
 import time
+import ./in_force { InForce }
 import ./local_clock { Machine }
 import ./possible_leap
-import ./smear { Schedule }
 
 const max_file_size = 1024
 
@@ -16,9 +16,9 @@ pub fn read(file: Path) -> Moment? fails io.Error | error.Error {
   time.parse(text.trim()) else fail error.other("{file}: expected a time like 2027-01-06T09:30:00Z")
 }
 
-fn apply(schedule: Schedule, date: Moment?) {
+fn apply(date: Moment?) {
   confirmed = date else return
-  match Machine.confirm(schedule, confirmed, local_clock.sample()) {
+  match Machine.confirm(InForce.service().schedule, confirmed, local_clock.sample()) {
     :seen_before => {}
     :accepted => Log.line("the clock was confirmed at {confirmed}")
     :accepted_near_jump =>
@@ -36,14 +36,15 @@ fn apply(schedule: Schedule, date: Moment?) {
 }
 
 // Applies each change to the file, and watches for jumps and lapses, until it's canceled.
-pub fn watch(file: Path, schedule: Schedule) {
+pub fn watch(file: Path) {
   tasks.cancel_when(
-    () => settings.on_reload([file], 1s, _ => read(file), date => apply(schedule, date)),
+    () => settings.on_reload([file], 1s, _ => read(file), date => apply(date)),
     () => {
       while tasks.sleep(1s) is :woke {
+        service = InForce.service()
         now = local_clock.sample()
-        Machine.observe(schedule, now)
-        if Machine.note_lapse(schedule, now) { Log.line("{possible_leap.lapse_message}") }
+        Machine.observe(service.schedule, now)
+        if Machine.note_lapse(service.schedule, now) { Log.line("{possible_leap.lapse_message}") }
       }
     },
   )

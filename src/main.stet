@@ -11,6 +11,7 @@ import server/config
 import ./accuracy { Reading }
 import ./answer { Service }
 import ./confirmation
+import ./in_force { Current, InForce }
 import ./local_clock { LocalClock, Machine }
 import ./options as command_line { Options }
 import ./server
@@ -21,62 +22,61 @@ import ./upstream_clock { Followed, UpstreamClock }
 fn main() {
   options = cli.read<Options>("smeard")
   schedule = command_line.load_schedule(options.leaps.path(), options.window)
-  service = Service { schedule, policy: options.policy(), pace: options.pace() }
-  match (options.confirmed, options.script, options.upstream) {
-    (some(file), none, none) => serve_local_clock(options.listen, service, file.path())
-    (none, some(file), none) => serve_script(options.listen, service, file.path())
-    (none, none, some(peer)) =>
-      serve_upstream(options.listen, service, peer, options.upstream_interval)
-    else => fail cli.invalid("smeard", "give either --confirmed or --script, or else --upstream")
+  with InForce = Current(Service { schedule, policy: options.policy(), pace: options.pace() }) {
+    match (options.confirmed, options.script, options.upstream) {
+      (some(file), none, none) => serve_local_clock(options, file.path())
+      (none, some(file), none) => serve_script(options, file.path())
+      (none, none, some(peer)) => serve_upstream(options, peer)
+      else => fail cli.invalid("smeard", "give either --confirmed or --script, or else --upstream")
+    }
   }
 }
 
-fn serve_script(address: net.Address, service: Service, file: Path) {
-  script = command_line.load_script(file, service.schedule)
+fn serve_script(options: Options, file: Path) {
+  script = command_line.load_script(file, InForce.service().schedule)
   began = Clock.monotonic()
-  serve(address, service, () => script.read(Clock.monotonic() - began))
+  serve(options.listen, () => script.read(Clock.monotonic() - began))
 }
 
-fn serve_local_clock(address: net.Address, service: Service, file: Path) {
+fn serve_local_clock(options: Options, file: Path) {
   left_over = confirmation.read(file) catch e { fail config.exit_error(2, "{e}") }
   Log.line("a new confirmation is needed: unsynchronized until a time is written to {file}")
-  clock = start_clock(service, left_over) else return
+  clock = start_clock(left_over) else return
   with Machine = take clock {
     tasks.cancel_when(
-      () => serve(address, service, () => Machine.read(service.schedule, local_clock.sample())),
-      () => confirmation.watch(file, service.schedule),
+      () => serve(
+        options.listen,
+        () => Machine.read(InForce.service().schedule, local_clock.sample()),
+      ),
+      () => confirmation.watch(file),
     )
   }
 }
 
-fn serve_upstream(
-  address: net.Address,
-  service: Service,
-  peer: settings.Peer,
-  interval: upstream.Interval,
-) {
+fn serve_upstream(options: Options, peer: settings.Peer) {
   reference_id = command_line.upstream_address(peer)
-  machine = start_clock(service, none) else return
+  machine = start_clock(none) else return
   with Followed = UpstreamClock(reference_id, machine) {
     serve(
-      address,
-      service,
-      () => Followed.read(service.schedule, local_clock.sample()),
-      until: () => tasks.cancel_when(() => upstream.follow(peer, interval, service), wait_for_term),
+      options.listen,
+      () => Followed.read(InForce.service().schedule, local_clock.sample()),
+      until: () => tasks.cancel_when(
+        () => upstream.follow(peer, options.upstream_interval),
+        wait_for_term,
+      ),
     )
   }
 }
 
 // Returns none if the server is told to stop while it waits.
-fn start_clock(service: Service, left_over: Moment?) -> LocalClock? {
+fn start_clock(left_over: Moment?) -> LocalClock? {
   _ = Reload.wait(-1)  // This returns at once, and from then on a SIGHUP doesn't end the server.
-  tasks.cancel_when(() => local_clock.start(service.schedule, left_over), wait_for_term)
+  tasks.cancel_when(() => local_clock.start(InForce.service().schedule, left_over), wait_for_term)
 }
 
 // `until` starts once the server listens, and returns when it's time to stop.
 fn serve(
   address: net.Address,
-  service: Service,
   read_clock: fn() -> Reading,
   until: concurrent fn() = wait_for_term,
 ) {
@@ -85,7 +85,7 @@ fn serve(
   port = LocalPort.of_socket(socket) else panic("an open UDP socket has a port")
   Console.line("listening on {address.line_with_port(port)}")
   was_told_to_stop = tasks.cancel_when(() => {
-    server.answer_requests(socket, service, read_clock)
+    server.answer_requests(socket, read_clock)
     tasks.is_canceled()
   }, until)
 

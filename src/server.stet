@@ -2,11 +2,12 @@
 import net
 import ./accuracy { Reading }
 import ./answer { Service }
+import ./in_force { InForce }
 import ./packet
 import ./throttle { Throttle }
 
 // Returns when it's canceled, or if the socket fails.
-pub fn answer_requests(socket: net.Socket, service: Service, read_clock: fn() -> Reading) {
+pub fn answer_requests(socket: net.Socket, read_clock: fn() -> Reading) {
   // Nothing that arrives, from anyone, can crash the server.
   claim never panics
 
@@ -41,7 +42,7 @@ pub fn answer_requests(socket: net.Socket, service: Service, read_clock: fn() ->
     }
   } except [read_clock]
 
-  var throttle = Throttle(service.pace)
+  var throttle = Throttle(InForce.service().pace)
   var datagram = List<u8>()
   datagram.reserve(packet.max_size + 1)
   loop {
@@ -56,7 +57,7 @@ pub fn answer_requests(socket: net.Socket, service: Service, read_clock: fn() ->
     client = sender.endpoint()?.address else continue
     request = packet.parse_request(datagram) else continue
     reply = if throttle.allows(client, Clock.monotonic()) {
-      service.time_reply(request, read_clock())
+      InForce.service().time_reply(request, read_clock())
     } else {
       request.rate_kiss(throttle.poll_exponent)
     }

@@ -4,6 +4,7 @@ import sockets { Datagrams }
 import tasks
 import ./accuracy { Policy }
 import ./client
+import ./in_force { Current }
 import ./smear { AtomicTime, Schedule }
 import ./throttle { Pace }
 
@@ -21,10 +22,9 @@ fn serve_on(socket: net.Socket, burst: throttle.Burst, clients: concurrent fn())
   }
 
   now = AtomicTime { since_1970: 0s }
-  tasks.cancel_when(
-    () => answer_requests(socket, service, () => Reading { now, confirmed: now }),
-    clients,
-  )
+  with InForce = Current(service) {
+    tasks.cancel_when(() => answer_requests(socket, () => Reading { now, confirmed: now }), clients)
+  }
 }
 
 // Sends one request from a new port, and returns whether it got the time and not a kiss.

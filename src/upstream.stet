@@ -1,8 +1,8 @@
 // Asks the upstream for the time, and hands its good answers to the clock.
 import settings
 import tasks
-import ./answer { Service }
 import ./exchange { Exchange, Flaw, Kiss, RoundTrip }
+import ./in_force { InForce }
 import ./local_clock
 import ./packet
 import ./possible_leap
@@ -48,7 +48,6 @@ fn ask(peer: settings.Peer) -> Exchange fails Flaw {
 
 type Follower {
   peer: settings.Peer,
-  service: Service,
   interval: Interval?,       // none once the upstream has said to stop asking
   is_failing: Bool = false,  // whether the last request got no good answer
   is_synchronized: Bool = false,
@@ -56,7 +55,7 @@ type Follower {
 }
 
 // Returns when it's canceled.
-pub fn follow(peer: settings.Peer, interval: Interval, service: Service) {
+pub fn follow(peer: settings.Peer, interval: Interval) {
   // Only the answer to the latest request reaches the clock, or changes the asking.
   claim before Followed.follow(_, measurement, _) {
     last ask(_) returned answered
@@ -67,7 +66,7 @@ pub fn follow(peer: settings.Peer, interval: Interval, service: Service) {
 
   claim before Follower.obey(_, kiss) { last ask(_) returned answered and answered.kiss() == kiss }
 
-  var follower = Follower { peer, service, interval }
+  var follower = Follower { peer, interval }
   var last_asked = Clock.monotonic() - interval
   while not tasks.is_canceled() {
     // Neither branch takes more than a second, so the clock is watched at least that often.
@@ -87,13 +86,14 @@ pub fn follow(peer: settings.Peer, interval: Interval, service: Service) {
 fn Follower.poll(edit self) fails Flaw {
   answered = ask(@peer)
   if answered.kiss() is some(kiss) { return @obey(kiss) }
-  measurement = answered.measure(@service.schedule, @service.policy)
+  service = InForce.service()
+  measurement = answered.measure(service.schedule, service.policy)
   @is_failing = false
 
   // The answer may undo a change that clients have seen, and that hasn't been logged yet.
   @watch()
   @is_lapse_logged = false
-  match Followed.follow(@service.schedule, measurement, local_clock.sample()) {
+  match Followed.follow(service.schedule, measurement, local_clock.sample()) {
     :set(ahead) => Log.line("the upstream set the time, with a correction of {ahead}")
     :stepped(ahead) => Log.line("stepped the time by {ahead}, as three answers in a row agreed")
     :kept => {}
@@ -102,15 +102,16 @@ fn Follower.poll(edit self) fails Flaw {
 
 // Samples the date, and logs any change in what clients are told.
 fn Follower.watch(edit self) {
+  service = InForce.service()
   now = local_clock.sample()
-  Followed.observe(@service.schedule, now)
-  reading = Followed.read(@service.schedule, now)
-  if not @is_lapse_logged and possible_leap.has_lapsed(@service.schedule, reading) {
+  Followed.observe(service.schedule, now)
+  reading = Followed.read(service.schedule, now)
+  if not @is_lapse_logged and possible_leap.has_lapsed(service.schedule, reading) {
     @is_lapse_logged = true
     Log.line("{possible_leap.lapse_message}")
   }
 
-  is_synchronized = @service.status(reading).source is not none
+  is_synchronized = service.status(reading).source is not none
   if is_synchronized and not @is_synchronized { Log.line("the server is now synchronized") }
   if @is_synchronized and not is_synchronized { Log.line("the server is now unsynchronized") }
   @is_synchronized = is_synchronized
