@@ -18,7 +18,7 @@ pub const max_hold = 2s
 // A jump of the date that's this close to a leap's second is taken to be the step for it.
 const step_tolerance = 100ms
 
-pub shared port Machine = LocalClock { read, observe, confirm, note_lapse }
+pub shared port Machine = LocalClock { read, observe, confirm, note_lapse, change_list }
 
 // Both of the machine's clocks, read together.
 pub data Sample { date: Moment, steady: MonotonicTime }
@@ -290,13 +290,32 @@ fn LocalClock.has_lapsed(self, schedule: Schedule, now: Sample) -> Bool {
   possible_leap.has_lapsed(schedule, @read(schedule, now))
 }
 
-// Returns true just once for each confirmation that lapses.
+// Returns true just once for each lapse. A new leap list can end one.
 pub fn LocalClock.note_lapse(edit self, schedule: Schedule, now: Sample) -> Bool {
   claim identical(self, LocalClock { ..old self, is_lapse_noted: @is_lapse_noted })
 
-  if @is_lapse_noted { return false }
+  was_noted = @is_lapse_noted
   @is_lapse_noted = @has_lapsed(schedule, now)
-  @is_lapse_noted
+  @is_lapse_noted and not was_noted
+}
+
+// Carries the clock over from `schedule` to `next`. Returns false if that would turn the time back,
+// or make it jump into the middle of a smear.
+pub fn LocalClock.change_list(edit self, schedule: Schedule, next: Schedule, now: Sample) -> Bool {
+  shift = next.atomic(@anchor.date).since_1970 - schedule.atomic(@anchor.date).since_1970
+  carried = LocalClock { ..self, held_at: @held_at.map(held => held.plus(shift)) }
+  time = carried.time(next, now)
+  before = schedule.smeared(@time(schedule, now))
+  after = next.smeared(time)
+  if after < before or (after > before and after != next.utc(time)) { return false }
+  self = carried
+  @forget_unlisted_steps(next)
+  true
+}
+
+// A step of the date for a leap that's no longer listed is a jump like any other.
+pub fn LocalClock.forget_unlisted_steps(edit self, schedule: Schedule) {
+  @stepped.retain(leap => schedule.leaps.has(leap))
 }
 
 spec fn is_set_back(clock: LocalClock, schedule: Schedule, now: Sample) -> Bool {

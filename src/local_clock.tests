@@ -333,3 +333,62 @@ test "each confirmation's lapse is noted once, and an unconfirmed clock has none
     expect clock.note_lapse(schedule, now)
   }
 }
+
+test "a lapse that a new list ended is noted again if it comes back" {
+  expired = Schedule([], 2, utc("2026-06-28T00:00:00Z"))
+  renewed = Schedule([], 2, utc("2026-12-28T00:00:00Z"))
+  start = sample_at("2026-06-30T23:00:00Z", 0s)
+  var clock = LocalClock(start)
+  expect clock.confirm(expired, start.date, start) == :accepted
+  for _ in 0..2 {
+    expect clock.note_lapse(expired, start.plus(2h))
+    expect not clock.note_lapse(expired, start.plus(2h))
+    expect not clock.note_lapse(renewed, start.plus(2h))
+  }
+}
+
+// With a window of an hour.
+fn end_of_2016(kind: Kind?) -> Schedule {
+  listed = kind else return Schedule([], 3600)
+  Schedule([Leap { midnight: utc("2017-01-01T00:00:00Z"), kind: listed }], 3600)
+}
+
+test "a new list may only move the time forward, and to plain UTC" {
+  (listed, next, is_taken) = each<(Kind?, Kind?, [Bool; 3])>(
+    (none, some(:inserted), [true, false, false]),
+    (none, some(:deleted), [true, false, true]),
+    (some(:inserted), none, [true, true, true]),
+    (some(:deleted), none, [true, false, false]),
+    (some(:inserted), some(:inserted), [true, true, true]),
+  )
+  start = sample_at("2016-12-31T23:00:00Z", 0s)
+  for index, elapsed in [30m, 45m, 2h] {
+    var clock = LocalClock(start)
+    expect clock.change_list(end_of_2016(listed), end_of_2016(next), start.plus(elapsed))
+      == is_taken[index]
+  }
+}
+
+test "time that stands still keeps to its course under a list with other past leaps" {
+  schedule = end_of_2016(each<Kind?>(none, some(:inserted), some(:deleted)))
+  next = end_of_2016(each<Kind?>(none, some(:inserted), some(:deleted)))
+  var clock = LocalClock(sample_at("2020-06-01T00:00:00Z", 0s))
+  now = sample_at("2020-06-01T00:00:59Z", 1m)
+  clock.observe(schedule, now.plus(-30s))
+  expect clock.confirm(schedule, now.date, now) == :accepted
+  expect clock.change_list(schedule, next, now)
+  for elapsed in [0s, 500ms, 3s] {
+    reading = clock.read(next, now.plus(elapsed))
+    expect next.smeared(reading.now) == (now.date + max(elapsed, 1s)).micros()
+    expect reading.doubt == max(1s - elapsed, 0s)
+  }
+}
+
+test "a step of the date is only excused while its leap is listed" {
+  (kind, jump) = each<(Kind?, Duration)>((some(:inserted), 0s), (none, -1s))
+  var clock = LocalClock(sample_at("2016-12-31T23:59:00Z", 0s))
+  now = sample_at("2017-01-01T00:00:59Z", 2m)
+  clock.observe(leap_of_2016(), now)
+  expect clock.change_list(leap_of_2016(), end_of_2016(kind), now)
+  expect clock.read(end_of_2016(kind), now).jump == jump
+}
