@@ -100,12 +100,26 @@ pub fn Schedule.smeared(self, time: AtomicTime) -> Micros {
 pub fn Schedule.atomic(self, utc: Moment) -> AtomicTime {
   claim result.since_1970.micros() == utc.micros() + gained_by(@leaps, utc.micros())
 
-  var micros = utc.micros()
+  AtomicTime { since_1970: (utc.micros() + @lead(utc.micros())) * 1us }
+}
+
+// How far atomic time is ahead of UTC.
+fn Schedule.lead(self, utc: Int) -> Int {
+  claim result == gained_by(@leaps, utc) and result.abs() <= max_leaps * second
+
+  var micros = 0
   for leap in @leaps {
-    if leap.midnight <= utc { micros += leap.kind.seconds * second }
+    if leap.midnight.micros() <= utc { micros += leap.kind.seconds * second }
   }
 
-  AtomicTime { since_1970: micros * 1us }
+  micros
+}
+
+// What to add to an atomic time for it to be the same UTC under `next`, which may have other leaps
+// before it.
+pub fn Schedule.shift_to(self, next: Schedule, time: AtomicTime) -> Duration {
+  utc = @utc(time)
+  (next.lead(utc) - @lead(utc)) * 1us
 }
 
 // The time with no smear. It's UTC, but for the second on either side of each leap.

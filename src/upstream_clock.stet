@@ -17,7 +17,7 @@ const slew_ratio = 2000
 const answers_to_step = 3
 const max_disagreement = 1s
 
-pub shared port Followed = UpstreamClock { read, observe, follow }
+pub shared port Followed = UpstreamClock { read, observe, follow, change_list }
 
 // How the clock runs from one good answer until the next.
 type Course {
@@ -149,6 +149,33 @@ pub fn UpstreamClock.follow(
 
 fn agree(gaps: [Duration]) -> Bool {
   gaps.all(one => gaps.all(other => one - other <= max_disagreement))
+}
+
+// Carries the clock over from `schedule` to `next`. Returns false if that would move a time that an
+// answer has set, or before then, if the local clock would refuse.
+pub fn UpstreamClock.change_list(
+  edit self,
+  schedule: Schedule,
+  next: Schedule,
+  now: Sample,
+) -> Bool {
+  course = @course else return @machine.change_list(schedule, next, now)
+
+  // After a sleep, a leap may lie between the count and the answer, so each has its own shift.
+  shift = schedule.shift_to(next, course.start)
+  answer = course.answer
+  carried = Course {
+    ..course,
+    answer: Measurement { ..answer, time: answer.time.plus(schedule.shift_to(next, answer.time)) },
+    start: course.start.plus(shift),
+    held_at: course.held_at.map(held => held.plus(shift)),
+  }
+
+  served = schedule.smeared(course.time(now.steady))
+  if next.smeared(carried.time(now.steady)) != served { return false }
+  @course = carried
+  @machine.forget_unlisted_steps(next)
+  true
 }
 
 // Arithmetic on times is clamped, so the claims below are for times within 4,000 years of 1970.

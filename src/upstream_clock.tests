@@ -1,4 +1,5 @@
 import ./client { utc }
+import ./smear { Kind, Leap }
 
 // A machine, its clock, and an upstream that answers at once with no error of its own.
 type Rig { schedule: Schedule, clock: UpstreamClock, now: Sample, true_time: AtomicTime }
@@ -142,4 +143,53 @@ test "a step back isn't held up by the time at which the clock was first set" {
   rig.wait(1m)
   for _ in 0..3 { _ = rig.answer(-1h) }
   expect rig.offset() == -1h
+}
+
+// Offers a list with just this leap.
+fn Rig.list_leap(edit self, midnight: Str, kind: Kind) -> Bool {
+  next = Schedule([Leap { midnight: utc(midnight), kind }], 2)
+  if not @clock.change_list(@schedule, next, @now) { return false }
+  @schedule = next
+  true
+}
+
+// The served time, the reference timestamp and the doubt.
+fn Rig.told(self) -> (Int, Int?, Duration) {
+  reading = @read()
+  taken_at = reading.upstream.map(upstream => Int(@schedule.smeared(upstream.taken_at)))
+  (@schedule.smeared(reading.now), taken_at, reading.doubt)
+}
+
+test "a list with another past leap leaves a wait, a slew or a large gap on its course" {
+  var rig = Rig()
+  for ahead in each<List<Duration>>([], [-2s], [0s, 100ms], [0s, -2s], [0s, 1h]) {
+    _ = rig.answer(ahead)
+  }
+
+  var unchanged = copy rig
+  expect rig.list_leap("2017-01-01T00:00:00Z", each(Kind.all))
+  for elapsed in [0s, 1s, 1m, 2h] {
+    rig.wait(elapsed)
+    unchanged.wait(elapsed)
+    expect rig.told() == unchanged.told()
+  }
+}
+
+test "a list that would move the time either way is refused" {
+  (elapsed, is_taken) = each((24h - 1s, true), (24h - 999ms, false), (48h, false))
+  var rig = Rig()
+  _ = rig.answer(0s)
+  rig.wait(elapsed)
+  before = rig.told()
+  expect rig.list_leap("2020-06-02T00:00:00Z", each(Kind.all)) == is_taken
+  expect rig.told() == before
+}
+
+test "a leap that the machine slept through is added to the gap" {
+  kind = each(Kind.all)
+  var rig = Rig()
+  _ = rig.answer(0s)
+  _ = rig.answer(48h)
+  expect rig.list_leap("2020-06-02T00:00:00Z", kind)
+  expect rig.offset() == 0s and rig.read().doubt == 48h + kind.seconds * 1s
 }
