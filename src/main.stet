@@ -12,6 +12,7 @@ import ./accuracy { Reading }
 import ./answer { Service }
 import ./confirmation
 import ./in_force { Current, InForce }
+import ./leap_watch
 import ./local_clock { LocalClock, Machine }
 import ./options as command_line { Options }
 import ./server
@@ -22,6 +23,7 @@ import ./upstream_clock { Followed, UpstreamClock }
 fn main() {
   options = cli.read<Options>("smeard")
   schedule = command_line.load_schedule(options.leaps.path(), options.window)
+  command_line.log_if_expired(options.leaps.path(), schedule)
   with InForce = Current(Service { schedule, policy: options.policy(), pace: options.pace() }) {
     match (options.confirmed, options.script, options.upstream) {
       (some(file), none, none) => serve_local_clock(options, file.path())
@@ -48,7 +50,10 @@ fn serve_local_clock(options: Options, file: Path) {
         options.listen,
         () => Machine.read(InForce.service().schedule, local_clock.sample()),
       ),
-      () => confirmation.watch(file),
+      () => tasks.cancel_when(
+        () => confirmation.watch(file),
+        () => leap_watch.watch(options, (from, to, now) => Machine.change_list(from, to, now)),
+      ),
     )
   }
 }
@@ -60,12 +65,16 @@ fn serve_upstream(options: Options, peer: settings.Peer) {
     serve(
       options.listen,
       () => Followed.read(InForce.service().schedule, local_clock.sample()),
-      until: () => tasks.cancel_when(
-        () => upstream.follow(peer, options.upstream_interval),
-        wait_for_term,
-      ),
+      until: () => tasks.cancel_when(() => follow_upstream(options, peer), wait_for_term),
     )
   }
+}
+
+fn follow_upstream(options: Options, peer: settings.Peer) {
+  tasks.cancel_when(
+    () => upstream.follow(peer, options.upstream_interval),
+    () => leap_watch.watch(options, (from, to, now) => Followed.change_list(from, to, now)),
+  )
 }
 
 // Returns none if the server is told to stop while it waits.

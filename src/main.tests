@@ -4,9 +4,10 @@ import tasks
 import time { Date }
 import server/scenarios {
   becomes_true, checkpoint, kill, start_command, move_clock, run_command, send_sigterm, start,
-  udp_connect_to, wait, write_bytes, write_file, reload_config,
+  udp_connect_to, wait, write_bytes, write_file, reload_config, remove_file,
 }
 import ./client { Reply, request, utc }
+import ./sample_lists { close_leaps, list_a, list_b, list_c }
 
 with scenarios
 
@@ -25,10 +26,15 @@ const published_lines: List<Text> = [
 ]
 
 // Starts the server with these extra options, three seconds before the scenario begins at `date`.
-fn with_server(date: Str = "2020-06-01T00:00:00Z", options: Str = "", scenario: fn()) {
+fn with_server(
+  date: Str = "2020-06-01T00:00:00Z",
+  options: Str = "",
+  leaps: Str = leap_file,
+  scenario: fn(),
+) {
   sim.set_max_delay(0ms)  // These tests depend on exact times.
   arguments = "{usual_options} {options}"
-  files: List<(Str, [u8])> = [("leaps", leap_file)]
+  files: List<(Str, [u8])> = [("leaps", leaps)]
   scenarios.run(main, autostart: false, settings: arguments.words().list(), files: files, () => {
     move_clock(utc(date) - 3s - Clock.now().round_down(1ms))
     start([])
@@ -800,5 +806,151 @@ test "clients at one address share its burst, and each gets its own timestamp ba
 
     expect replies.map(reply => reply.origin) == [0, 1, 2, 3, 4]
     expect replies.count(is_kiss) == 2
+  })
+}
+
+// The scene begins at `date`, on a server that has just started with this list.
+fn with_list(leaps: Str, date: Str = "2027-06-30T10:00:00Z", options: Str = "", scenario: fn()) {
+  with_server(date, "--burst 1000 {options}", leaps, scenario)
+}
+
+// Returns five seconds later.
+fn list_comes(date: Str, leaps: Str) {
+  wait_until(date)
+  write_file("leaps", leaps)
+  wait(5s)
+}
+
+// How far the time is then ahead of the machine's date, to the nearest millisecond, and its error.
+fn told_at(date: Str) -> (Duration, Duration?) {
+  wait_until(date)
+  reply = ask()
+  ((reply.time() + 500us).round_down(1ms) - utc(date), vouched_error(reply))
+}
+
+fn times_logged(text: Str) -> Int { scenarios.server_log(0).count(line => line.contains(text)) }
+
+fn lists_taken() -> Int { times_logged("took a new leap list") }
+
+test "a new list's leap is smeared, and the error goes on growing from the last confirmation" {
+  is_confirmed = each(true, false)
+  with_list(list_a, () => {
+    if is_confirmed { confirm() }
+    list_comes("2027-06-30T11:00:00Z", list_b)
+    expect times_logged("took a new leap list, with 2 leaps, which expires at 2027-12-28") == 1
+    expect told_at("2027-06-30T11:00:05Z") == (0s, if is_confirmed { some(64ms) } else { none })
+    expect told_at("2027-06-30T18:00:00Z")
+      == (-250ms, if is_confirmed { some(442ms) } else { none })
+    expect is_unconfirmed() == not is_confirmed and lists_taken() == 1
+  })
+}
+
+test "a leap that a new list withdraws isn't smeared" {
+  with_list(list_b, () => {
+    confirm()
+    list_comes("2027-06-30T11:00:00Z", list_c)
+    expect told_at("2027-06-30T18:00:00Z") == (0s, some(442ms))
+    expect told_at("2027-07-01T00:00:00Z") == (0s, some(766ms))
+    expect told_at("2027-07-01T01:00:00Z") == (0s, some(820ms))
+  })
+}
+
+test "a list that can't be used is logged and changes nothing, and a later one is taken" {
+  (leaps, options, why) = each<(Text?, Str, Str)>(
+    (none, "", "no such file"),
+    (some(""), "", "is empty"),
+    (some(list_b.first_bytes(list_b.size - 20)), "", "the hash is wrong"),
+    (some(list_b.replace("4038940800", "4038940801")), "", "the hash is wrong"),
+    (some(close_leaps), "--window 48h", "overlaps"),
+  )
+  is_mended = options == "" and each(true, false)
+  with_list(list_a, options: options, () => {
+    confirm()
+    wait_until("2027-06-30T11:00:00Z")
+    if leaps is some(text) { write_file("leaps", text) } else { remove_file("leaps") }
+    expect told_at("2027-06-30T11:00:05Z") == (0s, some(64ms)) and times_logged(why) > 0
+    if is_mended { list_comes("2027-06-30T11:30:00Z", list_b) }
+    expect lists_taken() == if is_mended { 1 } else { 0 }
+    expect told_at("2027-06-30T18:00:00Z") == (if is_mended { -250ms } else { 0s }, some(442ms))
+  })
+}
+
+test "a confirmation that lapsed counts again while the list in force rules the leap out" {
+  with_list(list_a, "2027-06-30T23:00:00Z", () => {
+    confirm()
+    wait_until("2027-06-30T23:59:58Z")
+    expect is_unconfirmed()
+    list_comes("2027-07-01T01:00:00Z", list_c)
+    expect told_at("2027-07-01T01:00:05Z") == (0s, some(118ms))
+    expect times_logged("lapsed") == 1 and times_logged("the list expired at 2027-06-28") == 1
+    list_comes("2027-07-01T01:01:00Z", list_a)
+    expect is_unconfirmed() and lists_taken() == 2
+    expect times_logged("lapsed") == 2 and times_logged("the list expired at 2027-06-28") == 2
+  })
+}
+
+test "a confirmation never lapses if a new list rules the leap out in time" {
+  with_list(list_a, "2027-06-30T23:00:00Z", () => {
+    confirm()
+    list_comes("2027-06-30T23:30:00Z", list_c)
+    expect told_at("2027-07-01T00:00:00Z") == (0s, some(64ms))
+    expect told_at("2027-07-01T01:00:05Z") == (0s, some(118ms)) and times_logged("lapsed") == 0
+  })
+}
+
+test "a confirmation that was ignored stays ignored under a new list" {
+  with_list(list_a, "2027-06-30T23:59:00Z", () => {
+    wait(2m)
+    write_file("confirmed", "2027-06-30T23:59:30Z")
+    list_comes("2027-07-01T00:02:00Z", list_c)
+    reload_config([])
+    wait(5s)
+    expect lists_taken() == 1 and times_logged("ignored the confirmation") == 1 and is_unconfirmed()
+  })
+}
+
+test "only a list with other leaps or another expiry is new" {
+  with_list(list_a, "2027-03-01T00:00:00Z", () => {
+    reload_config([])
+    list_comes("2027-03-01T00:00:10Z", "# Another comment\n{list_a}")
+    expect lists_taken() == 0
+    list_comes("2027-03-01T00:00:20Z", list_b)
+    expect lists_taken() == 1
+    list_comes("2027-03-01T00:00:30Z", "3644697600 36\n3692217600 37\n")
+    expect times_logged("took a new leap list, with 1 leap and no expiry") == 1
+    expect lists_taken() == 2 and times_logged("expired") == 0
+  })
+}
+
+test "a list that comes while the server waits to listen is taken once it does" {
+  with_list(list_a, "2027-03-01T00:00:00Z", () => {
+    send_sigterm()
+    source = each("--confirmed confirmed", "--upstream 127.0.0.1:123")
+    process = start_command("--listen 127.0.0.1:8090 --leaps leaps {source}")
+    wait(1s)
+    write_file("leaps", list_b)
+    wait(6s)
+    expect process.stderr().count("took a new leap list") == 1
+  })
+}
+
+test "a script keeps the list that it started with" {
+  script = "0s set 2027-06-30T10:00:00Z\n0s confirm\n20s speed 3600\n28s speed 0"
+  arguments = "--listen 127.0.0.1:8090 --leaps leaps --script script"
+  files: List<(Str, [u8])> = [("leaps", list_a), ("script", script)]
+  scenarios.run(main, settings: arguments.words().list(), files: files, () => {
+    wait(5s)
+    write_file("leaps", list_b)
+    wait(25s)
+    expect ask().time() == utc("2027-06-30T18:00:20Z") and lists_taken() == 0
+  })
+}
+
+test "a new list earns a client no more requests" {
+  with_server("2027-03-01T00:00:00Z", "--min-interval 60s", list_a, () => {
+    for _ in 0..8 { expect not is_kiss(ask()) }
+    write_file("leaps", list_b)
+    wait(10s)
+    expect lists_taken() == 1 and is_kiss(ask())
   })
 }

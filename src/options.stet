@@ -53,12 +53,14 @@ pub fn load_schedule(file: Path, window: Window) -> Schedule {
     fail config.exit_error(2, "{file}: {e}")
   }
 
-  if list.expires is some(expiry) and expiry <= Clock.now() {
-    Log.line("{file}: the list expired at {expiry}, so it may lack a leap second")
-  }
-
   Schedule(list.leaps, window.seconds(), list.expires) catch e {
     fail config.exit_error(2, "{file}: {e}")
+  }
+}
+
+pub fn log_if_expired(file: Path, schedule: Schedule) {
+  if schedule.expires is some(expiry) and expiry <= Clock.now() {
+    Log.line("{file}: the list expired at {expiry}, so it may lack a leap second")
   }
 }
 

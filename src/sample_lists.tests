@@ -1,0 +1,40 @@
+// Leap lists in the published form, whose hashes were worked out with another program.
+
+// The leap of 2016. It expires on 2027-06-28.
+pub const list_a = """
+  #$ 3992371200
+  #@ 4023129600
+  3644697600 36
+  3692217600 37
+  #h 7ef2b548 3ead3fb0 b236f167 a24cd80e 16202f02
+  """
+
+// That leap, and a second inserted at the end of 2027-06-30. It expires on 2027-12-28.
+pub const list_b = """
+  #$ 4008182400
+  #@ 4038940800
+  3644697600 36
+  3692217600 37
+  4023388800 38
+  #h 40124a22 e1017c13 1753aeb0 cf958763 523000cf
+  """
+
+// Only the leap of 2016. It expires on 2027-12-28.
+pub const list_c = """
+  #$ 4008182400
+  #@ 4038940800
+  3644697600 36
+  3692217600 37
+  #h 2b625f5f 59bbda70 179d164e 84228c8d bdf2fc8d
+  """
+
+// Leaps at the ends of 2016, 2027-12-30 and 2027-12-31. It expires on 2028-06-28.
+pub const close_leaps = """
+  #$ 4008182400
+  #@ 4054752000
+  3644697600 36
+  3692217600 37
+  4039200000 38
+  4039286400 39
+  #h fc963ee2 fb844191 fa8a38e8 9e7dd377 bc3dc275
+  """
