@@ -2,10 +2,12 @@
 import sim
 import server/scenarios {
   HostProcess, move_clock, run_command, start_command, udp_connect_to, wait, write_bytes,
+  write_file,
 }
 import ./client { Reply, request, utc }
 import ./fake_upstream { Response, World }
 import ./main
+import ./sample_lists { list_a, list_b, list_c }
 
 with scenarios, World = fake_upstream.new_world()
 
@@ -525,5 +527,71 @@ test "whatever happens, the time is within its error, and only jumps at a logged
     }
 
     expect request_times() == List.filled_by(turns.size + 1, index => index * 2s)
+  })
+}
+
+fn list_comes(elapsed: Duration, leaps: Str) {
+  wait_until(elapsed)
+  write_file("leaps", leaps)
+}
+
+fn lists_taken(server: HostProcess) -> Int { times_logged(server, "took a new leap list") }
+
+test "a new list's leap is smeared, and the asking keeps to its timetable" {
+  with_server(Setup { date: "2027-06-30T10:00:00Z", leaps: list_a }, server => {
+    World.insert_leap(utc("2027-07-01T00:00:00Z"))
+    list_comes(1h, list_b)
+    midnight = 14h
+    hours = List.filled_by(27, hour => (hour + 1) * 1h + 1s)
+    near_midnight = List.filled_by(400, quarters => midnight - 20s + quarters * 250ms)
+    for at in Set.of([1h + 5s] + hours + near_midnight).keys().sorted() {
+      wait_until(at)
+      if at == midnight { move_clock(-1s) }
+      told = ask_at(at)
+      expect told.is_synchronized() and told.error <= 12ms
+      if at == 8h + 1s { expect is_about(told.ahead, -250ms) }
+      if at == 20h + 1s { expect is_about(told.ahead, 250ms) }
+      if at == 27h + 1s { expect is_about(told.ahead, 0s) }
+    }
+
+    expect request_times() == List.filled_by(27 * 3600 / 64 + 1, index => index * 64s)
+    expect changes_logged(server) == [true] and times_logged(server, "lapsed") == 0
+    expect lists_taken(server) == 1
+  })
+}
+
+test "a slew goes on under a new list, even one with other past leaps" {
+  leaps = each<Text>(list_b, "3550089600 35\n{leap_of_2016}", "3692217600 37")
+  with_server(Setup { date: "2027-03-01T00:00:00Z", leaps: list_a }, server => {
+    wait_until(1s)
+    World.respond_with([Response { ahead: -100ms }])
+    wait_until(65s)
+    World.respond_with([])
+    list_comes(114s, leaps)
+    told = ask_at(164s)
+    expect told.has(-50ms, 61.5ms) and told.is_synchronized() and lists_taken(server) == 1
+    expect client.moment_of(told.reply.reference) == utc("2027-03-01T00:01:04Z")
+  })
+}
+
+test "a new list doesn't undo a kiss" {
+  (code, times) = each<(Str, List<Duration>)>(("DENY", [0s]), ("RATE", [0s, 128s]))
+  setup = Setup { date: "2027-03-01T00:00:00Z", leaps: list_a, responses: [kiss(code)] }
+  with_server(setup, server => {
+    list_comes(10s, list_b)
+    wait_until(200s)
+    expect lists_taken(server) == 1 and request_times() == times
+  })
+}
+
+test "an answer that lapsed counts again once a new list rules the leap out" {
+  with_server(Setup { date: "2027-06-30T23:00:00Z", leaps: list_a }, server => {
+    wait_until(1s)
+    World.respond_with([])
+    expect ask_at(2h).is_unconfirmed()
+    list_comes(2h, list_c)
+    told = ask_at(2h + 5s)
+    expect told.has(0s, 118ms) and told.is_synchronized()
+    expect changes_logged(server) == [true, false, true]
   })
 }
