@@ -1,37 +1,65 @@
 // Has a running server take each new list from the --leaps file.
 import settings
+import tasks
 import ./in_force { InForce }
 import ./local_clock { Sample }
 import ./options as command_line { Options }
 import ./smear { Schedule }
 
+// The latest usable list, for as long as the clock can't be carried over to it.
+shared port Waiting = Slot { list, set }
+
+type Slot { held: Frozen<Schedule>? = none }
+
+fn Slot.list(self) -> Frozen<Schedule>? { @held }
+
+fn Slot.set(edit self, take list: Frozen<Schedule>?) { @held = list }
+
 // Returns when it's canceled. `change_list` carries the clock over from one list to the next, or
 // returns false.
-pub fn watch(options: Options, change_list: nonblocking fn(Schedule, Schedule, Sample) -> Bool) {
+pub fn watch(
+  options: Options,
+  change_list: concurrent nonblocking fn(Schedule, Schedule, Sample) -> Bool,
+) {
   file = options.leaps.path()
-  settings.on_reload(
-    [file],
-    1s,
-    _ => command_line.load_schedule(file, options.window),
-    next => {
-      if not offer(file, next, change_list) {
-        Log.line("{file}: the new list would move the served time")
-      }
-    },
-  )
+  with Waiting = Slot {} {
+    tasks.cancel_when(
+      () => settings.on_reload(
+        [file],
+        1s,
+        _ => command_line.load_schedule(file, options.window),
+        next => {
+          is_known = Waiting.list()?.value == next
+          offer(file, Frozen.of(next), change_list)
+          if Waiting.list() is not none and not is_known {
+            Log.line("{file}: the new list has to wait, since taking it now would move the time")
+          }
+        },
+      ),
+      () => {
+        while tasks.sleep(1s) is :woke {
+          if Waiting.list() is some(next) { offer(file, next, change_list) }
+        }
+      },
+    )
+  }
 }
 
-// Returns whether `next` is now in force. Nothing here waits, so the clock and the list change
-// together.
+// Puts `next` in force, or else leaves it waiting. No other task runs meanwhile, so the clock and
+// the list change together.
 fn offer(
   file: Path,
-  next: Schedule,
-  change_list: nonblocking fn(Schedule, Schedule, Sample) -> Bool,
-) -> Bool {
+  next: Frozen<Schedule>,
+  change_list: concurrent nonblocking fn(Schedule, Schedule, Sample) -> Bool,
+) {
+  Waiting.set(none)
   service = InForce.service()
-  if next == service.schedule { return true }
-  if not change_list(service.schedule, next, local_clock.sample()) { return false }
-  InForce.replace_list(next)
+  if next.value == service.schedule { return }
+  if not change_list(service.schedule, next.value, local_clock.sample()) {
+    return Waiting.set(next)
+  }
+
+  InForce.replace_list(next.value)
   count = next.leaps.size
   noun: Literal = if count == 1 { "leap" } else { "leaps" }
   if next.expires is some(expiry) {
@@ -40,6 +68,5 @@ fn offer(
     Log.line("took a new leap list, with {count} {noun} and no expiry")
   }
 
-  command_line.log_if_expired(file, next)
-  true
+  command_line.log_if_expired(file, next.value)
 }

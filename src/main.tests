@@ -954,3 +954,49 @@ test "a new list earns a client no more requests" {
     expect lists_taken() == 1 and is_kiss(ask())
   })
 }
+
+test "a list that would turn the time back waits, and is taken once it no longer would" {
+  with_list(list_a, options: "--max-error 5s", () => {
+    confirm()
+    list_comes("2027-06-30T17:59:55Z", list_b)
+    expect told_at("2027-06-30T18:00:00Z") == (0s, some(442ms))
+    reload_config([])
+    wait_until("2027-07-01T00:00:00Z")
+    move_clock(-1s)
+
+    // The window is over, but the server's clock has counted straight through the leap.
+    expect told_at("2027-07-01T13:00:00Z") == (1s, none)
+    expect times_logged("has to wait") == 1 and lists_taken() == 0
+    var previous = ask().time()
+    write_file("confirmed", "2027-07-01T13:00:00Z")
+    for _ in 0..40 {
+      wait(100ms)
+      time = ask().time()
+      expect time >= previous
+      previous = time
+    }
+
+    expect told_at("2027-07-01T13:00:05Z") == (0s, some(10ms)) and lists_taken() == 1
+  })
+}
+
+test "a list that waits is replaced by the next usable file, and by no other" {
+  (leaps, taken) = each<(Str, List<Int>)>((list_a, []), (list_c, [1]), ("damaged", [2]))
+  with_list(list_a, "2027-06-30T23:59:00Z", "--window 10m", () => {
+    list_comes("2027-06-30T23:59:10Z", list_b)
+    list_comes("2027-06-30T23:59:20Z", leaps)
+    wait_until("2027-07-01T00:01:00Z")
+    confirm()
+    wait_until("2027-07-01T00:05:02Z")
+    expect lists_taken() == taken.size
+    for count in taken { expect times_logged("with {count} leap") == 1 }
+  })
+}
+
+test "a leap that's withdrawn during its smear gives way to plain UTC at once" {
+  with_list(list_b, () => {
+    confirm()
+    list_comes("2027-06-30T17:59:55Z", list_c)
+    expect told_at("2027-06-30T18:00:00Z") == (0s, some(442ms)) and lists_taken() == 1
+  })
+}

@@ -595,3 +595,22 @@ test "an answer that lapsed counts again once a new list rules the leap out" {
     expect changes_logged(server) == [true, false, true]
   })
 }
+
+test "a list that adds or withdraws a leap during its window waits until that's over" {
+  (leaps, next, has_leap) =
+    each<(Text, Text, Bool)>((list_a, list_b, true), (list_b, list_c, false))
+  with_server(Setup { date: "2027-06-30T23:30:00Z", leaps, options: "--window 2h" }, server => {
+    if has_leap { World.insert_leap(utc("2027-07-01T00:00:00Z")) }
+    var previous = ask_at(5s)
+    list_comes(5s, next)
+    for seconds in 15..5420 by 10 {
+      told = ask_at(seconds * 1s)
+      expect (told.reply.time() - previous.reply.time() - 10s).abs() < 7ms
+      expect lists_taken(server) == if seconds < 5400 { 0 } else { 1 }
+      previous = told
+    }
+
+    expect previous.has(0s, 10.5ms) and previous.is_synchronized()
+    expect times_logged(server, "has to wait") == 1 and times_logged(server, "step") == 0
+  })
+}
