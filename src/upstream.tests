@@ -469,12 +469,23 @@ type Tenths = Int where 0 <= it <= 4
 type Drift = Int where -999 <= it <= 999
 type Nap = short | long
 
+table NewList       | text: Str {
+  first             | leap_of_2016
+  fewer_past_leaps  | "3692217600 37"
+  more_past_leaps   | "3550089600 35\n3644697600 36\n3692217600 37"
+  future_leap       | list_b
+  inserted_just_now | "3692217600 37\n3799958400 38"
+  deleted_just_now  | "3692217600 37\n3799958400 36"
+  damaged           | "3692217600"
+}
+
 // What happens in one interval.
 type Turn =
   | answer(ahead: Sixteenths, way_out: Tenths, hold: Tenths, way_back: Tenths)
   | forgery  // it doesn't echo the request, and nor does the kiss that follows it
   | sleep(Nap)
   | set_date(is_ahead: Bool)
+  | new_list(NewList)
 
 type Turns = List<Turn> where it.size <= 24
 
@@ -512,6 +523,7 @@ test "whatever happens, the time is within its error, and only jumps at a logged
           unseen = 1ms
         }
         :set_date(is_ahead) => move_clock(if is_ahead { 1h } else { -1h })
+        :new_list(list) => write_file("leaps", list.text)
       }
 
       for quarter in 0..4 {

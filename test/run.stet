@@ -13,6 +13,7 @@ fn main() {
   try_local_clock(port)
   try_scripted_leap(port)
   try_upstream(port)
+  try_new_lists(port)
 }
 
 fn try_local_clock(port: net.Port) {
@@ -71,7 +72,7 @@ fn try_upstream(port: net.Port) {
           if Clock.monotonic() > deadline { panic("it didn't follow the upstream") }
         }
       },
-      () => answer_an_hour_ahead(upstream),
+      () => answer_ahead(upstream, 1h),
     )
 
     before = Clock.now() + 1h
@@ -84,11 +85,45 @@ fn try_upstream(port: net.Port) {
   })
 }
 
-fn answer_an_hour_ahead(socket: net.Socket) {
+// The upstream's only answer is from just before 2021, so it soon counts or not by the list's
+// expiry.
+fn try_new_lists(port: net.Port) {
+  upstream_port = net.Port.of(port.number() + 1) else panic("there's no next port")
+  :ok(upstream) = Udp.listen("127.0.0.1", upstream_port) else panic("the next port is taken")
+  options = "--upstream 127.0.0.1:{upstream_port} --upstream-interval 1024s --burst 1000000000"
+  with_server(port, options, socket => {
+    tasks.cancel_when(
+      () => wait_for_stratum(socket, 3),
+      () => answer_ahead(upstream, Moment.from_seconds(1_609_459_196) - Clock.now()),
+    )
+
+    io.save("leaps", "#@ 3818102400\n{leaps}")
+    wait_for_stratum(socket, 16)
+    io.open_to_write("leaps").write_at(0, "#@ 3833827200")
+    wait_for_stratum(socket, 3)
+    io.save("leaps", "#@ 3818102400\n{longest_list()}")
+    wait_for_stratum(socket, 16)
+  })
+}
+
+// A million leaps, one each day from 2030.
+fn longest_list() -> Text {
+  List.filled_by(1_000_001, day => "{4_102_444_800 + day * 86_400} {day % 2}").join("\n")
+}
+
+fn wait_for_stratum(socket: net.Socket, stratum: u8) {
+  deadline = Clock.monotonic() + 20s
+  while ask(socket, 1)[1] != stratum {
+    if Clock.monotonic() > deadline { panic("the stratum never became {stratum}") }
+    _ = tasks.sleep(10ms)
+  }
+}
+
+fn answer_ahead(socket: net.Socket, ahead: Duration) {
   loop {
     var request = List<u8>(), answer = List.filled(24, u8(0))
     :ok(48, sender) = Udp.receive(socket, edit request, 1024) else return
-    micros = (Clock.now() + 1h).micros()
+    micros = (Clock.now() + ahead).micros()
     answer[0] = 0x24
     answer[1] = 2
     answer.extend(request[40..])
