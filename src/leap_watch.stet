@@ -1,4 +1,5 @@
 // Has a running server take each new list from the --leaps file.
+import error
 import settings
 import tasks
 import ./in_force { InForce }
@@ -27,7 +28,7 @@ pub fn watch(
       () => settings.on_reload(
         [file],
         1s,
-        _ => command_line.load_schedule(file, options.window),
+        _ => load(options),
         next => {
           is_known = Waiting.list()?.value == next
           offer(file, Frozen.of(next), change_list)
@@ -42,6 +43,16 @@ pub fn watch(
         }
       },
     )
+  }
+}
+
+// A file that takes more memory than the server may have is just one that can't be used.
+fn load(options: Options) -> Schedule {
+  file = options.leaps.path()
+  tasks.isolated(
+    () => command_line.load_schedule(file, options.window)
+  ) catch tasks.StopReport(stop) {
+    fail error.other("{file}: {stop}")
   }
 }
 

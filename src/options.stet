@@ -1,6 +1,8 @@
 // The command line, and the files that it names.
 import addr
 import cli
+import cores
+import error
 import io
 import net
 import settings
@@ -49,10 +51,13 @@ pub fn upstream_address(peer: settings.Peer) -> u32 {
 }
 
 pub fn load_schedule(file: Path, window: Window) -> Schedule {
-  list = leap_list.parse(read(file)) catch leap_list.BadList(e) {
+  // A long list takes a while, and a running server has to answer meanwhile.
+  text = read(file)
+  parsed = cores.compute(() => leap_list.parse(text)) catch leap_list.BadList(e) {
     fail config.exit_error(2, "{file}: {e}")
   }
 
+  list = parsed else fail error.other("{file}: the server is stopping")
   Schedule(list.leaps, window.seconds(), list.expires) catch e {
     fail config.exit_error(2, "{file}: {e}")
   }

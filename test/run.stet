@@ -85,8 +85,8 @@ fn try_upstream(port: net.Port) {
   })
 }
 
-// The upstream's only answer is from just before 2021, so it soon counts or not by the list's
-// expiry.
+// The upstream's only answer is from just before 2021. So from then on, the stratum shows whether
+// the list in force expires before that midnight or after it.
 fn try_new_lists(port: net.Port) {
   upstream_port = net.Port.of(port.number() + 1) else panic("there's no next port")
   :ok(upstream) = Udp.listen("127.0.0.1", upstream_port) else panic("the next port is taken")
@@ -101,6 +101,9 @@ fn try_new_lists(port: net.Port) {
     wait_for_stratum(socket, 16)
     io.open_to_write("leaps").write_at(0, "#@ 3833827200")
     wait_for_stratum(socket, 3)
+    io.save("leaps", "\n".repeat(16 << 20))
+    _ = tasks.sleep(2s)
+    if ask(socket, 1)[1] != 3 { panic("the largest bad file changed the reply") }
     io.save("leaps", "#@ 3818102400\n{longest_list()}")
     wait_for_stratum(socket, 16)
   })
