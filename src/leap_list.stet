@@ -30,6 +30,8 @@ BadList is Shown {
 type Entry { midnight: Moment, tai_ahead: i32 }
 
 pub fn parse(text: Str) -> LeapList fails BadList {
+  claim never panics
+
   // The hash comes first, since it explains a bad line that's been cut or damaged.
   lines = text.lines()
   check_hash(lines)

@@ -302,6 +302,23 @@ pub fn LocalClock.note_lapse(edit self, schedule: Schedule, now: Sample) -> Bool
 // Carries the clock over from `schedule` to `next`. Returns false if that would turn the time back,
 // or make it jump into the middle of a smear.
 pub fn LocalClock.change_list(edit self, schedule: Schedule, next: Schedule, now: Sample) -> Bool {
+  claim if not result { identical(self, old self) }
+  claim if result {
+    schedule.smeared((old self).read(schedule, now).now) <= next.smeared(@read(next, now).now)
+  }
+
+  // A list is only refused if it would move the time.
+  claim if next.leaps == schedule.leaps and next.window == schedule.window { result }
+  claim if not result and @is_in_range(now) and @time(schedule, now) == @counted(schedule, now) {
+    next.smeared(@counted(next, now)) != schedule.smeared(@counted(schedule, now))
+  }
+
+  // A new list is never a confirmation, and never excuses a step for a leap that it doesn't have.
+  claim identical(self, LocalClock { ..old self, held_at: @held_at, stepped: @stepped })
+  claim if result {
+    @stepped == (old @stepped).filter(leap => next.leaps.has(leap))
+  }
+
   shift = next.atomic(@anchor.date).since_1970 - schedule.atomic(@anchor.date).since_1970
   carried = LocalClock { ..self, held_at: @held_at.map(held => held.plus(shift)) }
   time = carried.time(next, now)

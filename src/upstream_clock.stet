@@ -159,6 +159,24 @@ pub fn UpstreamClock.change_list(
   next: Schedule,
   now: Sample,
 ) -> Bool {
+  claim if not result { identical(self, old self) }
+
+  // A new list never turns the time back, and doesn't move it at all once it has been set.
+  claim if result {
+    before = schedule.smeared((old self).read(schedule, now).now)
+    after = next.smeared(@read(next, now).now)
+    if @course is none { after >= before } else { after == before }
+  }
+
+  claim if next.leaps == schedule.leaps and next.window == schedule.window { result }
+
+  // It's never a confirmation: the last answer keeps its age and its error.
+  claim (@course is none) == (old @course is none) and @large_gaps == old @large_gaps
+  claim if @course is some(kept) and (old @course) is some(last) {
+    kept.began == last.began
+      and kept.answer == Measurement { ..last.answer, time: kept.answer.time }
+  }
+
   course = @course else return @machine.change_list(schedule, next, now)
 
   // After a sleep, a leap may lie between the count and the answer, so each has its own shift.
