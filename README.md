@@ -31,16 +31,32 @@ present date than the server has been running. So make your check once the serve
 | `--min-interval` | 8s | How often it earns another. With none left, it gets a `RATE` kiss-o'-death |
 
 The machine's own clock may step for a leap or ignore it, but **mustn't smear or slew it**, or the
-second is taken out twice. Don't let a client mix this server with ones that don't smear. The leap
-list is read at the start, so restart the server when you update it.
+second is taken out twice. Don't let a client mix this server with ones that don't smear.
 
-A published list, which has a `#$` line, has to have its `#h` hash too. If that's missing or wrong, the
-server exits with 2. To write or edit a list by hand, leave out both lines.
+A published list, which has a `#$` line, has to have its `#h` hash too. If that's missing or wrong at
+the start, the server exits with 2. To write or edit a list by hand, leave out both lines.
 
-An expired list is logged at the start, and still used. But each midnight UTC that begins 1 January or
+An expired list is logged when it's taken, and still used. But each midnight UTC that begins 1 January or
 1 July, is at or after the expiry and isn't a listed leap, is a *possible leap*. Nothing is smeared for
 one. From two seconds before it, by the server's own clock, the server is unconfirmed until you give
 it a check that was made at least two seconds after it. That goes for a script too.
+
+## Updating the leap list
+Replace the `--leaps` file, as a system update does. The server reads it again within five seconds of a
+change or a SIGHUP, unless it runs a script:
+
+    cp leap-seconds.list /usr/share/zoneinfo/leap-seconds.list.new
+    mv /usr/share/zoneinfo/leap-seconds.list.new /usr/share/zoneinfo/leap-seconds.list
+
+If the leaps or the expiry differ, it logs "took a new leap list". It keeps its confirmation, and one that
+had lapsed counts again if the new list rules that leap out. If the file is missing or can't be used, it
+logs why, at each of its tries, which slow to one a minute, and goes on with the list that it has.
+
+**Update the list before a new leap's window begins,** which by default is at noon UTC on its day. Later,
+the list would move the time, so the server logs that it "has to wait", and doesn't smear that leap. It
+takes the list once the window is over and it has had a confirmation, or a good answer, from after the
+leap. To join the smear sooner, restart it. A list that withdraws a leap waits in the same way. But unless
+an upstream has set the time, a list that moves it forward to plain UTC is taken at once.
 
 ## Following an upstream
 With `--upstream` in place of `--confirmed`, the server keeps itself right, and nobody has to confirm
@@ -69,6 +85,9 @@ exact rules.
   Nor is any that's missing from a list with no expiry, or from before the expiry. If the machine steps
   for such a leap, the second counts as error. If it doesn't, the server is a second off and says that
   it's synchronized. A handwritten list has no hash, so nothing notices if it has lost its last lines.
+- **Renaming a list into place is safer than rewriting it.** A handwritten one can be taken half
+  written, if the writer pauses. A rewrite that keeps both the file's size and its modification time is
+  only read after a SIGHUP.
 - **Sometimes only a restart gets a confirmation accepted.** If a confirmed server's machine ignores a
   listed leap, but had drifted so that it needs setting by less than half a second, true confirmations
   look like those of a date that nobody corrected. They're ignored, with "the date missed the leap".
@@ -150,6 +169,16 @@ hour a second:
 - A synchronized reply has the stratum after the one that the clock reports for its upstream, and that
   one's address. That the clock reports them rightly is only tested.
 
+**A new leap list**
+- Taking one never turns the served time back, and doesn't move it at all once an upstream has set it.
+  That's checked each time that a list is tried, and one that fails leaves the clock exactly as it was.
+- It's never a confirmation. The local clock keeps the confirmation that it had, and the moment that it
+  counts from. An upstream's last answer keeps its age and its own error. That the stated error and any
+  slew then go on as before is only tested.
+- The clock never refuses a list that differs only in its expiry. That it takes one with other leaps in
+  time is only tested.
+- Parsing a list never panics, whatever the text.
+
 **The replies**
 - No datagram, from any sender, can crash the server.
 - Each request that's parsed gets one reply. It's counted against its own sender's address, and gets
@@ -174,6 +203,8 @@ No index or sum in this project's code can be out of range. That doesn't cover t
   address and port within a second counts, and that the answer's fields and the round trip are read
   rightly. Served time is also compared with the true time, under generated answers, forgeries, drift
   and sleeps.
+- That a changed list is noticed, that the clock and the replies change to it together, that one which
+  waits is tried again, and that a file which can't be used changes nothing.
 - That each datagram is handed to the parser as it came.
 - That the server gives the clock fresh samples, for each request and once a second.
 - That the options reach the rules, reading the leap list, the script and the confirmation, and
