@@ -122,52 +122,59 @@ hour a second:
     tmp/main --listen 127.0.0.1:12300 --leaps /usr/share/zoneinfo/leap-seconds.list --script rehearsal
 
 ## What's proved
+The rules about the time and its error go by the leap list in force, and not by one that has to wait.
+Some are only proved for dates within 4,000 years of 1970. The proofs cover keeping the time and building
+a reply. That the server passes the time and its error from one to the other unchanged is only tested.
+
+The *date* is the machine's time of day, which can jump. The *steady clock* is its count of the time that
+has passed, which can't be set, and stops while the machine sleeps.
+
 **The time**
 - The smear never runs backward, for any leaps and window. It gives exactly UTC outside the windows,
-  and spreads the second evenly inside one. Each has the chosen length, and is centered on its leap.
+  and spreads the second evenly inside one. Each window has the chosen length, and is centered on its leap.
 - While the server runs, the local clock's time never runs backward, whatever the machine's date
   does, unless you confirm a date that's more than two seconds behind it.
-- Nor does it across a restart, unless the date is more than two seconds behind the last reply, which
-  one leap can't cause. That's why the server waits two seconds before it listens.
+- Nor does it across a restart with the same list and window, unless the date is more than two seconds
+  behind the last reply, smear aside. That's why the server waits two seconds before it listens. That one
+  leap can't leave the date so far behind is only tested.
 - A reply that gives the time has the clock's smeared time in it, in NTP's format.
 
 **The error**
 - A reply that gives the time says that it's synchronized exactly when the clock has a confirmation
-  that hasn't lapsed, and the error is within the limit. It then states that whole error: the base
-  error, the drift since the confirmation, any jump of the date, and how far the time is being held
-  ahead of a confirmed date, or else an upstream's error and the gap. While the rest stays the same,
-  each second of drift adds to it.
-- A confirmation has lapsed exactly when the server's clock is two seconds or less from a possible
-  leap, or past one, and it wasn't made at least two seconds after that leap. The reply then has the
-  largest error. Which midnights begin 1 January and 1 July is only tested.
+  that hasn't lapsed, and the error is within the limit. It then states that whole error.
+- The error has the base error, and the drift since the confirmation, which grows each second. On the
+  local clock it also has any jump of the date, and how far ahead the time is while it stands still.
+- A confirmation lapses exactly when the server's clock comes within two seconds of a possible leap,
+  unless it was made at least two seconds after that leap. Replies then have the largest error. Which
+  midnights begin 1 January and 1 July is only tested.
 - The local clock starts unconfirmed. It never takes the time that the file held at the start, or one
   that's further behind the date than the server has been running. That it's told rightly what the file
   held, and when the server started, is only tested.
-- On the local clock, the jump is all that the date has moved against the steady clock since the confirmation was read,
-  for dates within 4,000 years of 1970. But one jump of 0.9 to 1.1 seconds in the direction of each
-  leap since then has that second left out, whatever caused it.
+- On the local clock, the jump is how far the date has moved against the steady clock since the
+  confirmation was read, so opposite jumps cancel. At most one second is left out for each leap since
+  then, and only for a jump of 0.9 to 1.1 seconds in that leap's direction, whatever caused it.
 - A jump that may have come between your check and the reading of its confirmation is in the error
   too, to within 2 ms, or else the confirmation is ignored. That's for the jumps that show in the
   server's samples of the date, and it trusts that a time within ten seconds of the present date was
   checked in the last ten.
 
-**Following an upstream,** for times within 4,000 years of 1970
+**Following an upstream**
 - An answer is good exactly when it passes the tests in NOTES.md, and its time and error are as given
   there.
-- If the upstream's timestamps were within its stated error, and the steady clock has kept within
-  `--drift` since the request, the time before the smear is within its error of the truth. That holds
-  however the round trip was split, and during a slew. A sleep breaks the second condition, and that
-  it's then in the error is only tested.
+- The time, smear aside, is within its error of the truth, however the round trip was split, and while
+  a gap is being closed. That assumes that the upstream was within its own stated error, and that since
+  the request, the steady clock has kept within `--drift` and the list has been right about leaps. That
+  it also holds after a sleep, or just after a new list, is only tested.
 - The first good answer sets the time, or leaves it standing if it's up to two seconds behind. A later
   one doesn't move it, unless it's the third in a row with a large gap and the three agree. The time then
   steps to it. That the step is logged, and that a leap alone causes none, is only tested.
-- Between answers, served time never runs backward. Once it's moving, the time before the smear keeps
+- Between answers, served time never runs backward. Once it's moving, the time, smear aside, keeps
   within 500 microseconds a second of the steady clock. A gap of up to two seconds shrinks at that rate
   until it's gone, and a larger one stays.
 - Only a datagram of at least 48 bytes and mode 4 that echoes the request just sent is handed to the
   clock, or obeyed as a kiss.
-- A synchronized reply has the stratum after the one that the clock reports for its upstream, and that
-  one's address. That the clock reports them rightly is only tested.
+- A synchronized reply has the upstream's address, and its stratum plus one. That the clock remembers
+  those rightly is only tested.
 
 **A new leap list**
 - Taking one never turns the served time back, and doesn't move it at all once an upstream has set it.
@@ -175,18 +182,19 @@ hour a second:
 - It's never a confirmation. The local clock keeps the confirmation that it had, and the moment that it
   counts from. An upstream's last answer keeps its age and its own error. That the stated error and any
   slew then go on as before is only tested.
-- The clock never refuses a list that differs only in its expiry. That it takes one with other leaps in
-  time is only tested.
-- Parsing a list never panics, whatever the text.
+- A list that differs only in its expiry never has to wait. That one with other leaps is taken in time is
+  only tested, and REVIEWS.md has a case where it never is.
+- No text can crash the list's parser, given enough memory.
 
 **The replies**
-- No datagram, from any sender, can crash the server.
+- No client's datagram can crash the server. Nor can reading an upstream's answer, judging it or setting
+  the clock by it. That obeying a kiss and logging don't crash it is only tested.
 - Each request that's parsed gets one reply. It's counted against its own sender's address, and gets
   the time unless the rate limiter refuses it.
 - The rate limiter never refuses an address that's new, or that has waited an interval since its last
   request, whatever other addresses send.
-- Whatever is sent is 48 bytes, goes to the latest sender, echoes the transmit timestamp of the
-  request that was just parsed, and isn't itself a request. Nothing shorter counts as a request.
+- Every reply is 48 bytes, goes to the request's sender, echoes its transmit timestamp, and isn't itself
+  a request. Nothing shorter counts as a request.
 
 No index or sum in this project's code can be out of range. That doesn't cover the libraries.
 
