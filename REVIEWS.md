@@ -66,3 +66,73 @@ README.md or NOTES.md names all of these but the last. I saw each, and each coul
 - **A confirmation can turn time back,** by 5 s for a date that was set back 5 s.
 - **A confirmation file that's rewritten in place every second isn't read.** The server logs that "a file
   keeps changing", and stays unsynchronized. README.md shows a rename, but doesn't say that it matters.
+
+## 2027-01-06, a second review, at a8f5c53
+The code is the same, so the three bugs above are still open. Lists A, B and C are as above, but without
+their `#$` and `#h` lines on the built server. D is the list of bug 1 above, which deletes a second.
+
+### What I tried
+- **The built server:** a confirmation file that's a link, a pipe, a folder or junk, or whose folder comes
+  and goes; such files at the start; files that are mended after 70 s of failures; one SIGHUP for both
+  files, and one under a script; 16 MB lists, a million leaps, and SIGTERM during a parse; handwritten
+  lists; `23:59:60` in scripts; 20,000 polls a second from one address; IPv6; and two servers on one port.
+- **An upstream on real sockets:** one that's closed, sends a flood of junk, is the server itself or is
+  another smeard; odd addresses; and a server that's suspended for up to 3 s during a round trip.
+- **The real main on a simulated clock,** in tests that I didn't commit: the gaps below, and 420 runs in
+  which an inserted or deleted leap is listed before, during or after its window. They varied when the
+  machine stepped, how wrong its date was, and when confirmations or answers came. In each, the list was
+  taken, time never went back, and synchronized replies under the new list were within their error.
+
+### Bugs, worst first
+Each needs an unusual setup. I found none in ordinary use.
+
+**4. If the list is a pipe or a device when the server starts to listen, later lists are never noticed.**
+- Input: `mkfifo leaps`, start with `--leaps leaps` and an upstream, and write A to the pipe. Three
+  seconds after the server listens, rename an ordinary file that holds B over it.
+- Right: B is taken within five seconds. The ticket says that after a file that can't be used, the
+  server "still takes a later one".
+- Seen: nothing is taken or logged in 15 s. A SIGHUP logs that the ordinary file "is a pipe, which can
+  only be read once", and so does another after C comes. So only a restart gets the next leap smeared.
+- It's the same if the server starts on an ordinary file, and a pipe replaces that a second later. If
+  that's done to the `--confirmed` file, no later confirmation is read. With `ln -sf /dev/null leaps` in
+  place of the pipe, a SIGHUP does get B taken, but C is then missed too, and nothing is logged.
+
+**5. A leap turns time back across a restart, if the new server is started before the old one stops.**
+Seen on the simulated clock. An operator might do that to avoid the two seconds without answers.
+- Input: use D and `--window 20s`, and confirm at 23:50 on 2027-06-30. The machine ignores the leap. At
+  00:01:00 by its date, start a second server with the same options. Send the first SIGTERM 1.8 s later.
+- Right: no reply is earlier than the one before (SPEC.md, and rule 1). README.md calls that proved across
+  a restart with the same list and window, unless the date is over two seconds behind. Here it's one.
+- Seen: the old server gives 00:01:02.800, and 0.4 s later the new one gives 00:01:02.203, which is
+  **597 ms earlier.** That reply is unsynchronized, as it is after any restart.
+
+**6. README.md's command for confirming may never be read, if it's run twice a second.**
+- Input: on ext4, run `date -u +%FT%TZ > confirmed.new && mv confirmed.new confirmed` every 500 ms.
+- Right: "The server notices within two seconds" (README.md).
+- Seen: in two runs of four, none was read in 20 s or more, and the server stayed unsynchronized. Its log
+  said that "a file keeps changing". A third run stalled partway, and a fourth was fine, as was one at
+  once a second. The last is read once the loop stops. The first review saw this only without a rename.
+
+### For the owner to decide
+I saw each of these. README.md or NOTES.md names the first five, at least in part.
+- **An upstream's announcement of an unlisted leap isn't even logged.** With a list that has no expiry,
+  a machine that ignores the leap and `--upstream-interval 1024s`, the server is 1 s ahead at 00:15, and
+  synchronized with 24 ms of error.
+- **A second's sleep at a leap's step also gets a true confirmation ignored.** README.md says that the
+  sleep can be missed. The server is then 1 s slow and synchronized, with 20 ms of error, and a
+  confirmation of the machine's right date is refused, with "the date missed the leap".
+- **An old check vouches for a date that's wrongly set back to it.** Check at 10:00, let the date go from
+  11:00 back to 10:00, and then write the check. The server is an hour slow, with 10 ms of error.
+- **Setting the machine's date right unsynchronizes a server that follows an upstream.** A correction of
+  30 s counts as error until the next answer, up to 17 minutes later, though the served time is right.
+- **But if that date is left 30 s slow, a restart serves it,** as unsynchronized, until an answer comes.
+- **A handwritten list loses its expiry if it's indented.** With two spaces before each of A's lines, the
+  entries are read and the `#@` line isn't. A confirmation from 23:00 on 2027-06-30 then still counts at
+  01:00, across a possible leap, and nothing is logged at the start. Of two `#@` lines, the last wins.
+- **A handwritten list of just the new leap has no leaps,** since the first entry only starts the count.
+  README.md doesn't say so, and the number of leaps isn't logged at the start.
+- **An older confirmation replaces a newer one.** On a server that has run for 20 hours, writing a check
+  from its first minute just after a fresh one takes the error from 10 ms to 1.09 s, and unsynchronizes it.
+- **A list that expires while the server runs isn't logged then,** so the first warning is the lapse.
+- **A short window puts a deleted leap's smear further from UTC than README.md's "half a second".** At
+  midnight it's 556 ms behind with `--window 10s`, and 1 s behind with `--window 2s`.
