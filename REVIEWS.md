@@ -136,3 +136,98 @@ I saw each of these. README.md or NOTES.md names the first five, at least in par
 - **A list that expires while the server runs isn't logged then,** so the first warning is the lapse.
 - **A short window puts a deleted leap's smear further from UTC than README.md's "half a second".** At
   midnight it's 556 ms behind with `--window 10s`, and 1 s behind with `--window 2s`.
+
+## 2027-01-07, a third review, at 6466272
+The code is the same, so the six bugs above are still open. Lists A to D are as above.
+
+### What I tried
+- **The built server:** a file that's slow to open; a server that's suspended while clients poll; the time
+  to notice 20 confirmations; a confirmation during the wait to listen; `cp -p`, `tar x` and a writer that
+  pauses; closed or full standard streams; and the largest IPv6 datagram. Its memory and descriptors didn't
+  grow over 600,000 requests and 1,200 changes of the list.
+- **A release build:** twelve ways to replace a file, a link or a folder, including Kubernetes's, which
+  all worked as with `stet build`; and one core with 24 descriptors.
+- **The parser,** on 146,885 copies of tzdata's list, with a byte changed, added or dropped at each place.
+  Only the change of bug 2 was misread.
+- **The real main on a simulated clock,** in tests that I didn't commit: a leap's step that's split or
+  undone; a deleted leap that's listed late; a wrong first answer; and the gaps below.
+
+### Bugs, worst first
+Each needs an unusual setup. I found none in ordinary use.
+
+**7. While the list or the confirmation file is slow to open, no client is answered.**
+- Input: start with A, and confirm. Then have another process take a write lease on the list, as a file
+  server can for its client, and keep it for 55 s without changing the file. In Python, that's
+  `signal(SIGIO, SIG_IGN); fcntl(os.open("leaps", os.O_RDWR), F_SETLEASE, F_WRLCK); sleep(55)`. Send a
+  request 1.5 s later.
+- Right: an answer at once. The ticket says that with an unreadable file the server "goes on with the list
+  that it has", and that a list that isn't taken never stops the server (rule 14).
+- Seen: **the reply took 44.6 s,** until Linux broke the lease, and nothing was logged. It was synchronized,
+  with 11 ms of error, but its receive timestamp was as late, so a client that waited would work out an
+  offset of 22 s. SIGTERM took 44 s too.
+- It's the same in a release, for the `--confirmed` file, and with an upstream, which isn't asked meanwhile.
+  Under `--script` the reply came at once. I couldn't try a stalled disk or network mount.
+
+**8. A check from before a leap vouches for the time after it, under a list that has the leap.** Seen on
+the simulated clock.
+- Input: use `--confirmed`, and start with just the lines `3644697600 36` and `3692217600 37`. B comes at
+  23:10 on 2027-06-30, and has to wait. The machine ignores the leap. Check its date at 23:59:50, when it's
+  still right, and write that check 15 s later.
+- Right: README.md says that B is taken once the server "has had a confirmation… from after the leap", and
+  there's been none. If B is in force, the server is unsynchronized or within its error (rule 4). One that
+  starts with B ignores this check.
+- Seen: B is taken once the window is over. At 13:00 the server is **1 s ahead of UTC, and synchronized,
+  with 712 ms of error.** The first review's gap about a list that waits has the same result, but there B
+  isn't in force, and README.md's limit on a list with no expiry applies.
+
+**9. A client that keeps to its interval gets a `RATE` kiss after the server stalls.**
+- Input: send a request every 9 s, with the default of 8 s. Send the server SIGSTOP just before the first,
+  and SIGCONT 78 s later.
+- Right: the request at 81 s gets the time. Rule 6 says that if I don't poll too often, I'm never told to
+  back off.
+- Seen: it gets a kiss, and the one at 90 s gets the time. In another run, the last three of eleven
+  requests that had waited, 8.2 s apart, got kisses too.
+
+**10. With an upstream, an answer's second lapse isn't logged.** Seen on the simulated clock.
+- Input: start with A at 23:50 on 2027-06-30. The upstream answers once, and falls silent. C comes at
+  00:02, and A again at 00:04.
+- Right: two lapses are logged, as they are with `--confirmed`. NOTES.md says that each one is.
+- Seen: the replies are right, but only the lapse at midnight is logged. After A, the log just says that
+  the list has expired, and that the server is unsynchronized.
+
+**11. A script's `23:59:60` is a second late at a deleted leap.** It's unlikely to be written.
+- Input: use D and `--window 2s`, with the script `0s set 2027-06-30T23:59:60Z` and `0s speed 0`.
+- Right: that day has no such second, so it means midnight (NOTES.md).
+- Seen: the time that `set 2027-07-01T00:00:01Z` gives, and not that of `set 2027-07-01T00:00:00Z`.
+
+### For the owner to decide
+I saw each of these. README.md or NOTES.md gives the rule behind most of them.
+- **A list that's unpacked with a fixed modification time can be missed.** A and C have the same size. With
+  the same time too, neither `cp -p` nor `tar x` got C taken in ten seconds, and nothing was logged. README.md
+  warns of a rewrite, but `tar x` removes the file and makes another.
+- **A handwritten list is taken half written.** A writer that paused for 4 s before B's last entry had the
+  leap withdrawn, and then restored. Inside the window, that would be the first review's rollback.
+- **A late step for a leap unsynchronizes a server that follows an upstream.** With `--upstream-interval
+  1024s`, a step seven minutes late did so for 17 minutes, though the served time was right.
+- **A leap's step that's spread over one second works only by luck.** Ten steps of 100 ms were excused in one
+  run. In another, which began half a second later, they left the server unsynchronized.
+- **An upstream that smears goes unnoticed.** With both windows an hour long, the server is 774 ms behind
+  UTC at 23:53, where it should be 389 ms behind, and is synchronized with 14 ms of error.
+- **A fast drift is never stepped out.** On a machine that loses 600 microseconds a second, with `--drift
+  1000 --upstream-interval 1024s`, three large gaps never agree. After a day of good answers the server is
+  45 s slow, and unsynchronized. Four `RATE` kisses would lead to that interval too.
+- **From 2038, a machine that boots at 1970 doesn't smear.** It takes its upstream's time for 1902. At 18:00
+  before a listed leap it gives plain UTC, 250 ms from the smear, and is synchronized with 10 ms of error.
+- **One `DENY` is final.** The server is unsynchronized 19 hours later, though the upstream would answer.
+- **An unlisted leap can turn time back by over two seconds.** On top of a gap of 1.3 s, it caused a logged
+  step of 2.3 s.
+- **A sleep carries a confirmation across a possible leap.** With `--max-error 2h`, the server is still
+  synchronized at 00:30, after sleeping for an hour. That hour is in its error.
+- **A date that was once too far ahead spoils slow confirmations until it's reached.** After a date four days
+  ahead was put right, a true check that took 12 s to write was ignored an hour later.
+- **With `--burst 1`, a client that obeys the kiss is kissed again.** On a timetable of exactly 8 s, which
+  is the kiss's poll field, ordinary jitter got 2 of 12 requests refused.
+- **On the local clock, nothing is logged when the error passes the limit,** or when the date jumps by an
+  hour. So the log gives no sign that a confirmation is overdue. With an upstream, the change is logged.
+- **`--window` can't be over 184 days with the published list,** since the two leaps of 1972 then overlap.
+  The server exits with 2, though NOTES.md allows 365 days.
