@@ -7,7 +7,7 @@ import server/scenarios {
   udp_connect_to, wait, write_bytes, write_file, reload_config, remove_file,
 }
 import ./client { Reply, request, utc }
-import ./sample_lists { close_leaps, list_a, list_b, list_c }
+import ./sample_lists { close_leaps, list_a, list_b, list_c, list_n }
 
 with scenarios
 
@@ -998,5 +998,51 @@ test "a leap that's withdrawn during its smear gives way to plain UTC at once" {
     confirm()
     list_comes("2027-06-30T17:59:55Z", list_c)
     expect told_at("2027-06-30T18:00:00Z") == (0s, some(442ms)) and lists_taken() == 1
+  })
+}
+
+test "a check from before a waiting list's leap is ignored after it, and a later one counts" {
+  with_list(list_n, "2027-06-30T23:00:00Z", () => {
+    list_comes("2027-06-30T23:10:00Z", list_b)
+    wait_until("2027-07-01T00:00:05Z")
+    write_file("confirmed", "2027-06-30T23:59:50Z")
+    wait_until("2027-07-01T13:00:00Z")
+    expect is_unconfirmed() and times_logged("ignored the confirmation at 2027-06-30T23:59:50") == 1
+    wait_until("2027-07-01T13:00:30Z")
+    move_clock(-1s)
+    wait_until("2027-07-01T13:01:00Z")
+    confirm()
+    expect told_at("2027-07-01T13:01:10Z") == (0s, some(10ms)) and lists_taken() == 1
+  })
+}
+
+test "a check that was read after a leap doesn't count under a later list that has the leap" {
+  with_list(list_n, "2027-06-30T23:00:00Z", () => {
+    wait_until("2027-07-01T00:00:05Z")
+    write_file("confirmed", "2027-06-30T23:59:50Z")
+    list_comes("2027-07-01T13:00:00Z", list_b)
+    expect is_unconfirmed() and lists_taken() == 1 and times_logged("lapsed") == 1
+    list_comes("2027-07-01T13:00:10Z", list_c)
+    expect told_at("2027-07-01T13:00:15Z") == (0s, some(712ms))
+  })
+}
+
+test "a confirmation lapses at a waiting list's leap, and counts again once nothing waits" {
+  is_put_back = each(false, true)
+  with_list(list_n, () => {
+    list_comes("2027-06-30T12:00:05Z", list_b)
+    wait_until("2027-06-30T23:00:00Z")
+    confirm()
+    expect told_at("2027-06-30T23:59:57Z") == (0s, some(63ms))
+    wait_until("2027-06-30T23:59:58Z")
+    expect is_unconfirmed()
+    if is_put_back {
+      list_comes("2027-07-01T01:00:00Z", list_n)
+      expect told_at("2027-07-01T01:00:05Z") == (0s, some(118ms))
+    }
+
+    wait_until("2027-07-01T13:00:00Z")
+    expect is_unconfirmed() == not is_put_back
+    expect times_logged("lapsed") == 1 and lists_taken() == 0
   })
 }

@@ -1,4 +1,4 @@
-// Leap lists in the published form, whose hashes were worked out with another program.
+// Leap lists. The hashes of those in the published form were worked out with another program.
 
 // The leap of 2016. It expires on 2027-06-28.
 pub const list_a = """
@@ -27,6 +27,9 @@ pub const list_c = """
   3692217600 37
   #h 2b625f5f 59bbda70 179d164e 84228c8d bdf2fc8d
   """
+
+// Handwritten, with only the leap of 2016, and no expiry.
+pub const list_n = "3644697600 36\n3692217600 37\n"
 
 // Leaps at the ends of 2016, 2027-12-30 and 2027-12-31. It expires on 2028-06-28.
 pub const close_leaps = """

@@ -7,7 +7,7 @@ import server/scenarios {
 import ./client { Reply, request, utc }
 import ./fake_upstream { Response, World }
 import ./main
-import ./sample_lists { list_a, list_b, list_c }
+import ./sample_lists { list_a, list_b, list_c, list_n }
 
 with scenarios, World = fake_upstream.new_world()
 
@@ -624,5 +624,32 @@ test "a list that adds or withdraws a leap during its window waits until that's 
 
     expect previous.has(0s, 10.5ms) and previous.is_synchronized()
     expect times_logged(server, "has to wait") == 1 and times_logged(server, "step") == 0
+  })
+}
+
+test "an answer lapses at a waiting list's leap" {
+  with_server(Setup { date: "2027-06-30T22:59:00Z", leaps: list_n }, server => {
+    World.insert_leap(utc("2027-07-01T00:00:00Z"))
+    midnight = 61m
+    list_comes(5s, list_b)
+    wait_until(1m)
+    World.respond_with([])
+    expect ask_at(midnight - 3s + 1ms).is_synchronized()
+    expect ask_at(midnight - 2s + 1ms).is_unconfirmed()
+    wait(midnight + 13h - World.elapsed())
+    expect ask_at(midnight + 13h).is_unconfirmed()
+    expect times_logged(server, "lapsed") == 1 and lists_taken(server) == 0
+  })
+}
+
+// The second answer comes halfway through the inserted second, and reads like the second before.
+test "an answer from inside a leap doesn't count under a later list that has the leap" {
+  setup = Setup { date: "2027-06-30T23:58:56.5Z", leaps: list_n, options: "--window 2s" }
+  with_server(setup, server => {
+    World.insert_leap(utc("2027-07-01T00:00:00Z"))
+    wait_until(65s)
+    World.respond_with([])
+    list_comes(70s, list_b)
+    expect ask_at(2h).is_unconfirmed() and lists_taken(server) == 1
   })
 }
