@@ -28,6 +28,7 @@ pub shared port World = State {
   utc_now,
   pass_unseen,
   insert_leap,
+  set_leap,
   respond_with,
   requests,
   receive,
@@ -37,7 +38,7 @@ pub type State {
   began: MonotonicTime = MonotonicTime.distant_past(),
   utc_then: Moment = Moment.epoch(),
   drift: Int = 0,
-  leap: Moment? = none,  // a second is inserted before this midnight
+  leap: (Moment, Duration)? = none,  // a midnight, and what's added to the day before it
   responses: List<Response> = [],
   received: List<Request> = [],
 }
@@ -55,13 +56,16 @@ fn State.elapsed(self) -> Duration { Clock.monotonic() - @began }
 
 fn State.utc_now(self) -> Moment {
   counted = @utc_then + @elapsed() + @elapsed() * @drift / 1_000_000
-  if @leap is some(midnight) and counted >= midnight { counted - 1s } else { counted }
+  (midnight, added) = @leap else return counted
+  if counted >= midnight + min(added, 0s) { counted - added } else { counted }
 }
 
 // Time passes that the steady clock doesn't count, as when the machine sleeps.
 fn State.pass_unseen(edit self, time: Duration) { @utc_then += time }
 
-fn State.insert_leap(edit self, midnight: Moment) { @leap = midnight }
+fn State.insert_leap(edit self, midnight: Moment) { @set_leap(midnight, 1s) }
+
+fn State.set_leap(edit self, midnight: Moment, added: Duration) { @leap = (midnight, added) }
 
 // Each request from now on gets these, one after the other.
 fn State.respond_with(edit self, take responses: List<Response>) { @responses = responses }

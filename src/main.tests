@@ -7,7 +7,7 @@ import server/scenarios {
   udp_connect_to, wait, write_bytes, write_file, reload_config, remove_file,
 }
 import ./client { Reply, request, utc }
-import ./sample_lists { close_leaps, list_a, list_b, list_c, list_n }
+import ./sample_lists { June, close_leaps, list_a, list_b, list_c, list_n }
 
 with scenarios
 
@@ -1044,5 +1044,54 @@ test "a confirmation lapses at a waiting list's leap, and counts again once noth
     wait_until("2027-07-01T13:00:00Z")
     expect is_unconfirmed() == not is_put_back
     expect times_logged("lapsed") == 1 and lists_taken() == 0
+  })
+}
+
+// What happens in six seconds, in this order.
+data Turn {
+  list: June?,
+  sets_date_right: Bool,
+  writes_last_check: Bool,
+  checks: Bool,  // the operator notes the date, if it's right
+}
+
+// This knows the true time, which the server doesn't. The leap comes between the second turn and
+// the third.
+test "if the list in force or the one that waits is right, synchronized time is within its error" (
+  is_stepped: Bool,
+  turns: [Turn; 7],
+) {
+  truth = each(June.all)
+  first = each(June.all)
+  with_list(first.list(), "2027-06-30T23:59:51Z", "--window 20s", () => {
+    var in_force = first, latest = first, date_ahead = 0s
+    var check = Clock.now().round_down(1s)
+    for index, turn in turns {
+      began = Clock.monotonic()
+      taken = lists_taken()
+      if turn.list is some(list) {
+        write_file("leaps", list.list())
+        latest = list
+      }
+
+      if turn.sets_date_right { move_clock(-replace(edit date_ahead, 0s)) }
+      if turn.writes_last_check { write_file("confirmed", "{check}") }
+      if turn.checks and date_ahead == 0s { check = Clock.now().round_down(1s) }
+      wait(3s)
+      if index == 1 {
+        if is_stepped { move_clock(-truth.seconds * 1s) } else { date_ahead = truth.seconds * 1s }
+      }
+
+      wait(began + 5.5s - Clock.monotonic())
+      if lists_taken() > taken { in_force = latest }
+      true_time = Clock.now() - date_ahead
+      reply = ask()
+      smear = if index <= 2 { 500ms } else { 0s }
+      if vouched_error(reply) is some(error) and (truth == in_force or truth == latest) {
+        expect (reply.time() - true_time).abs() <= error + smear
+      }
+
+      wait(began + 6s - Clock.monotonic())
+    }
   })
 }

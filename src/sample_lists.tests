@@ -41,3 +41,15 @@ pub const close_leaps = """
   4039286400 39
   #h fc963ee2 fb844191 fa8a38e8 9e7dd377 bc3dc275
   """
+
+// What becomes of the last second of 2027-06-30, in truth or in a list.
+pub table June | seconds: Int {
+  no_leap      | 0
+  inserted     | 1
+  deleted      | -1
+}
+
+// A handwritten list that says so, and has no expiry.
+pub fn June.list(self) -> Text {
+  if self == :no_leap { list_n } else { "{list_n}4023388800 {37 + @seconds}\n" }
+}

@@ -7,7 +7,7 @@ import server/scenarios {
 import ./client { Reply, request, utc }
 import ./fake_upstream { Response, World }
 import ./main
-import ./sample_lists { list_a, list_b, list_c, list_n }
+import ./sample_lists { June, list_a, list_b, list_c, list_n }
 
 with scenarios, World = fake_upstream.new_world()
 
@@ -651,5 +651,39 @@ test "an answer from inside a leap doesn't count under a later list that has the
     World.respond_with([])
     list_comes(70s, list_b)
     expect ask_at(2h).is_unconfirmed() and lists_taken(server) == 1
+  })
+}
+
+type Answers = Int where 1 <= it <= 16
+
+// The upstream is asked each second from 6.5 s before midnight, and falls silent after some
+// answers. A list may come every four seconds, and the last look is after any slew.
+test "if the list in force or the one that waits is right, synchronized time is within its error" (
+  answers: Answers,
+  lists: [June?; 6],
+) {
+  truth = each(June.all)
+  first = each(June.all)
+  options = "--upstream-interval 1s --window 4s --max-error 5s"
+  with_server(Setup { date: "2027-06-30T23:59:53.5Z", leaps: first.list(), options }, server => {
+    World.set_leap(utc("2027-07-01T00:00:00Z"), truth.seconds * 1s)
+    var in_force = first, latest = first, taken = 0
+    for second in 0..24 {
+      wait_until(second * 1s + 100ms)
+      if second + 1 == answers { World.respond_with([]) }
+      if second % 4 == 0 and lists[second / 4] is some(list) {
+        write_file("leaps", list.list())
+        latest = list
+      }
+
+      if second % 4 < 3 { continue }
+      if second == 23 { wait(4000s) }
+      told = ask_at(World.elapsed() + 100ms)
+      if replace(edit taken, lists_taken(server)) < taken { in_force = latest }
+      smear = if second == 7 { 1s } else { 0s }
+      if told.is_synchronized() and (truth == in_force or truth == latest) {
+        expect told.ahead.abs() <= told.error + smear
+      }
+    }
   })
 }
