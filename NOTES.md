@@ -1,10 +1,7 @@
 # Notes
 
 ## Open questions
-- What should a new list do if it adds or drops a leap whose window has already begun? Taking it at
-  once can turn time back or make it jump, against rules 1, 2 and 12, so there it waits, and a leap that
-  it adds isn't smeared. The server could instead stand still or slew to join the smear, but that needs
-  a new exception to rule 2.
+None.
 
 ## What must always hold
 1. The time that I'm served never runs backward because of a leap second.
@@ -26,7 +23,8 @@
     at a logged step, which a leap alone can't cause.
 13. A datagram that doesn't echo the server's latest request never changes the time, the error or the
     asking.
-14. A list that isn't taken never stops the server, or changes the time or the error that I'm told.
+14. A list that isn't taken never stops the server, or changes the time or the error that I'm told. The
+    one exception is the possible leaps of a list that waits.
 15. A new list is never a confirmation: the error goes on growing from the last real one.
 
 README.md gives the exceptions to these, under "Limits".
@@ -80,10 +78,12 @@ README.md gives the exceptions to these, under "Limits".
   or of listening if that's later. It's checked as at the start. It's new if its leaps or its expiry
   differ from those of the list in force, and then replaces both.
 - The confirmation, any slew, the asking of the upstream and the count of each client's polling go on.
-- Possible leaps are those of the list in force. So a new list can make a confirmation lapse, or count
-  again with the error that it would have had. One that was ignored stays ignored.
+- Possible leaps are those of the list in force, and each midnight where it and a list that waits disagree
+  about a leap or its direction. So a new list can make a confirmation lapse, or count again with the
+  error that it would have had. One that was ignored stays ignored.
 - A new list *waits* for as long as taking it would move the served time. But unless an upstream has set
-  the time, it may move it forward to plain UTC, as when an inserted second is withdrawn.
+  the time, it may move it forward to plain UTC, as when an inserted second is withdrawn. The server
+  never joins a smear that has begun.
 - A list that waits is logged once, and tried each second. The next usable file takes its place, even
   one with the list in force. A file that's missing or can't be used is logged, and changes nothing.
 - A step of the date counts as error if a new list drops its leap, or if it came before that was listed.

@@ -44,7 +44,7 @@ pub fn watch(file: Path) {
         service = InForce.service()
         now = local_clock.sample()
         Machine.observe(service.schedule, now)
-        if Machine.note_lapse(service.schedule, now) { Log.line("{possible_leap.lapse_message}") }
+        if Machine.note_lapse(service.schedule, now) is some(lapse) { lapse.log() }
       }
     },
   )

@@ -6,7 +6,7 @@ const day = 86_400_000_000
 const average_year = 146_097 * day / 400
 const july_to_january = 184 * day
 
-type Time = Int where -(1 << 62) <= it <= 1 << 62
+pub type Time = Int where -(1 << 62) <= it <= 1 << 62
 type Year = Int where -200_000 <= it <= 200_000
 
 fn new_year(year: Year) -> Int {

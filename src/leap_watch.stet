@@ -7,15 +7,6 @@ import ./local_clock { Sample }
 import ./options as command_line { Options }
 import ./smear { Schedule }
 
-// The latest usable list, for as long as the clock can't be carried over to it.
-shared port Waiting = Slot { list, set }
-
-type Slot { held: Frozen<Schedule>? = none }
-
-fn Slot.list(self) -> Frozen<Schedule>? { @held }
-
-fn Slot.set(edit self, take list: Frozen<Schedule>?) { @held = list }
-
 // Returns when it's canceled. `change_list` carries the clock over from one list to the next, or
 // returns false.
 pub fn watch(
@@ -23,27 +14,19 @@ pub fn watch(
   change_list: concurrent nonblocking fn(Schedule, Schedule, Sample) -> Bool,
 ) {
   file = options.leaps.path()
-  with Waiting = Slot {} {
-    tasks.cancel_when(
-      () => settings.on_reload(
-        [file],
-        1s,
-        _ => load(options),
-        next => {
-          is_known = Waiting.list()?.value == next
-          offer(file, Frozen.of(next), change_list)
-          if Waiting.list() is not none and not is_known {
-            Log.line("{file}: the new list has to wait, since taking it now would move the time")
-          }
-        },
-      ),
-      () => {
-        while tasks.sleep(1s) is :woke {
-          if Waiting.list() is some(next) { offer(file, next, change_list) }
-        }
-      },
-    )
-  }
+  tasks.cancel_when(
+    () => settings.on_reload(
+      [file],
+      1s,
+      _ => load(options),
+      next => offer(file, Frozen.of(next), change_list),
+    ),
+    () => {
+      while tasks.sleep(1s) is :woke {
+        if InForce.service().schedule.waiting is some(next) { offer(file, next, change_list) }
+      }
+    },
+  )
 }
 
 // A file that takes more memory than the server may have is just one that can't be used.
@@ -63,11 +46,15 @@ fn offer(
   next: Frozen<Schedule>,
   change_list: concurrent nonblocking fn(Schedule, Schedule, Sample) -> Bool,
 ) {
-  Waiting.set(none)
-  service = InForce.service()
-  if next.value == service.schedule { return }
-  if not change_list(service.schedule, next.value, local_clock.sample()) {
-    return Waiting.set(next)
+  schedule = InForce.service().schedule
+  if next.leaps == schedule.leaps and next.expires == schedule.expires {
+    return InForce.replace_list(next.value)  // It isn't new, but now nothing waits.
+  }
+
+  if not change_list(schedule, next.value, local_clock.sample()) {
+    if schedule.waiting == next { return }
+    InForce.replace_list(schedule.with_waiting(next))
+    return Log.line("{file}: the new list has to wait, since taking it now would move the time")
   }
 
   InForce.replace_list(next.value)

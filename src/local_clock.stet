@@ -5,7 +5,7 @@
 import tasks
 import ./accuracy { Reading }
 import ./date_history { DateHistory }
-import ./possible_leap
+import ./possible_leap { Lapse }
 import ./smear { AtomicTime, Leap, Schedule }
 
 // This close to a leap, the date doesn't tell which second it is.
@@ -290,13 +290,14 @@ fn LocalClock.has_lapsed(self, schedule: Schedule, now: Sample) -> Bool {
   possible_leap.has_lapsed(schedule, @read(schedule, now))
 }
 
-// Returns true just once for each lapse. A new leap list can end one.
-pub fn LocalClock.note_lapse(edit self, schedule: Schedule, now: Sample) -> Bool {
+// Returns each lapse just once. A new leap list can end one.
+pub fn LocalClock.note_lapse(edit self, schedule: Schedule, now: Sample) -> Lapse? {
   claim identical(self, LocalClock { ..old self, is_lapse_noted: @is_lapse_noted })
 
   was_noted = @is_lapse_noted
-  @is_lapse_noted = @has_lapsed(schedule, now)
-  @is_lapse_noted and not was_noted
+  lapse = possible_leap.lapse(schedule, @read(schedule, now))
+  @is_lapse_noted = lapse is not none
+  if was_noted { none } else { lapse }
 }
 
 // Carries the clock over from `schedule` to `next`. Returns false if that would turn the time back,

@@ -325,12 +325,12 @@ test "each confirmation's lapse is noted once, and an unconfirmed clock has none
   var now = sample_at("2026-07-01T00:00:00Z", 0s)
   var clock = LocalClock(now)
   for _ in 0..2 {
-    expect not clock.note_lapse(schedule, now)
+    expect clock.note_lapse(schedule, now) is none
     now = now.plus(2s)
     expect clock.confirm(schedule, now.date, now) == :accepted
-    expect not clock.note_lapse(schedule, now)
+    expect clock.note_lapse(schedule, now) is none
     now = now.plus(24h * 200)
-    expect clock.note_lapse(schedule, now)
+    expect clock.note_lapse(schedule, now) == :expired
   }
 }
 
@@ -341,9 +341,9 @@ test "a lapse that a new list ended is noted again if it comes back" {
   var clock = LocalClock(start)
   expect clock.confirm(expired, start.date, start) == :accepted
   for _ in 0..2 {
-    expect clock.note_lapse(expired, start.plus(2h))
-    expect not clock.note_lapse(expired, start.plus(2h))
-    expect not clock.note_lapse(renewed, start.plus(2h))
+    expect clock.note_lapse(expired, start.plus(2h)) == :expired
+    expect clock.note_lapse(expired, start.plus(2h)) is none
+    expect clock.note_lapse(renewed, start.plus(2h)) is none
   }
 }
 

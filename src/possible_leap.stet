@@ -1,19 +1,35 @@
-// The leaps that an expired list may lack. No confirmation vouches for the time across one.
+// The leaps that an expired list may lack, and those that a waiting list disputes. No confirmation
+// vouches for the time across one. Times here are microseconds since 1970.
 import ./accuracy { Reading }
 import ./half_year
-import ./smear { Schedule }
+import ./smear { Leap, Schedule }
 
-// This close to a leap, in microseconds, the date doesn't tell which second it is.
+// This close to a leap, the date doesn't tell which second it is.
 const margin = 2_000_000
 
-pub const lapse_message: Literal =
-  "the confirmation lapsed because the list has expired, and may lack a leap second"
+// Why a confirmation no longer counts.
+pub table Lapse | reason: Literal {
+  expired       | "the list has expired, and may lack a leap second"
+  disputed      | "the list that waits disagrees about a leap second"
+}
+
+pub fn Lapse.log(self) { Log.line("the confirmation lapsed because {@reason}") }
 
 spec fn is_possible(schedule: Schedule, midnight: Int) -> Bool {
+  may_be_lacking(schedule, midnight) or is_disputed(schedule, midnight)
+}
+
+spec fn may_be_lacking(schedule: Schedule, midnight: Int) -> Bool {
   half_year.is_start(midnight)
     and schedule.expires is some(expiry)
     and expiry.micros() <= midnight
     and every leap in schedule.leaps { leap.midnight.micros() != midnight }
+}
+
+spec fn is_disputed(schedule: Schedule, midnight: Int) -> Bool {
+  schedule.waiting is some(waiting) and any leap: Leap {
+    leap.midnight.micros() == midnight and schedule.leaps.has(leap) != waiting.leaps.has(leap)
+  }
 }
 
 // Whether a possible leap has come since a confirmation, or is near either end of that time.
@@ -25,15 +41,28 @@ pub fn has_lapsed(schedule: Schedule, reading: Reading) -> Bool {
       and schedule.utc(confirmed) < midnight + 2_000_000
   }
 
-  confirmed = reading.confirmed else return false
+  lapse(schedule, reading) is not none
+}
+
+pub fn lapse(schedule: Schedule, reading: Reading) -> Lapse? {
+  from = schedule.utc(try reading.confirmed) - margin + 1
+  to = schedule.utc(reading.now) + margin
+  if may_lack_leap(schedule, from, to) { return :expired }
+  if has_disputed_leap(schedule, from, to) { return :disputed }
+  none
+}
+
+fn may_lack_leap(schedule: Schedule, from: half_year.Time, to: Int) -> Bool {
+  claim result == any midnight in from..=to { may_be_lacking(schedule, midnight) }
+
   expiry = schedule.expires else return false
-  from = max(expiry.micros(), schedule.utc(confirmed) - margin + 1)
-  var first = half_year.next_start(from)
+  earliest = max(expiry.micros(), from)
+  var first = half_year.next_start(earliest)
 
   // The leaps are in order, so one pass skips all that are listed.
   for index, leap in schedule.leaps {
-    invariant first >= from and half_year.is_start(first)
-    invariant every earlier in from..first { not is_possible(schedule, earlier) }
+    invariant first >= earliest and half_year.is_start(first)
+    invariant every earlier in earliest..first { not may_be_lacking(schedule, earlier) }
     invariant every i in 0..index {
       schedule.leaps[i].midnight.micros() != first
         and schedule.leaps[i].midnight <= schedule.leaps[index - 1].midnight
@@ -42,7 +71,19 @@ pub fn has_lapsed(schedule: Schedule, reading: Reading) -> Bool {
     if leap.midnight.micros() == first { first = half_year.next_start(first + 1) }
   }
 
-  first <= schedule.utc(reading.now) + margin
+  first <= to
+}
+
+fn has_disputed_leap(schedule: Schedule, from: Int, to: Int) -> Bool {
+  claim result == any midnight in from..=to { is_disputed(schedule, midnight) }
+
+  waiting = schedule.waiting else return false
+  has_other_leap(schedule.leaps, waiting.leaps, from, to)
+    or has_other_leap(waiting.leaps, schedule.leaps, from, to)
+}
+
+fn has_other_leap(leaps: [Leap], known: [Leap], from: Int, to: Int) -> Bool {
+  leaps.any(leap => from <= leap.midnight.micros() <= to and not known.has(leap))
 }
 
 // Whether a UTC time is less than two seconds from a leap, be it listed or possible.
@@ -53,10 +94,9 @@ pub fn is_near_any_leap(schedule: Schedule, time: Moment) -> Bool {
         is_possible(schedule, midnight) and (midnight - time.micros()).abs() < 2_000_000
       })
 
-  if schedule.leaps.any(leap => (leap.midnight.micros() - time.micros()).abs() < margin) {
-    return true
-  }
-
-  expiry = schedule.expires else return false
-  half_year.next_start(max(expiry.micros(), time.micros() - margin + 1)) < time.micros() + margin
+  from = time.micros() - margin + 1
+  to = time.micros() + margin - 1
+  schedule.leaps.any(leap => from <= leap.midnight.micros() <= to)
+    or may_lack_leap(schedule, from, to)
+    or has_disputed_leap(schedule, from, to)
 }

@@ -51,6 +51,8 @@ pub type Schedule {
   pub readonly leaps: List<Leap>,
   pub readonly window: WindowSeconds,
   pub readonly expires: Moment?,  // from then on, there may be leaps that aren't listed
+  // A newer list that can't be taken yet. Nothing of it is smeared, but it may be the right one.
+  pub readonly waiting: Frozen<Schedule>? = none,
 }
   claim @leaps.size <= max_leaps
   claim are_apart(@leaps, @window)
@@ -83,6 +85,10 @@ pub fn Schedule.new(leaps: [Leap], window: WindowSeconds, expires: Moment? = non
   }
 
   Schedule { leaps, window, expires }
+}
+
+pub fn Schedule.with_waiting(self, take next: Frozen<Schedule>) -> Schedule {
+  Schedule { ..self, waiting: next }
 }
 
 // The time to serve. No window overlaps another, so at most one leap is partly taken out.

@@ -106,9 +106,9 @@ fn Follower.watch(edit self) {
   now = local_clock.sample()
   Followed.observe(service.schedule, now)
   reading = Followed.read(service.schedule, now)
-  if not @is_lapse_logged and possible_leap.has_lapsed(service.schedule, reading) {
+  if not @is_lapse_logged and possible_leap.lapse(service.schedule, reading) is some(lapse) {
     @is_lapse_logged = true
-    Log.line("{possible_leap.lapse_message}")
+    lapse.log()
   }
 
   is_synchronized = service.status(reading).source is not none
