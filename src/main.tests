@@ -1064,11 +1064,10 @@ test "if the list in force or the one that waits is right, synchronized time is 
   truth = each(June.all)
   first = each(June.all)
   with_list(first.list(), "2027-06-30T23:59:51Z", "--window 20s", () => {
-    var in_force = first, latest = first, date_ahead = 0s
+    var latest = first, date_ahead = 0s
     var check = Clock.now().round_down(1s)
     for index, turn in turns {
       began = Clock.monotonic()
-      taken = lists_taken()
       if turn.list is some(list) {
         write_file("leaps", list.list())
         latest = list
@@ -1083,9 +1082,9 @@ test "if the list in force or the one that waits is right, synchronized time is 
       }
 
       wait(began + 5.5s - Clock.monotonic())
-      if lists_taken() > taken { in_force = latest }
       true_time = Clock.now() - date_ahead
       reply = ask()
+      in_force = sample_lists.last_taken(scenarios.server_log(0).join("\n")) else first
       smear = if index <= 2 { 500ms } else { 0s }
       if vouched_error(reply) is some(error) and (truth == in_force or truth == latest) {
         expect (reply.time() - true_time).abs() <= error + smear

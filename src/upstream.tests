@@ -667,7 +667,7 @@ test "if the list in force or the one that waits is right, synchronized time is 
   options = "--upstream-interval 1s --window 4s --max-error 5s"
   with_server(Setup { date: "2027-06-30T23:59:53.5Z", leaps: first.list(), options }, server => {
     World.set_leap(utc("2027-07-01T00:00:00Z"), truth.seconds * 1s)
-    var in_force = first, latest = first, taken = 0
+    var latest = first
     for second in 0..24 {
       wait_until(second * 1s + 100ms)
       if second + 1 == answers { World.respond_with([]) }
@@ -679,7 +679,7 @@ test "if the list in force or the one that waits is right, synchronized time is 
       if second % 4 < 3 { continue }
       if second == 23 { wait(4000s) }
       told = ask_at(World.elapsed() + 100ms)
-      if replace(edit taken, lists_taken(server)) < taken { in_force = latest }
+      in_force = sample_lists.last_taken(server.stderr()) else first
       smear = if second == 7 { 1s } else { 0s }
       if told.is_synchronized() and (truth == in_force or truth == latest) {
         expect told.ahead.abs() <= told.error + smear
