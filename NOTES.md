@@ -26,6 +26,8 @@ None.
 14. A list that isn't taken never stops the server, or changes the time or the error that I'm told. The
     one exception is the possible leaps of a list that waits.
 15. A new list is never a confirmation: the error goes on growing from the last real one.
+16. If the list in force or the one that waits is right about a leap, and my checks are true, that leap
+    never leaves the server synchronized and outside its stated error, smear aside.
 
 README.md gives the exceptions to these, under "Limits".
 
@@ -81,6 +83,8 @@ README.md gives the exceptions to these, under "Limits".
 - Possible leaps are those of the list in force, and each midnight where it and a list that waits disagree
   about a leap or its direction. So a new list can make a confirmation lapse, or count again with the
   error that it would have had. One that was ignored stays ignored.
+- A check that was made before a leap and read after it has lapsed under any list that has that leap, even
+  one that came later. So has a check or an upstream's answer from less than two seconds on either side.
 - A new list *waits* for as long as taking it would move the served time. But unless an upstream has set
   the time, it may move it forward to plain UTC, as when an inserted second is withdrawn. The server
   never joins a smear that has begun.

@@ -16,7 +16,8 @@ pub data Exchange { sent: Sample, round_trip: RoundTrip, answer: Answer }
 pub data Measurement {
   sent: Sample,
   round_trip: RoundTrip,
-  time: AtomicTime,  // the upstream's, midway through the round trip
+  date: Moment,      // the upstream's, midway through the round trip
+  time: AtomicTime,  // that date, under the list in force
   error: Duration,   // how far off that may be, apart from the base error
   stratum: Stratum,
 }
@@ -59,7 +60,8 @@ pub fn Exchange.measure(self, schedule: Schedule, policy: Policy) -> Measurement
       and policy.base_error.micros() + @error() <= policy.max_error.micros())
 
   claim if succeeds {
-    result.time == schedule.atomic(@midpoint())
+    result.date == @midpoint()
+      and result.time == schedule.atomic(@midpoint())
       and result.error.micros() == @error()
       and result.stratum == @answer.stratum
       and result.sent == @sent
@@ -89,14 +91,15 @@ pub fn Exchange.measure(self, schedule: Schedule, policy: Policy) -> Measurement
   // The difference wraps, as it has to where an era ends, so a negative one is a huge one.
   hold = packet.duration(answer.transmit -% answer.receive)
   if hold > @round_trip { fail :bad_hold }
-  time = packet.moment(answer.receive, @sent.date) + hold / 2
-  if possible_leap.is_near_any_leap(schedule, time) { fail :near_leap }
+  date = packet.moment(answer.receive, @sent.date) + hold / 2
+  if possible_leap.is_near_any_leap(schedule, date) { fail :near_leap }
 
   // This is in 131,072ths of a microsecond, so that it's only rounded once.
   stated = (2 * Int(answer.root_dispersion) + answer.root_delay) * 1_000_000
   error = (stated + (@round_trip - hold).micros() * 65_536).ceil_div(131_072) * 1us
   if policy.base_error + error > policy.max_error { fail :too_uncertain }
-  Measurement { sent: @sent, round_trip: @round_trip, time: schedule.atomic(time), error, stratum }
+  time = schedule.atomic(date)
+  Measurement { sent: @sent, round_trip: @round_trip, date, time, error, stratum }
 }
 
 // These are in microseconds. A negative hold wraps, to 68 years or more.

@@ -54,7 +54,7 @@ fn LocalClock.start_at(schedule: Schedule, now: Sample) -> LocalClock? {
     (now.date.micros() - leap.midnight.micros()).abs() >= 2_000_000
   }
 
-  if schedule.leaps.any(leap => is_during(leap, now.date, now.date)) { return none }
+  if possible_leap.touches_listed_leap(schedule, now.date, now.date) { return none }
   LocalClock(now)
 }
 
@@ -100,6 +100,13 @@ pub fn LocalClock.time(self, schedule: Schedule, now: Sample) -> AtomicTime {
 pub fn LocalClock.read(self, schedule: Schedule, now: Sample) -> Reading {
   claim result.confirmed == @confirmed.map(date => schedule.atomic(date))
 
+  // A check that was made before a leap and read after it doesn't count under a list that has that
+  // leap, whichever list it was read under. Nor does one that was made or read close to it.
+  claim result.is_across_leap
+    == (@confirmed is some(checked) and any leap in schedule.leaps {
+      checked.micros() - 2_000_000 < leap.midnight.micros() < @anchor.date.micros() + 2_000_000
+    })
+
   // The error has all that parts the time from the confirmed date, counted on by the steady clock.
   claim if @is_in_range(now) {
     elapsed = (now.steady - @anchor.steady).micros()
@@ -124,6 +131,8 @@ pub fn LocalClock.read(self, schedule: Schedule, now: Sample) -> Reading {
     confirmed: @confirmed.map(date => schedule.atomic(date)),
     jump: @jump(schedule, now),
     doubt: time.since_1970 - @counted(schedule, now).since_1970 + @unchecked_jump,
+    is_across_leap: @confirmed is some(date)
+      and possible_leap.touches_listed_leap(schedule, date, @anchor.date),
   }
 }
 
@@ -260,7 +269,7 @@ pub fn LocalClock.confirm(
   if confirmed > now.date { return :in_future }
 
   // A date that was right before a leap is a second off if the machine ignored it.
-  if schedule.leaps.any(leap => is_during(leap, confirmed, now.date)) { return :across_leap }
+  if possible_leap.touches_listed_leap(schedule, confirmed, now.date) { return :across_leap }
   if @has_missed_leap(schedule, now) { return :missed_leap }
   @observe(schedule, now)
   unchecked_jump = @history.jump_since(confirmed) else return :before_jump

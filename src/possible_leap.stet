@@ -11,6 +11,7 @@ const margin = 2_000_000
 pub table Lapse | reason: Literal {
   expired       | "the list has expired, and may lack a leap second"
   disputed      | "the list that waits disagrees about a leap second"
+  across_leap   | "it was made or read too close to a leap second that's now listed, or across it"
 }
 
 pub fn Lapse.log(self) { Log.line("the confirmation lapsed because {@reason}") }
@@ -32,19 +33,22 @@ spec fn is_disputed(schedule: Schedule, midnight: Int) -> Bool {
   }
 }
 
-// Whether a possible leap has come since a confirmation, or is near either end of that time.
+// Whether a possible leap has come since a confirmation, or is near either end of that time, or the
+// confirmation itself touches a listed one.
 pub fn has_lapsed(schedule: Schedule, reading: Reading) -> Bool {
-  claim result == any midnight: Int {
-    is_possible(schedule, midnight)
-      and schedule.utc(reading.now) >= midnight - 2_000_000
-      and reading.confirmed is some(confirmed)
-      and schedule.utc(confirmed) < midnight + 2_000_000
-  }
+  claim result
+    == (reading.is_across_leap or any midnight: Int {
+      is_possible(schedule, midnight)
+        and schedule.utc(reading.now) >= midnight - 2_000_000
+        and reading.confirmed is some(confirmed)
+        and schedule.utc(confirmed) < midnight + 2_000_000
+    })
 
   lapse(schedule, reading) is not none
 }
 
 pub fn lapse(schedule: Schedule, reading: Reading) -> Lapse? {
+  if reading.is_across_leap { return :across_leap }
   from = schedule.utc(try reading.confirmed) - margin + 1
   to = schedule.utc(reading.now) + margin
   if may_lack_leap(schedule, from, to) { return :expired }
@@ -86,6 +90,15 @@ fn has_other_leap(leaps: [Leap], known: [Leap], from: Int, to: Int) -> Bool {
   leaps.any(leap => from <= leap.midnight.micros() <= to and not known.has(leap))
 }
 
+// Whether a listed leap is between two dates, or less than two seconds outside them.
+pub fn touches_listed_leap(schedule: Schedule, from: Moment, to: Moment) -> Bool {
+  claim result == any leap in schedule.leaps {
+    from.micros() - 2_000_000 < leap.midnight.micros() < to.micros() + 2_000_000
+  }
+
+  schedule.leaps.any(leap => from.micros() - margin < leap.midnight.micros() < to.micros() + margin)
+}
+
 // Whether a UTC time is less than two seconds from a leap, be it listed or possible.
 pub fn is_near_any_leap(schedule: Schedule, time: Moment) -> Bool {
   claim result
@@ -96,7 +109,7 @@ pub fn is_near_any_leap(schedule: Schedule, time: Moment) -> Bool {
 
   from = time.micros() - margin + 1
   to = time.micros() + margin - 1
-  schedule.leaps.any(leap => from <= leap.midnight.micros() <= to)
+  touches_listed_leap(schedule, time, time)
     or may_lack_leap(schedule, from, to)
     or has_disputed_leap(schedule, from, to)
 }

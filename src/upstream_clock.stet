@@ -5,6 +5,7 @@
 import ./accuracy { Policy, Reading, Upstream }
 import ./exchange { Measurement }
 import ./local_clock { LocalClock, Sample }
+import ./possible_leap
 import ./smear { AtomicTime, Schedule }
 
 // A larger gap than this isn't slewed.
@@ -59,7 +60,14 @@ pub fn UpstreamClock.new(address: u32, take machine: LocalClock) -> UpstreamCloc
 pub fn UpstreamClock.read(self, schedule: Schedule, now: Sample) -> Reading {
   claim result.confirmed == @course.map(course => course.answer.time)
 
+  // An answer from close to a leap doesn't count under a list that has it, whenever that list came.
+  claim result.is_across_leap
+    == (@course is some(course) and any leap in schedule.leaps {
+      (leap.midnight.micros() - course.answer.date.micros()).abs() < 2_000_000
+    })
+
   course = @course else return Reading { now: @machine.time(schedule, now), confirmed: none }
+  date = course.answer.date
   time = course.time(now.steady)
   gap = time.since_1970 - course.answer.time_at(now.steady).since_1970
   Reading {
@@ -73,6 +81,7 @@ pub fn UpstreamClock.read(self, schedule: Schedule, now: Sample) -> Reading {
       age: now.steady - course.answer.sent.steady,
       taken_at: course.time(course.began),
     },
+    is_across_leap: possible_leap.touches_listed_leap(schedule, date, date),
   }
 }
 
@@ -179,12 +188,12 @@ pub fn UpstreamClock.change_list(
 
   course = @course else return @machine.change_list(schedule, next, now)
 
-  // After a sleep, a leap may lie between the count and the answer, so each has its own shift.
+  // After a sleep, a leap may lie between the count and the answer, so each is carried by itself.
   shift = schedule.shift_to(next, course.start)
   answer = course.answer
   carried = Course {
     ..course,
-    answer: Measurement { ..answer, time: answer.time.plus(schedule.shift_to(next, answer.time)) },
+    answer: Measurement { ..answer, time: next.atomic(answer.date) },
     start: course.start.plus(shift),
     held_at: course.held_at.map(held => held.plus(shift)),
   }

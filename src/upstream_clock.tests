@@ -18,7 +18,8 @@ fn Rig.wait(edit self, elapsed: Duration) {
 
 fn Rig.answer(edit self, ahead: Duration) -> Change {
   time = @true_time.plus(ahead)
-  answer = Measurement { sent: @now, round_trip: 0s, time, error: 0s, stratum: 2 }
+  date = Moment.epoch() + time.since_1970
+  answer = Measurement { sent: @now, round_trip: 0s, date, time, error: 0s, stratum: 2 }
   @clock.follow(@schedule, answer, @now)
 }
 
@@ -91,6 +92,7 @@ test "a jump of the date counts from when the request was sent, even during the 
   answer = Measurement {
     sent: rig.now,
     round_trip: 1s,
+    date: rig.now.date - 1h,
     time: rig.true_time,
     error: 500ms,
     stratum: 2,
