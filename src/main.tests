@@ -7,7 +7,7 @@ import server/scenarios {
   udp_connect_to, wait, write_bytes, write_file, reload_config, remove_file,
 }
 import ./client { Reply, request, utc }
-import ./sample_lists { June, close_leaps, list_a, list_b, list_c, list_n }
+import ./sample_lists { June, close_leaps, list_a, list_b, list_c, list_d, list_n }
 
 with scenarios
 
@@ -1044,6 +1044,42 @@ test "a confirmation lapses at a waiting list's leap, and counts again once noth
     wait_until("2027-07-01T13:00:00Z")
     expect is_unconfirmed() == not is_put_back
     expect times_logged("lapsed") == 1 and lists_taken() == 0
+  })
+}
+
+test "after a deleted leap is withdrawn late, a true confirmation counts and the list is taken" {
+  with_list(list_d, () => {
+    confirm()
+    list_comes("2027-06-30T13:00:00Z", list_c)
+    expect told_at("2027-06-30T18:00:00Z") == (250ms, some(442ms))
+    wait_until("2027-06-30T23:00:00Z")
+    confirm()
+    var previous = ask().time()
+    for date in ["2027-07-01T00:00:00Z", "2027-07-01T06:00:00Z", "2027-07-01T13:00:00Z"] {
+      wait_until(date)
+      expect is_unconfirmed() and ask().time() >= previous
+      previous = ask().time()
+    }
+
+    write_file("confirmed", "2027-07-01T13:00:00Z")
+    for _ in 0..40 {
+      wait(100ms)
+      time = ask().time()
+      expect time >= previous
+      previous = time
+    }
+
+    expect told_at("2027-07-01T13:00:10Z") == (0s, some(10ms)) and lists_taken() == 1
+  })
+}
+
+test "a date that missed a leap isn't confirmed, if no list that waits says that it's right" {
+  with_list(list_b, "2027-06-30T23:00:00Z", () => {
+    confirm()
+    wait_until("2027-07-01T13:00:00Z")
+    confirm()
+    expect times_logged("the date missed the leap") == 1
+    expect told_at("2027-07-01T13:00:10Z") == (-1s, some(766ms))
   })
 }
 

@@ -31,6 +31,10 @@ pub const list_c = """
 // Handwritten, with only the leap of 2016, and no expiry.
 pub const list_n = "3644697600 36\n3692217600 37\n"
 
+// Handwritten, with that leap and a second deleted at the end of 2027-06-30. It expires on
+// 2027-12-28.
+pub const list_d = "#@ 4038940800\n3644697600 36\n3692217600 37\n4023388800 36\n"
+
 // Leaps at the ends of 2016, 2027-12-30 and 2027-12-31. It expires on 2028-06-28.
 pub const close_leaps = """
   #$ 4008182400
