@@ -1083,6 +1083,8 @@ test "a date that missed a leap isn't confirmed, if no list that waits says that
   })
 }
 
+fn last_list_taken() -> June? { sample_lists.last_taken(scenarios.server_log(0).join("\n")) }
+
 // What happens in six seconds, in this order.
 data Turn {
   list: June?,
@@ -1092,8 +1094,8 @@ data Turn {
 }
 
 // This knows the true time, which the server doesn't. The leap comes between the second turn and
-// the third.
-test "if the list in force or the one that waits is right, synchronized time is within its error" (
+// the third. At the end, the operator sets the date right and confirms it.
+test "if the list in force or the one that waits is right, the error is true and a check mends it" (
   is_stepped: Bool,
   turns: [Turn; 7],
 ) {
@@ -1120,7 +1122,7 @@ test "if the list in force or the one that waits is right, synchronized time is 
       wait(began + 5.5s - Clock.monotonic())
       true_time = Clock.now() - date_ahead
       reply = ask()
-      in_force = sample_lists.last_taken(scenarios.server_log(0).join("\n")) else first
+      in_force = last_list_taken() else first
       smear = if index <= 2 { 500ms } else { 0s }
       if vouched_error(reply) is some(error) and (truth == in_force or truth == latest) {
         expect (reply.time() - true_time).abs() <= error + smear
@@ -1128,5 +1130,15 @@ test "if the list in force or the one that waits is right, synchronized time is 
 
       wait(began + 6s - Clock.monotonic())
     }
+
+    if truth != latest and truth != (last_list_taken() else first) { return }
+    move_clock(-date_ahead)
+    wait_until("2027-07-01T00:01:00Z")
+    confirm()
+    wait(7s)
+
+    // The made-up fraction of a millisecond in a scene's date counts as a jump.
+    expect offset() == 0s and vouched_error(ask()) is some(error) and error <= 11ms
+    expect (last_list_taken() else first) == latest
   })
 }
