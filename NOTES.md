@@ -43,7 +43,7 @@ README.md gives the exceptions to these, under "Limits".
 - A confirmation in the file is ignored, and logged, if it's in the future, if a leap has come since it
   was made, if it's made or read within two seconds of a leap, or if a server that had been confirmed
   saw the date go through a leap with no step, and it has been set by less than half a second either
-  way.
+  way. That last doesn't apply if a list that waits has no such leap, and so agrees with the date.
 - The time that the file holds at the start never counts in that run, even if it's written again. A
   malformed file stops the start.
 - A confirmation that would have lapsed as soon as it was read is ignored, and logged. That's judged

@@ -352,9 +352,16 @@ spec fn is_set_back(clock: LocalClock, schedule: Schedule, now: Sample) -> Bool 
 
 // Whether a leap has passed since a confirmed anchor with no step, and the date is within half a
 // second of having run straight through it. Taking that date would add the second all at once.
+// But if a list that waits has no such leap, it may be the list in force that's wrong.
 fn LocalClock.has_missed_leap(self, schedule: Schedule, now: Sample) -> Bool {
-  leap_step = schedule.atomic(now.date).since_1970 - @counted(schedule, now).since_1970
-  @confirmed is not none and @jump(schedule, now).abs() < 500ms and leap_step.abs() > 500ms
+  if schedule.waiting is some(next) and @agrees_with_date(next.value, now) { return false }
+  @confirmed is not none
+    and @jump(schedule, now).abs() < 500ms
+    and not @agrees_with_date(schedule, now)
+}
+
+fn LocalClock.agrees_with_date(self, schedule: Schedule, now: Sample) -> Bool {
+  (schedule.atomic(now.date).since_1970 - @counted(schedule, now).since_1970).abs() <= 500ms
 }
 
 fn is_during(leap: Leap, from: Moment, to: Moment) -> Bool {

@@ -132,6 +132,17 @@ test "a date has missed a leap if it's within half a second of having run straig
   expect clock.confirm(schedule, now.date, now) == outcome
 }
 
+test "a date that ran straight through has only missed the leap if a list that waits has one too" {
+  (listed, waiting) = (each(Kind.all), each<Kind?>(none, some(:inserted), some(:deleted)))
+  start = sample_at("2016-12-31T23:00:00Z", 0s)
+  var clock = LocalClock(start)
+  expect clock.confirm(end_of_2016(listed), start.date, start) == :accepted
+  schedule = end_of_2016(listed).with_waiting(Frozen.of(end_of_2016(waiting)))
+  now = start.plus(3h)
+  expect clock.confirm(schedule, now.date, now)
+    == if waiting is none { Outcome.accepted } else { Outcome.missed_leap }
+}
+
 type Milliseconds = Int where -1500 <= it <= 1500
 
 test "once the date has stepped for a leap, it can be confirmed however it was corrected" (
