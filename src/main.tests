@@ -4,7 +4,7 @@ import tasks
 import time { Date }
 import server/scenarios {
   becomes_true, checkpoint, kill, start_command, move_clock, run_command, send_sigterm, start,
-  udp_connect_to, wait, write_bytes, write_file, reload_config, remove_file,
+  udp_connect_to, wait, write_bytes, write_file, reload_config, remove_file, set_disk_fault,
 }
 import ./client { Reply, request, utc }
 import ./sample_lists { June, close_leaps, list_a, list_b, list_c, list_d, list_n }
@@ -1140,5 +1140,28 @@ test "if the list in force or the one that waits is right, the error is true and
     // The made-up fraction of a millisecond in a scene's date counts as a jump.
     expect offset() == 0s and vouched_error(ask()) is some(error) and error <= 11ms
     expect (last_list_taken() else first) == latest
+  })
+}
+
+test "while a file hangs, clients are answered and SIGTERM works, and afterward it's read" {
+  file = each("leaps", "confirmed")
+  with_list(list_a, "2027-03-01T00:00:00Z", () => {
+    confirm()
+    set_disk_fault(:stalled(file))
+    for _ in 0..20 {
+      wait(1s)
+      expect is_synchronized()
+    }
+
+    set_disk_fault(:ok)
+    list_comes("2027-03-01T00:00:30Z", list_b)
+    confirm()
+    expect lists_taken() == 1 and times_logged("the clock was confirmed") == 2
+    set_disk_fault(:stalled(file))
+    wait(2s)
+    since = checkpoint()
+    began = Clock.monotonic()
+    send_sigterm()
+    expect since.exit_codes() == [0] and Clock.monotonic() - began <= 2s
   })
 }

@@ -1,8 +1,8 @@
 // These tests run the real main against a fake upstream, on a simulated network and clock.
 import sim
 import server/scenarios {
-  HostProcess, move_clock, run_command, start_command, udp_connect_to, wait, write_bytes,
-  write_file,
+  HostProcess, move_clock, run_command, set_disk_fault, start_command, udp_connect_to, wait,
+  write_bytes, write_file,
 }
 import ./client { Reply, request, utc }
 import ./fake_upstream { Response, World }
@@ -685,5 +685,16 @@ test "if the list in force or the one that waits is right, synchronized time is 
         expect told.ahead.abs() <= told.error + smear
       }
     }
+  })
+}
+
+test "while the list hangs, the upstream is asked, clients are answered and SIGTERM works" {
+  with_server(Setup { options: "--upstream-interval 1s" }, server => {
+    wait_until(500ms)
+    set_disk_fault(:stalled("leaps"))
+    for seconds in 1..=20 { expect ask_at(seconds * 1s + 500ms).is_synchronized() }
+    expect request_times() == List.filled_by(21, seconds => seconds * 1s)
+    server.signal(:term)
+    expect server.wait_for_exit(2s) == 0
   })
 }
