@@ -1165,3 +1165,42 @@ test "while a file hangs, clients are answered and SIGTERM works, and afterward 
     expect since.exit_codes() == [0] and Clock.monotonic() - began <= 2s
   })
 }
+
+type FileAct = hang_list | hang_confirmation | recover | new_list | check | hang_up
+type FileActs = List<FileAct> where it.size <= 12
+
+test "whenever a file hangs, clients are answered, and each file is read once it can be" (
+  acts: FileActs,
+) {
+  with_list(list_n, "2027-03-01T00:00:00Z", () => {
+    confirm()
+    var hanging: Str? = none, list: June? = none, checked: Moment? = none
+    for index, act in acts + [:recover] {
+      match act {
+        :hang_list => hanging = "leaps"
+        :hang_confirmation => hanging = "confirmed"
+        :recover => hanging = none
+        :new_list => {
+          list = June.all[index % 3]
+          write_file("leaps", June.all[index % 3].list())
+        }
+        :check => {
+          checked = Clock.now().round_down(1s)
+          write_file("confirmed", "{Clock.now().round_down(1s)}")
+        }
+        :hang_up => reload_config([])
+      }
+
+      set_disk_fault(if hanging is some(file) { :stalled(file) } else { :ok }, optional: true)
+      for _ in 0..5 {
+        wait(1s)
+        expect offset() == 0s
+      }
+
+      if hanging != "leaps" { expect last_list_taken() == list }
+      if hanging != "confirmed" and checked is some(date) {
+        expect times_logged("the clock was confirmed at {date}") == 1
+      }
+    }
+  })
+}
