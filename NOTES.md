@@ -28,6 +28,7 @@ None.
 15. A new list is never a confirmation: the error goes on growing from the last real one.
 16. If the list in force or the one that waits is right about a leap, and my checks are true, that leap
     never leaves the server synchronized and outside its stated error, smear aside.
+17. Once the server listens, no file keeps me waiting for a reply.
 
 README.md gives the exceptions to these, under "Limits".
 
@@ -73,6 +74,8 @@ README.md gives the exceptions to these, under "Limits".
 - `#$` and `#h` lines are known by their first word. Every `#h` line has to be the SHA-1 of the numbers
   on the `#$` line, the `#@` line and the entries, as written and in the file's order. It's five
   hexadecimal words, in either case, with or without leading zeros. It's checked before the entries.
+- A file that's slow to open or read holds up no reply, request to the upstream or SIGTERM, and nor the
+  other file. It's read once it can be. The start does wait for its files.
 - The exit code is 2 for a bad option or file at the start, 1 for any other failure, and 0 after SIGTERM.
 
 ## Rules for a new leap list

@@ -1,9 +1,9 @@
 // The file in which the operator writes when they last found this machine's clock right.
 import error
 import io
-import settings
 import tasks
 import time
+import ./file_watch
 import ./in_force { InForce }
 import ./local_clock { Machine }
 import ./possible_leap
@@ -38,7 +38,7 @@ fn apply(date: Moment?) {
 // Applies each change to the file, and watches for jumps and lapses, until it's canceled.
 pub fn watch(file: Path) {
   tasks.cancel_when(
-    () => settings.on_reload([file], 1s, _ => read(file), date => apply(date)),
+    () => file_watch.watch(file, () => read(file), date => apply(date)),
     () => {
       while tasks.sleep(1s) is :woke {
         service = InForce.service()

@@ -1,7 +1,8 @@
 // Has a running server take each new list from the --leaps file.
+import cores
 import error
-import settings
 import tasks
+import ./file_watch
 import ./in_force { InForce }
 import ./local_clock { Sample }
 import ./options as command_line { Options }
@@ -15,10 +16,9 @@ pub fn watch(
 ) {
   file = options.leaps.path()
   tasks.cancel_when(
-    () => settings.on_reload(
-      [file],
-      1s,
-      _ => load(options),
+    () => file_watch.watch(
+      file,
+      () => load(options),
       next => offer(file, Frozen.of(next), change_list),
     ),
     () => {
@@ -32,9 +32,13 @@ pub fn watch(
 // A file that takes more memory than the server may have is just one that can't be used.
 fn load(options: Options) -> Schedule {
   file = options.leaps.path()
-  tasks.isolated(
-    () => command_line.load_schedule(file, options.window)
-  ) catch tasks.StopReport(stop) {
+  tasks.isolated(() => {
+    cores.without_blocking(
+      () => command_line.load_schedule(file, options.window)
+    ) catch cores.Interrupted(_) {
+      fail error.other("{file}: the server is stopping")
+    }
+  }) catch tasks.StopReport(stop) {
     fail error.other("{file}: {stop}")
   }
 }
