@@ -643,6 +643,22 @@ test "a published list that's cut short or changed stops the server from startin
   })
 }
 
+test "a list with a second `#$` or `#@` line stops the server from starting" {
+  leaps = each(list_a.replace("#@", "#$"), "#@ 4023129600\n#@ 4038940800\n{list_n}")
+  files: List<(Str, [u8])> = [("leaps", leaps), ("script", "0s set 2027-06-30T23:00:00Z")]
+  scenarios.run(main, autostart: false, files: files, () => {
+    process = start_command("--listen 127.0.0.1:8090 --leaps leaps --script script")
+    expect process.wait_for_exit(5s) == 2
+    expect process.stderr().contains("line 2: there's more than one")
+  })
+}
+
+test "an indented list keeps its expiry" {
+  lines: List<Text> = ["  #@ 4023129600", "  3644697600 36", "  3692217600 37"]
+  reply = reply_after(lines, "2027-06-30T23:00:00Z", 7200)
+  expect reply.time() == utc("2027-07-01T01:00:00Z") and has_no_confirmation(reply)
+}
+
 test "a list is used if its hash is right, or if it's handwritten" {
   middle = copy published_lines[1..4]
   lines = each(
@@ -872,6 +888,15 @@ test "a list that can't be used is logged and changes nothing, and a later one i
     if is_mended { list_comes("2027-06-30T11:30:00Z", list_b) }
     expect lists_taken() == if is_mended { 1 } else { 0 }
     expect told_at("2027-06-30T18:00:00Z") == (if is_mended { -250ms } else { 0s }, some(442ms))
+  })
+}
+
+test "a running server keeps its list if the next one's `#@` has become `#$`" {
+  with_list(list_b, () => {
+    confirm()
+    list_comes("2027-06-30T11:00:00Z", list_a.replace("#@", "#$"))
+    expect times_logged("more than one `#$` line") > 0 and lists_taken() == 0
+    expect told_at("2027-06-30T18:00:00Z") == (-250ms, some(442ms))
   })
 }
 
