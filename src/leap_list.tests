@@ -1,4 +1,5 @@
 import ./client { utc }
+import ./sample_lists { list_a, list_d }
 
 test "the published format is read, and its first line isn't a leap" {
   list = parse("""
@@ -57,21 +58,43 @@ test "a published list is refused wherever it's cut" {
   for size in 0..whole.size { expect parse(whole.first_bytes(size)) fails _ }
 }
 
-test "a published list that loses any line, or has any byte changed, is never misread" {
-  whole = published_list()
-  var damaged = List<Text>()
-  for line in whole.lines() { damaged.push(whole.replace("{line}\n", "")) }
+fn expect_not_misread(damaged: Str, right: LeapList) {
+  list = parse(damaged) catch _ { return }
+  expect list == right
+}
+
+// Any byte but an ASCII one would leave a file that isn't text, which is refused when it's read.
+fn expect_no_damage_is_misread(whole: Str) {
+  right = parse(whole)
+  for line in whole.lines() { expect_not_misread(whole.replace("{line}\n", ""), right) }
   for at in 0..whole.size {
-    for byte in ["", "0", "7", "#", " ", "\n"] {
-      damaged.push("{whole[..at]}{byte}{whole[at + 1..]}")
+    expect_not_misread("{whole[..at]}{whole[at + 1..]}", right)
+    for byte in 0..128 {
+      expect_not_misread("{whole[..at]}{Char(u8(byte))}{whole[at + 1..]}", right)
+      expect_not_misread("{whole[..at]}{Char(u8(byte))}{whole[at..]}", right)
     }
   }
+}
 
-  right = parse(whole)
-  for text in damaged {
-    list = parse(text) catch _ { continue }
-    expect list == right
-  }
+test "a published list is never misread if it loses a line, or any byte is changed, added or lost" {
+  set_time_limit(120s)
+  expect_no_damage_is_misread(published_list())
+}
+
+test "nor is one with no comments, wherever its `#$` and `#@` lines are" {
+  set_time_limit(120s)
+  var lines: List<Text> = ["3550089600 35", "3644697600 36", "3692217600 37"]
+  lines.insert(each(0..=3), "#@ 4023129600")
+  lines.insert(each(0..=4), "#$ 3992371200")
+  text = lines.join("\n")
+  hash = sha1.digest(text.words().filter(word => not word.starts_with("#")).join(""))
+  expect_no_damage_is_misread("{text}\n#h {hash.map(word => word.hex(8)).join(" ")}\n")
+}
+
+test "a list means the same however its lines are indented" (indents: [u8; 5]) {
+  lines = each(list_a, list_d).lines()
+  indented = List.filled_by(lines.size, i => ["", " ", "\t", " \t "][indents[i] % 4] + lines[i])
+  expect parse(indented.join("\n")) == parse(lines.join("\n"))
 }
 
 test "a cut anywhere after the `#$` is blamed on the hash, even if it leaves a bad line" {
