@@ -1,7 +1,9 @@
 # Notes
 
 ## Open questions
-None.
+- Should a list with a `#$` line have to have a `#@` line too? Every list that the IERS publishes has both,
+  and rule 18 counts on that. One without is still used, as it always was. If its `#$` became `#@`, it
+  would read as a handwritten list with a right hash, and gain an expiry.
 
 ## What must always hold
 1. The time that I'm served never runs backward because of a leap second.
@@ -29,6 +31,7 @@ None.
 16. If the list in force or the one that waits is right about a leap, and my checks are true, that leap
     never leaves the server synchronized and outside its stated error, smear aside.
 17. Once the server listens, no file keeps me waiting for a reply.
+18. No change of one byte in a published list gets it used with other leaps or another expiry.
 
 README.md gives the exceptions to these, under "Limits".
 
@@ -74,6 +77,8 @@ README.md gives the exceptions to these, under "Limits".
 - `#$` and `#h` lines are known by their first word. Every `#h` line has to be the SHA-1 of the numbers
   on the `#$` line, the `#@` line and the entries, as written and in the file's order. It's five
   hexadecimal words, in either case, with or without leading zeros. It's checked before the entries.
+- Any line of a list may be indented. A list is refused if it has more than one `#$` line, more than one
+  `#@` line, or more than one number on its `#$` line.
 - A file that's slow to open or read holds up no reply, request to the upstream or SIGTERM, and nor the
   other file. It's read once it can be. The start does wait for its files.
 - The exit code is 2 for a bad option or file at the start, 1 for any other failure, and 0 after SIGTERM.

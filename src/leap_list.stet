@@ -13,10 +13,13 @@ pub data LeapList { leaps: List<Leap>, expires: Moment? }
 table Problem  | message: Literal {
   empty        | "the list has no entries"
   bad_expiry   | "expected the expiry, in seconds since 1900"
+  bad_update   | "the `#$` line has more than one number"
   bad_entry    | "expected seconds since 1900, and then TAI minus UTC"
   not_midnight | "a leap has to be at midnight UTC"
   out_of_order | "the times have to increase"
   bad_step     | "TAI minus UTC has to change by one second"
+  two_expiries | "there's more than one `#@` line"
+  two_updates  | "there's more than one `#$` line"
   missing_hash | "the hash is missing, so the list may have been cut short"
   wrong_hash   | "the hash is wrong, so the list has been damaged or edited"
 }
@@ -36,10 +39,17 @@ pub fn parse(text: Str) -> LeapList fails BadList {
   lines = text.lines()
   check_hash(lines)
   var leaps = List<Leap>(), expires: Moment? = none, previous: Entry? = none
+  var has_update = false
   for index, line in lines {
     {
-      if line.strip_prefix("#@") is some(seconds) {
+      // The hash only covers the numbers, and not which kind of line each is on.
+      if expiry_part(line) is some(seconds) {
+        if expires is not none { fail Problem.two_expiries }
         expires = parse_time(seconds.trim()) else fail Problem.bad_expiry
+      } else if is_update(line) {
+        if has_update { fail Problem.two_updates }
+        if hashed_numbers(line).size > 1 { fail Problem.bad_update }
+        has_update = true
       } else if parse_entry(line) is some(entry) {
         if previous is some(before) { leaps.push(leap_between(before, entry)) }
         previous = entry
@@ -53,17 +63,19 @@ pub fn parse(text: Str) -> LeapList fails BadList {
   LeapList { leaps, expires }
 }
 
+fn is_update(line: Str) -> Bool { line.words().first() == "#$" }
+
+fn expiry_part(line: Str) -> Str? { line.trim_start().strip_prefix("#@") }
+
 fn check_hash(lines: [Str]) fails BadList {
   if not lines.any(line => line.words().first() == "#h") {
-    if not lines.any(line => line.words().first() == "#$") { return }
+    if not lines.any(is_update) { return }
     fail BadList { line_number: lines.size, problem: :missing_hash }
   }
 
   var numbers = ""
   for line in lines {
-    for word in hashed_part(line).words() {
-      if word.to_int() is not none { numbers.add(word) }
-    }
+    for number in hashed_numbers(line) { numbers.add(number) }
   }
 
   // The words are compared as numbers, since their case and their leading zeros vary.
@@ -76,10 +88,11 @@ fn check_hash(lines: [Str]) fails BadList {
   }
 }
 
-// A line without its comment. The hash also covers what follows `#$` and `#@`.
-fn hashed_part(line: Str) -> Str {
-  is_marked = line.words().first() == "#$" or line.starts_with("#@")
-  (if is_marked { line.trim_start()[2..] } else { line }).cut('#').0
+// Those before the line's comment. The hash also covers what follows `#$` and `#@`.
+fn hashed_numbers(line: Str) -> List<Str> {
+  is_marked = is_update(line) or expiry_part(line) is not none
+  hashed = (if is_marked { line.trim_start()[2..] } else { line }).cut('#').0
+  hashed.words().filter(word => word.to_int() is not none)
 }
 
 // Returns none for a line that's blank or only a comment.
