@@ -698,3 +698,15 @@ test "while the list hangs, the upstream is asked, clients are answered and SIGT
     expect server.wait_for_exit(2s) == 0
   })
 }
+
+test "an answer's second lapse is logged too" {
+  with_server(Setup { date: "2027-06-30T23:50:00Z", leaps: list_a }, server => {
+    wait_until(1s)
+    World.respond_with([])
+    expect ask_at(11m).is_unconfirmed()
+    list_comes(12m, list_c)
+    expect ask_at(13m).is_synchronized()
+    list_comes(14m, list_a)
+    expect ask_at(15m).is_unconfirmed() and times_logged(server, "lapsed") == 2
+  })
+}
