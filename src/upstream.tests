@@ -710,3 +710,43 @@ test "an answer's second lapse is logged too" {
     expect ask_at(15m).is_unconfirmed() and times_logged(server, "lapsed") == 2
   })
 }
+
+type Arrival = Int where 0 <= it <= 4
+type Arrivals = List<Arrival> where it.size <= 10
+
+// Every ten seconds from 23:59:40, one of four lists comes, or else the source vouches for the
+// time.
+test "with either source, a lapse is logged each time that a client finds it unconfirmed again" (
+  arrivals: Arrivals,
+) {
+  is_local = each(false, true)
+  setup = Setup { date: "2027-06-30T23:59:30Z", leaps: list_a, options: "--upstream-interval 10s" }
+  with_server(setup, follower => {
+    var server = follower
+    if is_local {
+      follower.signal(:kill)
+      server =
+        start_command("--listen 127.0.0.1:8090 --leaps leaps --confirmed confirmed --burst 1000")
+    }
+
+    var was_confirmed = false, lapses = 0
+    for index, arrival in [Arrival(4)] + arrivals {
+      wait_until(index * 10s + 5s)
+      list = [list_a, list_b, list_c, list_n].get(arrival)
+      World.respond_with(if list is none { [Response {}] } else { [] })
+      if list is some(text) {
+        write_file("leaps", text)
+      } else {
+        write_file("confirmed", "{World.utc_now()}")
+      }
+
+      for halves in 1..20 {
+        is_confirmed = not ask_at(index * 10s + 5s + halves * 500ms).is_unconfirmed()
+        if was_confirmed and not is_confirmed { lapses += 1 }
+        was_confirmed = is_confirmed
+      }
+
+      expect times_logged(server, "lapsed") == lapses
+    }
+  })
+}
