@@ -51,7 +51,7 @@ type Follower {
   interval: Interval?,       // none once the upstream has said to stop asking
   is_failing: Bool = false,  // whether the last request got no good answer
   is_synchronized: Bool = false,
-  is_lapse_logged: Bool = false,  // for the last good answer
+  is_lapse_logged: Bool = false,  // A good answer or a new list can end a lapse.
 }
 
 // Returns when it's canceled.
@@ -106,10 +106,9 @@ fn Follower.watch(edit self) {
   now = local_clock.sample()
   Followed.observe(service.schedule, now)
   reading = Followed.read(service.schedule, now)
-  if not @is_lapse_logged and possible_leap.lapse(service.schedule, reading) is some(lapse) {
-    @is_lapse_logged = true
-    lapse.log()
-  }
+  lapse = possible_leap.lapse(service.schedule, reading)
+  if not @is_lapse_logged and lapse is some(why) { why.log() }
+  @is_lapse_logged = lapse is not none
 
   is_synchronized = service.status(reading).source is not none
   if is_synchronized and not @is_synchronized { Log.line("the server is now synchronized") }
