@@ -28,8 +28,14 @@ spec fn may_be_lacking(schedule: Schedule, midnight: Int) -> Bool {
 }
 
 spec fn is_disputed(schedule: Schedule, midnight: Int) -> Bool {
-  schedule.waiting is some(waiting) and any leap: Leap {
-    leap.midnight.micros() == midnight and schedule.leaps.has(leap) != waiting.leaps.has(leap)
+  schedule.waiting is some(waiting)
+    and (is_only_in(schedule, waiting.value, midnight)
+      or is_only_in(waiting.value, schedule, midnight))
+}
+
+spec fn is_only_in(one: Schedule, other: Schedule, midnight: Int) -> Bool {
+  any leap in one.leaps {
+    leap.midnight.micros() == midnight and not other.leaps.has(leap)
   }
 }
 
@@ -82,12 +88,18 @@ fn has_disputed_leap(schedule: Schedule, from: Int, to: Int) -> Bool {
   claim result == any midnight in from..=to { is_disputed(schedule, midnight) }
 
   waiting = schedule.waiting else return false
-  has_other_leap(schedule.leaps, waiting.leaps, from, to)
-    or has_other_leap(waiting.leaps, schedule.leaps, from, to)
+  has_own_leap(schedule, waiting.value, from, to) or has_own_leap(waiting.value, schedule, from, to)
 }
 
-fn has_other_leap(leaps: [Leap], known: [Leap], from: Int, to: Int) -> Bool {
-  leaps.any(leap => from <= leap.midnight.micros() <= to and not known.has(leap))
+fn has_own_leap(one: Schedule, other: Schedule, from: Int, to: Int) -> Bool {
+  claim result == any midnight in from..=to { is_only_in(one, other, midnight) }
+
+  found = one.leaps.first_where(
+    leap => from <= leap.midnight.micros() <= to and not other.leaps.has(leap)
+  )
+
+  prove if found is some(leap) { is_only_in(one, other, leap.midnight.micros()) }
+  found is not none
 }
 
 // Whether a listed leap is between two dates, or less than two seconds outside them.

@@ -188,12 +188,13 @@ pub fn UpstreamClock.change_list(
 
   course = @course else return @machine.change_list(schedule, next, now)
 
-  // After a sleep, a leap may lie between the count and the answer, so each is carried by itself.
+  // After a sleep, a leap may lie between the count and the answer, so each has its own shift.
   shift = schedule.shift_to(next, course.start)
   answer = course.answer
+  answer_shift = next.atomic(answer.date).since_1970 - schedule.atomic(answer.date).since_1970
   carried = Course {
     ..course,
-    answer: Measurement { ..answer, time: next.atomic(answer.date) },
+    answer: Measurement { ..answer, time: answer.time.plus(answer_shift) },
     start: course.start.plus(shift),
     held_at: course.held_at.map(held => held.plus(shift)),
   }
