@@ -34,7 +34,8 @@ The machine's own clock may step for a leap or ignore it, but **mustn't smear or
 second is taken out twice. Don't let a client mix this server with ones that don't smear.
 
 A published list, which has a `#$` line, has to have its `#h` hash too. If that's missing or wrong at
-the start, the server exits with 2. To write or edit a list by hand, leave out both lines.
+the start, the server exits with 2. It does so too for a list with two `#$` lines or two `#@` lines. To
+write or edit a list by hand, leave out the `#$` and `#h` lines.
 
 An expired list is logged when it's taken, and still used. But each midnight UTC that begins 1 January or
 1 July, is at or after the expiry and isn't a listed leap, is a *possible leap*. Nothing is smeared for
@@ -51,12 +52,17 @@ change or a SIGHUP, unless it runs a script:
 If the leaps or the expiry differ, it logs "took a new leap list". It keeps its confirmation, and one that
 had lapsed counts again if the new list rules that leap out. If the file is missing or can't be used, it
 logs why, at each of its tries, which slow to one a minute, and goes on with the list that it has.
+If this file or the confirmation's is slow to open, the server goes on answering, and reads it once it can.
 
 **Update the list before a new leap's window begins,** which by default is at noon UTC on its day. Later,
 the list would move the time, so the server logs that it "has to wait", and doesn't smear that leap. It
 takes the list once the window is over and it has had a confirmation, or a good answer, from after the
 leap. To join the smear sooner, restart it. A list that withdraws a leap waits in the same way. But unless
 an upstream has set the time, a list that moves it forward to plain UTC is taken at once.
+
+While a list waits, each midnight where it and the list in force disagree about a leap is a possible leap
+too. So the server is unconfirmed from two seconds before it, until a check or an answer from after it. A
+check that was made before a leap and read after it stops counting if a list with that leap is taken later.
 
 ## Following an upstream
 With `--upstream` in place of `--confirmed`, the server keeps itself right, and nobody has to confirm
@@ -122,8 +128,8 @@ hour a second:
     tmp/main --listen 127.0.0.1:12300 --leaps /usr/share/zoneinfo/leap-seconds.list --script rehearsal
 
 ## What's proved
-The rules about the time and its error go by the leap list in force, and not by one that has to wait.
-Some are only proved for dates within 4,000 years of 1970. The proofs cover keeping the time and building
+The rules about the time and its error go by the leap list in force, and one that waits only adds possible
+leaps. Some are only proved for dates within 4,000 years of 1970. The proofs cover keeping the time and building
 a reply. That the server passes the time and its error from one to the other unchanged is only tested.
 
 The *date* is the machine's time of day, which can jump. The *steady clock* is its count of the time that
@@ -144,9 +150,12 @@ has passed, which can't be set, and stops while the machine sleeps.
   that hasn't lapsed, and the error is within the limit. It then states that whole error.
 - The error has the base error, and the drift since the confirmation, which grows each second. On the
   local clock it also has any jump of the date, and how far ahead the time is while it stands still.
-- A confirmation lapses exactly when the server's clock comes within two seconds of a possible leap,
-  unless it was made at least two seconds after that leap. Replies then have the largest error. Which
-  midnights begin 1 January and 1 July is only tested.
+- A confirmation lapses when the server's clock comes within two seconds of a possible leap, unless it
+  was made at least two seconds after that leap. That includes a midnight that a waiting list disputes.
+  It has also lapsed if the list in force, whenever it came, has a leap between the check and its reading,
+  or less than two seconds from either, or from an upstream's answer. Nothing else makes it lapse. Replies
+  then have the largest error. Which midnights begin 1 January and 1 July, and that the clock and the
+  replies are told which list waits, is only tested.
 - The local clock starts unconfirmed. It never takes the time that the file held at the start, or one
   that's further behind the date than the server has been running. That it's told rightly what the file
   held, and when the server started, is only tested.
@@ -183,7 +192,7 @@ has passed, which can't be set, and stops while the machine sleeps.
   counts from. An upstream's last answer keeps its age and its own error. That the stated error and any
   slew then go on as before is only tested.
 - A list that differs only in its expiry never has to wait. That one with other leaps is taken in time is
-  only tested, and REVIEWS.md has a case where it never is.
+  only tested.
 - No text can crash the list's parser, given enough memory.
 
 **The replies**
@@ -203,16 +212,20 @@ No index or sum in this project's code can be out of range. That doesn't cover t
   compared with a plain model.
 - Which other confirmations count, what's logged, and that time which stands still for a confirmation
   moves on within two seconds.
-- That a published list is refused wherever it's cut, and isn't misread if a line is lost or a byte is
-  changed. SHA-1 is compared with its published examples.
+- That a published list is refused wherever it's cut, and isn't misread if a line is lost or any one
+  byte is changed, added or lost. SHA-1 is compared with its published examples.
 - That the local clock is within its error of the true time, under generated jumps, sleeps and
   confirmations, and that the step for a leap adds nothing to the error.
+- That if the list in force or the one that waits is right about a leap, synchronized time is within its
+  error of the true time, under generated lists, checks and answers. A true check after the window then
+  gets plain UTC.
 - When the upstream is asked, which kisses are obeyed and how, that only the first answer from its
   address and port within a second counts, and that the answer's fields and the round trip are read
   rightly. Served time is also compared with the true time, under generated answers, forgeries, drift
   and sleeps.
 - That a changed list is noticed, that the clock and the replies change to it together, that one which
   waits is tried again, and that a file which can't be used changes nothing.
+- That a file which hangs holds up no reply, request to the upstream or SIGTERM.
 - That each datagram is handed to the parser as it came.
 - That the server gives the clock fresh samples, for each request and once a second.
 - That the options reach the rules, reading the leap list, the script and the confirmation, and
@@ -224,4 +237,4 @@ Nothing can check that your confirmation is true, or that the machine drifts no 
 
 src/main.tests runs the whole server on a simulated network and clock, and src/upstream.tests does so
 beside a fake upstream. src/server.tests runs its loop with several addresses, and test/run.stet runs
-the built one.
+the built one. test/lease.py runs it while another process holds a lease on its files.

@@ -1,4 +1,5 @@
 # Reviews
+Each says what was true at its commit. Bugs 1, 2, 7, 8 and 10 have been fixed since.
 
 ## 2027-01-06, at b87680f
 Lists A, B and C are those of src/sample_lists.tests. A has the leap of 2016, and expires on 2027-06-28.
