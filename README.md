@@ -91,6 +91,8 @@ exact rules.
   Nor is any that's missing from a list with no expiry, or from before the expiry. If the machine steps
   for such a leap, the second counts as error. If it doesn't, the server is a second off and says that
   it's synchronized. A handwritten list has no hash, so nothing notices if it has lost its last lines.
+- **The hash only covers a list's numbers.** So in a list with a `#$` line and no `#@` line, which the
+  IERS doesn't publish, a `$` that's changed to `@` goes unnoticed, and gives it an expiry.
 - **Renaming a list into place is safer than rewriting it.** A handwritten one can be taken half
   written, if the writer pauses. A rewrite that keeps both the file's size and its modification time is
   only read after a SIGHUP.
@@ -129,8 +131,9 @@ hour a second:
 
 ## What's proved
 The rules about the time and its error go by the leap list in force, and one that waits only adds possible
-leaps. Some are only proved for dates within 4,000 years of 1970. The proofs cover keeping the time and building
-a reply. That the server passes the time and its error from one to the other unchanged is only tested.
+leaps. Some are only proved for dates within 4,000 years of 1970. The proofs cover keeping the time and
+building a reply. That the server passes the time and its error from one to the other unchanged is only
+tested.
 
 The *date* is the machine's time of day, which can jump. The *steady clock* is its count of the time that
 has passed, which can't be set, and stops while the machine sleeps.

@@ -2,7 +2,7 @@
 // vouches for the time across one. Times here are microseconds since 1970.
 import ./accuracy { Reading }
 import ./half_year
-import ./smear { Leap, Schedule }
+import ./smear { Schedule }
 
 // This close to a leap, the date doesn't tell which second it is.
 const margin = 2_000_000
