@@ -1,10 +1,5 @@
 # Notes
 
-## Open questions
-- Should a list with a `#$` line have to have a `#@` line too? Every list that the IERS publishes has both,
-  and rule 18 counts on that. One without is still used, as it always was. If its `#$` became `#@`, it
-  would read as a handwritten list with a right hash, and gain an expiry.
-
 ## What must always hold
 1. The time that I'm served never runs backward because of a leap second.
 2. Outside a leap's window I'm served plain UTC, and inside it the second is spread evenly.
