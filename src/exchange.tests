@@ -1,13 +1,11 @@
 import ./client { utc }
-import ./smear { Leap }
+import ./sample_lists { end_of_2016 }
 
 const policy = Policy { base_error: 10ms, drift: 15, max_error: 1s }
 const usual_time = Moment.from_seconds(1_600_000_000)
 
-// The list has the leap of 2016, and expired on 2026-06-28.
 fn schedule() -> Schedule {
-  leap = Leap { midnight: utc("2017-01-01T00:00:00Z"), kind: :inserted }
-  Schedule([leap], 86_400, utc("2026-06-28T00:00:00Z"))
+  end_of_2016(:inserted, window: 86_400, expires: utc("2026-06-28T00:00:00Z"))
 }
 
 // The round trip takes 140 ms, and the machine's date is an hour slow.

@@ -1,5 +1,5 @@
 import ./client { utc }
-import ./sample_lists { list_a, list_d }
+import ./sample_lists { june_unknown, june_deleted, whole_iers_list }
 
 test "the published format is read, and its first line isn't a leap" {
   list = parse("""
@@ -39,21 +39,8 @@ test "a bad line is refused with its number" {
 expect parse("# nothing\n") fails BadList { problem: :empty, .. }
 expect parse("3644697600 36\r\n").leaps.is_empty()
 
-// The IERS's list of July 2025, with its own hash, and with less in its comments.
-fn published_list() -> Text {
-  midnights = [
-    2272060800, 2287785600, 2303683200, 2335219200, 2366755200, 2398291200, 2429913600,
-    2461449600, 2492985600, 2524521600, 2571782400, 2603318400, 2634854400, 2698012800,
-    2776982400, 2840140800, 2871676800, 2918937600, 2950473600, 2982009600, 3029443200,
-    3076704000, 3124137600, 3345062400, 3439756800, 3550089600, 3644697600, 3692217600,
-  ]
-  var text = "# LIST OF LEAP SECONDS\n#\n#$\t3960835200\n#\n#@\t3991593600\n#\n"
-  for n, midnight in midnights { text.add("{midnight}      {10 + n}      # a date\n") }
-  text + "#\n#h\t49db2447 571e5e1b 2f002a53 9c8da8e4 39b8e49e"
-}
-
 test "a published list is refused wherever it's cut" {
-  whole = published_list().replace("\n", each("\n", "\r\n"))
+  whole = whole_iers_list().replace("\n", each("\n", "\r\n"))
   expect parse(whole).leaps.size == 27
   for size in 0..whole.size { expect parse(whole.first_bytes(size)) fails _ }
 }
@@ -78,7 +65,7 @@ fn expect_no_damage_is_misread(whole: Str) {
 
 test "a published list is never misread if it loses a line, or any byte is changed, added or lost" {
   set_time_limit(120s)
-  expect_no_damage_is_misread(published_list())
+  expect_no_damage_is_misread(whole_iers_list())
 }
 
 test "nor is one with no comments, wherever its `#$` and `#@` lines are" {
@@ -92,13 +79,13 @@ test "nor is one with no comments, wherever its `#$` and `#@` lines are" {
 }
 
 test "a list means the same however its lines are indented" (indents: [u8; 5]) {
-  lines = each(list_a, list_d).lines()
+  lines = each(june_unknown, june_deleted).lines()
   indented = List.filled_by(lines.size, i => ["", " ", "\t", " \t "][indents[i] % 4] + lines[i])
   expect parse(indented.join("\n")) == parse(lines.join("\n"))
 }
 
 test "a cut anywhere after the `#$` is blamed on the hash, even if it leaves a bad line" {
-  whole = published_list()
+  whole = whole_iers_list()
   for size in 0..whole.size {
     cut = whole.first_bytes(size)
     if not cut.contains("#$") { continue }
@@ -116,7 +103,7 @@ test "every `#h` line has to be right, in a handwritten list too" {
     "#h 149db2447 571e5e1b 2f002a53 9c8da8e4 39b8e49e",
     "#h 49db2447571e5e1b2f002a539c8da8e439b8e49e",
   )
-  rest = each(published_list(), "3644697600 36")
+  rest = each(whole_iers_list(), "3644697600 36")
   expect parse("{line}\n{rest}") fails BadList { line_number: 1, problem: :wrong_hash }
 }
 

@@ -1,9 +1,6 @@
 import ./client { utc }
-import ./smear { Kind, Leap }
-
-fn leap_of_2016() -> Schedule {
-  Schedule([Leap { midnight: utc("2017-01-01T00:00:00Z"), kind: :inserted }], 3600)
-}
+import ./sample_lists { end_of_2016 }
+import ./smear { Kind }
 
 fn sample_at(date: Str, uptime: Duration) -> Sample {
   Sample { date: utc(date), steady: MonotonicTime.distant_past() + uptime }
@@ -24,19 +21,19 @@ test "a confirmation counts only if it's past, and no leap has come near it or s
     ("2017-01-01T00:00:02Z", "2017-01-01T01:00:00Z", Outcome.accepted),
   )
   var clock = LocalClock(sample_at(now, 3h).plus(-3h))
-  expect clock.confirm(leap_of_2016(), utc(confirmed), sample_at(now, 3h)) == outcome
+  expect clock.confirm(end_of_2016(:inserted), utc(confirmed), sample_at(now, 3h)) == outcome
 }
 
 test "a confirmation may be as old as the server, and no older" {
   (age, outcome) = each((10m, Outcome.accepted), (10m + 1us, Outcome.before_start))
   var clock = LocalClock(sample_at("2020-06-01T00:00:00Z", 0s))
   now = sample_at("2020-06-01T00:10:00Z", 10m)
-  expect clock.confirm(leap_of_2016(), now.date - age, now) == outcome
+  expect clock.confirm(end_of_2016(:inserted), now.date - age, now) == outcome
 }
 
 // The date steps back at midnight, as a kernel's does, and the operator confirms it all the while.
 test "confirming through a leap never turns the time back" {
-  schedule = leap_of_2016()
+  schedule = end_of_2016(:inserted)
   start = sample_at("2016-12-31T23:59:50Z", 0s)
   var clock = LocalClock(start), previous = 0
   for tenths in 0..200 {
@@ -64,14 +61,14 @@ test "a leap excuses only a step of about a second in its own direction, and onc
     (Kind.deleted, 59s, 1s, 0s),
     (Kind.deleted, 90s, -1s, -1s),
   )
-  schedule = Schedule([Leap { midnight: utc("2017-01-01T00:00:00Z"), kind }], 3600)
+  schedule = end_of_2016(kind)
   start = sample_at("2016-12-31T23:59:00Z", 0s)
   now = Sample { date: start.date + elapsed + step, steady: start.steady + elapsed }
   expect LocalClock(start).read(schedule, now).jump == jump
 }
 
 test "a leap excuses one step, and none once the date has been confirmed after it" {
-  schedule = leap_of_2016()
+  schedule = end_of_2016(:inserted)
   var clock = LocalClock(sample_at("2016-12-31T23:59:00Z", 0s))
   clock.observe(schedule, sample_at("2016-12-31T23:59:59Z", 60s))
   expect clock.read(schedule, sample_at("2017-01-01T00:00:08Z", 70s)).jump == -1s
@@ -82,7 +79,7 @@ test "a leap excuses one step, and none once the date has been confirmed after i
 }
 
 test "after a sleep, a leap is due by the date that was shown before its step" {
-  schedule = leap_of_2016()
+  schedule = end_of_2016(:inserted)
   var clock = LocalClock(sample_at("2016-12-31T23:59:50Z", 0s))
   clock.observe(schedule, sample_at("2016-12-31T23:59:59Z", 0s))
   expect clock.read(schedule, sample_at("2016-12-31T23:59:58Z", 0s)).jump == 9s
@@ -90,12 +87,12 @@ test "after a sleep, a leap is due by the date that was shown before its step" {
 
 test "a leap from before the anchor excuses nothing" {
   clock = LocalClock(sample_at("2017-01-01T00:01:00Z", 0s))
-  expect clock.read(leap_of_2016(), sample_at("2017-01-01T00:01:09Z", 10s)).jump == -1s
+  expect clock.read(end_of_2016(:inserted), sample_at("2017-01-01T00:01:09Z", 10s)).jump == -1s
 }
 
 // Here the machine only steps its date some time after the leap, as one that wasn't warned does.
 test "confirming a date that missed the leap never turns the time back" {
-  schedule = leap_of_2016()
+  schedule = end_of_2016(:inserted)
   start = sample_at("2016-12-31T23:59:50Z", 0s)
   var clock = LocalClock(start)
   for seconds in 0..60 {
@@ -123,7 +120,7 @@ test "a date has missed a leap if it's within half a second of having run straig
     (1s, Outcome.accepted),
     (1h, Outcome.accepted),
   )
-  schedule = Schedule([Leap { midnight: utc("2017-01-01T00:00:00Z"), kind }], 3600)
+  schedule = end_of_2016(kind)
   start = sample_at("2016-12-31T23:00:00Z", 0s)
   var clock = LocalClock(start)
   expect clock.confirm(schedule, start.date, start) == :accepted
@@ -150,7 +147,7 @@ test "once the date has stepped for a leap, it can be confirmed however it was c
   before: Milliseconds,
   after: Milliseconds,
 ) {
-  schedule = Schedule([Leap { midnight: utc("2017-01-01T00:00:00Z"), kind }], 3600)
+  schedule = end_of_2016(kind)
   var now = sample_at("2016-12-31T23:58:00Z", 0s)
   var clock = LocalClock(now)
   expect clock.confirm(schedule, now.date, now) == :accepted
@@ -165,7 +162,7 @@ test "once the date has stepped for a leap, it can be confirmed however it was c
 
 // Setting the date hides that it missed the leap, so it's confirmed with the second still in it.
 test "a late step for a leap never turns the time back, even if the date was also set" {
-  schedule = leap_of_2016()
+  schedule = end_of_2016(:inserted)
   start = sample_at("2016-12-31T23:00:00Z", 0s)
   set_by = each(200ms, -200ms, 700ms, -700ms, 5s, 1h)
   var clock = LocalClock(start), previous = 0
@@ -185,7 +182,7 @@ test "a late step for a leap never turns the time back, even if the date was als
 test "time stands still for a date that's up to two seconds behind, and follows one that's more" {
   (behind, held_for) =
     each((1us, 1us), (200ms, 200ms), (1s, 1s), (2s, 2s), (2s + 1us, 0s), (-1s, 0s))
-  schedule = leap_of_2016()
+  schedule = end_of_2016(:inserted)
   start = sample_at("2020-06-01T00:00:00Z", 0s)
   var clock = LocalClock(start)
   expect clock.confirm(schedule, start.date, start) == :accepted
@@ -200,7 +197,7 @@ test "time stands still for a date that's up to two seconds behind, and follows 
 }
 
 test "a confirmation from before a jump leaves it unserved, and in the error" {
-  schedule = leap_of_2016()
+  schedule = end_of_2016(:inserted)
   start = sample_at("2020-06-01T00:00:00Z", 0s)
   var clock = LocalClock(start)
   expect clock.confirm(schedule, start.date, start) == :accepted
@@ -217,9 +214,9 @@ test "a confirmation from before a jump leaves it unserved, and in the error" {
 test "a server that started in the repeated second can be confirmed, and moves forward" {
   var clock = LocalClock(sample_at("2016-12-31T23:59:59.5Z", 0s))
   now = sample_at("2017-01-01T00:00:09.5Z", 10s)
-  unconfirmed = clock.read(leap_of_2016(), now).now
-  expect clock.confirm(leap_of_2016(), now.date, now) == :accepted
-  expect clock.read(leap_of_2016(), now).now == unconfirmed.plus(1s)
+  unconfirmed = clock.read(end_of_2016(:inserted), now).now
+  expect clock.confirm(end_of_2016(:inserted), now.date, now) == :accepted
+  expect clock.read(end_of_2016(:inserted), now).now == unconfirmed.plus(1s)
 }
 
 table Mistake | size: Duration {
@@ -247,7 +244,7 @@ test "whatever is done to the date, the time is within its error of the truth" (
   steps_for_leap: Bool,
   steps: List<Step>,
 ) {
-  schedule = leap_of_2016()
+  schedule = end_of_2016(:inserted)
   start = sample_at("2016-12-31T23:59:40Z", 0s)
   var now = Sample { ..start, date: start.date - first_mistake.size }
   var clock = LocalClock(now), notes = List<Sample>()
@@ -295,8 +292,7 @@ test "each sleep is in the error, and the step for a leap never is" (
   kind: Kind,
   events: List<Event>,
 ) {
-  leap = Leap { midnight: utc("2017-01-01T00:00:00Z"), kind }
-  schedule = Schedule([leap], 3600)
+  schedule = end_of_2016(kind)
   var now = sample_at("2016-12-31T23:59:50Z", 0s)
   var clock = LocalClock(now), slept = 0s, has_stepped = false
   expect clock.confirm(schedule, now.date, now) == :accepted
@@ -307,7 +303,7 @@ test "each sleep is in the error, and the step for a leap never is" (
         now.date += tenths * 100ms
         slept += tenths * 100ms
       }
-      :step_if_due => if not has_stepped and now.date >= leap.midnight - 1s {
+      :step_if_due => if not has_stepped and now.date >= utc("2016-12-31T23:59:59Z") {
         now.date -= kind.seconds * 1s
         has_stepped = true
       }
@@ -358,12 +354,6 @@ test "a lapse that a new list ended is noted again if it comes back" {
   }
 }
 
-// With a window of an hour.
-fn end_of_2016(kind: Kind?) -> Schedule {
-  listed = kind else return Schedule([], 3600)
-  Schedule([Leap { midnight: utc("2017-01-01T00:00:00Z"), kind: listed }], 3600)
-}
-
 test "a new list may only move the time forward, and to plain UTC" {
   (listed, next, is_taken) = each<(Kind?, Kind?, [Bool; 3])>(
     (none, some(:inserted), [true, false, false]),
@@ -399,7 +389,7 @@ test "a step of the date is only excused while its leap is listed" {
   (kind, jump) = each<(Kind?, Duration)>((some(:inserted), 0s), (none, -1s))
   var clock = LocalClock(sample_at("2016-12-31T23:59:00Z", 0s))
   now = sample_at("2017-01-01T00:00:59Z", 2m)
-  clock.observe(leap_of_2016(), now)
-  expect clock.change_list(leap_of_2016(), end_of_2016(kind), now)
+  clock.observe(end_of_2016(:inserted), now)
+  expect clock.change_list(end_of_2016(:inserted), end_of_2016(kind), now)
   expect clock.read(end_of_2016(kind), now).jump == jump
 }

@@ -7,29 +7,20 @@ import server/scenarios {
   udp_connect_to, wait, write_bytes, write_file, reload_config, remove_file, set_disk_fault,
 }
 import ./client { Reply, request, utc }
-import ./sample_lists { June, close_leaps, list_a, list_b, list_c, list_d, list_n }
+import ./sample_lists {
+  June, close_leaps, expired_in_2026, june_deleted, june_inserted, june_no_leap, june_unknown,
+  leaps_both_ways, never_expires,
+}
 
 with scenarios
 
 const usual_options = "--listen 127.0.0.1:8090 --leaps leaps --confirmed confirmed"
 
-// The real leap of 2016, and a made-up one that takes a second out of 2029.
-const leap_file = "#@ 4133980800\n3644697600 36\n3692217600 37\n4102444800 36\n"
-
-// A short list in the published form, which expires on 2026-06-28.
-const published_lines: List<Text> = [
-  "#$ 3960835200",
-  "#@ 3991593600",
-  "3644697600 36",
-  "3692217600 37",
-  "#h ae85f6f9 da6aaf74 c8eb0544 5e2ec81d ef95e0a4",
-]
-
 // Starts the server with these extra options, three seconds before the scenario begins at `date`.
 fn with_server(
   date: Str = "2020-06-01T00:00:00Z",
   options: Str = "",
-  leaps: Str = leap_file,
+  leaps: Str = leaps_both_ways,
   scenario: fn(),
 ) {
   sim.set_max_delay(0ms)  // These tests depend on exact times.
@@ -227,7 +218,7 @@ test "a bad option or file stops the server from starting" {
     ("--leaps close --window 25h", "overlaps"),
   )
   files: List<(Str, [u8])> = [
-    ("leaps", leap_file),
+    ("leaps", leaps_both_ways),
     ("garbage", "what?"),
     ("close", "0 1\n86400 2\n172800 3\n"),
   ]
@@ -238,10 +229,15 @@ test "a bad option or file stops the server from starting" {
 }
 
 test "a bad script stops the server from starting" {
-  scenarios.run(main, autostart: false, files: [("leaps", leap_file), ("script", "0s go")], () => {
-    ended = run_command("--listen 127.0.0.1:8090 --leaps leaps --script script")
-    expect ended.exit_code == 2 and ended.stderr.contains("line 1: expected a duration")
-  })
+  scenarios.run(
+    main,
+    autostart: false,
+    files: [("leaps", leaps_both_ways), ("script", "0s go")],
+    () => {
+      ended = run_command("--listen 127.0.0.1:8090 --leaps leaps --script script")
+      expect ended.exit_code == 2 and ended.stderr.contains("line 1: expected a duration")
+    },
+  )
 }
 
 // Writes the machine's date to the file, and gives the server time to notice.
@@ -275,7 +271,7 @@ test "the error grows from each confirmation, and past the limit the server is u
 fn status_at(age: Duration, options: Str) -> (u32, Bool) {
   script = "0s set 2020-06-01T00:00:00Z\n0s confirm\n0s speed {age.ms()}\n1ms speed 0"
   arguments = "--listen 127.0.0.1:8090 --leaps leaps --script script {options}"
-  files: List<(Str, [u8])> = [("leaps", leap_file), ("script", script)]
+  files: List<(Str, [u8])> = [("leaps", leaps_both_ways), ("script", script)]
   var status = (u32(0), false)
   scenarios.run(main, settings: arguments.words().list(), files: files, () => {
     wait(1s)
@@ -595,7 +591,7 @@ test "a scripted clock rehearses a day's smear, and the loss of synchronization,
   scenarios.run(
     main,
     settings: ["--listen", "127.0.0.1:8090", "--leaps", "leaps", "--script", "script"],
-    files: [("leaps", leap_file), ("script", script)],
+    files: [("leaps", leaps_both_ways), ("script", script)],
     () => {
       expect is_synchronized() and ask().time() == utc("2016-12-31T12:00:00Z")
       wait(15s)
@@ -609,10 +605,9 @@ test "a scripted clock rehearses a day's smear, and the loss of synchronization,
 }
 
 // The reply of a scripted clock that's confirmed at `date`, and stops this many seconds later.
-fn reply_after(leap_lines: [Text], date: Str, seconds: Int) -> Reply {
+fn reply_after(leaps: Str, date: Str, seconds: Int) -> Reply {
   script = "0s set {date}\n0s confirm\n0s speed {seconds}\n1s speed 0"
   arguments = "--listen 127.0.0.1:8090 --leaps leaps --script script"
-  leaps = leap_lines.join("\n")
   files: List<(Str, [u8])> = [("leaps", leaps), ("script", script)]
   var reply = List<u8>()
   scenarios.run(main, settings: arguments.words().list(), files: files, () => {
@@ -631,9 +626,9 @@ fn vouched_error(reply: Reply) -> Duration? {
 
 test "a published list that's cut short or changed stops the server from starting" {
   (leaps, message) = each(
-    (published_lines[..4].join("\n"), "the hash is missing"),
-    (published_lines[..3].join("\n"), "the hash is missing"),
-    (published_lines.join("\n").replace("3692217600", "3692304000"), "the hash is wrong"),
+    (expired_in_2026.lines()[..4].join("\n"), "the hash is missing"),
+    (expired_in_2026.lines()[..3].join("\n"), "the hash is missing"),
+    (expired_in_2026.replace("3692217600", "3692304000"), "the hash is wrong"),
   )
   files: List<(Str, [u8])> = [("damaged", leaps), ("script", "0s set 2016-12-31T23:00:00Z")]
   scenarios.run(main, autostart: false, files: files, () => {
@@ -644,7 +639,7 @@ test "a published list that's cut short or changed stops the server from startin
 }
 
 test "a list with a second `#$` or `#@` line stops the server from starting" {
-  leaps = each(list_a.replace("#@", "#$"), "#@ 4023129600\n#@ 4038940800\n{list_n}")
+  leaps = each(june_unknown.replace("#@", "#$"), "#@ 4023129600\n#@ 4038940800\n{never_expires}")
   files: List<(Str, [u8])> = [("leaps", leaps), ("script", "0s set 2027-06-30T23:00:00Z")]
   scenarios.run(main, autostart: false, files: files, () => {
     process = start_command("--listen 127.0.0.1:8090 --leaps leaps --script script")
@@ -654,31 +649,31 @@ test "a list with a second `#$` or `#@` line stops the server from starting" {
 }
 
 test "an indented list keeps its expiry" {
-  lines: List<Text> = ["  #@ 4023129600", "  3644697600 36", "  3692217600 37"]
-  reply = reply_after(lines, "2027-06-30T23:00:00Z", 7200)
+  leaps = "  #@ 4023129600\n  3644697600 36\n  3692217600 37"
+  reply = reply_after(leaps, "2027-06-30T23:00:00Z", 7200)
   expect reply.time() == utc("2027-07-01T01:00:00Z") and has_no_confirmation(reply)
 }
 
 test "a list is used if its hash is right, or if it's handwritten" {
-  middle = copy published_lines[1..4]
-  lines = each(
-    copy published_lines,
-    ["#$ 3961785600"] + middle + ["#h 7357769 5E413598 cb6fa162 9aa3f54a f190f17d"],
-    copy middle,
-    ["#handwritten"] + middle,
+  middle = expired_in_2026.lines()[1..4].join("\n")
+  leaps = each<Text>(
+    expired_in_2026,
+    "#$ 3961785600\n{middle}\n#h 7357769 5E413598 cb6fa162 9aa3f54a f190f17d",
+    middle,
+    "#handwritten\n{middle}",
   )
-  reply = reply_after(lines, "2016-12-31T23:00:00Z", 50_400)
+  reply = reply_after(leaps, "2016-12-31T23:00:00Z", 50_400)
   expect reply.time() == utc("2017-01-01T12:59:59Z") and vouched_error(reply) == 766ms
 }
 
 test "a script's confirmation lapses two seconds before a leap that an expired list may lack" {
-  (lines, seconds, time, error) = each<(List<Text>, Int, Str, Duration?)>(
-    (copy published_lines, 3597, "2026-12-31T23:59:57Z", some(63ms)),
-    (copy published_lines, 3598, "2026-12-31T23:59:58Z", none),
-    (copy published_lines, 7200, "2027-01-01T01:00:00Z", none),
-    (copy published_lines[2..4], 7200, "2027-01-01T01:00:00Z", some(118ms)),
+  (leaps, seconds, time, error) = each<(Str, Int, Str, Duration?)>(
+    (expired_in_2026, 3597, "2026-12-31T23:59:57Z", some(63ms)),
+    (expired_in_2026, 3598, "2026-12-31T23:59:58Z", none),
+    (expired_in_2026, 7200, "2027-01-01T01:00:00Z", none),
+    (never_expires, 7200, "2027-01-01T01:00:00Z", some(118ms)),
   )
-  reply = reply_after(lines, "2026-12-31T23:00:00Z", seconds)
+  reply = reply_after(leaps, "2026-12-31T23:00:00Z", seconds)
   expect reply.time() == utc(time) and vouched_error(reply) == error
   expect has_no_confirmation(reply) == (error is none)
 }
@@ -690,7 +685,7 @@ test "an expired list serves from two seconds after a possible leap, and around 
     ("2026-01-01T00:00:01Z", some(10ms)),
     ("2026-10-01T00:00:01Z", some(10ms)),
   )
-  reply = reply_after(published_lines, date, 0)
+  reply = reply_after(expired_in_2026, date, 0)
   expect reply.time() == utc(date) and vouched_error(reply) == error
   expect has_no_confirmation(reply) == (error is none)
 }
@@ -698,7 +693,7 @@ test "an expired list serves from two seconds after a possible leap, and around 
 test "the local clock needs confirming after a possible leap, whether its date stepped or not" {
   step = each(0s, -1s, 1s)
   with_server("2026-12-31T23:58:00Z", "--burst 1000", () => {
-    write_file("leaps", published_lines.join("\n"))
+    write_file("leaps", expired_in_2026)
     restart()
     wait_until("2026-12-31T23:59:00Z")
     confirm()
@@ -768,7 +763,7 @@ test "a confirmation counts for just as long as the list can say which leaps hav
     }
   }
 
-  expect has_no_confirmation(reply_after(lines, "{confirmed}", elapsed)) == not is_known
+  expect has_no_confirmation(reply_after(lines.join("\n"), "{confirmed}", elapsed)) == not is_known
 }
 
 fn is_kiss(reply: Reply) -> Bool {
@@ -850,9 +845,9 @@ fn lists_taken() -> Int { times_logged("took a new leap list") }
 
 test "a new list's leap is smeared, and the error goes on growing from the last confirmation" {
   is_confirmed = each(true, false)
-  with_list(list_a, () => {
+  with_list(june_unknown, () => {
     if is_confirmed { confirm() }
-    list_comes("2027-06-30T11:00:00Z", list_b)
+    list_comes("2027-06-30T11:00:00Z", june_inserted)
     expect times_logged("took a new leap list, with 2 leaps, which expires at 2027-12-28") == 1
     expect told_at("2027-06-30T11:00:05Z") == (0s, if is_confirmed { some(64ms) } else { none })
     expect told_at("2027-06-30T18:00:00Z")
@@ -862,9 +857,9 @@ test "a new list's leap is smeared, and the error goes on growing from the last 
 }
 
 test "a leap that a new list withdraws isn't smeared" {
-  with_list(list_b, () => {
+  with_list(june_inserted, () => {
     confirm()
-    list_comes("2027-06-30T11:00:00Z", list_c)
+    list_comes("2027-06-30T11:00:00Z", june_no_leap)
     expect told_at("2027-06-30T18:00:00Z") == (0s, some(442ms))
     expect told_at("2027-07-01T00:00:00Z") == (0s, some(766ms))
     expect told_at("2027-07-01T01:00:00Z") == (0s, some(820ms))
@@ -875,59 +870,59 @@ test "a list that can't be used is logged and changes nothing, and a later one i
   (leaps, options, why) = each<(Text?, Str, Str)>(
     (none, "", "no such file"),
     (some(""), "", "is empty"),
-    (some(list_b.first_bytes(list_b.size - 20)), "", "the hash is wrong"),
-    (some(list_b.replace("4038940800", "4038940801")), "", "the hash is wrong"),
+    (some(june_inserted.first_bytes(june_inserted.size - 20)), "", "the hash is wrong"),
+    (some(june_inserted.replace("4038940800", "4038940801")), "", "the hash is wrong"),
     (some(close_leaps), "--window 48h", "overlaps"),
   )
   is_mended = options == "" and each(true, false)
-  with_list(list_a, options: options, () => {
+  with_list(june_unknown, options: options, () => {
     confirm()
     wait_until("2027-06-30T11:00:00Z")
     if leaps is some(text) { write_file("leaps", text) } else { remove_file("leaps") }
     expect told_at("2027-06-30T11:00:05Z") == (0s, some(64ms)) and times_logged(why) > 0
-    if is_mended { list_comes("2027-06-30T11:30:00Z", list_b) }
+    if is_mended { list_comes("2027-06-30T11:30:00Z", june_inserted) }
     expect lists_taken() == if is_mended { 1 } else { 0 }
     expect told_at("2027-06-30T18:00:00Z") == (if is_mended { -250ms } else { 0s }, some(442ms))
   })
 }
 
 test "a running server keeps its list if the next one's `#@` has become `#$`" {
-  with_list(list_b, () => {
+  with_list(june_inserted, () => {
     confirm()
-    list_comes("2027-06-30T11:00:00Z", list_a.replace("#@", "#$"))
+    list_comes("2027-06-30T11:00:00Z", june_unknown.replace("#@", "#$"))
     expect times_logged("more than one `#$` line") > 0 and lists_taken() == 0
     expect told_at("2027-06-30T18:00:00Z") == (-250ms, some(442ms))
   })
 }
 
 test "a confirmation that lapsed counts again while the list in force rules the leap out" {
-  with_list(list_a, "2027-06-30T23:00:00Z", () => {
+  with_list(june_unknown, "2027-06-30T23:00:00Z", () => {
     confirm()
     wait_until("2027-06-30T23:59:58Z")
     expect is_unconfirmed()
-    list_comes("2027-07-01T01:00:00Z", list_c)
+    list_comes("2027-07-01T01:00:00Z", june_no_leap)
     expect told_at("2027-07-01T01:00:05Z") == (0s, some(118ms))
     expect times_logged("lapsed") == 1 and times_logged("the list expired at 2027-06-28") == 1
-    list_comes("2027-07-01T01:01:00Z", list_a)
+    list_comes("2027-07-01T01:01:00Z", june_unknown)
     expect is_unconfirmed() and lists_taken() == 2
     expect times_logged("lapsed") == 2 and times_logged("the list expired at 2027-06-28") == 2
   })
 }
 
 test "a confirmation never lapses if a new list rules the leap out in time" {
-  with_list(list_a, "2027-06-30T23:00:00Z", () => {
+  with_list(june_unknown, "2027-06-30T23:00:00Z", () => {
     confirm()
-    list_comes("2027-06-30T23:30:00Z", list_c)
+    list_comes("2027-06-30T23:30:00Z", june_no_leap)
     expect told_at("2027-07-01T00:00:00Z") == (0s, some(64ms))
     expect told_at("2027-07-01T01:00:05Z") == (0s, some(118ms)) and times_logged("lapsed") == 0
   })
 }
 
 test "a confirmation that was ignored stays ignored under a new list" {
-  with_list(list_a, "2027-06-30T23:59:00Z", () => {
+  with_list(june_unknown, "2027-06-30T23:59:00Z", () => {
     wait(2m)
     write_file("confirmed", "2027-06-30T23:59:30Z")
-    list_comes("2027-07-01T00:02:00Z", list_c)
+    list_comes("2027-07-01T00:02:00Z", june_no_leap)
     reload_config([])
     wait(5s)
     expect lists_taken() == 1 and times_logged("ignored the confirmation") == 1 and is_unconfirmed()
@@ -935,25 +930,25 @@ test "a confirmation that was ignored stays ignored under a new list" {
 }
 
 test "only a list with other leaps or another expiry is new" {
-  with_list(list_a, "2027-03-01T00:00:00Z", () => {
+  with_list(june_unknown, "2027-03-01T00:00:00Z", () => {
     reload_config([])
-    list_comes("2027-03-01T00:00:10Z", "# Another comment\n{list_a}")
+    list_comes("2027-03-01T00:00:10Z", "# Another comment\n{june_unknown}")
     expect lists_taken() == 0
-    list_comes("2027-03-01T00:00:20Z", list_b)
+    list_comes("2027-03-01T00:00:20Z", june_inserted)
     expect lists_taken() == 1
-    list_comes("2027-03-01T00:00:30Z", "3644697600 36\n3692217600 37\n")
+    list_comes("2027-03-01T00:00:30Z", never_expires)
     expect times_logged("took a new leap list, with 1 leap and no expiry") == 1
     expect lists_taken() == 2 and times_logged("expired") == 0
   })
 }
 
 test "a list that comes while the server waits to listen is taken once it does" {
-  with_list(list_a, "2027-03-01T00:00:00Z", () => {
+  with_list(june_unknown, "2027-03-01T00:00:00Z", () => {
     send_sigterm()
     source = each("--confirmed confirmed", "--upstream 127.0.0.1:123")
     process = start_command("--listen 127.0.0.1:8090 --leaps leaps {source}")
     wait(1s)
-    write_file("leaps", list_b)
+    write_file("leaps", june_inserted)
     wait(6s)
     expect process.stderr().count("took a new leap list") == 1
   })
@@ -962,28 +957,28 @@ test "a list that comes while the server waits to listen is taken once it does" 
 test "a script keeps the list that it started with" {
   script = "0s set 2027-06-30T10:00:00Z\n0s confirm\n20s speed 3600\n28s speed 0"
   arguments = "--listen 127.0.0.1:8090 --leaps leaps --script script"
-  files: List<(Str, [u8])> = [("leaps", list_a), ("script", script)]
+  files: List<(Str, [u8])> = [("leaps", june_unknown), ("script", script)]
   scenarios.run(main, settings: arguments.words().list(), files: files, () => {
     wait(5s)
-    write_file("leaps", list_b)
+    write_file("leaps", june_inserted)
     wait(25s)
     expect ask().time() == utc("2027-06-30T18:00:20Z") and lists_taken() == 0
   })
 }
 
 test "a new list earns a client no more requests" {
-  with_server("2027-03-01T00:00:00Z", "--min-interval 60s", list_a, () => {
+  with_server("2027-03-01T00:00:00Z", "--min-interval 60s", june_unknown, () => {
     for _ in 0..8 { expect not is_kiss(ask()) }
-    write_file("leaps", list_b)
+    write_file("leaps", june_inserted)
     wait(10s)
     expect lists_taken() == 1 and is_kiss(ask())
   })
 }
 
 test "a list that would turn the time back waits, and is taken once it no longer would" {
-  with_list(list_a, options: "--max-error 5s", () => {
+  with_list(june_unknown, options: "--max-error 5s", () => {
     confirm()
-    list_comes("2027-06-30T17:59:55Z", list_b)
+    list_comes("2027-06-30T17:59:55Z", june_inserted)
     expect told_at("2027-06-30T18:00:00Z") == (0s, some(442ms))
     reload_config([])
     wait_until("2027-07-01T00:00:00Z")
@@ -1006,9 +1001,9 @@ test "a list that would turn the time back waits, and is taken once it no longer
 }
 
 test "a list that waits is replaced by the next usable file, and by no other" {
-  (leaps, taken) = each<(Str, List<Int>)>((list_a, []), (list_c, [1]), ("damaged", [2]))
-  with_list(list_a, "2027-06-30T23:59:00Z", "--window 10m", () => {
-    list_comes("2027-06-30T23:59:10Z", list_b)
+  (leaps, taken) = each<(Str, List<Int>)>((june_unknown, []), (june_no_leap, [1]), ("damaged", [2]))
+  with_list(june_unknown, "2027-06-30T23:59:00Z", "--window 10m", () => {
+    list_comes("2027-06-30T23:59:10Z", june_inserted)
     list_comes("2027-06-30T23:59:20Z", leaps)
     wait_until("2027-07-01T00:01:00Z")
     confirm()
@@ -1019,16 +1014,16 @@ test "a list that waits is replaced by the next usable file, and by no other" {
 }
 
 test "a leap that's withdrawn during its smear gives way to plain UTC at once" {
-  with_list(list_b, () => {
+  with_list(june_inserted, () => {
     confirm()
-    list_comes("2027-06-30T17:59:55Z", list_c)
+    list_comes("2027-06-30T17:59:55Z", june_no_leap)
     expect told_at("2027-06-30T18:00:00Z") == (0s, some(442ms)) and lists_taken() == 1
   })
 }
 
 test "a check from before a waiting list's leap is ignored after it, and a later one counts" {
-  with_list(list_n, "2027-06-30T23:00:00Z", () => {
-    list_comes("2027-06-30T23:10:00Z", list_b)
+  with_list(never_expires, "2027-06-30T23:00:00Z", () => {
+    list_comes("2027-06-30T23:10:00Z", june_inserted)
     wait_until("2027-07-01T00:00:05Z")
     write_file("confirmed", "2027-06-30T23:59:50Z")
     wait_until("2027-07-01T13:00:00Z")
@@ -1042,27 +1037,27 @@ test "a check from before a waiting list's leap is ignored after it, and a later
 }
 
 test "a check that was read after a leap doesn't count under a later list that has the leap" {
-  with_list(list_n, "2027-06-30T23:00:00Z", () => {
+  with_list(never_expires, "2027-06-30T23:00:00Z", () => {
     wait_until("2027-07-01T00:00:05Z")
     write_file("confirmed", "2027-06-30T23:59:50Z")
-    list_comes("2027-07-01T13:00:00Z", list_b)
+    list_comes("2027-07-01T13:00:00Z", june_inserted)
     expect is_unconfirmed() and lists_taken() == 1 and times_logged("lapsed") == 1
-    list_comes("2027-07-01T13:00:10Z", list_c)
+    list_comes("2027-07-01T13:00:10Z", june_no_leap)
     expect told_at("2027-07-01T13:00:15Z") == (0s, some(712ms))
   })
 }
 
 test "a confirmation lapses at a waiting list's leap, and counts again once nothing waits" {
   is_put_back = each(false, true)
-  with_list(list_n, () => {
-    list_comes("2027-06-30T12:00:05Z", list_b)
+  with_list(never_expires, () => {
+    list_comes("2027-06-30T12:00:05Z", june_inserted)
     wait_until("2027-06-30T23:00:00Z")
     confirm()
     expect told_at("2027-06-30T23:59:57Z") == (0s, some(63ms))
     wait_until("2027-06-30T23:59:58Z")
     expect is_unconfirmed()
     if is_put_back {
-      list_comes("2027-07-01T01:00:00Z", list_n)
+      list_comes("2027-07-01T01:00:00Z", never_expires)
       expect told_at("2027-07-01T01:00:05Z") == (0s, some(118ms))
     }
 
@@ -1073,9 +1068,9 @@ test "a confirmation lapses at a waiting list's leap, and counts again once noth
 }
 
 test "after a deleted leap is withdrawn late, a true confirmation counts and the list is taken" {
-  with_list(list_d, () => {
+  with_list(june_deleted, () => {
     confirm()
-    list_comes("2027-06-30T13:00:00Z", list_c)
+    list_comes("2027-06-30T13:00:00Z", june_no_leap)
     expect told_at("2027-06-30T18:00:00Z") == (250ms, some(442ms))
     wait_until("2027-06-30T23:00:00Z")
     confirm()
@@ -1099,7 +1094,7 @@ test "after a deleted leap is withdrawn late, a true confirmation counts and the
 }
 
 test "a date that missed a leap isn't confirmed, if no list that waits says that it's right" {
-  with_list(list_b, "2027-06-30T23:00:00Z", () => {
+  with_list(june_inserted, "2027-06-30T23:00:00Z", () => {
     confirm()
     wait_until("2027-07-01T13:00:00Z")
     confirm()
@@ -1170,7 +1165,7 @@ test "if the list in force or the one that waits is right, the error is true and
 
 test "while a file hangs, clients are answered and SIGTERM works, and afterward it's read" {
   file = each("leaps", "confirmed")
-  with_list(list_a, "2027-03-01T00:00:00Z", () => {
+  with_list(june_unknown, "2027-03-01T00:00:00Z", () => {
     confirm()
     set_disk_fault(:stalled(file))
     for _ in 0..20 {
@@ -1179,7 +1174,7 @@ test "while a file hangs, clients are answered and SIGTERM works, and afterward 
     }
 
     set_disk_fault(:ok)
-    list_comes("2027-03-01T00:00:30Z", list_b)
+    list_comes("2027-03-01T00:00:30Z", june_inserted)
     confirm()
     expect lists_taken() == 1 and times_logged("the clock was confirmed") == 2
     set_disk_fault(:stalled(file))
@@ -1197,7 +1192,7 @@ type FileActs = List<FileAct> where it.size <= 12
 test "whenever a file hangs, clients are answered, and each file is read once it can be" (
   acts: FileActs,
 ) {
-  with_list(list_n, "2027-03-01T00:00:00Z", () => {
+  with_list(never_expires, "2027-03-01T00:00:00Z", () => {
     confirm()
     var hanging: Str? = none, list: June? = none, checked: Moment? = none
     for index, act in acts + [:recover] {

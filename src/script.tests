@@ -1,5 +1,6 @@
 import ./client { utc }
-import ./smear { AtomicTime, Kind, Leap }
+import ./sample_lists { end_of_2016 }
+import ./smear { AtomicTime, Kind }
 
 fn at(date: Str) -> AtomicTime { AtomicTime { since_1970: utc(date) - Moment.epoch() } }
 
@@ -26,14 +27,14 @@ test "the clock follows each event from its time on" {
 }
 
 test "a time that's set is UTC, whatever leaps came before it" {
-  schedule = Schedule([Leap { midnight: utc("2017-01-01T00:00:00Z"), kind: :inserted }], 2)
+  schedule = end_of_2016(:inserted, window: 2)
   script = parse("0s set 2020-01-01T00:00:00Z\n1s set 2021-01-01T00:00:00Z", schedule)
   expect schedule.smeared(script.read(0s).now) == utc("2020-01-01T00:00:00Z").micros()
   expect schedule.smeared(script.read(1s).now) == utc("2021-01-01T00:00:00Z").micros()
 }
 
 test "the clock can be set to the leap second itself" {
-  schedule = Schedule([Leap { midnight: utc("2017-01-01T00:00:00Z"), kind: :inserted }], 86_400)
+  schedule = end_of_2016(:inserted, window: 86_400)
   script = parse("0s set 2016-12-31T23:59:60.5Z", schedule)
   expect schedule.smeared(script.read(0s).now) == utc("2017-01-01T00:00:00Z").micros()
 }
@@ -49,7 +50,7 @@ test "setting the clock to what UTC shows never moves it, all the way through a 
       "2016-12-31T23:59:57 2016-12-31T23:59:58 2017-01-01T00:00:00 2017-01-01T00:00:01",
     ),
   )
-  schedule = Schedule([Leap { midnight: utc("2017-01-01T00:00:00Z"), kind }], 2)
+  schedule = end_of_2016(kind, window: 2)
   seconds = shown.words().list()
   running = parse("0s set {seconds[0]}Z", schedule)
   (fraction, into_second) = each(("", 0s), (".5", 500ms), (".999999", 999_999us))

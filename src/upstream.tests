@@ -7,18 +7,17 @@ import server/scenarios {
 import ./client { Reply, request, utc }
 import ./fake_upstream { Response, World }
 import ./main
-import ./sample_lists { June, list_a, list_b, list_c, list_n }
+import ./sample_lists { June, june_unknown, june_inserted, june_no_leap, never_expires }
 
 with scenarios, World = fake_upstream.new_world()
 
 const usual_options = "--listen 127.0.0.1:8090 --leaps leaps --upstream 127.0.0.1:123"
-const leap_of_2016 = "3644697600 36\n3692217600 37\n"
 
 data Setup {
   date: Text = "2020-06-01T00:00:00Z",  // true UTC when the server listens
   date_ahead: Duration = 0s,            // how wrong the machine's date is
   drift: Int = 0,                       // how many microseconds its clocks lose each second
-  leaps: Text = leap_of_2016,
+  leaps: Text = never_expires,
   options: Text = "",
   responses: List<Response> = [Response {}],
   upstream_starts: Duration = 0s,  // counted from when the server is started
@@ -300,7 +299,7 @@ test "a server that's asking every second ignores the answers near a listed leap
 }
 
 test "an answer lapses at a possible leap, and the second is slewed out afterward" {
-  setup = Setup { date: "2026-12-31T23:00:00Z", leaps: "#@ 3991593600\n{leap_of_2016}" }
+  setup = Setup { date: "2026-12-31T23:00:00Z", leaps: "#@ 3991593600\n{never_expires}" }
   with_server(setup, server => {
     World.insert_leap(utc("2027-01-01T00:00:00Z"))
     answered = 57 * 64s  // the first request after midnight
@@ -327,7 +326,7 @@ test "an answer lapses at a possible leap, and the second is slewed out afterwar
 test "a first answer that ran ahead past a possible leap is put right by three good ones" {
   setup = Setup {
     date: "2026-12-31T23:00:00Z",
-    leaps: "#@ 3991593600\n{leap_of_2016}",
+    leaps: "#@ 3991593600\n{never_expires}",
     responses: [Response { ahead: 2h }],
   }
 
@@ -458,7 +457,7 @@ test "a bad upstream or interval stops the server from starting" {
     ("--upstream-interval 1500ms", "whole seconds"),
     ("--upstream-interval 1025s", "whole seconds"),
   )
-  scenarios.run(main.main, autostart: false, files: [("leaps", leap_of_2016)], () => {
+  scenarios.run(main.main, autostart: false, files: [("leaps", never_expires)], () => {
     ended = run_command("{usual_options} {options}")
     expect ended.exit_code == 2 and ended.stderr.contains(message)
   })
@@ -470,10 +469,10 @@ type Drift = Int where -999 <= it <= 999
 type Nap = short | long
 
 table NewList       | text: Str {
-  first             | leap_of_2016
+  first             | never_expires
   fewer_past_leaps  | "3692217600 37"
-  more_past_leaps   | "3550089600 35\n3644697600 36\n3692217600 37"
-  future_leap       | list_b
+  more_past_leaps   | "3550089600 35\n{never_expires}"
+  future_leap       | june_inserted
   inserted_just_now | "3692217600 37\n3799958400 38"
   deleted_just_now  | "3692217600 37\n3799958400 36"
   damaged           | "3692217600"
@@ -550,9 +549,9 @@ fn list_comes(elapsed: Duration, leaps: Str) {
 fn lists_taken(server: HostProcess) -> Int { times_logged(server, "took a new leap list") }
 
 test "a new list's leap is smeared, and the asking keeps to its timetable" {
-  with_server(Setup { date: "2027-06-30T10:00:00Z", leaps: list_a }, server => {
+  with_server(Setup { date: "2027-06-30T10:00:00Z", leaps: june_unknown }, server => {
     World.insert_leap(utc("2027-07-01T00:00:00Z"))
-    list_comes(1h, list_b)
+    list_comes(1h, june_inserted)
     midnight = 14h
     hours = List.filled_by(27, hour => (hour + 1) * 1h + 1s)
     near_midnight = List.filled_by(400, quarters => midnight - 20s + quarters * 250ms)
@@ -573,8 +572,8 @@ test "a new list's leap is smeared, and the asking keeps to its timetable" {
 }
 
 test "a slew goes on under a new list, even one with other past leaps" {
-  leaps = each<Text>(list_b, "3550089600 35\n{leap_of_2016}", "3692217600 37")
-  with_server(Setup { date: "2027-03-01T00:00:00Z", leaps: list_a }, server => {
+  leaps = each<Text>(june_inserted, "3550089600 35\n{never_expires}", "3692217600 37")
+  with_server(Setup { date: "2027-03-01T00:00:00Z", leaps: june_unknown }, server => {
     wait_until(1s)
     World.respond_with([Response { ahead: -100ms }])
     wait_until(65s)
@@ -588,20 +587,20 @@ test "a slew goes on under a new list, even one with other past leaps" {
 
 test "a new list doesn't undo a kiss" {
   (code, times) = each<(Str, List<Duration>)>(("DENY", [0s]), ("RATE", [0s, 128s]))
-  setup = Setup { date: "2027-03-01T00:00:00Z", leaps: list_a, responses: [kiss(code)] }
+  setup = Setup { date: "2027-03-01T00:00:00Z", leaps: june_unknown, responses: [kiss(code)] }
   with_server(setup, server => {
-    list_comes(10s, list_b)
+    list_comes(10s, june_inserted)
     wait_until(200s)
     expect lists_taken(server) == 1 and request_times() == times
   })
 }
 
 test "an answer that lapsed counts again once a new list rules the leap out" {
-  with_server(Setup { date: "2027-06-30T23:00:00Z", leaps: list_a }, server => {
+  with_server(Setup { date: "2027-06-30T23:00:00Z", leaps: june_unknown }, server => {
     wait_until(1s)
     World.respond_with([])
     expect ask_at(2h).is_unconfirmed()
-    list_comes(2h, list_c)
+    list_comes(2h, june_no_leap)
     told = ask_at(2h + 5s)
     expect told.has(0s, 118ms) and told.is_synchronized()
     expect changes_logged(server) == [true, false, true]
@@ -609,8 +608,10 @@ test "an answer that lapsed counts again once a new list rules the leap out" {
 }
 
 test "a list that adds or withdraws a leap during its window waits until that's over" {
-  (leaps, next, has_leap) =
-    each<(Text, Text, Bool)>((list_a, list_b, true), (list_b, list_c, false))
+  (leaps, next, has_leap) = each<(Text, Text, Bool)>(
+    (june_unknown, june_inserted, true),
+    (june_inserted, june_no_leap, false),
+  )
   with_server(Setup { date: "2027-06-30T23:30:00Z", leaps, options: "--window 2h" }, server => {
     if has_leap { World.insert_leap(utc("2027-07-01T00:00:00Z")) }
     var previous = ask_at(5s)
@@ -628,10 +629,10 @@ test "a list that adds or withdraws a leap during its window waits until that's 
 }
 
 test "an answer lapses at a waiting list's leap" {
-  with_server(Setup { date: "2027-06-30T22:59:00Z", leaps: list_n }, server => {
+  with_server(Setup { date: "2027-06-30T22:59:00Z", leaps: never_expires }, server => {
     World.insert_leap(utc("2027-07-01T00:00:00Z"))
     midnight = 61m
-    list_comes(5s, list_b)
+    list_comes(5s, june_inserted)
     wait_until(1m)
     World.respond_with([])
     expect ask_at(midnight - 3s + 1ms).is_synchronized()
@@ -644,12 +645,12 @@ test "an answer lapses at a waiting list's leap" {
 
 // The second answer comes halfway through the inserted second, and reads like the second before.
 test "an answer from inside a leap doesn't count under a later list that has the leap" {
-  setup = Setup { date: "2027-06-30T23:58:56.5Z", leaps: list_n, options: "--window 2s" }
+  setup = Setup { date: "2027-06-30T23:58:56.5Z", leaps: never_expires, options: "--window 2s" }
   with_server(setup, server => {
     World.insert_leap(utc("2027-07-01T00:00:00Z"))
     wait_until(65s)
     World.respond_with([])
-    list_comes(70s, list_b)
+    list_comes(70s, june_inserted)
     expect ask_at(2h).is_unconfirmed() and lists_taken(server) == 1
   })
 }
@@ -700,13 +701,13 @@ test "while the list hangs, the upstream is asked, clients are answered and SIGT
 }
 
 test "an answer's second lapse is logged too" {
-  with_server(Setup { date: "2027-06-30T23:50:00Z", leaps: list_a }, server => {
+  with_server(Setup { date: "2027-06-30T23:50:00Z", leaps: june_unknown }, server => {
     wait_until(1s)
     World.respond_with([])
     expect ask_at(11m).is_unconfirmed()
-    list_comes(12m, list_c)
+    list_comes(12m, june_no_leap)
     expect ask_at(13m).is_synchronized()
-    list_comes(14m, list_a)
+    list_comes(14m, june_unknown)
     expect ask_at(15m).is_unconfirmed() and times_logged(server, "lapsed") == 2
   })
 }
@@ -720,7 +721,12 @@ test "with either source, a lapse is logged each time that a client finds it unc
   arrivals: Arrivals,
 ) {
   is_local = each(false, true)
-  setup = Setup { date: "2027-06-30T23:59:30Z", leaps: list_a, options: "--upstream-interval 10s" }
+  setup = Setup {
+    date: "2027-06-30T23:59:30Z",
+    leaps: june_unknown,
+    options: "--upstream-interval 10s",
+  }
+
   with_server(setup, follower => {
     var server = follower
     if is_local {
@@ -732,7 +738,7 @@ test "with either source, a lapse is logged each time that a client finds it unc
     var was_confirmed = false, lapses = 0
     for index, arrival in [Arrival(4)] + arrivals {
       wait_until(index * 10s + 5s)
-      list = [list_a, list_b, list_c, list_n].get(arrival)
+      list = [june_unknown, june_inserted, june_no_leap, never_expires].get(arrival)
       World.respond_with(if list is none { [Response {}] } else { [] })
       if list is some(text) {
         write_file("leaps", text)
