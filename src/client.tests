@@ -55,3 +55,24 @@ pub fn moment_of(timestamp: u64) -> Moment {
 }
 
 pub fn Reply.time(self) -> Moment { moment_of(@transmit) }
+
+pub fn Reply.error(self) -> Duration { Int(@root_dispersion) * 1s / 65_536 }
+
+pub fn Reply.is_synchronized(self, stratum: u8 = 1) -> Bool {
+  @leap_indicator == 0 and @stratum == stratum
+}
+
+pub fn Reply.is_unsynchronized(self) -> Bool { @leap_indicator == 3 and @stratum == 16 }
+
+pub fn Reply.is_unconfirmed(self) -> Bool {
+  @is_unsynchronized() and @root_dispersion == u32.max_value() and @reference == 0
+}
+
+// In whole milliseconds, or none if the reply isn't synchronized.
+pub fn Reply.vouched_error(self) -> Duration? {
+  if @is_synchronized() { @error().ms() * 1ms } else { none }
+}
+
+pub fn Reply.is_kiss(self) -> Bool {
+  @leap_indicator == 3 and @stratum == 0 and @reference_id == "RATE"
+}

@@ -7,6 +7,10 @@ import server/scenarios {
   udp_connect_to, wait, write_bytes, write_file, reload_config, remove_file, set_disk_fault,
 }
 import ./client { Reply, request, utc }
+import ./scenes/helpers/any_server {
+  WaryClient, ask, exchange, expect_clean_stop, first_reply, last_list_taken, list_comes,
+  lists_taken, refusal, times_logged,
+}
 import ./sample_lists {
   June, close_leaps, expired_in_2026, june_deleted, june_inserted, june_no_leap, june_unknown,
   leaps_both_ways, never_expires,
@@ -40,14 +44,6 @@ fn restart() {
   start([])
   wait(2s)
 }
-
-// Sends a datagram, and returns the one that comes back, which is empty if none does.
-fn exchange(datagram: [u8], name: Str = "client") -> List<u8> {
-  udp_connect_to(name, 8090)
-  write_bytes(name, datagram, 100ms).bytes()
-}
-
-fn ask() -> Reply { client.decode(exchange(request())) }
 
 // How far the served time is ahead of the machine's date, in whole milliseconds. A scene's date has
 // a made-up fraction of a millisecond, which its steady clock doesn't follow.
@@ -91,13 +87,7 @@ test "a long request gets a plain reply, and what isn't a request gets none" {
   })
 }
 
-test "SIGTERM stops the server cleanly" {
-  with_server(() => {
-    since = checkpoint()
-    send_sigterm()
-    expect since.exit_codes() == [0]
-  })
-}
+test "SIGTERM stops the server cleanly" { with_server(() => expect_clean_stop(100ms)) }
 
 test "time bends across a leap, whether the machine's date repeats the second or not" {
   step = each(-1s, 0s)
@@ -162,9 +152,7 @@ test "nor does a restart onto a date that a leap has left a second behind" {
     move_clock(step)
     kill()
     start([])
-    var reply = List<u8>()
-    while reply.is_empty() { reply = exchange(request()) }
-    expect client.decode(reply).time() >= last
+    expect first_reply().time() >= last
   })
 }
 
@@ -222,22 +210,13 @@ test "a bad option or file stops the server from starting" {
     ("garbage", "what?"),
     ("close", "0 1\n86400 2\n172800 3\n"),
   ]
-  scenarios.run(main, autostart: false, files: files, () => {
-    ended = run_command("{usual_options} {options}")
-    expect ended.exit_code == 2 and ended.stderr.contains(message)
-  })
+  expect refusal("{usual_options} {options}", files).contains(message)
 }
 
 test "a bad script stops the server from starting" {
-  scenarios.run(
-    main,
-    autostart: false,
-    files: [("leaps", leaps_both_ways), ("script", "0s go")],
-    () => {
-      ended = run_command("--listen 127.0.0.1:8090 --leaps leaps --script script")
-      expect ended.exit_code == 2 and ended.stderr.contains("line 1: expected a duration")
-    },
-  )
+  files: List<(Str, [u8])> = [("leaps", leaps_both_ways), ("script", "0s go")]
+  said = refusal("--listen 127.0.0.1:8090 --leaps leaps --script script", files)
+  expect said.contains("line 1: expected a duration")
 }
 
 // Writes the machine's date to the file, and gives the server time to notice.
@@ -246,23 +225,21 @@ fn confirm() {
   wait(3s)
 }
 
-fn is_synchronized() -> Bool { ask() is Reply { leap_indicator: 0, stratum: 1, .. } }
-
 // In whole tenths of a second.
 fn stated_error() -> Duration { Int(ask().root_dispersion) * 10 / 65_536 * 100ms }
 
 test "the error grows from each confirmation, and past the limit the server is unsynchronized" {
   with_server(options: "--drift 10000", () => {
-    expect ask() is Reply { leap_indicator: 3, stratum: 16, .. }
+    expect ask().is_unsynchronized()
     for _ in 0..2 {
       confirm()
-      expect is_synchronized() and stated_error() == 0s
+      expect ask().is_synchronized() and stated_error() == 0s
       wait(50s)
-      expect is_synchronized() and stated_error() == 500ms
+      expect ask().is_synchronized() and stated_error() == 500ms
       wait(45s)
-      expect is_synchronized() and stated_error() == 900ms
+      expect ask().is_synchronized() and stated_error() == 900ms
       wait(2s)
-      expect ask() is Reply { leap_indicator: 3, stratum: 16, .. } and stated_error() == 1s
+      expect ask().is_unsynchronized() and stated_error() == 1s
     }
   })
 }
@@ -275,7 +252,7 @@ fn status_at(age: Duration, options: Str) -> (u32, Bool) {
   var status = (u32(0), false)
   scenarios.run(main, settings: arguments.words().list(), files: files, () => {
     wait(1s)
-    status = (ask().root_dispersion, is_synchronized())
+    status = (ask().root_dispersion, ask().is_synchronized())
   })
 
   status
@@ -300,16 +277,10 @@ test "a reload doesn't reset the error, and a restart leaves it unknown" {
     confirm()
     wait(50s)
     reload_config([])
-    expect is_synchronized() and stated_error() == 500ms
+    expect ask().is_synchronized() and stated_error() == 500ms
     restart()
-    expect is_unconfirmed()
+    expect ask().is_unconfirmed()
   })
-}
-
-fn is_unconfirmed() -> Bool { has_no_confirmation(ask()) }
-
-fn has_no_confirmation(reply: Reply) -> Bool {
-  reply is Reply { leap_indicator: 3, stratum: 16, root_dispersion: 0xffff_ffff, reference: 0, .. }
 }
 
 fn wait_until(date: Str) { wait(utc(date) - Clock.now().round_down(1ms)) }
@@ -320,15 +291,15 @@ test "a date that jumped isn't vouched for after a restart, until it's set right
     move_clock(1h)
     since = checkpoint()
     restart()
-    expect is_unconfirmed() and offset() == 0s
+    expect ask().is_unconfirmed() and offset() == 0s
     expect since.was_logged("a new confirmation is needed")
     reload_config([])
-    expect is_unconfirmed()
+    expect ask().is_unconfirmed()
     move_clock(-1h)
     wait(15s)
     write_file("confirmed", "{Clock.now().round_down(1s)}")
     wait(2s)
-    expect is_synchronized() and offset() == 0s
+    expect ask().is_synchronized() and offset() == 0s
   })
 }
 
@@ -342,13 +313,13 @@ test "a future time that the file holds at the start never counts" {
     for written in ["2027-01-06T09:00:30Z", "2028-01-01T00:00:00Z", "2027-01-06T10:00:30+01:00"] {
       write_file("confirmed", written)
       wait(3s)
-      expect is_unconfirmed()
+      expect ask().is_unconfirmed()
     }
 
     wait_until("2027-01-06T09:01:00Z")
     restart()
     wait(3s)
-    expect is_unconfirmed()
+    expect ask().is_unconfirmed()
   })
 }
 
@@ -358,10 +329,11 @@ test "a time that's written late counts only if it's from since the start" {
     since = checkpoint()
     write_file("confirmed", "2027-01-06T08:59:00Z")
     wait_until("2027-01-06T09:11:00Z")
-    expect is_unconfirmed() and since.was_logged("ignored the confirmation at 2027-01-06T08:59:00")
+    expect ask().is_unconfirmed()
+      and since.was_logged("ignored the confirmation at 2027-01-06T08:59:00")
     write_file("confirmed", "2027-01-06T09:05:00Z")
     wait_until("2027-01-06T09:15:00Z")
-    expect vouched_error(ask()) == 19ms
+    expect ask().vouched_error() == 19ms
   })
 }
 
@@ -371,7 +343,7 @@ test "a check that's made as soon as the server listens counts, though it's cut 
     process = start_command(usual_options)
     while process.stdout() == "" { wait(10ms) }
     confirm()
-    expect is_synchronized()
+    expect ask().is_synchronized()
   })
 }
 
@@ -418,8 +390,8 @@ test "whatever the operator does, only a confirmation since the start synchroniz
       }
 
       wait(8s)
-      if is_fresh { expect is_synchronized() }
-      if not was_confirmed { expect is_unconfirmed() }
+      if is_fresh { expect ask().is_synchronized() }
+      if not was_confirmed { expect ask().is_unconfirmed() }
     }
   })
 }
@@ -430,7 +402,7 @@ test "a confirmation that can't be used leaves the last one in force" {
     write_file("confirmed", each("2020-06-01T00:00:30Z", "yesterday", ""))
     wait(50s)
     reload_config([])
-    expect is_synchronized() and stated_error() == 500ms
+    expect ask().is_synchronized() and stated_error() == 500ms
   })
 }
 
@@ -440,9 +412,9 @@ test "a date that was set is only served once it's confirmed" {
     confirm()
     move_clock(step)
     reload_config([])
-    expect not is_synchronized() and offset() == -step
+    expect not ask().is_synchronized() and offset() == -step
     confirm()
-    expect is_synchronized() and offset() == 0s
+    expect ask().is_synchronized() and offset() == 0s
   })
 }
 
@@ -451,12 +423,12 @@ test "a server stays synchronized through a leap, but after a restart it needs c
     confirm()
     wait(7s)
     move_clock(each(-1s, 0s))
-    expect is_synchronized() and stated_error() == 0s
+    expect ask().is_synchronized() and stated_error() == 0s
     wait(10s)
     restart()
-    expect not is_synchronized()
+    expect not ask().is_synchronized()
     confirm()
-    expect is_synchronized()
+    expect ask().is_synchronized()
   })
 }
 
@@ -475,7 +447,7 @@ test "a sleep after a leap is all in the error, whether the date stepped for the
     move_clock(step)
     wait(1m)
     move_clock(slept)
-    expect stated_error() == slept and is_synchronized() == (slept < 1s)
+    expect stated_error() == slept and ask().is_synchronized() == (slept < 1s)
   })
 }
 
@@ -508,15 +480,13 @@ test "time stands still when a late step for the leap is confirmed, and the erro
     confirm()
     move_clock(-1s)
     wait(1m)
-    var previous = ask().time()
+    var wary = WaryClient()
     write_file("confirmed", "{Clock.now().round_down(1s)}")
     for _ in 0..40 {
       wait(100ms)
       date = Clock.now()
-      reply = ask()
-      expect reply.time() >= previous
-      expect (reply.time() - date).abs() <= Int(reply.root_dispersion) * 1s / 65_536
-      previous = reply.time()
+      reply = wary.ask()
+      expect (reply.time() - date).abs() <= reply.error()
     }
 
     expect offset() == 0s and stated_error() == 0s
@@ -573,7 +543,7 @@ test "a small jump of the date is added to the stated error" {
   with_server(() => {
     confirm()
     move_clock(each(500ms, -500ms))
-    expect is_synchronized() and stated_error() == 500ms
+    expect ask().is_synchronized() and stated_error() == 500ms
   })
 }
 
@@ -593,13 +563,14 @@ test "a scripted clock rehearses a day's smear, and the loss of synchronization,
     settings: ["--listen", "127.0.0.1:8090", "--leaps", "leaps", "--script", "script"],
     files: [("leaps", leaps_both_ways), ("script", script)],
     () => {
-      expect is_synchronized() and ask().time() == utc("2016-12-31T12:00:00Z")
+      expect ask().is_synchronized() and ask().time() == utc("2016-12-31T12:00:00Z")
       wait(15s)
-      expect is_synchronized() and ask().time() == utc("2017-01-01T00:00:00Z")
+      expect ask().is_synchronized() and ask().time() == utc("2017-01-01T00:00:00Z")
       wait(10s)
-      expect not is_synchronized() and ask().time() == utc("2017-01-01T12:00:00Z")
+      expect not ask().is_synchronized() and ask().time() == utc("2017-01-01T12:00:00Z")
       wait(10s)
-      expect is_synchronized() and client.moment_of(ask().reference) == utc("2017-01-01T12:00:00Z")
+      expect ask().is_synchronized()
+        and client.moment_of(ask().reference) == utc("2017-01-01T12:00:00Z")
     },
   )
 }
@@ -618,12 +589,6 @@ fn reply_after(leaps: Str, date: Str, seconds: Int) -> Reply {
   client.decode(reply)
 }
 
-// In whole milliseconds, or none if the reply isn't synchronized.
-fn vouched_error(reply: Reply) -> Duration? {
-  if reply is not Reply { leap_indicator: 0, stratum: 1, .. } { return none }
-  Int(reply.root_dispersion) * 1000 / 65_536 * 1ms
-}
-
 test "a published list that's cut short or changed stops the server from starting" {
   (leaps, message) = each(
     (expired_in_2026.lines()[..4].join("\n"), "the hash is missing"),
@@ -631,27 +596,21 @@ test "a published list that's cut short or changed stops the server from startin
     (expired_in_2026.replace("3692217600", "3692304000"), "the hash is wrong"),
   )
   files: List<(Str, [u8])> = [("damaged", leaps), ("script", "0s set 2016-12-31T23:00:00Z")]
-  scenarios.run(main, autostart: false, files: files, () => {
-    process = start_command("--listen 127.0.0.1:8090 --leaps damaged --script script")
-    expect process.wait_for_exit(5s) == 2
-    expect process.stderr().contains("damaged") and process.stderr().contains(message)
-  })
+  said = refusal("--listen 127.0.0.1:8090 --leaps damaged --script script", files)
+  expect said.contains("damaged") and said.contains(message)
 }
 
 test "a list with a second `#$` or `#@` line stops the server from starting" {
   leaps = each(june_unknown.replace("#@", "#$"), "#@ 4023129600\n#@ 4038940800\n{never_expires}")
   files: List<(Str, [u8])> = [("leaps", leaps), ("script", "0s set 2027-06-30T23:00:00Z")]
-  scenarios.run(main, autostart: false, files: files, () => {
-    process = start_command("--listen 127.0.0.1:8090 --leaps leaps --script script")
-    expect process.wait_for_exit(5s) == 2
-    expect process.stderr().contains("line 2: there's more than one")
-  })
+  said = refusal("--listen 127.0.0.1:8090 --leaps leaps --script script", files)
+  expect said.contains("line 2: there's more than one")
 }
 
 test "an indented list keeps its expiry" {
   leaps = "  #@ 4023129600\n  3644697600 36\n  3692217600 37"
   reply = reply_after(leaps, "2027-06-30T23:00:00Z", 7200)
-  expect reply.time() == utc("2027-07-01T01:00:00Z") and has_no_confirmation(reply)
+  expect reply.time() == utc("2027-07-01T01:00:00Z") and reply.is_unconfirmed()
 }
 
 test "a list is used if its hash is right, or if it's handwritten" {
@@ -663,7 +622,7 @@ test "a list is used if its hash is right, or if it's handwritten" {
     "#handwritten\n{middle}",
   )
   reply = reply_after(leaps, "2016-12-31T23:00:00Z", 50_400)
-  expect reply.time() == utc("2017-01-01T12:59:59Z") and vouched_error(reply) == 766ms
+  expect reply.time() == utc("2017-01-01T12:59:59Z") and reply.vouched_error() == 766ms
 }
 
 test "a script's confirmation lapses two seconds before a leap that an expired list may lack" {
@@ -674,8 +633,8 @@ test "a script's confirmation lapses two seconds before a leap that an expired l
     (never_expires, 7200, "2027-01-01T01:00:00Z", some(118ms)),
   )
   reply = reply_after(leaps, "2026-12-31T23:00:00Z", seconds)
-  expect reply.time() == utc(time) and vouched_error(reply) == error
-  expect has_no_confirmation(reply) == (error is none)
+  expect reply.time() == utc(time) and reply.vouched_error() == error
+  expect reply.is_unconfirmed() == (error is none)
 }
 
 test "an expired list serves from two seconds after a possible leap, and around other midnights" {
@@ -686,8 +645,8 @@ test "an expired list serves from two seconds after a possible leap, and around 
     ("2026-10-01T00:00:01Z", some(10ms)),
   )
   reply = reply_after(expired_in_2026, date, 0)
-  expect reply.time() == utc(date) and vouched_error(reply) == error
-  expect has_no_confirmation(reply) == (error is none)
+  expect reply.time() == utc(date) and reply.vouched_error() == error
+  expect reply.is_unconfirmed() == (error is none)
 }
 
 test "the local clock needs confirming after a possible leap, whether its date stepped or not" {
@@ -700,28 +659,25 @@ test "the local clock needs confirming after a possible leap, whether its date s
     since = checkpoint()
     wait_until("2026-12-31T23:59:50Z")
     midnight = Clock.monotonic() + 10s
-    var previous = ask().time()
+    var wary = WaryClient()
     for quarters in -39..120 {
       past = quarters * 250ms
       wait(midnight + past - Clock.monotonic())
       if past == 0s { move_clock(step) }
       if past == 20s { write_file("confirmed", "{Clock.now().round_down(1s)}") }
-      reply = ask()
-      expect reply.time() >= previous
-      previous = reply.time()
-      if past < -2s or past >= 22s + max(-step, 0s) { expect vouched_error(reply) is not none }
-      if -2s <= past < 20s { expect has_no_confirmation(reply) }
+      reply = wary.ask()
+      if past < -2s or past >= 22s + max(-step, 0s) { expect reply.vouched_error() is not none }
+      if -2s <= past < 20s { expect reply.is_unconfirmed() }
       if past < -2s or past >= 10s {
-        lapses =
-          since.log_lines().count(line => line.contains("lapsed because the list has expired"))
-        expect lapses == if past < 0s { 0 } else { 1 }
+        expect times_logged("lapsed because the list has expired") == if past < 0s { 0 } else { 1 }
       }
     }
 
     // An older check is ignored, and doesn't take the place of the one that counts.
     write_file("confirmed", "2026-12-31T23:59:30Z")
     wait(3s)
-    expect is_synchronized() and since.was_logged("ignored the confirmation at 2026-12-31T23:59:30")
+    expect ask().is_synchronized()
+      and since.was_logged("ignored the confirmation at 2026-12-31T23:59:30")
   })
 }
 
@@ -763,26 +719,22 @@ test "a confirmation counts for just as long as the list can say which leaps hav
     }
   }
 
-  expect has_no_confirmation(reply_after(lines.join("\n"), "{confirmed}", elapsed)) == not is_known
-}
-
-fn is_kiss(reply: Reply) -> Bool {
-  reply is Reply { leap_indicator: 3, stratum: 0, .. } and reply.reference_id == "RATE"
+  expect reply_after(lines.join("\n"), "{confirmed}", elapsed).is_unconfirmed() == not is_known
 }
 
 test "a client that polls too often is told to back off, and is served again once it does" {
   with_server(() => {
     confirm()
-    for _ in 0..8 { expect is_synchronized() }
+    for _ in 0..8 { expect ask().is_synchronized() }
     for (asked, told) in [(u8(0), u8(3)), (6, 6), (0xfe, 3)] {
       kiss = client.decode(exchange(request(0xdead_beef, poll: asked)))
-      expect is_kiss(kiss) and kiss.poll == told
+      expect kiss.is_kiss() and kiss.poll == told
       expect [kiss.origin, kiss.receive, kiss.transmit] == [0xdead_beef; 3]
     }
 
     for _ in 0..20 {
       wait(8s)
-      expect is_synchronized()
+      expect ask().is_synchronized()
     }
   })
 }
@@ -792,20 +744,20 @@ test "the burst and the interval follow the options, and their defaults" {
     each(("", 8, 8s, u8(3)), ("--burst 2 --min-interval 1m", 2, 1m, u8(6)))
   with_server(options: options, () => {
     began = Clock.monotonic()
-    for _ in 0..burst { expect not is_kiss(ask()) }
+    for _ in 0..burst { expect not ask().is_kiss() }
     wait(began + interval - 500ms - Clock.monotonic())
-    expect is_kiss(ask())
+    expect ask().is_kiss()
     wait(500ms)
-    expect not is_kiss(ask()) and is_kiss(ask())
+    expect not ask().is_kiss() and ask().is_kiss()
     expect client.decode(exchange(request(poll: 0))).poll == poll
   })
 }
 
 test "moving the date earns a client no more requests" {
   with_server(options: "--burst 1", () => {
-    expect not is_kiss(ask())
+    expect not ask().is_kiss()
     move_clock(1h)
-    expect is_kiss(ask())
+    expect ask().is_kiss()
   })
 }
 
@@ -816,7 +768,7 @@ test "clients at one address share its burst, and each gets its own timestamp ba
     }))
 
     expect replies.map(reply => reply.origin) == [0, 1, 2, 3, 4]
-    expect replies.count(is_kiss) == 2
+    expect replies.count(reply => reply.is_kiss()) == 2
   })
 }
 
@@ -825,41 +777,32 @@ fn with_list(leaps: Str, date: Str = "2027-06-30T10:00:00Z", options: Str = "", 
   with_server(date, "--burst 1000 {options}", leaps, scenario)
 }
 
-// Returns five seconds later.
-fn list_comes(date: Str, leaps: Str) {
-  wait_until(date)
-  write_file("leaps", leaps)
-  wait(5s)
-}
-
 // How far the time is then ahead of the machine's date, to the nearest millisecond, and its error.
 fn told_at(date: Str) -> (Duration, Duration?) {
   wait_until(date)
   reply = ask()
-  ((reply.time() + 500us).round_down(1ms) - utc(date), vouched_error(reply))
+  ((reply.time() + 500us).round_down(1ms) - utc(date), reply.vouched_error())
 }
-
-fn times_logged(text: Str) -> Int { scenarios.server_log(0).count(line => line.contains(text)) }
-
-fn lists_taken() -> Int { times_logged("took a new leap list") }
 
 test "a new list's leap is smeared, and the error goes on growing from the last confirmation" {
   is_confirmed = each(true, false)
   with_list(june_unknown, () => {
     if is_confirmed { confirm() }
-    list_comes("2027-06-30T11:00:00Z", june_inserted)
+    wait_until("2027-06-30T11:00:00Z")
+    list_comes(june_inserted)
     expect times_logged("took a new leap list, with 2 leaps, which expires at 2027-12-28") == 1
     expect told_at("2027-06-30T11:00:05Z") == (0s, if is_confirmed { some(64ms) } else { none })
     expect told_at("2027-06-30T18:00:00Z")
       == (-250ms, if is_confirmed { some(442ms) } else { none })
-    expect is_unconfirmed() == not is_confirmed and lists_taken() == 1
+    expect ask().is_unconfirmed() == not is_confirmed and lists_taken() == 1
   })
 }
 
 test "a leap that a new list withdraws isn't smeared" {
   with_list(june_inserted, () => {
     confirm()
-    list_comes("2027-06-30T11:00:00Z", june_no_leap)
+    wait_until("2027-06-30T11:00:00Z")
+    list_comes(june_no_leap)
     expect told_at("2027-06-30T18:00:00Z") == (0s, some(442ms))
     expect told_at("2027-07-01T00:00:00Z") == (0s, some(766ms))
     expect told_at("2027-07-01T01:00:00Z") == (0s, some(820ms))
@@ -880,7 +823,11 @@ test "a list that can't be used is logged and changes nothing, and a later one i
     wait_until("2027-06-30T11:00:00Z")
     if leaps is some(text) { write_file("leaps", text) } else { remove_file("leaps") }
     expect told_at("2027-06-30T11:00:05Z") == (0s, some(64ms)) and times_logged(why) > 0
-    if is_mended { list_comes("2027-06-30T11:30:00Z", june_inserted) }
+    if is_mended {
+      wait_until("2027-06-30T11:30:00Z")
+      list_comes(june_inserted)
+    }
+
     expect lists_taken() == if is_mended { 1 } else { 0 }
     expect told_at("2027-06-30T18:00:00Z") == (if is_mended { -250ms } else { 0s }, some(442ms))
   })
@@ -889,7 +836,8 @@ test "a list that can't be used is logged and changes nothing, and a later one i
 test "a running server keeps its list if the next one's `#@` has become `#$`" {
   with_list(june_inserted, () => {
     confirm()
-    list_comes("2027-06-30T11:00:00Z", june_unknown.replace("#@", "#$"))
+    wait_until("2027-06-30T11:00:00Z")
+    list_comes(june_unknown.replace("#@", "#$"))
     expect times_logged("more than one `#$` line") > 0 and lists_taken() == 0
     expect told_at("2027-06-30T18:00:00Z") == (-250ms, some(442ms))
   })
@@ -899,12 +847,14 @@ test "a confirmation that lapsed counts again while the list in force rules the 
   with_list(june_unknown, "2027-06-30T23:00:00Z", () => {
     confirm()
     wait_until("2027-06-30T23:59:58Z")
-    expect is_unconfirmed()
-    list_comes("2027-07-01T01:00:00Z", june_no_leap)
+    expect ask().is_unconfirmed()
+    wait_until("2027-07-01T01:00:00Z")
+    list_comes(june_no_leap)
     expect told_at("2027-07-01T01:00:05Z") == (0s, some(118ms))
     expect times_logged("lapsed") == 1 and times_logged("the list expired at 2027-06-28") == 1
-    list_comes("2027-07-01T01:01:00Z", june_unknown)
-    expect is_unconfirmed() and lists_taken() == 2
+    wait_until("2027-07-01T01:01:00Z")
+    list_comes(june_unknown)
+    expect ask().is_unconfirmed() and lists_taken() == 2
     expect times_logged("lapsed") == 2 and times_logged("the list expired at 2027-06-28") == 2
   })
 }
@@ -912,7 +862,8 @@ test "a confirmation that lapsed counts again while the list in force rules the 
 test "a confirmation never lapses if a new list rules the leap out in time" {
   with_list(june_unknown, "2027-06-30T23:00:00Z", () => {
     confirm()
-    list_comes("2027-06-30T23:30:00Z", june_no_leap)
+    wait_until("2027-06-30T23:30:00Z")
+    list_comes(june_no_leap)
     expect told_at("2027-07-01T00:00:00Z") == (0s, some(64ms))
     expect told_at("2027-07-01T01:00:05Z") == (0s, some(118ms)) and times_logged("lapsed") == 0
   })
@@ -922,21 +873,27 @@ test "a confirmation that was ignored stays ignored under a new list" {
   with_list(june_unknown, "2027-06-30T23:59:00Z", () => {
     wait(2m)
     write_file("confirmed", "2027-06-30T23:59:30Z")
-    list_comes("2027-07-01T00:02:00Z", june_no_leap)
+    wait_until("2027-07-01T00:02:00Z")
+    list_comes(june_no_leap)
     reload_config([])
     wait(5s)
-    expect lists_taken() == 1 and times_logged("ignored the confirmation") == 1 and is_unconfirmed()
+    expect lists_taken() == 1
+      and times_logged("ignored the confirmation") == 1
+      and ask().is_unconfirmed()
   })
 }
 
 test "only a list with other leaps or another expiry is new" {
   with_list(june_unknown, "2027-03-01T00:00:00Z", () => {
     reload_config([])
-    list_comes("2027-03-01T00:00:10Z", "# Another comment\n{june_unknown}")
+    wait_until("2027-03-01T00:00:10Z")
+    list_comes("# Another comment\n{june_unknown}")
     expect lists_taken() == 0
-    list_comes("2027-03-01T00:00:20Z", june_inserted)
+    wait_until("2027-03-01T00:00:20Z")
+    list_comes(june_inserted)
     expect lists_taken() == 1
-    list_comes("2027-03-01T00:00:30Z", never_expires)
+    wait_until("2027-03-01T00:00:30Z")
+    list_comes(never_expires)
     expect times_logged("took a new leap list, with 1 leap and no expiry") == 1
     expect lists_taken() == 2 and times_logged("expired") == 0
   })
@@ -946,11 +903,11 @@ test "a list that comes while the server waits to listen is taken once it does" 
   with_list(june_unknown, "2027-03-01T00:00:00Z", () => {
     send_sigterm()
     source = each("--confirmed confirmed", "--upstream 127.0.0.1:123")
-    process = start_command("--listen 127.0.0.1:8090 --leaps leaps {source}")
+    _ = start_command("--listen 127.0.0.1:8090 --leaps leaps {source}")
     wait(1s)
     write_file("leaps", june_inserted)
     wait(6s)
-    expect process.stderr().count("took a new leap list") == 1
+    expect lists_taken() == 1
   })
 }
 
@@ -968,17 +925,18 @@ test "a script keeps the list that it started with" {
 
 test "a new list earns a client no more requests" {
   with_server("2027-03-01T00:00:00Z", "--min-interval 60s", june_unknown, () => {
-    for _ in 0..8 { expect not is_kiss(ask()) }
+    for _ in 0..8 { expect not ask().is_kiss() }
     write_file("leaps", june_inserted)
     wait(10s)
-    expect lists_taken() == 1 and is_kiss(ask())
+    expect lists_taken() == 1 and ask().is_kiss()
   })
 }
 
 test "a list that would turn the time back waits, and is taken once it no longer would" {
   with_list(june_unknown, options: "--max-error 5s", () => {
     confirm()
-    list_comes("2027-06-30T17:59:55Z", june_inserted)
+    wait_until("2027-06-30T17:59:55Z")
+    list_comes(june_inserted)
     expect told_at("2027-06-30T18:00:00Z") == (0s, some(442ms))
     reload_config([])
     wait_until("2027-07-01T00:00:00Z")
@@ -987,15 +945,9 @@ test "a list that would turn the time back waits, and is taken once it no longer
     // The window is over, but the server's clock has counted straight through the leap.
     expect told_at("2027-07-01T13:00:00Z") == (1s, none)
     expect times_logged("has to wait") == 1 and lists_taken() == 0
-    var previous = ask().time()
+    var wary = WaryClient()
     write_file("confirmed", "2027-07-01T13:00:00Z")
-    for _ in 0..40 {
-      wait(100ms)
-      time = ask().time()
-      expect time >= previous
-      previous = time
-    }
-
+    wary.keep_asking()
     expect told_at("2027-07-01T13:00:05Z") == (0s, some(10ms)) and lists_taken() == 1
   })
 }
@@ -1003,8 +955,10 @@ test "a list that would turn the time back waits, and is taken once it no longer
 test "a list that waits is replaced by the next usable file, and by no other" {
   (leaps, taken) = each<(Str, List<Int>)>((june_unknown, []), (june_no_leap, [1]), ("damaged", [2]))
   with_list(june_unknown, "2027-06-30T23:59:00Z", "--window 10m", () => {
-    list_comes("2027-06-30T23:59:10Z", june_inserted)
-    list_comes("2027-06-30T23:59:20Z", leaps)
+    wait_until("2027-06-30T23:59:10Z")
+    list_comes(june_inserted)
+    wait_until("2027-06-30T23:59:20Z")
+    list_comes(leaps)
     wait_until("2027-07-01T00:01:00Z")
     confirm()
     wait_until("2027-07-01T00:05:02Z")
@@ -1016,18 +970,21 @@ test "a list that waits is replaced by the next usable file, and by no other" {
 test "a leap that's withdrawn during its smear gives way to plain UTC at once" {
   with_list(june_inserted, () => {
     confirm()
-    list_comes("2027-06-30T17:59:55Z", june_no_leap)
+    wait_until("2027-06-30T17:59:55Z")
+    list_comes(june_no_leap)
     expect told_at("2027-06-30T18:00:00Z") == (0s, some(442ms)) and lists_taken() == 1
   })
 }
 
 test "a check from before a waiting list's leap is ignored after it, and a later one counts" {
   with_list(never_expires, "2027-06-30T23:00:00Z", () => {
-    list_comes("2027-06-30T23:10:00Z", june_inserted)
+    wait_until("2027-06-30T23:10:00Z")
+    list_comes(june_inserted)
     wait_until("2027-07-01T00:00:05Z")
     write_file("confirmed", "2027-06-30T23:59:50Z")
     wait_until("2027-07-01T13:00:00Z")
-    expect is_unconfirmed() and times_logged("ignored the confirmation at 2027-06-30T23:59:50") == 1
+    expect ask().is_unconfirmed()
+      and times_logged("ignored the confirmation at 2027-06-30T23:59:50") == 1
     wait_until("2027-07-01T13:00:30Z")
     move_clock(-1s)
     wait_until("2027-07-01T13:01:00Z")
@@ -1040,9 +997,11 @@ test "a check that was read after a leap doesn't count under a later list that h
   with_list(never_expires, "2027-06-30T23:00:00Z", () => {
     wait_until("2027-07-01T00:00:05Z")
     write_file("confirmed", "2027-06-30T23:59:50Z")
-    list_comes("2027-07-01T13:00:00Z", june_inserted)
-    expect is_unconfirmed() and lists_taken() == 1 and times_logged("lapsed") == 1
-    list_comes("2027-07-01T13:00:10Z", june_no_leap)
+    wait_until("2027-07-01T13:00:00Z")
+    list_comes(june_inserted)
+    expect ask().is_unconfirmed() and lists_taken() == 1 and times_logged("lapsed") == 1
+    wait_until("2027-07-01T13:00:10Z")
+    list_comes(june_no_leap)
     expect told_at("2027-07-01T13:00:15Z") == (0s, some(712ms))
   })
 }
@@ -1050,19 +1009,21 @@ test "a check that was read after a leap doesn't count under a later list that h
 test "a confirmation lapses at a waiting list's leap, and counts again once nothing waits" {
   is_put_back = each(false, true)
   with_list(never_expires, () => {
-    list_comes("2027-06-30T12:00:05Z", june_inserted)
+    wait_until("2027-06-30T12:00:05Z")
+    list_comes(june_inserted)
     wait_until("2027-06-30T23:00:00Z")
     confirm()
     expect told_at("2027-06-30T23:59:57Z") == (0s, some(63ms))
     wait_until("2027-06-30T23:59:58Z")
-    expect is_unconfirmed()
+    expect ask().is_unconfirmed()
     if is_put_back {
-      list_comes("2027-07-01T01:00:00Z", never_expires)
+      wait_until("2027-07-01T01:00:00Z")
+      list_comes(never_expires)
       expect told_at("2027-07-01T01:00:05Z") == (0s, some(118ms))
     }
 
     wait_until("2027-07-01T13:00:00Z")
-    expect is_unconfirmed() == not is_put_back
+    expect ask().is_unconfirmed() == not is_put_back
     expect times_logged("lapsed") == 1 and lists_taken() == 0
   })
 }
@@ -1070,25 +1031,19 @@ test "a confirmation lapses at a waiting list's leap, and counts again once noth
 test "after a deleted leap is withdrawn late, a true confirmation counts and the list is taken" {
   with_list(june_deleted, () => {
     confirm()
-    list_comes("2027-06-30T13:00:00Z", june_no_leap)
+    wait_until("2027-06-30T13:00:00Z")
+    list_comes(june_no_leap)
     expect told_at("2027-06-30T18:00:00Z") == (250ms, some(442ms))
     wait_until("2027-06-30T23:00:00Z")
     confirm()
-    var previous = ask().time()
+    var wary = WaryClient()
     for date in ["2027-07-01T00:00:00Z", "2027-07-01T06:00:00Z", "2027-07-01T13:00:00Z"] {
       wait_until(date)
-      expect is_unconfirmed() and ask().time() >= previous
-      previous = ask().time()
+      expect wary.ask().is_unconfirmed()
     }
 
     write_file("confirmed", "2027-07-01T13:00:00Z")
-    for _ in 0..40 {
-      wait(100ms)
-      time = ask().time()
-      expect time >= previous
-      previous = time
-    }
-
+    wary.keep_asking()
     expect told_at("2027-07-01T13:00:10Z") == (0s, some(10ms)) and lists_taken() == 1
   })
 }
@@ -1102,8 +1057,6 @@ test "a date that missed a leap isn't confirmed, if no list that waits says that
     expect told_at("2027-07-01T13:00:10Z") == (-1s, some(766ms))
   })
 }
-
-fn last_list_taken() -> June? { sample_lists.last_taken(scenarios.server_log(0).join("\n")) }
 
 // What happens in six seconds, in this order.
 data Turn {
@@ -1144,7 +1097,7 @@ test "if the list in force or the one that waits is right, the error is true and
       reply = ask()
       in_force = last_list_taken() else first
       smear = if index <= 2 { 500ms } else { 0s }
-      if vouched_error(reply) is some(error) and (truth == in_force or truth == latest) {
+      if reply.vouched_error() is some(error) and (truth == in_force or truth == latest) {
         expect (reply.time() - true_time).abs() <= error + smear
       }
 
@@ -1158,7 +1111,7 @@ test "if the list in force or the one that waits is right, the error is true and
     wait(7s)
 
     // The made-up fraction of a millisecond in a scene's date counts as a jump.
-    expect offset() == 0s and vouched_error(ask()) is some(error) and error <= 11ms
+    expect offset() == 0s and ask().vouched_error() is some(error) and error <= 11ms
     expect (last_list_taken() else first) == latest
   })
 }
@@ -1170,19 +1123,17 @@ test "while a file hangs, clients are answered and SIGTERM works, and afterward 
     set_disk_fault(:stalled(file))
     for _ in 0..20 {
       wait(1s)
-      expect is_synchronized()
+      expect ask().is_synchronized()
     }
 
     set_disk_fault(:ok)
-    list_comes("2027-03-01T00:00:30Z", june_inserted)
+    wait_until("2027-03-01T00:00:30Z")
+    list_comes(june_inserted)
     confirm()
     expect lists_taken() == 1 and times_logged("the clock was confirmed") == 2
     set_disk_fault(:stalled(file))
     wait(2s)
-    since = checkpoint()
-    began = Clock.monotonic()
-    send_sigterm()
-    expect since.exit_codes() == [0] and Clock.monotonic() - began <= 2s
+    expect_clean_stop(2s)
   })
 }
 
