@@ -94,9 +94,3 @@ pub fn June.list(self) -> Text {
   entry = if self == :no_leap { "" } else { "4023388800 {37 + @seconds}\n" }
   "#@ {4_102_444_800 + Int(self) * 86_400}\n{never_expires}{entry}"
 }
-
-// The last of those lists that a server's log says was taken.
-pub fn last_taken(log: Str) -> June? {
-  line = try log.lines().last_where(line => line.contains("took a new leap list"))
-  June.all.first_where(june => line.contains("expires at 2030-01-0{Int(june) + 1}"))
-}

@@ -1,12 +1,13 @@
 // These tests run the real main against a fake upstream, on a simulated network and clock.
 import sim
-import server/scenarios {
-  HostProcess, move_clock, run_command, set_disk_fault, start_command, udp_connect_to, wait,
-  write_bytes, write_file,
-}
-import ./client { Reply, request, utc }
+import server/scenarios { kill, move_clock, reload_config, set_disk_fault, wait, write_file }
+import ./client { Reply, utc }
 import ./fake_upstream { Response, World }
 import ./main
+import ./scenes/helpers/any_server {
+  expect_clean_stop, first_reply, last_list_taken, list_comes, lists_taken, refusal, start_with,
+  times_logged,
+}
 import ./sample_lists { June, june_unknown, june_inserted, june_no_leap, never_expires }
 
 with scenarios, World = fake_upstream.new_world()
@@ -24,7 +25,7 @@ data Setup {
 }
 
 // The scene begins at 0 s, when the server listens and sends its first request.
-fn with_server(setup: Setup = Setup {}, scene: fn(HostProcess)) {
+fn with_server(setup: Setup = Setup {}, scene: fn()) {
   sim.set_max_delay(0ms)  // These tests depend on exact times.
   files: List<(Str, [u8])> = [("leaps", setup.leaps)]
   scenarios.run(
@@ -36,9 +37,9 @@ fn with_server(setup: Setup = Setup {}, scene: fn(HostProcess)) {
       World.begin(Clock.monotonic() + 2s, utc(setup.date), setup.drift)
       World.respond_with(setup.responses)
       move_clock(World.utc_now() + setup.date_ahead - Clock.now().round_down(1ms))
-      server = start_command("{usual_options} --burst 1000000 {setup.options}")
+      start_with("{usual_options} --burst 1000000 {setup.options}")
       wait_until(0s)
-      scene(server)
+      scene()
     },
   )
 }
@@ -48,36 +49,28 @@ fn wait_until(elapsed: Duration) {
   while World.elapsed() < elapsed { wait(min(elapsed - World.elapsed(), 10m)) }
 }
 
-// What a client is told, how far that's ahead of true UTC, and the error that's stated.
-data Told { reply: Reply, ahead: Duration, error: Duration }
+// What a client is told, and how far that's ahead of true UTC.
+data Told { reply: Reply, ahead: Duration }
 
 fn ask_at(elapsed: Duration) -> Told {
   wait_until(elapsed)
-  udp_connect_to("client", 8090)
   truth = World.utc_now()
-  reply = client.decode(write_bytes("client", request(), 100ms).bytes())
-  Told { reply, ahead: reply.time() - truth, error: Int(reply.root_dispersion) * 1s / 65_536 }
+  reply = any_server.ask()
+  Told { reply, ahead: reply.time() - truth }
 }
 
 fn is_about(found: Duration, expected: Duration) -> Bool { (found - expected).abs() < 1ms }
 
 fn Told.has(self, ahead: Duration, error: Duration) -> Bool {
-  is_about(@ahead, ahead) and is_about(@error, error)
+  is_about(@ahead, ahead) and is_about(@reply.error(), error)
 }
 
-fn Told.is_synchronized(self) -> Bool { @reply is Reply { leap_indicator: 0, stratum: 3, .. } }
-
-fn Told.is_unsynchronized(self) -> Bool { @reply is Reply { leap_indicator: 3, stratum: 16, .. } }
-
-fn Told.is_unconfirmed(self) -> Bool {
-  @is_unsynchronized() and @reply.root_dispersion == u32.max_value() and @reply.reference == 0
-}
-
-fn times_logged(server: HostProcess, text: Str) -> Int { server.stderr().count(text) }
+// The fake upstream has stratum 2.
+fn Told.is_synchronized(self) -> Bool { @reply.is_synchronized(stratum: 3) }
 
 // Whether the server said that it was synchronized, at each change.
-fn changes_logged(server: HostProcess) -> List<Bool> {
-  server.stderr()
+fn changes_logged() -> List<Bool> {
+  any_server.log()
     .lines()
     .filter(line => line.contains("synchronized"))
     .map(line => not line.contains("unsynchronized"))
@@ -93,9 +86,9 @@ test "the first good answer sets the time, and its error grows until it passes t
     root_dispersion: 328,
   }
 
-  with_server(Setup { date_ahead: -1h, responses: [slow] }, server => {
+  with_server(Setup { date_ahead: -1h, responses: [slow] }, () => {
     waiting = ask_at(50ms)
-    expect waiting.is_unconfirmed() and is_about(waiting.ahead, -1h)
+    expect waiting.reply.is_unconfirmed() and is_about(waiting.ahead, -1h)
     told = ask_at(1s)
     expect told.has(10ms, 45ms) and told.is_synchronized() and told.reply.root_delay == 0
     expect told.reply.reference_id.bytes == [127, 0, 0, 1]
@@ -104,17 +97,17 @@ test "the first good answer sets the time, and its error grows until it passes t
     expect ask_at(1000s).has(10ms, 60ms)
     wait(63_600s - World.elapsed())
     expect ask_at(63_600s).is_synchronized()
-    expect changes_logged(server) == [true]
-    expect ask_at(63_700s).is_unsynchronized()
+    expect changes_logged() == [true]
+    expect ask_at(63_700s).reply.is_unsynchronized()
     wait_until(64_000s)
-    expect changes_logged(server) == [true, false]
-    expect times_logged(server, "no good answer") == 1
+    expect changes_logged() == [true, false]
+    expect times_logged("no good answer") == 1
   })
 }
 
 test "a small gap is closed gently, even if the upstream falls silent" {
   sign = each(1, -1)
-  with_server(_ => {
+  with_server(() => {
     wait_until(1s)
     World.respond_with([Response { ahead: -100ms * sign }])
     for (since, left, error) in [
@@ -133,61 +126,61 @@ test "a small gap is closed gently, even if the upstream falls silent" {
 
 test "one answer that's an hour out, or three that disagree, only leave the server unsynchronized" {
   wrong = each<List<Duration>>([1h], [1h, 2h, 3h])
-  with_server(server => {
+  with_server(() => {
     wait_until(1s)
     for index, ahead in wrong {
       World.respond_with([Response { ahead }])
       for since in [1s, 63s] {
         told = ask_at((index + 1) * 64s + since)
-        expect told.has(0s, ahead + 10.5ms) and told.is_unsynchronized()
+        expect told.has(0s, ahead + 10.5ms) and told.reply.is_unsynchronized()
       }
     }
 
     World.respond_with([Response {}])
     told = ask_at((wrong.size + 1) * 64s + 1s)
-    expect told.has(0s, 10ms) and told.is_synchronized() and times_logged(server, "step") == 0
+    expect told.has(0s, 10ms) and told.is_synchronized() and times_logged("step") == 0
   })
 }
 
 test "after the machine sleeps, the time steps at the third answer" {
-  with_server(server => {
+  with_server(() => {
     wait_until(10s)
     World.pass_unseen(1h)
     move_clock(1h)
     for at in [10s, 65s, 129s, 191s] {
       told = ask_at(at)
-      expect told.has(-1h, 1h + 10.5ms) and told.is_unsynchronized()
+      expect told.has(-1h, 1h + 10.5ms) and told.reply.is_unsynchronized()
     }
 
-    expect times_logged(server, "step") == 0
+    expect times_logged("step") == 0
     told = ask_at(193s)
     expect told.has(0s, 10ms) and told.is_synchronized()
-    expect times_logged(server, "stepped the time by 3600s") == 1
-    expect changes_logged(server) == [true, false, true]
+    expect times_logged("stepped the time by 3600s") == 1
+    expect changes_logged() == [true, false, true]
   })
 }
 
 test "a change is logged within two seconds, even while an answer is awaited, or after a DENY" {
   responses = each<List<Response>>([], [kiss("DENY")])
   at = each(63.1s, 64.1s, 70.5s)
-  with_server(server => {
+  with_server(() => {
     wait_until(1s)
     World.respond_with(responses)
     for index, jump in [1h, -1h] {
       wait_until(at + index * 64s)
       move_clock(jump)
       wait(2s)
-      expect changes_logged(server) == [true, false, true][..index + 2]
+      expect changes_logged() == [true, false, true][..index + 2]
     }
   })
 }
 
 test "a change is logged even if an answer undoes it at once" {
-  with_server(Setup { responses: [Response { hold: 500ms }] }, server => {
+  with_server(Setup { responses: [Response { hold: 500ms }] }, () => {
     wait_until(63.9s)
     move_clock(1h)
-    expect ask_at(64.4s).is_unsynchronized() and ask_at(64.6s).is_synchronized()
-    expect changes_logged(server) == [true, false, true]
+    expect ask_at(64.4s).reply.is_unsynchronized() and ask_at(64.6s).is_synchronized()
+    expect changes_logged() == [true, false, true]
   })
 }
 
@@ -207,18 +200,18 @@ test "what isn't a good answer leaves the time and the error on their course" {
     (Response { ..moved, root_dispersion: 65_536 }, "--max-error"),
     (Response { ..moved, root_delay: u32.max_value() }, "--max-error"),
   )
-  with_server(server => {
+  with_server(() => {
     wait_until(1s)
     World.respond_with([response])
     expect ask_at(66s).has(0s, 11ms)
     told = ask_at(1000s)
     expect told.has(0s, 25ms) and told.is_synchronized()
-    expect times_logged(server, "no good answer") == 1 and times_logged(server, why) == 1
+    expect times_logged("no good answer") == 1 and times_logged(why) == 1
   })
 }
 
 test "the answer is the first datagram that echoes the request, however long it is" {
-  with_server(_ => {
+  with_server(() => {
     wait_until(1s)
     World.respond_with([
       Response { ahead: 1h, is_echo_wrong: true },
@@ -230,25 +223,25 @@ test "the answer is the first datagram that echoes the request, however long it 
 }
 
 test "a good datagram doesn't count if it follows an answer that isn't" {
-  with_server(Setup { responses: [Response { stratum: 15 }, Response {}] }, _ => {
-    expect ask_at(2s).is_unconfirmed()
+  with_server(Setup { responses: [Response { stratum: 15 }, Response {}] }, () => {
+    expect ask_at(2s).reply.is_unconfirmed()
   })
 }
 
 test "an answer may take nearly a second, and clients don't wait for it" {
-  with_server(Setup { responses: [Response { hold: 999ms }] }, _ => {
-    expect ask_at(500ms).is_unconfirmed()
+  with_server(Setup { responses: [Response { hold: 999ms }] }, () => {
+    expect ask_at(500ms).reply.is_unconfirmed()
     expect ask_at(1s).has(0s, 10ms)
   })
 }
 
 test "each run of requests with no good answer is logged once, though its reason changes" {
-  with_server(Setup { responses: [] }, server => {
+  with_server(Setup { responses: [] }, () => {
     for index, (stratum, runs) in [(u8(15), 1), (2, 1), (15, 2), (16, 2)] {
       wait_until(index * 64s + 2s)
       World.respond_with([Response { stratum }])
       wait_until((index + 1) * 64s + 2s)
-      expect times_logged(server, "no good answer") == runs
+      expect times_logged("no good answer") == runs
     }
   })
 }
@@ -256,7 +249,7 @@ test "each run of requests with no good answer is logged once, though its reason
 test "a listed leap is smeared, though the upstream announces it and steps" {
   step = each(-1s, 0s)
   setup = Setup { date: "2016-12-31T11:00:00Z", responses: [Response { first_byte: 0x64 }] }
-  with_server(setup, server => {
+  with_server(setup, () => {
     World.insert_leap(utc("2017-01-01T00:00:00Z"))
     midnight = 13h
     hours = List.filled_by(26, hour => (hour + 1) * 1h + if hour >= 12 { 1s } else { 0s })
@@ -270,7 +263,7 @@ test "a listed leap is smeared, though the upstream announces it and steps" {
       }
 
       told = ask_at(at)
-      expect told.is_synchronized() and told.error <= 12ms and told.reply.time() > previous
+      expect told.is_synchronized() and told.reply.error() <= 12ms and told.reply.time() > previous
       previous = told.reply.time()
       ahead[at] = told.ahead
     }
@@ -279,37 +272,40 @@ test "a listed leap is smeared, though the upstream announces it and steps" {
       expect ahead.get(at) is some(found) and is_about(found, expected)
     }
 
-    expect changes_logged(server) == [true] and times_logged(server, "step") == 0
+    expect changes_logged() == [true] and times_logged("step") == 0
   })
 }
 
 test "a server that's asking every second ignores the answers near a listed leap" {
   options = "--upstream-interval 1s --window 10s"
   step = each(-1s, 0s)
-  with_server(Setup { date: "2016-12-31T23:59:50.5Z", options }, server => {
+  with_server(Setup { date: "2016-12-31T23:59:50.5Z", options }, () => {
     World.insert_leap(utc("2017-01-01T00:00:00Z"))
     for halves in 1..40 {
       wait_until(halves * 500ms)
       if halves == 19 { move_clock(step) }
-      expect is_about(ask_at(halves * 500ms).error, 10ms)
+      expect is_about(ask_at(halves * 500ms).reply.error(), 10ms)
     }
 
-    expect ask_at(20s).has(0s, 10ms) and times_logged(server, "too close to a leap") == 1
+    expect ask_at(20s).has(0s, 10ms) and times_logged("too close to a leap") == 1
   })
 }
 
 test "an answer lapses at a possible leap, and the second is slewed out afterward" {
   setup = Setup { date: "2026-12-31T23:00:00Z", leaps: "#@ 3991593600\n{never_expires}" }
-  with_server(setup, server => {
+  with_server(setup, () => {
     World.insert_leap(utc("2027-01-01T00:00:00Z"))
     answered = 57 * 64s  // the first request after midnight
     var previous = ask_at(1h - 3s + 1ms)
     for quarters in 1..400 {
       at = 1h - 3s + quarters * 250ms
       told = ask_at(at + 1ms)
-      expect told.is_unconfirmed() == (1h - 2s <= at < answered)
+      expect told.reply.is_unconfirmed() == (1h - 2s <= at < answered)
       expect is_about(told.reply.time() - previous.reply.time(), 250ms)
-      if at == answered { expect told.has(1s, 1010ms) and told.is_unsynchronized() }
+      if at == answered {
+        expect told.has(1s, 1010ms) and told.reply.is_unsynchronized()
+      }
+
       if at == answered + 30s { expect told.has(985ms, 995.5ms) and told.is_synchronized() }
       previous = told
     }
@@ -318,8 +314,8 @@ test "an answer lapses at a possible leap, and the second is slewed out afterwar
       expect is_about(ask_at(answered + since * 100s).ahead, max(1s - since * 50ms, 0s))
     }
 
-    expect changes_logged(server) == [true, false, true] and times_logged(server, "step") == 0
-    expect times_logged(server, "lapsed because the list has expired") == 1
+    expect changes_logged() == [true, false, true] and times_logged("step") == 0
+    expect times_logged("lapsed because the list has expired") == 1
   })
 }
 
@@ -330,24 +326,23 @@ test "a first answer that ran ahead past a possible leap is put right by three g
     responses: [Response { ahead: 2h }],
   }
 
-  with_server(setup, _ => {
+  with_server(setup, () => {
     wait_until(1s)
     World.respond_with([Response {}])
-    expect ask_at(129s).is_unconfirmed()
+    expect ask_at(129s).reply.is_unconfirmed()
     told = ask_at(193s)
     expect told.has(0s, 10ms) and told.is_synchronized()
   })
 }
 
 test "a restart onto a date that a leap has left a second behind doesn't turn the time back" {
-  with_server(Setup { date_ahead: -1s }, server => {
+  with_server(Setup { date_ahead: -1s }, () => {
     last = ask_at(1m).reply.time()
-    server.signal(:kill)
+    kill()
     World.respond_with([])
-    _ = start_command(usual_options)
-    var reply = List<u8>()
-    while reply.is_empty() { reply = write_bytes("client", request(), 100ms).bytes() }
-    expect client.decode(reply).time() >= last and client.decode(reply).stratum == 16
+    start_with(usual_options)
+    reply = first_reply()
+    expect reply.time() >= last and reply.stratum == 16
   })
 }
 
@@ -357,7 +352,7 @@ test "a request goes out at the start and at each interval, whether it's answere
   (options, interval) =
     each(("", 64s), ("--upstream-interval 1s", 1s), ("--upstream-interval 1024s", 1024s))
   responses = each<List<Response>>([], [Response { way_back: 300ms }])
-  with_server(Setup { options, responses }, _ => {
+  with_server(Setup { options, responses }, () => {
     wait_until(interval * 3 + 500ms)
     expect request_times() == [0s, interval, interval * 2, interval * 3]
     sent = World.requests().map(one => client.decode(one.bytes))
@@ -371,22 +366,22 @@ fn kiss(code: Str) -> Response {
 }
 
 test "each RATE kiss doubles the interval for the rest of the run, up to 1024 s" {
-  with_server(server => {
+  with_server(() => {
     wait_until(1s)
     World.respond_with([kiss("RATE")])
     wait_until(65s)
     World.respond_with([Response {}])
     wait_until(193s)
-    expect times_logged(server, "RATE") == 1
+    expect times_logged("RATE") == 1
     World.respond_with([kiss("RATE")])
     wait_until(3137s)
     expect request_times() == [0s, 64s, 192s, 320s, 576s, 1088s, 2112s, 3136s]
-    expect times_logged(server, "RATE") == 6
+    expect times_logged("RATE") == 6
   })
 }
 
 test "an interval that isn't a power of two also stops at 1024 s" {
-  with_server(Setup { options: "--upstream-interval 600s", responses: [kiss("RATE")] }, _ => {
+  with_server(Setup { options: "--upstream-interval 600s", responses: [kiss("RATE")] }, () => {
     wait_until(1025s)
     expect request_times() == [0s, 1024s]
   })
@@ -394,17 +389,17 @@ test "an interval that isn't a power of two also stops at 1024 s" {
 
 test "DENY or RSTR stops the asking, and the last answer lasts until its error passes the limit" {
   code = each("DENY", "RSTR")
-  with_server(server => {
+  with_server(() => {
     wait_until(1s)
     World.respond_with([Response { ..kiss(code), is_echo_wrong: true }])
     wait_until(65s)
-    expect times_logged(server, code) == 0
+    expect times_logged(code) == 0
     World.respond_with([kiss(code)])
     wait_until(129s)
     World.respond_with([Response {}])
     wait(65_990s - World.elapsed())
-    expect ask_at(65_990s).is_synchronized() and ask_at(66_010s).is_unsynchronized()
-    expect request_times() == [0s, 64s, 128s] and times_logged(server, code) == 1
+    expect ask_at(65_990s).is_synchronized() and ask_at(66_010s).reply.is_unsynchronized()
+    expect request_times() == [0s, 64s, 128s] and times_logged(code) == 1
   })
 }
 
@@ -415,17 +410,17 @@ test "another kiss, a forged one, or a kiss's code at another stratum doesn't ch
     (Response { ..kiss("DENY"), stratum: 16 }, false),
     (Response { reference_id: "DENY" }, true),
   )
-  with_server(Setup { responses: [response] }, _ => {
+  with_server(Setup { responses: [response] }, () => {
     expect ask_at(129s).is_synchronized() == is_good
     expect request_times() == [0s, 64s, 128s]
   })
 }
 
 test "with no upstream listening, clients are answered, and the next request after it starts counts" {
-  with_server(Setup { upstream_starts: 100s }, server => {
+  with_server(Setup { upstream_starts: 100s }, () => {
     for at in [1ms, 65s, 127s] {
       told = ask_at(at)
-      expect told.is_unconfirmed() and is_about(told.ahead, 0s)
+      expect told.reply.is_unconfirmed() and is_about(told.ahead, 0s)
     }
 
     expect ask_at(129s).is_synchronized()
@@ -434,12 +429,11 @@ test "with no upstream listening, clients are answered, and the next request aft
 
 test "SIGTERM stops the server cleanly, whether it's waiting for an answer or not, and SIGHUP doesn't" {
   at = each(500ms, 10s)
-  with_server(Setup { upstream_starts: each(0s, 1h), responses: [] }, server => {
-    server.signal(:hup)
-    expect ask_at(at).is_unconfirmed()
-    server.signal(:term)
-    expect server.wait_for_exit(100ms) == 0
-    expect times_logged(server, "no good answer") == if at < 1s { 0 } else { 1 }
+  with_server(Setup { upstream_starts: each(0s, 1h), responses: [] }, () => {
+    reload_config([])
+    expect ask_at(at).reply.is_unconfirmed()
+    expect_clean_stop(100ms)
+    expect times_logged("no good answer") == if at < 1s { 0 } else { 1 }
   })
 }
 
@@ -457,10 +451,7 @@ test "a bad upstream or interval stops the server from starting" {
     ("--upstream-interval 1500ms", "whole seconds"),
     ("--upstream-interval 1025s", "whole seconds"),
   )
-  scenarios.run(main.main, autostart: false, files: [("leaps", never_expires)], () => {
-    ended = run_command("{usual_options} {options}")
-    expect ended.exit_code == 2 and ended.stderr.contains(message)
-  })
+  expect refusal("{usual_options} {options}", [("leaps", never_expires)]).contains(message)
 }
 
 type Sixteenths = Int where -4 <= it <= 4
@@ -495,7 +486,7 @@ test "whatever happens, the time is within its error, and only jumps at a logged
   turns: Turns,
 ) {
   options = "--upstream-interval 2s --base-error 0s --drift 1000 --max-error 2s"
-  with_server(Setup { options, drift }, server => {
+  with_server(Setup { options, drift }, () => {
     var previous = ask_at(1.55s), steps = 0, unseen = 0s
     for index, turn in turns {
       match turn {
@@ -527,12 +518,12 @@ test "whatever happens, the time is within its error, and only jumps at a logged
 
       for quarter in 0..4 {
         told = ask_at(2s * (index + 1) + quarter * 500ms + 50ms)
-        expect told.ahead.abs() <= told.error + unseen
-        if times_logged(server, "stepped") == steps {
+        expect told.ahead.abs() <= told.reply.error() + unseen
+        if times_logged("stepped") == steps {
           expect (told.reply.time() - previous.reply.time() - 500ms).abs() <= 251us
         }
 
-        steps = times_logged(server, "stepped")
+        steps = times_logged("stepped")
         previous = told
       }
     }
@@ -541,17 +532,11 @@ test "whatever happens, the time is within its error, and only jumps at a logged
   })
 }
 
-fn list_comes(elapsed: Duration, leaps: Str) {
-  wait_until(elapsed)
-  write_file("leaps", leaps)
-}
-
-fn lists_taken(server: HostProcess) -> Int { times_logged(server, "took a new leap list") }
-
 test "a new list's leap is smeared, and the asking keeps to its timetable" {
-  with_server(Setup { date: "2027-06-30T10:00:00Z", leaps: june_unknown }, server => {
+  with_server(Setup { date: "2027-06-30T10:00:00Z", leaps: june_unknown }, () => {
     World.insert_leap(utc("2027-07-01T00:00:00Z"))
-    list_comes(1h, june_inserted)
+    wait_until(1h)
+    list_comes(june_inserted)
     midnight = 14h
     hours = List.filled_by(27, hour => (hour + 1) * 1h + 1s)
     near_midnight = List.filled_by(400, quarters => midnight - 20s + quarters * 250ms)
@@ -559,28 +544,29 @@ test "a new list's leap is smeared, and the asking keeps to its timetable" {
       wait_until(at)
       if at == midnight { move_clock(-1s) }
       told = ask_at(at)
-      expect told.is_synchronized() and told.error <= 12ms
+      expect told.is_synchronized() and told.reply.error() <= 12ms
       if at == 8h + 1s { expect is_about(told.ahead, -250ms) }
       if at == 20h + 1s { expect is_about(told.ahead, 250ms) }
       if at == 27h + 1s { expect is_about(told.ahead, 0s) }
     }
 
     expect request_times() == List.filled_by(27 * 3600 / 64 + 1, index => index * 64s)
-    expect changes_logged(server) == [true] and times_logged(server, "lapsed") == 0
-    expect lists_taken(server) == 1
+    expect changes_logged() == [true] and times_logged("lapsed") == 0
+    expect lists_taken() == 1
   })
 }
 
 test "a slew goes on under a new list, even one with other past leaps" {
   leaps = each<Text>(june_inserted, "3550089600 35\n{never_expires}", "3692217600 37")
-  with_server(Setup { date: "2027-03-01T00:00:00Z", leaps: june_unknown }, server => {
+  with_server(Setup { date: "2027-03-01T00:00:00Z", leaps: june_unknown }, () => {
     wait_until(1s)
     World.respond_with([Response { ahead: -100ms }])
     wait_until(65s)
     World.respond_with([])
-    list_comes(114s, leaps)
+    wait_until(114s)
+    list_comes(leaps)
     told = ask_at(164s)
-    expect told.has(-50ms, 61.5ms) and told.is_synchronized() and lists_taken(server) == 1
+    expect told.has(-50ms, 61.5ms) and told.is_synchronized() and lists_taken() == 1
     expect client.moment_of(told.reply.reference) == utc("2027-03-01T00:01:04Z")
   })
 }
@@ -588,22 +574,23 @@ test "a slew goes on under a new list, even one with other past leaps" {
 test "a new list doesn't undo a kiss" {
   (code, times) = each<(Str, List<Duration>)>(("DENY", [0s]), ("RATE", [0s, 128s]))
   setup = Setup { date: "2027-03-01T00:00:00Z", leaps: june_unknown, responses: [kiss(code)] }
-  with_server(setup, server => {
-    list_comes(10s, june_inserted)
+  with_server(setup, () => {
+    wait_until(10s)
+    list_comes(june_inserted)
     wait_until(200s)
-    expect lists_taken(server) == 1 and request_times() == times
+    expect lists_taken() == 1 and request_times() == times
   })
 }
 
 test "an answer that lapsed counts again once a new list rules the leap out" {
-  with_server(Setup { date: "2027-06-30T23:00:00Z", leaps: june_unknown }, server => {
+  with_server(Setup { date: "2027-06-30T23:00:00Z", leaps: june_unknown }, () => {
     wait_until(1s)
     World.respond_with([])
-    expect ask_at(2h).is_unconfirmed()
-    list_comes(2h, june_no_leap)
+    expect ask_at(2h).reply.is_unconfirmed()
+    list_comes(june_no_leap)
     told = ask_at(2h + 5s)
     expect told.has(0s, 118ms) and told.is_synchronized()
-    expect changes_logged(server) == [true, false, true]
+    expect changes_logged() == [true, false, true]
   })
 }
 
@@ -612,46 +599,48 @@ test "a list that adds or withdraws a leap during its window waits until that's 
     (june_unknown, june_inserted, true),
     (june_inserted, june_no_leap, false),
   )
-  with_server(Setup { date: "2027-06-30T23:30:00Z", leaps, options: "--window 2h" }, server => {
+  with_server(Setup { date: "2027-06-30T23:30:00Z", leaps, options: "--window 2h" }, () => {
     if has_leap { World.insert_leap(utc("2027-07-01T00:00:00Z")) }
     var previous = ask_at(5s)
-    list_comes(5s, next)
+    list_comes(next)
     for seconds in 15..5420 by 10 {
       told = ask_at(seconds * 1s)
       expect (told.reply.time() - previous.reply.time() - 10s).abs() < 7ms
-      expect lists_taken(server) == if seconds < 5400 { 0 } else { 1 }
+      expect lists_taken() == if seconds < 5400 { 0 } else { 1 }
       previous = told
     }
 
     expect previous.has(0s, 10.5ms) and previous.is_synchronized()
-    expect times_logged(server, "has to wait") == 1 and times_logged(server, "step") == 0
+    expect times_logged("has to wait") == 1 and times_logged("step") == 0
   })
 }
 
 test "an answer lapses at a waiting list's leap" {
-  with_server(Setup { date: "2027-06-30T22:59:00Z", leaps: never_expires }, server => {
+  with_server(Setup { date: "2027-06-30T22:59:00Z", leaps: never_expires }, () => {
     World.insert_leap(utc("2027-07-01T00:00:00Z"))
     midnight = 61m
-    list_comes(5s, june_inserted)
+    wait_until(5s)
+    list_comes(june_inserted)
     wait_until(1m)
     World.respond_with([])
     expect ask_at(midnight - 3s + 1ms).is_synchronized()
-    expect ask_at(midnight - 2s + 1ms).is_unconfirmed()
+    expect ask_at(midnight - 2s + 1ms).reply.is_unconfirmed()
     wait(midnight + 13h - World.elapsed())
-    expect ask_at(midnight + 13h).is_unconfirmed()
-    expect times_logged(server, "lapsed") == 1 and lists_taken(server) == 0
+    expect ask_at(midnight + 13h).reply.is_unconfirmed()
+    expect times_logged("lapsed") == 1 and lists_taken() == 0
   })
 }
 
 // The second answer comes halfway through the inserted second, and reads like the second before.
 test "an answer from inside a leap doesn't count under a later list that has the leap" {
   setup = Setup { date: "2027-06-30T23:58:56.5Z", leaps: never_expires, options: "--window 2s" }
-  with_server(setup, server => {
+  with_server(setup, () => {
     World.insert_leap(utc("2027-07-01T00:00:00Z"))
     wait_until(65s)
     World.respond_with([])
-    list_comes(70s, june_inserted)
-    expect ask_at(2h).is_unconfirmed() and lists_taken(server) == 1
+    wait_until(70s)
+    list_comes(june_inserted)
+    expect ask_at(2h).reply.is_unconfirmed() and lists_taken() == 1
   })
 }
 
@@ -666,7 +655,7 @@ test "if the list in force or the one that waits is right, synchronized time is 
   truth = each(June.all)
   first = each(June.all)
   options = "--upstream-interval 1s --window 4s --max-error 5s"
-  with_server(Setup { date: "2027-06-30T23:59:53.5Z", leaps: first.list(), options }, server => {
+  with_server(Setup { date: "2027-06-30T23:59:53.5Z", leaps: first.list(), options }, () => {
     World.set_leap(utc("2027-07-01T00:00:00Z"), truth.seconds * 1s)
     var latest = first
     for second in 0..24 {
@@ -680,35 +669,36 @@ test "if the list in force or the one that waits is right, synchronized time is 
       if second % 4 < 3 { continue }
       if second == 23 { wait(4000s) }
       told = ask_at(World.elapsed() + 100ms)
-      in_force = sample_lists.last_taken(server.stderr()) else first
+      in_force = last_list_taken() else first
       smear = if second == 7 { 1s } else { 0s }
       if told.is_synchronized() and (truth == in_force or truth == latest) {
-        expect told.ahead.abs() <= told.error + smear
+        expect told.ahead.abs() <= told.reply.error() + smear
       }
     }
   })
 }
 
 test "while the list hangs, the upstream is asked, clients are answered and SIGTERM works" {
-  with_server(Setup { options: "--upstream-interval 1s" }, server => {
+  with_server(Setup { options: "--upstream-interval 1s" }, () => {
     wait_until(500ms)
     set_disk_fault(:stalled("leaps"))
     for seconds in 1..=20 { expect ask_at(seconds * 1s + 500ms).is_synchronized() }
     expect request_times() == List.filled_by(21, seconds => seconds * 1s)
-    server.signal(:term)
-    expect server.wait_for_exit(2s) == 0
+    expect_clean_stop(2s)
   })
 }
 
 test "an answer's second lapse is logged too" {
-  with_server(Setup { date: "2027-06-30T23:50:00Z", leaps: june_unknown }, server => {
+  with_server(Setup { date: "2027-06-30T23:50:00Z", leaps: june_unknown }, () => {
     wait_until(1s)
     World.respond_with([])
-    expect ask_at(11m).is_unconfirmed()
-    list_comes(12m, june_no_leap)
+    expect ask_at(11m).reply.is_unconfirmed()
+    wait_until(12m)
+    list_comes(june_no_leap)
     expect ask_at(13m).is_synchronized()
-    list_comes(14m, june_unknown)
-    expect ask_at(15m).is_unconfirmed() and times_logged(server, "lapsed") == 2
+    wait_until(14m)
+    list_comes(june_unknown)
+    expect ask_at(15m).reply.is_unconfirmed() and times_logged("lapsed") == 2
   })
 }
 
@@ -727,12 +717,10 @@ test "with either source, a lapse is logged each time that a client finds it unc
     options: "--upstream-interval 10s",
   }
 
-  with_server(setup, follower => {
-    var server = follower
+  with_server(setup, () => {
     if is_local {
-      follower.signal(:kill)
-      server =
-        start_command("--listen 127.0.0.1:8090 --leaps leaps --confirmed confirmed --burst 1000")
+      kill()
+      start_with("--listen 127.0.0.1:8090 --leaps leaps --confirmed confirmed --burst 1000")
     }
 
     var was_confirmed = false, lapses = 0
@@ -747,12 +735,12 @@ test "with either source, a lapse is logged each time that a client finds it unc
       }
 
       for halves in 1..20 {
-        is_confirmed = not ask_at(index * 10s + 5s + halves * 500ms).is_unconfirmed()
+        is_confirmed = not ask_at(index * 10s + 5s + halves * 500ms).reply.is_unconfirmed()
         if was_confirmed and not is_confirmed { lapses += 1 }
         was_confirmed = is_confirmed
       }
 
-      expect times_logged(server, "lapsed") == lapses
+      expect times_logged("lapsed") == lapses
     }
   })
 }

@@ -6,6 +6,9 @@ import /src/client { Reply, request }
 import /src/main
 import /src/sample_lists { June }
 
+// Later starts keep these arguments.
+pub fn start_with(arguments: Str) { scenarios.start(arguments.words().map(word => Text(word))) }
+
 // Sends a datagram, and returns the one that comes back, which is empty if none does.
 pub fn exchange(datagram: [u8], name: Str = "client") -> List<u8> {
   udp_connect_to(name, 8090)
@@ -54,7 +57,12 @@ pub fn times_logged(text: Str) -> Int { log().count(text) }
 
 pub fn lists_taken() -> Int { times_logged("took a new leap list") }
 
-pub fn last_list_taken() -> June? { sample_lists.last_taken(log()) }
+// The last of the lists from `June.list` that was taken.
+pub fn last_list_taken() -> June? {
+  logged = log()
+  line = try logged.lines().last_where(line => line.contains("took a new leap list"))
+  June.all.first_where(june => line.contains("expires at 2030-01-0{Int(june) + 1}"))
+}
 
 pub fn expect_clean_stop(limit: Duration) {
   since = checkpoint()
