@@ -19,6 +19,10 @@ pub data Response {
   size: Size = 48,
 }
 
+pub fn kiss(code: Str) -> Response {
+  Response { first_byte: 0xe4, stratum: 0, reference_id: code }
+}
+
 pub data Request { at: Duration, bytes: List<u8> }
 
 // The true time, and what the upstream does and has seen.

@@ -1,16 +1,20 @@
 // These tests run the real main on a simulated network and clock.
-import sim
 import tasks
 import time { Date }
 import server/scenarios {
-  becomes_true, checkpoint, kill, start_command, move_clock, run_command, send_sigterm, start,
-  udp_connect_to, wait, write_bytes, write_file, reload_config, remove_file, set_disk_fault,
+  becomes_true, checkpoint, kill, start_command, move_clock, send_sigterm, start, wait, write_file,
+  reload_config, remove_file, set_disk_fault,
 }
 import ./client { Reply, request, utc }
 import ./scenes/helpers/any_server {
   WaryClient, ask, exchange, expect_clean_stop, first_reply, last_list_taken, list_comes,
   lists_taken, refusal, times_logged,
 }
+import ./scenes/helpers/local_server {
+  confirm, local_options, offset, restart, stated_error, told_at, wait_for_date, with_list,
+  with_local_clock,
+}
+import ./scenes/helpers/scripted_server { reply_after, script_options, with_script }
 import ./sample_lists {
   June, close_leaps, expired_in_2026, june_deleted, june_inserted, june_no_leap, june_unknown,
   leaps_both_ways, never_expires,
@@ -18,42 +22,8 @@ import ./sample_lists {
 
 with scenarios
 
-const usual_options = "--listen 127.0.0.1:8090 --leaps leaps --confirmed confirmed"
-
-// Starts the server with these extra options, three seconds before the scenario begins at `date`.
-fn with_server(
-  date: Str = "2020-06-01T00:00:00Z",
-  options: Str = "",
-  leaps: Str = leaps_both_ways,
-  scenario: fn(),
-) {
-  sim.set_max_delay(0ms)  // These tests depend on exact times.
-  arguments = "{usual_options} {options}"
-  files: List<(Str, [u8])> = [("leaps", leaps)]
-  scenarios.run(main, autostart: false, settings: arguments.words().list(), files: files, () => {
-    move_clock(utc(date) - 3s - Clock.now().round_down(1ms))
-    start([])
-    wait(utc(date) - Clock.now().round_down(1ms))
-    scenario()
-  })
-}
-
-// Returns once the server has had its two seconds to start listening.
-fn restart() {
-  send_sigterm()
-  start([])
-  wait(2s)
-}
-
-// How far the served time is ahead of the machine's date, in whole milliseconds. A scene's date has
-// a made-up fraction of a millisecond, which its steady clock doesn't follow.
-fn offset() -> Duration {
-  date = Clock.now().round_down(1ms)
-  ask().time().round_down(1ms) - date
-}
-
 test "a client is told the time" {
-  with_server(() => {
+  with_local_clock(() => {
     reply = ask()
     expect offset() == 0s and reply.receive == reply.transmit
     expect (reply.version, reply.mode, reply.poll) == (4, 4, 6)
@@ -62,14 +32,14 @@ test "a client is told the time" {
 }
 
 test "a reply has the request's version, and the mode that answers it" {
-  with_server(() => {
+  with_local_clock(() => {
     expect client.decode(exchange(request(first_byte: 0xdb))) is Reply { version: 3, mode: 4, .. }
     expect client.decode(exchange(request(first_byte: 0x19))) is Reply { version: 3, mode: 2, .. }
   })
 }
 
 test "the transmit timestamp is echoed bit for bit" {
-  with_server(() => {
+  with_local_clock(() => {
     for transmit in [u64(0), 1, 0x01234567_89abcdef, u64.max_value()] {
       expect client.decode(exchange(request(transmit))).origin == transmit
     }
@@ -77,7 +47,7 @@ test "the transmit timestamp is echoed bit for bit" {
 }
 
 test "a long request gets a plain reply, and what isn't a request gets none" {
-  with_server(() => {
+  with_local_clock(() => {
     reply = exchange(request(7) + List.filled(1000, u8(0xff)))
     expect client.decode(reply).origin == 7
     expect exchange(reply).is_empty()
@@ -87,11 +57,11 @@ test "a long request gets a plain reply, and what isn't a request gets none" {
   })
 }
 
-test "SIGTERM stops the server cleanly" { with_server(() => expect_clean_stop(100ms)) }
+test "SIGTERM stops the server cleanly" { with_local_clock(() => expect_clean_stop(100ms)) }
 
 test "time bends across a leap, whether the machine's date repeats the second or not" {
   step = each(-1s, 0s)
-  with_server("2016-12-31T23:59:50Z", "--window 9s --min-interval 100ms", () => {
+  with_local_clock("2016-12-31T23:59:50Z", "--window 9s --min-interval 100ms", () => {
     began = Clock.monotonic()
     var previous = ask().time(), asked_at = began, has_stepped = false
     while Clock.monotonic() - began < 20s {
@@ -119,12 +89,12 @@ test "a server that starts in a window joins the smear where it is" {
     ("2029-12-31T17:59:59.75Z", 250ms),
     ("2030-01-01T06:00:00.25Z", -250ms),
   )
-  with_server(date, () => { expect offset() == expected })
+  with_local_clock(date, () => { expect offset() == expected })
 }
 
 test "a restart around a leap never turns the time back" {
   downtime = each(0s, 200ms, 900ms)
-  with_server("2016-12-31T23:59:50Z", "--window 1h", () => {
+  with_local_clock("2016-12-31T23:59:50Z", "--window 1h", () => {
     began = Clock.monotonic()
     wait(9.9s)
     last = ask().time()
@@ -146,7 +116,7 @@ test "nor does a restart onto a date that a leap has left a second behind" {
     ("2029-12-31T23:59:50Z", 0s),   // The machine ignores a deleted second.
     ("2017-01-01T02:00:00Z", -1s),  // It's stepped two hours late for an inserted one.
   )
-  with_server(date, "--window 2s", () => {
+  with_local_clock(date, "--window 2s", () => {
     wait(1m)
     last = ask().time()
     move_clock(step)
@@ -157,10 +127,10 @@ test "nor does a restart onto a date that a leap has left a second behind" {
 }
 
 test "SIGTERM stops a server that's waiting to listen, at a leap or not" {
-  with_server(each("2016-12-31T23:59:50Z", "2020-06-01T00:00:00Z"), () => {
+  with_local_clock(each("2016-12-31T23:59:50Z", "2020-06-01T00:00:00Z"), () => {
     send_sigterm()
     wait(9s)
-    process = start_command(usual_options)
+    process = start_command(local_options)
     wait(1s)
     process.signal(:term)
     expect process.wait_for_exit(100ms) == 0 and process.stdout() == ""
@@ -168,9 +138,9 @@ test "SIGTERM stops a server that's waiting to listen, at a leap or not" {
 }
 
 test "SIGHUP doesn't stop a server that's waiting to listen" {
-  with_server(() => {
+  with_local_clock(() => {
     send_sigterm()
-    process = start_command(usual_options)
+    process = start_command(local_options)
     wait(1s)
     process.signal(:hup)
     wait(2s)
@@ -179,7 +149,7 @@ test "SIGHUP doesn't stop a server that's waiting to listen" {
 }
 
 test "an expired list is logged, and still used" {
-  with_server("2040-01-01T00:00:00Z", () => {
+  with_local_clock("2040-01-01T00:00:00Z", () => {
     expect offset() == 0s
     send_sigterm()
     since = checkpoint()
@@ -210,26 +180,17 @@ test "a bad option or file stops the server from starting" {
     ("garbage", "what?"),
     ("close", "0 1\n86400 2\n172800 3\n"),
   ]
-  expect refusal("{usual_options} {options}", files).contains(message)
+  expect refusal("{local_options} {options}", files).contains(message)
 }
 
 test "a bad script stops the server from starting" {
   files: List<(Str, [u8])> = [("leaps", leaps_both_ways), ("script", "0s go")]
-  said = refusal("--listen 127.0.0.1:8090 --leaps leaps --script script", files)
+  said = refusal(script_options, files)
   expect said.contains("line 1: expected a duration")
 }
 
-// Writes the machine's date to the file, and gives the server time to notice.
-fn confirm() {
-  write_file("confirmed", "{Clock.now().round_down(1s)}\n")
-  wait(3s)
-}
-
-// In whole tenths of a second.
-fn stated_error() -> Duration { Int(ask().root_dispersion) * 10 / 65_536 * 100ms }
-
 test "the error grows from each confirmation, and past the limit the server is unsynchronized" {
-  with_server(options: "--drift 10000", () => {
+  with_local_clock(options: "--drift 10000", () => {
     expect ask().is_unsynchronized()
     for _ in 0..2 {
       confirm()
@@ -244,20 +205,6 @@ test "the error grows from each confirmation, and past the limit the server is u
   })
 }
 
-// The error in 65,536ths of a second, and whether it's synchronized, at this age of a confirmation.
-fn status_at(age: Duration, options: Str) -> (u32, Bool) {
-  script = "0s set 2020-06-01T00:00:00Z\n0s confirm\n0s speed {age.ms()}\n1ms speed 0"
-  arguments = "--listen 127.0.0.1:8090 --leaps leaps --script script {options}"
-  files: List<(Str, [u8])> = [("leaps", leaps_both_ways), ("script", script)]
-  var status = (u32(0), false)
-  scenarios.run(main, settings: arguments.words().list(), files: files, () => {
-    wait(1s)
-    status = (ask().root_dispersion, ask().is_synchronized())
-  })
-
-  status
-}
-
 test "the error and its limit follow the options, and their defaults" {
   (options, age, error, is_within_limit) = each(
     ("", 0s, u32(656), true),
@@ -269,11 +216,12 @@ test "the error and its limit follow the options, and their defaults" {
     ("--base-error 0s --drift 1000 --max-error 3s", 3000s, u32(196_608), true),
     ("--base-error 0s --drift 1000 --max-error 3s", 3001s, u32(196_674), false),
   )
-  expect status_at(age, options) == (error, is_within_limit)
+  reply = reply_after(leaps_both_ways, "2020-06-01T00:00:00Z", age.seconds(), options)
+  expect reply.root_dispersion == error and reply.is_synchronized() == is_within_limit
 }
 
 test "a reload doesn't reset the error, and a restart leaves it unknown" {
-  with_server(options: "--drift 10000", () => {
+  with_local_clock(options: "--drift 10000", () => {
     confirm()
     wait(50s)
     reload_config([])
@@ -283,10 +231,8 @@ test "a reload doesn't reset the error, and a restart leaves it unknown" {
   })
 }
 
-fn wait_until(date: Str) { wait(utc(date) - Clock.now().round_down(1ms)) }
-
 test "a date that jumped isn't vouched for after a restart, until it's set right and confirmed" {
-  with_server("2027-01-06T09:00:00Z", () => {
+  with_local_clock("2027-01-06T09:00:00Z", () => {
     confirm()
     move_clock(1h)
     since = checkpoint()
@@ -304,19 +250,19 @@ test "a date that jumped isn't vouched for after a restart, until it's set right
 }
 
 test "a future time that the file holds at the start never counts" {
-  with_server("2027-01-06T08:59:00Z", () => {
+  with_local_clock("2027-01-06T08:59:00Z", () => {
     send_sigterm()
     write_file("confirmed", "2027-01-06T09:00:30Z")
-    wait_until("2027-01-06T09:00:00Z")
+    wait_for_date("2027-01-06T09:00:00Z")
     start([])
-    wait_until("2027-01-06T09:00:35Z")
+    wait_for_date("2027-01-06T09:00:35Z")
     for written in ["2027-01-06T09:00:30Z", "2028-01-01T00:00:00Z", "2027-01-06T10:00:30+01:00"] {
       write_file("confirmed", written)
       wait(3s)
       expect ask().is_unconfirmed()
     }
 
-    wait_until("2027-01-06T09:01:00Z")
+    wait_for_date("2027-01-06T09:01:00Z")
     restart()
     wait(3s)
     expect ask().is_unconfirmed()
@@ -324,23 +270,23 @@ test "a future time that the file holds at the start never counts" {
 }
 
 test "a time that's written late counts only if it's from since the start" {
-  with_server("2027-01-06T09:00:03Z", () => {
-    wait_until("2027-01-06T09:10:00Z")
+  with_local_clock("2027-01-06T09:00:03Z", () => {
+    wait_for_date("2027-01-06T09:10:00Z")
     since = checkpoint()
     write_file("confirmed", "2027-01-06T08:59:00Z")
-    wait_until("2027-01-06T09:11:00Z")
+    wait_for_date("2027-01-06T09:11:00Z")
     expect ask().is_unconfirmed()
       and since.was_logged("ignored the confirmation at 2027-01-06T08:59:00")
     write_file("confirmed", "2027-01-06T09:05:00Z")
-    wait_until("2027-01-06T09:15:00Z")
+    wait_for_date("2027-01-06T09:15:00Z")
     expect ask().vouched_error() == 19ms
   })
 }
 
 test "a check that's made as soon as the server listens counts, though it's cut to whole seconds" {
-  with_server(each("2020-06-01T00:00:00.999Z", "2016-12-31T23:59:58.999Z"), () => {
+  with_local_clock(each("2020-06-01T00:00:00.999Z", "2016-12-31T23:59:58.999Z"), () => {
     send_sigterm()
-    process = start_command(usual_options)
+    process = start_command(local_options)
     while process.stdout() == "" { wait(10ms) }
     confirm()
     expect ask().is_synchronized()
@@ -359,7 +305,7 @@ type Act =
 type Acts = List<Act> where it.size <= 12
 
 test "whatever the operator does, only a confirmation since the start synchronizes" (acts: Acts) {
-  with_server(options: "--max-error 1h", () => {
+  with_local_clock(options: "--max-error 1h", () => {
     var started = Clock.monotonic() - 3s, written: List<Moment> = [Clock.now().round_down(1s)]
     var at_start: Moment? = none, was_confirmed = true
     confirm()
@@ -397,7 +343,7 @@ test "whatever the operator does, only a confirmation since the start synchroniz
 }
 
 test "a confirmation that can't be used leaves the last one in force" {
-  with_server(options: "--drift 10000", () => {
+  with_local_clock(options: "--drift 10000", () => {
     confirm()
     write_file("confirmed", each("2020-06-01T00:00:30Z", "yesterday", ""))
     wait(50s)
@@ -408,7 +354,7 @@ test "a confirmation that can't be used leaves the last one in force" {
 
 test "a date that was set is only served once it's confirmed" {
   step = each(1h, -1h)
-  with_server(() => {
+  with_local_clock(() => {
     confirm()
     move_clock(step)
     reload_config([])
@@ -419,7 +365,7 @@ test "a date that was set is only served once it's confirmed" {
 }
 
 test "a server stays synchronized through a leap, but after a restart it needs confirming" {
-  with_server("2016-12-31T23:59:50Z", () => {
+  with_local_clock("2016-12-31T23:59:50Z", () => {
     confirm()
     wait(7s)
     move_clock(each(-1s, 0s))
@@ -441,7 +387,7 @@ test "a sleep after a leap is all in the error, whether the date stepped for the
     ("2029-12-31T23:59:50Z", 0s),
   )
   slept = each(800ms, 1.9s)
-  with_server(date, () => {
+  with_local_clock(date, () => {
     confirm()
     wait(7s)
     move_clock(step)
@@ -452,7 +398,7 @@ test "a sleep after a leap is all in the error, whether the date stepped for the
 }
 
 test "a date that missed the leap isn't confirmed, even if it was also set a little" {
-  with_server("2016-12-31T23:59:50Z", "--window 2s", () => {
+  with_local_clock("2016-12-31T23:59:50Z", "--window 2s", () => {
     confirm()
     move_clock(200ms)
     wait(1m)
@@ -463,7 +409,7 @@ test "a date that missed the leap isn't confirmed, even if it was also set a lit
 }
 
 test "a date that stepped for the leap can be corrected, and then confirmed" {
-  with_server("2016-12-31T23:59:50Z", "--window 2s", () => {
+  with_local_clock("2016-12-31T23:59:50Z", "--window 2s", () => {
     confirm()
     wait(7s)
     move_clock(-1s)
@@ -476,7 +422,7 @@ test "a date that stepped for the leap can be corrected, and then confirmed" {
 }
 
 test "time stands still when a late step for the leap is confirmed, and the error allows for it" {
-  with_server("2017-01-01T02:00:00Z", "--window 1h --max-error 5s --burst 1000", () => {
+  with_local_clock("2017-01-01T02:00:00Z", "--window 1h --max-error 5s --burst 1000", () => {
     confirm()
     move_clock(-1s)
     wait(1m)
@@ -494,7 +440,7 @@ test "time stands still when a late step for the leap is confirmed, and the erro
 }
 
 test "a confirmation that's written late counts only if it was made after the date jumped" {
-  with_server(() => {
+  with_local_clock(() => {
     confirm()
     wait(1m)
     before = Clock.now().round_down(1s)
@@ -516,7 +462,7 @@ test "a confirmation that's written late counts only if it was made after the da
 }
 
 test "a jump between a check and the reading of its confirmation stays in the error" {
-  with_server(() => {
+  with_local_clock(() => {
     wait(5s)
     since = checkpoint()
     write_file("confirmed", "{Clock.now().round_down(1s) - 1s}")
@@ -529,7 +475,7 @@ test "a jump between a check and the reading of its confirmation stays in the er
 }
 
 test "a check that's made over a second after a jump covers it" {
-  with_server(() => {
+  with_local_clock(() => {
     wait(each(0..8) * 250ms)
     move_clock(200ms)
     wait(1s)
@@ -540,7 +486,7 @@ test "a check that's made over a second after a jump covers it" {
 }
 
 test "a small jump of the date is added to the stated error" {
-  with_server(() => {
+  with_local_clock(() => {
     confirm()
     move_clock(each(500ms, -500ms))
     expect ask().is_synchronized() and stated_error() == 500ms
@@ -558,35 +504,16 @@ test "a scripted clock rehearses a day's smear, and the loss of synchronization,
     20.5s speed 0
     30s confirm
     """
-  scenarios.run(
-    main,
-    settings: ["--listen", "127.0.0.1:8090", "--leaps", "leaps", "--script", "script"],
-    files: [("leaps", leaps_both_ways), ("script", script)],
-    () => {
-      expect ask().is_synchronized() and ask().time() == utc("2016-12-31T12:00:00Z")
-      wait(15s)
-      expect ask().is_synchronized() and ask().time() == utc("2017-01-01T00:00:00Z")
-      wait(10s)
-      expect not ask().is_synchronized() and ask().time() == utc("2017-01-01T12:00:00Z")
-      wait(10s)
-      expect ask().is_synchronized()
-        and client.moment_of(ask().reference) == utc("2017-01-01T12:00:00Z")
-    },
-  )
-}
-
-// The reply of a scripted clock that's confirmed at `date`, and stops this many seconds later.
-fn reply_after(leaps: Str, date: Str, seconds: Int) -> Reply {
-  script = "0s set {date}\n0s confirm\n0s speed {seconds}\n1s speed 0"
-  arguments = "--listen 127.0.0.1:8090 --leaps leaps --script script"
-  files: List<(Str, [u8])> = [("leaps", leaps), ("script", script)]
-  var reply = List<u8>()
-  scenarios.run(main, settings: arguments.words().list(), files: files, () => {
-    wait(2s)
-    reply = exchange(request())
+  with_script(script, () => {
+    expect ask().is_synchronized() and ask().time() == utc("2016-12-31T12:00:00Z")
+    wait(15s)
+    expect ask().is_synchronized() and ask().time() == utc("2017-01-01T00:00:00Z")
+    wait(10s)
+    expect not ask().is_synchronized() and ask().time() == utc("2017-01-01T12:00:00Z")
+    wait(10s)
+    expect ask().is_synchronized()
+      and client.moment_of(ask().reference) == utc("2017-01-01T12:00:00Z")
   })
-
-  client.decode(reply)
 }
 
 test "a published list that's cut short or changed stops the server from starting" {
@@ -603,7 +530,7 @@ test "a published list that's cut short or changed stops the server from startin
 test "a list with a second `#$` or `#@` line stops the server from starting" {
   leaps = each(june_unknown.replace("#@", "#$"), "#@ 4023129600\n#@ 4038940800\n{never_expires}")
   files: List<(Str, [u8])> = [("leaps", leaps), ("script", "0s set 2027-06-30T23:00:00Z")]
-  said = refusal("--listen 127.0.0.1:8090 --leaps leaps --script script", files)
+  said = refusal(script_options, files)
   expect said.contains("line 2: there's more than one")
 }
 
@@ -651,13 +578,13 @@ test "an expired list serves from two seconds after a possible leap, and around 
 
 test "the local clock needs confirming after a possible leap, whether its date stepped or not" {
   step = each(0s, -1s, 1s)
-  with_server("2026-12-31T23:58:00Z", "--burst 1000", () => {
+  with_local_clock("2026-12-31T23:58:00Z", "--burst 1000", () => {
     write_file("leaps", expired_in_2026)
     restart()
-    wait_until("2026-12-31T23:59:00Z")
+    wait_for_date("2026-12-31T23:59:00Z")
     confirm()
     since = checkpoint()
-    wait_until("2026-12-31T23:59:50Z")
+    wait_for_date("2026-12-31T23:59:50Z")
     midnight = Clock.monotonic() + 10s
     var wary = WaryClient()
     for quarters in -39..120 {
@@ -723,7 +650,7 @@ test "a confirmation counts for just as long as the list can say which leaps hav
 }
 
 test "a client that polls too often is told to back off, and is served again once it does" {
-  with_server(() => {
+  with_local_clock(() => {
     confirm()
     for _ in 0..8 { expect ask().is_synchronized() }
     for (asked, told) in [(u8(0), u8(3)), (6, 6), (0xfe, 3)] {
@@ -742,7 +669,7 @@ test "a client that polls too often is told to back off, and is served again onc
 test "the burst and the interval follow the options, and their defaults" {
   (options, burst, interval, poll) =
     each(("", 8, 8s, u8(3)), ("--burst 2 --min-interval 1m", 2, 1m, u8(6)))
-  with_server(options: options, () => {
+  with_local_clock(options: options, () => {
     began = Clock.monotonic()
     for _ in 0..burst { expect not ask().is_kiss() }
     wait(began + interval - 500ms - Clock.monotonic())
@@ -754,7 +681,7 @@ test "the burst and the interval follow the options, and their defaults" {
 }
 
 test "moving the date earns a client no more requests" {
-  with_server(options: "--burst 1", () => {
+  with_local_clock(options: "--burst 1", () => {
     expect not ask().is_kiss()
     move_clock(1h)
     expect ask().is_kiss()
@@ -762,7 +689,7 @@ test "moving the date earns a client no more requests" {
 }
 
 test "clients at one address share its burst, and each gets its own timestamp back" {
-  with_server(options: "--burst 3", () => {
+  with_local_clock(options: "--burst 3", () => {
     replies = simulate(only: [], () => tasks.map_index(5, i => {
       client.decode(exchange(request(u64(i)), "client-{i}"))
     }))
@@ -772,23 +699,11 @@ test "clients at one address share its burst, and each gets its own timestamp ba
   })
 }
 
-// The scene begins at `date`, on a server that has just started with this list.
-fn with_list(leaps: Str, date: Str = "2027-06-30T10:00:00Z", options: Str = "", scenario: fn()) {
-  with_server(date, "--burst 1000 {options}", leaps, scenario)
-}
-
-// How far the time is then ahead of the machine's date, to the nearest millisecond, and its error.
-fn told_at(date: Str) -> (Duration, Duration?) {
-  wait_until(date)
-  reply = ask()
-  ((reply.time() + 500us).round_down(1ms) - utc(date), reply.vouched_error())
-}
-
 test "a new list's leap is smeared, and the error goes on growing from the last confirmation" {
   is_confirmed = each(true, false)
   with_list(june_unknown, () => {
     if is_confirmed { confirm() }
-    wait_until("2027-06-30T11:00:00Z")
+    wait_for_date("2027-06-30T11:00:00Z")
     list_comes(june_inserted)
     expect times_logged("took a new leap list, with 2 leaps, which expires at 2027-12-28") == 1
     expect told_at("2027-06-30T11:00:05Z") == (0s, if is_confirmed { some(64ms) } else { none })
@@ -801,7 +716,7 @@ test "a new list's leap is smeared, and the error goes on growing from the last 
 test "a leap that a new list withdraws isn't smeared" {
   with_list(june_inserted, () => {
     confirm()
-    wait_until("2027-06-30T11:00:00Z")
+    wait_for_date("2027-06-30T11:00:00Z")
     list_comes(june_no_leap)
     expect told_at("2027-06-30T18:00:00Z") == (0s, some(442ms))
     expect told_at("2027-07-01T00:00:00Z") == (0s, some(766ms))
@@ -820,11 +735,11 @@ test "a list that can't be used is logged and changes nothing, and a later one i
   is_mended = options == "" and each(true, false)
   with_list(june_unknown, options: options, () => {
     confirm()
-    wait_until("2027-06-30T11:00:00Z")
+    wait_for_date("2027-06-30T11:00:00Z")
     if leaps is some(text) { write_file("leaps", text) } else { remove_file("leaps") }
     expect told_at("2027-06-30T11:00:05Z") == (0s, some(64ms)) and times_logged(why) > 0
     if is_mended {
-      wait_until("2027-06-30T11:30:00Z")
+      wait_for_date("2027-06-30T11:30:00Z")
       list_comes(june_inserted)
     }
 
@@ -836,7 +751,7 @@ test "a list that can't be used is logged and changes nothing, and a later one i
 test "a running server keeps its list if the next one's `#@` has become `#$`" {
   with_list(june_inserted, () => {
     confirm()
-    wait_until("2027-06-30T11:00:00Z")
+    wait_for_date("2027-06-30T11:00:00Z")
     list_comes(june_unknown.replace("#@", "#$"))
     expect times_logged("more than one `#$` line") > 0 and lists_taken() == 0
     expect told_at("2027-06-30T18:00:00Z") == (-250ms, some(442ms))
@@ -846,13 +761,13 @@ test "a running server keeps its list if the next one's `#@` has become `#$`" {
 test "a confirmation that lapsed counts again while the list in force rules the leap out" {
   with_list(june_unknown, "2027-06-30T23:00:00Z", () => {
     confirm()
-    wait_until("2027-06-30T23:59:58Z")
+    wait_for_date("2027-06-30T23:59:58Z")
     expect ask().is_unconfirmed()
-    wait_until("2027-07-01T01:00:00Z")
+    wait_for_date("2027-07-01T01:00:00Z")
     list_comes(june_no_leap)
     expect told_at("2027-07-01T01:00:05Z") == (0s, some(118ms))
     expect times_logged("lapsed") == 1 and times_logged("the list expired at 2027-06-28") == 1
-    wait_until("2027-07-01T01:01:00Z")
+    wait_for_date("2027-07-01T01:01:00Z")
     list_comes(june_unknown)
     expect ask().is_unconfirmed() and lists_taken() == 2
     expect times_logged("lapsed") == 2 and times_logged("the list expired at 2027-06-28") == 2
@@ -862,7 +777,7 @@ test "a confirmation that lapsed counts again while the list in force rules the 
 test "a confirmation never lapses if a new list rules the leap out in time" {
   with_list(june_unknown, "2027-06-30T23:00:00Z", () => {
     confirm()
-    wait_until("2027-06-30T23:30:00Z")
+    wait_for_date("2027-06-30T23:30:00Z")
     list_comes(june_no_leap)
     expect told_at("2027-07-01T00:00:00Z") == (0s, some(64ms))
     expect told_at("2027-07-01T01:00:05Z") == (0s, some(118ms)) and times_logged("lapsed") == 0
@@ -873,7 +788,7 @@ test "a confirmation that was ignored stays ignored under a new list" {
   with_list(june_unknown, "2027-06-30T23:59:00Z", () => {
     wait(2m)
     write_file("confirmed", "2027-06-30T23:59:30Z")
-    wait_until("2027-07-01T00:02:00Z")
+    wait_for_date("2027-07-01T00:02:00Z")
     list_comes(june_no_leap)
     reload_config([])
     wait(5s)
@@ -886,13 +801,13 @@ test "a confirmation that was ignored stays ignored under a new list" {
 test "only a list with other leaps or another expiry is new" {
   with_list(june_unknown, "2027-03-01T00:00:00Z", () => {
     reload_config([])
-    wait_until("2027-03-01T00:00:10Z")
+    wait_for_date("2027-03-01T00:00:10Z")
     list_comes("# Another comment\n{june_unknown}")
     expect lists_taken() == 0
-    wait_until("2027-03-01T00:00:20Z")
+    wait_for_date("2027-03-01T00:00:20Z")
     list_comes(june_inserted)
     expect lists_taken() == 1
-    wait_until("2027-03-01T00:00:30Z")
+    wait_for_date("2027-03-01T00:00:30Z")
     list_comes(never_expires)
     expect times_logged("took a new leap list, with 1 leap and no expiry") == 1
     expect lists_taken() == 2 and times_logged("expired") == 0
@@ -913,9 +828,7 @@ test "a list that comes while the server waits to listen is taken once it does" 
 
 test "a script keeps the list that it started with" {
   script = "0s set 2027-06-30T10:00:00Z\n0s confirm\n20s speed 3600\n28s speed 0"
-  arguments = "--listen 127.0.0.1:8090 --leaps leaps --script script"
-  files: List<(Str, [u8])> = [("leaps", june_unknown), ("script", script)]
-  scenarios.run(main, settings: arguments.words().list(), files: files, () => {
+  with_script(script, june_unknown, () => {
     wait(5s)
     write_file("leaps", june_inserted)
     wait(25s)
@@ -924,7 +837,7 @@ test "a script keeps the list that it started with" {
 }
 
 test "a new list earns a client no more requests" {
-  with_server("2027-03-01T00:00:00Z", "--min-interval 60s", june_unknown, () => {
+  with_local_clock("2027-03-01T00:00:00Z", "--min-interval 60s", june_unknown, () => {
     for _ in 0..8 { expect not ask().is_kiss() }
     write_file("leaps", june_inserted)
     wait(10s)
@@ -935,11 +848,11 @@ test "a new list earns a client no more requests" {
 test "a list that would turn the time back waits, and is taken once it no longer would" {
   with_list(june_unknown, options: "--max-error 5s", () => {
     confirm()
-    wait_until("2027-06-30T17:59:55Z")
+    wait_for_date("2027-06-30T17:59:55Z")
     list_comes(june_inserted)
     expect told_at("2027-06-30T18:00:00Z") == (0s, some(442ms))
     reload_config([])
-    wait_until("2027-07-01T00:00:00Z")
+    wait_for_date("2027-07-01T00:00:00Z")
     move_clock(-1s)
 
     // The window is over, but the server's clock has counted straight through the leap.
@@ -955,13 +868,13 @@ test "a list that would turn the time back waits, and is taken once it no longer
 test "a list that waits is replaced by the next usable file, and by no other" {
   (leaps, taken) = each<(Str, List<Int>)>((june_unknown, []), (june_no_leap, [1]), ("damaged", [2]))
   with_list(june_unknown, "2027-06-30T23:59:00Z", "--window 10m", () => {
-    wait_until("2027-06-30T23:59:10Z")
+    wait_for_date("2027-06-30T23:59:10Z")
     list_comes(june_inserted)
-    wait_until("2027-06-30T23:59:20Z")
+    wait_for_date("2027-06-30T23:59:20Z")
     list_comes(leaps)
-    wait_until("2027-07-01T00:01:00Z")
+    wait_for_date("2027-07-01T00:01:00Z")
     confirm()
-    wait_until("2027-07-01T00:05:02Z")
+    wait_for_date("2027-07-01T00:05:02Z")
     expect lists_taken() == taken.size
     for count in taken { expect times_logged("with {count} leap") == 1 }
   })
@@ -970,7 +883,7 @@ test "a list that waits is replaced by the next usable file, and by no other" {
 test "a leap that's withdrawn during its smear gives way to plain UTC at once" {
   with_list(june_inserted, () => {
     confirm()
-    wait_until("2027-06-30T17:59:55Z")
+    wait_for_date("2027-06-30T17:59:55Z")
     list_comes(june_no_leap)
     expect told_at("2027-06-30T18:00:00Z") == (0s, some(442ms)) and lists_taken() == 1
   })
@@ -978,16 +891,16 @@ test "a leap that's withdrawn during its smear gives way to plain UTC at once" {
 
 test "a check from before a waiting list's leap is ignored after it, and a later one counts" {
   with_list(never_expires, "2027-06-30T23:00:00Z", () => {
-    wait_until("2027-06-30T23:10:00Z")
+    wait_for_date("2027-06-30T23:10:00Z")
     list_comes(june_inserted)
-    wait_until("2027-07-01T00:00:05Z")
+    wait_for_date("2027-07-01T00:00:05Z")
     write_file("confirmed", "2027-06-30T23:59:50Z")
-    wait_until("2027-07-01T13:00:00Z")
+    wait_for_date("2027-07-01T13:00:00Z")
     expect ask().is_unconfirmed()
       and times_logged("ignored the confirmation at 2027-06-30T23:59:50") == 1
-    wait_until("2027-07-01T13:00:30Z")
+    wait_for_date("2027-07-01T13:00:30Z")
     move_clock(-1s)
-    wait_until("2027-07-01T13:01:00Z")
+    wait_for_date("2027-07-01T13:01:00Z")
     confirm()
     expect told_at("2027-07-01T13:01:10Z") == (0s, some(10ms)) and lists_taken() == 1
   })
@@ -995,12 +908,12 @@ test "a check from before a waiting list's leap is ignored after it, and a later
 
 test "a check that was read after a leap doesn't count under a later list that has the leap" {
   with_list(never_expires, "2027-06-30T23:00:00Z", () => {
-    wait_until("2027-07-01T00:00:05Z")
+    wait_for_date("2027-07-01T00:00:05Z")
     write_file("confirmed", "2027-06-30T23:59:50Z")
-    wait_until("2027-07-01T13:00:00Z")
+    wait_for_date("2027-07-01T13:00:00Z")
     list_comes(june_inserted)
     expect ask().is_unconfirmed() and lists_taken() == 1 and times_logged("lapsed") == 1
-    wait_until("2027-07-01T13:00:10Z")
+    wait_for_date("2027-07-01T13:00:10Z")
     list_comes(june_no_leap)
     expect told_at("2027-07-01T13:00:15Z") == (0s, some(712ms))
   })
@@ -1009,20 +922,20 @@ test "a check that was read after a leap doesn't count under a later list that h
 test "a confirmation lapses at a waiting list's leap, and counts again once nothing waits" {
   is_put_back = each(false, true)
   with_list(never_expires, () => {
-    wait_until("2027-06-30T12:00:05Z")
+    wait_for_date("2027-06-30T12:00:05Z")
     list_comes(june_inserted)
-    wait_until("2027-06-30T23:00:00Z")
+    wait_for_date("2027-06-30T23:00:00Z")
     confirm()
     expect told_at("2027-06-30T23:59:57Z") == (0s, some(63ms))
-    wait_until("2027-06-30T23:59:58Z")
+    wait_for_date("2027-06-30T23:59:58Z")
     expect ask().is_unconfirmed()
     if is_put_back {
-      wait_until("2027-07-01T01:00:00Z")
+      wait_for_date("2027-07-01T01:00:00Z")
       list_comes(never_expires)
       expect told_at("2027-07-01T01:00:05Z") == (0s, some(118ms))
     }
 
-    wait_until("2027-07-01T13:00:00Z")
+    wait_for_date("2027-07-01T13:00:00Z")
     expect ask().is_unconfirmed() == not is_put_back
     expect times_logged("lapsed") == 1 and lists_taken() == 0
   })
@@ -1031,14 +944,14 @@ test "a confirmation lapses at a waiting list's leap, and counts again once noth
 test "after a deleted leap is withdrawn late, a true confirmation counts and the list is taken" {
   with_list(june_deleted, () => {
     confirm()
-    wait_until("2027-06-30T13:00:00Z")
+    wait_for_date("2027-06-30T13:00:00Z")
     list_comes(june_no_leap)
     expect told_at("2027-06-30T18:00:00Z") == (250ms, some(442ms))
-    wait_until("2027-06-30T23:00:00Z")
+    wait_for_date("2027-06-30T23:00:00Z")
     confirm()
     var wary = WaryClient()
     for date in ["2027-07-01T00:00:00Z", "2027-07-01T06:00:00Z", "2027-07-01T13:00:00Z"] {
-      wait_until(date)
+      wait_for_date(date)
       expect wary.ask().is_unconfirmed()
     }
 
@@ -1051,7 +964,7 @@ test "after a deleted leap is withdrawn late, a true confirmation counts and the
 test "a date that missed a leap isn't confirmed, if no list that waits says that it's right" {
   with_list(june_inserted, "2027-06-30T23:00:00Z", () => {
     confirm()
-    wait_until("2027-07-01T13:00:00Z")
+    wait_for_date("2027-07-01T13:00:00Z")
     confirm()
     expect times_logged("the date missed the leap") == 1
     expect told_at("2027-07-01T13:00:10Z") == (-1s, some(766ms))
@@ -1106,7 +1019,7 @@ test "if the list in force or the one that waits is right, the error is true and
 
     if truth != latest and truth != (last_list_taken() else first) { return }
     move_clock(-date_ahead)
-    wait_until("2027-07-01T00:01:00Z")
+    wait_for_date("2027-07-01T00:01:00Z")
     confirm()
     wait(7s)
 
@@ -1127,7 +1040,7 @@ test "while a file hangs, clients are answered and SIGTERM works, and afterward 
     }
 
     set_disk_fault(:ok)
-    wait_until("2027-03-01T00:00:30Z")
+    wait_for_date("2027-03-01T00:00:30Z")
     list_comes(june_inserted)
     confirm()
     expect lists_taken() == 1 and times_logged("the clock was confirmed") == 2

@@ -1,80 +1,18 @@
 // These tests run the real main against a fake upstream, on a simulated network and clock.
-import sim
 import server/scenarios { kill, move_clock, reload_config, set_disk_fault, wait, write_file }
 import ./client { Reply, utc }
-import ./fake_upstream { Response, World }
-import ./main
+import ./fake_upstream { Response, World, kiss }
 import ./scenes/helpers/any_server {
   expect_clean_stop, first_reply, last_list_taken, list_comes, lists_taken, refusal, start_with,
   times_logged,
 }
+import ./scenes/helpers/following_server {
+  Setup, ask_at, changes_logged, is_about, request_times, upstream_options, wait_until,
+  with_upstream,
+}
 import ./sample_lists { June, june_unknown, june_inserted, june_no_leap, never_expires }
 
 with scenarios, World = fake_upstream.new_world()
-
-const usual_options = "--listen 127.0.0.1:8090 --leaps leaps --upstream 127.0.0.1:123"
-
-data Setup {
-  date: Text = "2020-06-01T00:00:00Z",  // true UTC when the server listens
-  date_ahead: Duration = 0s,            // how wrong the machine's date is
-  drift: Int = 0,                       // how many microseconds its clocks lose each second
-  leaps: Text = never_expires,
-  options: Text = "",
-  responses: List<Response> = [Response {}],
-  upstream_starts: Duration = 0s,  // counted from when the server is started
-}
-
-// The scene begins at 0 s, when the server listens and sends its first request.
-fn with_server(setup: Setup = Setup {}, scene: fn()) {
-  sim.set_max_delay(0ms)  // These tests depend on exact times.
-  files: List<(Str, [u8])> = [("leaps", setup.leaps)]
-  scenarios.run(
-    main.main,
-    autostart: false,
-    files: files,
-    beside: () => fake_upstream.serve(setup.upstream_starts),
-    () => {
-      World.begin(Clock.monotonic() + 2s, utc(setup.date), setup.drift)
-      World.respond_with(setup.responses)
-      move_clock(World.utc_now() + setup.date_ahead - Clock.now().round_down(1ms))
-      start_with("{usual_options} --burst 1000000 {setup.options}")
-      wait_until(0s)
-      scene()
-    },
-  )
-}
-
-// A longer wait would move the clock in jumps, and skip requests.
-fn wait_until(elapsed: Duration) {
-  while World.elapsed() < elapsed { wait(min(elapsed - World.elapsed(), 10m)) }
-}
-
-// What a client is told, and how far that's ahead of true UTC.
-data Told { reply: Reply, ahead: Duration }
-
-fn ask_at(elapsed: Duration) -> Told {
-  wait_until(elapsed)
-  truth = World.utc_now()
-  reply = any_server.ask()
-  Told { reply, ahead: reply.time() - truth }
-}
-
-fn is_about(found: Duration, expected: Duration) -> Bool { (found - expected).abs() < 1ms }
-
-fn Told.has(self, ahead: Duration, error: Duration) -> Bool {
-  is_about(@ahead, ahead) and is_about(@reply.error(), error)
-}
-
-// The fake upstream has stratum 2.
-fn Told.is_synchronized(self) -> Bool { @reply.is_synchronized(stratum: 3) }
-
-// Whether the server said that it was synchronized, at each change.
-fn changes_logged() -> List<Bool> {
-  any_server.log()
-    .lines()
-    .filter(line => line.contains("synchronized"))
-    .map(line => not line.contains("unsynchronized"))
-}
 
 test "the first good answer sets the time, and its error grows until it passes the limit" {
   // The root delay is 20 ms, and the dispersion is 5 ms.
@@ -86,7 +24,7 @@ test "the first good answer sets the time, and its error grows until it passes t
     root_dispersion: 328,
   }
 
-  with_server(Setup { date_ahead: -1h, responses: [slow] }, () => {
+  with_upstream(Setup { date_ahead: -1h, responses: [slow] }, () => {
     waiting = ask_at(50ms)
     expect waiting.reply.is_unconfirmed() and is_about(waiting.ahead, -1h)
     told = ask_at(1s)
@@ -107,7 +45,7 @@ test "the first good answer sets the time, and its error grows until it passes t
 
 test "a small gap is closed gently, even if the upstream falls silent" {
   sign = each(1, -1)
-  with_server(() => {
+  with_upstream(() => {
     wait_until(1s)
     World.respond_with([Response { ahead: -100ms * sign }])
     for (since, left, error) in [
@@ -126,7 +64,7 @@ test "a small gap is closed gently, even if the upstream falls silent" {
 
 test "one answer that's an hour out, or three that disagree, only leave the server unsynchronized" {
   wrong = each<List<Duration>>([1h], [1h, 2h, 3h])
-  with_server(() => {
+  with_upstream(() => {
     wait_until(1s)
     for index, ahead in wrong {
       World.respond_with([Response { ahead }])
@@ -143,7 +81,7 @@ test "one answer that's an hour out, or three that disagree, only leave the serv
 }
 
 test "after the machine sleeps, the time steps at the third answer" {
-  with_server(() => {
+  with_upstream(() => {
     wait_until(10s)
     World.pass_unseen(1h)
     move_clock(1h)
@@ -163,7 +101,7 @@ test "after the machine sleeps, the time steps at the third answer" {
 test "a change is logged within two seconds, even while an answer is awaited, or after a DENY" {
   responses = each<List<Response>>([], [kiss("DENY")])
   at = each(63.1s, 64.1s, 70.5s)
-  with_server(() => {
+  with_upstream(() => {
     wait_until(1s)
     World.respond_with(responses)
     for index, jump in [1h, -1h] {
@@ -176,7 +114,7 @@ test "a change is logged within two seconds, even while an answer is awaited, or
 }
 
 test "a change is logged even if an answer undoes it at once" {
-  with_server(Setup { responses: [Response { hold: 500ms }] }, () => {
+  with_upstream(Setup { responses: [Response { hold: 500ms }] }, () => {
     wait_until(63.9s)
     move_clock(1h)
     expect ask_at(64.4s).reply.is_unsynchronized() and ask_at(64.6s).is_synchronized()
@@ -200,7 +138,7 @@ test "what isn't a good answer leaves the time and the error on their course" {
     (Response { ..moved, root_dispersion: 65_536 }, "--max-error"),
     (Response { ..moved, root_delay: u32.max_value() }, "--max-error"),
   )
-  with_server(() => {
+  with_upstream(() => {
     wait_until(1s)
     World.respond_with([response])
     expect ask_at(66s).has(0s, 11ms)
@@ -211,7 +149,7 @@ test "what isn't a good answer leaves the time and the error on their course" {
 }
 
 test "the answer is the first datagram that echoes the request, however long it is" {
-  with_server(() => {
+  with_upstream(() => {
     wait_until(1s)
     World.respond_with([
       Response { ahead: 1h, is_echo_wrong: true },
@@ -223,20 +161,20 @@ test "the answer is the first datagram that echoes the request, however long it 
 }
 
 test "a good datagram doesn't count if it follows an answer that isn't" {
-  with_server(Setup { responses: [Response { stratum: 15 }, Response {}] }, () => {
+  with_upstream(Setup { responses: [Response { stratum: 15 }, Response {}] }, () => {
     expect ask_at(2s).reply.is_unconfirmed()
   })
 }
 
 test "an answer may take nearly a second, and clients don't wait for it" {
-  with_server(Setup { responses: [Response { hold: 999ms }] }, () => {
+  with_upstream(Setup { responses: [Response { hold: 999ms }] }, () => {
     expect ask_at(500ms).reply.is_unconfirmed()
     expect ask_at(1s).has(0s, 10ms)
   })
 }
 
 test "each run of requests with no good answer is logged once, though its reason changes" {
-  with_server(Setup { responses: [] }, () => {
+  with_upstream(Setup { responses: [] }, () => {
     for index, (stratum, runs) in [(u8(15), 1), (2, 1), (15, 2), (16, 2)] {
       wait_until(index * 64s + 2s)
       World.respond_with([Response { stratum }])
@@ -249,7 +187,7 @@ test "each run of requests with no good answer is logged once, though its reason
 test "a listed leap is smeared, though the upstream announces it and steps" {
   step = each(-1s, 0s)
   setup = Setup { date: "2016-12-31T11:00:00Z", responses: [Response { first_byte: 0x64 }] }
-  with_server(setup, () => {
+  with_upstream(setup, () => {
     World.insert_leap(utc("2017-01-01T00:00:00Z"))
     midnight = 13h
     hours = List.filled_by(26, hour => (hour + 1) * 1h + if hour >= 12 { 1s } else { 0s })
@@ -279,7 +217,7 @@ test "a listed leap is smeared, though the upstream announces it and steps" {
 test "a server that's asking every second ignores the answers near a listed leap" {
   options = "--upstream-interval 1s --window 10s"
   step = each(-1s, 0s)
-  with_server(Setup { date: "2016-12-31T23:59:50.5Z", options }, () => {
+  with_upstream(Setup { date: "2016-12-31T23:59:50.5Z", options }, () => {
     World.insert_leap(utc("2017-01-01T00:00:00Z"))
     for halves in 1..40 {
       wait_until(halves * 500ms)
@@ -293,7 +231,7 @@ test "a server that's asking every second ignores the answers near a listed leap
 
 test "an answer lapses at a possible leap, and the second is slewed out afterward" {
   setup = Setup { date: "2026-12-31T23:00:00Z", leaps: "#@ 3991593600\n{never_expires}" }
-  with_server(setup, () => {
+  with_upstream(setup, () => {
     World.insert_leap(utc("2027-01-01T00:00:00Z"))
     answered = 57 * 64s  // the first request after midnight
     var previous = ask_at(1h - 3s + 1ms)
@@ -326,7 +264,7 @@ test "a first answer that ran ahead past a possible leap is put right by three g
     responses: [Response { ahead: 2h }],
   }
 
-  with_server(setup, () => {
+  with_upstream(setup, () => {
     wait_until(1s)
     World.respond_with([Response {}])
     expect ask_at(129s).reply.is_unconfirmed()
@@ -336,23 +274,21 @@ test "a first answer that ran ahead past a possible leap is put right by three g
 }
 
 test "a restart onto a date that a leap has left a second behind doesn't turn the time back" {
-  with_server(Setup { date_ahead: -1s }, () => {
+  with_upstream(Setup { date_ahead: -1s }, () => {
     last = ask_at(1m).reply.time()
     kill()
     World.respond_with([])
-    start_with(usual_options)
+    start_with(upstream_options)
     reply = first_reply()
     expect reply.time() >= last and reply.stratum == 16
   })
 }
 
-fn request_times() -> List<Duration> { World.requests().map(sent => sent.at) }
-
 test "a request goes out at the start and at each interval, whether it's answered or not" {
   (options, interval) =
     each(("", 64s), ("--upstream-interval 1s", 1s), ("--upstream-interval 1024s", 1024s))
   responses = each<List<Response>>([], [Response { way_back: 300ms }])
-  with_server(Setup { options, responses }, () => {
+  with_upstream(Setup { options, responses }, () => {
     wait_until(interval * 3 + 500ms)
     expect request_times() == [0s, interval, interval * 2, interval * 3]
     sent = World.requests().map(one => client.decode(one.bytes))
@@ -361,12 +297,8 @@ test "a request goes out at the start and at each interval, whether it's answere
   })
 }
 
-fn kiss(code: Str) -> Response {
-  Response { first_byte: 0xe4, stratum: 0, reference_id: code }
-}
-
 test "each RATE kiss doubles the interval for the rest of the run, up to 1024 s" {
-  with_server(() => {
+  with_upstream(() => {
     wait_until(1s)
     World.respond_with([kiss("RATE")])
     wait_until(65s)
@@ -381,7 +313,7 @@ test "each RATE kiss doubles the interval for the rest of the run, up to 1024 s"
 }
 
 test "an interval that isn't a power of two also stops at 1024 s" {
-  with_server(Setup { options: "--upstream-interval 600s", responses: [kiss("RATE")] }, () => {
+  with_upstream(Setup { options: "--upstream-interval 600s", responses: [kiss("RATE")] }, () => {
     wait_until(1025s)
     expect request_times() == [0s, 1024s]
   })
@@ -389,7 +321,7 @@ test "an interval that isn't a power of two also stops at 1024 s" {
 
 test "DENY or RSTR stops the asking, and the last answer lasts until its error passes the limit" {
   code = each("DENY", "RSTR")
-  with_server(() => {
+  with_upstream(() => {
     wait_until(1s)
     World.respond_with([Response { ..kiss(code), is_echo_wrong: true }])
     wait_until(65s)
@@ -410,14 +342,14 @@ test "another kiss, a forged one, or a kiss's code at another stratum doesn't ch
     (Response { ..kiss("DENY"), stratum: 16 }, false),
     (Response { reference_id: "DENY" }, true),
   )
-  with_server(Setup { responses: [response] }, () => {
+  with_upstream(Setup { responses: [response] }, () => {
     expect ask_at(129s).is_synchronized() == is_good
     expect request_times() == [0s, 64s, 128s]
   })
 }
 
 test "with no upstream listening, clients are answered, and the next request after it starts counts" {
-  with_server(Setup { upstream_starts: 100s }, () => {
+  with_upstream(Setup { upstream_starts: 100s }, () => {
     for at in [1ms, 65s, 127s] {
       told = ask_at(at)
       expect told.reply.is_unconfirmed() and is_about(told.ahead, 0s)
@@ -429,7 +361,7 @@ test "with no upstream listening, clients are answered, and the next request aft
 
 test "SIGTERM stops the server cleanly, whether it's waiting for an answer or not, and SIGHUP doesn't" {
   at = each(500ms, 10s)
-  with_server(Setup { upstream_starts: each(0s, 1h), responses: [] }, () => {
+  with_upstream(Setup { upstream_starts: each(0s, 1h), responses: [] }, () => {
     reload_config([])
     expect ask_at(at).reply.is_unconfirmed()
     expect_clean_stop(100ms)
@@ -451,7 +383,7 @@ test "a bad upstream or interval stops the server from starting" {
     ("--upstream-interval 1500ms", "whole seconds"),
     ("--upstream-interval 1025s", "whole seconds"),
   )
-  expect refusal("{usual_options} {options}", [("leaps", never_expires)]).contains(message)
+  expect refusal("{upstream_options} {options}", [("leaps", never_expires)]).contains(message)
 }
 
 type Sixteenths = Int where -4 <= it <= 4
@@ -486,7 +418,7 @@ test "whatever happens, the time is within its error, and only jumps at a logged
   turns: Turns,
 ) {
   options = "--upstream-interval 2s --base-error 0s --drift 1000 --max-error 2s"
-  with_server(Setup { options, drift }, () => {
+  with_upstream(Setup { options, drift }, () => {
     var previous = ask_at(1.55s), steps = 0, unseen = 0s
     for index, turn in turns {
       match turn {
@@ -533,7 +465,7 @@ test "whatever happens, the time is within its error, and only jumps at a logged
 }
 
 test "a new list's leap is smeared, and the asking keeps to its timetable" {
-  with_server(Setup { date: "2027-06-30T10:00:00Z", leaps: june_unknown }, () => {
+  with_upstream(Setup { date: "2027-06-30T10:00:00Z", leaps: june_unknown }, () => {
     World.insert_leap(utc("2027-07-01T00:00:00Z"))
     wait_until(1h)
     list_comes(june_inserted)
@@ -558,7 +490,7 @@ test "a new list's leap is smeared, and the asking keeps to its timetable" {
 
 test "a slew goes on under a new list, even one with other past leaps" {
   leaps = each<Text>(june_inserted, "3550089600 35\n{never_expires}", "3692217600 37")
-  with_server(Setup { date: "2027-03-01T00:00:00Z", leaps: june_unknown }, () => {
+  with_upstream(Setup { date: "2027-03-01T00:00:00Z", leaps: june_unknown }, () => {
     wait_until(1s)
     World.respond_with([Response { ahead: -100ms }])
     wait_until(65s)
@@ -574,7 +506,7 @@ test "a slew goes on under a new list, even one with other past leaps" {
 test "a new list doesn't undo a kiss" {
   (code, times) = each<(Str, List<Duration>)>(("DENY", [0s]), ("RATE", [0s, 128s]))
   setup = Setup { date: "2027-03-01T00:00:00Z", leaps: june_unknown, responses: [kiss(code)] }
-  with_server(setup, () => {
+  with_upstream(setup, () => {
     wait_until(10s)
     list_comes(june_inserted)
     wait_until(200s)
@@ -583,7 +515,7 @@ test "a new list doesn't undo a kiss" {
 }
 
 test "an answer that lapsed counts again once a new list rules the leap out" {
-  with_server(Setup { date: "2027-06-30T23:00:00Z", leaps: june_unknown }, () => {
+  with_upstream(Setup { date: "2027-06-30T23:00:00Z", leaps: june_unknown }, () => {
     wait_until(1s)
     World.respond_with([])
     expect ask_at(2h).reply.is_unconfirmed()
@@ -599,7 +531,7 @@ test "a list that adds or withdraws a leap during its window waits until that's 
     (june_unknown, june_inserted, true),
     (june_inserted, june_no_leap, false),
   )
-  with_server(Setup { date: "2027-06-30T23:30:00Z", leaps, options: "--window 2h" }, () => {
+  with_upstream(Setup { date: "2027-06-30T23:30:00Z", leaps, options: "--window 2h" }, () => {
     if has_leap { World.insert_leap(utc("2027-07-01T00:00:00Z")) }
     var previous = ask_at(5s)
     list_comes(next)
@@ -616,7 +548,7 @@ test "a list that adds or withdraws a leap during its window waits until that's 
 }
 
 test "an answer lapses at a waiting list's leap" {
-  with_server(Setup { date: "2027-06-30T22:59:00Z", leaps: never_expires }, () => {
+  with_upstream(Setup { date: "2027-06-30T22:59:00Z", leaps: never_expires }, () => {
     World.insert_leap(utc("2027-07-01T00:00:00Z"))
     midnight = 61m
     wait_until(5s)
@@ -634,7 +566,7 @@ test "an answer lapses at a waiting list's leap" {
 // The second answer comes halfway through the inserted second, and reads like the second before.
 test "an answer from inside a leap doesn't count under a later list that has the leap" {
   setup = Setup { date: "2027-06-30T23:58:56.5Z", leaps: never_expires, options: "--window 2s" }
-  with_server(setup, () => {
+  with_upstream(setup, () => {
     World.insert_leap(utc("2027-07-01T00:00:00Z"))
     wait_until(65s)
     World.respond_with([])
@@ -655,7 +587,7 @@ test "if the list in force or the one that waits is right, synchronized time is 
   truth = each(June.all)
   first = each(June.all)
   options = "--upstream-interval 1s --window 4s --max-error 5s"
-  with_server(Setup { date: "2027-06-30T23:59:53.5Z", leaps: first.list(), options }, () => {
+  with_upstream(Setup { date: "2027-06-30T23:59:53.5Z", leaps: first.list(), options }, () => {
     World.set_leap(utc("2027-07-01T00:00:00Z"), truth.seconds * 1s)
     var latest = first
     for second in 0..24 {
@@ -679,7 +611,7 @@ test "if the list in force or the one that waits is right, synchronized time is 
 }
 
 test "while the list hangs, the upstream is asked, clients are answered and SIGTERM works" {
-  with_server(Setup { options: "--upstream-interval 1s" }, () => {
+  with_upstream(Setup { options: "--upstream-interval 1s" }, () => {
     wait_until(500ms)
     set_disk_fault(:stalled("leaps"))
     for seconds in 1..=20 { expect ask_at(seconds * 1s + 500ms).is_synchronized() }
@@ -689,7 +621,7 @@ test "while the list hangs, the upstream is asked, clients are answered and SIGT
 }
 
 test "an answer's second lapse is logged too" {
-  with_server(Setup { date: "2027-06-30T23:50:00Z", leaps: june_unknown }, () => {
+  with_upstream(Setup { date: "2027-06-30T23:50:00Z", leaps: june_unknown }, () => {
     wait_until(1s)
     World.respond_with([])
     expect ask_at(11m).reply.is_unconfirmed()
@@ -717,7 +649,7 @@ test "with either source, a lapse is logged each time that a client finds it unc
     options: "--upstream-interval 10s",
   }
 
-  with_server(setup, () => {
+  with_upstream(setup, () => {
     if is_local {
       kill()
       start_with("--listen 127.0.0.1:8090 --leaps leaps --confirmed confirmed --burst 1000")
