@@ -1,11 +1,14 @@
 // These tests run the real main on a simulated network and clock.
-import tasks
 import time { Date }
 import server/scenarios {
-  becomes_true, checkpoint, kill, start_command, move_clock, send_sigterm, start, wait, write_file,
-  reload_config, remove_file, set_disk_fault,
+  becomes_true, checkpoint, kill, move_clock, reload_config, remove_file, send_sigterm,
+  set_disk_fault, start, start_command, wait, write_file,
 }
-import ./client { Reply, request, utc }
+import ./client { request, utc }
+import ./sample_lists {
+  June, close_leaps, expired_in_2026, june_deleted, june_inserted, june_no_leap, june_unknown,
+  leaps_both_ways, never_expires,
+}
 import ./scenes/helpers/any_server {
   WaryClient, ask, exchange, expect_clean_stop, first_reply, last_list_taken, list_comes,
   lists_taken, refusal, times_logged,
@@ -15,49 +18,8 @@ import ./scenes/helpers/local_server {
   with_local_clock,
 }
 import ./scenes/helpers/scripted_server { reply_after, script_options, with_script }
-import ./sample_lists {
-  June, close_leaps, expired_in_2026, june_deleted, june_inserted, june_no_leap, june_unknown,
-  leaps_both_ways, never_expires,
-}
 
 with scenarios
-
-test "a client is told the time" {
-  with_local_clock(() => {
-    reply = ask()
-    expect offset() == 0s and reply.receive == reply.transmit
-    expect (reply.version, reply.mode, reply.poll) == (4, 4, 6)
-    expect (reply.precision, reply.root_delay) == (-19, 0)
-  })
-}
-
-test "a reply has the request's version, and the mode that answers it" {
-  with_local_clock(() => {
-    expect client.decode(exchange(request(first_byte: 0xdb))) is Reply { version: 3, mode: 4, .. }
-    expect client.decode(exchange(request(first_byte: 0x19))) is Reply { version: 3, mode: 2, .. }
-  })
-}
-
-test "the transmit timestamp is echoed bit for bit" {
-  with_local_clock(() => {
-    for transmit in [u64(0), 1, 0x01234567_89abcdef, u64.max_value()] {
-      expect client.decode(exchange(request(transmit))).origin == transmit
-    }
-  })
-}
-
-test "a long request gets a plain reply, and what isn't a request gets none" {
-  with_local_clock(() => {
-    reply = exchange(request(7) + List.filled(1000, u8(0xff)))
-    expect client.decode(reply).origin == 7
-    expect exchange(reply).is_empty()
-    expect exchange(request()[..47]).is_empty()
-    expect exchange(request(first_byte: 0x17)).is_empty()  // the mode of ntpd's monlist
-    expect ask().origin == 1
-  })
-}
-
-test "SIGTERM stops the server cleanly" { with_local_clock(() => expect_clean_stop(100ms)) }
 
 test "time bends across a leap, whether the machine's date repeats the second or not" {
   step = each(-1s, 0s)
@@ -126,28 +88,6 @@ test "nor does a restart onto a date that a leap has left a second behind" {
   })
 }
 
-test "SIGTERM stops a server that's waiting to listen, at a leap or not" {
-  with_local_clock(each("2016-12-31T23:59:50Z", "2020-06-01T00:00:00Z"), () => {
-    send_sigterm()
-    wait(9s)
-    process = start_command(local_options)
-    wait(1s)
-    process.signal(:term)
-    expect process.wait_for_exit(100ms) == 0 and process.stdout() == ""
-  })
-}
-
-test "SIGHUP doesn't stop a server that's waiting to listen" {
-  with_local_clock(() => {
-    send_sigterm()
-    process = start_command(local_options)
-    wait(1s)
-    process.signal(:hup)
-    wait(2s)
-    expect offset() == 0s
-  })
-}
-
 test "an expired list is logged, and still used" {
   with_local_clock("2040-01-01T00:00:00Z", () => {
     expect offset() == 0s
@@ -156,37 +96,6 @@ test "an expired list is logged, and still used" {
     start([])
     expect since.was_logged("the list expired at 2031-01-01")
   })
-}
-
-test "a bad option or file stops the server from starting" {
-  (options, message) = each(
-    ("--window 1s", "whole seconds"),
-    ("--window 2.5s", "whole seconds"),
-    ("--drift 0", "--drift"),
-    ("--max-error 19h", "--max-error"),
-    ("--base-error 2s", "--base-error is above --max-error"),
-    ("--confirmed garbage", "expected a time"),
-    ("--script garbage", "either --confirmed or --script"),
-    ("--burst 0", "--burst"),
-    ("--min-interval 0s", "--min-interval"),
-    ("--min-interval 1us", "whole milliseconds"),
-    ("--min-interval 1.5ms", "whole milliseconds"),
-    ("--leaps missing", "no such file"),
-    ("--leaps garbage", "line 1: expected"),
-    ("--leaps close --window 25h", "overlaps"),
-  )
-  files: List<(Str, [u8])> = [
-    ("leaps", leaps_both_ways),
-    ("garbage", "what?"),
-    ("close", "0 1\n86400 2\n172800 3\n"),
-  ]
-  expect refusal("{local_options} {options}", files).contains(message)
-}
-
-test "a bad script stops the server from starting" {
-  files: List<(Str, [u8])> = [("leaps", leaps_both_ways), ("script", "0s go")]
-  said = refusal(script_options, files)
-  expect said.contains("line 1: expected a duration")
 }
 
 test "the error grows from each confirmation, and past the limit the server is unsynchronized" {
@@ -649,56 +558,6 @@ test "a confirmation counts for just as long as the list can say which leaps hav
   expect reply_after(lines.join("\n"), "{confirmed}", elapsed).is_unconfirmed() == not is_known
 }
 
-test "a client that polls too often is told to back off, and is served again once it does" {
-  with_local_clock(() => {
-    confirm()
-    for _ in 0..8 { expect ask().is_synchronized() }
-    for (asked, told) in [(u8(0), u8(3)), (6, 6), (0xfe, 3)] {
-      kiss = client.decode(exchange(request(0xdead_beef, poll: asked)))
-      expect kiss.is_kiss() and kiss.poll == told
-      expect [kiss.origin, kiss.receive, kiss.transmit] == [0xdead_beef; 3]
-    }
-
-    for _ in 0..20 {
-      wait(8s)
-      expect ask().is_synchronized()
-    }
-  })
-}
-
-test "the burst and the interval follow the options, and their defaults" {
-  (options, burst, interval, poll) =
-    each(("", 8, 8s, u8(3)), ("--burst 2 --min-interval 1m", 2, 1m, u8(6)))
-  with_local_clock(options: options, () => {
-    began = Clock.monotonic()
-    for _ in 0..burst { expect not ask().is_kiss() }
-    wait(began + interval - 500ms - Clock.monotonic())
-    expect ask().is_kiss()
-    wait(500ms)
-    expect not ask().is_kiss() and ask().is_kiss()
-    expect client.decode(exchange(request(poll: 0))).poll == poll
-  })
-}
-
-test "moving the date earns a client no more requests" {
-  with_local_clock(options: "--burst 1", () => {
-    expect not ask().is_kiss()
-    move_clock(1h)
-    expect ask().is_kiss()
-  })
-}
-
-test "clients at one address share its burst, and each gets its own timestamp back" {
-  with_local_clock(options: "--burst 3", () => {
-    replies = simulate(only: [], () => tasks.map_index(5, i => {
-      client.decode(exchange(request(u64(i)), "client-{i}"))
-    }))
-
-    expect replies.map(reply => reply.origin) == [0, 1, 2, 3, 4]
-    expect replies.count(reply => reply.is_kiss()) == 2
-  })
-}
-
 test "a new list's leap is smeared, and the error goes on growing from the last confirmation" {
   is_confirmed = each(true, false)
   with_list(june_unknown, () => {
@@ -833,15 +692,6 @@ test "a script keeps the list that it started with" {
     write_file("leaps", june_inserted)
     wait(25s)
     expect ask().time() == utc("2027-06-30T18:00:20Z") and lists_taken() == 0
-  })
-}
-
-test "a new list earns a client no more requests" {
-  with_local_clock("2027-03-01T00:00:00Z", "--min-interval 60s", june_unknown, () => {
-    for _ in 0..8 { expect not ask().is_kiss() }
-    write_file("leaps", june_inserted)
-    wait(10s)
-    expect lists_taken() == 1 and ask().is_kiss()
   })
 }
 

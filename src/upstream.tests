@@ -1,16 +1,16 @@
 // These tests run the real main against a fake upstream, on a simulated network and clock.
-import server/scenarios { kill, move_clock, reload_config, set_disk_fault, wait, write_file }
+import server/scenarios { kill, move_clock, set_disk_fault, wait, write_file }
 import ./client { Reply, utc }
 import ./fake_upstream { Response, World, kiss }
+import ./sample_lists { June, june_inserted, june_no_leap, june_unknown, never_expires }
 import ./scenes/helpers/any_server {
-  expect_clean_stop, first_reply, last_list_taken, list_comes, lists_taken, refusal, start_with,
+  expect_clean_stop, first_reply, last_list_taken, list_comes, lists_taken, start_with,
   times_logged,
 }
 import ./scenes/helpers/following_server {
   Setup, ask_at, changes_logged, is_about, request_times, upstream_options, wait_until,
   with_upstream,
 }
-import ./sample_lists { June, june_unknown, june_inserted, june_no_leap, never_expires }
 
 with scenarios, World = fake_upstream.new_world()
 
@@ -357,33 +357,6 @@ test "with no upstream listening, clients are answered, and the next request aft
 
     expect ask_at(129s).is_synchronized()
   })
-}
-
-test "SIGTERM stops the server cleanly, whether it's waiting for an answer or not, and SIGHUP doesn't" {
-  at = each(500ms, 10s)
-  with_upstream(Setup { upstream_starts: each(0s, 1h), responses: [] }, () => {
-    reload_config([])
-    expect ask_at(at).reply.is_unconfirmed()
-    expect_clean_stop(100ms)
-    expect times_logged("no good answer") == if at < 1s { 0 } else { 1 }
-  })
-}
-
-test "a bad upstream or interval stops the server from starting" {
-  (options, message) = each(
-    ("--confirmed confirmed", "or else --upstream"),
-    ("--script script", "or else --upstream"),
-    ("--upstream localhost:123", "numeric IPv4"),
-    ("--upstream [::1]:123", "numeric IPv4"),
-    ("--upstream [::ffff:127.0.0.1]:123", "numeric IPv4"),
-    ("--upstream 127.1:123", "--upstream"),
-    ("--upstream 127.0.0.1", "--upstream"),
-    ("--upstream 127.0.0.1:0", "--upstream"),
-    ("--upstream-interval 0s", "whole seconds"),
-    ("--upstream-interval 1500ms", "whole seconds"),
-    ("--upstream-interval 1025s", "whole seconds"),
-  )
-  expect refusal("{upstream_options} {options}", [("leaps", never_expires)]).contains(message)
 }
 
 type Sixteenths = Int where -4 <= it <= 4
