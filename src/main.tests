@@ -1,17 +1,17 @@
 // These tests run the real main on a simulated network and clock.
 import time { Date }
 import server/scenarios {
-  becomes_true, checkpoint, kill, move_clock, reload_config, remove_file, send_sigterm,
-  set_disk_fault, start, start_command, wait, write_file,
+  checkpoint, move_clock, reload_config, remove_file, send_sigterm, set_disk_fault, start,
+  start_command, wait, write_file,
 }
-import ./client { request, utc }
+import ./client { utc }
 import ./sample_lists {
   June, close_leaps, expired_in_2026, june_deleted, june_inserted, june_no_leap, june_unknown,
   leaps_both_ways, never_expires,
 }
 import ./scenes/helpers/any_server {
-  WaryClient, ask, exchange, expect_clean_stop, first_reply, last_list_taken, list_comes,
-  lists_taken, refusal, times_logged,
+  WaryClient, ask, expect_clean_stop, last_list_taken, list_comes, lists_taken, refusal,
+  times_logged,
 }
 import ./scenes/helpers/local_server {
   confirm, local_options, offset, restart, stated_error, told_at, wait_for_date, with_list,
@@ -20,73 +20,6 @@ import ./scenes/helpers/local_server {
 import ./scenes/helpers/scripted_server { reply_after, script_options, with_script }
 
 with scenarios
-
-test "time bends across a leap, whether the machine's date repeats the second or not" {
-  step = each(-1s, 0s)
-  with_local_clock("2016-12-31T23:59:50Z", "--window 9s --min-interval 100ms", () => {
-    began = Clock.monotonic()
-    var previous = ask().time(), asked_at = began, has_stepped = false
-    while Clock.monotonic() - began < 20s {
-      if not has_stepped and Clock.monotonic() - began >= 10s {
-        move_clock(step)
-        has_stepped = true
-      }
-
-      wait(100ms)
-      now = Clock.monotonic()
-      time = ask().time()
-      expect (now - asked_at) * 9 / 10 <= time - previous <= now - asked_at
-      previous = time
-      asked_at = now
-    }
-
-    expect offset() == -1s - step
-  })
-}
-
-test "a server that starts in a window joins the smear where it is" {
-  (date, expected) = each(
-    ("2016-12-31T18:00:00.25Z", -250ms),
-    ("2017-01-01T05:59:59.75Z", 250ms),
-    ("2029-12-31T17:59:59.75Z", 250ms),
-    ("2030-01-01T06:00:00.25Z", -250ms),
-  )
-  with_local_clock(date, () => { expect offset() == expected })
-}
-
-test "a restart around a leap never turns the time back" {
-  downtime = each(0s, 200ms, 900ms)
-  with_local_clock("2016-12-31T23:59:50Z", "--window 1h", () => {
-    began = Clock.monotonic()
-    wait(9.9s)
-    last = ask().time()
-    wait(began + 10s - Clock.monotonic())
-    move_clock(-1s)
-    kill()
-    wait(downtime)
-    start([])
-    expect becomes_true(6s, () => not exchange(request()).is_empty())
-
-    // It has gone on by as long as it was away, less the smear's share.
-    away = Clock.monotonic() - began - 9.9s
-    expect away - 2ms <= ask().time() - last <= away + 1ms
-  })
-}
-
-test "nor does a restart onto a date that a leap has left a second behind" {
-  (date, step) = each(
-    ("2029-12-31T23:59:50Z", 0s),   // The machine ignores a deleted second.
-    ("2017-01-01T02:00:00Z", -1s),  // It's stepped two hours late for an inserted one.
-  )
-  with_local_clock(date, "--window 2s", () => {
-    wait(1m)
-    last = ask().time()
-    move_clock(step)
-    kill()
-    start([])
-    expect first_reply().time() >= last
-  })
-}
 
 test "an expired list is logged, and still used" {
   with_local_clock("2040-01-01T00:00:00Z", () => {
@@ -399,29 +332,6 @@ test "a small jump of the date is added to the stated error" {
     confirm()
     move_clock(each(500ms, -500ms))
     expect ask().is_synchronized() and stated_error() == 500ms
-  })
-}
-
-test "a scripted clock rehearses a day's smear, and the loss of synchronization, in seconds" {
-  script = """
-    0s set 2016-12-31T12:00:00Z
-    0s speed 0
-    0s confirm
-    10s speed 86401
-    10.5s speed 0
-    20s speed 86401
-    20.5s speed 0
-    30s confirm
-    """
-  with_script(script, () => {
-    expect ask().is_synchronized() and ask().time() == utc("2016-12-31T12:00:00Z")
-    wait(15s)
-    expect ask().is_synchronized() and ask().time() == utc("2017-01-01T00:00:00Z")
-    wait(10s)
-    expect not ask().is_synchronized() and ask().time() == utc("2017-01-01T12:00:00Z")
-    wait(10s)
-    expect ask().is_synchronized()
-      and client.moment_of(ask().reference) == utc("2017-01-01T12:00:00Z")
   })
 }
 

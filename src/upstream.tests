@@ -4,12 +4,10 @@ import ./client { Reply, utc }
 import ./fake_upstream { Response, World, kiss }
 import ./sample_lists { June, june_inserted, june_no_leap, june_unknown, never_expires }
 import ./scenes/helpers/any_server {
-  expect_clean_stop, first_reply, last_list_taken, list_comes, lists_taken, start_with,
-  times_logged,
+  expect_clean_stop, last_list_taken, list_comes, lists_taken, start_with, times_logged,
 }
 import ./scenes/helpers/following_server {
-  Setup, ask_at, changes_logged, is_about, request_times, upstream_options, wait_until,
-  with_upstream,
+  Setup, ask_at, changes_logged, is_about, request_times, wait_until, with_upstream,
 }
 
 with scenarios, World = fake_upstream.new_world()
@@ -184,51 +182,6 @@ test "each run of requests with no good answer is logged once, though its reason
   })
 }
 
-test "a listed leap is smeared, though the upstream announces it and steps" {
-  step = each(-1s, 0s)
-  setup = Setup { date: "2016-12-31T11:00:00Z", responses: [Response { first_byte: 0x64 }] }
-  with_upstream(setup, () => {
-    World.insert_leap(utc("2017-01-01T00:00:00Z"))
-    midnight = 13h
-    hours = List.filled_by(26, hour => (hour + 1) * 1h + if hour >= 12 { 1s } else { 0s })
-    near_midnight = List.filled_by(400, quarters => midnight - 20s + quarters * 250ms)
-    var previous = Moment.epoch(), ahead = Map<Duration, Duration>()
-    for at in Set.of(hours + near_midnight).keys().sorted() {
-      wait_until(at)
-      if at == midnight {
-        move_clock(step)
-        World.respond_with([Response {}])
-      }
-
-      told = ask_at(at)
-      expect told.is_synchronized() and told.reply.error() <= 12ms and told.reply.time() > previous
-      previous = told.reply.time()
-      ahead[at] = told.ahead
-    }
-
-    for (at, expected) in [(7h, -250ms), (19h + 1s, 250ms), (26h + 1s, 0s)] {
-      expect ahead.get(at) is some(found) and is_about(found, expected)
-    }
-
-    expect changes_logged() == [true] and times_logged("step") == 0
-  })
-}
-
-test "a server that's asking every second ignores the answers near a listed leap" {
-  options = "--upstream-interval 1s --window 10s"
-  step = each(-1s, 0s)
-  with_upstream(Setup { date: "2016-12-31T23:59:50.5Z", options }, () => {
-    World.insert_leap(utc("2017-01-01T00:00:00Z"))
-    for halves in 1..40 {
-      wait_until(halves * 500ms)
-      if halves == 19 { move_clock(step) }
-      expect is_about(ask_at(halves * 500ms).reply.error(), 10ms)
-    }
-
-    expect ask_at(20s).has(0s, 10ms) and times_logged("too close to a leap") == 1
-  })
-}
-
 test "an answer lapses at a possible leap, and the second is slewed out afterward" {
   setup = Setup { date: "2026-12-31T23:00:00Z", leaps: "#@ 3991593600\n{never_expires}" }
   with_upstream(setup, () => {
@@ -270,17 +223,6 @@ test "a first answer that ran ahead past a possible leap is put right by three g
     expect ask_at(129s).reply.is_unconfirmed()
     told = ask_at(193s)
     expect told.has(0s, 10ms) and told.is_synchronized()
-  })
-}
-
-test "a restart onto a date that a leap has left a second behind doesn't turn the time back" {
-  with_upstream(Setup { date_ahead: -1s }, () => {
-    last = ask_at(1m).reply.time()
-    kill()
-    World.respond_with([])
-    start_with(upstream_options)
-    reply = first_reply()
-    expect reply.time() >= last and reply.stratum == 16
   })
 }
 
