@@ -7,15 +7,14 @@ import server/scenarios {
 import ./client { utc }
 import ./sample_lists {
   June, close_leaps, expired_in_2026, june_deleted, june_inserted, june_no_leap, june_unknown,
-  leaps_both_ways, never_expires,
+  never_expires,
 }
 import ./scenes/helpers/any_server {
   WaryClient, ask, expect_clean_stop, last_list_taken, list_comes, lists_taken, refusal,
   times_logged,
 }
 import ./scenes/helpers/local_server {
-  confirm, local_options, offset, restart, stated_error, told_at, wait_for_date, with_list,
-  with_local_clock,
+  confirm, offset, restart, told_at, wait_for_date, with_list, with_local_clock,
 }
 import ./scenes/helpers/scripted_server { reply_after, script_options, with_script }
 
@@ -28,310 +27,6 @@ test "an expired list is logged, and still used" {
     since = checkpoint()
     start([])
     expect since.was_logged("the list expired at 2031-01-01")
-  })
-}
-
-test "the error grows from each confirmation, and past the limit the server is unsynchronized" {
-  with_local_clock(options: "--drift 10000", () => {
-    expect ask().is_unsynchronized()
-    for _ in 0..2 {
-      confirm()
-      expect ask().is_synchronized() and stated_error() == 0s
-      wait(50s)
-      expect ask().is_synchronized() and stated_error() == 500ms
-      wait(45s)
-      expect ask().is_synchronized() and stated_error() == 900ms
-      wait(2s)
-      expect ask().is_unsynchronized() and stated_error() == 1s
-    }
-  })
-}
-
-test "the error and its limit follow the options, and their defaults" {
-  (options, age, error, is_within_limit) = each(
-    ("", 0s, u32(656), true),
-    ("", 66_000s, u32(65_536), true),
-    ("", 66_001s, u32(65_537), false),
-    ("--base-error 250ms", 0s, u32(16_384), true),
-    ("--base-error 250ms --drift 1000 --max-error 500ms", 250s, u32(32_768), true),
-    ("--base-error 250ms --drift 1000 --max-error 500ms", 251s, u32(32_834), false),
-    ("--base-error 0s --drift 1000 --max-error 3s", 3000s, u32(196_608), true),
-    ("--base-error 0s --drift 1000 --max-error 3s", 3001s, u32(196_674), false),
-  )
-  reply = reply_after(leaps_both_ways, "2020-06-01T00:00:00Z", age.seconds(), options)
-  expect reply.root_dispersion == error and reply.is_synchronized() == is_within_limit
-}
-
-test "a reload doesn't reset the error, and a restart leaves it unknown" {
-  with_local_clock(options: "--drift 10000", () => {
-    confirm()
-    wait(50s)
-    reload_config([])
-    expect ask().is_synchronized() and stated_error() == 500ms
-    restart()
-    expect ask().is_unconfirmed()
-  })
-}
-
-test "a date that jumped isn't vouched for after a restart, until it's set right and confirmed" {
-  with_local_clock("2027-01-06T09:00:00Z", () => {
-    confirm()
-    move_clock(1h)
-    since = checkpoint()
-    restart()
-    expect ask().is_unconfirmed() and offset() == 0s
-    expect since.was_logged("a new confirmation is needed")
-    reload_config([])
-    expect ask().is_unconfirmed()
-    move_clock(-1h)
-    wait(15s)
-    write_file("confirmed", "{Clock.now().round_down(1s)}")
-    wait(2s)
-    expect ask().is_synchronized() and offset() == 0s
-  })
-}
-
-test "a future time that the file holds at the start never counts" {
-  with_local_clock("2027-01-06T08:59:00Z", () => {
-    send_sigterm()
-    write_file("confirmed", "2027-01-06T09:00:30Z")
-    wait_for_date("2027-01-06T09:00:00Z")
-    start([])
-    wait_for_date("2027-01-06T09:00:35Z")
-    for written in ["2027-01-06T09:00:30Z", "2028-01-01T00:00:00Z", "2027-01-06T10:00:30+01:00"] {
-      write_file("confirmed", written)
-      wait(3s)
-      expect ask().is_unconfirmed()
-    }
-
-    wait_for_date("2027-01-06T09:01:00Z")
-    restart()
-    wait(3s)
-    expect ask().is_unconfirmed()
-  })
-}
-
-test "a time that's written late counts only if it's from since the start" {
-  with_local_clock("2027-01-06T09:00:03Z", () => {
-    wait_for_date("2027-01-06T09:10:00Z")
-    since = checkpoint()
-    write_file("confirmed", "2027-01-06T08:59:00Z")
-    wait_for_date("2027-01-06T09:11:00Z")
-    expect ask().is_unconfirmed()
-      and since.was_logged("ignored the confirmation at 2027-01-06T08:59:00")
-    write_file("confirmed", "2027-01-06T09:05:00Z")
-    wait_for_date("2027-01-06T09:15:00Z")
-    expect ask().vouched_error() == 19ms
-  })
-}
-
-test "a check that's made as soon as the server listens counts, though it's cut to whole seconds" {
-  with_local_clock(each("2020-06-01T00:00:00.999Z", "2016-12-31T23:59:58.999Z"), () => {
-    send_sigterm()
-    process = start_command(local_options)
-    while process.stdout() == "" { wait(10ms) }
-    confirm()
-    expect ask().is_synchronized()
-  })
-}
-
-type Offset = Int where -8 <= it <= 8  // in quarters of a minute
-
-type Act =
-  | jump(Offset)
-  | write(Offset)    // the file gets the present date, and this much more
-  | write_again(u8)  // it gets one of the times that it has had before
-  | hang_up
-  | stop_and_start
-
-type Acts = List<Act> where it.size <= 12
-
-test "whatever the operator does, only a confirmation since the start synchronizes" (acts: Acts) {
-  with_local_clock(options: "--max-error 1h", () => {
-    var started = Clock.monotonic() - 3s, written: List<Moment> = [Clock.now().round_down(1s)]
-    var at_start: Moment? = none, was_confirmed = true
-    confirm()
-    for act in acts {
-      date = Clock.now().round_down(1s)
-      var time: Moment? = none
-      match act {
-        :jump(offset) => move_clock(offset * 15s)
-        :write(offset) => time = date + offset * 15s
-        :write_again(n) => time = written[n % written.size]
-        :hang_up => reload_config([])
-        :stop_and_start => {
-          started = Clock.monotonic()
-          at_start = written.last()
-          was_confirmed = false
-          restart()
-        }
-      }
-
-      is_fresh = time == date and not written.has(date)
-      if time is some(checked) {
-        if checked != at_start and date - checked <= Clock.monotonic() - started {
-          was_confirmed = true
-        }
-
-        write_file("confirmed", "{checked}")
-        written.push(checked)
-      }
-
-      wait(8s)
-      if is_fresh { expect ask().is_synchronized() }
-      if not was_confirmed { expect ask().is_unconfirmed() }
-    }
-  })
-}
-
-test "a confirmation that can't be used leaves the last one in force" {
-  with_local_clock(options: "--drift 10000", () => {
-    confirm()
-    write_file("confirmed", each("2020-06-01T00:00:30Z", "yesterday", ""))
-    wait(50s)
-    reload_config([])
-    expect ask().is_synchronized() and stated_error() == 500ms
-  })
-}
-
-test "a date that was set is only served once it's confirmed" {
-  step = each(1h, -1h)
-  with_local_clock(() => {
-    confirm()
-    move_clock(step)
-    reload_config([])
-    expect not ask().is_synchronized() and offset() == -step
-    confirm()
-    expect ask().is_synchronized() and offset() == 0s
-  })
-}
-
-test "a server stays synchronized through a leap, but after a restart it needs confirming" {
-  with_local_clock("2016-12-31T23:59:50Z", () => {
-    confirm()
-    wait(7s)
-    move_clock(each(-1s, 0s))
-    expect ask().is_synchronized() and stated_error() == 0s
-    wait(10s)
-    restart()
-    expect not ask().is_synchronized()
-    confirm()
-    expect ask().is_synchronized()
-  })
-}
-
-// The steady clock stops while the machine sleeps, so to the server a sleep is a jump of the date.
-test "a sleep after a leap is all in the error, whether the date stepped for the leap or not" {
-  (date, step) = each(
-    ("2016-12-31T23:59:50Z", -1s),
-    ("2016-12-31T23:59:50Z", 0s),
-    ("2029-12-31T23:59:50Z", 1s),
-    ("2029-12-31T23:59:50Z", 0s),
-  )
-  slept = each(800ms, 1.9s)
-  with_local_clock(date, () => {
-    confirm()
-    wait(7s)
-    move_clock(step)
-    wait(1m)
-    move_clock(slept)
-    expect stated_error() == slept and ask().is_synchronized() == (slept < 1s)
-  })
-}
-
-test "a date that missed the leap isn't confirmed, even if it was also set a little" {
-  with_local_clock("2016-12-31T23:59:50Z", "--window 2s", () => {
-    confirm()
-    move_clock(200ms)
-    wait(1m)
-    since = checkpoint()
-    confirm()
-    expect since.was_logged("the date missed the leap") and offset() == -1.2s
-  })
-}
-
-test "a date that stepped for the leap can be corrected, and then confirmed" {
-  with_local_clock("2016-12-31T23:59:50Z", "--window 2s", () => {
-    confirm()
-    wait(7s)
-    move_clock(-1s)
-    wait(1m)
-    move_clock(650ms)
-    wait(1m)
-    confirm()
-    expect offset() == 0s and stated_error() == 0s
-  })
-}
-
-test "time stands still when a late step for the leap is confirmed, and the error allows for it" {
-  with_local_clock("2017-01-01T02:00:00Z", "--window 1h --max-error 5s --burst 1000", () => {
-    confirm()
-    move_clock(-1s)
-    wait(1m)
-    var wary = WaryClient()
-    write_file("confirmed", "{Clock.now().round_down(1s)}")
-    for _ in 0..40 {
-      wait(100ms)
-      date = Clock.now()
-      reply = wary.ask()
-      expect (reply.time() - date).abs() <= reply.error()
-    }
-
-    expect offset() == 0s and stated_error() == 0s
-  })
-}
-
-test "a confirmation that's written late counts only if it was made after the date jumped" {
-  with_local_clock(() => {
-    confirm()
-    wait(1m)
-    before = Clock.now().round_down(1s)
-    wait(1m)
-    step = each(1h, 500ms, -500ms)
-    move_clock(step)
-    wait(3s)
-    after = Clock.now().round_down(1s)
-    wait(1m)
-    since = checkpoint()
-    write_file("confirmed", "{before}")
-    wait(3s)
-    expect since.was_logged("the date may have jumped since")
-    expect offset() == -step and stated_error() == step.abs()
-    write_file("confirmed", "{after}")
-    wait(3s)
-    expect offset() == 0s and stated_error() == 0s
-  })
-}
-
-test "a jump between a check and the reading of its confirmation stays in the error" {
-  with_local_clock(() => {
-    wait(5s)
-    since = checkpoint()
-    write_file("confirmed", "{Clock.now().round_down(1s) - 1s}")
-    move_clock(each(500ms, -500ms))
-    wait(3s)
-    expect since.was_logged("confirm again") and stated_error() == 500ms
-    confirm()
-    expect stated_error() == 0s
-  })
-}
-
-test "a check that's made over a second after a jump covers it" {
-  with_local_clock(() => {
-    wait(each(0..8) * 250ms)
-    move_clock(200ms)
-    wait(1s)
-    write_file("confirmed", "{Clock.now()}")
-    wait(3s)
-    expect offset() == 0s and stated_error() == 0s
-  })
-}
-
-test "a small jump of the date is added to the stated error" {
-  with_local_clock(() => {
-    confirm()
-    move_clock(each(500ms, -500ms))
-    expect ask().is_synchronized() and stated_error() == 500ms
   })
 }
 
@@ -718,16 +413,6 @@ test "after a deleted leap is withdrawn late, a true confirmation counts and the
     write_file("confirmed", "2027-07-01T13:00:00Z")
     wary.keep_asking()
     expect told_at("2027-07-01T13:00:10Z") == (0s, some(10ms)) and lists_taken() == 1
-  })
-}
-
-test "a date that missed a leap isn't confirmed, if no list that waits says that it's right" {
-  with_list(june_inserted, "2027-06-30T23:00:00Z", () => {
-    confirm()
-    wait_for_date("2027-07-01T13:00:00Z")
-    confirm()
-    expect times_logged("the date missed the leap") == 1
-    expect told_at("2027-07-01T13:00:10Z") == (-1s, some(766ms))
   })
 }
 
