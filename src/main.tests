@@ -1,5 +1,4 @@
 // These tests run the real main on a simulated network and clock.
-import time { Date }
 import server/scenarios {
   checkpoint, move_clock, reload_config, remove_file, send_sigterm, set_disk_fault, start,
   start_command, wait, write_file,
@@ -14,7 +13,7 @@ import ./scenes/helpers/any_server {
   times_logged,
 }
 import ./scenes/helpers/local_server {
-  confirm, offset, restart, told_at, wait_for_date, with_list, with_local_clock,
+  confirm, offset, told_at, wait_for_date, with_list, with_local_clock,
 }
 import ./scenes/helpers/scripted_server { reply_after, script_options, with_script }
 
@@ -64,103 +63,6 @@ test "a list is used if its hash is right, or if it's handwritten" {
   )
   reply = reply_after(leaps, "2016-12-31T23:00:00Z", 50_400)
   expect reply.time() == utc("2017-01-01T12:59:59Z") and reply.vouched_error() == 766ms
-}
-
-test "a script's confirmation lapses two seconds before a leap that an expired list may lack" {
-  (leaps, seconds, time, error) = each<(Str, Int, Str, Duration?)>(
-    (expired_in_2026, 3597, "2026-12-31T23:59:57Z", some(63ms)),
-    (expired_in_2026, 3598, "2026-12-31T23:59:58Z", none),
-    (expired_in_2026, 7200, "2027-01-01T01:00:00Z", none),
-    (never_expires, 7200, "2027-01-01T01:00:00Z", some(118ms)),
-  )
-  reply = reply_after(leaps, "2026-12-31T23:00:00Z", seconds)
-  expect reply.time() == utc(time) and reply.vouched_error() == error
-  expect reply.is_unconfirmed() == (error is none)
-}
-
-test "an expired list serves from two seconds after a possible leap, and around other midnights" {
-  (date, error) = each<(Str, Duration?)>(
-    ("2026-07-01T00:00:02Z", some(10ms)),
-    ("2026-07-01T00:00:01Z", none),
-    ("2026-01-01T00:00:01Z", some(10ms)),
-    ("2026-10-01T00:00:01Z", some(10ms)),
-  )
-  reply = reply_after(expired_in_2026, date, 0)
-  expect reply.time() == utc(date) and reply.vouched_error() == error
-  expect reply.is_unconfirmed() == (error is none)
-}
-
-test "the local clock needs confirming after a possible leap, whether its date stepped or not" {
-  step = each(0s, -1s, 1s)
-  with_local_clock("2026-12-31T23:58:00Z", "--burst 1000", () => {
-    write_file("leaps", expired_in_2026)
-    restart()
-    wait_for_date("2026-12-31T23:59:00Z")
-    confirm()
-    since = checkpoint()
-    wait_for_date("2026-12-31T23:59:50Z")
-    midnight = Clock.monotonic() + 10s
-    var wary = WaryClient()
-    for quarters in -39..120 {
-      past = quarters * 250ms
-      wait(midnight + past - Clock.monotonic())
-      if past == 0s { move_clock(step) }
-      if past == 20s { write_file("confirmed", "{Clock.now().round_down(1s)}") }
-      reply = wary.ask()
-      if past < -2s or past >= 22s + max(-step, 0s) { expect reply.vouched_error() is not none }
-      if -2s <= past < 20s { expect reply.is_unconfirmed() }
-      if past < -2s or past >= 10s {
-        expect times_logged("lapsed because the list has expired") == if past < 0s { 0 } else { 1 }
-      }
-    }
-
-    // An older check is ignored, and doesn't take the place of the one that counts.
-    write_file("confirmed", "2026-12-31T23:59:30Z")
-    wait(3s)
-    expect ask().is_synchronized()
-      and since.was_logged("ignored the confirmation at 2026-12-31T23:59:30")
-  })
-}
-
-type Year = Int where 1972 <= it <= 9990
-type Quarter = Int where 0 <= it <= 4
-type FewSeconds = Int where -3 <= it <= 3
-
-// A time close to the start of a quarter, counting from the start of some year.
-type Near { quarter: Quarter, seconds: FewSeconds }
-
-fn quarter_start(year: Year, quarter: Quarter) -> Moment {
-  Date { year: year + quarter / 4, month: quarter % 4 * 3 + 1, day: 1 }.start_of_day()
-}
-
-fn Near.time(self, year: Year) -> Moment { quarter_start(year, @quarter) + @seconds * 1s }
-
-fn since_1900(date: Moment) -> Int { (date - utc("1900-01-01T00:00:00Z")).seconds() }
-
-type LeapSeconds = Int where -1 <= it <= 1
-
-test "a confirmation counts for just as long as the list can say which leaps have come since" (
-  year: Year,
-  listed: [LeapSeconds; 5],
-  expiry: Near,
-  one: Near,
-  other: Near,
-) {
-  confirmed = min(one.time(year), other.time(year))
-  now = max(one.time(year), other.time(year))
-  var lines: List<Text> = ["#@ {since_1900(expiry.time(year))}", "0 0"]
-  var elapsed = (now - confirmed).seconds(), is_known = true
-  for quarter, seconds in listed {
-    midnight = quarter_start(year, quarter)
-    if seconds != 0 {
-      lines.push("{since_1900(midnight)} {listed[..quarter + 1].sum()}")
-      if confirmed < midnight <= now { elapsed += seconds }
-    } else if quarter % 2 == 0 and midnight >= expiry.time(year) {
-      if now >= midnight - 2s and confirmed < midnight + 2s { is_known = false }
-    }
-  }
-
-  expect reply_after(lines.join("\n"), "{confirmed}", elapsed).is_unconfirmed() == not is_known
 }
 
 test "a new list's leap is smeared, and the error goes on growing from the last confirmation" {

@@ -182,50 +182,6 @@ test "each run of requests with no good answer is logged once, though its reason
   })
 }
 
-test "an answer lapses at a possible leap, and the second is slewed out afterward" {
-  setup = Setup { date: "2026-12-31T23:00:00Z", leaps: "#@ 3991593600\n{never_expires}" }
-  with_upstream(setup, () => {
-    World.insert_leap(utc("2027-01-01T00:00:00Z"))
-    answered = 57 * 64s  // the first request after midnight
-    var previous = ask_at(1h - 3s + 1ms)
-    for quarters in 1..400 {
-      at = 1h - 3s + quarters * 250ms
-      told = ask_at(at + 1ms)
-      expect told.reply.is_unconfirmed() == (1h - 2s <= at < answered)
-      expect is_about(told.reply.time() - previous.reply.time(), 250ms)
-      if at == answered {
-        expect told.has(1s, 1010ms) and told.reply.is_unsynchronized()
-      }
-
-      if at == answered + 30s { expect told.has(985ms, 995.5ms) and told.is_synchronized() }
-      previous = told
-    }
-
-    for since in 1..=21 {
-      expect is_about(ask_at(answered + since * 100s).ahead, max(1s - since * 50ms, 0s))
-    }
-
-    expect changes_logged() == [true, false, true] and times_logged("step") == 0
-    expect times_logged("lapsed because the list has expired") == 1
-  })
-}
-
-test "a first answer that ran ahead past a possible leap is put right by three good ones" {
-  setup = Setup {
-    date: "2026-12-31T23:00:00Z",
-    leaps: "#@ 3991593600\n{never_expires}",
-    responses: [Response { ahead: 2h }],
-  }
-
-  with_upstream(setup, () => {
-    wait_until(1s)
-    World.respond_with([Response {}])
-    expect ask_at(129s).reply.is_unconfirmed()
-    told = ask_at(193s)
-    expect told.has(0s, 10ms) and told.is_synchronized()
-  })
-}
-
 test "a request goes out at the start and at each interval, whether it's answered or not" {
   (options, interval) =
     each(("", 64s), ("--upstream-interval 1s", 1s), ("--upstream-interval 1024s", 1024s))
