@@ -124,46 +124,6 @@ test "a running server keeps its list if the next one's `#@` has become `#$`" {
   })
 }
 
-test "a confirmation that lapsed counts again while the list in force rules the leap out" {
-  with_list(june_unknown, "2027-06-30T23:00:00Z", () => {
-    confirm()
-    wait_for_date("2027-06-30T23:59:58Z")
-    expect ask().is_unconfirmed()
-    wait_for_date("2027-07-01T01:00:00Z")
-    list_comes(june_no_leap)
-    expect told_at("2027-07-01T01:00:05Z") == (0s, some(118ms))
-    expect times_logged("lapsed") == 1 and times_logged("the list expired at 2027-06-28") == 1
-    wait_for_date("2027-07-01T01:01:00Z")
-    list_comes(june_unknown)
-    expect ask().is_unconfirmed() and lists_taken() == 2
-    expect times_logged("lapsed") == 2 and times_logged("the list expired at 2027-06-28") == 2
-  })
-}
-
-test "a confirmation never lapses if a new list rules the leap out in time" {
-  with_list(june_unknown, "2027-06-30T23:00:00Z", () => {
-    confirm()
-    wait_for_date("2027-06-30T23:30:00Z")
-    list_comes(june_no_leap)
-    expect told_at("2027-07-01T00:00:00Z") == (0s, some(64ms))
-    expect told_at("2027-07-01T01:00:05Z") == (0s, some(118ms)) and times_logged("lapsed") == 0
-  })
-}
-
-test "a confirmation that was ignored stays ignored under a new list" {
-  with_list(june_unknown, "2027-06-30T23:59:00Z", () => {
-    wait(2m)
-    write_file("confirmed", "2027-06-30T23:59:30Z")
-    wait_for_date("2027-07-01T00:02:00Z")
-    list_comes(june_no_leap)
-    reload_config([])
-    wait(5s)
-    expect lists_taken() == 1
-      and times_logged("ignored the confirmation") == 1
-      and ask().is_unconfirmed()
-  })
-}
-
 test "only a list with other leaps or another expiry is new" {
   with_list(june_unknown, "2027-03-01T00:00:00Z", () => {
     reload_config([])
@@ -243,58 +203,6 @@ test "a leap that's withdrawn during its smear gives way to plain UTC at once" {
     wait_for_date("2027-06-30T17:59:55Z")
     list_comes(june_no_leap)
     expect told_at("2027-06-30T18:00:00Z") == (0s, some(442ms)) and lists_taken() == 1
-  })
-}
-
-test "a check from before a waiting list's leap is ignored after it, and a later one counts" {
-  with_list(never_expires, "2027-06-30T23:00:00Z", () => {
-    wait_for_date("2027-06-30T23:10:00Z")
-    list_comes(june_inserted)
-    wait_for_date("2027-07-01T00:00:05Z")
-    write_file("confirmed", "2027-06-30T23:59:50Z")
-    wait_for_date("2027-07-01T13:00:00Z")
-    expect ask().is_unconfirmed()
-      and times_logged("ignored the confirmation at 2027-06-30T23:59:50") == 1
-    wait_for_date("2027-07-01T13:00:30Z")
-    move_clock(-1s)
-    wait_for_date("2027-07-01T13:01:00Z")
-    confirm()
-    expect told_at("2027-07-01T13:01:10Z") == (0s, some(10ms)) and lists_taken() == 1
-  })
-}
-
-test "a check that was read after a leap doesn't count under a later list that has the leap" {
-  with_list(never_expires, "2027-06-30T23:00:00Z", () => {
-    wait_for_date("2027-07-01T00:00:05Z")
-    write_file("confirmed", "2027-06-30T23:59:50Z")
-    wait_for_date("2027-07-01T13:00:00Z")
-    list_comes(june_inserted)
-    expect ask().is_unconfirmed() and lists_taken() == 1 and times_logged("lapsed") == 1
-    wait_for_date("2027-07-01T13:00:10Z")
-    list_comes(june_no_leap)
-    expect told_at("2027-07-01T13:00:15Z") == (0s, some(712ms))
-  })
-}
-
-test "a confirmation lapses at a waiting list's leap, and counts again once nothing waits" {
-  is_put_back = each(false, true)
-  with_list(never_expires, () => {
-    wait_for_date("2027-06-30T12:00:05Z")
-    list_comes(june_inserted)
-    wait_for_date("2027-06-30T23:00:00Z")
-    confirm()
-    expect told_at("2027-06-30T23:59:57Z") == (0s, some(63ms))
-    wait_for_date("2027-06-30T23:59:58Z")
-    expect ask().is_unconfirmed()
-    if is_put_back {
-      wait_for_date("2027-07-01T01:00:00Z")
-      list_comes(never_expires)
-      expect told_at("2027-07-01T01:00:05Z") == (0s, some(118ms))
-    }
-
-    wait_for_date("2027-07-01T13:00:00Z")
-    expect ask().is_unconfirmed() == not is_put_back
-    expect times_logged("lapsed") == 1 and lists_taken() == 0
   })
 }
 

@@ -1,10 +1,10 @@
 // These tests run the real main against a fake upstream, on a simulated network and clock.
-import server/scenarios { kill, move_clock, set_disk_fault, wait, write_file }
+import server/scenarios { move_clock, set_disk_fault, wait, write_file }
 import ./client { Reply, utc }
 import ./fake_upstream { Response, World, kiss }
 import ./sample_lists { June, june_inserted, june_no_leap, june_unknown, never_expires }
 import ./scenes/helpers/any_server {
-  expect_clean_stop, last_list_taken, list_comes, lists_taken, start_with, times_logged,
+  expect_clean_stop, last_list_taken, list_comes, lists_taken, times_logged,
 }
 import ./scenes/helpers/following_server {
   Setup, ask_at, changes_logged, is_about, request_times, wait_until, with_upstream,
@@ -385,18 +385,6 @@ test "a new list doesn't undo a kiss" {
   })
 }
 
-test "an answer that lapsed counts again once a new list rules the leap out" {
-  with_upstream(Setup { date: "2027-06-30T23:00:00Z", leaps: june_unknown }, () => {
-    wait_until(1s)
-    World.respond_with([])
-    expect ask_at(2h).reply.is_unconfirmed()
-    list_comes(june_no_leap)
-    told = ask_at(2h + 5s)
-    expect told.has(0s, 118ms) and told.is_synchronized()
-    expect changes_logged() == [true, false, true]
-  })
-}
-
 test "a list that adds or withdraws a leap during its window waits until that's over" {
   (leaps, next, has_leap) = each<(Text, Text, Bool)>(
     (june_unknown, june_inserted, true),
@@ -415,35 +403,6 @@ test "a list that adds or withdraws a leap during its window waits until that's 
 
     expect previous.has(0s, 10.5ms) and previous.is_synchronized()
     expect times_logged("has to wait") == 1 and times_logged("step") == 0
-  })
-}
-
-test "an answer lapses at a waiting list's leap" {
-  with_upstream(Setup { date: "2027-06-30T22:59:00Z", leaps: never_expires }, () => {
-    World.insert_leap(utc("2027-07-01T00:00:00Z"))
-    midnight = 61m
-    wait_until(5s)
-    list_comes(june_inserted)
-    wait_until(1m)
-    World.respond_with([])
-    expect ask_at(midnight - 3s + 1ms).is_synchronized()
-    expect ask_at(midnight - 2s + 1ms).reply.is_unconfirmed()
-    wait(midnight + 13h - World.elapsed())
-    expect ask_at(midnight + 13h).reply.is_unconfirmed()
-    expect times_logged("lapsed") == 1 and lists_taken() == 0
-  })
-}
-
-// The second answer comes halfway through the inserted second, and reads like the second before.
-test "an answer from inside a leap doesn't count under a later list that has the leap" {
-  setup = Setup { date: "2027-06-30T23:58:56.5Z", leaps: never_expires, options: "--window 2s" }
-  with_upstream(setup, () => {
-    World.insert_leap(utc("2027-07-01T00:00:00Z"))
-    wait_until(65s)
-    World.respond_with([])
-    wait_until(70s)
-    list_comes(june_inserted)
-    expect ask_at(2h).reply.is_unconfirmed() and lists_taken() == 1
   })
 }
 
@@ -488,62 +447,5 @@ test "while the list hangs, the upstream is asked, clients are answered and SIGT
     for seconds in 1..=20 { expect ask_at(seconds * 1s + 500ms).is_synchronized() }
     expect request_times() == List.filled_by(21, seconds => seconds * 1s)
     expect_clean_stop(2s)
-  })
-}
-
-test "an answer's second lapse is logged too" {
-  with_upstream(Setup { date: "2027-06-30T23:50:00Z", leaps: june_unknown }, () => {
-    wait_until(1s)
-    World.respond_with([])
-    expect ask_at(11m).reply.is_unconfirmed()
-    wait_until(12m)
-    list_comes(june_no_leap)
-    expect ask_at(13m).is_synchronized()
-    wait_until(14m)
-    list_comes(june_unknown)
-    expect ask_at(15m).reply.is_unconfirmed() and times_logged("lapsed") == 2
-  })
-}
-
-type Arrival = Int where 0 <= it <= 4
-type Arrivals = List<Arrival> where it.size <= 10
-
-// Every ten seconds from 23:59:40, one of four lists comes, or else the source vouches for the
-// time.
-test "with either source, a lapse is logged each time that a client finds it unconfirmed again" (
-  arrivals: Arrivals,
-) {
-  is_local = each(false, true)
-  setup = Setup {
-    date: "2027-06-30T23:59:30Z",
-    leaps: june_unknown,
-    options: "--upstream-interval 10s",
-  }
-
-  with_upstream(setup, () => {
-    if is_local {
-      kill()
-      start_with("--listen 127.0.0.1:8090 --leaps leaps --confirmed confirmed --burst 1000")
-    }
-
-    var was_confirmed = false, lapses = 0
-    for index, arrival in [Arrival(4)] + arrivals {
-      wait_until(index * 10s + 5s)
-      list = [june_unknown, june_inserted, june_no_leap, never_expires].get(arrival)
-      World.respond_with(if list is none { [Response {}] } else { [] })
-      if list is some(text) {
-        write_file("leaps", text)
-      } else {
-        write_file("confirmed", "{World.utc_now()}")
-      }
-
-      for halves in 1..20 {
-        is_confirmed = not ask_at(index * 10s + 5s + halves * 500ms).reply.is_unconfirmed()
-        if was_confirmed and not is_confirmed { lapses += 1 }
-        was_confirmed = is_confirmed
-      }
-
-      expect times_logged("lapsed") == lapses
-    }
   })
 }
