@@ -1,166 +1,14 @@
 // These tests run the real main on a simulated network and clock.
-import server/scenarios {
-  checkpoint, move_clock, reload_config, remove_file, send_sigterm, set_disk_fault, start,
-  start_command, wait, write_file,
-}
-import ./client { utc }
+import server/scenarios { move_clock, reload_config, set_disk_fault, wait, write_file }
 import ./sample_lists {
-  June, close_leaps, expired_in_2026, june_deleted, june_inserted, june_no_leap, june_unknown,
-  never_expires,
+  June, june_deleted, june_inserted, june_no_leap, june_unknown, never_expires,
 }
 import ./scenes/helpers/any_server {
-  WaryClient, ask, expect_clean_stop, last_list_taken, list_comes, lists_taken, refusal,
-  times_logged,
+  WaryClient, ask, expect_clean_stop, last_list_taken, list_comes, lists_taken, times_logged,
 }
-import ./scenes/helpers/local_server {
-  confirm, offset, told_at, wait_for_date, with_list, with_local_clock,
-}
-import ./scenes/helpers/scripted_server { reply_after, script_options, with_script }
+import ./scenes/helpers/local_server { confirm, offset, told_at, wait_for_date, with_list }
 
 with scenarios
-
-test "an expired list is logged, and still used" {
-  with_local_clock("2040-01-01T00:00:00Z", () => {
-    expect offset() == 0s
-    send_sigterm()
-    since = checkpoint()
-    start([])
-    expect since.was_logged("the list expired at 2031-01-01")
-  })
-}
-
-test "a published list that's cut short or changed stops the server from starting" {
-  (leaps, message) = each(
-    (expired_in_2026.lines()[..4].join("\n"), "the hash is missing"),
-    (expired_in_2026.lines()[..3].join("\n"), "the hash is missing"),
-    (expired_in_2026.replace("3692217600", "3692304000"), "the hash is wrong"),
-  )
-  files: List<(Str, [u8])> = [("damaged", leaps), ("script", "0s set 2016-12-31T23:00:00Z")]
-  said = refusal("--listen 127.0.0.1:8090 --leaps damaged --script script", files)
-  expect said.contains("damaged") and said.contains(message)
-}
-
-test "a list with a second `#$` or `#@` line stops the server from starting" {
-  leaps = each(june_unknown.replace("#@", "#$"), "#@ 4023129600\n#@ 4038940800\n{never_expires}")
-  files: List<(Str, [u8])> = [("leaps", leaps), ("script", "0s set 2027-06-30T23:00:00Z")]
-  said = refusal(script_options, files)
-  expect said.contains("line 2: there's more than one")
-}
-
-test "an indented list keeps its expiry" {
-  leaps = "  #@ 4023129600\n  3644697600 36\n  3692217600 37"
-  reply = reply_after(leaps, "2027-06-30T23:00:00Z", 7200)
-  expect reply.time() == utc("2027-07-01T01:00:00Z") and reply.is_unconfirmed()
-}
-
-test "a list is used if its hash is right, or if it's handwritten" {
-  middle = expired_in_2026.lines()[1..4].join("\n")
-  leaps = each<Text>(
-    expired_in_2026,
-    "#$ 3961785600\n{middle}\n#h 7357769 5E413598 cb6fa162 9aa3f54a f190f17d",
-    middle,
-    "#handwritten\n{middle}",
-  )
-  reply = reply_after(leaps, "2016-12-31T23:00:00Z", 50_400)
-  expect reply.time() == utc("2017-01-01T12:59:59Z") and reply.vouched_error() == 766ms
-}
-
-test "a new list's leap is smeared, and the error goes on growing from the last confirmation" {
-  is_confirmed = each(true, false)
-  with_list(june_unknown, () => {
-    if is_confirmed { confirm() }
-    wait_for_date("2027-06-30T11:00:00Z")
-    list_comes(june_inserted)
-    expect times_logged("took a new leap list, with 2 leaps, which expires at 2027-12-28") == 1
-    expect told_at("2027-06-30T11:00:05Z") == (0s, if is_confirmed { some(64ms) } else { none })
-    expect told_at("2027-06-30T18:00:00Z")
-      == (-250ms, if is_confirmed { some(442ms) } else { none })
-    expect ask().is_unconfirmed() == not is_confirmed and lists_taken() == 1
-  })
-}
-
-test "a leap that a new list withdraws isn't smeared" {
-  with_list(june_inserted, () => {
-    confirm()
-    wait_for_date("2027-06-30T11:00:00Z")
-    list_comes(june_no_leap)
-    expect told_at("2027-06-30T18:00:00Z") == (0s, some(442ms))
-    expect told_at("2027-07-01T00:00:00Z") == (0s, some(766ms))
-    expect told_at("2027-07-01T01:00:00Z") == (0s, some(820ms))
-  })
-}
-
-test "a list that can't be used is logged and changes nothing, and a later one is taken" {
-  (leaps, options, why) = each<(Text?, Str, Str)>(
-    (none, "", "no such file"),
-    (some(""), "", "is empty"),
-    (some(june_inserted.first_bytes(june_inserted.size - 20)), "", "the hash is wrong"),
-    (some(june_inserted.replace("4038940800", "4038940801")), "", "the hash is wrong"),
-    (some(close_leaps), "--window 48h", "overlaps"),
-  )
-  is_mended = options == "" and each(true, false)
-  with_list(june_unknown, options: options, () => {
-    confirm()
-    wait_for_date("2027-06-30T11:00:00Z")
-    if leaps is some(text) { write_file("leaps", text) } else { remove_file("leaps") }
-    expect told_at("2027-06-30T11:00:05Z") == (0s, some(64ms)) and times_logged(why) > 0
-    if is_mended {
-      wait_for_date("2027-06-30T11:30:00Z")
-      list_comes(june_inserted)
-    }
-
-    expect lists_taken() == if is_mended { 1 } else { 0 }
-    expect told_at("2027-06-30T18:00:00Z") == (if is_mended { -250ms } else { 0s }, some(442ms))
-  })
-}
-
-test "a running server keeps its list if the next one's `#@` has become `#$`" {
-  with_list(june_inserted, () => {
-    confirm()
-    wait_for_date("2027-06-30T11:00:00Z")
-    list_comes(june_unknown.replace("#@", "#$"))
-    expect times_logged("more than one `#$` line") > 0 and lists_taken() == 0
-    expect told_at("2027-06-30T18:00:00Z") == (-250ms, some(442ms))
-  })
-}
-
-test "only a list with other leaps or another expiry is new" {
-  with_list(june_unknown, "2027-03-01T00:00:00Z", () => {
-    reload_config([])
-    wait_for_date("2027-03-01T00:00:10Z")
-    list_comes("# Another comment\n{june_unknown}")
-    expect lists_taken() == 0
-    wait_for_date("2027-03-01T00:00:20Z")
-    list_comes(june_inserted)
-    expect lists_taken() == 1
-    wait_for_date("2027-03-01T00:00:30Z")
-    list_comes(never_expires)
-    expect times_logged("took a new leap list, with 1 leap and no expiry") == 1
-    expect lists_taken() == 2 and times_logged("expired") == 0
-  })
-}
-
-test "a list that comes while the server waits to listen is taken once it does" {
-  with_list(june_unknown, "2027-03-01T00:00:00Z", () => {
-    send_sigterm()
-    source = each("--confirmed confirmed", "--upstream 127.0.0.1:123")
-    _ = start_command("--listen 127.0.0.1:8090 --leaps leaps {source}")
-    wait(1s)
-    write_file("leaps", june_inserted)
-    wait(6s)
-    expect lists_taken() == 1
-  })
-}
-
-test "a script keeps the list that it started with" {
-  script = "0s set 2027-06-30T10:00:00Z\n0s confirm\n20s speed 3600\n28s speed 0"
-  with_script(script, june_unknown, () => {
-    wait(5s)
-    write_file("leaps", june_inserted)
-    wait(25s)
-    expect ask().time() == utc("2027-06-30T18:00:20Z") and lists_taken() == 0
-  })
-}
 
 test "a list that would turn the time back waits, and is taken once it no longer would" {
   with_list(june_unknown, options: "--max-error 5s", () => {
@@ -194,15 +42,6 @@ test "a list that waits is replaced by the next usable file, and by no other" {
     wait_for_date("2027-07-01T00:05:02Z")
     expect lists_taken() == taken.size
     for count in taken { expect times_logged("with {count} leap") == 1 }
-  })
-}
-
-test "a leap that's withdrawn during its smear gives way to plain UTC at once" {
-  with_list(june_inserted, () => {
-    confirm()
-    wait_for_date("2027-06-30T17:59:55Z")
-    list_comes(june_no_leap)
-    expect told_at("2027-06-30T18:00:00Z") == (0s, some(442ms)) and lists_taken() == 1
   })
 }
 

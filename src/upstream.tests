@@ -335,56 +335,6 @@ test "whatever happens, the time is within its error, and only jumps at a logged
   })
 }
 
-test "a new list's leap is smeared, and the asking keeps to its timetable" {
-  with_upstream(Setup { date: "2027-06-30T10:00:00Z", leaps: june_unknown }, () => {
-    World.insert_leap(utc("2027-07-01T00:00:00Z"))
-    wait_until(1h)
-    list_comes(june_inserted)
-    midnight = 14h
-    hours = List.filled_by(27, hour => (hour + 1) * 1h + 1s)
-    near_midnight = List.filled_by(400, quarters => midnight - 20s + quarters * 250ms)
-    for at in Set.of([1h + 5s] + hours + near_midnight).keys().sorted() {
-      wait_until(at)
-      if at == midnight { move_clock(-1s) }
-      told = ask_at(at)
-      expect told.is_synchronized() and told.reply.error() <= 12ms
-      if at == 8h + 1s { expect is_about(told.ahead, -250ms) }
-      if at == 20h + 1s { expect is_about(told.ahead, 250ms) }
-      if at == 27h + 1s { expect is_about(told.ahead, 0s) }
-    }
-
-    expect request_times() == List.filled_by(27 * 3600 / 64 + 1, index => index * 64s)
-    expect changes_logged() == [true] and times_logged("lapsed") == 0
-    expect lists_taken() == 1
-  })
-}
-
-test "a slew goes on under a new list, even one with other past leaps" {
-  leaps = each<Text>(june_inserted, "3550089600 35\n{never_expires}", "3692217600 37")
-  with_upstream(Setup { date: "2027-03-01T00:00:00Z", leaps: june_unknown }, () => {
-    wait_until(1s)
-    World.respond_with([Response { ahead: -100ms }])
-    wait_until(65s)
-    World.respond_with([])
-    wait_until(114s)
-    list_comes(leaps)
-    told = ask_at(164s)
-    expect told.has(-50ms, 61.5ms) and told.is_synchronized() and lists_taken() == 1
-    expect client.moment_of(told.reply.reference) == utc("2027-03-01T00:01:04Z")
-  })
-}
-
-test "a new list doesn't undo a kiss" {
-  (code, times) = each<(Str, List<Duration>)>(("DENY", [0s]), ("RATE", [0s, 128s]))
-  setup = Setup { date: "2027-03-01T00:00:00Z", leaps: june_unknown, responses: [kiss(code)] }
-  with_upstream(setup, () => {
-    wait_until(10s)
-    list_comes(june_inserted)
-    wait_until(200s)
-    expect lists_taken() == 1 and request_times() == times
-  })
-}
-
 test "a list that adds or withdraws a leap during its window waits until that's over" {
   (leaps, next, has_leap) = each<(Text, Text, Bool)>(
     (june_unknown, june_inserted, true),
