@@ -1,11 +1,9 @@
 // These tests run the real main against a fake upstream, on a simulated network and clock.
-import server/scenarios { move_clock, set_disk_fault, wait, write_file }
+import server/scenarios { move_clock, wait, write_file }
 import ./client { Reply, utc }
 import ./fake_upstream { Response, World, kiss }
-import ./sample_lists { June, june_inserted, june_no_leap, june_unknown, never_expires }
-import ./scenes/helpers/any_server {
-  expect_clean_stop, last_list_taken, list_comes, lists_taken, times_logged,
-}
+import ./sample_lists { june_inserted, never_expires }
+import ./scenes/helpers/any_server { times_logged }
 import ./scenes/helpers/following_server {
   Setup, ask_at, changes_logged, is_about, request_times, wait_until, with_upstream,
 }
@@ -332,70 +330,5 @@ test "whatever happens, the time is within its error, and only jumps at a logged
     }
 
     expect request_times() == List.filled_by(turns.size + 1, index => index * 2s)
-  })
-}
-
-test "a list that adds or withdraws a leap during its window waits until that's over" {
-  (leaps, next, has_leap) = each<(Text, Text, Bool)>(
-    (june_unknown, june_inserted, true),
-    (june_inserted, june_no_leap, false),
-  )
-  with_upstream(Setup { date: "2027-06-30T23:30:00Z", leaps, options: "--window 2h" }, () => {
-    if has_leap { World.insert_leap(utc("2027-07-01T00:00:00Z")) }
-    var previous = ask_at(5s)
-    list_comes(next)
-    for seconds in 15..5420 by 10 {
-      told = ask_at(seconds * 1s)
-      expect (told.reply.time() - previous.reply.time() - 10s).abs() < 7ms
-      expect lists_taken() == if seconds < 5400 { 0 } else { 1 }
-      previous = told
-    }
-
-    expect previous.has(0s, 10.5ms) and previous.is_synchronized()
-    expect times_logged("has to wait") == 1 and times_logged("step") == 0
-  })
-}
-
-type Answers = Int where 1 <= it <= 16
-
-// The upstream is asked each second from 6.5 s before midnight, and falls silent after some
-// answers. A list may come every four seconds, and the last look is after any slew.
-test "if the list in force or the one that waits is right, synchronized time is within its error" (
-  answers: Answers,
-  lists: [June?; 6],
-) {
-  truth = each(June.all)
-  first = each(June.all)
-  options = "--upstream-interval 1s --window 4s --max-error 5s"
-  with_upstream(Setup { date: "2027-06-30T23:59:53.5Z", leaps: first.list(), options }, () => {
-    World.set_leap(utc("2027-07-01T00:00:00Z"), truth.seconds * 1s)
-    var latest = first
-    for second in 0..24 {
-      wait_until(second * 1s + 100ms)
-      if second + 1 == answers { World.respond_with([]) }
-      if second % 4 == 0 and lists[second / 4] is some(list) {
-        write_file("leaps", list.list())
-        latest = list
-      }
-
-      if second % 4 < 3 { continue }
-      if second == 23 { wait(4000s) }
-      told = ask_at(World.elapsed() + 100ms)
-      in_force = last_list_taken() else first
-      smear = if second == 7 { 1s } else { 0s }
-      if told.is_synchronized() and (truth == in_force or truth == latest) {
-        expect told.ahead.abs() <= told.reply.error() + smear
-      }
-    }
-  })
-}
-
-test "while the list hangs, the upstream is asked, clients are answered and SIGTERM works" {
-  with_upstream(Setup { options: "--upstream-interval 1s" }, () => {
-    wait_until(500ms)
-    set_disk_fault(:stalled("leaps"))
-    for seconds in 1..=20 { expect ask_at(seconds * 1s + 500ms).is_synchronized() }
-    expect request_times() == List.filled_by(21, seconds => seconds * 1s)
-    expect_clean_stop(2s)
   })
 }

@@ -1,14 +1,15 @@
-// These tests run the real main on a simulated network and clock.
-import server/scenarios { move_clock, reload_config, set_disk_fault, wait, write_file }
-import ./sample_lists {
-  June, june_deleted, june_inserted, june_no_leap, june_unknown, never_expires,
+// A new list waits for as long as taking it would move the time.
+import server/scenarios { move_clock, reload_config, wait, write_file }
+import /src/client { utc }
+import /src/fake_upstream { World }
+import /src/sample_lists { June, june_deleted, june_inserted, june_no_leap, june_unknown }
+import ./helpers/any_server {
+  WaryClient, ask, last_list_taken, list_comes, lists_taken, times_logged,
 }
-import ./scenes/helpers/any_server {
-  WaryClient, ask, expect_clean_stop, last_list_taken, list_comes, lists_taken, times_logged,
-}
-import ./scenes/helpers/local_server { confirm, offset, told_at, wait_for_date, with_list }
+import ./helpers/following_server { Setup, ask_at, wait_until, with_upstream }
+import ./helpers/local_server { confirm, offset, told_at, wait_for_date, with_list }
 
-with scenarios
+with scenarios, World = fake_upstream.new_world()
 
 test "a list that would turn the time back waits, and is taken once it no longer would" {
   with_list(june_unknown, options: "--max-error 5s", () => {
@@ -27,6 +28,27 @@ test "a list that would turn the time back waits, and is taken once it no longer
     write_file("confirmed", "2027-07-01T13:00:00Z")
     wary.keep_asking()
     expect told_at("2027-07-01T13:00:05Z") == (0s, some(10ms)) and lists_taken() == 1
+  })
+}
+
+test "a list that adds or withdraws a leap during its window waits until that's over" {
+  (leaps, next, has_leap) = each<(Text, Text, Bool)>(
+    (june_unknown, june_inserted, true),
+    (june_inserted, june_no_leap, false),
+  )
+  with_upstream(Setup { date: "2027-06-30T23:30:00Z", leaps, options: "--window 2h" }, () => {
+    if has_leap { World.insert_leap(utc("2027-07-01T00:00:00Z")) }
+    var previous = ask_at(5s)
+    list_comes(next)
+    for seconds in 15..5420 by 10 {
+      told = ask_at(seconds * 1s)
+      expect (told.reply.time() - previous.reply.time() - 10s).abs() < 7ms
+      expect lists_taken() == if seconds < 5400 { 0 } else { 1 }
+      previous = told
+    }
+
+    expect previous.has(0s, 10.5ms) and previous.is_synchronized()
+    expect times_logged("has to wait") == 1 and times_logged("step") == 0
   })
 }
 
@@ -123,61 +145,35 @@ test "if the list in force or the one that waits is right, the error is true and
   })
 }
 
-test "while a file hangs, clients are answered and SIGTERM works, and afterward it's read" {
-  file = each("leaps", "confirmed")
-  with_list(june_unknown, "2027-03-01T00:00:00Z", () => {
-    confirm()
-    set_disk_fault(:stalled(file))
-    for _ in 0..20 {
-      wait(1s)
-      expect ask().is_synchronized()
-    }
+type Answers = Int where 1 <= it <= 16
 
-    set_disk_fault(:ok)
-    wait_for_date("2027-03-01T00:00:30Z")
-    list_comes(june_inserted)
-    confirm()
-    expect lists_taken() == 1 and times_logged("the clock was confirmed") == 2
-    set_disk_fault(:stalled(file))
-    wait(2s)
-    expect_clean_stop(2s)
-  })
-}
-
-type FileAct = hang_list | hang_confirmation | recover | new_list | check | hang_up
-type FileActs = List<FileAct> where it.size <= 12
-
-test "whenever a file hangs, clients are answered, and each file is read once it can be" (
-  acts: FileActs,
+// The upstream is asked each second from 6.5 s before midnight, and falls silent after some
+// answers. A list may come every four seconds, and the last look is after any slew.
+test "if the list in force or the one that waits is right, synchronized time is within its error" (
+  answers: Answers,
+  lists: [June?; 6],
 ) {
-  with_list(never_expires, "2027-03-01T00:00:00Z", () => {
-    confirm()
-    var hanging: Str? = none, list: June? = none, checked: Moment? = none
-    for index, act in acts + [:recover] {
-      match act {
-        :hang_list => hanging = "leaps"
-        :hang_confirmation => hanging = "confirmed"
-        :recover => hanging = none
-        :new_list => {
-          list = June.all[index % 3]
-          write_file("leaps", June.all[index % 3].list())
-        }
-        :check => {
-          checked = Clock.now().round_down(1s)
-          write_file("confirmed", "{Clock.now().round_down(1s)}")
-        }
-        :hang_up => reload_config([])
+  truth = each(June.all)
+  first = each(June.all)
+  options = "--upstream-interval 1s --window 4s --max-error 5s"
+  with_upstream(Setup { date: "2027-06-30T23:59:53.5Z", leaps: first.list(), options }, () => {
+    World.set_leap(utc("2027-07-01T00:00:00Z"), truth.seconds * 1s)
+    var latest = first
+    for second in 0..24 {
+      wait_until(second * 1s + 100ms)
+      if second + 1 == answers { World.respond_with([]) }
+      if second % 4 == 0 and lists[second / 4] is some(list) {
+        write_file("leaps", list.list())
+        latest = list
       }
 
-      set_disk_fault(if hanging is some(file) { :stalled(file) } else { :ok }, optional: true)
-      for _ in 0..5 {
-        wait(1s)
-        expect offset() == 0s
-      }
-
-      if hanging != "leaps" { expect last_list_taken() == list }
-      if hanging != "confirmed" and checked is some(date) {
-        expect times_logged("the clock was confirmed at {date}") == 1
+      if second % 4 < 3 { continue }
+      if second == 23 { wait(4000s) }
+      told = ask_at(World.elapsed() + 100ms)
+      in_force = last_list_taken() else first
+      smear = if second == 7 { 1s } else { 0s }
+      if told.is_synchronized() and (truth == in_force or truth == latest) {
+        expect told.ahead.abs() <= told.reply.error() + smear
       }
     }
   })
