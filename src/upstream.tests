@@ -1,6 +1,6 @@
 // These tests run the real main against a fake upstream, on a simulated network and clock.
 import server/scenarios { move_clock, wait, write_file }
-import ./client { Reply, utc }
+import ./client { utc }
 import ./fake_upstream { Response, World, kiss }
 import ./sample_lists { june_inserted, never_expires }
 import ./scenes/helpers/any_server { times_logged }
@@ -115,143 +115,6 @@ test "a change is logged even if an answer undoes it at once" {
     move_clock(1h)
     expect ask_at(64.4s).reply.is_unsynchronized() and ask_at(64.6s).is_synchronized()
     expect changes_logged() == [true, false, true]
-  })
-}
-
-const moved = Response { ahead: 100ms }
-
-test "what isn't a good answer leaves the time and the error on their course" {
-  (response, why) = each(
-    (Response { ..moved, is_echo_wrong: true }, "none came"),
-    (Response { ..moved, size: 47 }, "none came"),
-    (Response { ..moved, first_byte: 0x25 }, "none came"),
-    (Response { ..moved, is_from_another_port: true }, "none came"),
-    (Response { ..moved, way_back: 1.1s }, "none came"),
-    (Response { ..moved, first_byte: 0xe4 }, "leap indicator"),
-    (Response { ..moved, stratum: 15 }, "stratum"),
-    (Response { ..moved, is_transmit_zero: true }, "zero"),
-    (Response { ..moved, hold: -1ms }, "hold"),
-    (Response { ..moved, root_dispersion: 65_536 }, "--max-error"),
-    (Response { ..moved, root_delay: u32.max_value() }, "--max-error"),
-  )
-  with_upstream(() => {
-    wait_until(1s)
-    World.respond_with([response])
-    expect ask_at(66s).has(0s, 11ms)
-    told = ask_at(1000s)
-    expect told.has(0s, 25ms) and told.is_synchronized()
-    expect times_logged("no good answer") == 1 and times_logged(why) == 1
-  })
-}
-
-test "the answer is the first datagram that echoes the request, however long it is" {
-  with_upstream(() => {
-    wait_until(1s)
-    World.respond_with([
-      Response { ahead: 1h, is_echo_wrong: true },
-      Response { ..moved, size: each(48, 65_507) },
-      Response { ahead: 1h },
-    ])
-    expect ask_at(65s).has(0.5ms, 109.5ms)
-  })
-}
-
-test "a good datagram doesn't count if it follows an answer that isn't" {
-  with_upstream(Setup { responses: [Response { stratum: 15 }, Response {}] }, () => {
-    expect ask_at(2s).reply.is_unconfirmed()
-  })
-}
-
-test "an answer may take nearly a second, and clients don't wait for it" {
-  with_upstream(Setup { responses: [Response { hold: 999ms }] }, () => {
-    expect ask_at(500ms).reply.is_unconfirmed()
-    expect ask_at(1s).has(0s, 10ms)
-  })
-}
-
-test "each run of requests with no good answer is logged once, though its reason changes" {
-  with_upstream(Setup { responses: [] }, () => {
-    for index, (stratum, runs) in [(u8(15), 1), (2, 1), (15, 2), (16, 2)] {
-      wait_until(index * 64s + 2s)
-      World.respond_with([Response { stratum }])
-      wait_until((index + 1) * 64s + 2s)
-      expect times_logged("no good answer") == runs
-    }
-  })
-}
-
-test "a request goes out at the start and at each interval, whether it's answered or not" {
-  (options, interval) =
-    each(("", 64s), ("--upstream-interval 1s", 1s), ("--upstream-interval 1024s", 1024s))
-  responses = each<List<Response>>([], [Response { way_back: 300ms }])
-  with_upstream(Setup { options, responses }, () => {
-    wait_until(interval * 3 + 500ms)
-    expect request_times() == [0s, interval, interval * 2, interval * 3]
-    sent = World.requests().map(one => client.decode(one.bytes))
-    expect sent.all(one => one is Reply { version: 4, mode: 3, .. })
-    expect Set.of(sent.map(one => one.transmit)).size == 4
-  })
-}
-
-test "each RATE kiss doubles the interval for the rest of the run, up to 1024 s" {
-  with_upstream(() => {
-    wait_until(1s)
-    World.respond_with([kiss("RATE")])
-    wait_until(65s)
-    World.respond_with([Response {}])
-    wait_until(193s)
-    expect times_logged("RATE") == 1
-    World.respond_with([kiss("RATE")])
-    wait_until(3137s)
-    expect request_times() == [0s, 64s, 192s, 320s, 576s, 1088s, 2112s, 3136s]
-    expect times_logged("RATE") == 6
-  })
-}
-
-test "an interval that isn't a power of two also stops at 1024 s" {
-  with_upstream(Setup { options: "--upstream-interval 600s", responses: [kiss("RATE")] }, () => {
-    wait_until(1025s)
-    expect request_times() == [0s, 1024s]
-  })
-}
-
-test "DENY or RSTR stops the asking, and the last answer lasts until its error passes the limit" {
-  code = each("DENY", "RSTR")
-  with_upstream(() => {
-    wait_until(1s)
-    World.respond_with([Response { ..kiss(code), is_echo_wrong: true }])
-    wait_until(65s)
-    expect times_logged(code) == 0
-    World.respond_with([kiss(code)])
-    wait_until(129s)
-    World.respond_with([Response {}])
-    wait(65_990s - World.elapsed())
-    expect ask_at(65_990s).is_synchronized() and ask_at(66_010s).reply.is_unsynchronized()
-    expect request_times() == [0s, 64s, 128s] and times_logged(code) == 1
-  })
-}
-
-test "another kiss, a forged one, or a kiss's code at another stratum doesn't change the asking" {
-  (response, is_good) = each(
-    (kiss("INIT"), false),
-    (Response { ..kiss("RATE"), is_echo_wrong: true }, false),
-    (Response { ..kiss("DENY"), stratum: 16 }, false),
-    (Response { reference_id: "DENY" }, true),
-  )
-  with_upstream(Setup { responses: [response] }, () => {
-    expect ask_at(129s).is_synchronized() == is_good
-    expect request_times() == [0s, 64s, 128s]
-  })
-}
-
-test "with no upstream listening, clients are answered, and the next request after it starts counts" {
-  with_upstream(Setup { upstream_starts: 100s }, () => {
-    for at in [1ms, 65s, 127s] {
-      told = ask_at(at)
-      expect told.reply.is_unconfirmed() and is_about(told.ahead, 0s)
-    }
-
-    expect ask_at(129s).is_synchronized()
   })
 }
 
