@@ -1,10 +1,10 @@
-// These tests run the real main against a fake upstream, on a simulated network and clock.
+// What good answers do to the time and the error, and how the changes are logged.
 import server/scenarios { move_clock, wait, write_file }
-import ./client { utc }
-import ./fake_upstream { Response, World, kiss }
-import ./sample_lists { june_inserted, never_expires }
-import ./scenes/helpers/any_server { times_logged }
-import ./scenes/helpers/following_server {
+import /src/client { utc }
+import /src/fake_upstream { Response, World, kiss }
+import /src/sample_lists { june_inserted, never_expires }
+import ./helpers/any_server { times_logged }
+import ./helpers/following_server {
   Setup, ask_at, changes_logged, is_about, request_times, wait_until, with_upstream,
 }
 
