@@ -2,7 +2,7 @@
 import server/scenarios {
   checkpoint, move_clock, reload_config, send_sigterm, start, start_command, wait, write_file,
 }
-import /src/sample_lists { june_inserted }
+import /src/sample_lists { june_inserted, june_unknown }
 import ./helpers/any_server { ask, times_logged }
 import ./helpers/local_server {
   confirm, local_options, offset, restart, stated_error, told_at, wait_for_date, with_list,
@@ -129,6 +129,16 @@ test "a confirmation that can't be used leaves the last one in force" {
     wait(50s)
     reload_config([])
     expect ask().is_synchronized() and stated_error() == 500ms
+  })
+}
+
+test "an older confirmation replaces a newer one" {
+  with_local_clock("2027-03-01T00:00:00Z", leaps: june_unknown, () => {
+    wait_for_date("2027-03-01T10:00:00Z")
+    confirm()
+    expect told_at("2027-03-01T10:00:05Z") == (0s, some(10ms))
+    write_file("confirmed", "2027-03-01T00:00:10Z")
+    expect told_at("2027-03-01T10:00:10Z") == (0s, some(550ms))
   })
 }
 

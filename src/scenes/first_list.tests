@@ -26,6 +26,12 @@ test "an indented list keeps its expiry" {
   expect reply.time() == utc("2027-07-01T01:00:00Z") and reply.is_unconfirmed()
 }
 
+test "a published list with no `#@` line is used, and never expires" {
+  leaps = "#$ 3992371200\n{never_expires}#h 0320d2a5 fd317903 47b83821 57d57583 927aac3b\n"
+  reply = reply_after(leaps, "2027-06-30T23:00:00Z", 7200)
+  expect reply.time() == utc("2027-07-01T01:00:00Z") and reply.vouched_error() == 118ms
+}
+
 test "an expired list is logged, and still used" {
   with_local_clock("2040-01-01T00:00:00Z", () => {
     expect offset() == 0s

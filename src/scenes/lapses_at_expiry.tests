@@ -3,7 +3,7 @@ import time { Date }
 import server/scenarios { checkpoint, move_clock, wait, write_file }
 import /src/client { utc }
 import /src/fake_upstream { Response, World }
-import /src/sample_lists { expired_in_2026, never_expires }
+import /src/sample_lists { expired_in_2026, june_unknown, never_expires }
 import ./helpers/any_server { WaryClient, ask, times_logged }
 import ./helpers/following_server {
   Setup, ask_at, changes_logged, is_about, wait_until, with_upstream,
@@ -151,5 +151,17 @@ test "a first answer that ran ahead past a possible leap is put right by three g
     expect ask_at(129s).reply.is_unconfirmed()
     told = ask_at(193s)
     expect told.has(0s, 10ms) and told.is_synchronized()
+  })
+}
+
+test "each answer that lapses at once is logged as a lapse of its own" {
+  responses: List<Response> = [Response { ahead: 2h }]
+  with_upstream(Setup { date: "2027-06-30T23:00:00Z", leaps: june_unknown, responses }, () => {
+    wait_until(1s)
+    World.respond_with([Response {}])
+    expect ask_at(70s).reply.is_unconfirmed() and times_logged("lapsed") == 1
+    expect ask_at(190s).reply.is_unconfirmed() and times_logged("lapsed") == 2
+    told = ask_at(200s)
+    expect told.has(0s, 10ms) and told.is_synchronized() and times_logged("lapsed") == 2
   })
 }

@@ -5,7 +5,7 @@ import /src/fake_upstream { Response, World }
 import /src/sample_lists { june_inserted, june_no_leap, june_unknown, never_expires }
 import ./helpers/any_server { ask, list_comes, lists_taken, start_with, times_logged }
 import ./helpers/following_server { Setup, ask_at, changes_logged, wait_until, with_upstream }
-import ./helpers/local_server { confirm, told_at, wait_for_date, with_list }
+import ./helpers/local_server { confirm, told_at, wait_for_date, with_list, with_local_clock }
 
 with scenarios, World = fake_upstream.new_world()
 
@@ -83,6 +83,17 @@ test "a confirmation lapses at a waiting list's leap, and counts again once noth
   })
 }
 
+test "a lapse at a waiting list's leap is logged with that reason" {
+  with_local_clock("2027-06-30T23:00:00Z", leaps: never_expires, () => {
+    confirm()
+    wait_for_date("2027-06-30T23:10:00Z")
+    list_comes(june_inserted)
+    wait_for_date("2027-07-01T00:00:05Z")
+    why = "the list that waits disagrees about a leap second"
+    expect times_logged("the confirmation lapsed because {why}") == 1
+  })
+}
+
 test "an answer lapses at a waiting list's leap" {
   with_upstream(Setup { date: "2027-06-30T22:59:00Z", leaps: never_expires }, () => {
     World.insert_leap(utc("2027-07-01T00:00:00Z"))
@@ -126,6 +137,20 @@ test "a check that was read after a leap doesn't count under a later list that h
     wait_for_date("2027-07-01T13:00:10Z")
     list_comes(june_no_leap)
     expect told_at("2027-07-01T13:00:15Z") == (0s, some(712ms))
+  })
+}
+
+test "nor does one that was made a second after it, and the log says why" {
+  with_local_clock("2027-06-30T23:00:00Z", leaps: never_expires, () => {
+    wait_for_date("2027-07-01T00:00:10Z")
+    write_file("confirmed", "2027-07-01T00:00:01Z")
+    wait_for_date("2027-07-01T13:00:00Z")
+    expect ask().is_synchronized()
+    wait_for_date("2027-07-01T13:00:01Z")
+    list_comes(june_inserted)
+    expect lists_taken() == 1 and ask().is_unconfirmed()
+    why = "it was made or read too close to a leap second that's now listed, or across it"
+    expect times_logged("the confirmation lapsed because {why}") == 1
   })
 }
 

@@ -103,6 +103,29 @@ test "a slew goes on under a new list, even one with other past leaps" {
   })
 }
 
+test "a step of the date counts as error once a new list drops its leap" {
+  setup = Setup {
+    date: "2027-07-01T00:05:00Z",
+    date_ahead: -10m,
+    leaps: june_inserted,
+    options: "--window 2s",
+  }
+
+  with_upstream(setup, () => {
+    wait_until(1s)
+    World.respond_with([])
+    wait_until(300s)
+    move_clock(-1s)
+    excused = ask_at(400s)
+    expect excused.has(0s, 16ms) and excused.is_synchronized()
+    wait_until(500s)
+    list_comes(june_no_leap)
+    expect lists_taken() == 1
+    counted = ask_at(600s)
+    expect counted.has(0s, 1019ms) and counted.reply.is_unsynchronized()
+  })
+}
+
 test "a new list doesn't undo a kiss" {
   (code, times) = each<(Str, List<Duration>)>(("DENY", [0s]), ("RATE", [0s, 128s]))
   setup = Setup { date: "2027-03-01T00:00:00Z", leaps: june_unknown, responses: [kiss(code)] }

@@ -22,6 +22,17 @@ test "a request goes out at the start and at each interval, whether it's answere
   })
 }
 
+test "every bit of a request's transmit timestamp varies" {
+  with_upstream(Setup { options: "--upstream-interval 1s" }, () => {
+    wait_until(99.5s)
+    transmits = World.requests().map(sent => client.decode(sent.bytes).transmit)
+    expect transmits.size == 100
+    for bit in 0..64 {
+      expect 0 < transmits.count(transmit => (transmit >> bit) & 1 == 1) < 100
+    }
+  })
+}
+
 test "with no upstream listening, clients are answered, and the next request after it starts counts" {
   with_upstream(Setup { upstream_starts: 100s }, () => {
     for at in [1ms, 65s, 127s] {

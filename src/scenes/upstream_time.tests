@@ -94,6 +94,20 @@ test "after the machine sleeps, the time steps at the third answer" {
   })
 }
 
+test "the date's step for a leap isn't in the error, and a later jump is" {
+  with_upstream(Setup { date: "2027-06-30T23:50:00Z", leaps: june_inserted }, () => {
+    World.insert_leap(utc("2027-07-01T00:00:00Z"))
+    wait_until(1s)
+    World.respond_with([])
+    wait_until(600s)
+    move_clock(-1s)
+    wait_until(900s)
+    move_clock(300ms)
+    told = ask_at(1200s)
+    expect told.is_synchronized() and is_about(told.reply.error(), 328ms)
+  })
+}
+
 test "a change is logged within two seconds, even while an answer is awaited, or after a DENY" {
   responses = each<List<Response>>([], [kiss("DENY")])
   at = each(63.1s, 64.1s, 70.5s)
