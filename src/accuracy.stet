@@ -7,9 +7,9 @@ pub data Reading {
   jump: Duration = 0s,     // how far the machine's date has jumped since
   doubt: Duration = 0s,    // how far `now` may be from the true time then, counted on
   upstream: Upstream? = none,
-  // The confirmation touches a listed leap, so it may be a second out. It would have been ignored,
-  // but it came before this list.
-  is_across_leap: Bool = false,
+  // The confirmation was made or read near a listed leap, or across one, so it may be a second out.
+  // It would have been ignored, but it came before this list.
+  touches_listed_leap: Bool = false,
 }
 
 // One more than this is still a stratum that clients accept.

@@ -1,7 +1,7 @@
 // Puts a reply together from the rules. The claims here are about the bytes that a client gets.
 import ./accuracy { Policy, Reading, is_confirmed }
+import ./lapse
 import ./packet { Request, Source, Status }
-import ./possible_leap
 import ./smear { Schedule }
 import ./throttle { Pace }
 
@@ -14,7 +14,7 @@ pub fn Service.time_reply(self, request: Request, reading: Reading) -> List<u8> 
 
   // The leap indicator and the stratum say that it's synchronized just while it's within the limit.
   claim if is_confirmed(reading)
-      and not possible_leap.has_lapsed(@schedule, reading)
+      and not lapse.has_lapsed(@schedule, reading)
       and @policy.exact_error(reading) <= @policy.max_error.micros() * 1_000_000 {
     result[0] / 64 == 0 and result[1] == 1 + (reading.upstream?.stratum else 0)
   } else {
@@ -36,7 +36,7 @@ pub fn Service.time_reply(self, request: Request, reading: Reading) -> List<u8> 
   }
 
   // Across a possible leap, the error is the largest, and there's no reference timestamp.
-  claim if possible_leap.has_lapsed(@schedule, reading) {
+  claim if lapse.has_lapsed(@schedule, reading) {
     result.be32(8) == u32.max_value() and result.be64(16) == 0
   }
 
@@ -45,7 +45,7 @@ pub fn Service.time_reply(self, request: Request, reading: Reading) -> List<u8> 
 
 // What a client would be told.
 pub fn Service.status(self, reading: Reading) -> Status {
-  confirmed = if possible_leap.has_lapsed(@schedule, reading) { none } else { reading.confirmed }
+  confirmed = if lapse.has_lapsed(@schedule, reading) { none } else { reading.confirmed }
   error = @policy.error(Reading { ..reading, confirmed })
   is_synchronized = error is some(micros) and micros <= @policy.max_error.micros()
   Status {

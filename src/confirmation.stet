@@ -5,8 +5,8 @@ import tasks
 import time
 import ./file_watch
 import ./in_force { InForce }
+import ./lapse
 import ./local_clock { Machine }
-import ./possible_leap
 
 const max_file_size = 1024
 
@@ -28,8 +28,9 @@ fn apply(date: Moment?) {
     :left_over => Log.line("ignored the confirmation at {confirmed}: the file held it at the start")
     :before_start => Log.line("ignored the confirmation at {confirmed}: it's from before the start")
     :in_future => Log.line("ignored the confirmation at {confirmed}, which is in the future")
-    :across_leap => Log.line("ignored the confirmation at {confirmed}: confirm after the leap")
-    :across_possible_leap =>
+    :touches_listed_leap =>
+      Log.line("ignored the confirmation at {confirmed}: confirm after the leap")
+    :touches_possible_leap =>
       Log.line("ignored the confirmation at {confirmed}: confirm after the possible leap")
     :missed_leap => Log.line("ignored the confirmation at {confirmed}: the date missed the leap")
   }
@@ -44,7 +45,7 @@ pub fn watch(file: Path) {
         service = InForce.service()
         now = local_clock.sample()
         Machine.observe(service.schedule, now)
-        if Machine.note_lapse(service.schedule, now) is some(lapse) { lapse.log() }
+        if Machine.note_lapse(service.schedule, now) is some(why) { why.log() }
       }
     },
   )

@@ -1,8 +1,8 @@
 // Judges the upstream's answer to one request, and works out what it says about the time.
 import ./accuracy { Policy, Stratum }
 import ./local_clock { Sample }
+import ./near_leap
 import ./packet { Answer }
-import ./possible_leap
 import ./smear { AtomicTime, Schedule }
 
 // An answer that takes longer than this doesn't count.
@@ -56,7 +56,7 @@ pub fn Exchange.measure(self, schedule: Schedule, policy: Policy) -> Measurement
       and @answer.receive != 0
       and @answer.transmit != 0
       and @hold() <= @round_trip.micros()
-      and not possible_leap.is_near_any_leap(schedule, @midpoint())
+      and not near_leap.is_near_any_leap(schedule, @midpoint())
       and policy.base_error.micros() + @error() <= policy.max_error.micros())
 
   claim if succeeds {
@@ -92,7 +92,7 @@ pub fn Exchange.measure(self, schedule: Schedule, policy: Policy) -> Measurement
   hold = packet.duration(answer.transmit -% answer.receive)
   if hold > @round_trip { fail :bad_hold }
   date = packet.moment(answer.receive, @sent.date) + hold / 2
-  if possible_leap.is_near_any_leap(schedule, date) { fail :near_leap }
+  if near_leap.is_near_any_leap(schedule, date) { fail :near_leap }
 
   // This is in 131,072ths of a microsecond, so that it's only rounded once.
   stated = (2 * Int(answer.root_dispersion) + answer.root_delay) * 1_000_000

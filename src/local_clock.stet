@@ -5,11 +5,9 @@
 import tasks
 import ./accuracy { Reading }
 import ./date_history { DateHistory }
-import ./possible_leap { Lapse }
+import ./lapse { Lapse }
+import ./near_leap
 import ./smear { AtomicTime, Leap, Schedule }
-
-// This close to a leap, the date doesn't tell which second it is.
-const leap_margin = 2s
 
 // A confirmation or a restart that would turn time back by up to this much waits for the date
 // instead. That covers a date that's stepped for a leap however late, with a small correction.
@@ -54,7 +52,7 @@ fn LocalClock.start_at(schedule: Schedule, now: Sample) -> LocalClock? {
     (now.date.micros() - leap.midnight.micros()).abs() >= 2_000_000
   }
 
-  if possible_leap.touches_listed_leap(schedule, now.date, now.date) { return none }
+  if near_leap.touches_listed_leap(schedule, now.date, now.date) { return none }
   LocalClock(now)
 }
 
@@ -102,7 +100,7 @@ pub fn LocalClock.read(self, schedule: Schedule, now: Sample) -> Reading {
 
   // A check that was made before a leap and read after it doesn't count under a list that has that
   // leap, whichever list it was read under. Nor does one that was made or read close to it.
-  claim result.is_across_leap
+  claim result.touches_listed_leap
     == (@confirmed is some(checked) and any leap in schedule.leaps {
       checked.micros() - 2_000_000 < leap.midnight.micros() < @anchor.date.micros() + 2_000_000
     })
@@ -131,8 +129,8 @@ pub fn LocalClock.read(self, schedule: Schedule, now: Sample) -> Reading {
     confirmed: @confirmed.map(date => schedule.atomic(date)),
     jump: @jump(schedule, now),
     doubt: time.since_1970 - @counted(schedule, now).since_1970 + @unchecked_jump,
-    is_across_leap: @confirmed is some(date)
-      and possible_leap.touches_listed_leap(schedule, date, @anchor.date),
+    touches_listed_leap: @confirmed is some(date)
+      and near_leap.touches_listed_leap(schedule, date, @anchor.date),
   }
 }
 
@@ -178,7 +176,7 @@ fn LocalClock.new_step(self, schedule: Schedule, now: Sample) -> Leap? {
   reached = max(now.date - change * 1us, @expected_date(now))
   schedule.leaps.first_where(
     leap => (change + leap.kind.seconds * 1_000_000).abs() <= step_tolerance.micros()
-      and is_during(leap, @anchor.date, reached)
+      and near_leap.touches(leap, @anchor.date, reached)
       and not @stepped.has(leap)
   )
 }
@@ -207,17 +205,17 @@ spec fn LocalClock.has_only_real_steps(
   }
 }
 
-pub table Outcome      | is_accepted: Bool {
-  accepted             | true
-  accepted_near_jump   | true
-  seen_before          | false
-  in_future            | false
-  across_leap          | false
-  across_possible_leap | false
-  missed_leap          | false
-  before_jump          | false
-  left_over            | false
-  before_start         | false
+pub table Outcome       | is_accepted: Bool {
+  accepted              | true
+  accepted_near_jump    | true
+  seen_before           | false
+  in_future             | false
+  touches_listed_leap   | false
+  touches_possible_leap | false
+  missed_leap           | false
+  before_jump           | false
+  left_over             | false
+  before_start          | false
 }
 
 // Takes the operator's word that the date was right at `confirmed`. It's still right now, apart
@@ -269,7 +267,7 @@ pub fn LocalClock.confirm(
   if confirmed > now.date { return :in_future }
 
   // A date that was right before a leap is a second off if the machine ignored it.
-  if possible_leap.touches_listed_leap(schedule, confirmed, now.date) { return :across_leap }
+  if near_leap.touches_listed_leap(schedule, confirmed, now.date) { return :touches_listed_leap }
   if @has_missed_leap(schedule, now) { return :missed_leap }
   @observe(schedule, now)
   unchecked_jump = @history.jump_since(confirmed) else return :before_jump
@@ -290,13 +288,13 @@ pub fn LocalClock.confirm(
   }
 
   // This goes by the time that would be served, since the time so far may be what was wrong.
-  if next.has_lapsed(schedule, now) { return :across_possible_leap }
+  if next.has_lapsed(schedule, now) { return :touches_possible_leap }
   self = next
   if @unchecked_jump > date_history.resolution { :accepted_near_jump } else { :accepted }
 }
 
 fn LocalClock.has_lapsed(self, schedule: Schedule, now: Sample) -> Bool {
-  possible_leap.has_lapsed(schedule, @read(schedule, now))
+  lapse.has_lapsed(schedule, @read(schedule, now))
 }
 
 // Returns each lapse just once. A new leap list can end one.
@@ -304,9 +302,9 @@ pub fn LocalClock.note_lapse(edit self, schedule: Schedule, now: Sample) -> Laps
   claim identical(self, LocalClock { ..old self, is_lapse_noted: @is_lapse_noted })
 
   was_noted = @is_lapse_noted
-  lapse = possible_leap.lapse(schedule, @read(schedule, now))
-  @is_lapse_noted = lapse is not none
-  if was_noted { none } else { lapse }
+  why = lapse.why(schedule, @read(schedule, now))
+  @is_lapse_noted = why is not none
+  if was_noted { none } else { why }
 }
 
 // Carries the clock over from `schedule` to `next`. Returns false if that would turn the time back,
@@ -362,10 +360,6 @@ fn LocalClock.has_missed_leap(self, schedule: Schedule, now: Sample) -> Bool {
 
 fn LocalClock.agrees_with_date(self, schedule: Schedule, now: Sample) -> Bool {
   (schedule.atomic(now.date).since_1970 - @counted(schedule, now).since_1970).abs() <= 500ms
-}
-
-fn is_during(leap: Leap, from: Moment, to: Moment) -> Bool {
-  from - leap.midnight < leap_margin and leap.midnight - to < leap_margin
 }
 
 // Served time doesn't run backward between two samples, whatever the date does between them.

@@ -15,9 +15,9 @@ test "a confirmation counts only if it's past, and no leap has come near it or s
     ("2016-12-31T23:00:00Z", "2016-12-31T23:00:00Z", Outcome.accepted),
     ("2016-12-31T23:00:00.000001Z", "2016-12-31T23:00:00Z", Outcome.in_future),
     ("2016-12-31T23:00:00Z", "2016-12-31T23:59:58Z", Outcome.accepted),
-    ("2016-12-31T23:00:00Z", "2016-12-31T23:59:59.5Z", Outcome.across_leap),
-    ("2016-12-31T23:00:00Z", "2017-01-01T01:00:00Z", Outcome.across_leap),
-    ("2017-01-01T00:00:01Z", "2017-01-01T01:00:00Z", Outcome.across_leap),
+    ("2016-12-31T23:00:00Z", "2016-12-31T23:59:59.5Z", Outcome.touches_listed_leap),
+    ("2016-12-31T23:00:00Z", "2017-01-01T01:00:00Z", Outcome.touches_listed_leap),
+    ("2017-01-01T00:00:01Z", "2017-01-01T01:00:00Z", Outcome.touches_listed_leap),
     ("2017-01-01T00:00:02Z", "2017-01-01T01:00:00Z", Outcome.accepted),
   )
   var clock = LocalClock(sample_at(now, 3h).plus(-3h))
@@ -318,7 +318,7 @@ test "each sleep is in the error, and the step for a leap never is" (
 test "a clock that ran ahead to a possible leap can be set back and confirmed, unless it's held there" {
   (date, outcome) = each(
     ("2026-12-31T23:59:55Z", Outcome.accepted),
-    ("2026-12-31T23:59:57Z", Outcome.across_possible_leap),
+    ("2026-12-31T23:59:57Z", Outcome.touches_possible_leap),
   )
   schedule = Schedule([], 2, utc("2026-06-28T00:00:00Z"))
   var clock = LocalClock(sample_at("2026-12-31T23:58:58Z", 0s))

@@ -3,9 +3,9 @@ import settings
 import tasks
 import ./exchange { Exchange, Flaw, Kiss, RoundTrip }
 import ./in_force { InForce }
+import ./lapse
 import ./local_clock
 import ./packet
-import ./possible_leap
 import ./upstream_clock { Followed }
 
 const max_interval = 1024s
@@ -106,9 +106,9 @@ fn Follower.watch(edit self) {
   now = local_clock.sample()
   Followed.observe(service.schedule, now)
   reading = Followed.read(service.schedule, now)
-  lapse = possible_leap.lapse(service.schedule, reading)
-  if not @is_lapse_logged and lapse is some(why) { why.log() }
-  @is_lapse_logged = lapse is not none
+  found = lapse.why(service.schedule, reading)
+  if not @is_lapse_logged and found is some(why) { why.log() }
+  @is_lapse_logged = found is not none
 
   is_synchronized = service.status(reading).source is not none
   if is_synchronized and not @is_synchronized { Log.line("the server is now synchronized") }

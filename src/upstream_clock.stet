@@ -5,7 +5,7 @@
 import ./accuracy { Policy, Reading, Upstream }
 import ./exchange { Measurement }
 import ./local_clock { LocalClock, Sample }
-import ./possible_leap
+import ./near_leap
 import ./smear { AtomicTime, Schedule }
 
 // A larger gap than this isn't slewed.
@@ -61,7 +61,7 @@ pub fn UpstreamClock.read(self, schedule: Schedule, now: Sample) -> Reading {
   claim result.confirmed == @course.map(course => course.answer.time)
 
   // An answer from close to a leap doesn't count under a list that has it, whenever that list came.
-  claim result.is_across_leap
+  claim result.touches_listed_leap
     == (@course is some(course) and any leap in schedule.leaps {
       (leap.midnight.micros() - course.answer.date.micros()).abs() < 2_000_000
     })
@@ -81,7 +81,7 @@ pub fn UpstreamClock.read(self, schedule: Schedule, now: Sample) -> Reading {
       age: now.steady - course.answer.sent.steady,
       taken_at: course.time(course.began),
     },
-    is_across_leap: possible_leap.touches_listed_leap(schedule, date, date),
+    touches_listed_leap: near_leap.touches_listed_leap(schedule, date, date),
   }
 }
 
