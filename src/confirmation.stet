@@ -1,11 +1,10 @@
 // The file in which the operator writes when they last found this machine's clock right.
 import error
 import io
-import tasks
 import time
 import ./file_watch
 import ./in_force { InForce }
-import ./lapse
+import ./lapse_log { Lapses }
 import ./local_clock { Machine }
 
 const max_file_size = 1024
@@ -18,7 +17,9 @@ pub fn read(file: Path) -> Moment? fails io.Error | error.Error {
 
 fn apply(date: Moment?) {
   confirmed = date else return
-  match Machine.confirm(InForce.service().schedule, confirmed, local_clock.sample()) {
+  outcome = Machine.confirm(InForce.service().schedule, confirmed, local_clock.sample())
+  if outcome.is_accepted { Lapses.start_over() }
+  match outcome {
     :seen_before => {}
     :accepted => Log.line("the clock was confirmed at {confirmed}")
     :accepted_near_jump =>
@@ -36,17 +37,7 @@ fn apply(date: Moment?) {
   }
 }
 
-// Applies each change to the file, and watches for jumps and lapses, until it's canceled.
+// Applies each change to the file, until it's canceled.
 pub fn watch(file: Path) {
-  tasks.cancel_when(
-    () => file_watch.watch(file, () => read(file), date => apply(date)),
-    () => {
-      while tasks.sleep(1s) is :woke {
-        service = InForce.service()
-        now = local_clock.sample()
-        Machine.observe(service.schedule, now)
-        if Machine.note_lapse(service.schedule, now) is some(why) { why.log() }
-      }
-    },
-  )
+  file_watch.watch(file, () => read(file), date => apply(date))
 }

@@ -11,8 +11,6 @@ pub table Lapse | reason: Literal {
   listed        | "it was made or read too close to a leap second that's now listed, or across it"
 }
 
-pub fn Lapse.log(self) { Log.line("the confirmation lapsed because {@reason}") }
-
 // Whether a possible leap has come since a confirmation, or is near either end of that time, or the
 // confirmation itself touches a listed one.
 pub fn has_lapsed(schedule: Schedule, reading: Reading) -> Bool {

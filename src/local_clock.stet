@@ -5,7 +5,7 @@
 import tasks
 import ./accuracy { Reading }
 import ./date_history { DateHistory }
-import ./lapse { Lapse }
+import ./lapse
 import ./near_leap
 import ./smear { AtomicTime, Leap, Schedule }
 
@@ -16,7 +16,7 @@ pub const max_hold = 2s
 // A jump of the date that's this close to a leap's second is taken to be the step for it.
 const step_tolerance = 100ms
 
-pub shared port Machine = LocalClock { read, observe, confirm, note_lapse, change_list }
+pub shared port Machine = LocalClock { read, observe, confirm, change_list }
 
 // Both of the machine's clocks, read together.
 pub data Sample { date: Moment, steady: MonotonicTime }
@@ -33,7 +33,6 @@ pub type LocalClock {
   unchecked_jump: Duration = 0s,  // how far the date may have jumped between that and the anchor
   last_seen: Moment? = none,      // the latest confirmation, even if it was ignored
   held_at: AtomicTime? = none,    // time stands still here until the count catches up
-  is_lapse_noted: Bool = false,
 }
   claim @unchecked_jump >= 0s
   // A confirmation that's in force was new since the start, and no older than the server when read.
@@ -284,7 +283,6 @@ pub fn LocalClock.confirm(
     confirmed,
     unchecked_jump,
     held_at: if behind <= max_hold { time } else { none },
-    is_lapse_noted: false,
   }
 
   // This goes by the time that would be served, since the time so far may be what was wrong.
@@ -295,16 +293,6 @@ pub fn LocalClock.confirm(
 
 fn LocalClock.has_lapsed(self, schedule: Schedule, now: Sample) -> Bool {
   lapse.has_lapsed(schedule, @read(schedule, now))
-}
-
-// Returns each lapse just once. A new leap list can end one.
-pub fn LocalClock.note_lapse(edit self, schedule: Schedule, now: Sample) -> Lapse? {
-  claim identical(self, LocalClock { ..old self, is_lapse_noted: @is_lapse_noted })
-
-  was_noted = @is_lapse_noted
-  why = lapse.why(schedule, @read(schedule, now))
-  @is_lapse_noted = why is not none
-  if was_noted { none } else { why }
 }
 
 // Carries the clock over from `schedule` to `next`. Returns false if that would turn the time back,

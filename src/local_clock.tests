@@ -327,33 +327,6 @@ test "a clock that ran ahead to a possible leap can be set back and confirmed, u
   expect clock.confirm(schedule, now.date, now) == outcome
 }
 
-test "each confirmation's lapse is noted once, and an unconfirmed clock has none" {
-  schedule = Schedule([], 2, utc("2026-06-28T00:00:00Z"))
-  var now = sample_at("2026-07-01T00:00:00Z", 0s)
-  var clock = LocalClock(now)
-  for _ in 0..2 {
-    expect clock.note_lapse(schedule, now) is none
-    now = now.plus(2s)
-    expect clock.confirm(schedule, now.date, now) == :accepted
-    expect clock.note_lapse(schedule, now) is none
-    now = now.plus(24h * 200)
-    expect clock.note_lapse(schedule, now) == :expired
-  }
-}
-
-test "a lapse that a new list ended is noted again if it comes back" {
-  expired = Schedule([], 2, utc("2026-06-28T00:00:00Z"))
-  renewed = Schedule([], 2, utc("2026-12-28T00:00:00Z"))
-  start = sample_at("2026-06-30T23:00:00Z", 0s)
-  var clock = LocalClock(start)
-  expect clock.confirm(expired, start.date, start) == :accepted
-  for _ in 0..2 {
-    expect clock.note_lapse(expired, start.plus(2h)) == :expired
-    expect clock.note_lapse(expired, start.plus(2h)) is none
-    expect clock.note_lapse(renewed, start.plus(2h)) is none
-  }
-}
-
 test "a new list may only move the time forward, and to plain UTC" {
   (listed, next, is_taken) = each<(Kind?, Kind?, [Bool; 3])>(
     (none, some(:inserted), [true, false, false]),

@@ -12,8 +12,10 @@ import ./accuracy { Reading }
 import ./answer { Service }
 import ./confirmation
 import ./in_force { Current, InForce }
+import ./lapse_log { LapseLog, Lapses }
 import ./leap_watch
 import ./local_clock { LocalClock, Machine }
+import ./local_watch
 import ./options as command_line { Options }
 import ./server
 import ./upstream
@@ -44,24 +46,28 @@ fn serve_local_clock(options: Options, file: Path) {
   left_over = confirmation.read(file) catch e { fail config.exit_error(2, "{e}") }
   Log.line("a new confirmation is needed: unsynchronized until a time is written to {file}")
   clock = start_clock(left_over) else return
-  with Machine = take clock {
+  with Machine = take clock, Lapses = LapseLog() {
     tasks.cancel_when(
       () => serve(
         options.listen,
         () => Machine.read(InForce.service().schedule, local_clock.sample()),
       ),
-      () => tasks.cancel_when(
-        () => confirmation.watch(file),
-        () => leap_watch.watch(options, (from, to, now) => Machine.change_list(from, to, now)),
-      ),
+      () => keep_local_clock(options, file),
     )
   }
+}
+
+fn keep_local_clock(options: Options, file: Path) {
+  tasks.cancel_when(
+    () => tasks.cancel_when(() => confirmation.watch(file), local_watch.watch),
+    () => leap_watch.watch(options, (from, to, now) => Machine.change_list(from, to, now)),
+  )
 }
 
 fn serve_upstream(options: Options, peer: settings.Peer) {
   reference_id = command_line.upstream_address(peer)
   machine = start_clock(none) else return
-  with Followed = UpstreamClock(reference_id, machine) {
+  with Followed = UpstreamClock(reference_id, machine), Lapses = LapseLog() {
     serve(
       options.listen,
       () => Followed.read(InForce.service().schedule, local_clock.sample()),

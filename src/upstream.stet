@@ -3,7 +3,7 @@ import settings
 import tasks
 import ./exchange { Exchange, Flaw, Kiss, RoundTrip }
 import ./in_force { InForce }
-import ./lapse
+import ./lapse_log { Lapses }
 import ./local_clock
 import ./packet
 import ./upstream_clock { Followed }
@@ -51,7 +51,6 @@ type Follower {
   interval: Interval?,       // none once the upstream has said to stop asking
   is_failing: Bool = false,  // whether the last request got no good answer
   is_synchronized: Bool = false,
-  is_lapse_logged: Bool = false,  // A good answer or a new list can end a lapse.
 }
 
 // Returns when it's canceled.
@@ -92,7 +91,7 @@ fn Follower.poll(edit self) fails Flaw {
 
   // The answer may undo a change that clients have seen, and that hasn't been logged yet.
   @watch()
-  @is_lapse_logged = false
+  Lapses.start_over()
   match Followed.follow(service.schedule, measurement, local_clock.sample()) {
     :set(ahead) => Log.line("the upstream set the time, with a correction of {ahead}")
     :stepped(ahead) => Log.line("stepped the time by {ahead}, as three answers in a row agreed")
@@ -106,9 +105,7 @@ fn Follower.watch(edit self) {
   now = local_clock.sample()
   Followed.observe(service.schedule, now)
   reading = Followed.read(service.schedule, now)
-  found = lapse.why(service.schedule, reading)
-  if not @is_lapse_logged and found is some(why) { why.log() }
-  @is_lapse_logged = found is not none
+  lapse_log.log_if_new(service.schedule, reading)
 
   is_synchronized = service.status(reading).source is not none
   if is_synchronized and not @is_synchronized { Log.line("the server is now synchronized") }

@@ -1,6 +1,6 @@
 // No confirmation or answer vouches for the time across a leap that an expired list may lack.
 import time { Date }
-import server/scenarios { checkpoint, move_clock, wait, write_file }
+import server/scenarios { checkpoint, move_clock, reload_config, wait, write_file }
 import /src/client { utc }
 import /src/fake_upstream { Response, World }
 import /src/sample_lists { expired_in_2026, june_unknown, never_expires }
@@ -8,7 +8,7 @@ import ./helpers/any_server { WaryClient, ask, times_logged }
 import ./helpers/following_server {
   Setup, ask_at, changes_logged, is_about, wait_until, with_upstream,
 }
-import ./helpers/local_server { confirm, restart, wait_for_date, with_local_clock }
+import ./helpers/local_server { confirm, restart, wait_for_date, with_list, with_local_clock }
 import ./helpers/scripted_server { reply_after }
 
 with scenarios, World = fake_upstream.new_world()
@@ -107,6 +107,19 @@ test "the local clock needs confirming after a possible leap, whether its date s
     wait(3s)
     expect ask().is_synchronized()
       and since.was_logged("ignored the confirmation at 2026-12-31T23:59:30")
+  })
+}
+
+test "a confirmation that lapses within a second of being read is logged as a lapse of its own" {
+  with_list(expired_in_2026, "2026-06-30T23:59:50Z", () => {
+    confirm()
+    wait_for_date("2026-07-01T00:00:00Z")
+    move_clock(184 * 24h - 1m)
+    wait_for_date("2026-12-31T23:59:57.5Z")
+    expect times_logged("lapsed") == 1
+    reload_config([("confirmed", "2026-12-31T23:59:57Z")])
+    wait(2s)
+    expect times_logged("the clock was confirmed") == 2 and times_logged("lapsed") == 2
   })
 }
 
