@@ -2,6 +2,7 @@
 import error
 import io
 import time
+import ./clocks
 import ./file_watch
 import ./in_force { InForce }
 import ./lapse_log { Lapses }
@@ -17,7 +18,7 @@ pub fn read(file: Path) -> Moment? fails io.Error | error.Error {
 
 fn apply(date: Moment?) {
   confirmed = date else return
-  outcome = Machine.confirm(InForce.service().schedule, confirmed, local_clock.sample())
+  outcome = Machine.confirm(InForce.service().schedule, confirmed, clocks.sample())
   if outcome.is_accepted { Lapses.start_over() }
   match outcome {
     :seen_before => {}

@@ -2,7 +2,7 @@
 //
 // A confirmation only says what the date showed, and a date that's set back shows the same times
 // again. Dates here are microseconds since 1970.
-import ./local_clock { Sample }
+import ./clocks { Date, Sample }
 
 // The two clocks are read one after the other, so a smaller change than this may not be a jump.
 pub const resolution = 1ms
@@ -10,24 +10,12 @@ pub const resolution = 1ms
 // A confirmation that's this close to the present date is taken to have been made within this time.
 const max_delay = 10s
 
-type Date = Int where -(1 << 62) <= it <= 1 << 62
-
 // The time from one sample to the next. The date may have jumped at any point in it.
 type Stretch { began: Sample, ended: MonotonicTime }
 
-// What the date would be at `steady`, if it hadn't jumped since this sample.
-fn date_at(sample: Sample, steady: MonotonicTime) -> Date {
-  sample.date.micros() + (steady - sample.steady).micros()
-}
+fn jump_between(earlier: Sample, later: Sample) -> Int { later.change_since(earlier).abs() }
 
-// How far the date has jumped ahead, which is negative if it has jumped back.
-pub fn change(earlier: Sample, later: Sample) -> Int {
-  later.date.micros() - date_at(earlier, later.steady)
-}
-
-fn jump_between(earlier: Sample, later: Sample) -> Int { change(earlier, later).abs() }
-
-fn Stretch.last_date(self) -> Date { date_at(@began, @ended) }
+fn Stretch.last_date(self) -> Date { @began.date_at(@ended) }
 
 pub type DateHistory {
   pub readonly latest: Sample,
@@ -85,7 +73,7 @@ pub fn DateHistory.jump_since(self, confirmed: Moment) -> Duration? {
 
   var largest = 0
   for stretch in @recent {
-    age = date_at(stretch.began, @latest.steady) - confirmed.micros()
+    age = stretch.began.date_at(@latest.steady) - confirmed.micros()
     if confirmed.micros() <= stretch.last_date() and age <= max_delay.micros() {
       largest = max(largest, jump_between(stretch.began, @latest))
     }

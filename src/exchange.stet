@@ -1,6 +1,6 @@
 // Judges the upstream's answer to one request, and works out what it says about the time.
 import ./accuracy { Policy, Stratum }
-import ./local_clock { Sample }
+import ./clocks { Sample }
 import ./near_leap
 import ./packet { Answer }
 import ./smear { AtomicTime, Schedule }

@@ -2,9 +2,9 @@
 import cores
 import error
 import tasks
+import ./clocks { Sample }
 import ./file_watch
 import ./in_force { InForce }
-import ./local_clock { Sample }
 import ./options as command_line { Options }
 import ./smear { Schedule }
 
@@ -55,7 +55,7 @@ fn offer(
     return InForce.replace_list(next.value)  // It isn't new, but now nothing waits.
   }
 
-  if not change_list(schedule, next.value, local_clock.sample()) {
+  if not change_list(schedule, next.value, clocks.sample()) {
     if schedule.waiting == next { return }
     InForce.replace_list(schedule.with_waiting(next))
     return Log.line("{file}: the new list has to wait, since taking it now would move the time")

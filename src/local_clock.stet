@@ -4,24 +4,17 @@
 // confirmation. From there the time is counted on the steady clock, which knows nothing of leaps.
 import tasks
 import ./accuracy { Reading }
+import ./clocks { Sample }
 import ./date_history { DateHistory }
 import ./lapse
 import ./near_leap
 import ./smear { AtomicTime, Leap, Schedule }
-
-// A confirmation or a restart that would turn time back by up to this much waits for the date
-// instead. That covers a date that's stepped for a leap however late, with a small correction.
-pub const max_hold = 2s
+import ./standstill { Standstill, not_held }
 
 // A jump of the date that's this close to a leap's second is taken to be the step for it.
 const step_tolerance = 100ms
 
 pub shared port Machine = LocalClock { read, observe, confirm, change_list }
-
-// Both of the machine's clocks, read together.
-pub data Sample { date: Moment, steady: MonotonicTime }
-
-pub fn sample() -> Sample { Sample { steady: Clock.monotonic(), date: Clock.now() } }
 
 pub type LocalClock {
   anchor: Sample,
@@ -32,7 +25,7 @@ pub type LocalClock {
   confirmed: Moment? = none,
   unchecked_jump: Duration = 0s,  // how far the date may have jumped between that and the anchor
   last_seen: Moment? = none,      // the latest confirmation, even if it was ignored
-  held_at: AtomicTime? = none,    // time stands still here until the count catches up
+  standstill: Standstill = not_held,
 }
   claim @unchecked_jump >= 0s
   // A confirmation that's in force was new since the start, and no older than the server when read.
@@ -70,9 +63,9 @@ pub fn start(schedule: Schedule, left_over: Moment?) -> LocalClock? {
   clock.started = began
   clock.left_over = left_over
   clock.last_seen = left_over
-  while clock.history.latest.steady - clock.anchor.steady < max_hold {
+  while clock.history.latest.steady - clock.anchor.steady < standstill.longest {
     if tasks.sleep(100ms) is not :woke { return none }
-    clock.observe(schedule, sample())
+    clock.observe(schedule, clocks.sample())
   }
 
   clock
@@ -80,7 +73,7 @@ pub fn start(schedule: Schedule, left_over: Moment?) -> LocalClock? {
 
 fn start_clear_of_leaps(schedule: Schedule) -> LocalClock? {
   loop {
-    if LocalClock.start_at(schedule, sample()) is some(clock) { return clock }
+    if LocalClock.start_at(schedule, clocks.sample()) is some(clock) { return clock }
     if tasks.sleep(100ms) is not :woke { return none }
   }
 }
@@ -90,8 +83,7 @@ fn LocalClock.counted(self, schedule: Schedule, now: Sample) -> AtomicTime {
 }
 
 pub fn LocalClock.time(self, schedule: Schedule, now: Sample) -> AtomicTime {
-  counted = @counted(schedule, now)
-  if @held_at is some(held) and held.since_1970 > counted.since_1970 { held } else { counted }
+  @standstill.time(@counted(schedule, now))
 }
 
 pub fn LocalClock.read(self, schedule: Schedule, now: Sample) -> Reading {
@@ -171,7 +163,7 @@ pub fn LocalClock.jump(self, schedule: Schedule, now: Sample) -> Duration {
 // The leap for which the date has stepped since the last sample. A machine may do that on time,
 // late or never, so a step is known by its size.
 fn LocalClock.new_step(self, schedule: Schedule, now: Sample) -> Leap? {
-  change = date_history.change(@history.latest, now)
+  change = now.change_since(@history.latest)
   reached = max(now.date - change * 1us, @expected_date(now))
   schedule.leaps.first_where(
     leap => (change + leap.kind.seconds * 1_000_000).abs() <= step_tolerance.micros()
@@ -274,15 +266,13 @@ pub fn LocalClock.confirm(
   // Nothing is known of the jumps before the start. The date at the start may have been wrong too,
   // so this compares ages and not dates.
   if now.date - confirmed > now.steady - @started { return :before_start }
-  time = @time(schedule, now)
-  behind = time.since_1970 - schedule.atomic(now.date).since_1970
   next = LocalClock {
     ..self,
     anchor: now,
     stepped: [],
     confirmed,
     unchecked_jump,
-    held_at: if behind <= max_hold { time } else { none },
+    standstill: Standstill(@time(schedule, now), schedule.atomic(now.date)),
   }
 
   // This goes by the time that would be served, since the time so far may be what was wrong.
@@ -310,13 +300,13 @@ pub fn LocalClock.change_list(edit self, schedule: Schedule, next: Schedule, now
   }
 
   // A new list is never a confirmation, and never excuses a step for a leap that it doesn't have.
-  claim identical(self, LocalClock { ..old self, held_at: @held_at, stepped: @stepped })
+  claim identical(self, LocalClock { ..old self, standstill: @standstill, stepped: @stepped })
   claim if result {
     @stepped == (old @stepped).filter(leap => next.leaps.has(leap))
   }
 
   shift = next.atomic(@anchor.date).since_1970 - schedule.atomic(@anchor.date).since_1970
-  carried = LocalClock { ..self, held_at: @held_at.map(held => held.plus(shift)) }
+  carried = LocalClock { ..self, standstill: @standstill.plus(shift) }
   time = carried.time(next, now)
   before = schedule.smeared(@time(schedule, now))
   after = next.smeared(time)

@@ -1,5 +1,6 @@
 // Samples the date for the local clock once a second, so that its jumps and lapses are noticed.
 import tasks
+import ./clocks
 import ./in_force { InForce }
 import ./lapse_log
 import ./local_clock { Machine }
@@ -8,7 +9,7 @@ import ./local_clock { Machine }
 pub fn watch() {
   while tasks.sleep(1s) is :woke {
     service = InForce.service()
-    now = local_clock.sample()
+    now = clocks.sample()
     Machine.observe(service.schedule, now)
     lapse_log.log_if_new(service.schedule, Machine.read(service.schedule, now))
   }

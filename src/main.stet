@@ -10,6 +10,7 @@ import tasks
 import server/config
 import ./accuracy { Reading }
 import ./answer { Service }
+import ./clocks
 import ./confirmation
 import ./in_force { Current, InForce }
 import ./lapse_log { LapseLog, Lapses }
@@ -48,10 +49,7 @@ fn serve_local_clock(options: Options, file: Path) {
   clock = start_clock(left_over) else return
   with Machine = take clock, Lapses = LapseLog() {
     tasks.cancel_when(
-      () => serve(
-        options.listen,
-        () => Machine.read(InForce.service().schedule, local_clock.sample()),
-      ),
+      () => serve(options.listen, () => Machine.read(InForce.service().schedule, clocks.sample())),
       () => keep_local_clock(options, file),
     )
   }
@@ -70,7 +68,7 @@ fn serve_upstream(options: Options, peer: settings.Peer) {
   with Followed = UpstreamClock(reference_id, machine), Lapses = LapseLog() {
     serve(
       options.listen,
-      () => Followed.read(InForce.service().schedule, local_clock.sample()),
+      () => Followed.read(InForce.service().schedule, clocks.sample()),
       until: () => tasks.cancel_when(() => follow_upstream(options, peer), wait_for_term),
     )
   }

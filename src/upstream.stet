@@ -1,10 +1,10 @@
 // Asks the upstream for the time, and hands its good answers to the clock.
 import settings
 import tasks
+import ./clocks
 import ./exchange { Exchange, Flaw, Kiss, RoundTrip }
 import ./in_force { InForce }
 import ./lapse_log { Lapses }
-import ./local_clock
 import ./packet
 import ./upstream_clock { Followed }
 
@@ -28,7 +28,7 @@ fn ask(peer: settings.Peer) -> Exchange fails Flaw {
 
   :ok(socket) = Udp.connect(peer.host, peer.port) else fail :not_sent
   transmit = Random.bytes(8).load_be64(0)
-  sent = local_clock.sample()
+  sent = clocks.sample()
   if Udp.write(socket, packet.client_request(transmit)) is not :sent { fail :not_sent }
   loop {
     var datagram = List<u8>()
@@ -92,7 +92,7 @@ fn Follower.poll(edit self) fails Flaw {
   // The answer may undo a change that clients have seen, and that hasn't been logged yet.
   @watch()
   Lapses.start_over()
-  match Followed.follow(service.schedule, measurement, local_clock.sample()) {
+  match Followed.follow(service.schedule, measurement, clocks.sample()) {
     :set(ahead) => Log.line("the upstream set the time, with a correction of {ahead}")
     :stepped(ahead) => Log.line("stepped the time by {ahead}, as three answers in a row agreed")
     :kept => {}
@@ -102,7 +102,7 @@ fn Follower.poll(edit self) fails Flaw {
 // Samples the date, and logs any change in what clients are told.
 fn Follower.watch(edit self) {
   service = InForce.service()
-  now = local_clock.sample()
+  now = clocks.sample()
   Followed.observe(service.schedule, now)
   reading = Followed.read(service.schedule, now)
   lapse_log.log_if_new(service.schedule, reading)

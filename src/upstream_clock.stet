@@ -3,10 +3,12 @@
 // The server's own clock is counted on the steady clock, and so is the upstream's time, from its
 // last good answer. The gap between the two is in the error until it has been closed.
 import ./accuracy { Policy, Reading, Upstream }
+import ./clocks { Sample }
 import ./exchange { Measurement }
-import ./local_clock { LocalClock, Sample }
+import ./local_clock { LocalClock }
 import ./near_leap
 import ./smear { AtomicTime, Schedule }
+import ./standstill { Standstill, not_held }
 
 // A larger gap than this isn't slewed.
 const max_slewed_gap = 2s
@@ -24,8 +26,8 @@ pub shared port Followed = UpstreamClock { read, observe, follow, change_list }
 type Course {
   answer: Measurement,
   began: MonotonicTime,
-  start: AtomicTime,     // the count when it began
-  held_at: AtomicTime?,  // time stands still here until the count catches up
+  start: AtomicTime,  // the count when it began
+  standstill: Standstill,
 }
 
 // How far the count was ahead of the upstream's time when the answer was taken.
@@ -39,10 +41,7 @@ fn Course.counted(self, steady: MonotonicTime) -> AtomicTime {
   @start.plus(elapsed - max(-reach, min(@gap(), reach)))
 }
 
-fn Course.time(self, steady: MonotonicTime) -> AtomicTime {
-  counted = @counted(steady)
-  if @held_at is some(held) and held.since_1970 > counted.since_1970 { held } else { counted }
-}
+fn Course.time(self, steady: MonotonicTime) -> AtomicTime { @standstill.time(@counted(steady)) }
 
 pub type UpstreamClock {
   address: u32,
@@ -132,14 +131,20 @@ pub fn UpstreamClock.follow(
 
   time = @read(schedule, now).now
   @machine = LocalClock(answer.sent)
-  level = Course { answer, began: now.steady, start: answer.time_at(now.steady), held_at: none }
+  level = Course {
+    answer,
+    began: now.steady,
+    start: answer.time_at(now.steady),
+    standstill: not_held,
+  }
+
   ahead = level.start.since_1970 - time.since_1970
   last = @course else {
-    @course = Course { ..level, held_at: if -ahead <= local_clock.max_hold { time } else { none } }
+    @course = Course { ..level, standstill: Standstill(time, level.start) }
     return :set(ahead)
   }
 
-  kept = Course { ..level, start: last.counted(now.steady), held_at: last.held_at }
+  kept = Course { ..level, start: last.counted(now.steady), standstill: last.standstill }
   @large_gaps = if kept.is_slewed() {
     []
   } else {
@@ -196,7 +201,7 @@ pub fn UpstreamClock.change_list(
     ..course,
     answer: Measurement { ..answer, time: answer.time.plus(answer_shift) },
     start: course.start.plus(shift),
-    held_at: course.held_at.map(held => held.plus(shift)),
+    standstill: course.standstill.plus(shift),
   }
 
   served = schedule.smeared(course.time(now.steady))
@@ -210,7 +215,7 @@ pub fn UpstreamClock.change_list(
 spec fn Course.is_in_range(self, steady: MonotonicTime) -> Bool {
   @start.since_1970.micros().abs() <= 1 << 57
     and @answer.time.since_1970.micros().abs() <= 1 << 57
-    and (@held_at else @start).since_1970.micros().abs() <= 1 << 57
+    and (@standstill.at else @start).since_1970.micros().abs() <= 1 << 57
     and @answer.error.micros().abs() <= 1 << 57
     and @answer.sent.steady <= @began <= steady
     and (steady - @answer.sent.steady).micros() <= 1 << 57
@@ -241,7 +246,7 @@ pub proof fn runs_evenly(clock: UpstreamClock, schedule: Schedule, first: Sample
   require clock.course is some(course)
     and course.is_in_range(next.steady)
     and course.began <= first.steady <= next.steady
-    and clock.read(schedule, first).now != course.held_at
+    and clock.read(schedule, first).now != course.standstill.at
   claim {
     elapsed = (next.steady - first.steady).micros()
     served = clock.read(schedule, next).now.since_1970 - clock.read(schedule, first).now.since_1970
@@ -261,7 +266,7 @@ pub proof fn closes_small_gaps(clock: UpstreamClock, schedule: Schedule, now: Sa
       0
     }
 
-    time == course.held_at
+    time == course.standstill.at
       or left == if gap > 0 { max(gap - closed, 0) } else { min(gap + closed, 0) }
   }
 }

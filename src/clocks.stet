@@ -1,0 +1,19 @@
+// The machine's two clocks: the date, which can jump, and the steady clock, which can't.
+
+// Both of them, read together.
+pub data Sample { date: Moment, steady: MonotonicTime }
+
+pub fn sample() -> Sample { Sample { steady: Clock.monotonic(), date: Clock.now() } }
+
+// In microseconds since 1970.
+pub type Date = Int where -(1 << 62) <= it <= 1 << 62
+
+// What the date would be at `steady`, if it hadn't jumped since this sample.
+pub fn Sample.date_at(self, steady: MonotonicTime) -> Date {
+  @date.micros() + (steady - @steady).micros()
+}
+
+// How many microseconds the date has jumped ahead, which is negative if it has jumped back.
+pub fn Sample.change_since(self, earlier: Sample) -> Int {
+  @date.micros() - earlier.date_at(@steady)
+}
