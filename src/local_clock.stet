@@ -1,15 +1,15 @@
-// Keeps time from this machine's clocks.
+// Keeps time from this machine's clocks, and judges the operator's confirmations of its date.
 //
-// The date repeats a second at a leap, so it only sets an anchor, at the start and at each
-// confirmation. From there the time is counted on the steady clock, which knows nothing of leaps.
+// The time is counted from an anchor, which is set at the start and at each confirmation.
 import tasks
 import ./accuracy { Reading }
 import ./clocks { Sample }
+import ./count { Count }
 import ./date_history { DateHistory }
 import ./lapse
 import ./near_leap
 import ./smear { AtomicTime, Leap, Schedule }
-import ./standstill { Standstill, not_held }
+import ./standstill
 
 // A jump of the date that's this close to a leap's second is taken to be the step for it.
 const step_tolerance = 100ms
@@ -17,7 +17,7 @@ const step_tolerance = 100ms
 pub shared port Machine = LocalClock { read, observe, confirm, change_list }
 
 pub type LocalClock {
-  anchor: Sample,
+  count: Count,
   history: DateHistory,
   started: MonotonicTime,
   left_over: Moment? = none,  // what the file held at the start, which never counts
@@ -25,16 +25,15 @@ pub type LocalClock {
   confirmed: Moment? = none,
   unchecked_jump: Duration = 0s,  // how far the date may have jumped between that and the anchor
   last_seen: Moment? = none,      // the latest confirmation, even if it was ignored
-  standstill: Standstill = not_held,
 }
   claim @unchecked_jump >= 0s
   // A confirmation that's in force was new since the start, and no older than the server when read.
   claim if @confirmed is some(date) {
-    date != @left_over and @anchor.date - date <= @anchor.steady - @started
+    date != @left_over and @count.anchor.date - date <= @count.anchor.steady - @started
   }
 
 pub fn LocalClock.new(now: Sample) -> LocalClock {
-  LocalClock { anchor: now, history: DateHistory(now), started: now.steady }
+  LocalClock { count: Count(now), history: DateHistory(now), started: now.steady }
 }
 
 // Returns none near a leap. A clock that began in the repeated second would take it for the one
@@ -52,7 +51,8 @@ fn LocalClock.start_at(schedule: Schedule, now: Sample) -> LocalClock? {
 // served before a restart, since a leap may have left it behind. Returns none if it's canceled.
 pub fn start(schedule: Schedule, left_over: Moment?) -> LocalClock? {
   claim if result is some(clock) {
-    last LocalClock.start_at(_, _) returned some(started) and clock.anchor == started.anchor
+    last LocalClock.start_at(_, _) returned some(started)
+      and clock.count.anchor == started.count.anchor
   }
 
   claim if result is some(clock) { clock.has_waited() }
@@ -63,7 +63,7 @@ pub fn start(schedule: Schedule, left_over: Moment?) -> LocalClock? {
   clock.started = began
   clock.left_over = left_over
   clock.last_seen = left_over
-  while clock.history.latest.steady - clock.anchor.steady < standstill.longest {
+  while clock.history.latest.steady - clock.count.anchor.steady < standstill.longest {
     if tasks.sleep(100ms) is not :woke { return none }
     clock.observe(schedule, clocks.sample())
   }
@@ -78,12 +78,8 @@ fn start_clear_of_leaps(schedule: Schedule) -> LocalClock? {
   }
 }
 
-fn LocalClock.counted(self, schedule: Schedule, now: Sample) -> AtomicTime {
-  schedule.atomic(@anchor.date).plus(now.steady - @anchor.steady)
-}
-
 pub fn LocalClock.time(self, schedule: Schedule, now: Sample) -> AtomicTime {
-  @standstill.time(@counted(schedule, now))
+  @count.time(schedule, now)
 }
 
 pub fn LocalClock.read(self, schedule: Schedule, now: Sample) -> Reading {
@@ -93,14 +89,17 @@ pub fn LocalClock.read(self, schedule: Schedule, now: Sample) -> Reading {
   // leap, whichever list it was read under. Nor does one that was made or read close to it.
   claim result.touches_listed_leap
     == (@confirmed is some(checked) and any leap in schedule.leaps {
-      checked.micros() - 2_000_000 < leap.midnight.micros() < @anchor.date.micros() + 2_000_000
+      checked.micros() - 2_000_000
+        < leap.midnight.micros()
+        < @count.anchor.date.micros() + 2_000_000
     })
 
   // The error has all that parts the time from the confirmed date, counted on by the steady clock.
   claim if @is_in_range(now) {
-    elapsed = (now.steady - @anchor.steady).micros()
-    held =
-      result.now.since_1970.micros() - schedule.atomic(@anchor.date).since_1970.micros() - elapsed
+    elapsed = (now.steady - @count.anchor.steady).micros()
+    held = result.now.since_1970.micros()
+      - schedule.atomic(@count.anchor.date).since_1970.micros()
+      - elapsed
     doubt = held + @unchecked_jump.micros()
     held >= 0 and min(result.doubt.micros(), 1 << 59) == min(doubt, 1 << 59)
   }
@@ -108,7 +107,7 @@ pub fn LocalClock.read(self, schedule: Schedule, now: Sample) -> Reading {
   // It also has all that the date has jumped since, but for the step for each leap.
   claim if @is_in_range(now) {
     steps = 1_000_000 * @stepped.sum(leap => leap.kind.seconds)
-    excused = result.jump.micros() - moved(@anchor, now) - steps
+    excused = result.jump.micros() - moved(@count.anchor, now) - steps
     excused == 0 or any leap in schedule.leaps {
       @is_step_for(leap, now) and excused == 1_000_000 * leap.kind.seconds
     }
@@ -119,17 +118,17 @@ pub fn LocalClock.read(self, schedule: Schedule, now: Sample) -> Reading {
     now: time,
     confirmed: @confirmed.map(date => schedule.atomic(date)),
     jump: @jump(schedule, now),
-    doubt: time.since_1970 - @counted(schedule, now).since_1970 + @unchecked_jump,
+    doubt: time.since_1970 - @count.counted(schedule, now).since_1970 + @unchecked_jump,
     touches_listed_leap: @confirmed is some(date)
-      and near_leap.touches_listed_leap(schedule, date, @anchor.date),
+      and near_leap.touches_listed_leap(schedule, date, @count.anchor.date),
   }
 }
 
 // Arithmetic on times is clamped, so the claims above are for dates within 4,000 years of 1970.
 spec fn LocalClock.is_in_range(self, now: Sample) -> Bool {
-  @anchor.date.micros().abs() <= 1 << 57
+  @count.anchor.date.micros().abs() <= 1 << 57
     and now.date.micros().abs() <= 1 << 57
-    and 0 <= (now.steady - @anchor.steady).micros() <= 1 << 57
+    and 0 <= (now.steady - @count.anchor.steady).micros() <= 1 << 57
     and @stepped.size <= smear.max_leaps
 }
 
@@ -141,16 +140,16 @@ spec fn moved(from: Sample, to: Sample) -> Int {
 // The leap is due by one of the clocks and has had no step yet, and since the last sample the date
 // has jumped by its second, to within a tenth.
 spec fn LocalClock.is_step_for(self, leap: Leap, now: Sample) -> Bool {
-  until_leap = leap.midnight.micros() - @anchor.date.micros()
-  elapsed = (now.steady - @anchor.steady).micros()
-  -2_000_000 < until_leap < elapsed + max(moved(@anchor, @history.latest), 0) + 2_000_000
+  until_leap = leap.midnight.micros() - @count.anchor.date.micros()
+  elapsed = (now.steady - @count.anchor.steady).micros()
+  -2_000_000 < until_leap < elapsed + max(moved(@count.anchor, @history.latest), 0) + 2_000_000
     and not @stepped.has(leap)
     and (moved(@history.latest, now) + 1_000_000 * leap.kind.seconds).abs() <= 100_000
 }
 
 // What the date would be if nothing had stepped it since the anchor.
 fn LocalClock.expected_date(self, now: Sample) -> Moment {
-  @anchor.date + (now.steady - @anchor.steady)
+  @count.anchor.date + (now.steady - @count.anchor.steady)
 }
 
 // The two clocks part when the date is set, or when the machine sleeps and the steady clock stops.
@@ -167,7 +166,7 @@ fn LocalClock.new_step(self, schedule: Schedule, now: Sample) -> Leap? {
   reached = max(now.date - change * 1us, @expected_date(now))
   schedule.leaps.first_where(
     leap => (change + leap.kind.seconds * 1_000_000).abs() <= step_tolerance.micros()
-      and near_leap.touches(leap, @anchor.date, reached)
+      and near_leap.touches(leap, @count.anchor.date, reached)
       and not @stepped.has(leap)
   )
 }
@@ -218,7 +217,7 @@ pub fn LocalClock.confirm(
   now: Sample,
 ) -> Outcome {
   claim if result.is_accepted {
-    @anchor == now and @confirmed == confirmed and @stepped.is_empty()
+    @count.anchor == now and @confirmed == confirmed and @stepped.is_empty()
   } else {
     identical(self, LocalClock {
       ..old self,
@@ -268,11 +267,10 @@ pub fn LocalClock.confirm(
   if now.date - confirmed > now.steady - @started { return :before_start }
   next = LocalClock {
     ..self,
-    anchor: now,
+    count: @count.anchored_at(schedule, now),
     stepped: [],
     confirmed,
     unchecked_jump,
-    standstill: Standstill(@time(schedule, now), schedule.atomic(now.date)),
   }
 
   // This goes by the time that would be served, since the time so far may be what was wrong.
@@ -295,23 +293,20 @@ pub fn LocalClock.change_list(edit self, schedule: Schedule, next: Schedule, now
 
   // A list is only refused if it would move the time.
   claim if next.leaps == schedule.leaps and next.window == schedule.window { result }
-  claim if not result and @is_in_range(now) and @time(schedule, now) == @counted(schedule, now) {
-    next.smeared(@counted(next, now)) != schedule.smeared(@counted(schedule, now))
+  claim if not result
+      and @is_in_range(now)
+      and @time(schedule, now) == @count.counted(schedule, now) {
+    next.smeared(@count.counted(next, now)) != schedule.smeared(@count.counted(schedule, now))
   }
 
   // A new list is never a confirmation, and never excuses a step for a leap that it doesn't have.
-  claim identical(self, LocalClock { ..old self, standstill: @standstill, stepped: @stepped })
+  claim identical(self, LocalClock { ..old self, count: @count, stepped: @stepped })
+  claim @count.anchor == old @count.anchor
   claim if result {
     @stepped == (old @stepped).filter(leap => next.leaps.has(leap))
   }
 
-  shift = next.atomic(@anchor.date).since_1970 - schedule.atomic(@anchor.date).since_1970
-  carried = LocalClock { ..self, standstill: @standstill.plus(shift) }
-  time = carried.time(next, now)
-  before = schedule.smeared(@time(schedule, now))
-  after = next.smeared(time)
-  if after < before or (after > before and after != next.utc(time)) { return false }
-  self = carried
+  @count = @count.carried_over(schedule, next, now) else return false
   @forget_unlisted_steps(next)
   true
 }
@@ -337,7 +332,7 @@ fn LocalClock.has_missed_leap(self, schedule: Schedule, now: Sample) -> Bool {
 }
 
 fn LocalClock.agrees_with_date(self, schedule: Schedule, now: Sample) -> Bool {
-  (schedule.atomic(now.date).since_1970 - @counted(schedule, now).since_1970).abs() <= 500ms
+  (schedule.atomic(now.date).since_1970 - @count.counted(schedule, now).since_1970).abs() <= 500ms
 }
 
 // Served time doesn't run backward between two samples, whatever the date does between them.
@@ -388,10 +383,10 @@ pub proof fn never_runs_backward_when_restarted(
   next: Sample,
 ) {
   require clock.has_waited(), clock.history.latest.steady <= next.steady
-  require last_reply.since_1970 <= schedule.atomic(clock.anchor.date).since_1970 + 2s
+  require last_reply.since_1970 <= schedule.atomic(clock.count.anchor.date).since_1970 + 2s
   claim schedule.smeared(last_reply) <= schedule.smeared(clock.read(schedule, next).now)
 
   smear.never_runs_backward(schedule, last_reply, clock.time(schedule, next))
 }
 
-spec fn LocalClock.has_waited(self) -> Bool { @history.latest.steady - @anchor.steady >= 2s }
+spec fn LocalClock.has_waited(self) -> Bool { @history.latest.steady - @count.anchor.steady >= 2s }
