@@ -17,3 +17,8 @@ pub fn Sample.date_at(self, steady: MonotonicTime) -> Date {
 pub fn Sample.change_since(self, earlier: Sample) -> Int {
   @date.micros() - earlier.date_at(@steady)
 }
+
+// Stops the server if the steady clock has gone back, since all of its times rest on that one.
+pub fn Sample.check_follows(self, earlier: Sample) {
+  if @steady < earlier.steady { panic("the steady clock never goes back") }
+}

@@ -41,7 +41,7 @@ pub fn DateHistory.new(now: Sample) -> DateHistory {
 pub fn DateHistory.observe(edit self, now: Sample) {
   claim @continues(old self, now)
 
-  if now.steady < @latest.steady { panic("the steady clock never goes back") }
+  now.check_follows(@latest)
   stretch = Stretch { began: @latest, ended: now.steady }
   @latest = now
   @highest = max(@highest, stretch.last_date())

@@ -6,26 +6,25 @@ import ./accuracy { Reading }
 import ./clocks { Sample }
 import ./count { Count }
 import ./date_history { DateHistory }
+import ./jump_meter { JumpMeter }
 import ./lapse
 import ./near_leap
-import ./smear { AtomicTime, Leap, Schedule }
+import ./smear { AtomicTime, Schedule }
 import ./standstill
-
-// A jump of the date that's this close to a leap's second is taken to be the step for it.
-const step_tolerance = 100ms
 
 pub shared port Machine = LocalClock { read, observe, confirm, change_list }
 
 pub type LocalClock {
-  count: Count,
+  pub readonly count: Count,
+  jumps: JumpMeter,
   history: DateHistory,
   started: MonotonicTime,
   left_over: Moment? = none,  // what the file held at the start, which never counts
-  stepped: List<Leap> = [],   // the leaps for which the date has stepped since the anchor
   confirmed: Moment? = none,
   unchecked_jump: Duration = 0s,  // how far the date may have jumped between that and the anchor
   last_seen: Moment? = none,      // the latest confirmation, even if it was ignored
 }
+  claim @jumps.anchor == @count.anchor and @jumps.latest == @history.latest
   claim @unchecked_jump >= 0s
   // A confirmation that's in force was new since the start, and no older than the server when read.
   claim if @confirmed is some(date) {
@@ -33,7 +32,12 @@ pub type LocalClock {
   }
 
 pub fn LocalClock.new(now: Sample) -> LocalClock {
-  LocalClock { count: Count(now), history: DateHistory(now), started: now.steady }
+  LocalClock {
+    count: Count(now),
+    jumps: JumpMeter(now),
+    history: DateHistory(now),
+    started: now.steady,
+  }
 }
 
 // Returns none near a leap. A clock that began in the repeated second would take it for the one
@@ -78,10 +82,6 @@ fn start_clear_of_leaps(schedule: Schedule) -> LocalClock? {
   }
 }
 
-pub fn LocalClock.time(self, schedule: Schedule, now: Sample) -> AtomicTime {
-  @count.time(schedule, now)
-}
-
 pub fn LocalClock.read(self, schedule: Schedule, now: Sample) -> Reading {
   claim result.confirmed == @confirmed.map(date => schedule.atomic(date))
 
@@ -95,7 +95,7 @@ pub fn LocalClock.read(self, schedule: Schedule, now: Sample) -> Reading {
     })
 
   // The error has all that parts the time from the confirmed date, counted on by the steady clock.
-  claim if @is_in_range(now) {
+  claim if @jumps.is_in_range(now) {
     elapsed = (now.steady - @count.anchor.steady).micros()
     held = result.now.since_1970.micros()
       - schedule.atomic(@count.anchor.date).since_1970.micros()
@@ -105,94 +105,27 @@ pub fn LocalClock.read(self, schedule: Schedule, now: Sample) -> Reading {
   }
 
   // It also has all that the date has jumped since, but for the step for each leap.
-  claim if @is_in_range(now) {
-    steps = 1_000_000 * @stepped.sum(leap => leap.kind.seconds)
-    excused = result.jump.micros() - moved(@count.anchor, now) - steps
-    excused == 0 or any leap in schedule.leaps {
-      @is_step_for(leap, now) and excused == 1_000_000 * leap.kind.seconds
-    }
-  }
+  claim @jumps.is_whole_jump(result.jump, schedule, now)
 
-  time = @time(schedule, now)
+  time = @count.time(schedule, now)
   Reading {
     now: time,
     confirmed: @confirmed.map(date => schedule.atomic(date)),
-    jump: @jump(schedule, now),
+    jump: @jumps.jump(schedule, now),
     doubt: time.since_1970 - @count.counted(schedule, now).since_1970 + @unchecked_jump,
     touches_listed_leap: @confirmed is some(date)
       and near_leap.touches_listed_leap(schedule, date, @count.anchor.date),
   }
 }
 
-// Arithmetic on times is clamped, so the claims above are for dates within 4,000 years of 1970.
-spec fn LocalClock.is_in_range(self, now: Sample) -> Bool {
-  @count.anchor.date.micros().abs() <= 1 << 57
-    and now.date.micros().abs() <= 1 << 57
-    and 0 <= (now.steady - @count.anchor.steady).micros() <= 1 << 57
-    and @stepped.size <= smear.max_leaps
-}
-
-// How far the date has moved against the steady clock, in microseconds.
-spec fn moved(from: Sample, to: Sample) -> Int {
-  to.date.micros() - from.date.micros() - (to.steady - from.steady).micros()
-}
-
-// The leap is due by one of the clocks and has had no step yet, and since the last sample the date
-// has jumped by its second, to within a tenth.
-spec fn LocalClock.is_step_for(self, leap: Leap, now: Sample) -> Bool {
-  until_leap = leap.midnight.micros() - @count.anchor.date.micros()
-  elapsed = (now.steady - @count.anchor.steady).micros()
-  -2_000_000 < until_leap < elapsed + max(moved(@count.anchor, @history.latest), 0) + 2_000_000
-    and not @stepped.has(leap)
-    and (moved(@history.latest, now) + 1_000_000 * leap.kind.seconds).abs() <= 100_000
-}
-
-// What the date would be if nothing had stepped it since the anchor.
-fn LocalClock.expected_date(self, now: Sample) -> Moment {
-  @count.anchor.date + (now.steady - @count.anchor.steady)
-}
-
-// The two clocks part when the date is set, or when the machine sleeps and the steady clock stops.
-// Either could be the wrong one, so the gap counts as error, apart from the step for each leap.
-pub fn LocalClock.jump(self, schedule: Schedule, now: Sample) -> Duration {
-  newest = @new_step(schedule, now)?.kind.seconds else 0
-  now.date - @expected_date(now) + (@stepped.sum(leap => leap.kind.seconds) + newest) * 1s
-}
-
-// The leap for which the date has stepped since the last sample. A machine may do that on time,
-// late or never, so a step is known by its size.
-fn LocalClock.new_step(self, schedule: Schedule, now: Sample) -> Leap? {
-  change = now.change_since(@history.latest)
-  reached = max(now.date - change * 1us, @expected_date(now))
-  schedule.leaps.first_where(
-    leap => (change + leap.kind.seconds * 1_000_000).abs() <= step_tolerance.micros()
-      and near_leap.touches(leap, @count.anchor.date, reached)
-      and not @stepped.has(leap)
-  )
-}
-
 // Has to be called every second or so, to learn when the date jumps.
 pub fn LocalClock.observe(edit self, schedule: Schedule, now: Sample) {
-  claim identical(self, LocalClock { ..old self, history: @history, stepped: @stepped })
+  claim identical(self, LocalClock { ..old self, history: @history, jumps: @jumps })
   claim @history.continues(old @history, now)
-  claim @has_only_real_steps(old self, schedule, now)
+  claim @jumps.has_only_real_steps(old @jumps, schedule, now)
 
-  if @new_step(schedule, now) is some(leap) { @stepped.push(leap) }
+  @jumps.observe(schedule, now)
   @history.observe(now)
-}
-
-// Whether this has the steps that `before` had, and at most the one that `now` shows.
-spec fn LocalClock.has_only_real_steps(
-  self,
-  before: LocalClock,
-  schedule: Schedule,
-  now: Sample,
-) -> Bool {
-  if before.is_in_range(now) {
-    @stepped == before.stepped or any leap in schedule.leaps {
-      before.is_step_for(leap, now) and @stepped == before.stepped + [leap]
-    }
-  }
 }
 
 pub table Outcome       | is_accepted: Bool {
@@ -217,14 +150,14 @@ pub fn LocalClock.confirm(
   now: Sample,
 ) -> Outcome {
   claim if result.is_accepted {
-    @count.anchor == now and @confirmed == confirmed and @stepped.is_empty()
+    @count.anchor == now and @confirmed == confirmed and @jumps.stepped.is_empty()
   } else {
     identical(self, LocalClock {
       ..old self,
       history: @history,
-      stepped: @stepped,
+      jumps: @jumps,
       last_seen: @last_seen,
-    }) and @has_only_real_steps(old self, schedule, now)
+    }) and @jumps.has_only_real_steps(old @jumps, schedule, now)
   }
 
   claim @started == old @started and @left_over == old @left_over
@@ -247,7 +180,7 @@ pub fn LocalClock.confirm(
   }
 
   // Time only goes back for a date that's further behind than a leap could have left it.
-  claim (old self).time(schedule, now).since_1970 <= @time(schedule, now).since_1970
+  claim (old @count).time(schedule, now).since_1970 <= @count.time(schedule, now).since_1970
     or is_set_back(old self, schedule, now)
 
   // Reading the file again says nothing new about a date that may have been changed since.
@@ -268,7 +201,7 @@ pub fn LocalClock.confirm(
   next = LocalClock {
     ..self,
     count: @count.anchored_at(schedule, now),
-    stepped: [],
+    jumps: JumpMeter(now),
     confirmed,
     unchecked_jump,
   }
@@ -294,30 +227,26 @@ pub fn LocalClock.change_list(edit self, schedule: Schedule, next: Schedule, now
   // A list is only refused if it would move the time.
   claim if next.leaps == schedule.leaps and next.window == schedule.window { result }
   claim if not result
-      and @is_in_range(now)
-      and @time(schedule, now) == @count.counted(schedule, now) {
+      and @jumps.is_in_range(now)
+      and @count.time(schedule, now) == @count.counted(schedule, now) {
     next.smeared(@count.counted(next, now)) != schedule.smeared(@count.counted(schedule, now))
   }
 
   // A new list is never a confirmation, and never excuses a step for a leap that it doesn't have.
-  claim identical(self, LocalClock { ..old self, count: @count, stepped: @stepped })
+  claim identical(self, LocalClock { ..old self, count: @count, jumps: @jumps })
   claim @count.anchor == old @count.anchor
   claim if result {
-    @stepped == (old @stepped).filter(leap => next.leaps.has(leap))
+    @jumps.stepped == (old @jumps.stepped).filter(leap => next.leaps.has(leap))
   }
 
   @count = @count.carried_over(schedule, next, now) else return false
-  @forget_unlisted_steps(next)
+  @jumps.forget_unlisted_steps(next)
   true
 }
 
-// A step of the date for a leap that's no longer listed is a jump like any other.
-pub fn LocalClock.forget_unlisted_steps(edit self, schedule: Schedule) {
-  @stepped.retain(leap => schedule.leaps.has(leap))
-}
-
 spec fn is_set_back(clock: LocalClock, schedule: Schedule, now: Sample) -> Bool {
-  clock.time(schedule, now).since_1970.micros() - schedule.atomic(now.date).since_1970.micros()
+  clock.count.time(schedule, now).since_1970.micros()
+      - schedule.atomic(now.date).since_1970.micros()
     > 2_000_000
 }
 
@@ -327,7 +256,7 @@ spec fn is_set_back(clock: LocalClock, schedule: Schedule, now: Sample) -> Bool 
 fn LocalClock.has_missed_leap(self, schedule: Schedule, now: Sample) -> Bool {
   if schedule.waiting is some(next) and @agrees_with_date(next.value, now) { return false }
   @confirmed is not none
-    and @jump(schedule, now).abs() < 500ms
+    and @jumps.jump(schedule, now).abs() < 500ms
     and not @agrees_with_date(schedule, now)
 }
 
@@ -346,7 +275,11 @@ pub proof fn never_runs_backward(
   claim schedule.smeared(clock.read(schedule, first).now)
     <= schedule.smeared(clock.read(schedule, next).now)
 
-  smear.never_runs_backward(schedule, clock.time(schedule, first), clock.time(schedule, next))
+  smear.never_runs_backward(
+    schedule,
+    clock.count.time(schedule, first),
+    clock.count.time(schedule, next),
+  )
 }
 
 // Nor does it run backward across a confirmation, unless that's of a date over two seconds behind.
@@ -386,7 +319,7 @@ pub proof fn never_runs_backward_when_restarted(
   require last_reply.since_1970 <= schedule.atomic(clock.count.anchor.date).since_1970 + 2s
   claim schedule.smeared(last_reply) <= schedule.smeared(clock.read(schedule, next).now)
 
-  smear.never_runs_backward(schedule, last_reply, clock.time(schedule, next))
+  smear.never_runs_backward(schedule, last_reply, clock.count.time(schedule, next))
 }
 
 spec fn LocalClock.has_waited(self) -> Bool { @history.latest.steady - @count.anchor.steady >= 2s }

@@ -1,10 +1,7 @@
 import ./client { utc }
+import ./clocks { sample_at }
 import ./sample_lists { end_of_2016 }
 import ./smear { Kind }
-
-fn sample_at(date: Str, uptime: Duration) -> Sample {
-  Sample { date: utc(date), steady: MonotonicTime.distant_past() + uptime }
-}
 
 fn Sample.plus(self, elapsed: Duration) -> Sample {
   Sample { date: @date + elapsed, steady: @steady + elapsed }
@@ -47,26 +44,6 @@ test "confirming through a leap never turns the time back" {
   }
 }
 
-test "a leap excuses only a step of about a second in its own direction, and once it's due" {
-  (kind, elapsed, step, jump) = each(
-    (Kind.inserted, 30s, -1s, -1s),
-    (Kind.inserted, 60s, -1s, 0s),
-    (Kind.inserted, 90s, 0s, 0s),
-    (Kind.inserted, 90s, -900ms, 100ms),
-    (Kind.inserted, 90s, -899ms, -899ms),
-    (Kind.inserted, 90s, -1100ms, -100ms),
-    (Kind.inserted, 90s, -1101ms, -1101ms),
-    (Kind.inserted, 90s, -3s, -3s),
-    (Kind.inserted, 90s, 1s, 1s),
-    (Kind.deleted, 59s, 1s, 0s),
-    (Kind.deleted, 90s, -1s, -1s),
-  )
-  schedule = end_of_2016(kind)
-  start = sample_at("2016-12-31T23:59:00Z", 0s)
-  now = Sample { date: start.date + elapsed + step, steady: start.steady + elapsed }
-  expect LocalClock(start).read(schedule, now).jump == jump
-}
-
 test "a leap excuses one step, and none once the date has been confirmed after it" {
   schedule = end_of_2016(:inserted)
   var clock = LocalClock(sample_at("2016-12-31T23:59:00Z", 0s))
@@ -76,18 +53,6 @@ test "a leap excuses one step, and none once the date has been confirmed after i
   expect clock.confirm(schedule, now.date, now) == :accepted
   expect clock.read(schedule, now).jump == 0s
   expect clock.read(schedule, sample_at("2017-01-01T00:01:08Z", 130s)).jump == -1s
-}
-
-test "after a sleep, a leap is due by the date that was shown before its step" {
-  schedule = end_of_2016(:inserted)
-  var clock = LocalClock(sample_at("2016-12-31T23:59:50Z", 0s))
-  clock.observe(schedule, sample_at("2016-12-31T23:59:59Z", 0s))
-  expect clock.read(schedule, sample_at("2016-12-31T23:59:58Z", 0s)).jump == 9s
-}
-
-test "a leap from before the anchor excuses nothing" {
-  clock = LocalClock(sample_at("2017-01-01T00:01:00Z", 0s))
-  expect clock.read(end_of_2016(:inserted), sample_at("2017-01-01T00:01:09Z", 10s)).jump == -1s
 }
 
 // Here the machine only steps its date some time after the leap, as one that wasn't warned does.

@@ -64,8 +64,8 @@ fn keep_local_clock(options: Options, file: Path) {
 
 fn serve_upstream(options: Options, peer: settings.Peer) {
   reference_id = command_line.upstream_address(peer)
-  machine = start_clock(none) else return
-  with Followed = UpstreamClock(reference_id, machine), Lapses = LapseLog() {
+  clock = start_clock(none) else return
+  with Followed = UpstreamClock(reference_id, clock.count.anchor), Lapses = LapseLog() {
     serve(
       options.listen,
       () => Followed.read(InForce.service().schedule, clocks.sample()),

@@ -4,8 +4,9 @@
 // last good answer. The gap between the two is in the error until it has been closed.
 import ./accuracy { Policy, Reading, Upstream }
 import ./clocks { Sample }
+import ./count { Count }
 import ./exchange { Measurement }
-import ./local_clock { LocalClock }
+import ./jump_meter { JumpMeter }
 import ./near_leap
 import ./smear { AtomicTime, Schedule }
 import ./standstill { Standstill, not_held }
@@ -43,36 +44,57 @@ fn Course.counted(self, steady: MonotonicTime) -> AtomicTime {
 
 fn Course.time(self, steady: MonotonicTime) -> AtomicTime { @standstill.time(@counted(steady)) }
 
+// The same course under `next`. Returns none if that would move the time.
+fn Course.carried_over(self, schedule: Schedule, next: Schedule, now: Sample) -> Course? {
+  // After a sleep, a leap may lie between the count and the answer, so each has its own shift.
+  shift = schedule.shift_to(next, @start)
+  answer_shift = next.atomic(@answer.date).since_1970 - schedule.atomic(@answer.date).since_1970
+  carried = Course {
+    ..self,
+    answer: Measurement { ..@answer, time: @answer.time.plus(answer_shift) },
+    start: @start.plus(shift),
+    standstill: @standstill.plus(shift),
+  }
+
+  if next.smeared(carried.time(now.steady)) != schedule.smeared(@time(now.steady)) { return none }
+  carried
+}
+
+// The time is counted from the machine's date, until the first good answer sets it.
+type Timekeeper = unset(Count) | set(Course)
+
 pub type UpstreamClock {
   address: u32,
-  // This is never confirmed. It keeps the time until the first good answer, and from then on it
-  // only measures the jumps of the date, since the request that got the last one.
-  machine: LocalClock,
-  course: Course? = none,
+  keeper: Timekeeper,
+  jumps: JumpMeter,                 // since the request that got the last good answer
   large_gaps: List<Duration> = [],  // those of the latest answers, since a small gap or a step
 }
 
-pub fn UpstreamClock.new(address: u32, take machine: LocalClock) -> UpstreamClock {
-  UpstreamClock { address, machine }
+pub fn UpstreamClock.new(address: u32, anchor: Sample) -> UpstreamClock {
+  UpstreamClock { address, keeper: :unset(Count(anchor)), jumps: JumpMeter(anchor) }
 }
 
 pub fn UpstreamClock.read(self, schedule: Schedule, now: Sample) -> Reading {
-  claim result.confirmed == @course.map(course => course.answer.time)
+  claim result.confirmed == if @keeper is :set(course) { some(course.answer.time) } else { none }
 
   // An answer from close to a leap doesn't count under a list that has it, whenever that list came.
   claim result.touches_listed_leap
-    == (@course is some(course) and any leap in schedule.leaps {
+    == (@keeper is :set(course) and any leap in schedule.leaps {
       (leap.midnight.micros() - course.answer.date.micros()).abs() < 2_000_000
     })
 
-  course = @course else return Reading { now: @machine.time(schedule, now), confirmed: none }
+  course = match @keeper {
+    :unset(count) => return Reading { now: count.time(schedule, now), confirmed: none }
+    :set(course) => course
+  }
+
   date = course.answer.date
   time = course.time(now.steady)
   gap = time.since_1970 - course.answer.time_at(now.steady).since_1970
   Reading {
     now: time,
     confirmed: course.answer.time,
-    jump: @machine.jump(schedule, now),
+    jump: @jumps.jump(schedule, now),
     doubt: course.answer.error + gap.abs(),
     upstream: Upstream {
       address: @address,
@@ -86,7 +108,7 @@ pub fn UpstreamClock.read(self, schedule: Schedule, now: Sample) -> Reading {
 
 // Has to be called every second or so, to learn when the date steps for a leap.
 pub fn UpstreamClock.observe(edit self, schedule: Schedule, now: Sample) {
-  @machine.observe(schedule, now)
+  @jumps.observe(schedule, now)
 }
 
 // What an answer did to the time. A duration is how far ahead the upstream was.
@@ -100,8 +122,8 @@ pub fn UpstreamClock.follow(
   now: Sample,
 ) -> Change {
   claim never panics
-  claim @course is some(course) and course.answer == answer and course.began == now.steady
-  claim (result is :set(_)) == (old @course is none)
+  claim @keeper is :set(course) and course.answer == answer and course.began == now.steady
+  claim (result is :set(_)) == (old @keeper is :unset(_))
 
   // Once the time is set, an answer only moves it if the caller is told of a step.
   claim if result is :kept {
@@ -116,7 +138,7 @@ pub fn UpstreamClock.follow(
   }
 
   // A step takes three answers in a row whose gaps are large and agree, and goes to the third.
-  claim if (old @course) is some(last) {
+  claim if (old @keeper) is :set(last) {
     gap = last.counted(now.steady).since_1970 - answer.time_at(now.steady).since_1970
     gaps = (old @large_gaps).last_items(2) + [gap]
     is_step = gap.abs() > 2s and gaps.size == 3 and every one in gaps {
@@ -130,7 +152,7 @@ pub fn UpstreamClock.follow(
   claim if result is :stepped(_) { @read(schedule, now).now == answer.time_at(now.steady) }
 
   time = @read(schedule, now).now
-  @machine = LocalClock(answer.sent)
+  @jumps = JumpMeter(answer.sent)
   level = Course {
     answer,
     began: now.steady,
@@ -139,8 +161,8 @@ pub fn UpstreamClock.follow(
   }
 
   ahead = level.start.since_1970 - time.since_1970
-  last = @course else {
-    @course = Course { ..level, standstill: Standstill(time, level.start) }
+  :set(last) = @keeper else {
+    @keeper = :set(Course { ..level, standstill: Standstill(time, level.start) })
     return :set(ahead)
   }
 
@@ -152,12 +174,12 @@ pub fn UpstreamClock.follow(
   }
 
   if @large_gaps.size == answers_to_step and agree(@large_gaps) {
-    @course = level
+    @keeper = :set(level)
     @large_gaps = []
     return :stepped(ahead)
   }
 
-  @course = kept
+  @keeper = :set(kept)
   :kept
 }
 
@@ -166,7 +188,7 @@ fn agree(gaps: [Duration]) -> Bool {
 }
 
 // Carries the clock over from `schedule` to `next`. Returns false if that would move a time that an
-// answer has set, or before then, if the local clock would refuse.
+// answer has set, or before then, if the count would refuse.
 pub fn UpstreamClock.change_list(
   edit self,
   schedule: Schedule,
@@ -179,35 +201,24 @@ pub fn UpstreamClock.change_list(
   claim if result {
     before = schedule.smeared((old self).read(schedule, now).now)
     after = next.smeared(@read(next, now).now)
-    if @course is none { after >= before } else { after == before }
+    if @keeper is :unset(_) { after >= before } else { after == before }
   }
 
   claim if next.leaps == schedule.leaps and next.window == schedule.window { result }
 
   // It's never a confirmation: the last answer keeps its age and its error.
-  claim (@course is none) == (old @course is none) and @large_gaps == old @large_gaps
-  claim if @course is some(kept) and (old @course) is some(last) {
+  claim (@keeper is :unset(_)) == (old @keeper is :unset(_)) and @large_gaps == old @large_gaps
+  claim if @keeper is :set(kept) and (old @keeper) is :set(last) {
     kept.began == last.began
       and kept.answer == Measurement { ..last.answer, time: kept.answer.time }
   }
 
-  course = @course else return @machine.change_list(schedule, next, now)
-
-  // After a sleep, a leap may lie between the count and the answer, so each has its own shift.
-  shift = schedule.shift_to(next, course.start)
-  answer = course.answer
-  answer_shift = next.atomic(answer.date).since_1970 - schedule.atomic(answer.date).since_1970
-  carried = Course {
-    ..course,
-    answer: Measurement { ..answer, time: answer.time.plus(answer_shift) },
-    start: course.start.plus(shift),
-    standstill: course.standstill.plus(shift),
+  @keeper = match @keeper {
+    :unset(count) => :unset(count.carried_over(schedule, next, now) else return false)
+    :set(course) => :set(course.carried_over(schedule, next, now) else return false)
   }
 
-  served = schedule.smeared(course.time(now.steady))
-  if next.smeared(carried.time(now.steady)) != served { return false }
-  @course = carried
-  @machine.forget_unlisted_steps(next)
+  @jumps.forget_unlisted_steps(next)
   true
 }
 
@@ -229,7 +240,7 @@ pub proof fn never_runs_backward(
   next: Sample,
 ) {
   require first.steady <= next.steady
-  require if clock.course is some(course) { course.began <= first.steady }
+  require if clock.keeper is :set(course) { course.began <= first.steady }
   claim schedule.smeared(clock.read(schedule, first).now)
     <= schedule.smeared(clock.read(schedule, next).now)
 
@@ -243,7 +254,7 @@ pub proof fn never_runs_backward(
 // Once it's moving, it neither jumps nor stops: it keeps within 500 microseconds a second of the
 // steady clock.
 pub proof fn runs_evenly(clock: UpstreamClock, schedule: Schedule, first: Sample, next: Sample) {
-  require clock.course is some(course)
+  require clock.keeper is :set(course)
     and course.is_in_range(next.steady)
     and course.began <= first.steady <= next.steady
     and clock.read(schedule, first).now != course.standstill.at
@@ -256,7 +267,7 @@ pub proof fn runs_evenly(clock: UpstreamClock, schedule: Schedule, first: Sample
 
 // A gap of up to two seconds shrinks at just that rate until it's gone, and a larger one stays.
 pub proof fn closes_small_gaps(clock: UpstreamClock, schedule: Schedule, now: Sample) {
-  claim if clock.course is some(course) and course.is_in_range(now.steady) {
+  claim if clock.keeper is :set(course) and course.is_in_range(now.steady) {
     time = clock.read(schedule, now).now
     gap = course.gap().micros()
     left = (time.since_1970 - course.answer.time_at(now.steady).since_1970).micros()
@@ -283,7 +294,7 @@ pub proof fn is_within_its_error(
   answered: Int,
   truth: Int,
 ) {
-  claim if clock.course is some(course)
+  claim if clock.keeper is :set(course)
       and course.is_in_range(now.steady)
       and course.answer.is_true_of(asked, answered) {
     since_asked = (now.steady - course.answer.sent.steady).micros()
