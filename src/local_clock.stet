@@ -1,7 +1,6 @@
 // Keeps time from this machine's clocks, and judges the operator's confirmations of its date.
 //
 // The time is counted from an anchor, which is set at the start and at each confirmation.
-import tasks
 import ./accuracy { Reading }
 import ./clocks { Sample }
 import ./count { Count }
@@ -10,19 +9,19 @@ import ./jump_meter { JumpMeter }
 import ./lapse
 import ./near_leap
 import ./smear { AtomicTime, Schedule }
-import ./standstill
+import ./startup { Start }
 
 pub shared port Machine = LocalClock { read, observe, confirm, change_list }
 
 pub type LocalClock {
-  pub readonly count: Count,
+  count: Count,
   jumps: JumpMeter,
   history: DateHistory,
   started: MonotonicTime,
-  left_over: Moment? = none,  // what the file held at the start, which never counts
+  left_over: Moment?,  // what the file held at the start, which never counts
   confirmed: Moment? = none,
   unchecked_jump: Duration = 0s,  // how far the date may have jumped between that and the anchor
-  last_seen: Moment? = none,      // the latest confirmation, even if it was ignored
+  last_seen: Moment?,             // the latest confirmation, even if it was ignored
 }
   claim @jumps.anchor == @count.anchor and @jumps.latest == @history.latest
   claim @unchecked_jump >= 0s
@@ -31,54 +30,17 @@ pub type LocalClock {
     date != @left_over and @count.anchor.date - date <= @count.anchor.steady - @started
   }
 
-pub fn LocalClock.new(now: Sample) -> LocalClock {
+pub fn LocalClock.new(start: Start, left_over: Moment?) -> LocalClock {
+  claim result.confirmed is none and result.left_over == left_over
+  claim result.count.anchor == start.anchor and result.has_waited() == start.has_waited()
+
   LocalClock {
-    count: Count(now),
-    jumps: JumpMeter(now),
-    history: DateHistory(now),
-    started: now.steady,
-  }
-}
-
-// Returns none near a leap. A clock that began in the repeated second would take it for the one
-// before, and be a second behind.
-fn LocalClock.start_at(schedule: Schedule, now: Sample) -> LocalClock? {
-  claim (result is not none) == every leap in schedule.leaps {
-    (now.date.micros() - leap.midnight.micros()).abs() >= 2_000_000
-  }
-
-  if near_leap.touches_listed_leap(schedule, now.date, now.date) { return none }
-  LocalClock(now)
-}
-
-// Waits until the date tells which second it is, and then until it has passed any time that was
-// served before a restart, since a leap may have left it behind. Returns none if it's canceled.
-pub fn start(schedule: Schedule, left_over: Moment?) -> LocalClock? {
-  claim if result is some(clock) {
-    last LocalClock.start_at(_, _) returned some(started)
-      and clock.count.anchor == started.count.anchor
-  }
-
-  claim if result is some(clock) { clock.has_waited() }
-  claim if result is some(clock) { clock.confirmed is none and clock.left_over == left_over }
-
-  began = Clock.monotonic()
-  var clock = try start_clear_of_leaps(schedule)
-  clock.started = began
-  clock.left_over = left_over
-  clock.last_seen = left_over
-  while clock.history.latest.steady - clock.count.anchor.steady < standstill.longest {
-    if tasks.sleep(100ms) is not :woke { return none }
-    clock.observe(schedule, clocks.sample())
-  }
-
-  clock
-}
-
-fn start_clear_of_leaps(schedule: Schedule) -> LocalClock? {
-  loop {
-    if LocalClock.start_at(schedule, clocks.sample()) is some(clock) { return clock }
-    if tasks.sleep(100ms) is not :woke { return none }
+    count: Count(start.anchor),
+    jumps: start.jumps,
+    history: start.history,
+    started: start.began,
+    left_over,
+    last_seen: left_over,
   }
 }
 

@@ -3,6 +3,8 @@ import ./clocks { sample_at }
 import ./sample_lists { end_of_2016 }
 import ./smear { Kind }
 
+fn started_at(now: Sample) -> LocalClock { LocalClock(Start(now.steady, now), left_over: none) }
+
 fn Sample.plus(self, elapsed: Duration) -> Sample {
   Sample { date: @date + elapsed, steady: @steady + elapsed }
 }
@@ -17,13 +19,13 @@ test "a confirmation counts only if it's past, and no leap has come near it or s
     ("2017-01-01T00:00:01Z", "2017-01-01T01:00:00Z", Outcome.touches_listed_leap),
     ("2017-01-01T00:00:02Z", "2017-01-01T01:00:00Z", Outcome.accepted),
   )
-  var clock = LocalClock(sample_at(now, 3h).plus(-3h))
+  var clock = started_at(sample_at(now, 3h).plus(-3h))
   expect clock.confirm(end_of_2016(:inserted), utc(confirmed), sample_at(now, 3h)) == outcome
 }
 
 test "a confirmation may be as old as the server, and no older" {
   (age, outcome) = each((10m, Outcome.accepted), (10m + 1us, Outcome.before_start))
-  var clock = LocalClock(sample_at("2020-06-01T00:00:00Z", 0s))
+  var clock = started_at(sample_at("2020-06-01T00:00:00Z", 0s))
   now = sample_at("2020-06-01T00:10:00Z", 10m)
   expect clock.confirm(end_of_2016(:inserted), now.date - age, now) == outcome
 }
@@ -32,7 +34,7 @@ test "a confirmation may be as old as the server, and no older" {
 test "confirming through a leap never turns the time back" {
   schedule = end_of_2016(:inserted)
   start = sample_at("2016-12-31T23:59:50Z", 0s)
-  var clock = LocalClock(start), previous = 0
+  var clock = started_at(start), previous = 0
   for tenths in 0..200 {
     elapsed = tenths * 100ms
     date = start.date + elapsed - if elapsed >= 10s { 1s } else { 0s }
@@ -46,7 +48,7 @@ test "confirming through a leap never turns the time back" {
 
 test "a leap excuses one step, and none once the date has been confirmed after it" {
   schedule = end_of_2016(:inserted)
-  var clock = LocalClock(sample_at("2016-12-31T23:59:00Z", 0s))
+  var clock = started_at(sample_at("2016-12-31T23:59:00Z", 0s))
   clock.observe(schedule, sample_at("2016-12-31T23:59:59Z", 60s))
   expect clock.read(schedule, sample_at("2017-01-01T00:00:08Z", 70s)).jump == -1s
   now = sample_at("2017-01-01T00:00:59Z", 120s)
@@ -59,7 +61,7 @@ test "a leap excuses one step, and none once the date has been confirmed after i
 test "confirming a date that missed the leap never turns the time back" {
   schedule = end_of_2016(:inserted)
   start = sample_at("2016-12-31T23:59:50Z", 0s)
-  var clock = LocalClock(start)
+  var clock = started_at(start)
   for seconds in 0..60 {
     elapsed = seconds * 1s
     date = start.date + elapsed - if elapsed >= 40s { 1s } else { 0s }
@@ -87,7 +89,7 @@ test "a date has missed a leap if it's within half a second of having run straig
   )
   schedule = end_of_2016(kind)
   start = sample_at("2016-12-31T23:00:00Z", 0s)
-  var clock = LocalClock(start)
+  var clock = started_at(start)
   expect clock.confirm(schedule, start.date, start) == :accepted
   now = Sample { date: start.date + 3h + step * each(1, -1), steady: start.steady + 3h }
   clock.observe(schedule, now.plus(-1m))
@@ -97,7 +99,7 @@ test "a date has missed a leap if it's within half a second of having run straig
 test "a date that ran straight through has only missed the leap if a list that waits has one too" {
   (listed, waiting) = (each(Kind.all), each<Kind?>(none, some(:inserted), some(:deleted)))
   start = sample_at("2016-12-31T23:00:00Z", 0s)
-  var clock = LocalClock(start)
+  var clock = started_at(start)
   expect clock.confirm(end_of_2016(listed), start.date, start) == :accepted
   schedule = end_of_2016(listed).with_waiting(Frozen.of(end_of_2016(waiting)))
   now = start.plus(3h)
@@ -114,7 +116,7 @@ test "once the date has stepped for a leap, it can be confirmed however it was c
 ) {
   schedule = end_of_2016(kind)
   var now = sample_at("2016-12-31T23:58:00Z", 0s)
-  var clock = LocalClock(now)
+  var clock = started_at(now)
   expect clock.confirm(schedule, now.date, now) == :accepted
   for jump in [before * 1ms, -kind.seconds * 1s, after * 1ms, 0s] {
     now = now.plus(1m)
@@ -130,7 +132,7 @@ test "a late step for a leap never turns the time back, even if the date was als
   schedule = end_of_2016(:inserted)
   start = sample_at("2016-12-31T23:00:00Z", 0s)
   set_by = each(200ms, -200ms, 700ms, -700ms, 5s, 1h)
-  var clock = LocalClock(start), previous = 0
+  var clock = started_at(start), previous = 0
   expect clock.confirm(schedule, start.date, start) == :accepted
   for tenths in 0..200 {
     elapsed = 2h + tenths * 100ms
@@ -149,7 +151,7 @@ test "time stands still for a date that's up to two seconds behind, and follows 
     each((1us, 1us), (200ms, 200ms), (1s, 1s), (2s, 2s), (2s + 1us, 0s), (-1s, 0s))
   schedule = end_of_2016(:inserted)
   start = sample_at("2020-06-01T00:00:00Z", 0s)
-  var clock = LocalClock(start)
+  var clock = started_at(start)
   expect clock.confirm(schedule, start.date, start) == :accepted
   now = Sample { date: start.date + 1m - behind, steady: start.steady + 1m }
   clock.observe(schedule, now.plus(-30s))
@@ -164,7 +166,7 @@ test "time stands still for a date that's up to two seconds behind, and follows 
 test "a confirmation from before a jump leaves it unserved, and in the error" {
   schedule = end_of_2016(:inserted)
   start = sample_at("2020-06-01T00:00:00Z", 0s)
-  var clock = LocalClock(start)
+  var clock = started_at(start)
   expect clock.confirm(schedule, start.date, start) == :accepted
   now = sample_at("2020-06-01T01:10:00Z", 10m)
   confirmed = each("2020-05-31T23:59:00Z", "2020-06-01T00:09:00Z")
@@ -177,7 +179,7 @@ test "a confirmation from before a jump leaves it unserved, and in the error" {
 }
 
 test "a server that started in the repeated second can be confirmed, and moves forward" {
-  var clock = LocalClock(sample_at("2016-12-31T23:59:59.5Z", 0s))
+  var clock = started_at(sample_at("2016-12-31T23:59:59.5Z", 0s))
   now = sample_at("2017-01-01T00:00:09.5Z", 10s)
   unconfirmed = clock.read(end_of_2016(:inserted), now).now
   expect clock.confirm(end_of_2016(:inserted), now.date, now) == :accepted
@@ -212,7 +214,7 @@ test "whatever is done to the date, the time is within its error of the truth" (
   schedule = end_of_2016(:inserted)
   start = sample_at("2016-12-31T23:59:40Z", 0s)
   var now = Sample { ..start, date: start.date - first_mistake.size }
-  var clock = LocalClock(now), notes = List<Sample>()
+  var clock = started_at(now), notes = List<Sample>()
   var previous = clock.read(schedule, now).now.since_1970
   for step in steps {
     elapsed = now.steady - start.steady
@@ -259,7 +261,7 @@ test "each sleep is in the error, and the step for a leap never is" (
 ) {
   schedule = end_of_2016(kind)
   var now = sample_at("2016-12-31T23:59:50Z", 0s)
-  var clock = LocalClock(now), slept = 0s, has_stepped = false
+  var clock = started_at(now), slept = 0s, has_stepped = false
   expect clock.confirm(schedule, now.date, now) == :accepted
   for event in events {
     match event {
@@ -286,7 +288,7 @@ test "a clock that ran ahead to a possible leap can be set back and confirmed, u
     ("2026-12-31T23:59:57Z", Outcome.touches_possible_leap),
   )
   schedule = Schedule([], 2, utc("2026-06-28T00:00:00Z"))
-  var clock = LocalClock(sample_at("2026-12-31T23:58:58Z", 0s))
+  var clock = started_at(sample_at("2026-12-31T23:58:58Z", 0s))
   now = sample_at(date, 1m)
   clock.observe(schedule, now.plus(-30s))
   expect clock.confirm(schedule, now.date, now) == outcome
@@ -302,7 +304,7 @@ test "a new list may only move the time forward, and to plain UTC" {
   )
   start = sample_at("2016-12-31T23:00:00Z", 0s)
   for index, elapsed in [30m, 45m, 2h] {
-    var clock = LocalClock(start)
+    var clock = started_at(start)
     expect clock.change_list(end_of_2016(listed), end_of_2016(next), start.plus(elapsed))
       == is_taken[index]
   }
@@ -311,7 +313,7 @@ test "a new list may only move the time forward, and to plain UTC" {
 test "time that stands still keeps to its course under a list with other past leaps" {
   schedule = end_of_2016(each<Kind?>(none, some(:inserted), some(:deleted)))
   next = end_of_2016(each<Kind?>(none, some(:inserted), some(:deleted)))
-  var clock = LocalClock(sample_at("2020-06-01T00:00:00Z", 0s))
+  var clock = started_at(sample_at("2020-06-01T00:00:00Z", 0s))
   now = sample_at("2020-06-01T00:00:59Z", 1m)
   clock.observe(schedule, now.plus(-30s))
   expect clock.confirm(schedule, now.date, now) == :accepted
@@ -325,7 +327,7 @@ test "time that stands still keeps to its course under a list with other past le
 
 test "a step of the date is only excused while its leap is listed" {
   (kind, jump) = each<(Kind?, Duration)>((some(:inserted), 0s), (none, -1s))
-  var clock = LocalClock(sample_at("2016-12-31T23:59:00Z", 0s))
+  var clock = started_at(sample_at("2016-12-31T23:59:00Z", 0s))
   now = sample_at("2017-01-01T00:00:59Z", 2m)
   clock.observe(end_of_2016(:inserted), now)
   expect clock.change_list(end_of_2016(:inserted), end_of_2016(kind), now)

@@ -19,6 +19,7 @@ import ./local_clock { LocalClock, Machine }
 import ./local_watch
 import ./options as command_line { Options }
 import ./server
+import ./startup { Start }
 import ./upstream
 import ./upstream_clock { Followed, UpstreamClock }
 
@@ -46,8 +47,8 @@ fn serve_script(options: Options, file: Path) {
 fn serve_local_clock(options: Options, file: Path) {
   left_over = confirmation.read(file) catch e { fail config.exit_error(2, "{e}") }
   Log.line("a new confirmation is needed: unsynchronized until a time is written to {file}")
-  clock = start_clock(left_over) else return
-  with Machine = take clock, Lapses = LapseLog() {
+  start = wait_to_start() else return
+  with Machine = LocalClock(start, left_over), Lapses = LapseLog() {
     tasks.cancel_when(
       () => serve(options.listen, () => Machine.read(InForce.service().schedule, clocks.sample())),
       () => keep_local_clock(options, file),
@@ -64,8 +65,8 @@ fn keep_local_clock(options: Options, file: Path) {
 
 fn serve_upstream(options: Options, peer: settings.Peer) {
   reference_id = command_line.upstream_address(peer)
-  clock = start_clock(none) else return
-  with Followed = UpstreamClock(reference_id, clock.count.anchor), Lapses = LapseLog() {
+  start = wait_to_start() else return
+  with Followed = UpstreamClock(reference_id, start), Lapses = LapseLog() {
     serve(
       options.listen,
       () => Followed.read(InForce.service().schedule, clocks.sample()),
@@ -82,9 +83,9 @@ fn follow_upstream(options: Options, peer: settings.Peer) {
 }
 
 // Returns none if the server is told to stop while it waits.
-fn start_clock(left_over: Moment?) -> LocalClock? {
+fn wait_to_start() -> Start? {
   _ = Reload.wait(-1)  // This returns at once, and from then on a SIGHUP doesn't end the server.
-  tasks.cancel_when(() => local_clock.start(InForce.service().schedule, left_over), wait_for_term)
+  tasks.cancel_when(() => startup.wait(InForce.service().schedule), wait_for_term)
 }
 
 // `until` starts once the server listens, and returns when it's time to stop.

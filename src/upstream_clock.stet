@@ -10,6 +10,7 @@ import ./jump_meter { JumpMeter }
 import ./near_leap
 import ./smear { AtomicTime, Schedule }
 import ./standstill { Standstill, not_held }
+import ./startup { Start }
 
 // A larger gap than this isn't slewed.
 const max_slewed_gap = 2s
@@ -66,12 +67,12 @@ type Timekeeper = unset(Count) | set(Course)
 pub type UpstreamClock {
   address: u32,
   keeper: Timekeeper,
-  jumps: JumpMeter,                 // since the request that got the last good answer
+  jumps: JumpMeter,                 // since the start, or the last good answer's request
   large_gaps: List<Duration> = [],  // those of the latest answers, since a small gap or a step
 }
 
-pub fn UpstreamClock.new(address: u32, anchor: Sample) -> UpstreamClock {
-  UpstreamClock { address, keeper: :unset(Count(anchor)), jumps: JumpMeter(anchor) }
+pub fn UpstreamClock.new(address: u32, start: Start) -> UpstreamClock {
+  UpstreamClock { address, keeper: :unset(Count(start.anchor)), jumps: start.jumps }
 }
 
 pub fn UpstreamClock.read(self, schedule: Schedule, now: Sample) -> Reading {

@@ -8,7 +8,7 @@ fn Rig.new() -> Rig {
   schedule = Schedule([], 2)
   now = Sample { date: utc("2020-06-01T00:00:00Z"), steady: MonotonicTime.distant_past() }
   true_time = schedule.atomic(now.date)
-  Rig { schedule, clock: UpstreamClock(1, now), now, true_time }
+  Rig { schedule, clock: UpstreamClock(1, Start(now.steady, now)), now, true_time }
 }
 
 fn Rig.wait(edit self, elapsed: Duration) {
