@@ -62,7 +62,7 @@ fn Course.carried_over(self, schedule: Schedule, next: Schedule, now: Sample) ->
 }
 
 // The time is counted from the machine's date, until the first good answer sets it.
-type Timekeeper = unset(Count) | set(Course)
+type Timekeeper = counting(Count) | following(Course)
 
 pub type UpstreamClock {
   address: u32,
@@ -72,21 +72,22 @@ pub type UpstreamClock {
 }
 
 pub fn UpstreamClock.new(address: u32, start: Start) -> UpstreamClock {
-  UpstreamClock { address, keeper: :unset(Count(start.anchor)), jumps: start.jumps }
+  UpstreamClock { address, keeper: :counting(Count(start.anchor)), jumps: start.jumps }
 }
 
 pub fn UpstreamClock.read(self, schedule: Schedule, now: Sample) -> Reading {
-  claim result.confirmed == if @keeper is :set(course) { some(course.answer.time) } else { none }
+  claim result.confirmed
+    == if @keeper is :following(course) { some(course.answer.time) } else { none }
 
   // An answer from close to a leap doesn't count under a list that has it, whenever that list came.
   claim result.touches_listed_leap
-    == (@keeper is :set(course) and any leap in schedule.leaps {
+    == (@keeper is :following(course) and any leap in schedule.leaps {
       (leap.midnight.micros() - course.answer.date.micros()).abs() < 2_000_000
     })
 
   course = match @keeper {
-    :unset(count) => return Reading { now: count.time(schedule, now), confirmed: none }
-    :set(course) => course
+    :counting(count) => return Reading { now: count.time(schedule, now), confirmed: none }
+    :following(course) => course
   }
 
   date = course.answer.date
@@ -123,8 +124,8 @@ pub fn UpstreamClock.follow(
   now: Sample,
 ) -> Change {
   claim never panics
-  claim @keeper is :set(course) and course.answer == answer and course.began == now.steady
-  claim (result is :set(_)) == (old @keeper is :unset(_))
+  claim @keeper is :following(course) and course.answer == answer and course.began == now.steady
+  claim (result is :set(_)) == (old @keeper is :counting(_))
 
   // Once the time is set, an answer only moves it if the caller is told of a step.
   claim if result is :kept {
@@ -139,7 +140,7 @@ pub fn UpstreamClock.follow(
   }
 
   // A step takes three answers in a row whose gaps are large and agree, and goes to the third.
-  claim if (old @keeper) is :set(last) {
+  claim if (old @keeper) is :following(last) {
     gap = last.counted(now.steady).since_1970 - answer.time_at(now.steady).since_1970
     gaps = (old @large_gaps).last_items(2) + [gap]
     is_step = gap.abs() > 2s and gaps.size == 3 and every one in gaps {
@@ -162,8 +163,8 @@ pub fn UpstreamClock.follow(
   }
 
   ahead = level.start.since_1970 - time.since_1970
-  :set(last) = @keeper else {
-    @keeper = :set(Course { ..level, standstill: Standstill(time, level.start) })
+  :following(last) = @keeper else {
+    @keeper = :following(Course { ..level, standstill: Standstill(time, level.start) })
     return :set(ahead)
   }
 
@@ -175,12 +176,12 @@ pub fn UpstreamClock.follow(
   }
 
   if @large_gaps.size == answers_to_step and agree(@large_gaps) {
-    @keeper = :set(level)
+    @keeper = :following(level)
     @large_gaps = []
     return :stepped(ahead)
   }
 
-  @keeper = :set(kept)
+  @keeper = :following(kept)
   :kept
 }
 
@@ -202,21 +203,22 @@ pub fn UpstreamClock.change_list(
   claim if result {
     before = schedule.smeared((old self).read(schedule, now).now)
     after = next.smeared(@read(next, now).now)
-    if @keeper is :unset(_) { after >= before } else { after == before }
+    if @keeper is :counting(_) { after >= before } else { after == before }
   }
 
   claim if next.leaps == schedule.leaps and next.window == schedule.window { result }
 
   // It's never a confirmation: the last answer keeps its age and its error.
-  claim (@keeper is :unset(_)) == (old @keeper is :unset(_)) and @large_gaps == old @large_gaps
-  claim if @keeper is :set(kept) and (old @keeper) is :set(last) {
+  claim (@keeper is :counting(_)) == (old @keeper is :counting(_))
+    and @large_gaps == old @large_gaps
+  claim if @keeper is :following(kept) and (old @keeper) is :following(last) {
     kept.began == last.began
       and kept.answer == Measurement { ..last.answer, time: kept.answer.time }
   }
 
   @keeper = match @keeper {
-    :unset(count) => :unset(count.carried_over(schedule, next, now) else return false)
-    :set(course) => :set(course.carried_over(schedule, next, now) else return false)
+    :counting(count) => :counting(count.carried_over(schedule, next, now) else return false)
+    :following(course) => :following(course.carried_over(schedule, next, now) else return false)
   }
 
   @jumps.forget_unlisted_steps(next)
@@ -241,7 +243,7 @@ pub proof fn never_runs_backward(
   next: Sample,
 ) {
   require first.steady <= next.steady
-  require if clock.keeper is :set(course) { course.began <= first.steady }
+  require if clock.keeper is :following(course) { course.began <= first.steady }
   claim schedule.smeared(clock.read(schedule, first).now)
     <= schedule.smeared(clock.read(schedule, next).now)
 
@@ -255,7 +257,7 @@ pub proof fn never_runs_backward(
 // Once it's moving, it neither jumps nor stops: it keeps within 500 microseconds a second of the
 // steady clock.
 pub proof fn runs_evenly(clock: UpstreamClock, schedule: Schedule, first: Sample, next: Sample) {
-  require clock.keeper is :set(course)
+  require clock.keeper is :following(course)
     and course.is_in_range(next.steady)
     and course.began <= first.steady <= next.steady
     and clock.read(schedule, first).now != course.standstill.at
@@ -268,7 +270,7 @@ pub proof fn runs_evenly(clock: UpstreamClock, schedule: Schedule, first: Sample
 
 // A gap of up to two seconds shrinks at just that rate until it's gone, and a larger one stays.
 pub proof fn closes_small_gaps(clock: UpstreamClock, schedule: Schedule, now: Sample) {
-  claim if clock.keeper is :set(course) and course.is_in_range(now.steady) {
+  claim if clock.keeper is :following(course) and course.is_in_range(now.steady) {
     time = clock.read(schedule, now).now
     gap = course.gap().micros()
     left = (time.since_1970 - course.answer.time_at(now.steady).since_1970).micros()
@@ -295,7 +297,7 @@ pub proof fn is_within_its_error(
   answered: Int,
   truth: Int,
 ) {
-  claim if clock.keeper is :set(course)
+  claim if clock.keeper is :following(course)
       and course.is_in_range(now.steady)
       and course.answer.is_true_of(asked, answered) {
     since_asked = (now.steady - course.answer.sent.steady).micros()
