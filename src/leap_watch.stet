@@ -1,24 +1,21 @@
 // Has a running server take each new list from the --leaps file.
-import cores
-import error
 import tasks
 import ./clocks { Sample }
 import ./file_watch
 import ./in_force { InForce }
-import ./options as command_line { Options }
+import ./leap_file { LeapFile }
 import ./smear { Schedule }
 
 // Returns when it's canceled. `change_list` carries the clock over from one list to the next, or
 // returns false.
 pub fn watch(
-  options: Options,
+  file: LeapFile,
   change_list: concurrent nonblocking fn(Schedule, Schedule, Sample) -> Bool,
 ) {
-  file = options.leaps.path()
   tasks.cancel_when(
     () => file_watch.watch(
-      file,
-      () => load(options),
+      file.path,
+      () => file.reload(),
       next => offer(file, Frozen.of(next), change_list),
     ),
     () => {
@@ -29,24 +26,10 @@ pub fn watch(
   )
 }
 
-// A file that takes more memory than the server may have is just one that can't be used.
-fn load(options: Options) -> Schedule {
-  file = options.leaps.path()
-  tasks.isolated(() => {
-    cores.without_blocking(
-      () => command_line.load_schedule(file, options.window)
-    ) catch cores.Interrupted(_) {
-      fail error.other("{file}: the server is stopping")
-    }
-  }) catch tasks.StopReport(stop) {
-    fail error.other("{file}: {stop}")
-  }
-}
-
 // Puts `next` in force, or else leaves it waiting. No other task runs meanwhile, so the clock and
 // the list change together.
 fn offer(
-  file: Path,
+  file: LeapFile,
   next: Frozen<Schedule>,
   change_list: concurrent nonblocking fn(Schedule, Schedule, Sample) -> Bool,
 ) {
@@ -58,7 +41,9 @@ fn offer(
   if not change_list(schedule, next.value, clocks.sample()) {
     if schedule.waiting == next { return }
     InForce.replace_list(schedule.with_waiting(next))
-    return Log.line("{file}: the new list has to wait, since taking it now would move the time")
+    return Log.line(
+      "{file.path}: the new list has to wait, since taking it now would move the time"
+    )
   }
 
   InForce.replace_list(next.value)
@@ -70,5 +55,5 @@ fn offer(
     Log.line("took a new leap list, with {count} {noun} and no expiry")
   }
 
-  command_line.log_if_expired(file, next.value)
+  file.log_if_expired(next.value)
 }

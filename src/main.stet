@@ -11,14 +11,17 @@ import server/config
 import ./accuracy { Reading }
 import ./answer { Service }
 import ./clocks
+import ./command_line { Options }
 import ./confirmation
 import ./in_force { Current, InForce }
 import ./lapse_log { LapseLog, Lapses }
+import ./leap_file { LeapFile }
 import ./leap_watch
 import ./local_clock { LocalClock, Machine }
 import ./local_watch
-import ./options as command_line { Options }
+import ./script
 import ./server
+import ./smear { Schedule }
 import ./startup { Start }
 import ./upstream
 import ./upstream_clock { Followed, UpstreamClock }
@@ -26,8 +29,7 @@ import ./upstream_clock { Followed, UpstreamClock }
 // The exit code is 2 for a bad option or file, and 1 for any other failure.
 fn main() {
   options = cli.read<Options>("smeard")
-  schedule = command_line.load_schedule(options.leaps.path(), options.window)
-  command_line.log_if_expired(options.leaps.path(), schedule)
+  schedule = load_first_list(options.leap_file())
   with InForce = Current(Service { schedule, policy: options.policy(), pace: options.pace() }) {
     match (options.confirmed, options.script, options.upstream) {
       (some(file), none, none) => serve_local_clock(options, file.path())
@@ -38,10 +40,17 @@ fn main() {
   }
 }
 
+fn load_first_list(file: LeapFile) -> Schedule {
+  loaded = file.load() catch e { fail config.exit_error(2, "{e}") }
+  schedule = loaded else panic("nothing cancels main")
+  file.log_if_expired(schedule)
+  schedule
+}
+
 fn serve_script(options: Options, file: Path) {
-  script = command_line.load_script(file, InForce.service().schedule)
+  clock = script.load(file, InForce.service().schedule) catch e { fail config.exit_error(2, "{e}") }
   began = Clock.monotonic()
-  serve(options.listen, () => script.read(Clock.monotonic() - began))
+  serve(options.listen, () => clock.read(Clock.monotonic() - began))
 }
 
 fn serve_local_clock(options: Options, file: Path) {
@@ -59,7 +68,10 @@ fn serve_local_clock(options: Options, file: Path) {
 fn keep_local_clock(options: Options, file: Path) {
   tasks.cancel_when(
     () => tasks.cancel_when(() => confirmation.watch(file), local_watch.watch),
-    () => leap_watch.watch(options, (from, to, now) => Machine.change_list(from, to, now)),
+    () => leap_watch.watch(
+      options.leap_file(),
+      (from, to, now) => Machine.change_list(from, to, now),
+    ),
   )
 }
 
@@ -78,7 +90,10 @@ fn serve_upstream(options: Options, peer: settings.Peer) {
 fn follow_upstream(options: Options, peer: settings.Peer) {
   tasks.cancel_when(
     () => upstream.follow(peer, options.upstream_interval),
-    () => leap_watch.watch(options, (from, to, now) => Followed.change_list(from, to, now)),
+    () => leap_watch.watch(
+      options.leap_file(),
+      (from, to, now) => Followed.change_list(from, to, now),
+    ),
   )
 }
 

@@ -4,9 +4,13 @@
 //     0s set 2016-12-31T11:00:00Z
 //     0s confirm
 //     10s speed 3600
+import error
+import io
 import time
 import ./accuracy { Reading }
 import ./smear { AtomicTime, Schedule }
+
+const max_file_size = 16 << 20
 
 // How many seconds pass on the clock in each real one.
 type Speed = Size
@@ -49,6 +53,12 @@ pub type BadScript { line_number: Int, problem: Problem }
 
 BadScript is Shown {
   fn text(self) -> LogLine { "line {@line_number}: {@problem.message}" }
+}
+
+pub fn load(file: Path, schedule: Schedule) -> Script fails io.Error | error.Error {
+  parse(io.read_text(file, max_file_size), schedule) catch BadScript(e) {
+    fail error.other("{file}: {e}")
+  }
 }
 
 pub fn parse(text: Str, schedule: Schedule) -> Script fails BadScript {

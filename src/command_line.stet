@@ -1,20 +1,12 @@
-// The command line, and the files that it names.
+// The options on the command line.
 import addr
 import cli
-import cores
-import error
-import io
 import net
 import settings
-import server/config
 import ./accuracy { PartsPerMillion, Policy, StatedError }
-import ./leap_list
-import ./script { Script }
-import ./smear { Schedule }
+import ./leap_file { LeapFile }
 import ./throttle { Burst, Pace, PollInterval }
 import ./upstream { Interval }
-
-const max_file_size = 16 << 20
 
 type Window = Duration
   where 2s <= it <= 8760h and it.micros() % 1_000_000 == 0,
@@ -44,37 +36,12 @@ pub fn Options.policy(self) -> Policy {
 
 pub fn Options.pace(self) -> Pace { Pace { interval: @min_interval, burst: @burst } }
 
+pub fn Options.leap_file(self) -> LeapFile {
+  LeapFile { path: @leaps.path(), window: @window.seconds() }
+}
+
 pub fn upstream_address(peer: settings.Peer) -> u32 {
   some(:v4(address)) =
     addr.parse(peer.host) else fail cli.invalid("smeard", "--upstream needs a numeric IPv4 address")
   address
-}
-
-pub fn load_schedule(file: Path, window: Window) -> Schedule {
-  // A long list takes a while, and a running server has to answer meanwhile.
-  text = read(file)
-  parsed = cores.compute(() => leap_list.parse(text)) catch leap_list.BadList(e) {
-    fail config.exit_error(2, "{file}: {e}")
-  }
-
-  list = parsed else fail error.other("{file}: the server is stopping")
-  Schedule(list.leaps, window.seconds(), list.expires) catch e {
-    fail config.exit_error(2, "{file}: {e}")
-  }
-}
-
-pub fn log_if_expired(file: Path, schedule: Schedule) {
-  if schedule.expires is some(expiry) and expiry <= Clock.now() {
-    Log.line("{file}: the list expired at {expiry}, so it may lack a leap second")
-  }
-}
-
-pub fn load_script(file: Path, schedule: Schedule) -> Script {
-  script.parse(read(file), schedule) catch script.BadScript(e) {
-    fail config.exit_error(2, "{file}: {e}")
-  }
-}
-
-fn read(file: Path) -> Text {
-  io.read_text(file, max_file_size) catch e { fail config.exit_error(2, "{e}") }
 }
