@@ -4,7 +4,7 @@
 import ./answer { Service }
 import ./smear { Schedule }
 
-pub shared port InForce = Current { service, replace_list }
+pub shared port InForce = Current { service, put_in_force, set_waiting }
 
 pub type Current { latest: Frozen<Service> }
 
@@ -12,6 +12,13 @@ pub fn Current.new(take service: Service) -> Current { Current { latest: Frozen.
 
 pub fn Current.service(self) -> Frozen<Service> { @latest }
 
-pub fn Current.replace_list(edit self, take schedule: Schedule) {
+// Takes the place of the list in force, and of any that waits.
+pub fn Current.put_in_force(edit self, schedule: Schedule) { @set(schedule.with_waiting(none)) }
+
+pub fn Current.set_waiting(edit self, take next: Frozen<Schedule>?) {
+  @set(@latest.schedule.with_waiting(next))
+}
+
+fn Current.set(edit self, take schedule: Schedule) {
   @latest = Frozen.of(Service { schedule, policy: @latest.policy, pace: @latest.pace })
 }

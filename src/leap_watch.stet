@@ -35,25 +35,23 @@ fn offer(
 ) {
   schedule = InForce.service().schedule
   if next.leaps == schedule.leaps and next.expires == schedule.expires {
-    return InForce.replace_list(next.value)  // It isn't new, but now nothing waits.
+    InForce.set_waiting(none)  // The file has the list in force, so no other is wanted.
+  } else if change_list(schedule, next.value, clocks.sample()) {
+    InForce.put_in_force(next.value)
+    log_taken(next.value)
+    file.log_if_expired(next.value)
+  } else if schedule.waiting != next {
+    InForce.set_waiting(next)
+    Log.line("{file.path}: the new list has to wait, since taking it now would move the time")
   }
+}
 
-  if not change_list(schedule, next.value, clocks.sample()) {
-    if schedule.waiting == next { return }
-    InForce.replace_list(schedule.with_waiting(next))
-    return Log.line(
-      "{file.path}: the new list has to wait, since taking it now would move the time"
-    )
-  }
-
-  InForce.replace_list(next.value)
-  count = next.leaps.size
+fn log_taken(schedule: Schedule) {
+  count = schedule.leaps.size
   noun: Literal = if count == 1 { "leap" } else { "leaps" }
-  if next.expires is some(expiry) {
+  if schedule.expires is some(expiry) {
     Log.line("took a new leap list, with {count} {noun}, which expires at {expiry}")
   } else {
     Log.line("took a new leap list, with {count} {noun} and no expiry")
   }
-
-  file.log_if_expired(next.value)
 }

@@ -87,7 +87,7 @@ pub fn Schedule.new(leaps: [Leap], window: WindowSeconds, expires: Moment? = non
   Schedule { leaps, window, expires }
 }
 
-pub fn Schedule.with_waiting(self, take next: Frozen<Schedule>) -> Schedule {
+pub fn Schedule.with_waiting(self, take next: Frozen<Schedule>?) -> Schedule {
   Schedule { ..self, waiting: next }
 }
 
