@@ -30,6 +30,9 @@ BadList is Shown {
   fn text(self) -> LogLine { "line {@line_number}: {@problem.message}" }
 }
 
+// Each has what follows its mark. A plain line has no mark, and is an entry, a comment or blank.
+type Line = update(Str) | expiry(Str) | hash(Str) | plain(Str)
+
 type Entry { midnight: Moment, tai_ahead: i32 }
 
 pub fn parse(text: Str) -> LeapList fails BadList {
@@ -43,16 +46,21 @@ pub fn parse(text: Str) -> LeapList fails BadList {
   for index, line in lines {
     {
       // The hash only covers the numbers, and not which kind of line each is on.
-      if expiry_part(line) is some(seconds) {
-        if expires is not none { fail Problem.two_expiries }
-        expires = parse_time(seconds.trim()) else fail Problem.bad_expiry
-      } else if is_update(line) {
-        if has_update { fail Problem.two_updates }
-        if hashed_numbers(line).size > 1 { fail Problem.bad_update }
-        has_update = true
-      } else if parse_entry(line) is some(entry) {
-        if previous is some(before) { leaps.push(leap_between(before, entry)) }
-        previous = entry
+      match classify(line) {
+        :expiry(seconds) => {
+          if expires is not none { fail Problem.two_expiries }
+          expires = parse_time(seconds.trim()) else fail Problem.bad_expiry
+        }
+        :update(rest) => {
+          if has_update { fail Problem.two_updates }
+          if numbers_in(rest).size > 1 { fail Problem.bad_update }
+          has_update = true
+        }
+        :plain(whole) => if parse_entry(whole) is some(entry) {
+          if previous is some(before) { leaps.push(leap_between(before, entry)) }
+          previous = entry
+        }
+        :hash(_) => {}
       }
     } catch problem {
       fail BadList { line_number: index + 1, problem }
@@ -63,36 +71,53 @@ pub fn parse(text: Str) -> LeapList fails BadList {
   LeapList { leaps, expires }
 }
 
-fn is_update(line: Str) -> Bool { line.words().first() == "#$" }
+// `#$` and `#h` have to be whole words, since a comment such as `#handwritten` begins with one.
+fn classify(line: Str) -> Line {
+  text = line.trim_start()
+  if text.strip_prefix("#@") is some(rest) { return :expiry(rest) }
+  if strip_word(text, "#$") is some(rest) { return :update(rest) }
+  if strip_word(text, "#h") is some(rest) { return :hash(rest) }
+  :plain(line)
+}
 
-fn expiry_part(line: Str) -> Str? { line.trim_start().strip_prefix("#@") }
+fn strip_word(text: Str, word: Str) -> Str? {
+  rest = try text.strip_prefix(word)
+  if text.words().first() == word { rest } else { none }
+}
 
 fn check_hash(lines: [Str]) fails BadList {
-  if not lines.any(line => line.words().first() == "#h") {
-    if not lines.any(is_update) { return }
+  if not lines.any(line => classify(line) is :hash(_)) {
+    if not lines.any(line => classify(line) is :update(_)) { return }
     fail BadList { line_number: lines.size, problem: :missing_hash }
   }
 
-  var numbers = ""
-  for line in lines {
-    for number in hashed_numbers(line) { numbers.add(number) }
-  }
-
   // The words are compared as numbers, since their case and their leading zeros vary.
-  right = sha1.digest(numbers).map(word => some(Int(word)))
+  right = sha1.digest(hashed_text(lines)).map(word => some(Int(word)))
   for index, line in lines {
-    words = line.words().list()
-    if words.first() == "#h" and words[1..].map(word => word.parse_digits(16)) != right {
+    if classify(line) is :hash(rest) and rest.words().map(word => word.parse_digits(16)) != right {
       fail BadList { line_number: index + 1, problem: :wrong_hash }
     }
   }
 }
 
-// Those before the line's comment. The hash also covers what follows `#$` and `#@`.
-fn hashed_numbers(line: Str) -> List<Str> {
-  is_marked = is_update(line) or expiry_part(line) is not none
-  hashed = (if is_marked { line.trim_start()[2..] } else { line }).cut('#').0
-  hashed.words().filter(word => word.to_int() is not none)
+// The numbers on all the other kinds of line, run together.
+fn hashed_text(lines: [Str]) -> Text {
+  var text = ""
+  for line in lines {
+    match classify(line) {
+      :update(rest) | :expiry(rest) | :plain(rest) => for number in numbers_in(rest) {
+        text.add(number)
+      }
+      :hash(_) => {}
+    }
+  }
+
+  text
+}
+
+// Those before any comment.
+fn numbers_in(text: Str) -> List<Str> {
+  text.cut('#').0.words().filter(word => word.to_int() is not none)
 }
 
 // Returns none for a line that's blank or only a comment.
