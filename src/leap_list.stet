@@ -86,8 +86,8 @@ fn strip_word(text: Str, word: Str) -> Str? {
 }
 
 fn check_hash(lines: [Str]) fails BadList {
+  if not lines.any(line => classify(line) is :update(_) | :hash(_)) { return }
   if not lines.any(line => classify(line) is :hash(_)) {
-    if not lines.any(line => classify(line) is :update(_)) { return }
     fail BadList { line_number: lines.size, problem: :missing_hash }
   }
 
