@@ -77,8 +77,10 @@ README.md explains the terms, and gives the exceptions to these rules under "Lim
   words, in either case, with or without leading zeros. It's checked before the entries.
 - A new list is checked as at the start. One that comes before the server listens is read within five
   seconds of its listening.
+- Whatever it changes, a list waits for as long as taking it would move the served time, but for README.md's
+  move forward to plain UTC. So a running server never joins a smear that has begun.
 - A list that waits is logged once, and tried each second. The next usable file takes its place, even one
-  with the list in force. A running server never joins a smear that has begun.
+  with the list in force.
 - Each new list that's taken is logged once, with its number of leaps and any expiry.
 - A step of the date counts as error if a new list drops its leap, or if it came before that was listed.
 
